@@ -1,0 +1,41 @@
+import ./scripts { guest, letter, scripted, whisper }
+
+// Who the player thinks has the secret, at the start and after each round.
+fn believed(script: Str, round: Int, letters: Str, misreading: Misreading) -> Text {
+  party = scripted(5, script)
+  slips = [Slip { round, whisper: whisper(letters), misreading }]
+  List
+    .filled_by(party.rounds.size + 1, over => letter(belief_after(party, slips, over).keeper))
+    .join("")
+}
+
+test "missing a pass leaves the player following the old keeper" {
+  expect believed("AB, BC, AD", 0, "AB", :missed) == "AAAD"
+}
+
+test "reading a whisper backwards can invent a pass, or hide one" {
+  expect believed("BA, BC", 0, "BA", :backwards) == "ABC"
+  expect believed("AB, BC", 0, "AB", :backwards) == "AAA"
+}
+
+test "a whisper that's placed too late can carry a secret that its speaker hadn't heard yet" {
+  expect believed("BC, AB, CD", 0, "BC", :late) == "AACD"
+}
+
+test "misreading a whisper that's far from the secret changes nothing" (misreading: Misreading) {
+  expect believed("AB CD, BE", 0, "CD", misreading) == "ABE"
+}
+
+test "a slip about a whisper that never happened leads nowhere" {
+  party = scripted(5, "BA")
+  expect leads_to(
+    party,
+    [Slip { round: 0, whisper: whisper("BA"), misreading: :backwards }],
+    guest("B"),
+  )
+  expect not leads_to(
+    party,
+    [Slip { round: 0, whisper: whisper("CA"), misreading: :backwards }],
+    guest("C"),
+  )
+}
