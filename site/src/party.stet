@@ -12,6 +12,11 @@ pub fn Whisper.involves(self, guest: Guest) -> Bool { @speaker == guest or @list
 
 pub fn Whisper.reversed(self) -> Whisper { Whisper { speaker: @listener, listener: @speaker } }
 
+// Who has the secret after this whisper. Only its keeper can pass it on.
+pub fn Whisper.pass_on(self, keeper: Guest) -> Guest {
+  if @speaker == keeper { @listener } else { keeper }
+}
+
 // The whispers that happen at the same time.
 pub type Round { pub readonly whispers: List<Whisper> }
   // Nobody is in two whispers at once.
@@ -37,9 +42,9 @@ pub fn Round.add(edit self, whisper: Whisper) -> Bool {
   true
 }
 
-// Who has the secret after some whispers that happen together. Only its keeper can pass it on.
-pub fn pass_on(keeper: Guest, whispers: [Whisper]) -> Guest {
-  whispers.first_where(whisper => whisper.speaker == keeper)?.listener else keeper
+// Who has the secret after this round.
+pub fn Round.pass_on(self, keeper: Guest) -> Guest {
+  @whispers.first_where(whisper => whisper.speaker == keeper)?.listener else keeper
 }
 
 pub type Party {
@@ -90,7 +95,7 @@ pub fn Party.keeper_after(self, rounds_over: Int) -> Guest {
   claim every guest: Guest { @holds(guest, rounds_over) == (guest == result) }
 
   if rounds_over == 0 { return @first_keeper }
-  pass_on(@keeper_after(rounds_over - 1), @rounds[rounds_over - 1].whispers)
+  @rounds[rounds_over - 1].pass_on(@keeper_after(rounds_over - 1))
 }
 
 pub fn Party.last_keeper(self) -> Guest { @keeper_after(@rounds.size) }

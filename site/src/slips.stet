@@ -1,5 +1,5 @@
 // The ways in which a player can misread a whisper, and where she then believes the secret is.
-import ./party { Guest, Party, Round, Whisper, pass_on }
+import ./party { Guest, Party, Round, Whisper }
 
 pub type Misreading =
   // She didn't see it.
@@ -18,18 +18,24 @@ pub data Belief {
   overdue: Whisper? = none,
 }
 
-fn as_seen(round: Round, slip: Slip?) -> List<Whisper> {
-  some(made) = slip else return round.whispers
-  others = round.whispers.filter(whisper => whisper != made.whisper)
-  match made.misreading {
-    :missed | :late => others
-    :backwards => others + [made.whisper.reversed()]
+// Who the player thinks has the secret after a round, if she misreads one of its whispers.
+fn pass_on_misread(keeper: Guest, round: Round, slip: Slip) -> Guest {
+  whisper = slip.whisper
+  if not whisper.involves(keeper) { return round.pass_on(keeper) }
+  match slip.misreading {
+    :missed | :late => keeper
+    :backwards => whisper.reversed().pass_on(keeper)
   }
 }
 
 pub fn Belief.after(self, round: Round, slip: Slip?) -> Belief {
-  var keeper = pass_on(@keeper, as_seen(round, slip))
-  if @overdue is some(whisper) { keeper = pass_on(keeper, [whisper]) }
+  var keeper = if slip is some(made) {
+    pass_on_misread(@keeper, round, made)
+  } else {
+    round.pass_on(@keeper)
+  }
+
+  if @overdue is some(whisper) { keeper = whisper.pass_on(keeper) }
   if slip is some(made) and made.misreading == :late {
     return Belief { keeper, overdue: made.whisper }
   }
@@ -38,20 +44,39 @@ pub fn Belief.after(self, round: Round, slip: Slip?) -> Belief {
 }
 
 // A player is taken to make at most one slip in a round.
-pub fn slip_in(slips: [Slip], round: Int) -> Slip? {
+pub spec fn slip_in(slips: [Slip], round: Int) -> Slip? {
   slips.first_where(slip => slip.round == round)
 }
 
 // What a player believes if she makes these slips, and follows everything else perfectly.
-pub fn belief_after(party: Party, slips: [Slip], rounds_over: Int) -> Belief {
-  require 0 <= rounds_over <= party.rounds.size
+pub spec fn belief_after(party: Party, slips: [Slip], rounds_over: Int) -> Belief {
+  if rounds_over <= 0 or rounds_over > party.rounds.size {
+    return Belief { keeper: party.first_keeper }
+  }
 
-  // A player who makes no slip is right.
-  claim if slips.is_empty() { result == Belief { keeper: party.keeper_after(rounds_over) } }
-
-  if rounds_over == 0 { return Belief { keeper: party.first_keeper } }
   round = rounds_over - 1
   belief_after(party, slips, round).after(party.rounds[round], slip_in(slips, round))
+}
+
+// A player who makes no slip is right.
+pub proof fn no_slip_no_mistake(party: Party, rounds_over: Int) {
+  require 0 <= rounds_over <= party.rounds.size
+  claim belief_after(party, [], rounds_over) == Belief { keeper: party.keeper_after(rounds_over) }
+
+  if rounds_over > 0 { no_slip_no_mistake(party, rounds_over - 1) }
+}
+
+// What the player believes at the start, and after each round.
+pub fn beliefs(party: Party, slips: [Slip]) -> List<Belief> {
+  claim result.size == party.rounds.size + 1
+  claim every rounds_over, belief in result { belief == belief_after(party, slips, rounds_over) }
+
+  var trail: List<Belief> = [Belief { keeper: party.first_keeper }]
+  for index, round in party.rounds {
+    trail.push(trail[index].after(round, slips.first_where(slip => slip.round == index)))
+  }
+
+  trail
 }
 
 // A slip can only be about a whisper that really happened.
@@ -60,7 +85,7 @@ pub fn Slip.is_possible_at(self, party: Party) -> Bool {
 }
 
 // Whether these slips leave a player sure of this answer when the music stops.
-pub fn leads_to(party: Party, slips: [Slip], answer: Guest) -> Bool {
+pub spec fn leads_to(party: Party, slips: [Slip], answer: Guest) -> Bool {
   slips.all(slip => slip.is_possible_at(party))
     and belief_after(party, slips, party.rounds.size) == Belief { keeper: answer }
 }

@@ -4,9 +4,7 @@ import ./scripts { guest, letter, scripted, whisper }
 fn believed(script: Str, round: Int, letters: Str, misreading: Misreading) -> Text {
   party = scripted(5, script)
   slips = [Slip { round, whisper: whisper(letters), misreading }]
-  List
-    .filled_by(party.rounds.size + 1, over => letter(belief_after(party, slips, over).keeper))
-    .join("")
+  beliefs(party, slips).map(belief => letter(belief.keeper)).join("")
 }
 
 test "missing a pass leaves the player following the old keeper" {
@@ -26,16 +24,8 @@ test "misreading a whisper that's far from the secret changes nothing" (misreadi
   expect believed("AB CD, BE", 0, "CD", misreading) == "ABE"
 }
 
-test "a slip about a whisper that never happened leads nowhere" {
-  party = scripted(5, "BA")
-  expect leads_to(
-    party,
-    [Slip { round: 0, whisper: whisper("BA"), misreading: :backwards }],
-    guest("B"),
-  )
-  expect not leads_to(
-    party,
-    [Slip { round: 0, whisper: whisper("CA"), misreading: :backwards }],
-    guest("C"),
-  )
+test "a slip can't be about a whisper that never happened" {
+  slip = Slip { round: 0, whisper: whisper("BA"), misreading: :backwards }
+  expect slip.is_possible_at(scripted(5, "BA"))
+  expect not slip.is_possible_at(scripted(5, "AB, BA"))
 }
