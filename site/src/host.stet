@@ -10,6 +10,7 @@ pub fn arrange(occasion: Occasion, seed: u32) -> Party {
   var rng = random.new(seed)
   var party = Party(occasion.guest_count, Guest(rng.below(occasion.guest_count)))
   for fate in deal_fates(occasion.round_count, edit rng) {
+    // allow(slow-guard): it looks at four whispers at most.
     party.add(next_round(party, fate, occasion.at_once, edit rng))
   }
 

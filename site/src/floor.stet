@@ -1,0 +1,40 @@
+// The dance floor, which has twelve spots to stand on. On a phone it's turned on its side.
+
+pub data Point { x: F64, y: F64 }
+
+pub fn Point.toward(self, other: Point, share: F64) -> Point {
+  Point { x: @x + (other.x - @x) * share, y: @y + (other.y - @y) * share }
+}
+
+pub fn Point.moved(self, right: F64, down: F64) -> Point { Point { x: @x + right, y: @y + down } }
+
+pub fn Point.distance_to(self, other: Point) -> F64 { (other.x - @x).hypot(other.y - @y) }
+
+// `along` counts down the long side of the floor, and `across` down the short one.
+pub data Spot { along: Int, across: Int }
+
+pub const spots: List<Spot> =
+  List.filled_by(12, index => Spot { along: index % 4, across: index / 4 })
+
+pub fn Spot.steps_to(self, other: Spot) -> Int {
+  (other.along - @along).abs() + (other.across - @across).abs()
+}
+
+pub table Floor | width: F64 | height: F64 | wall_height: F64 {
+  wide          | 1100.0     | 680.0       | 200.0
+  tall          | 680.0      | 840.0       | 190.0
+}
+
+// Where a guest's feet go. Every other row is shifted, so that the guests don't stand in files.
+pub fn Floor.point_of(self, spot: Spot) -> Point {
+  match self {
+    :wide => Point {
+      x: 135.0 + 245.0 * F64(spot.along) + 95.0 * F64(spot.across % 2),
+      y: 305.0 + 162.0 * F64(spot.across),
+    }
+    :tall => Point {
+      x: 108.0 + 222.0 * F64(spot.across) + 20.0 * F64(spot.along % 2),
+      y: 285.0 + 168.0 * F64(spot.along),
+    }
+  }
+}

@@ -1,0 +1,83 @@
+// Works out where each guest is, and how she's posed, at any time in a party.
+import math { pi }
+import ./choreography { Formation }
+import ./floor { Floor, Point }
+import ./party { Guest, Party, Whisper }
+import ./poses { Pose, pose_of, whisper_with }
+import ./timing { Cue, cue_at, rounds_heard }
+
+// How far a speaker stands from her listener.
+pub const whisper_gap = 66.0
+
+// How far a walker tries to keep from anyone that she passes.
+const elbow_room = 60.0
+
+pub data Figure {
+  key guest: Guest,
+  at: Point,
+  pose: Pose = :standing,
+  // This is 1 if she's turned to the right, and -1 if to the left.
+  facing: F64 = 1.0,
+  // How far through her pose she is, from 0 to 1.
+  progress: F64 = 0.0,
+}
+
+// The figures are in the order of the guests' numbers.
+pub fn figures_at(party: Party, formations: [Formation], floor: Floor, time: F64) -> List<Figure> {
+  some(cue) = cue_at(time, party.rounds.size) else {
+    formation = formations[rounds_heard(time, party.rounds.size)]
+    return party.guests().map(guest => Figure { guest, at: floor.point_of(formation[guest]) })
+  }
+
+  before = formations[cue.round].map(spot => floor.point_of(spot))
+  after = formations[cue.round + 1].map(spot => floor.point_of(spot))
+  figures = party.guests().map(guest => figure_in(party, cue, guest, before, after[guest]))
+  figures.map(figure => if figure.pose.is_moving { sidestep(figure, figures) } else { figure })
+}
+
+fn figure_in(party: Party, cue: Cue, guest: Guest, before: [Point], next: Point) -> Figure {
+  round = party.rounds[cue.round]
+  home = before[guest]
+  pose = pose_of(guest, round, cue.act, next != home)
+  var figure = Figure { guest, at: home, pose, progress: cue.progress }
+  if whisper_with(round, guest) is some(whisper) {
+    side = side_of_speaker(whisper, before)
+    is_speaker = whisper.speaker == guest
+    figure.facing = if is_speaker { -side } else { side }
+    if is_speaker {
+      figure.at = before[whisper.listener].moved(side * whisper_gap, 0.0)
+    }
+  }
+
+  if not pose.is_moving { return figure }
+  (from, to) = if cue.act == :approaching { (home, figure.at) } else { (figure.at, next) }
+  Figure { ..figure, at: from.toward(to, eased(cue.progress)), facing: sign(to.x - from.x) }
+}
+
+// A speaker stops on the side of her listener that she came from.
+fn side_of_speaker(whisper: Whisper, before: [Point]) -> F64 {
+  sign(before[whisper.speaker].x - before[whisper.listener].x)
+}
+
+// A walker bends her path round whoever is in the way. The bend fades out at each end of the walk.
+fn sidestep(walker: Figure, figures: [Figure]) -> Figure {
+  var at = walker.at
+  for other in figures {
+    closeness = 1.0 - walker.at.distance_to(other.at) / (elbow_room * 2.0)
+    if other.guest == walker.guest or closeness <= 0.0 { continue }
+    push = elbow_room * eased(closeness) * (pi * walker.progress).sin()
+
+    // Of two walkers who meet, one goes in front and the other behind.
+    way = if other.pose.is_moving and other.guest > walker.guest { -1.0 } else { 1.0 }
+    at = at.moved(0.0, way * push * 0.6)
+  }
+
+  Figure { ..walker, at }
+}
+
+fn sign(number: F64) -> F64 {
+  if number < 0.0 { -1.0 } else { 1.0 }
+}
+
+// Goes from 0 to 1 with a gentle start and stop.
+pub fn eased(share: F64) -> F64 { (1.0 - (pi * share.clamp(0.0, 1.0)).cos()) / 2.0 }

@@ -1,0 +1,27 @@
+// Time at a party is counted in bars of the waltz, from the start of the first round. A round lasts
+// three bars, with one for each act.
+
+pub type Act = approaching | whispering | parting
+
+pub const bars_per_round = 3.0
+
+// `progress` goes from 0 to 1 during the act.
+pub data Cue { round: Int, act: Act, progress: F64 }
+
+pub fn start_of(round: Int) -> F64 { F64(round) * bars_per_round }
+
+pub fn Cue.time(self) -> F64 { start_of(@round) + F64(Int(@act)) + @progress }
+
+// Returns none before the first round, and once the last is over.
+pub fn cue_at(time: F64, round_count: Int) -> Cue? {
+  if not (0.0 <= time < start_of(round_count)) { return none }
+  bar = try time.floor().to_int()
+  Cue { round: bar / 3, act: Act.all[bar % 3], progress: time - time.floor() }
+}
+
+// How many rounds' whispers have been heard. The secret changes hands halfway through one.
+pub fn rounds_heard(time: F64, round_count: Size) -> Int {
+  claim 0 <= result <= round_count
+
+  (time / bars_per_round).round().to_int_clamped(0, round_count)
+}
