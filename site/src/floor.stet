@@ -29,7 +29,7 @@ pub table Floor | width: F64 | height: F64 | wall_height: F64 {
 pub fn Floor.point_of(self, spot: Spot) -> Point {
   match self {
     :wide => Point {
-      x: 135.0 + 245.0 * F64(spot.along) + 95.0 * F64(spot.across % 2),
+      x: 125.0 + 243.0 * F64(spot.along) + 121.0 * F64(spot.across % 2),
       y: 305.0 + 162.0 * F64(spot.across),
     }
     :tall => Point {

@@ -1,0 +1,12 @@
+.spotlight { fill: #fff; opacity: 0.2 }
+
+.bubble path { fill: #fffaf0; stroke: #2a1a26; stroke-width: 1.5; stroke-linejoin: round }
+.bubble text { fill: #2a1a26; font: italic 700 21px var(--font-heading); text-anchor: middle }
+.ear circle { fill: #2a1a26; stroke: #fffaf0; stroke-width: 1.5 }
+.ear path { fill: none; stroke: #fffaf0; stroke-width: 2.2; stroke-linecap: round }
+
+@media (prefers-reduced-motion: no-preference) {
+  .bubble, .ear { animation: pop 0.15s ease-out }
+}
+
+@keyframes pop { from { scale: 0.4; opacity: 0 } }

@@ -1,0 +1,35 @@
+// The marks that are drawn over and under the guests.
+import ./floor { Point }
+import ./scene { Figure, whisper_gap }
+
+pub fn translation(to: Point) -> Text { "translate({to.x.to_fixed(1)} {to.y.to_fixed(1)})" }
+
+// A pool of light that gathers a speaker and her listener into a pair.
+pub view Spotlight(speaker: Figure) {
+  middle = speaker.at.moved(speaker.facing * whisper_gap / 2.0, 0.0)
+
+  <ellipse class="spotlight" transform={translation(middle)} rx="76" ry="21"/>
+}
+
+// A speaker's bubble is an arrow, which points at the ear over her listener.
+pub view Badge(figure: Figure) {
+  <g transform={translation(figure.at.moved(0.0, -152.0))}>
+    match figure.pose.badge {
+      :no_badge => {}
+      :speech_bubble => <g class="bubble">
+        <path
+          transform="scale({figure.facing} 1)"
+          d="M-20-16H30L47 0L30 16H18L16 28L4 16H-20A16 16 0 0 1-20-16Z"
+        />
+        <text x={2.0 * figure.facing} y="6">"psst"</text>
+      </g>
+      :ear => <g class="ear">
+        <circle r="16"/>
+        <path
+          transform="scale({-figure.facing} 1)"
+          d="M-6-3A6.5 6.5 0 1 1 7-3C7 3 1 3 1 7A3.5 3.5 0 0 1-6 7M3-3A2.5 2.5 0 0 0-2-3V-2A2 2 0 0 1-2 2"
+        />
+      </g>
+    }
+  </g>
+}

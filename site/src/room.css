@@ -1,0 +1,13 @@
+.room { display: block; width: 100%; user-select: none }
+
+.name {
+  fill: #fffaf0;
+  font: 600 18px var(--font-sans);
+  text-anchor: middle;
+  stroke: rgb(20 10 28 / 0.6);
+  stroke-width: 4;
+  stroke-linejoin: round;
+  paint-order: stroke;
+}
+
+.tall .name { font-size: 21px }
