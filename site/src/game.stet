@@ -1,0 +1,102 @@
+// One go at one party, from the handing over of the secret to the verdict.
+import ./blame
+import ./choreography { Formation }
+import ./host
+import ./occasions { Occasion }
+import ./party { Guest, Party }
+import ./slips { Slip, leads_to }
+
+pub type Verdict = right | one_slip(Slip) | several_slips(List<Slip>) | unexplained
+
+pub data Outcome { answer: Guest, verdict: Verdict }
+
+pub type Phase = waiting | dancing | guessing | over(Outcome)
+
+pub type Game {
+  pub readonly occasion: Occasion,
+  pub readonly seed: u32,
+  pub readonly party: Party,
+  pub readonly formations: List<Formation>,
+  pub readonly phase: Phase,
+}
+  claim if @phase is :over(outcome) { is_fair(outcome.verdict, @party, outcome.answer) }
+
+// Only the keeper is a right answer, and a mistake is blamed on one whisper only if misreading that
+// whisper leads to the player's answer.
+spec fn is_fair(verdict: Verdict, party: Party, answer: Guest) -> Bool {
+  (verdict == :right) == (answer == party.last_keeper()) and match verdict {
+    :right => true
+    :one_slip(slip) => leads_to(party, [slip], answer)
+    :several_slips(slips) =>
+      leads_to(party, slips, answer) and takes_at_least(slips.size, party, answer)
+    :unexplained => every slips: List<Slip> { not leads_to(party, slips, answer) }
+  }
+}
+
+spec fn takes_at_least(count: Int, party: Party, answer: Guest) -> Bool {
+  count >= 2
+    and (every slips: List<Slip> {
+      if leads_to(party, slips, answer) { slips.size >= count }
+    })
+}
+
+pub fn judge(party: Party, answer: Guest) -> Verdict {
+  claim is_fair(result, party, answer)
+
+  slips = blame.explain(party, answer) else return :unexplained
+  match slips {
+    [] => :right
+    [slip] => :one_slip(slip)
+    else => :several_slips(slips)
+  }
+}
+
+pub fn Verdict.slips(self) -> List<Slip> {
+  match self {
+    :one_slip(slip) => [slip]
+    :several_slips(slips) => slips
+    :right | :unexplained => []
+  }
+}
+
+pub fn Game.new(occasion: Occasion, seed: u32) -> Game {
+  party = host.arrange(occasion, seed)
+  formations = choreography.plan(party, occasion.minglers, seed)
+  Game { occasion, seed, party, formations, phase: :waiting }
+}
+
+pub fn Game.start_music(edit self) {
+  if @phase is :waiting { @phase = :dancing }
+}
+
+pub fn Game.stop_music(edit self) {
+  if @phase is :dancing { @phase = :guessing }
+}
+
+// The player gets one answer, and only once the music has stopped. Returns whether it was taken.
+pub fn Game.answer(edit self, answer: Guest) -> Bool {
+  claim result == (old @phase is :guessing and answer < @party.guest_count)
+  claim if result { @outcome()?.answer == answer } else { identical(self, old self) }
+  claim @party == old @party
+
+  if @phase is not :guessing or answer >= @party.guest_count { return false }
+  @phase = :over(Outcome { answer, verdict: judge(@party, answer) })
+  true
+}
+
+pub fn Game.outcome(self) -> Outcome? {
+  if @phase is :over(outcome) { outcome } else { none }
+}
+
+pub fn Game.shows_secret(self, time: F64) -> Bool {
+  // It's invisible from the first round until the player has answered.
+  claim if @phase is :guessing or (@phase is :dancing and time >= 0.0) { not result }
+
+  match @phase {
+    :waiting | :dancing => time < 0.0 and @occasion.twist != :hindsight
+    :guessing => false
+    :over(_) => true
+  }
+}
+
+pub fn Game.is_masked(self) -> Bool { @occasion.twist == :masked and @phase is :waiting | :dancing }
