@@ -2,7 +2,26 @@
 
 @palette { color: #f0c05a }
 
-:root {
+/* Gold always means the secret, and coral means the player's mistake. */
+:root, .dark {
+  color-scheme: dark;
+  --gold: #f5c95f;
+  --coral: #ff8f8f;
+  --background: #170f21;
+  --foreground: #f7f0e4;
+  --card: #241932;
+  --popover: #2d2040;
+  --muted: #33254a;
+  --secondary: #382a50;
+  --accent: #3b2c54;
+  --muted-foreground: #c3b5d1;
+  --border: #403156;
+  --primary: var(--gold);
+  --primary-foreground: #2a1a26;
   --font-heading: "Iowan Old Style", "Palatino Linotype", Palatino, Georgia, serif;
   --radius: 0.75rem;
 }
+
+h2 { font-family: var(--font-heading) }
+
+.panel { background: var(--card); border: 1px solid var(--border); border-radius: 1rem }

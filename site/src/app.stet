@@ -1,19 +1,19 @@
-import ./choreography
-import ./host
+// A game of following an invisible secret through a party where everyone whispers.
+import ./prompt { Prompt }
 import ./room { Room }
-import ./scene
-
-const party = host.arrange(:embassy, 1)
-const formations = choreography.plan(party, 4, 1)
+import ./session
 
 view Page() {
-  <main class="dark">
-    <Room
-      floor={:wide}
-      occasion={:embassy}
-      figures={scene.figures_at(party, formations, :wide, 1.5)}
-      time={1.5}
-      is_masked={false}
-    />
-  </main>
+  <div class="page dark">
+    <header>
+      <h1>"Who Has the " <em>"Secret"</em></h1>
+      <p>{session.game.occasion.title}</p>
+    </header>
+    <main>
+      <div id="stage" class="panel">
+        <Room/>
+        <Prompt/>
+      </div>
+    </main>
+  </div>
 }

@@ -1,9 +1,68 @@
-import test_tabs { css, open_tab }
+import test_tabs { css, wait }
+import ./player {
+  detail, has_stopped, heading, name_guest, open_game, play_attentively, wait_for_silence,
+}
 
-test "the room shows every guest, with a bubble for each speaker and an ear for each listener"
-    with test_tabs {
-  tab = open_tab("/")
-  expect tab.count(css(".guest")) == 10
-  expect tab.count(css(".speaking .hand-at_mouth")) == 4 and tab.count(css(".bubble")) == 4
-  expect tab.count(css(".listening .eyes-shut")) == 4 and tab.count(css(".ear")) == 4
+with test_tabs
+
+test "someone who follows the whispers that are drawn names the keeper, and goes on" {
+  tab = open_game()
+  keeper = play_attentively(tab)
+  name_guest(tab, keeper)
+  expect heading(tab) == "Yes, {keeper} has it!"
+  expect tab.texts(css(".tag")) == ["has the secret"]
+  tab.click("Next party")
+  expect tab.count(css(".guest")) == 6 and tab.is_visible("Start the music")
+}
+
+test "a guest can be named in the room, but only once, and not before the music stops" {
+  tab = open_game()
+  tab.click(css(".name", text: "Ada"))
+  keeper = play_attentively(tab)
+  wrong = if keeper == "Ada" { "Basil" } else { "Ada" }
+  tab.click(css(".name", text: wrong))
+  tab.click(css(".name", text: keeper))
+  expect heading(tab) == "Not {wrong}. {keeper} has it."
+  expect tab.texts(css(".tag")) == ["has the secret", "your answer"]
+  expect not tab.is_visible("Next party") and tab.is_visible("Play again")
+}
+
+test "the secret shows before the first round and after the answer, and never between" {
+  tab = open_game()
+  expect tab.count(css(".room .letter")) == 1
+  tab.click("Start the music")
+  wait(3s)
+  always(() => tab.count(css(".room .letter, .room .tag")) == 0, () => wait_for_silence(tab))
+  name_guest(tab, "Ada")
+  expect tab.count(css(".room .letter")) == 1
+}
+
+test "a pause holds the party where it is" {
+  tab = open_game()
+  tab.click("Start the music")
+  wait(8s)
+  tab.click("Pause")
+  wait(60s)
+  expect detail(tab) == "Round 2 of 5"
+  tab.click("Carry on")
+  wait(4s)
+  expect detail(tab) == "Round 3 of 5"
+}
+
+test "leaving the tab pauses the party" {
+  tab = open_game()
+  tab.click("Start the music")
+  wait(4s)
+  tab.hide()
+  tab.show()
+  wait(60s)
+  expect heading(tab) == "The band is waiting."
+}
+
+test "a double click on Start doesn't pause, and a late Enter doesn't name a guest" {
+  tab = open_game()
+  tab.double_click("Start the music")
+  wait_for_silence(tab)
+  tab.press("enter")
+  expect has_stopped(tab)
 }

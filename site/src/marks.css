@@ -10,3 +10,12 @@
 }
 
 @keyframes pop { from { scale: 0.4; opacity: 0 } }
+
+.letter circle { fill: var(--gold); opacity: 0.28 }
+.letter rect { fill: #ffe9a8; stroke: #8a6116; stroke-width: 1.5 }
+.letter path { fill: none; stroke: #8a6116; stroke-width: 1.5 }
+.letter .seal { fill: #c2303c; opacity: 1 }
+
+.tag path { fill: var(--coral) }
+.tag.gold path { fill: var(--gold) }
+.tag text { fill: #2a1a26; font: 700 19px var(--font-sans); text-anchor: middle }

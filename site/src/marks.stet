@@ -33,3 +33,22 @@ pub view Badge(figure: Figure) {
     }
   </g>
 }
+
+// The secret is a sealed letter.
+pub view Letter() {
+  <g class="letter">
+    <circle r="34"/>
+    <circle r="25"/>
+    <rect x="-18" y="-12" width="36" height="24" rx="3"/>
+    <path d="M-17-11L0 3L17-11"/>
+    <circle class="seal" cy="3" r="4.5"/>
+  </g>
+}
+
+// A label over a guest's head.
+pub view Tag(figure: Figure, text: Str, is_secret: Bool) {
+  <g class="tag" class.gold={is_secret} transform={translation(figure.at.moved(0.0, -160.0))}>
+    <path d="M-66-16H66A16 16 0 0 1 66 16H8L0 25L-8 16H-66A16 16 0 0 1-66-16Z"/>
+    <text y="7">{text}</text>
+  </g>
+}

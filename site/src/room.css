@@ -11,3 +11,8 @@
 }
 
 .tall .name { font-size: 21px }
+
+.marks { pointer-events: none }
+.target { fill: transparent }
+.choosing .guest { cursor: pointer }
+.choosing .guest:hover .target { fill: rgb(255 255 255 / 0.16) }

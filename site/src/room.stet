@@ -1,31 +1,73 @@
-// Draws the party as it is at one moment.
+// Draws the party as it is at this moment.
 import ./ballroom { Ballroom }
 import ./cast { name_of }
-import ./floor { Floor }
-import ./marks { Badge, Spotlight, translation }
-import ./occasions { Occasion }
+import ./marks { Badge, Letter, Spotlight, Tag, translation }
 import ./person { Person }
 import ./scene { Figure }
+import ./session
 
-pub view Room(floor: Floor, occasion: Occasion, figures: [Figure], time: F64, is_masked: Bool) {
+live game = session.game
+live is_masked = @game.is_masked()
+
+pub view Room() {
+  floor = session.floor
+
   <svg
     class="room {floor.name}"
+    class.choosing={@game.phase is :guessing}
     viewBox="0 0 {floor.width} {floor.height}"
     role="img"
-    aria-label="A ballroom with {figures.size} guests"
+    aria-label="A ballroom with {@game.party.guest_count} guests"
   >
-    <Ballroom floor={floor} occasion={occasion}/>
-    for figure in figures {
+    <Ballroom floor={floor} occasion={@game.occasion}/>
+    for figure in session.figures {
       if figure.pose == :speaking { <Spotlight speaker={figure}/> }
     }
     // Those at the back are drawn first.
-    for figure in figures.sorted_by(figure => figure.at.y) {
-      <g class="guest {figure.pose.name}" transform={translation(figure.at)}>
-        <Person figure={figure} is_masked={is_masked} time={time}/>
-        if not is_masked { <text class="name" y="27">{name_of(figure.guest)}</text> }
-      </g>
+    for figure in session.figures.sorted_by(figure => figure.at.y) {
+      <PlacedGuest figure={figure}/>
     }
-    // The badges go over everyone, so that no guest can hide one.
-    for figure in figures { <Badge figure={figure}/> }
+    // The marks go over everyone, so that no guest can hide one.
+    <g class="marks">
+      if @game.shows_secret(session.time) { <Secret/> }
+      for figure in session.figures { <Badge figure={figure}/> }
+      if session.cue is none { <Tags/> }
+    </g>
   </svg>
+}
+
+// The prompt has a button for each guest too, for those who don't use a pointer.
+view PlacedGuest(figure: Figure) {
+  <g
+    class="guest {figure.pose.name}"
+    role="presentation"
+    transform={translation(figure.at)}
+    on.click={session.answer(figure.guest)}
+  >
+    <rect class="target" x="-56" y="-140" width="112" height="176" rx="24"/>
+    <Person figure={figure} is_masked={@is_masked} time={session.time}/>
+    if not @is_masked { <text class="name" y="27">{name_of(figure.guest)}</text> }
+  </g>
+}
+
+view Secret() {
+  point = scene.secret_at(@game.party, session.figures, session.time)
+  opacity = if @game.phase is :dancing { min(-session.time, 1.0) } else { 1.0 }
+
+  <g class="secret" transform={translation(point.moved(0.0, -36.0))} opacity={opacity}><Letter/></g>
+}
+
+view Tags() {
+  if @game.phase is :waiting and @game.shows_secret(session.time) {
+    <Tag figure={session.figures[@game.party.first_keeper]} text="has the secret" is_secret={true}/>
+  } else if @game.outcome() is some(outcome) {
+    <Tag
+      figure={session.figures[@game.party.last_keeper()]}
+      text="has the secret"
+      is_secret={true}
+    />
+    if outcome.verdict is not :right {
+      <Tag figure={session.figures[outcome.answer]} text="your answer" is_secret={false}/>
+    }
+  }
 }

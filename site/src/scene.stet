@@ -81,3 +81,17 @@ fn sign(number: F64) -> F64 {
 
 // Goes from 0 to 1 with a gentle start and stop.
 pub fn eased(share: F64) -> F64 { (1.0 - (pi * share.clamp(0.0, 1.0)).cos()) / 2.0 }
+
+// The point on the floor that the secret is over. It crosses to the listener during a whisper.
+pub fn secret_at(party: Party, figures: [Figure], time: F64) -> Point {
+  if cue_at(time, party.rounds.size) is some(cue)
+      and cue.act == :whispering
+      and party.pass_in(cue.round) is some(pass) {
+    return figures[pass.speaker].at.toward(
+      figures[pass.listener].at,
+      eased(cue.progress * 2.0 - 0.5),
+    )
+  }
+
+  figures[party.keeper_after(rounds_heard(time, party.rounds.size))].at
+}

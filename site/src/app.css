@@ -1,0 +1,26 @@
+/* The room is as large as it can be while the prompt under it is still in the window. */
+.page {
+  max-width: calc(max(36rem, (100dvh - 15rem) * 1100 / 680) + 26.75rem);
+  margin-inline: auto;
+  padding: 0 1.25rem 1.25rem;
+}
+
+header { display: flex; align-items: center; gap: 1rem; height: 3.75rem }
+h1 { margin: 0; font-size: 1.7rem; white-space: nowrap }
+h1 em { color: var(--gold) }
+header p { margin: 0; color: var(--muted-foreground) }
+
+main { display: grid; grid-template-columns: minmax(0, 1fr) 23rem; align-items: start; gap: 1.25rem }
+
+#stage { position: sticky; top: 0.75rem; overflow: hidden }
+
+@media (max-width: 940px) {
+  main { grid-template-columns: minmax(0, 1fr) }
+  #stage { position: static }
+}
+
+@media (max-width: 640px) {
+  .page { padding: 0 0.5rem 0.5rem }
+  header { height: 3.25rem; gap: 0.25rem; padding-left: 0.4rem }
+  h1 { font-size: 1.35rem }
+}

@@ -1,0 +1,51 @@
+// What a player does and sees, for the page tests. These know nothing but what the page shows.
+import test_tabs { BrowserTab, becomes_true, css, open_tab, wait }
+
+pub fn open_game(address: Str = "/") -> BrowserTab {
+  tab = open_tab(address)
+  tab.set_frame_rate(5)
+  tab
+}
+
+pub fn heading(tab: BrowserTab) -> Text { tab.texts(css("#situation h2")).join("") }
+
+pub fn detail(tab: BrowserTab) -> Text { tab.texts(css("#situation p")).join("") }
+
+pub fn has_stopped(tab: BrowserTab) -> Bool { heading(tab).starts_with("The music has stopped") }
+
+pub fn wait_for_silence(tab: BrowserTab) { expect becomes_true(60s, () => has_stopped(tab)) }
+
+// Watches a party with one whisper at a time until the music stops, and lists its speakers and
+// listeners.
+pub fn watch(tab: BrowserTab) -> List<(Text, Text)> {
+  var whispers = List<(Text, Text)>(), was_whispering = false
+  while not has_stopped(tab) {
+    speaker = tab.texts(css(".speaking .name")).join("")
+    if not speaker.is_empty() and not was_whispering {
+      whispers.push((speaker, tab.texts(css(".listening .name")).join("")))
+    }
+
+    was_whispering = not speaker.is_empty()
+    wait(400ms)
+  }
+
+  whispers
+}
+
+pub fn follow(first_keeper: Str, whispers: [(Text, Text)]) -> Text {
+  var keeper: Text = first_keeper
+  for (speaker, listener) in whispers {
+    if speaker == keeper { keeper = listener }
+  }
+
+  keeper
+}
+
+// Plays a party with one whisper at a time up to the question, and returns the right answer.
+pub fn play_attentively(tab: BrowserTab) -> Text {
+  first_keeper = heading(tab).replace(" has the secret.", "")
+  tab.click("Start the music")
+  follow(first_keeper, watch(tab))
+}
+
+pub fn name_guest(tab: BrowserTab, name: Str) { tab.click(css(".suspects button", text: name)) }

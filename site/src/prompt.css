@@ -1,0 +1,28 @@
+.prompt {
+  display: flex;
+  flex-wrap: wrap;
+  align-items: center;
+  align-content: center;
+  gap: 0.75rem 1.5rem;
+  min-height: 6.5rem;
+  padding: 1rem 1.25rem;
+}
+
+hgroup { flex: 1 1 20rem; margin: 0; outline: none }
+h2 { margin: 0; font-size: 1.5rem; line-height: 1.2 }
+hgroup p { margin: 0.25rem 0 0; color: var(--muted-foreground); font-size: 1rem }
+strong, q, .right h2 { color: var(--gold) }
+q { font: italic 1.15rem var(--font-heading) }
+
+.actions { display: flex; flex-wrap: wrap; gap: 0.5rem }
+.actions button { min-height: 2.75rem; padding-inline: 1.1rem; font-size: 1rem }
+
+.suspects { display: flex; flex: 1 1 100%; flex-wrap: wrap; gap: 0.4rem }
+.suspects button { flex: 1 1 3.6rem; flex-direction: column; gap: 0; max-width: 7rem; height: auto; padding: 0.25rem }
+.suspects :global(.portrait) { width: 2.75rem; height: 2.75rem }
+
+@media (max-width: 640px) {
+  .prompt { padding: 0.9rem }
+  h2 { font-size: 1.3rem }
+  .actions, .actions button { flex: 1 1 auto }
+}

@@ -1,0 +1,115 @@
+// The strip under the room, which says what's happening and what to do next.
+import icons { Icon }
+import ./cast { character_of, name_of }
+import ./game { Outcome }
+import ./portrait { Portrait }
+import ./session
+import ./words
+
+live party = session.game.party
+live occasion = session.game.occasion
+
+pub view Prompt() {
+  <section class="prompt" aria-label="The game">
+    match session.game.phase {
+      :waiting => <Waiting/>
+      :dancing => <Dancing/>
+      :guessing => <Guessing/>
+      :over(outcome) => <Over outcome={outcome}/>
+    }
+  </section>
+}
+
+view Waiting() {
+  <hgroup id="situation">
+    match @occasion.twist {
+      :plain => {
+        <h2>"{name_of(@party.first_keeper)} has the secret."</h2>
+        <p>"It vanishes when the music starts. Follow it from whisper to whisper."</p>
+      }
+      :masked => {
+        <h2>"The guest with the letter has the secret."</h2>
+        <p>"The masks stay on until the music stops, so don’t look away."</p>
+      }
+      :hindsight => {
+        <h2>"Somebody has the secret."</h2>
+        <p>"You’ll only learn who had it first when the music stops. Remember every whisper."</p>
+      }
+    }
+  </hgroup>
+  <div class="actions">
+    <button class="primary" autofocus on.click={session.start_music()}>
+      <Icon name={icons.music}/>"Start the music"
+    </button>
+  </div>
+}
+
+view Dancing() {
+  live round = session.cue?.round else 0
+
+  <hgroup id="situation">
+    <h2>
+      if session.is_running { "Follow the secret…" } else { "The band is waiting." }
+    </h2>
+    <p>"Round {@round + 1} of {session.round_count}"</p>
+  </hgroup>
+  <div class="actions">
+    <button class.primary={not session.is_running} autofocus on.click={session.pause_or_resume()}>
+      if session.is_running {
+        <Icon name={icons.pause}/>"Pause"
+      } else {
+        <Icon name={icons.play}/>"Carry on"
+      }
+    </button>
+  </div>
+  <p class="sr-only" role="status">
+    if session.cue is some(cue) { {words.describe_round(@party.rounds[cue.round])} }
+  </p>
+}
+
+// The heading takes the focus, so that a key that was meant for Pause doesn't name a guest.
+view Guessing() {
+  <hgroup id="situation" tabindex="-1" autofocus>
+    <h2>"The music has stopped. Who has the secret?"</h2>
+    if @occasion.twist == :hindsight {
+      <p>
+        "It was handed to "
+        <strong>{name_of(@party.first_keeper)}</strong>
+        " before the first whisper."
+      </p>
+    } else {
+      <p>"Choose a guest, in the room or here."</p>
+    }
+  </hgroup>
+  <div class="suspects">
+    for guest in @party.guests() {
+      <button on.click={session.answer(guest)}>
+        <Portrait character={character_of(guest)}/>{name_of(guest)}
+      </button>
+    }
+  </div>
+}
+
+view Over(outcome: Outcome) {
+  keeper = name_of(@party.last_keeper())
+  is_right = outcome.verdict is :right
+
+  <hgroup id="situation" tabindex="-1" autofocus class={if is_right { "right" } else { "wrong" }}>
+    if is_right {
+      <h2>"Yes, {keeper} has it!"</h2>
+      <p>"And since you ask: " <q>{words.secret(session.game.seed)}</q></p>
+    } else {
+      <h2>"Not {name_of(outcome.answer)}. {keeper} has it."</h2>
+      <p>{words.explanation(outcome.verdict, outcome.answer)}</p>
+    }
+  </hgroup>
+  <div class="actions">
+    if is_right and @occasion.next() is some(next) {
+      <button class="primary" on.click={session.go_to(next)}>
+        "Next party"<Icon name={icons.arrow_right}/>
+      </button>
+    } else {
+      <button class="primary" on.click={session.go_to(@occasion)}>"Play again"</button>
+    }
+  </div>
+}

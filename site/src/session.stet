@@ -1,0 +1,85 @@
+// The game that's being played, and the clock that moves it along.
+import ./floor { Floor }
+import ./game { Game }
+import ./occasions { Occasion }
+import ./party { Guest }
+import ./scene
+import ./timing { cue_at, start_of }
+
+// The music plays for two bars before the first round, while the secret fades from sight.
+pub const opening = -2.0
+
+// A frame that takes longer than this slows the party down, so that a stall can't skip a whisper.
+const longest_frame_ms = 250.0
+
+pub var game = Game(:tea, new_seed())
+pub var floor = floor_that_fits()
+
+// These are in bars.
+pub var time = opening
+var stop_time = opening
+pub var is_running = false
+
+pub live round_count = @game.party.rounds.size
+pub live cue = cue_at(@time, @round_count)
+pub live figures = scene.figures_at(@game.party, @game.formations, @floor, @time)
+
+fn new_seed() -> u32 { u32(Random.below(1_000_000_000)) }
+
+pub fn go_to(occasion: Occasion) {
+  @game = Game(occasion, new_seed())
+  @time = opening
+  @is_running = false
+}
+
+pub fn start_music() {
+  if @game.phase is not :waiting { return }
+  @game.start_music()
+  play(opening, start_of(@round_count))
+}
+
+fn play(from: F64, to: F64) {
+  @time = from
+  @stop_time = to
+  @is_running = true
+}
+
+pub fn pause_or_resume() {
+  if @game.phase is :dancing { @is_running = not @is_running }
+}
+
+pub fn answer(guest: Guest) { _ = @game.answer(guest) }
+
+task keep_time {
+  run while @is_running
+
+  var last_frame = await Window.next_frame()
+  while @time < @stop_time {
+    now = await Window.next_frame()
+    beats = min(now - last_frame, longest_frame_ms) / 60_000.0 * @game.occasion.tempo
+    @time = min(@time + beats / 3.0, @stop_time)
+    last_frame = now
+  }
+
+  @game.stop_music()
+  @is_running = false
+}
+
+// Someone who comes back from another tab should have a moment to find her place.
+task pause_when_hidden {
+  loop {
+    await Window.wait_for(["visibilitychange"])
+    if not Window.is_visible() and @game.phase is :dancing { @is_running = false }
+  }
+}
+
+fn floor_that_fits() -> Floor {
+  if Window.matches_media("(max-width: 640px) and (orientation: portrait)") { :tall } else { :wide }
+}
+
+task follow_window_size {
+  loop {
+    await Window.wait_for(["resize"])
+    @floor = floor_that_fits()
+  }
+}

@@ -1,0 +1,55 @@
+// The sentences that tell a player what happened. Rounds are counted from 1 in them.
+import ./cast { name_of }
+import ./game { Verdict }
+import ./party { Guest, Round, Whisper }
+import ./slips { Slip }
+
+const secrets: List<Text> = [
+  "The duke’s mustache is glued on.",
+  "The swan in the pond is two geese in a coat.",
+  "Nobody here was actually invited.",
+  "The orchestra only knows the one waltz.",
+  "The countess has been the butler all along.",
+  "The family ghost is on a salary.",
+  "The admiral gets seasick in the bath.",
+  "The ambassador made up his country.",
+  "The punch is mostly soup.",
+  "The portrait in the hall came with the frame.",
+  "The baroness has never read her own memoirs.",
+  "The cat inherits everything.",
+  "The west wing is painted on.",
+  "The bishop cheats at croquet.",
+  "The prize marrow was bought in a shop.",
+  "The host went to bed an hour ago.",
+]
+
+pub fn secret(seed: u32) -> Text { secrets[Int(seed) % secrets.size] }
+
+fn whispers_to(whisper: Whisper) -> Text {
+  "{name_of(whisper.speaker)} whispers to {name_of(whisper.listener)}"
+}
+
+pub fn describe_round(round: Round) -> Text {
+  round.whispers.map(whisper => "{whispers_to(whisper)}.").join(" ")
+}
+
+pub fn explanation(verdict: Verdict, answer: Guest) -> Text {
+  match verdict {
+    :right => ""
+    :one_slip(slip) => "One slip would explain it. Perhaps you {describe_slip(slip)}."
+    :several_slips(slips) => {
+      all_of_them = slips.map(describe_slip).join(", then ")
+      "No single slip leads to {name_of(answer)}, but these {slips.size} would. Perhaps you {all_of_them}."
+    }
+    :unexplained => "Even a slip in every round wouldn’t lead to {name_of(answer)}. Perhaps you had your eye on the wrong guest."
+  }
+}
+
+fn describe_slip(slip: Slip) -> Text {
+  whisper = "{name_of(slip.whisper.speaker)}’s whisper to {name_of(slip.whisper.listener)} in round {slip.round + 1}"
+  match slip.misreading {
+    :missed => "missed {whisper}"
+    :backwards => "read {whisper} backwards"
+    :late => "thought that {whisper} came after round {slip.round + 2}"
+  }
+}
