@@ -18,6 +18,7 @@
 .skirting { fill: #000; opacity: 0.25 }
 .floor { fill: var(--floor) }
 .tiles { fill: #fff; opacity: 0.06 }
+.inlay { fill: rgb(255 235 200 / 0.03); stroke: rgb(216 181 112 / 0.25); stroke-width: 2 }
 .curtain { fill: var(--curtain) }
 .trees { fill: var(--trees) }
 .moon { fill: var(--moon) }

@@ -21,6 +21,7 @@ pub view Ballroom(floor: Floor, occasion: Occasion) {
     </defs>
     <rect class="floor" width={floor.width} height={floor.height}/>
     <path class="tiles" d={checkerboard(floor)}/>
+    <Inlay floor={floor}/>
     <rect class="wall" width={floor.width} height={floor.wall_height}/>
     <rect class="skirting" y={floor.wall_height - 34.0} width={floor.width} height="34"/>
     <path
@@ -35,6 +36,22 @@ pub view Ballroom(floor: Floor, occasion: Occasion) {
     }
     <rect width={floor.width} height={floor.height} fill="url(#gloom)"/>
   </g>
+}
+
+// Two rings that mark out the middle of the floor.
+view Inlay(floor: Floor) {
+  depth = floor.height - floor.wall_height
+
+  for size in [40, 43] {
+    share = F64(size) / 100.0
+    <ellipse
+      class="inlay"
+      cx={floor.width / 2.0}
+      cy={floor.wall_height + depth * 0.52}
+      rx={floor.width * share}
+      ry={depth * share}
+    />
+  }
 }
 
 view ArchedWindow(has_moon: Bool) {

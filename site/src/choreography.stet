@@ -1,7 +1,7 @@
 // Where everyone stands between rounds. It takes no notice of who has the secret, so nothing about
 // a guest's movements can give her away.
 import random { Rng }
-import ./floor { Spot, spots }
+import ./floor { Spot, spots_for }
 import ./party { Guest, Party, Round }
 
 // Each guest's spot, by her number.
@@ -10,7 +10,7 @@ pub type Formation = List<Spot>
 // Returns the formation at the start, and the one after each round.
 pub fn plan(party: Party, minglers: Int, seed: u32) -> List<Formation> {
   var rng = random.stream(seed, 1)
-  var formations: List<Formation> = [rng.sample(spots, party.guest_count)]
+  var formations: List<Formation> = [rng.sample(spots_for(party.guest_count), party.guest_count)]
   for index, round in party.rounds {
     others = party.guests().filter(guest => round.whispers.all(whisper => whisper.speaker != guest))
     wandering = rng.sample(others, minglers.clamp(0, others.size))
@@ -24,7 +24,8 @@ pub fn plan(party: Party, minglers: Int, seed: u32) -> List<Formation> {
 fn regroup(before: Formation, round: Round, wandering: [Guest], edit rng: Rng) -> Formation {
   var moves = wandering.map(guest => (guest, before[guest]))
   for whisper in round.whispers { moves.push((whisper.speaker, before[whisper.listener])) }
-  var free = spots.filter(spot => not before.has(spot)) + moves.map(((guest, _)) => before[guest])
+  var free = spots_for(before.size).filter(spot => not before.has(spot))
+    + moves.map(((guest, _)) => before[guest])
   rng.shuffle(edit free)
 
   var after = before

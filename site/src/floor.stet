@@ -13,8 +13,13 @@ pub fn Point.distance_to(self, other: Point) -> F64 { (other.x - @x).hypot(other
 // `along` counts down the long side of the floor, and `across` down the short one.
 pub data Spot { along: Int, across: Int }
 
-pub const spots: List<Spot> =
-  List.filled_by(12, index => Spot { along: index % 4, across: index / 4 })
+const spots: List<Spot> = List.filled_by(12, index => Spot { along: index % 4, across: index / 4 })
+
+// A small party keeps to the middle of the floor, with two spots to spare.
+pub fn spots_for(guest_count: Size) -> List<Spot> {
+  from_middle = spots.sorted_by(spot => (spot.along is 0 | 3, spot.across != 1))
+  from_middle[..min(guest_count + 2, spots.size)]
+}
 
 pub fn Spot.steps_to(self, other: Spot) -> Int {
   (other.along - @along).abs() + (other.across - @across).abs()
