@@ -12,6 +12,7 @@ header p { margin: 0; color: var(--muted-foreground) }
 
 main { display: grid; grid-template-columns: minmax(0, 1fr) 23rem; align-items: start; gap: 1.25rem }
 
+aside { display: grid; grid-template-columns: minmax(0, 1fr); gap: 0.75rem }
 #stage { position: sticky; top: 0.75rem; overflow: hidden }
 
 @media (max-width: 940px) {

@@ -1,4 +1,6 @@
 // A game of following an invisible secret through a party where everyone whispers.
+import ./guide { Guide }
+import ./invitations { Invitations }
 import ./prompt { Prompt }
 import ./room { Room }
 import ./session
@@ -14,6 +16,10 @@ view Page() {
         <Room/>
         <Prompt/>
       </div>
+      <aside>
+        <Guide/>
+        <Invitations/>
+      </aside>
     </main>
   </div>
 }

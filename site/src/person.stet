@@ -73,7 +73,7 @@ view MaskedBody(pose: Pose) {
     stroke-width="1.5"
   />
   <path d="M2-70L10 2H-4Z" fill="#a3305c"/>
-  <g transform="translate(0 -94)"><MaskedHead pose={pose}/></g>
+  <g class="masked" transform="translate(0 -94)"><MaskedHead pose={pose}/></g>
   <Arms hand={pose.hand} sleeve={cloak_color}/>
 }
 

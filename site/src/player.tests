@@ -49,3 +49,5 @@ pub fn play_attentively(tab: BrowserTab) -> Text {
 }
 
 pub fn name_guest(tab: BrowserTab, name: Str) { tab.click(css(".suspects button", text: name)) }
+
+pub fn accept_invitation(tab: BrowserTab, title: Str) { tab.click(css("nav strong", text: title)) }

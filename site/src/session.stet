@@ -1,9 +1,11 @@
 // The game that's being played, and the clock that moves it along.
+import storage
 import ./floor { Floor }
 import ./game { Game }
 import ./occasions { Occasion }
 import ./party { Guest }
 import ./scene
+import ./scores { Scores }
 import ./timing { cue_at, start_of }
 
 // The music plays for two bars before the first round, while the secret fades from sight.
@@ -12,7 +14,10 @@ pub const opening = -2.0
 // A frame that takes longer than this slows the party down, so that a stall can't skip a whisper.
 const longest_frame_ms = 250.0
 
-pub var game = Game(:tea, new_seed())
+live saved_scores = storage.slot("scores", Scores {})
+pub live scores = @saved_scores.value
+
+pub var game = Game(@scores.next_to_win(), new_seed())
 pub var floor = floor_that_fits()
 
 // These are in bars.
@@ -48,7 +53,12 @@ pub fn pause_or_resume() {
   if @game.phase is :dancing { @is_running = not @is_running }
 }
 
-pub fn answer(guest: Guest) { _ = @game.answer(guest) }
+pub fn answer(guest: Guest) {
+  if not @game.answer(guest) { return }
+  occasion = @game.occasion
+  is_won = @game.outcome()?.verdict == :right
+  @saved_scores.change(it => it.record(occasion, is_won))
+}
 
 task keep_time {
   run while @is_running
