@@ -1,15 +1,21 @@
 // A game of following an invisible secret through a party where everyone whispers.
+import site
+import widgets/toasts
 import ./guide { Guide }
 import ./invitations { Invitations }
 import ./prompt { Prompt }
 import ./room { Room }
 import ./session
+import ./toolbar { Toolbar }
+
+const config = site.Config { base: "./" }
 
 view Page() {
   <div class="page dark">
     <header>
       <h1>"Who Has the " <em>"Secret"</em></h1>
-      <p>{session.game.occasion.title}</p>
+      <p class="wide-only">{session.game.occasion.title}</p>
+      <Toolbar/>
     </header>
     <main>
       <div id="stage" class="panel">
@@ -21,5 +27,6 @@ view Page() {
         <Invitations/>
       </aside>
     </main>
+    <toasts.ToastList/>
   </div>
 }

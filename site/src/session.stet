@@ -1,7 +1,9 @@
 // The game that's being played, and the clock that moves it along.
+import router
 import storage
 import ./floor { Floor }
 import ./game { Game }
+import ./links
 import ./occasions { Occasion }
 import ./party { Guest }
 import ./scene
@@ -17,7 +19,7 @@ const longest_frame_ms = 250.0
 live saved_scores = storage.slot("scores", Scores {})
 pub live scores = @saved_scores.value
 
-pub var game = Game(@scores.next_to_win(), new_seed())
+pub var game = first_game()
 pub var floor = floor_that_fits()
 
 // These are in bars.
@@ -31,7 +33,18 @@ pub live figures = scene.figures_at(@game.party, @game.formations, @floor, @time
 
 fn new_seed() -> u32 { u32(Random.below(1_000_000_000)) }
 
+fn first_game() -> Game {
+  linked = links.linked_game(router.query("party") else "", router.query("seed") else "")
+  linked else Game(@scores.next_to_win(), new_seed())
+}
+
+// Once a linked party is over, a reload shouldn't bring it back.
+fn forget_link() {
+  if router.query("seed") is not none { router.replace("?") }
+}
+
 pub fn go_to(occasion: Occasion) {
+  forget_link()
   @game = Game(occasion, new_seed())
   @time = opening
   @is_running = false
@@ -55,6 +68,7 @@ pub fn pause_or_resume() {
 
 pub fn answer(guest: Guest) {
   if not @game.answer(guest) { return }
+  forget_link()
   occasion = @game.occasion
   is_won = @game.outcome()?.verdict == :right
   @saved_scores.change(it => it.record(occasion, is_won))

@@ -1,0 +1,39 @@
+import test_tabs { css, open_tab }
+import ./player { heading, name_guest, open_game, wait_for_silence, watch }
+
+test "a link replaces whatever query the address had" {
+  expect link_to(Game(:supper, 42), "https://example.com/secret/?party=tea&seed=1#top")
+    == "https://example.com/secret/?party=supper&seed=42"
+}
+
+test "a friend who opens the link sees the same whispers" with test_tabs {
+  tab = open_game()
+  tab.click("Challenge a friend")
+  expect tab.is_visible("Link copied. It opens this very party.")
+  link = tab.copied() else ""
+  expect link.starts_with("http")
+  friend = open_tab("/?{link.cut('?').1 else ""}", browser: "friend")
+  friend.set_frame_rate(5)
+  expect heading(friend) == heading(tab)
+  tab.click("Start the music")
+  whispers = watch(tab)
+  friend.click("Start the music")
+  expect watch(friend) == whispers and whispers.size == 5
+}
+
+test "a linked party can't be won by reloading once its answer is known" with test_tabs {
+  tab = open_game("/?party=embassy&seed=5")
+  expect tab.count(css(".guest")) == 10
+  tab.click("Start the music")
+  wait_for_silence(tab)
+  name_guest(tab, "Ada")
+  expect not tab.address().contains("seed")
+}
+
+test "a damaged link opens the page as usual" with test_tabs {
+  for query in [
+    "party=rave&seed=1", "party=embassy&seed=-1", "party=embassy&seed=4294967296", "party=embassy",
+  ] {
+    expect open_game("/?{query}").texts(css("nav [aria-current=true] strong")) == ["Afternoon Tea"]
+  }
+}
