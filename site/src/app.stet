@@ -6,6 +6,7 @@ import ./invitations { Invitations }
 import ./prompt { Prompt }
 import ./room { Room }
 import ./session
+import ./timeline { Timeline }
 import ./toolbar { Toolbar }
 
 const config = site.Config { base: "./" }
@@ -23,7 +24,11 @@ view Page() {
         <Prompt/>
       </div>
       <aside>
-        <Guide/>
+        if session.game.outcome() is some(outcome) {
+          <Timeline party={session.game.party} outcome={outcome}/>
+        } else {
+          <Guide/>
+        }
         <Invitations/>
       </aside>
     </main>

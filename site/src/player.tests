@@ -51,3 +51,20 @@ pub fn play_attentively(tab: BrowserTab) -> Text {
 pub fn name_guest(tab: BrowserTab, name: Str) { tab.click(css(".suspects button", text: name)) }
 
 pub fn accept_invitation(tab: BrowserTab, title: Str) { tab.click(css("nav strong", text: title)) }
+
+// Plays the party that the tests have worked out by hand, and names this guest. Ada starts with the
+// secret, and the starred whispers carry it.
+//
+//   1  Ada > Esme *     Basil > Dev
+//   2  Felix > Basil    Cleo > Dev
+//   3  Esme > Ada *     Dev > Felix
+//   4  Ada > Dev *      Basil > Esme
+//   5  Dev > Cleo *     Esme > Ada
+//   6  Dev > Esme       Ada > Cleo
+pub fn answer_known_party(name: Str) -> BrowserTab {
+  tab = open_game("/?party=garden&seed=2")
+  tab.click("Start the music")
+  wait_for_silence(tab)
+  name_guest(tab, name)
+  tab
+}

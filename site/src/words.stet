@@ -25,6 +25,8 @@ const secrets: List<Text> = [
 
 pub fn secret(seed: u32) -> Text { secrets[Int(seed) % secrets.size] }
 
+pub fn chain(keepers: [Guest]) -> Text { keepers.map(name_of).join(" → ") }
+
 fn whispers_to(whisper: Whisper) -> Text {
   "{name_of(whisper.speaker)} whispers to {name_of(whisper.listener)}"
 }

@@ -1,0 +1,116 @@
+import test_tabs { BrowserTab, css }
+import ./player { answer_known_party, detail, heading, name_guest, open_game, wait_for_silence }
+
+with test_tabs
+
+fn number(tab: BrowserTab, selector: Str, attribute: Str) -> F64 {
+  tab.attribute(css(selector), attribute)?.to_float() else panic("{selector} has no {attribute}")
+}
+
+// The initial of the guest whose head is over this point.
+fn column_at(tab: BrowserTab, x: F64) -> Text {
+  for index, name in tab.texts(css(".heads text")) {
+    if (translated_x(tab, ".heads > g:nth-of-type({index + 1})") - x).abs() < 7.0 {
+      return name[..1]
+    }
+  }
+
+  "?"
+}
+
+fn translated_x(tab: BrowserTab, selector: Str) -> F64 {
+  transform = tab.attribute(css(selector), "transform") else ""
+  transform.replace("translate(", "").cut(' ').0.to_float() else panic("{selector} isn't placed")
+}
+
+fn band(round: Int) -> Text { ".band:nth-of-type({round})" }
+
+fn ends_of(tab: BrowserTab, arrow: Str) -> Text {
+  column_at(tab, number(tab, "{arrow} circle", "cx"))
+    + column_at(tab, number(tab, "{arrow} line", "x2"))
+}
+
+// The arrows in a round, with a star on the one that's drawn as a pass.
+fn arrows_in(tab: BrowserTab, round: Int) -> Text {
+  List
+    .filled_by(tab.count(css("{band(round)} .arrow")), index => {
+      arrow = "{band(round)} .arrow:nth-of-type({index + 1})"
+      ends_of(tab, arrow) + "*".repeat(tab.count(css("{arrow}.pass")))
+    })
+    .sorted()
+    .join(" ")
+}
+
+// The columns that a trail visits in each round, or a dash where it isn't drawn.
+fn drawn_trail(tab: BrowserTab, kind: Str) -> Text {
+  List
+    .filled_by(6, index => {
+      path = css("{band(index + 1)} .trail.{kind}")
+      if tab.count(path) == 0 { return "-" }
+      stops =
+        (tab.attribute(path, "d") else "").replace("V", " ").replace("M", "H").split('H').list()
+      stops.filter_map(stop => stop.cut(' ').0.to_float()).map(x => column_at(tab, x)).join("")
+    })
+    .join(" ")
+}
+
+test "the timeline draws every whisper, and the true chain through them" {
+  tab = answer_known_party("Cleo")
+  expect heading(tab) == "Yes, Cleo has it!"
+  expect detail(tab) == "And since you ask: Nobody here was actually invited."
+  expect tab.texts(css(".timeline dd")) == ["Ada → Esme → Ada → Dev → Cleo"]
+  expect List.filled_by(6, index => arrows_in(tab, index + 1))
+    == ["AE* BD", "CD FB", "DF EA*", "AD* BE", "DC* EA", "AC DE"]
+  expect drawn_trail(tab, "true") == "AE E EA AD DC C"
+  expect drawn_trail(tab, "supposed") == "- - - - - -"
+  expect tab.count(css(".blamed")) == 0 and tab.count(css(".ends .supposed")) == 0
+}
+
+test "a missed pass is blamed, and its trail ends at the answer" {
+  tab = answer_known_party("Esme")
+  expect heading(tab) == "Not Esme. Cleo has it."
+  expect detail(tab)
+    == "One slip would explain it. Perhaps you missed Dev’s whisper to Cleo in round 5."
+  expect tab.texts(css(".timeline dd"))[1] == "Ada → Esme → Ada → Dev → Esme"
+  expect drawn_trail(tab, "supposed") == "- - - - D DE"
+  expect tab.texts(css(".label")) == ["missed?"]
+  expect ends_of(tab, "{band(5)} .arrow:has(.blamed)") == "DC"
+  expect column_at(tab, translated_x(tab, ".ends .true")) == "C"
+  expect column_at(tab, translated_x(tab, ".ends .supposed")) == "E"
+}
+
+test "a whisper that was read backwards is blamed" {
+  tab = answer_known_party("Ada")
+  expect detail(tab)
+    == "One slip would explain it. Perhaps you read Ada’s whisper to Cleo in round 6 backwards."
+  expect drawn_trail(tab, "supposed") == "- - - - - CA"
+  expect tab.texts(css("{band(6)} .label")) == ["backwards?"]
+}
+
+test "a whisper that was placed too late is blamed" {
+  tab = answer_known_party("Felix")
+  expect detail(tab)
+    == "One slip would explain it. Perhaps you thought that Dev’s whisper to Felix in round 3 came after round 4."
+  expect tab.texts(css(".timeline dd"))[1] == "Ada → Esme → Ada → Dev → Felix"
+  expect drawn_trail(tab, "supposed") == "- - - ADF F F"
+  expect tab.texts(css("{band(3)} .label")) == ["out of order?"]
+}
+
+test "if no one whisper would do, the page says so and blames the fewest that would" {
+  tab = answer_known_party("Dev")
+  expect detail(tab)
+    == "No single slip leads to Dev, but these 2 would. Perhaps you missed Dev’s whisper to Cleo in round 5, then missed Dev’s whisper to Esme in round 6."
+  expect drawn_trail(tab, "supposed") == "- - - - D D"
+  expect tab.count(css(".blamed")) == 2
+}
+
+// Basil is never whispered to at this party, and only speaks to guests whom the secret can't have
+// reached.
+test "an answer that no slips explain is blamed on nothing" {
+  tab = open_game("/?party=garden&seed=3")
+  tab.click("Start the music")
+  wait_for_silence(tab)
+  name_guest(tab, "Basil")
+  expect detail(tab).starts_with("Even a slip in every round wouldn’t lead to Basil.")
+  expect tab.count(css(".blamed")) == 0 and tab.count(css(".timeline dd")) == 1
+}
