@@ -17,7 +17,7 @@ aside { display: grid; grid-template-columns: minmax(0, 1fr); gap: 0.75rem }
 
 @media (max-width: 940px) {
   main { grid-template-columns: minmax(0, 1fr) }
-  #stage { position: static }
+  #stage { position: relative; top: 0 }
 }
 
 @media (max-width: 640px) {

@@ -1,6 +1,7 @@
 // A game of following an invisible secret through a party where everyone whispers.
 import site
 import widgets/toasts
+import ./caption { Caption }
 import ./guide { Guide }
 import ./invitations { Invitations }
 import ./prompt { Prompt }
@@ -21,6 +22,7 @@ view Page() {
     <main>
       <div id="stage" class="panel">
         <Room/>
+        <Caption/>
         <Prompt/>
       </div>
       <aside>

@@ -1,6 +1,7 @@
 import test_tabs { css, wait }
 import ./player {
-  detail, has_stopped, heading, name_guest, open_game, play_attentively, wait_for_silence,
+  detail, has_stopped, heading, holder_of, name_guest, open_game, play_attentively,
+  wait_for_silence,
 }
 
 with test_tabs
@@ -29,10 +30,13 @@ test "a guest can be named in the room, but only once, and not before the music 
 
 test "the secret shows before the first round and after the answer, and never between" {
   tab = open_game()
-  expect tab.count(css(".room .letter")) == 1
+  expect heading(tab) == "{holder_of(tab, ".secret")} has the secret."
   tab.click("Start the music")
   wait(3s)
-  always(() => tab.count(css(".room .letter, .room .tag")) == 0, () => wait_for_silence(tab))
+  always(
+    () => tab.count(css(".room .letter, .room .tag, .false-letter, .caption p")) == 0,
+    () => wait_for_silence(tab),
+  )
   name_guest(tab, "Ada")
   expect tab.count(css(".room .letter")) == 1
 }

@@ -88,6 +88,9 @@ pub fn Game.outcome(self) -> Outcome? {
   if @phase is :over(outcome) { outcome } else { none }
 }
 
+// The slips that the player's answer is blamed on.
+pub fn Game.slips(self) -> List<Slip> { @outcome()?.verdict.slips() else [] }
+
 pub fn Game.shows_secret(self, time: F64) -> Bool {
   // It's invisible from the first round until the player has answered.
   claim if @phase is :guessing or (@phase is :dancing and time >= 0.0) { not result }

@@ -16,6 +16,9 @@
 .letter path { fill: none; stroke: #8a6116; stroke-width: 1.5 }
 .letter .seal { fill: #c2303c; opacity: 1 }
 
+.false-letter rect { fill: #2a1a26; stroke: var(--coral); stroke-width: 2.5; stroke-dasharray: 5 3 }
+.false-letter text { fill: var(--coral); font: 700 22px var(--font-sans); text-anchor: middle }
+
 .tag path { fill: var(--coral) }
 .tag.gold path { fill: var(--gold) }
 .tag text { fill: #2a1a26; font: 700 19px var(--font-sans); text-anchor: middle }

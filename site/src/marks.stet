@@ -45,6 +45,13 @@ pub view Letter() {
   </g>
 }
 
+pub view FalseLetter() {
+  <g class="false-letter">
+    <rect x="-19" y="-14" width="38" height="28" rx="3"/>
+    <text y="8">"?"</text>
+  </g>
+}
+
 // A label over a guest's head.
 pub view Tag(figure: Figure, text: Str, is_secret: Bool) {
   <g class="tag" class.gold={is_secret} transform={translation(figure.at.moved(0.0, -160.0))}>

@@ -68,3 +68,12 @@ pub fn answer_known_party(name: Str) -> BrowserTab {
   name_guest(tab, name)
   tab
 }
+
+// The guest who is drawn holding a mark, such as ".secret".
+pub fn holder_of(tab: BrowserTab, mark: Str) -> Text {
+  if tab.count(css(mark)) == 0 { return "nobody" }
+  place = (tab.attribute(css(mark), "transform") else "").replace("translate(", "").replace(")", "")
+  (x, y) = place.cut(' ')
+  feet = (y?.to_float() else 0.0) + 36.0
+  tab.texts(css(".guest[transform='translate({x} {feet.to_fixed(1)})'] .name")).join(" and ")
+}

@@ -7,6 +7,7 @@ import ./session
 import ./words
 
 live party = session.game.party
+live slips = session.game.slips()
 live occasion = session.game.occasion
 
 pub view Prompt() {
@@ -104,6 +105,11 @@ view Over(outcome: Outcome) {
     }
   </hgroup>
   <div class="actions">
+    if not @slips.is_empty() {
+      <button on.click={session.replay_slips()}>
+        <Icon name={icons.eye}/>if @slips.size == 1 { "Watch the slip" } else { "Watch the slips" }
+      </button>
+    }
     if is_right and @occasion.next() is some(next) {
       <button class="primary" on.click={session.go_to(next)}>
         "Next party"<Icon name={icons.arrow_right}/>

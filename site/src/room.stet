@@ -1,10 +1,12 @@
 // Draws the party as it is at this moment.
 import ./ballroom { Ballroom }
 import ./cast { name_of }
-import ./marks { Badge, Letter, Spotlight, Tag, translation }
+import ./marks { Badge, FalseLetter, Letter, Spotlight, Tag, translation }
 import ./person { Person }
 import ./scene { Figure }
 import ./session
+import ./slips
+import ./timing { rounds_heard }
 
 live game = session.game
 live is_masked = @game.is_masked()
@@ -30,6 +32,7 @@ pub view Room() {
     // The marks go over everyone, so that no guest can hide one.
     <g class="marks">
       if @game.shows_secret(session.time) { <Secret/> }
+      <SupposedSecret/>
       for figure in session.figures { <Badge figure={figure}/> }
       if session.cue is none { <Tags/> }
     </g>
@@ -55,6 +58,22 @@ view Secret() {
   opacity = if @game.phase is :dancing { min(-session.time, 1.0) } else { 1.0 }
 
   <g class="secret" transform={translation(point.moved(0.0, -36.0))} opacity={opacity}><Letter/></g>
+}
+
+// Once a slip has led the player astray, this shows whom she'd have been following.
+view SupposedSecret() {
+  live believed = slips.beliefs(@game.party, @game.slips())
+  live heard = rounds_heard(session.time, session.round_count)
+  live keeper = @believed[@heard].keeper
+
+  if @keeper != @game.party.keeper_after(@heard) {
+    <g
+      class="supposed-secret"
+      transform={translation(session.figures[@keeper].at.moved(0.0, -36.0))}
+    >
+      <FalseLetter/>
+    </g>
+  }
 }
 
 view Tags() {

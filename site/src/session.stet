@@ -8,7 +8,7 @@ import ./occasions { Occasion }
 import ./party { Guest }
 import ./scene
 import ./scores { Scores }
-import ./timing { cue_at, start_of }
+import ./timing { Cue, cue_at, start_of }
 
 // The music plays for two bars before the first round, while the secret fades from sight.
 pub const opening = -2.0
@@ -63,7 +63,26 @@ fn play(from: F64, to: F64) {
 }
 
 pub fn pause_or_resume() {
-  if @game.phase is :dancing { @is_running = not @is_running }
+  match @game.phase {
+    :dancing => @is_running = not @is_running
+    :over(_) if @is_running => @is_running = false
+    :over(_) => play(if @cue is none { 0.0 } else { @time }, start_of(@round_count))
+    :waiting | :guessing => {}
+  }
+}
+
+// The replay stops in the last round's whisper, just after the secret has crossed.
+pub fn replay(first: Int, last: Int) {
+  if @game.phase is not :over(_) { return }
+  play(start_of(first), Cue { round: last, act: :whispering, progress: 0.8 }.time())
+}
+
+// A whisper that was placed too late only makes sense beside the round that came after it.
+pub fn replay_slips() {
+  slips = @game.slips()
+  first = slips.first() else return
+  last = slips.last() else return
+  replay(first.round, if last.misreading == :late { last.round + 1 } else { last.round })
 }
 
 pub fn answer(guest: Guest) {

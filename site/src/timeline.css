@@ -1,5 +1,7 @@
 .timeline { padding: 0.9rem 0.75rem 0.6rem }
-h2 { margin: 0 0.35rem; font-size: 1.15rem }
+header { display: flex; align-items: center; justify-content: space-between; margin-inline: 0.35rem }
+h2 { margin: 0; font-size: 1.15rem }
+p { margin: 0.4rem 0.35rem 0; color: var(--muted-foreground); font-size: 0.85rem }
 svg { display: block; width: 100%; overflow: visible }
 text { font: 600 10.5px var(--font-sans); text-anchor: middle }
 
@@ -13,8 +15,10 @@ dt.supposed::before { border-top-style: dotted }
 dd { margin: 0 0 0 1.75rem }
 
 .heads { position: sticky; top: 0; z-index: 1; background: var(--card) }
-.band { display: block; width: 100%; border-radius: 0.4rem }
+.band { display: block; width: 100%; padding: 0; border-radius: 0.4rem }
 .band:nth-of-type(odd) { background: rgb(255 255 255 / 0.04) }
+.band:hover { background: rgb(255 255 255 / 0.09) }
+.band[aria-current="step"] { background: rgb(255 255 255 / 0.15) }
 .number { fill: var(--muted-foreground) }
 .column { opacity: 0.25 }
 

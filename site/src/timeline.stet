@@ -1,13 +1,17 @@
 // The timeline of all the whispers, with the secret's true trail and the one that a slip would
 // give.
+import icons { Icon }
 import ./cast { character_of }
 import ./chart { Arrow, column_x }
 import ./game { Outcome }
 import ./party { Guest, Party }
 import ./portrait { Head }
+import ./session
 import ./slips { Misreading, Slip }
 import ./trails { Leg, keepers_on, trail }
 import ./words
+
+live shown_round = session.cue?.round
 
 pub view Timeline(party: Party, outcome: Outcome) {
   live slips = outcome.verdict.slips()
@@ -15,7 +19,10 @@ pub view Timeline(party: Party, outcome: Outcome) {
   live supposed = trail(party, @slips)
 
   <section class="panel timeline">
-    <h2>"Every whisper"</h2>
+    <header>
+      <h2>"Every whisper"</h2>
+      <ReplayButton/>
+    </header>
     <dl>
       <dt class="true">"The true chain"</dt>
       <dd>{words.chain(party.chain())}</dd>
@@ -37,7 +44,25 @@ pub view Timeline(party: Party, outcome: Outcome) {
       />
     }
     <Ends party={party} answer={outcome.answer}/>
+    <p>"Choose a round to see it again, with the secret showing."</p>
   </section>
+}
+
+view ReplayButton() {
+  <button
+    class="small"
+    on.click={
+      session.pause_or_resume()
+      Window.scroll_into_view("stage")
+    }
+  >
+    if session.is_running {
+      <Icon name={icons.pause}/>"Pause"
+    } else {
+      <Icon name={icons.play}/>
+      if session.cue is none { "Replay" } else { "Play on" }
+    }
+  </button>
 }
 
 view Heads(party: Party) {
@@ -55,9 +80,13 @@ view Heads(party: Party) {
 view RoundBand(party: Party, round: Int, slips: [Slip], truth: Leg, supposed: Leg) {
   band = chart.band_of(party, round, slips)
 
-  <div
-    class="band"
-    role="img"
+  <button
+    class="plain band"
+    aria-current={if @shown_round == round { "step" } else { "false" }}
+    on.click={
+      session.replay(round, round)
+      Window.scroll_into_view("stage")
+    }
     aria-label="Round {round + 1}. {words.describe_round(party.rounds[round])}"
   >
     <svg viewBox="0 0 {chart.width} {band.height}" aria-hidden="true">
@@ -75,7 +104,7 @@ view RoundBand(party: Party, round: Int, slips: [Slip], truth: Leg, supposed: Le
       <path class="trail true" d={chart.outline_of(truth, band, party)}/>
       for arrow in band.arrows { <WhisperArrow arrow={arrow} party={party}/> }
     </svg>
-  </div>
+  </button>
 }
 
 table label_of(misreading: Misreading) -> Str {

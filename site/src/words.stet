@@ -1,7 +1,8 @@
 // The sentences that tell a player what happened. Rounds are counted from 1 in them.
 import ./cast { name_of }
 import ./game { Verdict }
-import ./party { Guest, Round, Whisper }
+import ./party { Guest, Party, Round, Whisper }
+import ./poses { whisper_with }
 import ./slips { Slip }
 
 const secrets: List<Text> = [
@@ -35,6 +36,20 @@ pub fn describe_round(round: Round) -> Text {
   round.whispers.map(whisper => "{whispers_to(whisper)}.").join(" ")
 }
 
+// What a round does to the secret.
+pub fn narrate(party: Party, round: Int) -> Text {
+  keeper = party.keeper_after(round)
+  name = name_of(keeper)
+  some(whisper) = whisper_with(party.rounds[round], keeper)
+    else return "{name} isn’t in a whisper, and keeps the secret."
+
+  if whisper.speaker == keeper {
+    return "{name} passes the secret to {name_of(whisper.listener)}."
+  }
+
+  "{name} only listens to {name_of(whisper.speaker)}, and keeps the secret."
+}
+
 pub fn explanation(verdict: Verdict, answer: Guest) -> Text {
   match verdict {
     :right => ""
@@ -47,7 +62,7 @@ pub fn explanation(verdict: Verdict, answer: Guest) -> Text {
   }
 }
 
-fn describe_slip(slip: Slip) -> Text {
+pub fn describe_slip(slip: Slip) -> Text {
   whisper = "{name_of(slip.whisper.speaker)}’s whisper to {name_of(slip.whisper.listener)} in round {slip.round + 1}"
   match slip.misreading {
     :missed => "missed {whisper}"

@@ -1,0 +1,73 @@
+import test_tabs { BrowserTab, css, wait }
+import ./player { answer_known_party, heading, holder_of }
+
+with test_tabs
+
+fn caption(tab: BrowserTab) -> List<Text> { tab.texts(css(".caption p")) }
+
+fn replay_round(tab: BrowserTab, round: Int) {
+  tab.click(css(".band:nth-of-type({round})"))
+  wait(5s)
+}
+
+test "choosing a round replays it, and stops on its whispers with the secret showing" {
+  tab = answer_known_party("Cleo")
+  expect holder_of(tab, ".secret") == "Cleo" and caption(tab) == []
+  replay_round(tab, 4)
+  expect caption(tab) == ["Round 4. Ada passes the secret to Dev."]
+  expect tab.texts(css(".speaking .name")).sorted() == ["Ada", "Basil"]
+  expect tab.texts(css(".listening .name")).sorted() == ["Dev", "Esme"]
+  expect holder_of(tab, ".secret") == "Dev"
+  expect tab.texts(css("[aria-current=step] .number")) == ["4"]
+  replay_round(tab, 2)
+  expect caption(tab) == ["Round 2. Esme isn’t in a whisper, and keeps the secret."]
+  expect holder_of(tab, ".secret") == "Esme"
+  replay_round(tab, 6)
+  expect caption(tab) == ["Round 6. Cleo only listens to Ada, and keeps the secret."]
+  expect holder_of(tab, ".secret") == "Cleo" and holder_of(tab, ".supposed-secret") == "nobody"
+}
+
+test "watching the slip shows the secret going one way, and the player the other" {
+  tab = answer_known_party("Esme")
+  expect holder_of(tab, ".supposed-secret") == "Esme"
+  tab.click("Watch the slip")
+  expect holder_of(tab, ".secret") == "Dev" and holder_of(tab, ".supposed-secret") == "nobody"
+  wait(5s)
+  expect caption(tab) == [
+    "Round 5. Dev passes the secret to Cleo.",
+    "Perhaps you missed Dev’s whisper to Cleo in round 5.",
+  ]
+  expect holder_of(tab, ".secret") == "Cleo" and holder_of(tab, ".supposed-secret") == "Dev"
+}
+
+test "a slip over the order is replayed with both of its rounds" {
+  tab = answer_known_party("Felix")
+  tab.click("Watch the slip")
+  expect caption(tab)[0].starts_with("Round 3.")
+  wait(10s)
+  expect caption(tab)[0].starts_with("Round 4.")
+  expect holder_of(tab, ".secret") == "Dev" and holder_of(tab, ".supposed-secret") == "Felix"
+}
+
+test "a whole replay can be paused, always shows one secret, and leaves the verdict alone" {
+  tab = answer_known_party("Esme")
+  tab.click("Replay")
+  wait(5s)
+  tab.click("Pause")
+  wait(30s)
+  expect caption(tab)[0].starts_with("Round 2.")
+  tab.click("Play on")
+  always(() => tab.count(css(".secret")) == 1, () => wait(17s))
+  expect tab.is_visible("Replay") and heading(tab) == "Not Esme. Cleo has it."
+  expect tab.texts(css(".score")) == ["0 of 1 right"]
+}
+
+test "starting another party in the middle of a replay doesn't start its music" {
+  tab = answer_known_party("Esme")
+  tab.click("Replay")
+  wait(5s)
+  tab.click("Play again")
+  wait(30s)
+  expect tab.is_visible("Start the music") and caption(tab) == []
+  expect holder_of(tab, ".supposed-secret") == "nobody"
+}
