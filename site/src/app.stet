@@ -16,7 +16,7 @@ view Page() {
   <div class="page dark">
     <header>
       <h1>"Who Has the " <em>"Secret"</em></h1>
-      <p class="wide-only">{session.game.occasion.title}</p>
+      <p class="wide-only">{session.invitation?.title else ""}</p>
       <Toolbar/>
     </header>
     <main>

@@ -1,6 +1,6 @@
-import test_tabs { css, wait }
+import test_tabs { css, open_blank_tab, wait }
 import ./player {
-  detail, has_stopped, heading, holder_of, name_guest, open_game, play_attentively,
+  detail, has_stopped, heading, holder_of, name_guest, open_game, open_page, play_attentively,
   wait_for_silence,
 }
 
@@ -69,4 +69,37 @@ test "a double click on Start doesn't pause, and a late Enter doesn't name a gue
   wait_for_silence(tab)
   tab.press("enter")
   expect has_stopped(tab)
+}
+
+test "a newcomer sees an example, which shows each rule and asks for no answer" {
+  tab = open_page("/")
+  expect holder_of(tab, ".secret") == "Cleo"
+  var captions = List<Text>()
+  for _ in 0..4 {
+    captions.append(tab.texts(css(".caption p")))
+    wait(3600ms)
+  }
+
+  expect captions == [
+    "Round 1. Cleo passes the secret to Ada.",
+    "Round 2. Ada only listens to Esme, and keeps the secret.",
+    "Round 3. Ada passes the secret to Dev.",
+    "Round 4. Dev isn’t in a whisper, and keeps the secret.",
+  ]
+  wait(10s)
+  tab.click(css(".name", text: "Ada"))
+  expect holder_of(tab, ".secret") == "Esme" and tab.texts(css(".tag")) == ["has the secret"]
+  expect tab.texts(css(".score")) == [] and tab.is_visible("Replay")
+  tab.click("Join the party")
+  expect tab.count(css(".guest")) == 4
+  tab.click("See an example")
+  expect tab.count(css(".guest")) == 6 and tab.is_visible("Pause")
+}
+
+test "the example waits for someone who has asked for less motion" {
+  tab = open_blank_tab()
+  tab.set_reduced_motion(true)
+  tab.visit("/")
+  wait(10s)
+  expect holder_of(tab, ".secret") == "Cleo" and tab.is_visible("Play on")
 }

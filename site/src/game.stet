@@ -10,7 +10,8 @@ pub type Verdict = right | one_slip(Slip) | several_slips(List<Slip>) | unexplai
 
 pub data Outcome { answer: Guest, verdict: Verdict }
 
-pub type Phase = waiting | dancing | guessing | over(Outcome)
+// An example plays by itself with the secret showing, and never asks for an answer.
+pub type Phase = example | waiting | dancing | guessing | over(Outcome)
 
 pub type Game {
   pub readonly occasion: Occasion,
@@ -65,6 +66,9 @@ pub fn Game.new(occasion: Occasion, seed: u32) -> Game {
   Game { occasion, seed, party, formations, phase: :waiting }
 }
 
+// This party's first four rounds show each thing that can happen to a keeper.
+pub fn Game.example() -> Game { Game { ..Game(:garden, 134), phase: :example } }
+
 pub fn Game.start_music(edit self) {
   if @phase is :waiting { @phase = :dancing }
 }
@@ -98,7 +102,7 @@ pub fn Game.shows_secret(self, time: F64) -> Bool {
   match @phase {
     :waiting | :dancing => time < 0.0 and @occasion.twist != :hindsight
     :guessing => false
-    :over(_) => true
+    :example | :over(_) => true
   }
 }
 

@@ -1,4 +1,5 @@
 .guide { padding: 0.9rem 1.1rem }
+header { display: flex; align-items: baseline; justify-content: space-between; gap: 0.5rem }
 h2 { margin: 0; font-size: 1.15rem }
 p { margin: 0; color: var(--muted-foreground) }
 strong { display: block; color: var(--foreground) }

@@ -3,6 +3,7 @@ import ./floor { Point }
 import ./marks { Badge, Spotlight, translation }
 import ./person { Person }
 import ./scene { Figure, whisper_gap }
+import ./session
 
 const speaker = Figure { guest: 1, at: Point { x: 0.0, y: 0.0 }, pose: :speaking, progress: 0.5 }
 
@@ -16,7 +17,20 @@ const listener = Figure {
 
 pub view Guide() {
   <section class="panel guide">
-    <h2>"How to read a whisper"</h2>
+    <header>
+      <h2>"How to read a whisper"</h2>
+      if session.game.phase is :waiting {
+        <button
+          class="link"
+          on.click={
+            session.show_example()
+            Window.scroll_into_view("stage")
+          }
+        >
+          "See an example"
+        </button>
+      }
+    </header>
     <div class="example">
       <p><strong>"The speaker"</strong>" walks over, leans in and cups a hand."</p>
       <svg viewBox="-48 -172 162 196" aria-hidden="true">

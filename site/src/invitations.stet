@@ -17,7 +17,7 @@ view Invitation(occasion: Occasion) {
 
   <button
     class="plain"
-    aria-current={if occasion == session.game.occasion { "true" } else { "false" }}
+    aria-current={if occasion == session.invitation { "true" } else { "false" }}
     on.click={
       session.go_to(occasion)
       Window.scroll_into_view("stage")

@@ -24,6 +24,7 @@ test "scores that can't be read don't stop the game" {
   tab = open_game()
   tab.store(:local, "scores", `{"by_occasion": {"tea": {"played": 1, "won": 5}}}`)
   tab.reload()
+  tab.click("Join the party")
   name_guest(tab, play_attentively(tab))
   expect tab.texts(css(".score")) == ["1 of 1 right"]
 }

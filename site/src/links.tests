@@ -1,5 +1,5 @@
 import test_tabs { css, open_tab }
-import ./player { heading, name_guest, open_game, wait_for_silence, watch }
+import ./player { heading, name_guest, open_game, open_page, wait_for_silence, watch }
 
 test "a link replaces whatever query the address had" {
   expect link_to(Game(:supper, 42), "https://example.com/secret/?party=tea&seed=1#top")
@@ -22,7 +22,7 @@ test "a friend who opens the link sees the same whispers" with test_tabs {
 }
 
 test "a linked party can't be won by reloading once its answer is known" with test_tabs {
-  tab = open_game("/?party=embassy&seed=5")
+  tab = open_page("/?party=embassy&seed=5")
   expect tab.count(css(".guest")) == 10
   tab.click("Start the music")
   wait_for_silence(tab)
@@ -34,6 +34,6 @@ test "a damaged link opens the page as usual" with test_tabs {
   for query in [
     "party=rave&seed=1", "party=embassy&seed=-1", "party=embassy&seed=4294967296", "party=embassy",
   ] {
-    expect open_game("/?{query}").texts(css("nav [aria-current=true] strong")) == ["Afternoon Tea"]
+    expect open_page("/?{query}").is_visible("Join the party")
   }
 }

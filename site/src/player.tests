@@ -1,9 +1,16 @@
 // What a player does and sees, for the page tests. These know nothing but what the page shows.
 import test_tabs { BrowserTab, becomes_true, css, open_tab, wait }
 
-pub fn open_game(address: Str = "/") -> BrowserTab {
+pub fn open_page(address: Str) -> BrowserTab {
   tab = open_tab(address)
   tab.set_frame_rate(5)
+  tab
+}
+
+pub fn open_game() -> BrowserTab {
+  tab = open_page("/")
+  tab.click("Join the party")
+  wait(1s)
   tab
 }
 
@@ -62,7 +69,7 @@ pub fn accept_invitation(tab: BrowserTab, title: Str) { tab.click(css("nav stron
 //   5  Dev > Cleo *     Esme > Ada
 //   6  Dev > Esme       Ada > Cleo
 pub fn answer_known_party(name: Str) -> BrowserTab {
-  tab = open_game("/?party=garden&seed=2")
+  tab = open_page("/?party=garden&seed=2")
   tab.click("Start the music")
   wait_for_silence(tab)
   name_guest(tab, name)

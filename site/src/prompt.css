@@ -15,7 +15,7 @@ strong, q, .right h2 { color: var(--gold) }
 q { font: italic 1.15rem var(--font-heading) }
 
 .actions { display: flex; flex-wrap: wrap; gap: 0.5rem }
-.actions button { min-height: 2.75rem; padding-inline: 1.1rem; font-size: 1rem }
+.actions :global(button) { min-height: 2.75rem; padding-inline: 1.1rem; font-size: 1rem }
 
 .suspects { display: flex; flex: 1 1 100%; flex-wrap: wrap; gap: 0.4rem }
 .suspects button { flex: 1 1 3.6rem; flex-direction: column; gap: 0; max-width: 7rem; height: auto; padding: 0.25rem }
@@ -24,5 +24,5 @@ q { font: italic 1.15rem var(--font-heading) }
 @media (max-width: 640px) {
   .prompt { padding: 0.9rem }
   h2 { font-size: 1.3rem }
-  .actions, .actions button { flex: 1 1 auto }
+  .actions, .actions :global(button) { flex: 1 1 auto }
 }

@@ -3,6 +3,7 @@ import icons { Icon }
 import ./cast { character_of, name_of }
 import ./game { Outcome }
 import ./portrait { Portrait }
+import ./replay_button { ReplayButton }
 import ./session
 import ./words
 
@@ -13,12 +14,28 @@ live occasion = session.game.occasion
 pub view Prompt() {
   <section class="prompt" aria-label="The game">
     match session.game.phase {
+      :example => <Example/>
       :waiting => <Waiting/>
       :dancing => <Dancing/>
       :guessing => <Guessing/>
       :over(outcome) => <Over outcome={outcome}/>
     }
   </section>
+}
+
+view Example() {
+  <hgroup id="situation">
+    <h2>"Everyone whispers. One guest has the secret."</h2>
+    <p>
+      "In this example you can see it. When you play, it’s invisible, and you have to say who ends up with it."
+    </p>
+  </hgroup>
+  <div class="actions">
+    <ReplayButton/>
+    <button class="primary" autofocus on.click={session.go_to(session.scores.next_to_win())}>
+      "Join the party"<Icon name={icons.arrow_right}/>
+    </button>
+  </div>
 }
 
 view Waiting() {

@@ -76,17 +76,14 @@ view SupposedSecret() {
   }
 }
 
+// These are only drawn before the first round and after the last.
 view Tags() {
-  if @game.phase is :waiting and @game.shows_secret(session.time) {
-    <Tag figure={session.figures[@game.party.first_keeper]} text="has the secret" is_secret={true}/>
-  } else if @game.outcome() is some(outcome) {
-    <Tag
-      figure={session.figures[@game.party.last_keeper()]}
-      text="has the secret"
-      is_secret={true}
-    />
-    if outcome.verdict is not :right {
-      <Tag figure={session.figures[outcome.answer]} text="your answer" is_secret={false}/>
-    }
+  keeper = @game.party.keeper_after(rounds_heard(session.time, session.round_count))
+
+  if @game.shows_secret(session.time) and @game.phase is not :dancing {
+    <Tag figure={session.figures[keeper]} text="has the secret" is_secret={true}/>
+  }
+  if @game.outcome() is some(outcome) and outcome.verdict is not :right {
+    <Tag figure={session.figures[outcome.answer]} text="your answer" is_secret={false}/>
   }
 }

@@ -13,6 +13,9 @@ import ./timing { Cue, cue_at, start_of }
 // The music plays for two bars before the first round, while the secret fades from sight.
 pub const opening = -2.0
 
+// The page opens in the middle of the example's first whisper, so that there's something to see.
+const example_opening = 1.2
+
 // A frame that takes longer than this slows the party down, so that a stall can't skip a whisper.
 const longest_frame_ms = 250.0
 
@@ -23,10 +26,14 @@ pub var game = first_game()
 pub var floor = floor_that_fits()
 
 // These are in bars.
-pub var time = opening
-var stop_time = opening
-pub var is_running = false
+pub var time = if @game.phase is :example { example_opening } else { opening }
+var stop_time = start_of(@game.party.rounds.size)
 
+pub var is_running =
+  @game.phase is :example and not Window.matches_media("(prefers-reduced-motion: reduce)")
+
+// The example isn't one of the invitations.
+pub live invitation = if @game.phase is :example { none } else { some(@game.occasion) }
 pub live round_count = @game.party.rounds.size
 pub live cue = cue_at(@time, @round_count)
 pub live figures = scene.figures_at(@game.party, @game.formations, @floor, @time)
@@ -35,7 +42,12 @@ fn new_seed() -> u32 { u32(Random.below(1_000_000_000)) }
 
 fn first_game() -> Game {
   linked = links.linked_game(router.query("party") else "", router.query("seed") else "")
-  linked else Game(@scores.next_to_win(), new_seed())
+  if linked is some(game) { return game }
+  if @scores.by_occasion.is_empty() {
+    Game.example()
+  } else {
+    Game(@scores.next_to_win(), new_seed())
+  }
 }
 
 // Once a linked party is over, a reload shouldn't bring it back.
@@ -48,6 +60,12 @@ pub fn go_to(occasion: Occasion) {
   @game = Game(occasion, new_seed())
   @time = opening
   @is_running = false
+}
+
+pub fn show_example() {
+  forget_link()
+  @game = Game.example()
+  play(0.0, start_of(@round_count))
 }
 
 pub fn start_music() {
@@ -65,8 +83,8 @@ fn play(from: F64, to: F64) {
 pub fn pause_or_resume() {
   match @game.phase {
     :dancing => @is_running = not @is_running
-    :over(_) if @is_running => @is_running = false
-    :over(_) => play(if @cue is none { 0.0 } else { @time }, start_of(@round_count))
+    :example | :over(_) if @is_running => @is_running = false
+    :example | :over(_) => play(if @cue is none { 0.0 } else { @time }, start_of(@round_count))
     :waiting | :guessing => {}
   }
 }

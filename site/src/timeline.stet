@@ -1,11 +1,11 @@
 // The timeline of all the whispers, with the secret's true trail and the one that a slip would
 // give.
-import icons { Icon }
 import ./cast { character_of }
 import ./chart { Arrow, column_x }
 import ./game { Outcome }
 import ./party { Guest, Party }
 import ./portrait { Head }
+import ./replay_button { ReplayButton }
 import ./session
 import ./slips { Misreading, Slip }
 import ./trails { Leg, keepers_on, trail }
@@ -21,7 +21,7 @@ pub view Timeline(party: Party, outcome: Outcome) {
   <section class="panel timeline">
     <header>
       <h2>"Every whisper"</h2>
-      <ReplayButton/>
+      <ReplayButton class="small"/>
     </header>
     <dl>
       <dt class="true">"The true chain"</dt>
@@ -46,23 +46,6 @@ pub view Timeline(party: Party, outcome: Outcome) {
     <Ends party={party} answer={outcome.answer}/>
     <p>"Choose a round to see it again, with the secret showing."</p>
   </section>
-}
-
-view ReplayButton() {
-  <button
-    class="small"
-    on.click={
-      session.pause_or_resume()
-      Window.scroll_into_view("stage")
-    }
-  >
-    if session.is_running {
-      <Icon name={icons.pause}/>"Pause"
-    } else {
-      <Icon name={icons.play}/>
-      if session.cue is none { "Replay" } else { "Play on" }
-    }
-  </button>
 }
 
 view Heads(party: Party) {

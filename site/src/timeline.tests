@@ -1,5 +1,5 @@
 import test_tabs { BrowserTab, css }
-import ./player { answer_known_party, detail, heading, name_guest, open_game, wait_for_silence }
+import ./player { answer_known_party, detail, heading, name_guest, open_page, wait_for_silence }
 
 with test_tabs
 
@@ -107,7 +107,7 @@ test "if no one whisper would do, the page says so and blames the fewest that wo
 // Basil is never whispered to at this party, and only speaks to guests whom the secret can't have
 // reached.
 test "an answer that no slips explain is blamed on nothing" {
-  tab = open_game("/?party=garden&seed=3")
+  tab = open_page("/?party=garden&seed=3")
   tab.click("Start the music")
   wait_for_silence(tab)
   name_guest(tab, "Basil")

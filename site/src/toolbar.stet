@@ -7,9 +7,11 @@ import ./session
 
 pub view Toolbar() {
   <div class="row end">
-    <button class="ghost" aria-label="Challenge a friend" on.click={copy_link()}>
-      <Icon name={icons.link}/><span class="wide-only">"Challenge a friend"</span>
-    </button>
+    if session.game.phase is not :example {
+      <button class="ghost" aria-label="Challenge a friend" on.click={copy_link()}>
+        <Icon name={icons.link}/><span class="wide-only">"Challenge a friend"</span>
+      </button>
+    }
   </div>
 }
 
