@@ -1,16 +1,20 @@
 // A game of following an invisible secret through a party where everyone whispers.
 import site
 import widgets/toasts
+import widgets/tooltips
 import ./caption { Caption }
 import ./guide { Guide }
 import ./invitations { Invitations }
 import ./prompt { Prompt }
 import ./room { Room }
 import ./session
+import ./speakers { Speakers, WebAudio }
 import ./timeline { Timeline }
 import ./toolbar { Toolbar }
 
 const config = site.Config { base: "./" }
+
+with Speakers = WebAudio {}
 
 view Page() {
   <div class="page dark">
@@ -35,5 +39,6 @@ view Page() {
       </aside>
     </main>
     <toasts.ToastList/>
+    <tooltips.Tooltips/>
   </div>
 }

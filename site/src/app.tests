@@ -1,10 +1,10 @@
 import test_tabs { css, open_blank_tab, wait }
 import ./player {
-  detail, has_stopped, heading, holder_of, name_guest, open_game, open_page, play_attentively,
-  wait_for_silence,
+  FakeSpeakers, detail, has_stopped, heading, holder_of, name_guest, open_game, open_page,
+  play_attentively, wait_for_silence,
 }
 
-with test_tabs
+with test_tabs, Speakers = FakeSpeakers {}
 
 test "someone who follows the whispers that are drawn names the keeper, and goes on" {
   tab = open_game()

@@ -1,7 +1,8 @@
 import test_tabs { BrowserTab, css, wait }
-import ./player { answer_known_party, heading, holder_of }
+import ./player { FakeSpeakers, answer_known_party, heading, holder_of }
+import ./speakers { Speakers }
 
-with test_tabs
+with test_tabs, Speakers = FakeSpeakers {}
 
 fn caption(tab: BrowserTab) -> List<Text> { tab.texts(css(".caption p")) }
 

@@ -1,10 +1,11 @@
 import test_tabs { css, wait }
 import ./player {
-  accept_invitation, detail, follow, heading, name_guest, open_game, play_attentively,
+  FakeSpeakers, accept_invitation, detail, follow, heading, name_guest, open_game, play_attentively,
   wait_for_silence, watch,
 }
+import ./speakers { Speakers }
 
-with test_tabs
+with test_tabs, Speakers = FakeSpeakers {}
 
 test "each answer is scored once, and a return visit starts at the first party that isn't won" {
   tab = open_game()

@@ -1,12 +1,14 @@
 import test_tabs { css, open_tab }
-import ./player { heading, name_guest, open_game, open_page, wait_for_silence, watch }
+import ./player { FakeSpeakers, heading, name_guest, open_game, open_page, wait_for_silence, watch }
+import ./speakers { Speakers }
 
 test "a link replaces whatever query the address had" {
   expect link_to(Game(:supper, 42), "https://example.com/secret/?party=tea&seed=1#top")
     == "https://example.com/secret/?party=supper&seed=42"
 }
 
-test "a friend who opens the link sees the same whispers" with test_tabs {
+test "a friend who opens the link sees the same whispers"
+    with test_tabs, Speakers = FakeSpeakers {} {
   tab = open_game()
   tab.click("Challenge a friend")
   expect tab.is_visible("Link copied. It opens this very party.")
@@ -21,7 +23,8 @@ test "a friend who opens the link sees the same whispers" with test_tabs {
   expect watch(friend) == whispers and whispers.size == 5
 }
 
-test "a linked party can't be won by reloading once its answer is known" with test_tabs {
+test "a linked party can't be won by reloading once its answer is known"
+    with test_tabs, Speakers = FakeSpeakers {} {
   tab = open_page("/?party=embassy&seed=5")
   expect tab.count(css(".guest")) == 10
   tab.click("Start the music")
@@ -30,7 +33,7 @@ test "a linked party can't be won by reloading once its answer is known" with te
   expect not tab.address().contains("seed")
 }
 
-test "a damaged link opens the page as usual" with test_tabs {
+test "a damaged link opens the page as usual" with test_tabs, Speakers = FakeSpeakers {} {
   for query in [
     "party=rave&seed=1", "party=embassy&seed=-1", "party=embassy&seed=4294967296", "party=embassy",
   ] {

@@ -1,5 +1,17 @@
 // What a player does and sees, for the page tests. These know nothing but what the page shows.
 import test_tabs { BrowserTab, becomes_true, css, open_tab, wait }
+import ./speakers { Speakers }
+import ./waltz { Note }
+
+pub data FakeSpeakers { is_on: Bool = false, heard: List<Note> = [] }
+
+pub FakeSpeakers is Speakers {
+  fn switch_on(edit self) { @is_on = true }
+
+  fn pluck(edit self, note: Note, _delay_seconds: F64) {
+    if @is_on { @heard.push(note) }
+  }
+}
 
 pub fn open_page(address: Str) -> BrowserTab {
   tab = open_tab(address)

@@ -1,6 +1,7 @@
 // The game that's being played, and the clock that moves it along.
 import router
 import storage
+import ./band
 import ./floor { Floor }
 import ./game { Game }
 import ./links
@@ -8,7 +9,7 @@ import ./occasions { Occasion }
 import ./party { Guest }
 import ./scene
 import ./scores { Scores }
-import ./timing { Cue, cue_at, start_of }
+import ./timing { Cue, bars_in, beat_at, cue_at, start_of }
 
 // The music plays for two bars before the first round, while the secret fades from sight.
 pub const opening = -2.0
@@ -70,8 +71,10 @@ pub fn show_example() {
 
 pub fn start_music() {
   if @game.phase is not :waiting { return }
+  band.tune_up()
   @game.start_music()
   play(opening, start_of(@round_count))
+  band.play_beat(beat_at(opening))
 }
 
 fn play(from: F64, to: F64) {
@@ -109,6 +112,7 @@ pub fn answer(guest: Guest) {
   occasion = @game.occasion
   is_won = @game.outcome()?.verdict == :right
   @saved_scores.change(it => it.record(occasion, is_won))
+  band.play_verdict(is_won)
 }
 
 task keep_time {
@@ -117,13 +121,20 @@ task keep_time {
   var last_frame = await Window.next_frame()
   while @time < @stop_time {
     now = await Window.next_frame()
-    beats = min(now - last_frame, longest_frame_ms) / 60_000.0 * @game.occasion.tempo
-    @time = min(@time + beats / 3.0, @stop_time)
+    advance(bars_in(min(now - last_frame, longest_frame_ms), @game.occasion.tempo))
     last_frame = now
   }
 
   @game.stop_music()
   @is_running = false
+}
+
+// The band takes its beat from this clock, so it keeps step with the guests and stops when they do.
+fn advance(bars: F64) {
+  last_beat = beat_at(@time)
+  @time = min(@time + bars, @stop_time)
+  is_new_beat = beat_at(@time) != last_beat and @time < @stop_time
+  if is_new_beat and @game.phase is :dancing { band.play_beat(beat_at(@time)) }
 }
 
 // Someone who comes back from another tab should have a moment to find her place.

@@ -1,7 +1,10 @@
 import test_tabs { BrowserTab, css }
-import ./player { answer_known_party, detail, heading, name_guest, open_page, wait_for_silence }
+import ./player {
+  FakeSpeakers, answer_known_party, detail, heading, name_guest, open_page, wait_for_silence,
+}
+import ./speakers { Speakers }
 
-with test_tabs
+with test_tabs, Speakers = FakeSpeakers {}
 
 fn number(tab: BrowserTab, selector: Str, attribute: Str) -> F64 {
   tab.attribute(css(selector), attribute)?.to_float() else panic("{selector} has no {attribute}")

@@ -3,7 +3,8 @@
 
 pub type Act = approaching | whispering | parting
 
-pub const bars_per_round = 3.0
+const bars_per_round = 3.0
+const beats_per_bar = 3.0
 
 // `progress` goes from 0 to 1 during the act.
 pub data Cue { round: Int, act: Act, progress: F64 }
@@ -24,4 +25,12 @@ pub fn rounds_heard(time: F64, round_count: Size) -> Int {
   claim 0 <= result <= round_count
 
   (time / bars_per_round).round().to_int_clamped(0, round_count)
+}
+
+pub fn bars_in(milliseconds: F64, beats_a_minute: F64) -> F64 {
+  milliseconds / 60_000.0 * beats_a_minute / beats_per_bar
+}
+
+pub fn beat_at(time: F64) -> Int {
+  (time * beats_per_bar).floor().to_int() else panic("the clock has run away")
 }

@@ -2,8 +2,11 @@
 import browser
 import icons { Icon }
 import widgets/toasts
+import ./band
 import ./links
 import ./session
+
+live sound_label = if band.is_muted { "Turn the sound on" } else { "Turn the sound off" }
 
 pub view Toolbar() {
   <div class="row end">
@@ -12,6 +15,14 @@ pub view Toolbar() {
         <Icon name={icons.link}/><span class="wide-only">"Challenge a friend"</span>
       </button>
     }
+    <button
+      class="ghost icon"
+      aria-label={@sound_label}
+      data-tip={@sound_label}
+      on.click={band.mute_or_unmute()}
+    >
+      <Icon name={if band.is_muted { icons.volume_x } else { icons.volume_2 }}/>
+    </button>
   </div>
 }
 

@@ -1,0 +1,43 @@
+import test_tabs { wait }
+import ./player { FakeSpeakers, name_guest, open_game, wait_for_silence }
+
+test "the band plays each bar once, and is silent in a pause and after the last round"
+    with test_tabs, Speakers = FakeSpeakers {} {
+  tab = open_game()
+  expect Speakers.heard == []
+  tab.click("Start the music")
+  wait(5s)
+  tab.click("Pause")
+  before_pause = Speakers.heard.size
+  wait(10s)
+  expect Speakers.heard.size == before_pause
+  tab.click("Carry on")
+  wait_for_silence(tab)
+  wait(10s)
+
+  // There are two bars to open with, and three for each of the five rounds.
+  expect Speakers.heard.count(note => note.part == :bass) == 17
+}
+
+test "the choice of silence is remembered, and can be undone in the middle of a party"
+    with test_tabs, Speakers = FakeSpeakers {} {
+  tab = open_game()
+  tab.click("Turn the sound off")
+  tab.reload()
+  tab.click("Join the party")
+  tab.click("Start the music")
+  wait(5s)
+  expect Speakers.heard == []
+  tab.click("Turn the sound on")
+  wait(2s)
+  expect Speakers.heard != []
+}
+
+test "real speakers play a party without complaint" with test_tabs {
+  set_time_limit(120s)
+  tab = open_game()
+  tab.click("Start the music")
+  wait(25s)
+  name_guest(tab, "Ada")
+  expect tab.is_visible("Every whisper") and tab.browser_messages() == []
+}
