@@ -5,6 +5,7 @@ import widgets/tooltips
 import ./caption { Caption }
 import ./guide { Guide }
 import ./invitations { Invitations }
+import ./keys
 import ./prompt { Prompt }
 import ./room { Room }
 import ./session
@@ -17,7 +18,7 @@ const config = site.Config { base: "./" }
 with Speakers = WebAudio {}
 
 view Page() {
-  <div class="page dark">
+  <div class="page dark" on.keydown={keys.press(event)}>
     <header>
       <h1>"Who Has the " <em>"Secret"</em></h1>
       <p class="wide-only">{session.invitation?.title else ""}</p>
@@ -38,6 +39,7 @@ view Page() {
         <Invitations/>
       </aside>
     </main>
+    <keys.Help/>
     <toasts.ToastList/>
     <tooltips.Tooltips/>
   </div>

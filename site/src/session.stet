@@ -83,6 +83,8 @@ fn play(from: F64, to: F64) {
   @is_running = true
 }
 
+pub fn pause() { @is_running = false }
+
 pub fn pause_or_resume() {
   match @game.phase {
     :dancing => @is_running = not @is_running
@@ -96,6 +98,12 @@ pub fn pause_or_resume() {
 pub fn replay(first: Int, last: Int) {
   if @game.phase is not :over(_) { return }
   play(start_of(first), Cue { round: last, act: :whispering, progress: 0.8 }.time())
+}
+
+// From the end of the party, going back leads to the last round and going on leads to the first.
+pub fn step_replay(step: Int) {
+  from = @cue?.round else (if step < 0 { @round_count } else { -1 })
+  if 0 <= from + step < @round_count { replay(from + step, from + step) }
 }
 
 // A whisper that was placed too late only makes sense beside the round that came after it.
@@ -141,7 +149,7 @@ fn advance(bars: F64) {
 task pause_when_hidden {
   loop {
     await Window.wait_for(["visibilitychange"])
-    if not Window.is_visible() and @game.phase is :dancing { @is_running = false }
+    if not Window.is_visible() and @game.phase is :dancing { pause() }
   }
 }
 

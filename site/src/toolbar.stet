@@ -3,6 +3,7 @@ import browser
 import icons { Icon }
 import widgets/toasts
 import ./band
+import ./keys
 import ./links
 import ./session
 
@@ -22,6 +23,14 @@ pub view Toolbar() {
       on.click={band.mute_or_unmute()}
     >
       <Icon name={if band.is_muted { icons.volume_x } else { icons.volume_2 }}/>
+    </button>
+    <button
+      class="ghost icon wide-only"
+      aria-label="Show the keys"
+      data-tip="Show the keys"
+      on.click={keys.open_help()}
+    >
+      <Icon name={icons.keyboard}/>
     </button>
   </div>
 }

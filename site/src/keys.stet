@@ -1,0 +1,53 @@
+// Keyboard shortcuts, and the dialog that lists them.
+import widgets/dialog
+import widgets/shortcuts { Command, Keys }
+import ./band
+import ./cast { name_of }
+import ./party { Guest }
+import ./session
+
+type Shortcut = pause | mute | earlier_round | later_round | name_guest(Guest) | help
+
+var listener = shortcuts.Listener()
+var is_help_open = false
+
+const always_there: List<Command<Shortcut>> = [
+  Command { id: :pause, label: "Pause, or carry on", keys: "p" },
+  Command { id: :mute, label: "Turn the sound off or on", keys: "m" },
+  Command { id: :earlier_round, label: "Replay the round before", keys: "left" },
+  Command { id: :later_round, label: "Replay the next round", keys: "right" },
+  Command { id: :help, label: "Show these keys", keys: "?" },
+]
+
+live initials = session.game.party.guests().map(guest => {
+  keys = Keys.of(name_of(guest)[..1].lower_ascii()) else panic("a name begins with a letter")
+  Command { id: Shortcut.name_guest(guest), label: "Name {name_of(guest)}", keys }
+})
+
+pub fn press(event: KeyEvent) {
+  shortcut = @listener.press(event, always_there + @initials) else return
+  match shortcut {
+    :pause => session.pause_or_resume()
+    :mute => band.mute_or_unmute()
+    :earlier_round => session.step_replay(-1)
+    :later_round => session.step_replay(1)
+    :name_guest(guest) => session.answer(guest)
+    :help => open_help()
+  }
+}
+
+pub fn open_help() {
+  session.pause()
+  @is_help_open = true
+}
+
+pub view Help() {
+  if @is_help_open {
+    <dialog.Dialog aria-labelledby="keys" on.close={@is_help_open = false}>
+      <h2 id="keys">"Keys"</h2>
+      <p>"When the music stops, press a guest’s initial to name them."</p>
+      <shortcuts.Sheet commands={always_there}/>
+      <footer><button on.click={@is_help_open = false}>"Close"</button></footer>
+    </dialog.Dialog>
+  }
+}

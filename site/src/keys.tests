@@ -1,0 +1,49 @@
+import test_tabs { css, wait }
+import ./player {
+  FakeSpeakers, answer_known_party, detail, heading, open_game, open_page, wait_for_silence,
+}
+import ./speakers { Speakers }
+
+with test_tabs, Speakers = FakeSpeakers {}
+
+test "a party can be played with the keys alone" {
+  tab = open_page("/?party=garden&seed=2")
+  tab.press("enter")
+  wait(5s)
+  tab.press("a")
+  tab.press("right")
+  tab.press("p")
+  expect heading(tab) == "The band is waiting."
+  tab.press("m")
+  expect tab.is_visible("Turn the sound on")
+  tab.press("p")
+  wait_for_silence(tab)
+
+  // Jude isn't at this party.
+  tab.press("j")
+  tab.press("p")
+  tab.press("c")
+  expect heading(tab) == "Yes, Cleo has it!"
+}
+
+test "the arrow keys step through the rounds, and stop at each end" {
+  tab = answer_known_party("Cleo")
+  var shown = List<Text>()
+  for key in ["left", "right", "left", "left", "left", "left", "left", "left", "right"] {
+    tab.press(key)
+    shown.append(tab.texts(css("[aria-current=step] .number")))
+  }
+
+  expect shown.join("") == "665432112"
+}
+
+test "the party waits while the list of keys is open" {
+  tab = open_game()
+  tab.click("Start the music")
+  wait(4s)
+  tab.press("?")
+  wait(60s)
+  expect tab.is_visible("Replay the next round")
+  tab.click("Close")
+  expect detail(tab) == "Round 1 of 5" and tab.is_visible("Carry on")
+}
