@@ -8,20 +8,34 @@
 header { display: flex; align-items: center; gap: 1rem; height: 3.75rem }
 h1 { margin: 0; font-size: 1.7rem; white-space: nowrap }
 h1 em { color: var(--gold) }
-header p { margin: 0; color: var(--muted-foreground) }
+header p { margin: 0; white-space: nowrap; color: var(--muted-foreground) }
 
 main { display: grid; grid-template-columns: minmax(0, 1fr) 23rem; align-items: start; gap: 1.25rem }
 
 aside { display: grid; grid-template-columns: minmax(0, 1fr); gap: 0.75rem }
 #stage { position: sticky; top: 0.75rem; overflow: hidden }
+.frame { position: relative; container-type: inline-size }
 
 @media (max-width: 940px) {
+  .page { max-width: max(32rem, (100dvh - 7rem) * 1100 / 680) }
+  header p { display: none }
   main { grid-template-columns: minmax(0, 1fr) }
-  #stage { position: relative; top: 0 }
+  aside { width: min(100%, 30rem); margin-inline: auto }
+  #stage { position: static }
 }
 
 @media (max-width: 640px) {
   .page { padding: 0 0.5rem 0.5rem }
   header { height: 3.25rem; gap: 0.25rem; padding-left: 0.4rem }
   h1 { font-size: 1.35rem }
+}
+
+/* A phone on its side has no height to spare, so the prompt goes beside the room. */
+@media (max-width: 940px) and (max-height: 480px) and (orientation: landscape) {
+  .page { max-width: none }
+  #stage {
+    display: grid;
+    grid-template-columns: minmax(0, calc((100dvh - 1rem) * 1100 / 680)) minmax(15rem, 1fr);
+    align-items: start;
+  }
 }

@@ -21,13 +21,12 @@ view Page() {
   <div class="page dark" on.keydown={keys.press(event)}>
     <header>
       <h1>"Who Has the " <em>"Secret"</em></h1>
-      <p class="wide-only">{session.invitation?.title else ""}</p>
+      <p>{session.invitation?.title else ""}</p>
       <Toolbar/>
     </header>
     <main>
       <div id="stage" class="panel">
-        <Room/>
-        <Caption/>
+        <div class="frame"><Room/><Caption/></div>
         <Prompt/>
       </div>
       <aside>

@@ -1,26 +1,23 @@
+/* A caption shrinks with the room, so that it stays on the wall and never covers a whisper. */
 .caption {
   position: absolute;
-  inset: 0.6rem 0.6rem auto;
+  inset: 0.4em 0.4em auto;
   display: grid;
   justify-items: center;
-  gap: 0.3rem;
+  gap: 0.2em;
+  font-size: clamp(0.75rem, 2cqw, 1.25rem);
   pointer-events: none;
 }
 
 p {
   margin: 0;
-  padding: 0.4rem 1rem;
-  border-radius: 1.1rem;
+  padding: 0.25em 0.8em;
+  border-radius: 1em;
   background: rgb(23 15 33 / 0.9);
-  font-size: 1.05rem;
-  line-height: 1.3;
+  font-size: inherit;
+  line-height: 1.25;
   text-align: center;
 }
 
 b { color: var(--gold) }
-.slip { color: var(--coral) }
-
-@media (max-width: 640px) {
-  .caption { inset: 0.3rem 0.3rem auto; gap: 0.15rem }
-  p { padding: 0.25rem 0.6rem; font-size: 0.85rem }
-}
+.astray { color: var(--coral) }

@@ -34,10 +34,8 @@ test "watching the slip shows the secret going one way, and the player the other
   tab.click("Watch the slip")
   expect holder_of(tab, ".secret") == "Dev" and holder_of(tab, ".supposed-secret") == "nobody"
   wait(5s)
-  expect caption(tab) == [
-    "Round 5. Dev passes the secret to Cleo.",
-    "Perhaps you missed Dev’s whisper to Cleo in round 5.",
-  ]
+  expect caption(tab)
+    == ["Round 5. Dev passes the secret to Cleo.", "By now you may have been following Dev."]
   expect holder_of(tab, ".secret") == "Cleo" and holder_of(tab, ".supposed-secret") == "Dev"
 }
 

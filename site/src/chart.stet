@@ -7,8 +7,7 @@ pub const width = 340.0
 
 // The rounds' numbers go to the left of the columns.
 const gutter = 22.0
-const row_height = 15.0
-const padding = 9.0
+const row_height = 14.0
 const label_height = 16.0
 
 pub data Arrow { key whisper: Whisper, y: F64, is_pass: Bool, misreading: Misreading? }
@@ -23,6 +22,9 @@ pub fn column_x(guest: Guest, party: Party) -> F64 {
 pub fn band_of(party: Party, round: Int, slips: [Slip]) -> Band {
   slip = slips.first_where(slip => slip.round == round)
   pass = party.pass_in(round)
+
+  // A long party is drawn tighter, so that more of it is on the screen at once.
+  padding = if party.rounds.size > 8 { 4.0 } else { 10.0 }
   var arrows = List<Arrow>(), bottom = padding
   for whisper in party.rounds[round].whispers.sorted_by(whisper => left_end(whisper)) {
     if whisper == slip?.whisper { continue }

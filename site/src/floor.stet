@@ -27,7 +27,7 @@ pub fn Spot.steps_to(self, other: Spot) -> Int {
 
 pub table Floor | width: F64 | height: F64 | wall_height: F64 {
   wide          | 1100.0     | 680.0       | 200.0
-  tall          | 680.0      | 840.0       | 190.0
+  tall          | 680.0      | 904.0       | 190.0
 }
 
 // Where a guest's feet go. Every other row is shifted, so that the guests don't stand in files.
@@ -39,7 +39,7 @@ pub fn Floor.point_of(self, spot: Spot) -> Point {
     }
     :tall => Point {
       x: 108.0 + 222.0 * F64(spot.across) + 20.0 * F64(spot.along % 2),
-      y: 285.0 + 168.0 * F64(spot.along),
+      y: 262.0 + 200.0 * F64(spot.along),
     }
   }
 }

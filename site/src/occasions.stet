@@ -28,7 +28,7 @@ pub table blurb(occasion: Occasion) -> Str {
   :embassy    => "A crowded floor"
   :masquerade => "Everyone looks the same"
   :midnight   => "All masked, and all moving"
-  :morning    => "You learn who had it first, last"
+  :morning    => "A test of memory"
 }
 
 pub fn Occasion.next(self) -> Occasion? { Occasion.all.get(Int(self) + 1) }

@@ -48,6 +48,7 @@ view Waiting() {
       :masked => {
         <h2>"The guest with the letter has the secret."</h2>
         <p>"The masks stay on until the music stops, so don’t look away."</p>
+        <p class="sr-only">"It’s {name_of(@party.first_keeper)}."</p>
       }
       :hindsight => {
         <h2>"Somebody has the secret."</h2>
@@ -56,7 +57,14 @@ view Waiting() {
     }
   </hgroup>
   <div class="actions">
-    <button class="primary" autofocus on.click={session.start_music()}>
+    <button
+      class="primary"
+      autofocus
+      on.click={
+        session.start_music()
+        Window.scroll_into_view("stage")
+      }
+    >
       <Icon name={icons.music}/>"Start the music"
     </button>
   </div>

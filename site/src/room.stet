@@ -1,12 +1,11 @@
 // Draws the party as it is at this moment.
 import ./ballroom { Ballroom }
 import ./cast { name_of }
+import ./floor { Point }
 import ./marks { Badge, FalseLetter, Letter, Spotlight, Tag, translation }
 import ./person { Person }
 import ./scene { Figure }
 import ./session
-import ./slips
-import ./timing { rounds_heard }
 
 live game = session.game
 live is_masked = @game.is_masked()
@@ -32,7 +31,11 @@ pub view Room() {
     // The marks go over everyone, so that no guest can hide one.
     <g class="marks">
       if @game.shows_secret(session.time) { <Secret/> }
-      <SupposedSecret/>
+      if session.false_keeper is some(guest) {
+        <g class="supposed-secret" transform={in_hands(session.figures[guest].at)}>
+          <FalseLetter/>
+        </g>
+      }
       for figure in session.figures { <Badge figure={figure}/> }
       if session.cue is none { <Tags/> }
     </g>
@@ -53,35 +56,19 @@ view PlacedGuest(figure: Figure) {
   </g>
 }
 
+fn in_hands(feet: Point) -> Text { translation(feet.moved(0.0, -36.0)) }
+
 view Secret() {
   point = scene.secret_at(@game.party, session.figures, session.time)
   opacity = if @game.phase is :dancing { min(-session.time, 1.0) } else { 1.0 }
 
-  <g class="secret" transform={translation(point.moved(0.0, -36.0))} opacity={opacity}><Letter/></g>
-}
-
-// Once a slip has led the player astray, this shows whom she'd have been following.
-view SupposedSecret() {
-  live believed = slips.beliefs(@game.party, @game.slips())
-  live heard = rounds_heard(session.time, session.round_count)
-  live keeper = @believed[@heard].keeper
-
-  if @keeper != @game.party.keeper_after(@heard) {
-    <g
-      class="supposed-secret"
-      transform={translation(session.figures[@keeper].at.moved(0.0, -36.0))}
-    >
-      <FalseLetter/>
-    </g>
-  }
+  <g class="secret" transform={in_hands(point)} opacity={opacity}><Letter/></g>
 }
 
 // These are only drawn before the first round and after the last.
 view Tags() {
-  keeper = @game.party.keeper_after(rounds_heard(session.time, session.round_count))
-
   if @game.shows_secret(session.time) and @game.phase is not :dancing {
-    <Tag figure={session.figures[keeper]} text="has the secret" is_secret={true}/>
+    <Tag figure={session.figures[session.keeper]} text="has the secret" is_secret={true}/>
   }
   if @game.outcome() is some(outcome) and outcome.verdict is not :right {
     <Tag figure={session.figures[outcome.answer]} text="your answer" is_secret={false}/>

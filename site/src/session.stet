@@ -9,7 +9,8 @@ import ./occasions { Occasion }
 import ./party { Guest }
 import ./scene
 import ./scores { Scores }
-import ./timing { Cue, bars_in, beat_at, cue_at, start_of }
+import ./slips { beliefs }
+import ./timing { Cue, bars_in, beat_at, cue_at, rounds_heard, start_of }
 
 // The music plays for two bars before the first round, while the secret fades from sight.
 pub const opening = -2.0
@@ -38,6 +39,17 @@ pub live invitation = if @game.phase is :example { none } else { some(@game.occa
 pub live round_count = @game.party.rounds.size
 pub live cue = cue_at(@time, @round_count)
 pub live figures = scene.figures_at(@game.party, @game.formations, @floor, @time)
+
+live heard = rounds_heard(@time, @round_count)
+live believed = beliefs(@game.party, @game.slips())
+pub live keeper = @game.party.keeper_after(@heard)
+
+// Once a slip has led the player astray, this is whom she'd have been following.
+pub live false_keeper = if @believed[@heard].keeper == @keeper {
+  none
+} else {
+  some(@believed[@heard].keeper)
+}
 
 fn new_seed() -> u32 { u32(Random.below(1_000_000_000)) }
 

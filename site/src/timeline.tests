@@ -102,7 +102,7 @@ test "a whisper that was placed too late is blamed" {
 test "if no one whisper would do, the page says so and blames the fewest that would" {
   tab = answer_known_party("Dev")
   expect detail(tab)
-    == "No single slip leads to Dev, but these 2 would. Perhaps you missed Dev’s whisper to Cleo in round 5, then missed Dev’s whisper to Esme in round 6."
+    == "No single slip leads to Dev, but 2 would. Perhaps you missed Dev’s whisper to Cleo in round 5, then missed Dev’s whisper to Esme in round 6."
   expect drawn_trail(tab, "supposed") == "- - - - D D"
   expect tab.count(css(".blamed")) == 2
 }

@@ -56,13 +56,13 @@ pub fn explanation(verdict: Verdict, answer: Guest) -> Text {
     :one_slip(slip) => "One slip would explain it. Perhaps you {describe_slip(slip)}."
     :several_slips(slips) => {
       all_of_them = slips.map(describe_slip).join(", then ")
-      "No single slip leads to {name_of(answer)}, but these {slips.size} would. Perhaps you {all_of_them}."
+      "No single slip leads to {name_of(answer)}, but {slips.size} would. Perhaps you {all_of_them}."
     }
     :unexplained => "Even a slip in every round wouldn’t lead to {name_of(answer)}. Perhaps you had your eye on the wrong guest."
   }
 }
 
-pub fn describe_slip(slip: Slip) -> Text {
+fn describe_slip(slip: Slip) -> Text {
   whisper = "{name_of(slip.whisper.speaker)}’s whisper to {name_of(slip.whisper.listener)} in round {slip.round + 1}"
   match slip.misreading {
     :missed => "missed {whisper}"
