@@ -12,6 +12,7 @@ test "someone who follows the whispers that are drawn names the keeper, and goes
   name_guest(tab, keeper)
   expect heading(tab) == "Yes, {keeper} has it!"
   expect tab.texts(css(".tag")) == ["has the secret"]
+  expect tab.count(css(".confetti")) == 1
   tab.click("Next party")
   expect tab.count(css(".guest")) == 6 and tab.is_visible("Start the music")
 }
@@ -25,6 +26,7 @@ test "a guest can be named in the room, but only once, and not before the music 
   tab.click(css(".name", text: keeper))
   expect heading(tab) == "Not {wrong}. {keeper} has it."
   expect tab.texts(css(".tag")) == ["has the secret", "your answer"]
+  expect tab.count(css(".confetti")) == 0
   expect not tab.is_visible("Next party") and tab.is_visible("Play again")
 }
 

@@ -92,6 +92,8 @@ pub fn Game.outcome(self) -> Outcome? {
   if @phase is :over(outcome) { outcome } else { none }
 }
 
+pub fn Game.is_won(self) -> Bool { @outcome()?.verdict == :right }
+
 // The slips that the player's answer is blamed on.
 pub fn Game.slips(self) -> List<Slip> { @outcome()?.verdict.slips() else [] }
 

@@ -1,6 +1,7 @@
 // Draws the party as it is at this moment.
 import ./ballroom { Ballroom }
 import ./cast { name_of }
+import ./confetti { Confetti }
 import ./floor { Point }
 import ./marks { Badge, FalseLetter, Letter, Spotlight, Tag, translation }
 import ./person { Person }
@@ -38,6 +39,7 @@ pub view Room() {
       }
       for figure in session.figures { <Badge figure={figure}/> }
       if session.cue is none { <Tags/> }
+      if @game.is_won() { <Confetti floor={floor}/> }
     </g>
   </svg>
 }

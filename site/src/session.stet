@@ -130,7 +130,7 @@ pub fn answer(guest: Guest) {
   if not @game.answer(guest) { return }
   forget_link()
   occasion = @game.occasion
-  is_won = @game.outcome()?.verdict == :right
+  is_won = @game.is_won()
   @saved_scores.change(it => it.record(occasion, is_won))
   band.play_verdict(is_won)
 }
