@@ -16,12 +16,16 @@
   --accent: #3b2c54;
   --muted-foreground: #c3b5d1;
   --border: #403156;
+  --sidebar: #241932;
+  --selected: #3b2c54;
   --primary: var(--gold);
+  --primary-text: #f5c95f;
   --primary-foreground: #2a1a26;
   --font-heading: "Iowan Old Style", "Palatino Linotype", Palatino, Georgia, serif;
   --radius: 0.75rem;
 }
 
+html { scrollbar-gutter: stable }
 h2 { font-family: var(--font-heading) }
 
 .panel { background: var(--card); border: 1px solid var(--border); border-radius: 1rem }
