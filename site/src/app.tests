@@ -1,7 +1,7 @@
 import test_tabs { css, open_blank_tab, wait }
 import ./player {
-  FakeSpeakers, detail, has_stopped, heading, holder_of, name_guest, open_game, open_page,
-  play_attentively, wait_for_silence,
+  FakeSpeakers, answer_known_party, detail, has_stopped, heading, holder_of, name_guest, open_game,
+  open_page, play_attentively, wait_for_silence,
 }
 
 with test_tabs, Speakers = FakeSpeakers {}
@@ -104,4 +104,17 @@ test "the example waits for someone who has asked for less motion" {
   tab.visit("/")
   wait(10s)
   expect holder_of(tab, ".secret") == "Cleo" and tab.is_visible("Play on")
+}
+
+test "a screen reader is told every whisper of a round, but not which one matters" {
+  tab = open_page("/?party=garden&seed=2")
+  tab.click("Start the music")
+  wait(4s)
+  expect tab.texts(css(".prompt [role=status]")) == ["Ada whispers to Esme. Basil whispers to Dev."]
+}
+
+test "nothing that's pressed at random makes the page panic, before or after the answer" {
+  set_time_limit(120s)
+  tab = if each(true, false) { open_page("/") } else { answer_known_party("Felix") }
+  tab.run_random_steps(60)
 }

@@ -1,4 +1,4 @@
-import test_tabs { BrowserTab, css, wait }
+import test_tabs { BrowserTab, becomes_true, css, wait }
 import ./player { FakeSpeakers, name_guest, open_page }
 import ./speakers { Speakers }
 
@@ -23,4 +23,29 @@ test "the whole room is in sight while the music plays, and in a replay" {
   tab.click(css(".band:nth-of-type(5)"))
   wait(1s)
   expect_room_in_window(tab, height)
+}
+
+// How far across the window the middle of each element is.
+fn middles(tab: BrowserTab, selector: Str) -> List<F64> {
+  tab.bounding_boxes(css(selector)).map(box => box.x + box.width / 2.0)
+}
+
+fn are_over(marks: [F64], guests: [F64]) -> Bool {
+  marks.size == guests.size and marks.all(mark => guests.any(guest => (mark - guest).abs() < 12.0))
+}
+
+test "each speaker has a bubble over her and each listener an ear, with or without masks" {
+  set_time_limit(120s)
+  tab = open_page("/?party={each("garden", "masquerade")}&seed=2")
+  tab.click("Start the music")
+  expect becomes_true(10s, () => tab.count(css(".room .bubble")) > 0)
+  wait(400ms)
+  tab.click("Pause")
+  wait(1s)
+  expect tab.count(css(".speaking .hand-at_mouth")) == 2
+    and tab.count(css(".speaking .eyes-sidelong")) == 2
+  expect tab.count(css(".listening .hand-on_heart")) == 2
+    and tab.count(css(".listening .eyes-shut")) == 2
+  expect are_over(middles(tab, ".room .bubble text"), middles(tab, ".speaking .target"))
+  expect are_over(middles(tab, ".room .ear"), middles(tab, ".listening .target"))
 }

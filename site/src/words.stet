@@ -26,7 +26,10 @@ const secrets: List<Text> = [
 
 pub fn secret(seed: u32) -> Text { secrets[Int(seed) % secrets.size] }
 
-pub fn chain(keepers: [Guest]) -> Text { keepers.map(name_of).join(" → ") }
+pub fn chain(keepers: [Guest]) -> Text {
+  if keepers is [only] { return "It never leaves {name_of(only)}" }
+  keepers.map(name_of).join(" → ")
+}
 
 fn whispers_to(whisper: Whisper) -> Text {
   "{name_of(whisper.speaker)} whispers to {name_of(whisper.listener)}"
@@ -70,3 +73,6 @@ fn describe_slip(slip: Slip) -> Text {
     :late => "thought that {whisper} came after round {slip.round + 2}"
   }
 }
+
+expect chain([0, 2]) == "Ada → Cleo"
+expect chain([1]) == "It never leaves Basil"
