@@ -2,9 +2,8 @@
 
 @palette { color: #f0c05a }
 
-/* Gold always means the secret, and coral means the player's mistake. */
-:root, .dark {
-  color-scheme: dark;
+/* The page is always dark. Gold is the secret's color, and coral is the player's mistake. */
+.dark {
   --gold: #f5c95f;
   --coral: #ff8f8f;
   --background: #170f21;
@@ -16,8 +15,6 @@
   --accent: #3b2c54;
   --muted-foreground: #c3b5d1;
   --border: #403156;
-  --sidebar: #241932;
-  --selected: #3b2c54;
   --primary: var(--gold);
   --primary-text: #f5c95f;
   --primary-foreground: #2a1a26;

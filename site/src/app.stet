@@ -18,7 +18,7 @@ const config = site.Config { base: "./" }
 with Speakers = WebAudio {}
 
 view Page() {
-  <div class="page dark" on.keydown={keys.press(event)}>
+  <div class="page" on.keydown={keys.press(event)}>
     <header>
       <h1>"Who Has the " <em>"Secret"</em></h1>
       <p>{session.invitation?.title else ""}</p>

@@ -13,7 +13,7 @@ import ./slips { beliefs }
 import ./timing { Cue, bars_in, beat_at, cue_at, rounds_heard, start_of }
 
 // The music plays for two bars before the first round, while the secret fades from sight.
-pub const opening = -2.0
+const opening = -2.0
 
 // The page opens in the middle of the example's first whisper, so that there's something to see.
 const example_opening = 1.2
