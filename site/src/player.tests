@@ -88,11 +88,11 @@ pub fn answer_known_party(name: Str) -> BrowserTab {
   tab
 }
 
-// The guest who is drawn holding a mark, such as ".secret".
-pub fn holder_of(tab: BrowserTab, mark: Str) -> Text {
+// The guest who is drawn with a mark, such as ".secret", which is `height` above her feet.
+pub fn holder_of(tab: BrowserTab, mark: Str, height: F64 = 36.0) -> Text {
   if tab.count(css(mark)) == 0 { return "nobody" }
   place = (tab.attribute(css(mark), "transform") else "").replace("translate(", "").replace(")", "")
   (x, y) = place.cut(' ')
-  feet = (y?.to_float() else 0.0) + 36.0
+  feet = (y?.to_float() else 0.0) + height
   tab.texts(css(".guest[transform='translate({x} {feet.to_fixed(1)})'] .name")).join(" and ")
 }

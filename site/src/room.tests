@@ -25,13 +25,21 @@ test "the whole room is in sight while the music plays, and in a replay" {
   expect_room_in_window(tab, height)
 }
 
-// How far across the window the middle of each element is.
-fn middles(tab: BrowserTab, selector: Str) -> List<F64> {
-  tab.bounding_boxes(css(selector)).map(box => box.x + box.width / 2.0)
+fn middles(tab: BrowserTab, selector: Str) -> List<(F64, F64)> {
+  tab.bounding_boxes(css(selector)).map(box => (box.x + box.width / 2.0, box.y + box.height / 2.0))
 }
 
-fn are_over(marks: [F64], guests: [F64]) -> Bool {
-  marks.size == guests.size and marks.all(mark => guests.any(guest => (mark - guest).abs() < 12.0))
+fn are_over(tab: BrowserTab, marks: Str, guests: Str) -> Bool {
+  below = middles(tab, guests)
+  tab.count(css(marks)) == below.size and middles(tab, marks).all(((x, y)) => {
+    below.any(guest => (guest.0 - x).abs() < 12.0 and 0.0 < guest.1 - y < 100.0)
+  })
+}
+
+// How far some elements are from the nearest of some others, in all.
+fn gap(tab: BrowserTab, from: Str, to: Str) -> F64 {
+  ends = middles(tab, to)
+  middles(tab, from).sum(((x, y)) => ends.map(end => (end.0 - x).hypot(end.1 - y)).min() else 0.0)
 }
 
 test "each speaker has a bubble over her and each listener an ear, with or without masks" {
@@ -46,6 +54,11 @@ test "each speaker has a bubble over her and each listener an ear, with or witho
     and tab.count(css(".speaking .eyes-sidelong")) == 2
   expect tab.count(css(".listening .hand-on_heart")) == 2
     and tab.count(css(".listening .eyes-shut")) == 2
-  expect are_over(middles(tab, ".room .bubble text"), middles(tab, ".speaking .target"))
-  expect are_over(middles(tab, ".room .ear"), middles(tab, ".listening .target"))
+  expect are_over(tab, ".room .bubble text", ".speaking .target")
+  expect are_over(tab, ".room .ear", ".listening .target")
+
+  // A speaker's hand, and the point of her bubble, are on the side where her listener is.
+  expect gap(tab, ".speaking .hand-at_mouth path:last-child", ".listening .target")
+    < gap(tab, ".speaking .target", ".listening .target")
+  expect gap(tab, ".room .bubble path", ".room .ear") < gap(tab, ".room .bubble text", ".room .ear")
 }

@@ -21,16 +21,23 @@ fn column_at(tab: BrowserTab, x: F64) -> Text {
   "?"
 }
 
+// The number that follows `prefix` in an attribute.
+fn first_number(tab: BrowserTab, selector: Str, attribute: Str, prefix: Str) -> F64 {
+  rest = (tab.attribute(css(selector), attribute) else "").cut_text(prefix).1 else ""
+  rest[..rest.skip(0, ascii_set("0123456789."))].to_float() else panic("{selector} has no {prefix}")
+}
+
 fn translated_x(tab: BrowserTab, selector: Str) -> F64 {
-  transform = tab.attribute(css(selector), "transform") else ""
-  transform.replace("translate(", "").cut(' ').0.to_float() else panic("{selector} isn't placed")
+  first_number(tab, selector, "transform", "translate(")
 }
 
 fn band(round: Int) -> Text { ".band:nth-of-type({round})" }
 
+// The guests at an arrow's dot and at its head.
 fn ends_of(tab: BrowserTab, arrow: Str) -> Text {
-  column_at(tab, number(tab, "{arrow} circle", "cx"))
-    + column_at(tab, number(tab, "{arrow} line", "x2"))
+  head = column_at(tab, first_number(tab, "{arrow} path", "d", "M"))
+  expect column_at(tab, number(tab, "{arrow} line", "x2")) == head
+  column_at(tab, number(tab, "{arrow} circle", "cx")) + head
 }
 
 // The arrows in a round, with a star on the one that's drawn as a pass.
@@ -65,6 +72,11 @@ test "the timeline draws every whisper, and the true chain through them" {
   expect List.filled_by(6, index => arrows_in(tab, index + 1))
     == ["AE* BD", "CD FB", "DF EA*", "AD* BE", "DC* EA", "AC DE"]
   expect drawn_trail(tab, "true") == "AE E EA AD DC C"
+  for round in [1, 3, 4, 5] {
+    crossing = first_number(tab, "{band(round)} .trail", "d", "V")
+    expect crossing == first_number(tab, "{band(round)} .pass", "transform", "translate(0 ")
+  }
+
   expect drawn_trail(tab, "supposed") == "- - - - - -"
   expect tab.count(css(".blamed")) == 0 and tab.count(css(".ends .supposed")) == 0
 }
