@@ -1,4 +1,5 @@
-import ./party { Whisper }
+import ./host
+import ./misreader { every_way_to_misread, keeper_if_misread }
 import ./scripts { FewGuests, guest, improvised, letter, scripted }
 
 // Rounds are counted from 1 here, as they are on the page.
@@ -19,6 +20,7 @@ expect blamed("AB, CB, CD", "D") == "CB backwards in 2"
 expect blamed("BC, AB", "C") == "BC late in 1"
 expect blamed("BA, CB", "C") == "BA backwards in 1, CB backwards in 2"
 expect blamed("AB CD, BA DC", "C") == "nothing explains it"
+expect blamed("BC, BA", "C") == "BC late in 1, BA backwards in 2"
 
 test "of two slips that would do, the later one is blamed" {
   expect blamed("BA, CD, BA", "B") == "BA backwards in 3"
@@ -27,33 +29,6 @@ test "of two slips that would do, the later one is blamed" {
 test "a muddled order is only blamed if nothing simpler would do" {
   expect blamed("AB, BC", "B") == "BC missed in 2"
   expect blamed("BC, AB, CB", "C") == "CB backwards in 3"
-}
-
-// The model rewrites the whole party as the player saw it, and shares no code with the search.
-fn rewritten(party: Party, slip: Slip) -> List<List<Whisper>> {
-  var rounds = party.rounds.map(round => round.whispers)
-  rounds[slip.round].retain(whisper => whisper != slip.whisper)
-  match slip.misreading {
-    :missed => {}
-    :backwards => rounds[slip.round].push(Whisper {
-      speaker: slip.whisper.listener,
-      listener: slip.whisper.speaker,
-    })
-    :late => rounds.insert(min(slip.round + 2, rounds.size), [slip.whisper])
-  }
-
-  rounds
-}
-
-fn keeper_if_misread(party: Party, slip: Slip) -> Guest {
-  var keeper = party.first_keeper
-  for whispers in rewritten(party, slip) {
-    for whisper in whispers {
-      if whisper.speaker == keeper { keeper = whisper.listener }
-    }
-  }
-
-  keeper
 }
 
 fn every_slip(party: Party) -> List<Slip> {
@@ -73,10 +48,30 @@ test "one whisper is blamed just when rewriting one whisper gives the answer" (
   party = improvised(rounds)
   for answer in party.guests() {
     if answer == party.last_keeper() { continue }
-    culprits = every_slip(party).filter(slip => keeper_if_misread(party, slip) == answer)
+    culprits = every_slip(party).filter(slip => keeper_if_misread(party, [slip]) == answer)
     match explain(party, answer) else [] {
       [slip] => expect culprits.has(slip)
       else => expect culprits == []
     }
   }
+}
+
+fn expect_fewest_slips(party: Party) {
+  ways = every_way_to_misread(party).map(slips => (keeper_if_misread(party, slips), slips))
+  for answer in party.guests() {
+    culprits = ways.filter(way => way.0 == answer).map(way => way.1)
+    found = explain(party, answer)
+    expect found?.size == culprits.map(slips => slips.size).min()
+    if found is some(slips) { expect culprits.has(slips) }
+  }
+}
+
+test "the slips that are blamed are the fewest that give the answer, of all that could be made" (
+  rounds: List<List<(FewGuests, FewGuests)>>,
+) {
+  expect_fewest_slips(improvised(rounds[..min(rounds.size, 4)]))
+}
+
+test "the fewest slips are blamed at real parties too" {
+  expect_fewest_slips(host.arrange(each(:tea, :morning), u32(each(0..8))))
 }

@@ -1,3 +1,4 @@
+import ./misreader { every_way_to_misread, keeper_if_misread }
 import ./scripts { guest, letter, scripted, whisper }
 
 // Who the player thinks has the secret, at the start and after each round.
@@ -28,4 +29,21 @@ test "a slip can't be about a whisper that never happened" {
   slip = Slip { round: 0, whisper: whisper("BA"), misreading: :backwards }
   expect slip.is_possible_at(scripted(5, "BA"))
   expect not slip.is_possible_at(scripted(5, "AB, BA"))
+}
+
+test "a whisper that's placed too late still counts when the next round is misread too" {
+  party = scripted(5, "AB, CD, BE")
+  slips = [
+    Slip { round: 0, whisper: whisper("AB"), misreading: :late },
+    Slip { round: 1, whisper: whisper("CD"), misreading: each(:missed, :backwards, :late) },
+  ]
+
+  expect beliefs(party, slips).map(belief => letter(belief.keeper)).join("") == "AABE"
+}
+
+test "any mix of slips leaves the player where the rewritten party would" {
+  party = scripted(5, each("AB CD, BC DA, CA EB, AD BC", "BC DA, BA CE, CB AE, DB EC"))
+  for slips in every_way_to_misread(party) {
+    expect beliefs(party, slips).last() == Belief { keeper: keeper_if_misread(party, slips) }
+  }
 }

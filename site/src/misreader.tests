@@ -1,0 +1,51 @@
+// A slow model of a player who slips. It rewrites the whole party as she saw it, and shares no code
+// with the beliefs or the search that it checks.
+import ./party { Guest, Party, Whisper }
+import ./slips { Misreading, Slip }
+
+// Each round is followed by a gap, which is where a whisper that's placed too late goes.
+fn rewritten(party: Party, slips: [Slip]) -> List<List<Whisper>> {
+  var rounds = party.rounds.map(round => round.whispers)
+  var gaps = List.filled(rounds.size, List<Whisper>())
+  for slip in slips {
+    rounds[slip.round].retain(whisper => whisper != slip.whisper)
+    match slip.misreading {
+      :missed => {}
+      :backwards => rounds[slip.round].push(Whisper {
+        speaker: slip.whisper.listener,
+        listener: slip.whisper.speaker,
+      })
+      :late => gaps[min(slip.round + 1, gaps.size - 1)].push(slip.whisper)
+    }
+  }
+
+  List.filled_by(rounds.size, round => rounds[round] + gaps[round])
+}
+
+pub fn keeper_if_misread(party: Party, slips: [Slip]) -> Guest {
+  var keeper = party.first_keeper
+  for whispers in rewritten(party, slips) {
+    for whisper in whispers {
+      if whisper.speaker == keeper { keeper = whisper.listener }
+    }
+  }
+
+  keeper
+}
+
+// Every list of slips with at most one in a round. The last round has no next one to be placed
+// after.
+pub fn every_way_to_misread(party: Party) -> List<List<Slip>> {
+  var ways: List<List<Slip>> = [[]]
+  for round, held in party.rounds {
+    earlier = copy ways
+    for whisper in held.whispers {
+      for misreading in Misreading.all {
+        if misreading == :late and round == party.rounds.size - 1 { continue }
+        ways.append(earlier.map(slips => slips + [Slip { round, whisper, misreading }]))
+      }
+    }
+  }
+
+  ways
+}
