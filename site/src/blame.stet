@@ -3,7 +3,8 @@
 // It goes through the party a round at a time, and keeps the shortest account of how a player could
 // come to each belief. There are only a few dozen beliefs, however long the party is.
 import ./party { Guest, Party }
-import ./slips { Belief, Misreading, Slip, belief_after, leads_to, no_slip_no_mistake, slip_in }
+import ./retelling { beliefs_follow_the_retelling, have_happened, leads_to }
+import ./slips { Belief, Misreading, Slip, belief_after, no_slip_no_mistake, slip_in }
 
 // Returns no slips for the right answer, and none if no slips at all would explain it.
 pub fn explain(party: Party, answer: Guest) -> List<Slip>? {
@@ -18,7 +19,19 @@ pub fn explain(party: Party, answer: Guest) -> List<Slip>? {
   // A right answer is never blamed on anything, and a wrong one is never let off.
   claim (result is some(blamed) and blamed.is_empty()) == (answer == party.last_keeper())
 
+  // The slips are in the order of their rounds, and no two share one.
+  claim if result is some(blamed) { is_in_order(blamed) }
+
   proof no_slip_no_mistake(party, party.rounds.size)
+  prove every slips: List<Slip> {
+    leads_to(party, slips, answer)
+      == is_account_of(Belief { keeper: answer }, slips, party, party.rounds.size)
+  } by {
+    if have_happened(party, slips) {
+      beliefs_follow_the_retelling(party, slips, party.rounds.size)
+    }
+  }
+
   shortest_accounts(party, party.rounds.size).get(Belief { keeper: answer })
 }
 
@@ -29,7 +42,10 @@ type Shortest = Map<Belief, List<Slip>>
 
 fn shortest_accounts(party: Party, rounds_over: Int) -> Shortest {
   require 0 <= rounds_over <= party.rounds.size
-  claim every belief, slips in result { is_account_of(belief, slips, party, rounds_over) }
+  claim every belief, slips in result {
+    is_account_of(belief, slips, party, rounds_over) and is_in_order(slips)
+  }
+
   claim every slips: List<Slip> {
     if slips.all(slip => slip.is_possible_at(party)) {
       is_matched(result, belief_after(party, slips, rounds_over), made_before(slips, rounds_over))
@@ -46,6 +62,7 @@ fn shortest_accounts(party: Party, rounds_over: Int) -> Shortest {
   for belief, slips in earlier {
     invariant every account in accounts {
       is_account_of(account.belief, account.slips, party, rounds_over)
+        and is_in_order(account.slips)
     }
 
     invariant every done, best in earlier {
@@ -71,6 +88,8 @@ fn shortest_accounts(party: Party, rounds_over: Int) -> Shortest {
 fn carry_on(account: Account, party: Party, round: Int) -> List<Account> {
   require 0 <= round < party.rounds.size
   proved require is_account_of(account.belief, account.slips, party, round)
+  proved require is_in_order(account.slips)
+  claim every next in result { is_in_order(next.slips) }
   claim every next in result { is_account_of(next.belief, next.slips, party, round + 1) }
   claim is_carried_on(result, account.belief, account.slips.size, party, round)
 
@@ -129,6 +148,10 @@ fn is_likelier(one: [Slip], other: [Slip]) -> Bool {
 fn late_count(slips: [Slip]) -> Int { slips.count(slip => slip.misreading == :late) }
 
 // The rest of this file is only for the proofs.
+
+spec fn is_in_order(slips: [Slip]) -> Bool {
+  every i in 1..slips.size { slips[i - 1].round < slips[i].round }
+}
 
 spec fn is_account_of(belief: Belief, slips: [Slip], party: Party, rounds_over: Int) -> Bool {
   0 <= rounds_over <= party.rounds.size

@@ -4,7 +4,8 @@ import ./choreography { Formation }
 import ./host
 import ./occasions { Occasion }
 import ./party { Guest, Party }
-import ./slips { Slip, leads_to }
+import ./retelling { leads_to }
+import ./slips { Slip }
 
 pub type Verdict = right | one_slip(Slip) | several_slips(List<Slip>) | unexplained
 

@@ -1,4 +1,5 @@
 // The ways in which a player can misread a whisper, and where she then believes the secret is.
+// retelling.stet says what each misreading means, and proves that these beliefs agree with it.
 import ./party { Guest, Party, Round, Whisper }
 
 pub type Misreading =
@@ -82,10 +83,4 @@ pub fn beliefs(party: Party, slips: [Slip]) -> List<Belief> {
 // A slip can only be about a whisper that really happened.
 pub fn Slip.is_possible_at(self, party: Party) -> Bool {
   0 <= @round < party.rounds.size and party.rounds[@round].whispers.has(@whisper)
-}
-
-// Whether these slips leave a player sure of this answer when the music stops.
-pub spec fn leads_to(party: Party, slips: [Slip], answer: Guest) -> Bool {
-  slips.all(slip => slip.is_possible_at(party))
-    and belief_after(party, slips, party.rounds.size) == Belief { keeper: answer }
 }

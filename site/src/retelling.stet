@@ -1,0 +1,107 @@
+// What it means to misread a party, for the claims to be judged by. The party is retold as one list
+// of whispers, in the order that the player took them in, and the secret is followed down the list.
+//
+// The definitions call none of the code that they check, and mustn't be merged with it.
+import ./party { Guest, Party, Round, Whisper }
+import ./slips { Belief, Slip, belief_after, slip_in }
+
+// Whether these slips leave a player sure of this answer when the music stops. They have to be
+// about whispers that happened, and the last round has no next one for a whisper to be placed
+// after.
+pub spec fn leads_to(party: Party, slips: [Slip], answer: Guest) -> Bool {
+  have_happened(party, slips)
+    and placed_late(made_in(slips, party.rounds.size - 1)).is_empty()
+    and supposed_keeper(party, slips, party.rounds.size) == answer
+}
+
+pub spec fn have_happened(party: Party, slips: [Slip]) -> Bool {
+  every slip in slips {
+    0 <= slip.round < party.rounds.size and party.rounds[slip.round].whispers.has(slip.whisper)
+  }
+}
+
+pub spec fn supposed_keeper(party: Party, slips: [Slip], rounds_over: Int) -> Guest {
+  follow(party.first_keeper, retold(party, slips, rounds_over))
+}
+
+// Each keeper passes the secret to the next guest that she whispers to.
+spec fn follow(keeper: Guest, whispers: [Whisper]) -> Guest {
+  whisper = whispers.first() else return keeper
+  follow(if whisper.speaker == keeper { whisper.listener } else { keeper }, whispers[1..])
+}
+
+spec fn retold(party: Party, slips: [Slip], rounds_over: Int) -> [Whisper] {
+  if rounds_over <= 0 or rounds_over > party.rounds.size { return [] }
+  round = rounds_over - 1
+  retold(party, slips, round)
+    + as_seen(party.rounds[round].whispers, made_in(slips, round))
+    + placed_late(made_in(slips, round - 1))
+}
+
+// At most one slip counts in a round.
+spec fn made_in(slips: [Slip], round: Int) -> Slip? {
+  slips.first_where(slip => slip.round == round)
+}
+
+spec fn as_seen(whispers: [Whisper], slip: Slip?) -> [Whisper] {
+  made = slip else return whispers
+  others = whispers.filter(whisper => whisper != made.whisper)
+  if made.misreading != :backwards { return others }
+  others + [Whisper { speaker: made.whisper.listener, listener: made.whisper.speaker }]
+}
+
+spec fn placed_late(slip: Slip?) -> [Whisper] {
+  if slip is some(made) and made.misreading == :late { [made.whisper] } else { [] }
+}
+
+// The beliefs that the code works out a round at a time are those of the retold party.
+pub proof fn beliefs_follow_the_retelling(party: Party, slips: [Slip], rounds_over: Int) {
+  require 0 <= rounds_over <= party.rounds.size and have_happened(party, slips)
+  claim belief_after(party, slips, rounds_over).keeper == supposed_keeper(party, slips, rounds_over)
+  claim belief_after(party, slips, rounds_over).overdue
+    == placed_late(made_in(slips, rounds_over - 1)).first()
+
+  if rounds_over > 0 {
+    round = rounds_over - 1
+    earlier = retold(party, slips, round)
+    seen = as_seen(party.rounds[round].whispers, made_in(slips, round))
+    beliefs_follow_the_retelling(party, slips, round)
+    follows_in_turn(party.first_keeper, earlier, seen)
+    follows_in_turn(party.first_keeper, earlier + seen, placed_late(made_in(slips, round - 1)))
+    follows_one_round(
+      supposed_keeper(party, slips, round),
+      party.rounds[round],
+      made_in(slips, round),
+    )
+  }
+}
+
+proof fn follows_one_round(keeper: Guest, round: Round, slip: Slip?) {
+  require if slip is some(made) { round.whispers.has(made.whisper) }
+  claim Belief { keeper }.after(round, slip).keeper == follow(keeper, as_seen(round.whispers, slip))
+
+  moves_once(keeper, as_seen(round.whispers, slip))
+}
+
+// If no listener goes on to speak, the secret can only be passed once.
+proof fn moves_once(keeper: Guest, whispers: [Whisper]) {
+  require every one in whispers {
+    every other in whispers { one.listener != other.speaker }
+  }
+
+  claim follow(keeper, whispers)
+    == (whispers.first_where(whisper => whisper.speaker == keeper)?.listener else keeper)
+
+  if whispers.first() is some(whisper) {
+    moves_once(if whisper.speaker == keeper { whisper.listener } else { keeper }, whispers[1..])
+  }
+}
+
+proof fn follows_in_turn(keeper: Guest, earlier: [Whisper], later: [Whisper]) {
+  claim follow(keeper, earlier + later) == follow(follow(keeper, earlier), later)
+
+  if earlier.first() is some(whisper) {
+    next = if whisper.speaker == keeper { whisper.listener } else { keeper }
+    follows_in_turn(next, earlier[1..], later)
+  }
+}
