@@ -149,8 +149,10 @@ fn late_count(slips: [Slip]) -> Int { slips.count(slip => slip.misreading == :la
 
 // The rest of this file is only for the proofs.
 
-spec fn is_in_order(slips: [Slip]) -> Bool {
-  every i in 1..slips.size { slips[i - 1].round < slips[i].round }
+pub spec fn is_in_order(slips: [Slip]) -> Bool {
+  every later in 0..slips.size {
+    every earlier in 0..later { slips[earlier].round < slips[later].round }
+  }
 }
 
 spec fn is_account_of(belief: Belief, slips: [Slip], party: Party, rounds_over: Int) -> Bool {

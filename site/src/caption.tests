@@ -1,5 +1,7 @@
 import test_tabs { BrowserTab, css, wait }
-import ./player { FakeSpeakers, answer_known_party, heading, holder_of }
+import ./player {
+  FakeSpeakers, answer_garden_party, answer_known_party, detail, heading, holder_of,
+}
 import ./speakers { Speakers }
 
 with test_tabs, Speakers = FakeSpeakers {}
@@ -47,6 +49,35 @@ test "a slip over the order is replayed with both of its rounds" {
   wait(10s)
   expect caption(tab)[0].starts_with("Round 4.")
   expect holder_of(tab, ".secret") == "Dev" and holder_of(tab, ".supposed-secret") == "Felix"
+}
+
+// The rounds that are shown until the replay stops.
+fn rounds_replayed(tab: BrowserTab) -> Text {
+  var shown = List<Text>()
+  while tab.is_visible("Pause") {
+    round = tab.texts(css("[aria-current=step] .number")).join("")
+    if shown.last() != round { shown.push(round) }
+    wait(1s)
+  }
+
+  shown.join(" ")
+}
+
+test "watching several slips replays every round from the first of them to the last" {
+  tab = answer_known_party("Dev")
+  tab.click("Watch the slips")
+  expect holder_of(tab, ".supposed-secret") == "nobody"
+  expect rounds_replayed(tab) == "5 6"
+  expect holder_of(tab, ".secret") == "Cleo" and holder_of(tab, ".supposed-secret") == "Dev"
+}
+
+test "if the last of several slips is over the order, the round after it is replayed too" {
+  tab = answer_garden_party(29, "Felix")
+  expect detail(tab).contains("in round 3 came after round 4, then")
+  expect detail(tab).ends_with("in round 4 came after round 5.")
+  tab.click("Watch the slips")
+  expect rounds_replayed(tab) == "3 4 5"
+  expect holder_of(tab, ".supposed-secret") == "Felix"
 }
 
 test "a whole replay can be paused, always shows one secret, and leaves the verdict alone" {

@@ -1,5 +1,5 @@
 // One go at one party, from the handing over of the secret to the verdict.
-import ./blame
+import ./blame { is_in_order }
 import ./choreography { Formation }
 import ./host
 import ./occasions { Occasion }
@@ -29,8 +29,9 @@ spec fn is_fair(verdict: Verdict, party: Party, answer: Guest) -> Bool {
   (verdict == :right) == (answer == party.last_keeper()) and match verdict {
     :right => true
     :one_slip(slip) => leads_to(party, [slip], answer)
-    :several_slips(slips) =>
-      leads_to(party, slips, answer) and takes_at_least(slips.size, party, answer)
+    :several_slips(slips) => leads_to(party, slips, answer)
+      and takes_at_least(slips.size, party, answer)
+      and is_in_order(slips)
     :unexplained => every slips: List<Slip> { not leads_to(party, slips, answer) }
   }
 }
@@ -97,6 +98,32 @@ pub fn Game.is_won(self) -> Bool { @outcome()?.verdict == :right }
 
 // The slips that the player's answer is blamed on.
 pub fn Game.slips(self) -> List<Slip> { @outcome()?.verdict.slips() else [] }
+
+// The first and last rounds to replay so that every slip is seen. A whisper that was placed too
+// late only makes sense beside the round that came after it.
+pub fn Game.rounds_with_slips(self) -> (Int, Int)? {
+  claim (result is none) == @slips().is_empty()
+  claim if result is some((first, last)) { 0 <= first <= last < @party.rounds.size }
+
+  // Nothing that's blamed is left out.
+  claim if result is some((first, last)) {
+    every slip in @slips() {
+      first <= slip.round <= last and (slip.misreading != :late or slip.round < last)
+    }
+  }
+
+  // The replay starts with a slip, and goes on no longer than it has to.
+  claim if result is some((first, last)) {
+    @slips().any(slip => slip.round == first)
+      and @slips()
+        .any(slip => slip.round == last or (slip.misreading == :late and slip.round + 1 == last))
+  }
+
+  slips = @slips()
+  first = try slips.first()
+  last = try slips.last()
+  (first.round, if last.misreading == :late { last.round + 1 } else { last.round })
+}
 
 pub fn Game.shows_secret(self, time: F64) -> Bool {
   // It's invisible from the first round until the player has answered.

@@ -80,8 +80,10 @@ pub fn accept_invitation(tab: BrowserTab, title: Str) { tab.click(css("nav stron
 //   4  Ada > Dev *      Basil > Esme
 //   5  Dev > Cleo *     Esme > Ada
 //   6  Dev > Esme       Ada > Cleo
-pub fn answer_known_party(name: Str) -> BrowserTab {
-  tab = open_page("/?party=garden&seed=2")
+pub fn answer_known_party(name: Str) -> BrowserTab { answer_garden_party(2, name) }
+
+pub fn answer_garden_party(seed: Int, name: Str) -> BrowserTab {
+  tab = open_page("/?party=garden&seed={seed}")
   tab.click("Start the music")
   wait_for_silence(tab)
   name_guest(tab, name)

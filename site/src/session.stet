@@ -118,12 +118,9 @@ pub fn step_replay(step: Int) {
   if 0 <= from + step < @round_count { replay(from + step, from + step) }
 }
 
-// A whisper that was placed too late only makes sense beside the round that came after it.
 pub fn replay_slips() {
-  slips = @game.slips()
-  first = slips.first() else return
-  last = slips.last() else return
-  replay(first.round, if last.misreading == :late { last.round + 1 } else { last.round })
+  (first, last) = @game.rounds_with_slips() else return
+  replay(first, last)
 }
 
 pub fn answer(guest: Guest) {

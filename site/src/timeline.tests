@@ -1,7 +1,5 @@
 import test_tabs { BrowserTab, css }
-import ./player {
-  FakeSpeakers, answer_known_party, detail, heading, name_guest, open_page, wait_for_silence,
-}
+import ./player { FakeSpeakers, answer_garden_party, answer_known_party, detail, heading }
 import ./speakers { Speakers }
 
 with test_tabs, Speakers = FakeSpeakers {}
@@ -122,10 +120,7 @@ test "if no one whisper would do, the page says so and blames the fewest that wo
 // Basil is never whispered to at this party, and only speaks to guests whom the secret can't have
 // reached.
 test "an answer that no slips explain is blamed on nothing" {
-  tab = open_page("/?party=garden&seed=3")
-  tab.click("Start the music")
-  wait_for_silence(tab)
-  name_guest(tab, "Basil")
+  tab = answer_garden_party(3, "Basil")
   expect detail(tab).starts_with("Even a slip in every round wouldn’t lead to Basil.")
   expect tab.count(css(".blamed")) == 0 and tab.count(css(".timeline dd")) == 1
 }
