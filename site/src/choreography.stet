@@ -1,18 +1,18 @@
-// Where everyone stands between rounds. It takes no notice of who has the secret, so nothing about
-// a guest's movements can give her away.
+// Where everyone stands between rounds. It isn't told who has the secret, so nothing about a
+// guest's movements can give her away.
 import random { Rng }
 import ./floor { Spot, spots_for }
-import ./party { Guest, Party, Round }
+import ./party { Guest, Round }
 
 // Each guest's spot, by her number.
 pub type Formation = List<Spot>
 
 // Returns the formation at the start, and the one after each round.
-pub fn plan(party: Party, minglers: Int, seed: u32) -> List<Formation> {
+pub fn plan(guests: [Guest], rounds: [Round], minglers: Int, seed: u32) -> List<Formation> {
   var rng = random.stream(seed, 1)
-  var formations: List<Formation> = [rng.sample(spots_for(party.guest_count), party.guest_count)]
-  for index, round in party.rounds {
-    others = party.guests().filter(guest => round.whispers.all(whisper => whisper.speaker != guest))
+  var formations: List<Formation> = [rng.sample(spots_for(guests.size), guests.size)]
+  for index, round in rounds {
+    others = guests.filter(guest => round.whispers.all(whisper => whisper.speaker != guest))
     wandering = rng.sample(others, minglers.clamp(0, others.size))
     formations.push(regroup(formations[index], round, wandering, edit rng))
   }

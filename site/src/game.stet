@@ -1,10 +1,12 @@
 // One go at one party, from the handing over of the secret to the verdict.
 import ./blame { is_in_order }
 import ./choreography { Formation }
+import ./floor { Floor }
 import ./host
 import ./occasions { Occasion }
 import ./party { Guest, Party }
 import ./retelling { leads_to }
+import ./scene { Staging }
 import ./slips { Slip }
 
 pub type Verdict = right | one_slip(Slip) | several_slips(List<Slip>) | unexplained
@@ -63,9 +65,32 @@ pub fn Verdict.slips(self) -> List<Slip> {
 }
 
 pub fn Game.new(occasion: Occasion, seed: u32) -> Game {
-  party = host.arrange(occasion, seed)
-  formations = choreography.plan(party, occasion.minglers, seed)
+  Game.at(host.arrange(occasion, seed), occasion, seed)
+}
+
+fn Game.at(party: Party, occasion: Occasion, seed: u32) -> Game {
+  formations = choreography.plan(party.guests(), party.rounds, occasion.minglers, seed)
   Game { occasion, seed, party, formations, phase: :waiting }
+}
+
+pub fn Game.staging(self, floor: Floor) -> Staging { Staging(@party.rounds, @formations, floor) }
+
+// Given the same whispers, everyone stands, walks and is posed in the same way, whoever has the
+// secret.
+pub proof fn movements_keep_the_secret(
+  one: Party,
+  other: Party,
+  occasion: Occasion,
+  seed: u32,
+  floor: Floor,
+  time: F64,
+) {
+  require one.guest_count == other.guest_count and one.rounds == other.rounds
+  claim if Game.at(one, occasion, seed).staging(floor).figures_at(time) returns figures {
+    if Game.at(other, occasion, seed).staging(floor).figures_at(time) returns other_figures {
+      identical(figures, other_figures)
+    }
+  }
 }
 
 // This party's first four rounds show each thing that can happen to a keeper.

@@ -24,3 +24,53 @@ test "a verdict says how many slips it would take" {
   expect judge(party, guest("C")) is :several_slips([_, _])
   expect judge(party, guest("E")) is :unexplained
 }
+
+test "everyone moves in the same way if another guest is handed the secret" (
+  occasion: Occasion,
+  floor: Floor,
+  seed: u32,
+  other_keeper: Guest,
+) {
+  game = Game(occasion, seed)
+  var party = Party(game.party.guest_count, other_keeper % game.party.guest_count)
+  for round in game.party.rounds { party.add(round) }
+  (one, other) = (game.staging(floor), Game.at(party, occasion, seed).staging(floor))
+  for half_bar in -1..=party.rounds.size * 6 {
+    time = F64(half_bar) / 2.0
+    expect one.figures_at(time) == other.figures_at(time)
+  }
+}
+
+// The seed decides both the keeper and the movements, so they could be linked even though the
+// keeper is never passed in.
+test "a keeper who isn't speaking wanders about as often as anyone else who isn't" {
+  var wandered = 0, by_chance = 0.0
+  occasion = each(Occasion.garden, :supper, :embassy, :masquerade, :midnight)
+  for seed in 0..300 {
+    game = Game(occasion, u32(seed))
+    for index, round in game.party.rounds {
+      keeper = game.party.keeper_after(index)
+      silent =
+        game.party.guests().filter(guest => round.whispers.all(whisper => whisper.speaker != guest))
+      if not silent.has(keeper) { continue }
+      moved =
+        silent.filter(guest => game.formations[index][guest] != game.formations[index + 1][guest])
+      if moved.has(keeper) { wandered += 1 }
+      by_chance += F64(moved.size) / F64(silent.size)
+    }
+  }
+
+  expect by_chance * 0.8 < F64(wandered) < by_chance * 1.2
+}
+
+test "no spot is where the secret usually starts, or ends" {
+  occasion = each(Occasion.all)
+  games = List.filled_by(300, seed => Game(occasion, u32(seed)))
+  rounds_over = each(0, occasion.round_count)
+  spots = games.map(game => game.formations[rounds_over][game.party.keeper_after(rounds_over)])
+
+  // No spot has it twice as often as a guest would by chance.
+  for spot in Set.of(spots) {
+    expect spots.count(other => other == spot) * occasion.guest_count < 600
+  }
+}

@@ -2,7 +2,7 @@
 import math { pi }
 import ./choreography { Formation }
 import ./floor { Floor, Point }
-import ./party { Guest, Party, Whisper }
+import ./party { Guest, Party, Round, Whisper }
 import ./poses { Pose, pose_of, whisper_with }
 import ./timing { Cue, cue_at, rounds_heard }
 
@@ -22,21 +22,34 @@ pub data Figure {
   progress: F64 = 0.0,
 }
 
+// All that it takes to place the guests on one floor. It doesn't say who has the secret.
+pub type Staging {
+  rounds: List<Round>,
+  // Where each guest stands at the start, and after each round.
+  places: List<List<Point>>,
+}
+
+pub fn Staging.new(rounds: [Round], formations: [Formation], floor: Floor) -> Staging {
+  places = formations.map(formation => formation.map(spot => floor.point_of(spot)))
+  Staging { rounds, places }
+}
+
 // The figures are in the order of the guests' numbers.
-pub fn figures_at(party: Party, formations: [Formation], floor: Floor, time: F64) -> List<Figure> {
-  some(cue) = cue_at(time, party.rounds.size) else {
-    formation = formations[rounds_heard(time, party.rounds.size)]
-    return party.guests().map(guest => Figure { guest, at: floor.point_of(formation[guest]) })
+pub fn Staging.figures_at(self, time: F64) -> List<Figure> {
+  some(cue) = cue_at(time, @rounds.size) else {
+    places = @places[rounds_heard(time, @rounds.size)]
+    return List.filled_by(places.size, guest => Figure { guest: Guest(guest), at: places[guest] })
   }
 
-  before = formations[cue.round].map(spot => floor.point_of(spot))
-  after = formations[cue.round + 1].map(spot => floor.point_of(spot))
-  figures = party.guests().map(guest => figure_in(party, cue, guest, before, after[guest]))
+  (before, after) = (@places[cue.round], @places[cue.round + 1])
+  figures = List.filled_by(
+    before.size,
+    guest => figure_in(@rounds[cue.round], cue, Guest(guest), before, after[guest]),
+  )
   figures.map(figure => if figure.pose.is_moving { sidestep(figure, figures) } else { figure })
 }
 
-fn figure_in(party: Party, cue: Cue, guest: Guest, before: [Point], next: Point) -> Figure {
-  round = party.rounds[cue.round]
+fn figure_in(round: Round, cue: Cue, guest: Guest, before: [Point], next: Point) -> Figure {
   home = before[guest]
   pose = pose_of(guest, round, cue.act, next != home)
   var figure = Figure { guest, at: home, pose, progress: cue.progress }

@@ -1,14 +1,15 @@
 import ./choreography
-import ./host
+import ./game { Game }
 import ./occasions { Occasion }
 import ./scripts { scripted }
 import ./timing { start_of }
 
 test "a speaker walks over, whispers and leaves, while her listener stays put" {
   party = scripted(3, "AB")
-  formations = choreography.plan(party, 0, 1)
+  formations = choreography.plan(party.guests(), party.rounds, 0, 1)
+  staging = Staging(party.rounds, formations, :wide)
   poses = [-0.5, 0.5, 1.5, 2.5, 3.5].map(time => {
-    figures_at(party, formations, :wide, time).map(figure => figure.pose.name).join(" ")
+    staging.figures_at(time).map(figure => figure.pose.name).join(" ")
   })
 
   expect poses == [
@@ -25,10 +26,10 @@ test "each pair faces each other, and stands clear of everyone else" (
   floor: Floor,
   seed: u32,
 ) {
-  party = host.arrange(occasion, seed)
-  formations = choreography.plan(party, occasion.minglers, seed)
-  for index, round in party.rounds {
-    figures = figures_at(party, formations, floor, start_of(index) + 1.5)
+  game = Game(occasion, seed)
+  staging = game.staging(floor)
+  for index, round in game.party.rounds {
+    figures = staging.figures_at(start_of(index) + 1.5)
     expect figures.all(figure => 40.0 <= figure.at.x <= floor.width - 40.0)
     for whisper in round.whispers {
       (speaker, listener) = (figures[whisper.speaker], figures[whisper.listener])
@@ -43,17 +44,16 @@ test "each pair faces each other, and stands clear of everyone else" (
 }
 
 test "no two guests ever share a spot" (occasion: Occasion, seed: u32) {
-  for formation in choreography.plan(host.arrange(occasion, seed), occasion.minglers, seed) {
+  for formation in Game(occasion, seed).formations {
     expect Set.of(formation).size == occasion.guest_count
   }
 }
 
 test "nobody jumps, so the eye can follow a masked guest" (floor: Floor) {
-  party = host.arrange(:midnight, 3)
-  formations = choreography.plan(party, 8, 3)
-  var before = figures_at(party, formations, floor, -0.1)
+  staging = Game(:midnight, 3).staging(floor)
+  var before = staging.figures_at(-0.1)
   for step in 0..3700 {
-    now = figures_at(party, formations, floor, F64(step) / 100.0)
+    now = staging.figures_at(F64(step) / 100.0)
     expect now.all(figure => figure.at.distance_to(before[figure.guest].at) < 20.0)
     before = now
   }

@@ -7,7 +7,6 @@ import ./game { Game }
 import ./links
 import ./occasions { Occasion }
 import ./party { Guest }
-import ./scene
 import ./scores { Scores }
 import ./slips { beliefs }
 import ./timing { Cue, bars_in, beat_at, cue_at, rounds_heard, start_of }
@@ -38,7 +37,8 @@ pub var is_running =
 pub live invitation = if @game.phase is :example { none } else { some(@game.occasion) }
 pub live round_count = @game.party.rounds.size
 pub live cue = cue_at(@time, @round_count)
-pub live figures = scene.figures_at(@game.party, @game.formations, @floor, @time)
+live staging = @game.staging(@floor)
+pub live figures = @staging.figures_at(@time)
 
 live heard = rounds_heard(@time, @round_count)
 live believed = beliefs(@game.party, @game.slips())
