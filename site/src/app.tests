@@ -50,10 +50,10 @@ test "a pause holds the party where it is" {
   wait(8s)
   tab.click("Pause")
   wait(60s)
-  expect detail(tab) == "Round 2 of 5"
+  expect detail(tab) == "Round 2 of 6"
   tab.click("Carry on")
   wait(4s)
-  expect detail(tab) == "Round 3 of 5"
+  expect detail(tab) == "Round 3 of 6"
 }
 
 test "leaving the tab pauses the party" {

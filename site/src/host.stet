@@ -9,7 +9,13 @@ type Fate = speaks | listens | is_left_alone
 pub fn arrange(occasion: Occasion, seed: u32) -> Party {
   var rng = random.new(seed)
   var party = Party(occasion.guest_count, Guest(rng.below(occasion.guest_count)))
-  for fate in deal_fates(occasion.round_count, edit rng) {
+  fates = if occasion.at_once == 1 {
+    deal_lone_fates(occasion.round_count, edit rng)
+  } else {
+    deal_fates(occasion.round_count, edit rng)
+  }
+
+  for fate in fates {
     // allow(slow-guard): it looks at four whispers at most.
     party.add(next_round(party, fate, occasion.at_once, edit rng))
   }
@@ -27,6 +33,18 @@ fn deal_fates(round_count: Int, edit rng: Rng) -> List<Fate> {
 
   rng.shuffle(edit fates)
   fates
+}
+
+// With one whisper in a round, whoever hears it has the secret unless the keeper is left alone. So
+// the last pass is as likely to come in any of the last three rounds, and after it the keeper is
+// left alone. Otherwise naming the last listener would nearly always win.
+fn deal_lone_fates(round_count: Int, edit rng: Rng) -> List<Fate> {
+  alone_at_end = rng.below(3)
+  var early = List.filled(round_count - 4, Fate.speaks)
+    + [Fate.listens]
+    + List.filled(2 - alone_at_end, Fate.is_left_alone)
+  rng.shuffle(edit early)
+  early + [Fate.speaks] + List.filled(alone_at_end, Fate.is_left_alone)
 }
 
 fn next_round(party: Party, fate: Fate, at_once: Int, edit rng: Rng) -> Round {

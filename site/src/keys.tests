@@ -45,5 +45,5 @@ test "the party waits while the list of keys is open" {
   wait(60s)
   expect tab.is_visible("Replay the next round")
   tab.click("Close")
-  expect detail(tab) == "Round 1 of 5" and tab.is_visible("Carry on")
+  expect detail(tab) == "Round 1 of 6" and tab.is_visible("Carry on")
 }

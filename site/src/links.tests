@@ -20,7 +20,7 @@ test "a friend who opens the link sees the same whispers"
   tab.click("Start the music")
   whispers = watch(tab)
   friend.click("Start the music")
-  expect watch(friend) == whispers and whispers.size == 5
+  expect watch(friend) == whispers and whispers.size == 6
 }
 
 test "a linked party can't be won by reloading once its answer is known"

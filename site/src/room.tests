@@ -18,9 +18,9 @@ test "the whole room is in sight while the music plays, and in a replay" {
   tab.click("Start the music")
   wait(1s)
   expect_room_in_window(tab, height)
-  wait(25s)
+  wait(29s)
   name_guest(tab, "Ada")
-  tab.click(css(".band:nth-of-type(5)"))
+  tab.click(css(".band:nth-of-type(6)"))
   wait(1s)
   expect_room_in_window(tab, height)
 }
