@@ -43,3 +43,8 @@ pub fn Floor.point_of(self, spot: Spot) -> Point {
     }
   }
 }
+
+// Whether a guest with her feet here is clear of the back wall, and all in the picture.
+pub fn Floor.has_room_at(self, feet: Point) -> Bool {
+  35.0 <= feet.x <= @width - 35.0 and @wall_height + 15.0 <= feet.y <= @height - 10.0
+}

@@ -3,7 +3,8 @@ import math { pi }
 import ./cast { Character, character_of }
 import ./portrait { Head, MaskedHead }
 import ./poses { Hand, Pose }
-import ./scene { Figure, eased }
+import ./scene { Figure }
+import ./timing { eased }
 
 const cloak_color = "#3b2a5e"
 

@@ -62,3 +62,29 @@ test "each speaker has a bubble over her and each listener an ear, with or witho
     < gap(tab, ".speaking .target", ".listening .target")
   expect gap(tab, ".room .bubble path", ".room .ear") < gap(tab, ".room .bubble text", ".room .ear")
 }
+
+// Where the guests are drawn, from the back of the room to the front.
+fn feet(tab: BrowserTab) -> List<(F64, F64)> {
+  List.filled_by(tab.count(css(".guest")), index => {
+    guest = css("{"g.guest + ".repeat(index)}g.guest:not({"g.guest + ".repeat(index + 1)}g.guest)")
+    place = (tab.attribute(guest, "transform") else "").replace("translate(", "").replace(")", "")
+    (x, y) = place.cut(' ')
+    (x.to_float() else panic("there's no x"), y?.to_float() else panic("there's no y"))
+  })
+}
+
+test "all ten masked guests are drawn apart as they cross the floor" {
+  set_time_limit(120s)
+  tab = open_page("/?party=midnight&seed=5")
+  tab.set_frame_rate(20)
+  tab.click("Start the music")
+  wait(7900ms)
+  for _ in 0..12 {
+    wait(50ms)
+    drawn = feet(tab)
+    expect drawn.size == 10 and tab.count(css(".guest.walking")) > 4
+    for index, (x, y) in drawn {
+      expect drawn[..index].all(other => (other.0 - x).hypot(other.1 - y) >= 50.0)
+    }
+  }
+}

@@ -1,16 +1,13 @@
 // Works out where each guest is, and how she's posed, at any time in a party.
-import math { pi }
 import ./choreography { Formation }
 import ./floor { Floor, Point }
 import ./party { Guest, Party, Round, Whisper }
 import ./poses { Pose, pose_of, whisper_with }
-import ./timing { Cue, cue_at, rounds_heard }
+import ./timing { Cue, cue_at, eased, rounds_heard }
+import ./walks { Walk }
 
 // How far a speaker stands from her listener.
 pub const whisper_gap = 66.0
-
-// How far a walker tries to keep from anyone that she passes.
-const elbow_room = 60.0
 
 pub data Figure {
   key guest: Guest,
@@ -24,14 +21,35 @@ pub data Figure {
 
 // All that it takes to place the guests on one floor. It doesn't say who has the secret.
 pub type Staging {
-  rounds: List<Round>,
   // Where each guest stands at the start, and after each round.
   places: List<List<Point>>,
+  rounds: List<StagedRound>,
 }
+
+// Each guest's walk before the whispers, and her walk after them.
+data StagedRound { round: Round, approaches: List<Walk>, partings: List<Walk> }
 
 pub fn Staging.new(rounds: [Round], formations: [Formation], floor: Floor) -> Staging {
   places = formations.map(formation => formation.map(spot => floor.point_of(spot)))
-  Staging { rounds, places }
+  staged = List.filled_by(
+    rounds.size,
+    index => stage(rounds[index], places[index], places[index + 1], floor),
+  )
+  Staging { places, rounds: staged }
+}
+
+fn stage(round: Round, before: [Point], after: [Point], floor: Floor) -> StagedRound {
+  var during: List<Point> = before
+  for whisper in round.whispers {
+    during[whisper.speaker] =
+      before[whisper.listener].moved(side_of_speaker(whisper, before) * whisper_gap, 0.0)
+  }
+
+  StagedRound {
+    round,
+    approaches: walks.plan(before, during, floor),
+    partings: walks.plan(during, after, floor),
+  }
 }
 
 // The figures are in the order of the guests' numbers.
@@ -41,30 +59,24 @@ pub fn Staging.figures_at(self, time: F64) -> List<Figure> {
     return List.filled_by(places.size, guest => Figure { guest: Guest(guest), at: places[guest] })
   }
 
-  (before, after) = (@places[cue.round], @places[cue.round + 1])
-  figures = List.filled_by(
-    before.size,
-    guest => figure_in(@rounds[cue.round], cue, Guest(guest), before, after[guest]),
-  )
-  figures.map(figure => if figure.pose.is_moving { sidestep(figure, figures) } else { figure })
+  before = @places[cue.round]
+  List.filled_by(before.size, guest => figure_in(@rounds[cue.round], cue, Guest(guest), before))
 }
 
-fn figure_in(round: Round, cue: Cue, guest: Guest, before: [Point], next: Point) -> Figure {
-  home = before[guest]
-  pose = pose_of(guest, round, cue.act, next != home)
-  var figure = Figure { guest, at: home, pose, progress: cue.progress }
-  if whisper_with(round, guest) is some(whisper) {
+fn figure_in(staged: StagedRound, cue: Cue, guest: Guest, before: [Point]) -> Figure {
+  (approach, parting) = (staged.approaches[guest], staged.partings[guest])
+  pose = pose_of(guest, staged.round, cue.act, parting.to != approach.from)
+  var figure = Figure { guest, at: approach.to, pose, progress: cue.progress }
+  if pose.is_moving {
+    walk = if cue.act == :approaching { approach } else { parting }
+    figure.at = walk.at(cue.progress)
+    figure.facing = sign(walk.to.x - walk.from.x)
+  } else if whisper_with(staged.round, guest) is some(whisper) {
     side = side_of_speaker(whisper, before)
-    is_speaker = whisper.speaker == guest
-    figure.facing = if is_speaker { -side } else { side }
-    if is_speaker {
-      figure.at = before[whisper.listener].moved(side * whisper_gap, 0.0)
-    }
+    figure.facing = if whisper.speaker == guest { -side } else { side }
   }
 
-  if not pose.is_moving { return figure }
-  (from, to) = if cue.act == :approaching { (home, figure.at) } else { (figure.at, next) }
-  Figure { ..figure, at: from.toward(to, eased(cue.progress)), facing: sign(to.x - from.x) }
+  figure
 }
 
 // A speaker stops on the side of her listener that she came from.
@@ -72,28 +84,9 @@ fn side_of_speaker(whisper: Whisper, before: [Point]) -> F64 {
   sign(before[whisper.speaker].x - before[whisper.listener].x)
 }
 
-// A walker bends her path round whoever is in the way. The bend fades out at each end of the walk.
-fn sidestep(walker: Figure, figures: [Figure]) -> Figure {
-  var at = walker.at
-  for other in figures {
-    closeness = 1.0 - walker.at.distance_to(other.at) / (elbow_room * 2.0)
-    if other.guest == walker.guest or closeness <= 0.0 { continue }
-    push = elbow_room * eased(closeness) * (pi * walker.progress).sin()
-
-    // Of two walkers who meet, one goes in front and the other behind.
-    way = if other.pose.is_moving and other.guest > walker.guest { -1.0 } else { 1.0 }
-    at = at.moved(0.0, way * push * 0.6)
-  }
-
-  Figure { ..walker, at }
-}
-
 fn sign(number: F64) -> F64 {
   if number < 0.0 { -1.0 } else { 1.0 }
 }
-
-// Goes from 0 to 1 with a gentle start and stop.
-pub fn eased(share: F64) -> F64 { (1.0 - (pi * share.clamp(0.0, 1.0)).cos()) / 2.0 }
 
 // The point on the floor that the secret is over. It crosses to the listener during a whisper.
 pub fn secret_at(party: Party, figures: [Figure], time: F64) -> Point {

@@ -58,3 +58,49 @@ test "nobody jumps, so the eye can follow a masked guest" (floor: Floor) {
     before = now
   }
 }
+
+// A head is 46 across, and every head is the same height above its feet. So two guests whose feet
+// are 50 apart don't have their heads overlap, and the one behind can be seen over the one in
+// front.
+fn expect_everyone_in_sight(game: Game, floor: Floor) {
+  staging = game.staging(floor)
+  var before = staging.figures_at(-0.1)
+  for step in 0..=game.party.rounds.size * 300 {
+    figures = staging.figures_at(F64(step) / 100.0)
+    for index, figure in figures {
+      expect figures[..index].all(other => figure.at.distance_to(other.at) >= 50.0)
+      expect 30.0 <= figure.at.x <= floor.width - 30.0
+      expect floor.wall_height < figure.at.y < floor.height
+
+      // She doesn't get past anyone by jumping.
+      expect figure.at.distance_to(before[index].at) < 20.0
+    }
+
+    before = figures
+  }
+}
+
+test "nobody is hidden behind another guest, or leaves the floor, at any time" (
+  occasion: Occasion,
+  floor: Floor,
+  seed: u32,
+) {
+  set_time_limit(120s)
+  expect_everyone_in_sight(Game(occasion, seed), floor)
+}
+
+test "everyone stays in sight in the tightest squeezes that have been found" {
+  (occasion, floor, seed) = each(
+    // One masked guest used to hide another completely here.
+    (Occasion.midnight, Floor.wide, 5),
+    // A speaker has to get round her own listener, and then cross the whole room.
+    (Occasion.embassy, Floor.wide, 73),
+    // Two walkers both need the one way past a guest in the front row.
+    (Occasion.embassy, Floor.wide, 131),
+    (Occasion.embassy, Floor.wide, 1115),
+    // Two set off side by side and have to change sides, so one of them must hurry.
+    (Occasion.embassy, Floor.tall, 156),
+  )
+
+  expect_everyone_in_sight(Game(occasion, u32(seed)), floor)
+}

@@ -1,5 +1,6 @@
 // Time at a party is counted in bars of the waltz, from the start of the first round. A round lasts
 // three bars, with one for each act.
+import math { pi }
 
 pub type Act = approaching | whispering | parting
 
@@ -34,3 +35,6 @@ pub fn bars_in(milliseconds: F64, beats_a_minute: F64) -> F64 {
 pub fn beat_at(time: F64) -> Int {
   (time * beats_per_bar).floor().to_int() else panic("the clock has run away")
 }
+
+// Goes from 0 to 1 with a gentle start and stop.
+pub fn eased(share: F64) -> F64 { (1.0 - (pi * share.clamp(0.0, 1.0)).cos()) / 2.0 }
