@@ -29,8 +29,8 @@ pub type Game {
 // whisper leads to the player's answer.
 spec fn is_fair(verdict: Verdict, party: Party, answer: Guest) -> Bool {
   (verdict == :right) == (answer == party.last_keeper()) and match verdict {
-    :right => true
-    :one_slip(slip) => leads_to(party, [slip], answer)
+    :right => leads_to(party, [], answer)
+    :one_slip(slip) => leads_to(party, [slip], answer) and not leads_to(party, [], answer)
     :several_slips(slips) => leads_to(party, slips, answer)
       and takes_at_least(slips.size, party, answer)
       and is_in_order(slips)
@@ -65,6 +65,8 @@ pub fn Verdict.slips(self) -> List<Slip> {
 }
 
 pub fn Game.new(occasion: Occasion, seed: u32) -> Game {
+  claim result.phase is :waiting and result.occasion == occasion and result.seed == seed
+
   Game.at(host.arrange(occasion, seed), occasion, seed)
 }
 
@@ -97,18 +99,33 @@ pub proof fn movements_keep_the_secret(
 pub fn Game.example() -> Game { Game { ..Game(:garden, 134), phase: :example } }
 
 pub fn Game.start_music(edit self) {
+  claim identical(self, Game {
+    ..old self,
+    phase: if old @phase is :waiting { :dancing } else { old @phase },
+  })
+
   if @phase is :waiting { @phase = :dancing }
 }
 
 pub fn Game.stop_music(edit self) {
+  claim identical(self, Game {
+    ..old self,
+    phase: if old @phase is :dancing { :guessing } else { old @phase },
+  })
+
   if @phase is :dancing { @phase = :guessing }
 }
 
 // The player gets one answer, and only once the music has stopped. Returns whether it was taken.
 pub fn Game.answer(edit self, answer: Guest) -> Bool {
   claim result == (old @phase is :guessing and answer < @party.guest_count)
-  claim if result { @outcome()?.answer == answer } else { identical(self, old self) }
-  claim @party == old @party
+  claim if result {
+    @phase is :over(outcome) and outcome.answer == answer
+  } else {
+    identical(self, old self)
+  }
+
+  claim identical(self, Game { ..old self, phase: @phase })
 
   if @phase is not :guessing or answer >= @party.guest_count { return false }
   @phase = :over(Outcome { answer, verdict: judge(@party, answer) })
@@ -119,10 +136,25 @@ pub fn Game.outcome(self) -> Outcome? {
   if @phase is :over(outcome) { outcome } else { none }
 }
 
-pub fn Game.is_won(self) -> Bool { @outcome()?.verdict == :right }
+pub fn Game.is_won(self) -> Bool {
+  claim result == (@phase is :over(outcome) and outcome.answer == @party.last_keeper())
+
+  @outcome()?.verdict == :right
+}
 
 // The slips that the player's answer is blamed on.
-pub fn Game.slips(self) -> List<Slip> { @outcome()?.verdict.slips() else [] }
+pub fn Game.slips(self) -> List<Slip> {
+  claim result.is_empty() or (@phase is :over(outcome) and leads_to(@party, result, outcome.answer))
+  claim if @phase is :over(outcome) {
+    every slips: List<Slip> {
+      if leads_to(@party, slips, outcome.answer) {
+        leads_to(@party, result, outcome.answer) and result.size <= slips.size
+      }
+    }
+  }
+
+  @outcome()?.verdict.slips() else []
+}
 
 // The first and last rounds to replay so that every slip is seen. A whisper that was placed too
 // late only makes sense beside the round that came after it.
@@ -153,6 +185,11 @@ pub fn Game.rounds_with_slips(self) -> (Int, Int)? {
 pub fn Game.shows_secret(self, time: F64) -> Bool {
   // It's invisible from the first round until the player has answered.
   claim if @phase is :guessing or (@phase is :dancing and time >= 0.0) { not result }
+
+  // At a party from memory it isn't shown beforehand either, and at the others it is.
+  claim if @phase is :waiting | :dancing and @occasion.twist == :hindsight { not result }
+  claim if @phase is :waiting and @occasion.twist != :hindsight and time < 0.0 { result }
+  claim if @phase is :over(_) { result }
 
   match @phase {
     :waiting | :dancing => time < 0.0 and @occasion.twist != :hindsight

@@ -3,7 +3,7 @@ import ./party { GuestCount }
 
 pub type Twist =
   | plain
-  // Everyone looks the same until the guess has been made.
+  // Everyone looks the same until the music stops.
   | masked
   // The player isn't told who had the secret first until the music stops.
   | hindsight

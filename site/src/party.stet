@@ -22,7 +22,10 @@ pub type Round { pub readonly whispers: List<Whisper> }
   // Nobody is in two whispers at once.
   claim every i, one in @whispers {
     every j, other in @whispers {
-      i == j or not (other.involves(one.speaker) or other.involves(one.listener))
+      i == j
+        or (one.speaker != other.speaker
+          and one.speaker != other.listener
+          and one.listener != other.listener)
     }
   }
 
@@ -98,7 +101,11 @@ pub fn Party.keeper_after(self, rounds_over: Int) -> Guest {
   @rounds[rounds_over - 1].pass_on(@keeper_after(rounds_over - 1))
 }
 
-pub fn Party.last_keeper(self) -> Guest { @keeper_after(@rounds.size) }
+pub fn Party.last_keeper(self) -> Guest {
+  claim every guest: Guest { @holds(guest, @rounds.size) == (guest == result) }
+
+  @keeper_after(@rounds.size)
+}
 
 // The whisper that carries the secret in a round, if it moves at all.
 pub fn Party.pass_in(self, round: Int) -> Whisper? {
@@ -117,10 +124,19 @@ pub fn Party.pass_in(self, round: Int) -> Whisper? {
 
 // Everyone who had the secret, in order. A guest appears again if it came back to her.
 pub fn Party.chain(self) -> List<Guest> {
+  claim result == @keepers_until(@rounds.size)
+
   var keepers: List<Guest> = [@first_keeper]
   for round in 0..@rounds.size {
     if @pass_in(round) is some(pass) { keepers.push(pass.listener) }
   }
 
   keepers
+}
+
+spec fn Party.keepers_until(self, rounds_over: Int) -> [Guest] {
+  if rounds_over <= 0 or rounds_over > @rounds.size { return [@first_keeper] }
+  keeper = @keeper_after(rounds_over)
+  @keepers_until(rounds_over - 1)
+    + (if keeper == @keeper_after(rounds_over - 1) { [] } else { [keeper] })
 }

@@ -14,6 +14,14 @@ pub fn Scores.at(self, occasion: Occasion) -> Score {
 }
 
 pub fn Scores.record(edit self, occasion: Occasion, is_won: Bool) {
+  // One more party is counted, unless the count is full, and no other occasion's score changes.
+  claim if old @at(occasion).played < u32.max_value() {
+    @at(occasion).played == old @at(occasion).played + 1
+      and @at(occasion).won == old @at(occasion).won + (if is_won { 1 } else { 0 })
+  }
+
+  claim every other: Occasion { other == occasion or @at(other) == (old self).at(other) }
+
   before = @at(occasion)
   played = before.played.checked_add(1) else return
   @by_occasion[occasion.name] = Score {

@@ -1,6 +1,7 @@
 // The way that the secret takes through a party, or seems to take to a player who slips.
 import ./party { Guest, Party }
-import ./slips { Belief, Slip, beliefs }
+import ./retelling { beliefs_follow_the_retelling, have_happened, supposed_keeper }
+import ./slips { Belief, Slip, belief_after, beliefs, no_slip_no_mistake }
 
 // The secret's keepers in one round. `passed_to` has it after the round's own whispers, and
 // `leaves_with` is someone else only if the player then places a whisper that she held over from
@@ -9,6 +10,36 @@ pub data Leg { enters_with: Guest, passed_to: Guest, leaves_with: Guest }
 
 // With no slips, this is the true trail.
 pub fn trail(party: Party, slips: [Slip]) -> List<Leg> {
+  claim result.size == party.rounds.size
+  claim if slips.is_empty() {
+    every round, leg in result {
+      leg.enters_with == party.keeper_after(round)
+        and leg.passed_to == party.keeper_after(round + 1)
+        and leg.leaves_with == leg.passed_to
+    }
+  }
+
+  claim if have_happened(party, slips) {
+    every round, leg in result {
+      leg.enters_with == supposed_keeper(party, slips, round)
+        and leg.leaves_with == supposed_keeper(party, slips, round + 1)
+    }
+  }
+
+  prove every round in 0..=party.rounds.size {
+    belief_after(party, [], round) == Belief { keeper: party.keeper_after(round) }
+  } by {
+    no_slip_no_mistake(party, round)
+  }
+
+  prove every round in 0..=party.rounds.size {
+    if have_happened(party, slips) {
+      belief_after(party, slips, round).keeper == supposed_keeper(party, slips, round)
+    }
+  } by {
+    if have_happened(party, slips) { beliefs_follow_the_retelling(party, slips, round) }
+  }
+
   believed = beliefs(party, slips)
   List.filled_by(party.rounds.size, round => {
     enters_with = believed[round].keeper
