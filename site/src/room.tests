@@ -63,10 +63,14 @@ test "each speaker has a bubble over her and each listener an ear, with or witho
   expect gap(tab, ".room .bubble path", ".room .ear") < gap(tab, ".room .bubble text", ".room .ear")
 }
 
-// Where the guests are drawn, from the back of the room to the front.
+// Guests are drawn from the back of the room to the front.
+fn nth_guest(index: Int) -> Text {
+  "{"g.guest + ".repeat(index)}g.guest:not({"g.guest + ".repeat(index + 1)}g.guest)"
+}
+
 fn feet(tab: BrowserTab) -> List<(F64, F64)> {
   List.filled_by(tab.count(css(".guest")), index => {
-    guest = css("{"g.guest + ".repeat(index)}g.guest:not({"g.guest + ".repeat(index + 1)}g.guest)")
+    guest = css(nth_guest(index))
     place = (tab.attribute(guest, "transform") else "").replace("translate(", "").replace(")", "")
     (x, y) = place.cut(' ')
     (x.to_float() else panic("there's no x"), y?.to_float() else panic("there's no y"))
@@ -87,4 +91,39 @@ test "all ten masked guests are drawn apart as they cross the floor" {
       expect drawn[..index].all(other => (other.0 - x).hypot(other.1 - y) >= 50.0)
     }
   }
+}
+
+// What a guest is doing and which way she's turned, and then the rest of how she's drawn.
+fn look_of(tab: BrowserTab, guest: Str) -> (Text, Text) {
+  pose = ["standing", "walking", "speaking", "listening"].first_where(
+    pose => tab.count(css("{guest}.{pose}")) == 1
+  ) else panic("she has no pose")
+  class = tab.attribute(css(guest), "class") else panic("she has no class")
+  posture = tab.attribute(css("{guest} .body"), "transform") else panic("she has no body")
+  counts = ["*", "[class]", "[style]", "[opacity]", "[fill='#3b2a5e']"].map(part => {
+    "{tab.count(css("{guest} {part}"))}"
+  })
+
+  side = if posture.contains("scale(-1") { "left" } else { "right" }
+  ("{pose} to the {side}", "{class}, {posture}, {counts.join(" ")}")
+}
+
+test "masked guests who are doing the same thing look the same, whoever has the secret" {
+  set_time_limit(120s)
+  tab = open_page("/?party=masquerade&seed=2")
+  tab.click("Start the music")
+  wait(2100ms)
+  var seen = Set<Text>()
+  for _ in 0..24 {
+    wait(1s)
+    var looks = Map<Text, Text>()
+    for index in 0..7 {
+      (doing, look) = look_of(tab, nth_guest(index))
+      expect looks.get_or_insert(doing, look) == look
+      seen.add(doing)
+    }
+  }
+
+  // That's four poses, each turned both ways.
+  expect seen.size == 8
 }

@@ -35,10 +35,47 @@ test "each pair faces each other, and stands clear of everyone else" (
       (speaker, listener) = (figures[whisper.speaker], figures[whisper.listener])
       expect listener.at == speaker.at.moved(speaker.facing * 66.0, 0.0)
       expect listener.facing == -speaker.facing
+      expect speaker.pose == :speaking and listener.pose == :listening
       for other in figures {
         if whisper.involves(other.guest) { continue }
         expect min(other.at.distance_to(speaker.at), other.at.distance_to(listener.at)) >= 90.0
       }
+    }
+  }
+}
+
+test "only the speakers move as a round begins, and each guest ends it on her new spot" (
+  occasion: Occasion,
+  floor: Floor,
+  seed: u32,
+) {
+  game = Game(occasion, seed)
+  staging = game.staging(floor)
+  for index, round in game.party.rounds {
+    (before, after) = (game.formations[index], game.formations[index + 1])
+    for figure in staging.figures_at(start_of(index) + 0.5) {
+      has_moved = figure.at != floor.point_of(before[figure.guest])
+      expect has_moved == round.whispers.any(whisper => whisper.speaker == figure.guest)
+    }
+
+    for figure in staging.figures_at(start_of(index) + 2.999) {
+      expect figure.at.distance_to(floor.point_of(after[figure.guest])) < 2.0
+    }
+  }
+}
+
+test "in a replay the letter is with its keeper, and only changes hands in the middle of a whisper" (
+  occasion: Occasion,
+  seed: u32,
+) {
+  game = Game(occasion, seed)
+  staging = game.staging(:wide)
+  for round in 0..game.party.rounds.size {
+    for bars in [0.0, 0.5, 1.0, 1.2, 1.8, 2.0, 2.5, 2.99] {
+      time = start_of(round) + bars
+      figures = staging.figures_at(time)
+      keeper = game.party.keeper_after(if bars < 1.5 { round } else { round + 1 })
+      expect secret_at(game.party, figures, time).distance_to(figures[keeper].at) < 0.001
     }
   }
 }
