@@ -1,4 +1,5 @@
 import test_tabs { css, open_blank_tab, wait }
+import ./occasions { Occasion }
 import ./player {
   FakeSpeakers, answer_known_party, detail, has_stopped, heading, holder_of, name_guest, open_game,
   open_page, play_attentively, wait_for_silence,
@@ -42,6 +43,55 @@ test "the secret shows before the first round and after the answer, and never be
   )
   name_guest(tab, "Ada")
   expect tab.count(css(".room .letter")) == 1
+}
+
+test "at every occasion the secret stays hidden until the answer, in a pause and at the question too" {
+  set_time_limit(120s)
+  occasion = each(Occasion.all)
+  tab = open_page("/?party={occasion.name}&seed=2")
+  tab.set_frame_rate(4)
+  tab.click("Start the music")
+  wait(3s)
+  always(
+    () => tab.count(css(".room .letter, .room .tag, .false-letter, .caption p, .timeline")) == 0,
+    () => {
+      tab.press("p")
+      expect heading(tab) == "The band is waiting."
+      tab.press("p")
+      wait_for_silence(tab)
+      wait(1s)
+    },
+  )
+
+  name_guest(tab, "Ada")
+  expect tab.count(css(".room .letter")) == 1 and tab.count(css(".timeline")) == 1
+  expect tab.count(css(".score")) == 1
+  expect tab.count(css("nav li:nth-child({Int(occasion) + 1}) .score")) == 1
+}
+
+test "no round can be previewed before the music, or seen again before the answer" {
+  tab = open_page("/?party=tea&seed=2")
+  for is_asking in [false, true] {
+    if is_asking {
+      tab.click("Start the music")
+      wait_for_silence(tab)
+    }
+
+    for key in ["left", "right", "p"] {
+      tab.press(key)
+      always(() => tab.count(css(".guest.standing")) == 4, () => wait(3s))
+    }
+  }
+}
+
+test "slow frames slow the party down, so that no whisper is skipped" {
+  tab = open_page("/?party=tea&seed=2")
+  tab.set_frame_rate(1)
+  tab.click("Start the music")
+
+  // Each frame counts for a quarter of a second, and the second round runs from 6.5 s to 10.4 s.
+  wait(34s)
+  expect detail(tab) == "Round 2 of 6"
 }
 
 test "a pause holds the party where it is" {
@@ -112,6 +162,16 @@ test "a screen reader is told every whisper of a round, but not which one matter
   tab.click("Start the music")
   wait(4s)
   expect tab.texts(css(".prompt [role=status]")) == ["Ada whispers to Esme. Basil whispers to Dev."]
+}
+
+test "at a masked party, a screen reader is told who has the letter at the start" {
+  tab = open_page("/?party=masquerade&seed=2")
+  told = tab.texts(css("#situation .sr-only"))
+  tab.click("Start the music")
+  wait_for_silence(tab)
+  name_guest(tab, "Ada")
+  chain = tab.texts(css(".timeline dd"))[0].split_text(" → ").list()
+  expect told == ["It’s {chain[0]}."] and chain.last() != chain[0]
 }
 
 test "nothing that's pressed at random makes the page panic, before or after the answer" {
