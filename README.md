@@ -28,7 +28,7 @@ It's written in Stet, whose pages are experimental. It has only been tried in Ch
 
 Whispers happen in rounds, and those in a round happen together. The brief doesn't say what counts
 as misreading one, so the page knows three ways. A whisper can be **missed**, read **backwards**, or
-taken **out of order**, as if it came just after the next round.
+taken **out of order**, as if it came just after the next round, if there is one.
 
 If no one slip leads to your answer, the page says so, and shows the fewest that do, with at most one
 in a round. If there are none, it blames nothing. Between equally short explanations, it prefers
@@ -39,24 +39,35 @@ isn't one of the slips, so at a masked party the explanation may well not be wha
 
 | Rule | Proved | Only tested |
 |-|-|-|
-| Exactly one guest holds the secret at every moment. | At the start and after each round, one guest at the party holds it and no other does. It moves just when its keeper speaks, and goes to her listener (`party.stet`). | That a replay draws one letter, in that guest's hands, and that the timeline's chain follows it. |
+| Exactly one guest holds the secret at every moment. | At the start and after each round, one guest at the party holds it and no other does. It moves just when its keeper speaks, and goes to her listener. The true chain and its trail list those keepers (`party.stet`, `trails.stet`). | That a replay draws one letter, in that guest's hands, and that the timeline draws that chain. |
 | Nobody is in two whispers at once. | No round has a guest in two whispers (`party.stet`). | That the parties which are made up fill every round, and that pairs stand clear of each other. |
-| The speaker and the listener are always visibly different. | As they come together, only the speaker is given a moving pose. While they whisper, their poses have different eyes, hands and badges (`poses.stet`). | That those poses are drawn, on the right guests and facing the right way, with masks too. |
-| A mistake is blamed on one whisper only if misreading it leads to the player's answer. | Whatever is blamed really happened and leads to that answer, and no fewer slips would. Nothing is blamed only if the answer is right, or if no slips lead to it (`blame.stet`, `game.stet`). | What each misreading does, which the proof takes from `slips.stet`. Single slips are compared with a model that rewrites the whole party. The sentences, the drawing and the choice between ties are tested too. |
-| The secret is invisible, and there's one answer. | The game says to hide it from the first round until the answer. It takes an answer only while it's asking for one, and calls it right just if it names the keeper (`game.stet`). | That the page does hide it, that the question waits for the last round, and that each answer is scored once. |
+| The speaker and the listener are always visibly different. | As they come together, the speaker is given a moving pose and the listener isn't. While they whisper, their poses have different eyes, hands and badges (`poses.stet`). | That those poses are drawn, on the right guests and facing the right way, with masks too. |
+| A mistake is blamed on one whisper only if misreading it leads to the player's answer. | Whatever is blamed really happened and leads to that answer, and no fewer slips would. Nothing is blamed only if the answer is right, or if no slips lead to it (`blame.stet`, `game.stet`). "Leads to" means rewriting the party with those slips and following the secret through it, by a definition that calls none of the game's code (`retelling.stet`). | That the definition is what the words above say: a second model tries every mix of slips at small parties. The sentences, the drawing and the choice between ties are tested too. |
+| **Watch the slips** shows every slip. | The rounds that are chosen run from the first slip to the last, or to the round after it if that's out of order (`game.stet`). | That the button plays those rounds. |
+| The secret is invisible, and there's one answer. | The game says to hide it from the first round until the answer, and beforehand too at the party from memory. Starting and stopping the music never take a game back. It takes an answer only while it's asking for one, and calls it a win just if it names the keeper (`game.stet`). Recording a result adds one to that occasion's count and changes no other (`scores.stet`). | That the page does hide it at every occasion, that the masks stay on, that the question waits for the last round, that nothing is replayed before the answer, and that each answer is recorded once. |
+| Nobody's movements give the keeper away. | With the same whispers and seed, everyone is given the same place, path and pose at every moment, whoever has the secret (`game.stet`). | That the seed doesn't link the two: keepers wander as often as others, and favor no spot. That masked guests are drawn alike, and that a pass has no usual place in the list that a screen reader hears. |
+| You have to follow who approached whom, and in what order. | Nothing. | At every occasion, over 400 seeds, each of these wins less than half the time: naming the speaker or listener of any one whisper, the first keeper, a fixed guest or whoever has been idle longest, and following with no regard to direction or to order. |
+| No guest is hidden behind another. | Nothing. | At every hundredth of a bar, on both floors, everyone's feet are more than a head's width apart, and nobody jumps or leaves the floor. |
 
-The proofs are about calls that return, and don't show that the page never panics. Tests check when
-the band plays, but not how it sounds.
+The proofs are about calls that return, and don't show that the page never panics. None is about what
+a view draws, and no rule above is enforced by a check as the page runs, except that making up a
+party panics if it draws a guest twice in a round. Tests check when the band plays, but not how it
+sounds.
+
+Paths are found by a search (`walks.stet`), which settles for its roomiest plan if it can't find a
+clear one. The test of that rule was also run once on seeds 0 to 19,999 of every occasion and floor,
+and passed.
 
 ## The code
 
-It's all in site/src. Tests are beside what they test, and `player.tests` and `scripts.tests` have
-their helpers.
+It's all in site/src. Tests are beside what they test, and `player.tests`, `scripts.tests` and
+`misreader.tests` have their helpers.
 
 - **The rules** have no vars or views: `party`, `slips`, `blame`, `game`, `poses` and `scores`.
+  `retelling` is only for the proofs.
 - **Making up a party:** `occasions`, `host`, `choreography` and `links`.
-- **Working out what to show:** `timing`, `floor`, `scene`, `cast`, `trails`, `chart`, `words` and
-  `waltz`.
+- **Working out what to show:** `timing`, `floor`, `scene`, `walks`, `cast`, `trails`, `chart`,
+  `words` and `waltz`.
 - **The state** is in `session`, and the sound is in `band` and `speakers`.
 - **The views** are the rest, starting from `app`.
 

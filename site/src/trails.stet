@@ -29,6 +29,7 @@ pub fn trail(party: Party, slips: [Slip]) -> List<Leg> {
   prove every round in 0..=party.rounds.size {
     belief_after(party, [], round) == Belief { keeper: party.keeper_after(round) }
   } by {
+    // With no slips, what's believed is the truth.
     no_slip_no_mistake(party, round)
   }
 
