@@ -25,6 +25,27 @@ test "the whole room is in sight while the music plays, and in a replay" {
   expect_room_in_window(tab, height)
 }
 
+test "no whisper is out of the window in half a laptop's screen, or in a replay on a small phone" {
+  set_time_limit(120s)
+  (width, height) = each((640, 700), (375, 553))
+  tab = open_page("/?party=embassy&seed=2")
+  tab.resize(width, height)
+  tab.click("Start the music")
+  wait(3s)
+  expect_room_in_window(tab, height)
+  wait(29s)
+  name_guest(tab, "Ada")
+  tab.click(css(".band:nth-of-type(10)"))
+  wait(1s)
+  expect_room_in_window(tab, height)
+}
+
+test "the room isn't squeezed to a thumbnail on half a phone's screen" {
+  tab = open_page("/?party=embassy&seed=2")
+  tab.resize(360, 320)
+  expect tab.bounding_box(css(".room")).width >= 280.0
+}
+
 fn middles(tab: BrowserTab, selector: Str) -> List<(F64, F64)> {
   tab.bounding_boxes(css(selector)).map(box => (box.x + box.width / 2.0, box.y + box.height / 2.0))
 }
