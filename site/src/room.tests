@@ -1,5 +1,5 @@
 import test_tabs { BrowserTab, becomes_true, css, wait }
-import ./player { FakeSpeakers, name_guest, open_page }
+import ./player { FakeSpeakers, accept_invitation, answer_known_party, name_guest, open_page }
 import ./speakers { Speakers }
 
 with test_tabs, Speakers = FakeSpeakers {}
@@ -44,6 +44,67 @@ test "the room isn't squeezed to a thumbnail on half a phone's screen" {
   tab = open_page("/?party=embassy&seed=2")
   tab.resize(360, 320)
   expect tab.bounding_box(css(".room")).width >= 280.0
+}
+
+// These fall on both sides of each size at which the layout changes.
+const window_widths: List<Int> = [320, 412, 560, 640, 700, 940, 960, 1400]
+const window_heights: List<Int> = [260, 330, 430, 480, 500, 560, 700, 900]
+
+fn expect_room_fit_to_watch(tab: BrowserTab, height: Int) {
+  expect_room_in_window(tab, height)
+  room = tab.bounding_box(css(".room"))
+  expect max(room.width, room.height) >= 250.0
+}
+
+fn scroll_to_foot(tab: BrowserTab) { tab.focus(css("nav li:last-child button")) }
+
+test "in any window, starting the music or carrying on brings the whole room into sight" {
+  set_time_limit(120s)
+  tab = open_page("/")
+  tab.set_frame_rate(1)
+  width = each(window_widths)
+  for height in window_heights {
+    tab.resize(width, height)
+    accept_invitation(tab, "Afternoon Tea")
+    wait(1s)
+    tab.click("Start the music")
+    expect_room_fit_to_watch(tab, height)
+    if height >= 400 {
+      pause = tab.bounding_box("Pause")
+      expect pause.y + pause.height <= F64(height)
+    }
+
+    tab.press("p")
+    scroll_to_foot(tab)
+    tab.press("p")
+    expect_room_fit_to_watch(tab, height)
+  }
+}
+
+test "in any window, each way to start a replay brings the whole room into sight" {
+  set_time_limit(120s)
+  tab = answer_known_party("Dev")
+  for width in window_widths {
+    for height in window_heights {
+      tab.resize(width, height)
+      for button in [
+        ".band:nth-of-type(6)",
+        ".prompt button:first-child",
+        ".timeline header button",
+      ] {
+        scroll_to_foot(tab)
+        tab.press_in(css(button), "enter")
+        expect_room_fit_to_watch(tab, height)
+        tab.press("p")
+      }
+
+      for key in ["p", "right"] {
+        scroll_to_foot(tab)
+        tab.press(key)
+        expect_room_fit_to_watch(tab, height)
+      }
+    }
+  }
 }
 
 fn middles(tab: BrowserTab, selector: Str) -> List<(F64, F64)> {
