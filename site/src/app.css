@@ -13,10 +13,18 @@ header p { margin: 0; white-space: nowrap; color: var(--muted-foreground) }
 main { display: grid; grid-template-columns: minmax(0, 1fr) 23rem; align-items: start; gap: 1.25rem }
 
 aside { display: grid; grid-template-columns: minmax(0, 1fr); gap: 0.75rem }
-#stage { position: sticky; top: 0.75rem; overflow: hidden }
-.frame { position: relative; container-type: inline-size }
+#room { position: relative; container-type: inline-size; scroll-margin: 0.4rem }
 
-@media (max-width: 940px) {
+/* The room leaves space in the window for the prompt, unless that would make it too small to watch. */
+#stage {
+  --prompt-height: 7rem;
+  --most-room-height: max(100svh - var(--prompt-height), min(100svh - 1rem, 16rem));
+  position: sticky;
+  top: 0.75rem;
+  overflow: hidden;
+}
+
+@media (max-width: 940px), (max-height: 480px) {
   .page { max-width: max(32rem, (100dvh - 7rem) * 1100 / 680) }
   header p { display: none }
   main { grid-template-columns: minmax(0, 1fr) }
@@ -28,14 +36,16 @@ aside { display: grid; grid-template-columns: minmax(0, 1fr); gap: 0.75rem }
   .page { padding: 0 0.5rem 0.5rem }
   header { height: 3.25rem; gap: 0.25rem; padding-left: 0.4rem }
   h1 { font-size: 1.35rem }
+  #stage { --prompt-height: 9rem }
 }
 
 /* A phone on its side has no height to spare, so the prompt goes beside the room. */
-@media (max-width: 940px) and (max-height: 480px) and (orientation: landscape) {
+@media (min-width: 560px) and (max-height: 480px) {
   .page { max-width: none }
   #stage {
+    --prompt-height: 1rem;
     display: grid;
-    grid-template-columns: minmax(0, calc((100dvh - 1rem) * 1100 / 680)) minmax(15rem, 1fr);
+    grid-template-columns: minmax(0, calc(var(--most-room-height) * 1100 / 680)) minmax(15rem, 1fr);
     align-items: start;
   }
 }

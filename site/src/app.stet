@@ -26,7 +26,7 @@ view Page() {
     </header>
     <main>
       <div id="stage" class="panel">
-        <div class="frame"><Room/><Caption/></div>
+        <div id="room"><Room/><Caption/></div>
         <Prompt/>
       </div>
       <aside>

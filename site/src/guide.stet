@@ -20,15 +20,7 @@ pub view Guide() {
     <header>
       <h2>"How to read a whisper"</h2>
       if session.game.phase is :waiting {
-        <button
-          class="link"
-          on.click={
-            session.show_example()
-            Window.scroll_into_view("stage")
-          }
-        >
-          "See an example"
-        </button>
+        <button class="link" on.click={session.show_example()}>"See an example"</button>
       }
     </header>
     <div class="example">

@@ -57,14 +57,7 @@ view Waiting() {
     }
   </hgroup>
   <div class="actions">
-    <button
-      class="primary"
-      autofocus
-      on.click={
-        session.start_music()
-        Window.scroll_into_view("stage")
-      }
-    >
+    <button class="primary" autofocus on.click={session.start_music()}>
       <Icon name={icons.music}/>"Start the music"
     </button>
   </div>

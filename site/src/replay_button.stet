@@ -3,13 +3,7 @@ import icons { Icon }
 import ./session
 
 pub view ReplayButton(...button) {
-  <button
-    ...
-    on.click={
-      session.pause_or_resume()
-      Window.scroll_into_view("stage")
-    }
-  >
+  <button ... on.click={session.pause_or_resume()}>
     if session.is_running {
       <Icon name={icons.pause}/>"Pause"
     } else {

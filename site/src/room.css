@@ -1,4 +1,9 @@
-.room { display: block; width: 100%; user-select: none }
+.room {
+  display: block;
+  width: min(100%, var(--most-room-height) * var(--shape));
+  margin-inline: auto;
+  user-select: none;
+}
 
 .name {
   fill: #fffaf0;

@@ -17,6 +17,7 @@ pub view Room() {
   <svg
     class="room {floor.name}"
     class.choosing={@game.phase is :guessing}
+    style.--shape="{floor.width / floor.height}"
     viewBox="0 0 {floor.width} {floor.height}"
     role="img"
     aria-label="A ballroom with {@game.party.guest_count} guests"

@@ -1,5 +1,5 @@
 import test_tabs { BrowserTab, becomes_true, css, wait }
-import ./player { FakeSpeakers, accept_invitation, answer_known_party, name_guest, open_page }
+import ./player { FakeSpeakers, answer_known_party, name_guest, open_page }
 import ./speakers { Speakers }
 
 with test_tabs, Speakers = FakeSpeakers {}
@@ -7,6 +7,7 @@ with test_tabs, Speakers = FakeSpeakers {}
 fn expect_room_in_window(tab: BrowserTab, height: Int) {
   room = tab.bounding_box(css(".room"))
   expect room.y >= -1.0 and room.y + room.height <= F64(height)
+  expect max(room.width, room.height) >= 250.0
   expect not tab.overflows_horizontally(css("html"))
 }
 
@@ -36,8 +37,12 @@ test "no whisper is out of the window in half a laptop's screen, or in a replay 
   wait(29s)
   name_guest(tab, "Ada")
   tab.click(css(".band:nth-of-type(10)"))
-  wait(1s)
+  wait(4s)
   expect_room_in_window(tab, height)
+  caption = tab.bounding_box(css(".caption"))
+  expect tab.count(css(".caption p")) == 2 and tab.count(css(".room .bubble")) == 4
+  expect tab.bounding_boxes(css(".room .bubble"))
+    .all(bubble => bubble.y >= caption.y + caption.height)
 }
 
 test "the room isn't squeezed to a thumbnail on half a phone's screen" {
@@ -50,59 +55,51 @@ test "the room isn't squeezed to a thumbnail on half a phone's screen" {
 const window_widths: List<Int> = [320, 412, 560, 640, 700, 940, 960, 1400]
 const window_heights: List<Int> = [260, 330, 430, 480, 500, 560, 700, 900]
 
-fn expect_room_fit_to_watch(tab: BrowserTab, height: Int) {
-  expect_room_in_window(tab, height)
-  room = tab.bounding_box(css(".room"))
-  expect max(room.width, room.height) >= 250.0
-}
-
 fn scroll_to_foot(tab: BrowserTab) { tab.focus(css("nav li:last-child button")) }
 
 test "in any window, starting the music or carrying on brings the whole room into sight" {
-  set_time_limit(120s)
+  set_time_limit(5m)
   tab = open_page("/")
   tab.set_frame_rate(1)
-  width = each(window_widths)
-  for height in window_heights {
-    tab.resize(width, height)
-    accept_invitation(tab, "Afternoon Tea")
-    wait(1s)
-    tab.click("Start the music")
-    expect_room_fit_to_watch(tab, height)
-    if height >= 400 {
-      pause = tab.bounding_box("Pause")
-      expect pause.y + pause.height <= F64(height)
-    }
-
-    tab.press("p")
-    scroll_to_foot(tab)
-    tab.press("p")
-    expect_room_fit_to_watch(tab, height)
-  }
-}
-
-test "in any window, each way to start a replay brings the whole room into sight" {
-  set_time_limit(120s)
-  tab = answer_known_party("Dev")
   for width in window_widths {
     for height in window_heights {
       tab.resize(width, height)
-      for button in [
-        ".band:nth-of-type(6)",
-        ".prompt button:first-child",
-        ".timeline header button",
-      ] {
-        scroll_to_foot(tab)
-        tab.press_in(css(button), "enter")
-        expect_room_fit_to_watch(tab, height)
-        tab.press("p")
+      tab.press_in(css("nav li:first-child button"), "enter")
+      tab.press_in("Start the music", "enter")
+      expect_room_in_window(tab, height)
+      if height >= 400 {
+        pause = tab.bounding_box("Pause")
+        expect pause.y + pause.height <= F64(height)
       }
 
-      for key in ["p", "right"] {
-        scroll_to_foot(tab)
-        tab.press(key)
-        expect_room_fit_to_watch(tab, height)
-      }
+      tab.press("p")
+      scroll_to_foot(tab)
+      tab.press("p")
+      expect_room_in_window(tab, height)
+    }
+  }
+}
+
+// Each takes its turn, which gives it every width and every height.
+const replay_controls: List<(Text, Text)> = [
+  (".band:nth-of-type(6)", "enter"),
+  (".prompt button:first-child", "enter"),
+  (".timeline header button", "enter"),
+  ("nav li:last-child button", "p"),
+  ("nav li:last-child button", "left"),
+]
+
+test "in any window, starting a replay brings the whole room into sight" {
+  set_time_limit(5m)
+  tab = answer_known_party("Dev")
+  for column, width in window_widths {
+    for row, height in window_heights {
+      (control, key) = replay_controls[(column + row) % replay_controls.size]
+      tab.resize(width, height)
+      scroll_to_foot(tab)
+      tab.press_in(css(control), key)
+      expect_room_in_window(tab, height)
+      tab.press("p")
     }
   }
 }

@@ -92,15 +92,21 @@ pub fn start_music() {
 fn play(from: F64, to: F64) {
   @time = from
   @stop_time = to
+  carry_on()
+}
+
+// Whatever sets the guests moving goes through here, so that no whisper happens out of sight.
+fn carry_on() {
   @is_running = true
+  Window.scroll_into_view("room")
 }
 
 pub fn pause() { @is_running = false }
 
 pub fn pause_or_resume() {
   match @game.phase {
-    :dancing => @is_running = not @is_running
-    :example | :over(_) if @is_running => @is_running = false
+    :dancing | :example | :over(_) if @is_running => pause()
+    :dancing => carry_on()
     :example | :over(_) => play(if @cue is none { 0.0 } else { @time }, start_of(@round_count))
     :waiting | :guessing => {}
   }

@@ -66,10 +66,7 @@ view RoundBand(party: Party, round: Int, slips: [Slip], truth: Leg, supposed: Le
   <button
     class="plain band"
     aria-current={if @shown_round == round { "step" } else { "false" }}
-    on.click={
-      session.replay(round, round)
-      Window.scroll_into_view("stage")
-    }
+    on.click={session.replay(round, round)}
     aria-label="Round {round + 1}. {words.describe_round(party.rounds[round])}"
   >
     <svg viewBox="0 0 {chart.width} {band.height}" aria-hidden="true">
