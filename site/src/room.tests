@@ -172,6 +172,19 @@ test "all ten masked guests are drawn apart as they cross the floor" {
   }
 }
 
+test "turning a phone in the middle of a masquerade leaves everyone where she was" {
+  set_time_limit(120s)
+  tab = open_page("/?party=masquerade&seed=2")
+  tab.resize(390, 740)
+  tab.click("Start the music")
+  wait(3300ms)
+  before = feet(tab)
+  expect tab.count(css(".guest.speaking")) == 2
+  tab.resize(844, 340)
+  wait(200ms)
+  expect feet(tab) == before
+}
+
 // What a guest is doing and which way she's turned, and then the rest of how she's drawn.
 fn look_of(tab: BrowserTab, guest: Str) -> (Text, Text) {
   pose = ["standing", "walking", "speaking", "listening"].first_where(
