@@ -1,5 +1,8 @@
 import test_tabs { BrowserTab, becomes_true, css, wait }
-import ./player { FakeSpeakers, answer_known_party, name_guest, open_page }
+import ./occasions { Occasion }
+import ./player {
+  heading, wait_for_silence, FakeSpeakers, answer_known_party, name_guest, open_page,
+}
 import ./speakers { Speakers }
 
 with test_tabs, Speakers = FakeSpeakers {}
@@ -183,6 +186,36 @@ test "turning a phone in the middle of a masquerade leaves everyone where she wa
   tab.resize(844, 340)
   wait(200ms)
   expect feet(tab) == before
+  tab.click("Carry on")
+  expect_room_in_window(tab, 340)
+}
+
+// The phone starts upright.
+fn turn_phone(tab: BrowserTab, turns: Int) {
+  (width, height) = if turns % 2 == 0 { (390, 740) } else { (844, 340) }
+  tab.resize(width, height)
+  wait(1s)
+}
+
+test "turning a phone either way costs no whisper, and moves no masked guest before the answer" {
+  set_time_limit(120s)
+  occasion = each(Occasion.all)
+  first_turn = each(0, 1)
+  tab = open_page("/?party={occasion.name}&seed=2")
+  tab.set_frame_rate(4)
+  turn_phone(tab, first_turn)
+  tab.click("Start the music")
+  for turn in 1..=5 {
+    if turn < 5 { wait(4s) } else { wait_for_silence(tab) }
+    before = feet(tab)
+    turn_phone(tab, first_turn + turn)
+    if occasion.twist == :masked { expect feet(tab) == before }
+    if turn < 5 { expect heading(tab) == "The band is waiting." }
+    tab.press("p")
+  }
+
+  name_guest(tab, "Ada")
+  expect tab.count(css(".room.{if first_turn == 0 { "wide" } else { "tall" }}")) == 1
 }
 
 // What a guest is doing and which way she's turned, and then the rest of how she's drawn.
