@@ -199,3 +199,9 @@ pub fn Game.shows_secret(self, time: F64) -> Bool {
 }
 
 pub fn Game.is_masked(self) -> Bool { @occasion.twist == :masked and @phase is :waiting | :dancing }
+
+// Whether the player may know a guest only by where she stands, as she still may just after the
+// masks have come off.
+pub fn Game.is_followed_by_place(self) -> Bool {
+  @occasion.twist == :masked and @phase is :dancing | :guessing
+}

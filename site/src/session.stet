@@ -24,7 +24,13 @@ live saved_scores = storage.slot("scores", Scores {})
 pub live scores = @saved_scores.value
 
 pub var game = first_game()
-pub var floor = floor_that_fits()
+
+// The floor that suits the window now, and the one that did when the music started.
+var fitting_floor = floor_that_fits()
+var starting_floor = @fitting_floor
+
+// A change of floor moves everyone at once.
+pub live floor = if @game.is_followed_by_place() { @starting_floor } else { @fitting_floor }
 
 // These are in bars.
 pub var time = if @game.phase is :example { example_opening } else { opening }
@@ -84,6 +90,7 @@ pub fn show_example() {
 pub fn start_music() {
   if @game.phase is not :waiting { return }
   band.tune_up()
+  @starting_floor = @fitting_floor
   @game.start_music()
   play(opening, start_of(@round_count))
   band.play_beat(beat_at(opening))
@@ -172,9 +179,15 @@ fn floor_that_fits() -> Floor {
   if Window.matches_media("(max-width: 640px) and (orientation: portrait)") { :tall } else { :wide }
 }
 
+// Nobody can watch while her phone is turning, so that pauses the party too.
 task follow_window_size {
   loop {
     await Window.wait_for(["resize"])
-    @floor = floor_that_fits()
+    if floor_that_fits() == @fitting_floor { continue }
+    @fitting_floor = floor_that_fits()
+    if @game.phase is :dancing {
+      pause()
+      Window.scroll_into_view("room")
+    }
   }
 }
