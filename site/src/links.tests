@@ -1,4 +1,4 @@
-import test_tabs { css, open_tab }
+import test_tabs { css, open_tab, wait }
 import ./player { FakeSpeakers, heading, name_guest, open_game, open_page, wait_for_silence, watch }
 import ./speakers { Speakers }
 
@@ -21,6 +21,15 @@ test "a friend who opens the link sees the same whispers"
   whispers = watch(tab)
   friend.click("Start the music")
   expect watch(friend) == whispers and whispers.size == 6
+}
+
+test "a friend who looks at the example first still gets the party that she was sent"
+    with test_tabs, Speakers = FakeSpeakers {} {
+  tab = open_page("/?party=embassy&seed=5")
+  tab.click("See an example")
+  wait(2s)
+  tab.click("Join the party")
+  expect tab.count(css(".guest")) == 10 and heading(tab) == "Cleo has the secret."
 }
 
 test "a linked party can't be won by reloading once its answer is known"
