@@ -1,5 +1,8 @@
-import test_tabs { css, open_tab, wait }
-import ./player { FakeSpeakers, heading, name_guest, open_game, open_page, wait_for_silence, watch }
+import test_tabs { BrowserTab, css, open_tab, wait }
+import ./player {
+  FakeSpeakers, accept_invitation, heading, name_guest, open_game, open_page, wait_for_silence,
+  watch,
+}
 import ./speakers { Speakers }
 
 test "a link replaces whatever query the address had" {
@@ -30,6 +33,39 @@ test "a friend who looks at the example first still gets the party that she was 
   wait(2s)
   tab.click("Join the party")
   expect tab.count(css(".guest")) == 10 and heading(tab) == "Cleo has the secret."
+}
+
+// What a player has of her party: the page, the link to share, and the address to reload.
+fn party_in_hand(tab: BrowserTab) -> List<Text> {
+  tab.click("Challenge a friend")
+  link = tab.copied() else panic("no link was copied")
+  wait(30s)
+  [tab.screen(), link, tab.address()]
+}
+
+test "no detour before the music changes the party, whether it was linked or chosen"
+    with test_tabs, Speakers = FakeSpeakers {} {
+  set_time_limit(120s)
+  occasion = each(Occasion.all)
+  is_linked = each(true, false)
+  tab = open_page(if is_linked { "/?party={occasion.name}&seed=5" } else { "/" })
+  if not is_linked { accept_invitation(tab, occasion.title) }
+  before = party_in_hand(tab)
+  detours: List<List<Text>> = [
+    ["Show the keys", "Close"],
+    ["Turn the sound off", "Turn the sound on"],
+    ["See an example", "Join the party"],
+    ["See an example", "Pause", "Show the keys", "Close", "Join the party"],
+  ]
+
+  for detour in detours {
+    for button in detour {
+      tab.click(button)
+      wait(2s)
+    }
+
+    expect party_in_hand(tab) == before
+  }
 }
 
 test "a linked party can't be won by reloading once its answer is known"
