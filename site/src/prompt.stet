@@ -32,7 +32,7 @@ view Example() {
   </hgroup>
   <div class="actions">
     <ReplayButton/>
-    <button class="primary" autofocus on.click={session.go_to(session.scores.next_to_win())}>
+    <button class="primary" autofocus on.click={session.leave_example()}>
       "Join the party"<Icon name={icons.arrow_right}/>
     </button>
   </div>

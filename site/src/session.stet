@@ -25,6 +25,9 @@ pub live scores = @saved_scores.value
 
 pub var game = first_game()
 
+// The game that's waiting while the player looks at the example.
+var set_aside: Game? = none
+
 // The floor that suits the window now, and the one that did when the music started.
 var fitting_floor = floor_that_fits()
 var starting_floor = @fitting_floor
@@ -76,15 +79,23 @@ fn forget_link() {
 
 pub fn go_to(occasion: Occasion) {
   forget_link()
-  @game = Game(occasion, new_seed())
+  begin(Game(occasion, new_seed()))
+}
+
+fn begin(take next: Game) {
+  @game = next
   @time = opening
   @is_running = false
 }
 
 pub fn show_example() {
-  forget_link()
+  @set_aside = @game
   @game = Game.example()
   play(0.0, start_of(@round_count))
+}
+
+pub fn leave_example() {
+  if @set_aside.take() is some(waiting) { begin(waiting) } else { go_to(@scores.next_to_win()) }
 }
 
 pub fn start_music() {
