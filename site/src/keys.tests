@@ -47,3 +47,13 @@ test "the party waits while the list of keys is open" {
   tab.click("Close")
   expect detail(tab) == "Round 1 of 6" and tab.is_visible("Carry on")
 }
+
+test "holding P down leaves the party paused" {
+  tab = open_game()
+  tab.click("Start the music")
+  wait(4s)
+  tab.key_down("p")
+  tab.key_repeat("p")
+  tab.key_up("p")
+  expect heading(tab) == "The band is waiting."
+}
