@@ -57,3 +57,19 @@ test "holding P down leaves the party paused" {
   tab.key_up("p")
   expect heading(tab) == "The band is waiting."
 }
+
+// The arrows are left out, since holding one runs through the rounds.
+test "a key that's held acts once, as it goes down, even if the game moves on under it" {
+  set_time_limit(120s)
+  key = each("p", "m", "a", "?", "enter", "space")
+  tab = open_game()
+  tab.click("Start the music")
+  wait(4s)
+  tab.key_down(key)
+  for pause in [0s, 0s, 30s, 0s] {
+    wait(pause)
+    before = tab.screen()
+    tab.key_repeat(key)
+    expect tab.screen() == before
+  }
+}
