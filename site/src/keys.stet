@@ -26,6 +26,9 @@ live initials = session.game.party.guests().map(guest => {
 
 pub fn press(event: KeyEvent) {
   shortcut = @listener.press(event, always_there + @initials) else return
+
+  // Holding an arrow runs through the rounds, but holding any other key mustn't press it again.
+  if event.repeat and shortcut is not :earlier_round | :later_round { return }
   match shortcut {
     :pause => session.pause_or_resume()
     :mute => band.mute_or_unmute()

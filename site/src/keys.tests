@@ -73,3 +73,10 @@ test "a key that's held acts once, as it goes down, even if the game moves on un
     expect tab.screen() == before
   }
 }
+
+test "holding an arrow runs through the rounds" {
+  tab = answer_known_party("Cleo")
+  tab.key_down("right")
+  for _ in 0..2 { tab.key_repeat("right") }
+  expect tab.texts(css("[aria-current=step] .number")) == ["3"]
+}
