@@ -12,17 +12,36 @@ It's written in Stet, whose pages are experimental. It has only been tried in Ch
     stet prove          # proves the claims
     stet release        # writes the site to site/dist
 
+## Questions for the owner
+
+The brief doesn't settle these. The shares are from 20,000 seeds of each party, or 3,000 for slips.
+
+1. **Should The Morning After really need memory?** Supposing that the first speaker has the secret,
+   and following it from her, wins 91% of them. False trails nearly always join the true one, so it
+   hardly matters who began. Keeping them apart would change the whispers behind old links.
+2. **Should the early rounds matter more?** Working from the last two rounds alone wins 53% to 60%
+   of Afternoon Teas, Garden Parties, Masquerades and Mornings After. Naming a listener in the last
+   round wins 42% of Garden Parties and 44% of Masquerades. Changing that would change old links too.
+3. **Should there be more kinds of slip?** The page knows a whisper that's placed a round too late,
+   but not one that's placed a round too early. Where there are several whispers at once, that one
+   slip would explain up to 1 wrong answer in 100 for which the page gives several slips, or none.
+   Nor does it know of mixing up two masked guests, so its story of a masked party may be far off.
+4. **Should a party count only once?** Someone who has seen the answer can open the party's link
+   again and score a win. Stopping that means saving which parties she has answered.
+
 ## Playing
 
 - A newcomer first sees an example, in which the secret shows. Choose **Join the party**, see who has
-  the letter, and start the music.
+  the letter, and start the music. **See an example** keeps your party for when you come back.
 - The speaker walks over and cups a hand. The listener stays put, with eyes shut.
 - When the music stops, choose a guest or press her initial. `?` lists the other keys.
 - Choose a round in the timeline, or **Watch the slip**, to see it again with the secret showing.
 - There are seven parties, all open from the start. They get fuller and faster, two are masked, and
   at the last you're only told who began with the secret once the music has stopped.
 - **Challenge a friend** copies a link to the same party. Scores stay in your browser, and a party
-  that you leave without answering isn't scored. Switching to another tab pauses it.
+  that you leave without answering isn't scored.
+- Switching to another tab pauses a party, and so does turning a phone. Masked guests keep their
+  places until you answer, even if the room then has to be drawn smaller.
 
 ## The slips
 
@@ -32,8 +51,7 @@ taken **out of order**, as if it came just after the next round, if there is one
 
 If no one slip leads to your answer, the page says so, and shows the fewest that do, with at most one
 in a round. If there are none, it blames nothing. Between equally short explanations, it prefers
-fewer slips of order, and then the one that has you right for longer. Confusing two masked guests
-isn't one of the slips, so at a masked party the explanation may well not be what happened.
+fewer slips of order, and then the one whose first slip comes later.
 
 ## The rules, and how they're checked
 
@@ -41,22 +59,24 @@ isn't one of the slips, so at a masked party the explanation may well not be wha
 |-|-|-|
 | Exactly one guest holds the secret at every moment. | At the start and after each round, one guest at the party holds it and no other does. It moves just when its keeper speaks, and goes to her listener. The true chain and its trail list those keepers (`party.stet`, `trails.stet`). | That a replay draws one letter, in that guest's hands, and that the timeline draws that chain. |
 | Nobody is in two whispers at once. | No round has a guest in two whispers (`party.stet`). | That the parties which are made up fill every round, and that pairs stand clear of each other. |
-| The speaker and the listener are always visibly different. | As they come together, the speaker is given a moving pose and the listener isn't. While they whisper, their poses have different eyes, hands and badges (`poses.stet`). | That those poses are drawn, on the right guests and facing the right way, with masks too. |
-| A mistake is blamed on one whisper only if misreading it leads to the player's answer. | Whatever is blamed really happened and leads to that answer, and no fewer slips would. Nothing is blamed only if the answer is right, or if no slips lead to it (`blame.stet`, `game.stet`). "Leads to" means rewriting the party with those slips and following the secret through it, by a definition that calls none of the game's code (`retelling.stet`). | That the definition is what the words above say: a second model tries every mix of slips at small parties. The sentences, the drawing and the choice between ties are tested too. |
+| The speaker and the listener are always visibly different. | As they come together, the speaker is given a moving pose and the listener isn't. While they whisper, their poses have different eyes, hands and badges (`poses.stet`). | That the bubble is the speaker's and the ear the listener's, and that those poses are drawn, on the right guests and facing the right way, with masks too. |
+| A mistake is blamed on one whisper only if misreading it leads to the player's answer. | Whatever is blamed really happened and leads to that answer, and no fewer slips would. Nothing is blamed only if the answer is right, or if no slips lead to it (`blame.stet`, `game.stet`). Only the three kinds above count, and only one in a round. "Leads to" means rewriting the party with those slips and following the secret through it, by a definition that calls none of the game's code (`retelling.stet`). | That the definition is what the words above say: a second model tries every mix of slips at small parties. The sentences, the drawing and the choice between ties are tested too. |
 | **Watch the slips** shows every slip. | The rounds that are chosen run from the first slip to the last, or to the round after it if that's out of order (`game.stet`). | That the button plays those rounds. |
 | The secret is invisible, and there's one answer. | The game says to hide it from the first round until the answer, and beforehand too at the party from memory. Starting and stopping the music never take a game back. It takes an answer only while it's asking for one, and calls it a win just if it names the keeper (`game.stet`). Recording a result adds one to that occasion's count and changes no other (`scores.stet`). | That the page does hide it at every occasion, that the masks stay on, that the question waits for the last round, that nothing is replayed before the answer, and that each answer is recorded once. |
 | Nobody's movements give the keeper away. | With the same whispers and seed, everyone is given the same place, path and pose at every moment, whoever has the secret (`game.stet`). | That the seed doesn't link the two: keepers wander as often as others, and favor no spot. That masked guests are drawn alike, and that a pass has no usual place in the list that a screen reader hears. |
-| You have to follow who approached whom, and in what order. | Nothing. | At every occasion, over 400 seeds, each of these wins less than half the time: naming the speaker or listener of any one whisper, the first keeper, a fixed guest or whoever has been idle longest, and following with no regard to direction or to order. |
+| You have to follow who approached whom, and in what order. | Nothing. | At every occasion, over 400 seeds, each of these wins less than half the time: naming the speaker or listener of any one whisper, the first keeper, a fixed guest or whoever has been idle longest, and following with no regard to direction or to order. Some other short cuts do win (questions 1 and 2). |
 | No guest is hidden behind another. | Nothing. | At every hundredth of a bar, on both floors, everyone's feet are more than a head's width apart, and nobody jumps or leaves the floor. |
+| No whisper happens out of sight. | Nothing. | In 64 windows, from 320 by 260 up, the whole room is in the window whenever the music or a replay starts or carries on. Turning a phone pauses the music, and moves no masked guest. |
 
 The proofs are about calls that return, and don't show that the page never panics. None is about what
 a view draws, and no rule above is enforced by a check as the page runs, except that making up a
-party panics if it draws a guest twice in a round. Tests check when the band plays, but not how it
-sounds.
+party panics if it draws a guest twice in a round, or one who isn't there. Tests check when the band
+plays, but not how it sounds. In the very smallest windows, a replay's caption can cover the badges
+over the back row.
 
 Paths are found by a search (`walks.stet`), which settles for its roomiest plan if it can't find a
 clear one. The test of that rule was also run once on seeds 0 to 19,999 of every occasion and floor,
-and passed.
+and on 50,000 random seeds of the four fullest, and passed.
 
 ## The code
 
