@@ -80,3 +80,14 @@ test "holding an arrow runs through the rounds" {
   for _ in 0..2 { tab.key_repeat("right") }
   expect tab.texts(css("[aria-current=step] .number")) == ["3"]
 }
+
+test "Shift with A names Ada, and ? still lists the keys" {
+  tab = open_page("/?party=garden&seed=2")
+  tab.click("Start the music")
+  wait_for_silence(tab)
+  tab.press("?")
+  expect tab.is_visible("Replay the next round")
+  tab.click("Close")
+  tab.press("shift+a")
+  expect heading(tab) == "Not Ada. Cleo has it."
+}
