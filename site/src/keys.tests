@@ -1,6 +1,8 @@
 import test_tabs { css, wait }
+import ./cast { Character }
 import ./player {
-  FakeSpeakers, answer_known_party, detail, heading, open_game, open_page, wait_for_silence,
+  FakeSpeakers, answer_known_party, detail, has_stopped, heading, open_game, open_page,
+  wait_for_silence,
 }
 import ./speakers { Speakers }
 
@@ -90,4 +92,20 @@ test "Shift with A names Ada, and ? still lists the keys" {
   tab.click("Close")
   tab.press("shift+a")
   expect heading(tab) == "Not Ada. Cleo has it."
+}
+
+test "every guest is named by her initial, however it's typed, unless Alt is held" {
+  set_time_limit(120s)
+  name = each(Character.all).title
+  initial = name[..1].lower_ascii()
+  key = each(initial, name[..1], "shift+{initial}")
+  tab = open_page("/?party=embassy&seed=2")
+  tab.set_frame_rate(4)
+  tab.click("Start the music")
+  tab.press(key)
+  wait_for_silence(tab)
+  for held in ["alt", "alt+shift"] { tab.press("{held}+{initial}") }
+  expect has_stopped(tab)
+  tab.press(key)
+  expect heading(tab).starts_with("Not {name}.") or heading(tab) == "Yes, {name} has it!"
 }
