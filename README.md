@@ -34,7 +34,8 @@ The brief doesn't settle these. The shares are from 20,000 seeds of each party, 
 - A newcomer first sees an example, in which the secret shows. Choose **Join the party**, see who has
   the letter, and start the music. **See an example** keeps your party for when you come back.
 - The speaker walks over and cups a hand. The listener stays put, with eyes shut.
-- When the music stops, choose a guest or press her initial. `?` lists the other keys.
+- When the music stops, choose a guest or press her initial, with Shift or without. `?` lists the
+  other keys.
 - Choose a round in the timeline, or **Watch the slip**, to see it again with the secret showing.
 - There are seven parties, all open from the start. They get fuller and faster, two are masked, and
   at the last you're only told who began with the secret once the music has stopped.

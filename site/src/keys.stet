@@ -19,10 +19,17 @@ const always_there: List<Command<Shortcut>> = [
   Command { id: :help, label: "Show these keys", keys: "?" },
 ]
 
-live initials = session.game.party.guests().map(guest => {
-  keys = Keys.of(name_of(guest)[..1].lower_ascii()) else panic("a name begins with a letter")
-  Command { id: Shortcut.name_guest(guest), label: "Name {name_of(guest)}", keys }
-})
+live initials = session.game.party.guests().flat_map(commands_to_name)
+
+// A name is written with a capital, so its initial works with Shift too.
+fn commands_to_name(guest: Guest) -> List<Command<Shortcut>> {
+  initial = name_of(guest)[..1].lower_ascii()
+  [initial, "shift+{initial}"].map(chord => Command {
+    id: Shortcut.name_guest(guest),
+    label: "Name {name_of(guest)}",
+    keys: Keys.of(chord) else panic("a name begins with a letter"),
+  })
+}
 
 pub fn press(event: KeyEvent) {
   shortcut = @listener.press(event, always_there + @initials) else return

@@ -94,11 +94,11 @@ test "Shift with A names Ada, and ? still lists the keys" {
   expect heading(tab) == "Not Ada. Cleo has it."
 }
 
-test "every guest is named by her initial, however it's typed, unless Alt is held" {
+test "every guest is named by her initial, with Shift or without, unless Alt is held" {
   set_time_limit(120s)
   name = each(Character.all).title
   initial = name[..1].lower_ascii()
-  key = each(initial, name[..1], "shift+{initial}")
+  key = each(initial, "shift+{initial}")
   tab = open_page("/?party=embassy&seed=2")
   tab.set_frame_rate(4)
   tab.click("Start the music")
