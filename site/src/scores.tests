@@ -46,3 +46,65 @@ test "a party that's opened again gets its verdict, but says that it isn't score
   play(tab, :garden, 5, true)
   expect shown_scores(tab) == ["1 of 1 right", "1 of 2 right"]
 }
+
+test "of two tabs at one party, only the first to answer is scored"
+    with test_tabs, Speakers = FakeSpeakers {} {
+  (first, second) = (open_page("/?party=tea&seed=5"), open_page("/?party=tea&seed=5"))
+  first.click("Start the music")
+  second.click("Start the music")
+  finish(first, :tea, 5, false)
+  finish(second, :tea, 5, true)
+  expect shown_scores(first) == ["0 of 1 right"] and shown_scores(second) == ["0 of 1 right"]
+  expect says_unscored(second) and not says_unscored(first)
+}
+
+test "a party that was left without an answer is scored when it's opened again and answered"
+    with test_tabs, Speakers = FakeSpeakers {} {
+  tab = open_page("/?party=tea&seed=5")
+  tab.click("Start the music")
+  wait_for_silence(tab)
+  tab.reload()
+  expect not says_unscored(tab)
+  play(tab, :tea, 5, true)
+  expect shown_scores(tab) == ["1 of 1 right"] and not says_unscored(tab)
+}
+
+// One tab gives the answer that it's being asked for, if any, and then opens a link. There are only
+// four parties, so that they often come round again.
+data Turn { in_second_tab: Bool, is_right: Bool?, opens_garden: Bool, opens_second_seed: Bool }
+type Turns = List<Turn> where it.size <= 8
+
+test "however parties are opened, left and answered in two tabs, the scores are the first answers" (
+  turns: Turns,
+) with test_tabs, Speakers = FakeSpeakers {} {
+  set_time_limit(120s)
+  tabs = [open_page("/?party=tea&seed=1"), open_page("/?party=tea&seed=1")]
+  var opened = [(Occasion.tea, u32(1)), (Occasion.tea, u32(1))]
+  var first_answers = Map<(Occasion, u32), Bool>()
+  for turn in turns {
+    place = if turn.in_second_tab { 1 } else { 0 }
+    (tab, party) = (tabs[place], opened[place])
+    is_repeat = first_answers.has(party)
+    expect says_unscored(tab) == is_repeat
+    if turn.is_right is some(is_right) {
+      play(tab, party.0, party.1, is_right)
+      if not is_repeat { first_answers[party] = is_right }
+      expect shown_scores(tab) == scores_for(first_answers)
+      expect says_unscored(tab) == is_repeat
+    }
+
+    occasion = if turn.opens_garden { Occasion.garden } else { :tea }
+    seed: u32 = if turn.opens_second_seed { 2 } else { 1 }
+    tab.visit("/?party={occasion.name}&seed={seed}")
+    opened[place] = (occasion, seed)
+    expect tabs.all(either => shown_scores(either) == scores_for(first_answers))
+  }
+}
+
+fn scores_for(answers: Map<(Occasion, u32), Bool>) -> List<Text> {
+  Occasion.all.filter_map(occasion => {
+    played = answers.count((party, _) => party.0 == occasion)
+    won = answers.count((party, is_right) => party.0 == occasion and is_right)
+    if played == 0 { none } else { some("{won} of {played} right") }
+  })
+}
