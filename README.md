@@ -26,8 +26,6 @@ The brief doesn't settle these. The shares are from 20,000 seeds of each party, 
    but not one that's placed a round too early. Where there are several whispers at once, that one
    slip would explain up to 1 wrong answer in 100 for which the page gives several slips, or none.
    Nor does it know of mixing up two masked guests, so its story of a masked party may be far off.
-4. **Should a party count only once?** Someone who has seen the answer can open the party's link
-   again and score a win. Stopping that means saving which parties she has answered.
 
 ## Playing
 
@@ -41,6 +39,8 @@ The brief doesn't settle these. The shares are from 20,000 seeds of each party, 
   at the last you're only told who began with the secret once the music has stopped.
 - **Challenge a friend** copies a link to the same party. Scores stay in your browser, and a party
   that you leave without answering isn't scored.
+- Only your first answer to a party, meaning an occasion and a seed, is scored. The browser remembers
+  every party that you answer. A repeat gets its verdict and timeline, and says that it isn't scored.
 - Switching to another tab pauses a party, and so does turning a phone. Masked guests keep their
   places until you answer, even if the room then has to be drawn smaller.
 
@@ -63,7 +63,8 @@ fewer slips of order, and then the one whose first slip comes later.
 | The speaker and the listener are always visibly different. | As they come together, the speaker is given a moving pose and the listener isn't. While they whisper, their poses have different eyes, hands and badges (`poses.stet`). | That the bubble is the speaker's and the ear the listener's, and that those poses are drawn, on the right guests and facing the right way, with masks too. |
 | A mistake is blamed on one whisper only if misreading it leads to the player's answer. | Whatever is blamed really happened and leads to that answer, and no fewer slips would. Nothing is blamed only if the answer is right, or if no slips lead to it (`blame.stet`, `game.stet`). Only the three kinds above count, and only one in a round. "Leads to" means rewriting the party with those slips and following the secret through it, by a definition that calls none of the game's code (`retelling.stet`). | That the definition is what the words above say: a second model tries every mix of slips at small parties. The sentences, the drawing and the choice between ties are tested too. |
 | **Watch the slips** shows every slip. | The rounds that are chosen run from the first slip to the last, or to the round after it if that's out of order (`game.stet`). | That the button plays those rounds. |
-| The secret is invisible, and there's one answer. | The game says to hide it from the first round until the answer, and beforehand too at the party from memory. Starting and stopping the music never take a game back. It takes an answer only while it's asking for one, and calls it a win just if it names the keeper (`game.stet`). Recording a result adds one to that occasion's count and changes no other (`scores.stet`). | That the page does hide it at every occasion, that the masks stay on, that the question waits for the last round, that nothing is replayed before the answer, and that each answer is recorded once. |
+| The secret is invisible, and there's one answer. | The game says to hide it from the first round until the answer, and beforehand too at the party from memory. Starting and stopping the music never take a game back. It takes an answer only while it's asking for one, and calls it a win just if it names the keeper (`game.stet`). | That the page does hide it at every occasion, that the masks stay on, that the question waits for the last round, and that nothing is replayed before the answer. |
+| Playing a party again never changes your score. | Recording a first answer adds one to that occasion's count, changes no other, and remembers the party. No party is forgotten, and recording one that's remembered changes nothing (`scores.stet`). | That the page records each answer under its own party, that this outlasts a reload and reaches a second tab, and that a repeat says so. |
 | Nobody's movements give the keeper away. | With the same whispers and seed, everyone is given the same place, path and pose at every moment, whoever has the secret (`game.stet`). | That the seed doesn't link the two: keepers wander as often as others, and favor no spot. That masked guests are drawn alike, and that a pass has no usual place in the list that a screen reader hears. |
 | You have to follow who approached whom, and in what order. | Nothing. | At every occasion, over 400 seeds, each of these wins less than half the time: naming the speaker or listener of any one whisper, the first keeper, a fixed guest or whoever has been idle longest, and following with no regard to direction or to order. Some other short cuts do win (questions 1 and 2). |
 | No guest is hidden behind another. | Nothing. | At every hundredth of a bar, on both floors, everyone's feet are more than a head's width apart, and nobody jumps or leaves the floor. |

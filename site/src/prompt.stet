@@ -55,12 +55,19 @@ view Waiting() {
         <p>"You’ll only learn who had it first when the music stops. Remember every whisper."</p>
       }
     }
+    <RepeatNotice/>
   </hgroup>
   <div class="actions">
     <button class="primary" autofocus on.click={session.start_music()}>
       <Icon name={icons.music}/>"Start the music"
     </button>
   </div>
+}
+
+view RepeatNotice() {
+  if session.is_repeat {
+    <p class="repeat">"You’ve answered this party before, so it isn’t scored."</p>
+  }
 }
 
 view Dancing() {
@@ -121,6 +128,7 @@ view Over(outcome: Outcome) {
       <h2>"Not {name_of(outcome.answer)}. {keeper} has it."</h2>
       <p>{words.explanation(outcome.verdict, outcome.answer)}</p>
     }
+    <RepeatNotice/>
   </hgroup>
   <div class="actions">
     if not @slips.is_empty() {

@@ -1,7 +1,8 @@
+import random
 import test_tabs { BrowserTab, css }
 import ./cast { name_of }
 import ./host
-import ./player { FakeSpeakers, heading, name_guest, open_page, wait_for_silence }
+import ./player { FakeSpeakers, heading, name_guest, open_page, play_attentively, wait_for_silence }
 import ./speakers { Speakers }
 
 // Plays the party that a link opens, and names its keeper or someone else.
@@ -69,32 +70,29 @@ test "a party that was left without an answer is scored when it's opened again a
   expect shown_scores(tab) == ["1 of 1 right"] and not says_unscored(tab)
 }
 
-// One tab gives the answer that it's being asked for, if any, and then opens a link. There are only
-// four parties, so that they often come round again.
-data Turn { in_second_tab: Bool, is_right: Bool?, opens_garden: Bool, opens_second_seed: Bool }
-type Turns = List<Turn> where it.size <= 8
-
-test "however parties are opened, left and answered in two tabs, the scores are the first answers" (
-  turns: Turns,
-) with test_tabs, Speakers = FakeSpeakers {} {
+// In each turn, one tab may answer its party, and then opens another. There are only four, so that
+// they often come round again.
+test "however parties are opened, left and answered in two tabs, the scores are the first answers"
+    with test_tabs, Speakers = FakeSpeakers {} {
   set_time_limit(120s)
+  var rng = random.new(each(0..4))
   tabs = [open_page("/?party=tea&seed=1"), open_page("/?party=tea&seed=1")]
   var opened = [(Occasion.tea, u32(1)), (Occasion.tea, u32(1))]
   var first_answers = Map<(Occasion, u32), Bool>()
-  for turn in turns {
-    place = if turn.in_second_tab { 1 } else { 0 }
+  for _ in 0..10 {
+    place = rng.below(2)
     (tab, party) = (tabs[place], opened[place])
     is_repeat = first_answers.has(party)
     expect says_unscored(tab) == is_repeat
-    if turn.is_right is some(is_right) {
+    if rng.chance(0.7) {
+      is_right = rng.chance(0.5)
       play(tab, party.0, party.1, is_right)
       if not is_repeat { first_answers[party] = is_right }
       expect shown_scores(tab) == scores_for(first_answers)
       expect says_unscored(tab) == is_repeat
     }
 
-    occasion = if turn.opens_garden { Occasion.garden } else { :tea }
-    seed: u32 = if turn.opens_second_seed { 2 } else { 1 }
+    (occasion, seed) = (Occasion.all[rng.below(2)], u32(rng.below(2) + 1))
     tab.visit("/?party={occasion.name}&seed={seed}")
     opened[place] = (occasion, seed)
     expect tabs.all(either => shown_scores(either) == scores_for(first_answers))
@@ -107,4 +105,47 @@ fn scores_for(answers: Map<(Occasion, u32), Bool>) -> List<Text> {
     won = answers.count((party, is_right) => party.0 == occasion and is_right)
     if played == 0 { none } else { some("{won} of {played} right") }
   })
+}
+
+test "a tab that hasn't heard of another's answer doesn't score the party again"
+    with test_tabs, Speakers = FakeSpeakers {} {
+  tab = open_page("/?party=tea&seed=5")
+  saved = `{"by_occasion": {"tea": {"played": 1, "won": 0, "seeds": [5]}}}`
+  tab.store(:local, "scores", saved, is_heard: false)
+  play(tab, :tea, 5, true)
+  expect shown_scores(tab) == ["0 of 1 right"] and says_unscored(tab)
+}
+
+test "scores that were saved before parties were remembered are kept"
+    with test_tabs, Speakers = FakeSpeakers {} {
+  tab = open_page("/?party=tea&seed=5")
+  saved = `{"by_occasion":{"tea":{"played":3,"won":2},"midnight":{"played":4,"won":0}}}`
+  tab.store(:local, "scores", saved)
+  tab.reload()
+  play(tab, :tea, 5, true)
+  expect shown_scores(tab) == ["3 of 4 right", "0 of 4 right"]
+}
+
+test "the first of thousands of parties is still remembered, and so is the last"
+    with test_tabs, Speakers = FakeSpeakers {} {
+  var scores = Scores {}
+  for seed in 0..3000 { expect scores.record(:tea, u32(seed), false) }
+  seed: u32 = each(0, 2999)
+  tab = open_page("/?party=tea&seed=3000")
+  tab.store(:local, "scores", json.encode(scores))
+  play(tab, :tea, 3000, true)
+  tab.visit("/?party=tea&seed={seed}")
+  play(tab, :tea, seed, true)
+  expect shown_scores(tab) == ["1 of 3001 right"] and says_unscored(tab)
+}
+
+test "the party after a repeat is scored" with test_tabs, Speakers = FakeSpeakers {} {
+  tab = open_page("/?party=tea&seed=5")
+  play(tab, :tea, 5, false)
+  tab.visit("/?party=tea&seed=5")
+  play(tab, :tea, 5, false)
+  tab.click("Play again")
+  expect not says_unscored(tab)
+  name_guest(tab, play_attentively(tab))
+  expect shown_scores(tab) == ["1 of 2 right"] and not says_unscored(tab)
 }

@@ -28,6 +28,14 @@ pub var game = first_game()
 // The game that's waiting while the player looks at the example.
 var set_aside: Game? = none
 
+// Another tab can answer the same party at any time, so this is only settled by the answer.
+var was_answer_scored = false
+pub live is_repeat = if @game.phase is :over(_) {
+  not @was_answer_scored
+} else {
+  @scores.has_answered(@game.occasion, @game.seed)
+}
+
 // The floor that suits the window now, and the one that did when the music started.
 var fitting_floor = floor_that_fits()
 var starting_floor = @fitting_floor
@@ -150,9 +158,8 @@ pub fn replay_slips() {
 pub fn answer(guest: Guest) {
   if not @game.answer(guest) { return }
   forget_link()
-  occasion = @game.occasion
-  is_won = @game.is_won()
-  @saved_scores.change(it => it.record(occasion, is_won))
+  (occasion, seed, is_won) = (@game.occasion, @game.seed, @game.is_won())
+  @was_answer_scored = @saved_scores.change(it => it.record(occasion, seed, is_won))
   band.play_verdict(is_won)
 }
 
