@@ -1,4 +1,5 @@
 import test_tabs { BoundingBox, BrowserTab, css, wait }
+import ./host
 import ./player { FakeSpeakers, name_guest, open_page, wait_for_silence }
 import ./speakers { Speakers }
 
@@ -41,4 +42,62 @@ test "a replay's caption covers no badge on a small phone that's on its side" {
   wait(4s)
   expect tab.count(css(".caption p")) == 2
   expect not covers(tab, ".caption p", badges)
+}
+
+// Plays a whole party, answers wrongly, and replays each round, with a look at every standstill.
+test "in 20 Embassy Balls in four windows, no mark covers a name and no caption a badge" {
+  set_time_limit(120s)
+  seed = each(0..20)
+  (width, height) = each((1280, 800), (390, 800), (320, 568), (568, 320))
+  tab = open_page("/?party=embassy&seed={seed}")
+  tab.set_frame_rate(4)
+  tab.resize(width, height)
+  expect not covers(tab, ".tag", ".name")
+  tab.click("Start the music")
+  for round in 0..10 {
+    wait(middle_of_whisper(round) - if round == 0 { 0s } else { middle_of_whisper(round - 1) })
+    expect tab.count(css(badges)) == 8 and not covers(tab, badges, ".name")
+  }
+
+  wait_for_silence(tab)
+  name_guest(tab, wrong_answer(seed))
+  expect tab.count(css(".tag")) == 2 and not covers(tab, ".tag", ".name")
+  for _ in 0..10 {
+    tab.press("right")
+    wait(1750ms)
+    expect tab.count(css(badges)) == 8 and not covers(tab, badges, ".name")
+    expect not covers(tab, ".caption p", badges)
+  }
+}
+
+// An Embassy Ball's bar lasts 882 ms. The music starts with two, and each round has three.
+fn middle_of_whisper(round: Int) -> Duration { 882ms * (3 * round + 3) + 700ms }
+
+fn wrong_answer(seed: Int) -> Text {
+  if host.arrange(:embassy, u32(seed)).last_keeper() == 0 { "Basil" } else { "Ada" }
+}
+
+// These fall on both sides of each size at which the layout changes.
+const window_widths: List<Int> = [320, 360, 412, 559, 568, 640, 641, 844, 940, 960, 1400]
+const window_heights: List<Int> = [320, 390, 480, 481, 568, 700, 900]
+
+test "in any window, a two-part caption ends above every badge, and the room is still in sight" {
+  set_time_limit(5m)
+  tab = start_embassy_ball(11, 1280, 800)
+  wait_for_silence(tab)
+  name_guest(tab, "Iris")
+  for height in window_heights {
+    for width in window_widths {
+      if width < 568 and height < 480 { continue }
+      tab.resize(width, height)
+      tab.press_in(css(".band:nth-of-type(5)"), "enter")
+      wait(2s)
+      lines = tab.bounding_boxes(css(".caption p"))
+      expect lines.size == 2 and lines[0].y >= 0.0
+      expect tab.bounding_boxes(css(badges)).all(badge => badge.y >= lines[1].y + lines[1].height)
+      expect not covers(tab, badges, ".name")
+      room = tab.bounding_box(css(".room"))
+      expect room.y + room.height <= F64(height)
+    }
+  }
 }
