@@ -68,13 +68,14 @@ fewer slips of order, and then the one whose first slip comes later.
 | Nobody's movements give the keeper away. | With the same whispers and seed, everyone is given the same place, path and pose at every moment, whoever has the secret (`game.stet`). | That the seed doesn't link the two: keepers wander as often as others, and favor no spot. That masked guests are drawn alike, and that a pass has no usual place in the list that a screen reader hears. |
 | You have to follow who approached whom, and in what order. | Nothing. | At every occasion, over 400 seeds, each of these wins less than half the time: naming the speaker or listener of any one whisper, the first keeper, a fixed guest or whoever has been idle longest, and following with no regard to direction or to order. Some other short cuts do win (questions 1 and 2). |
 | No guest is hidden behind another. | Nothing. | At every hundredth of a bar, on both floors, everyone's feet are more than a head's width apart, and nobody jumps or leaves the floor. |
+| While guests whisper or stand waiting, no badge or tag covers a name, and no caption covers a badge. | Nothing. | In 20 Embassy Balls, played and replayed in four windows, and for one round in 69 windows from 320 by 480 and 568 by 320 up. The rows are far enough apart for a name and a badge, and a caption that outgrows the wall pushes the room down. |
 | No whisper happens out of sight. | Nothing. | In 64 windows, from 320 by 260 up, the whole room is in the window whenever the music or a replay starts or carries on. Turning a phone pauses the music, and moves no masked guest. |
 
 The proofs are about calls that return, and don't show that the page never panics. None is about what
 a view draws, and no rule above is enforced by a check as the page runs, except that making up a
 party panics if it draws a guest twice in a round, or one who isn't there. Tests check when the band
-plays, but not how it sounds. In the very smallest windows, a replay's caption can cover the badges
-over the back row.
+plays, but not how it sounds. In a window that's under 320 high, a replay's caption can cover the
+badges over the back row.
 
 Paths are found by a search (`walks.stet`), which settles for its roomiest plan if it can't find a
 clear one. The test of that rule was also run once on seeds 0 to 19,999 of every occasion and floor,

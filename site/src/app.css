@@ -1,6 +1,6 @@
 /* The room is as large as it can be while the prompt under it is still in the window. */
 .page {
-  max-width: calc(max(36rem, (100dvh - 15rem) * 1100 / 680) + 26.75rem);
+  max-width: calc(max(36rem, (100dvh - 15rem) * 1100 / 760) + 26.75rem);
   margin-inline: auto;
   padding: 0 1.25rem 1.25rem;
 }
@@ -13,7 +13,7 @@ header p { margin: 0; white-space: nowrap; color: var(--muted-foreground) }
 main { display: grid; grid-template-columns: minmax(0, 1fr) 23rem; align-items: start; gap: 1.25rem }
 
 aside { display: grid; grid-template-columns: minmax(0, 1fr); gap: 0.75rem }
-#room { position: relative; container-type: inline-size; scroll-margin: 0.4rem }
+#room { container-type: inline-size; scroll-margin: 0.4rem }
 
 /* The room leaves space in the window for the prompt, unless that would make it too small to watch. */
 #stage {
@@ -25,7 +25,7 @@ aside { display: grid; grid-template-columns: minmax(0, 1fr); gap: 0.75rem }
 }
 
 @media (max-width: 940px), (max-height: 480px) {
-  .page { max-width: max(32rem, (100dvh - 7rem) * 1100 / 680) }
+  .page { max-width: max(32rem, (100dvh - 7rem) * 1100 / 760) }
   header p { display: none }
   main { grid-template-columns: minmax(0, 1fr) }
   aside { width: min(100%, 30rem); margin-inline: auto }
@@ -45,7 +45,7 @@ aside { display: grid; grid-template-columns: minmax(0, 1fr); gap: 0.75rem }
   #stage {
     --prompt-height: 1rem;
     display: grid;
-    grid-template-columns: minmax(0, calc(var(--most-room-height) * 1100 / 680)) minmax(15rem, 1fr);
+    grid-template-columns: minmax(0, calc(var(--most-room-height) * 1100 / 760)) minmax(15rem, 1fr);
     align-items: start;
   }
 }

@@ -26,7 +26,7 @@ view Page() {
     </header>
     <main>
       <div id="stage" class="panel">
-        <div id="room"><Room/><Caption/></div>
+        <div id="room"><Caption/><Room/></div>
         <Prompt/>
       </div>
       <aside>

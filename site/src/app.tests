@@ -27,7 +27,7 @@ test "a guest can be named in the room, but only once, and not before the music 
   tab.click(css(".name", text: keeper))
   expect heading(tab) == "Not {wrong}. {keeper} has it."
   expect tab.texts(css(".tag")) == ["has the secret", "your answer"]
-  expect holder_of(tab, ".tag:not(.gold)", height: 160.0) == wrong
+  expect holder_of(tab, ".tag:not(.gold)", height: 152.0) == wrong
   expect tab.count(css(".confetti")) == 0
   expect not tab.is_visible("Next party") and tab.is_visible("Play again")
 }

@@ -1,12 +1,28 @@
-/* A caption shrinks with the room to stay clear of the whispers, but only while it can be read. */
+/* A caption lies over the wall above the badges, and pushes the room down if it needs more than that.
+   It shrinks with the room, but only while it can be read. */
 .caption {
-  position: absolute;
-  inset: 0.2em 0.2em auto;
+  --room-height: min(100cqw / var(--shape), var(--most-room-height));
+  --headroom: calc(var(--room-height) * var(--headroom-share));
+  position: relative;
   display: grid;
+  align-content: start;
   justify-items: center;
   gap: 0.1em;
+  min-height: var(--headroom);
+  margin-bottom: calc(-1 * var(--headroom));
+  padding: 0.2em 0.2em 0;
   font-size: clamp(0.75rem, 2cqw, 1.25rem);
   pointer-events: none;
+}
+
+/* Here it can take three lines. Keeping space for them holds the room still from round to round. */
+@container (max-width: 23rem) {
+  .caption:has(p) { min-height: max(var(--headroom), 4.7em) }
+}
+
+/* With no height to spare, it's worse to push the front row out of the window. */
+@media (max-height: 319px) {
+  .caption:has(p) { min-height: 0; height: var(--headroom) }
 }
 
 p {

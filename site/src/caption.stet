@@ -5,8 +5,14 @@ import ./words
 
 pub view Caption() {
   live round = if session.game.shows_secret(session.time) { session.cue?.round } else { none }
+  floor = session.floor
 
-  <div class="caption" role="status">
+  <div
+    class="caption"
+    role="status"
+    style.--shape="{floor.width / floor.height}"
+    style.--headroom-share="{floor.headroom() / floor.height}"
+  >
     if @round is some(round) {
       <p>
         <b>"Round {round + 1}. "</b>{words.narrate(session.game.party, round)}

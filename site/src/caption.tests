@@ -33,7 +33,7 @@ test "choosing a round replays it, and stops on its whispers with the secret sho
 test "watching the slip shows the secret going one way, and the player the other" {
   tab = answer_known_party("Esme")
   expect holder_of(tab, ".supposed-secret") == "Esme"
-  expect holder_of(tab, ".tag.gold", height: 160.0) == "Cleo"
+  expect holder_of(tab, ".tag.gold", height: 152.0) == "Cleo"
   tab.click("Watch the slip")
   expect holder_of(tab, ".secret") == "Dev" and holder_of(tab, ".supposed-secret") == "nobody"
   wait(5s)

@@ -25,21 +25,31 @@ pub fn Spot.steps_to(self, other: Spot) -> Int {
   (other.along - @along).abs() + (other.across - @across).abs()
 }
 
-pub table Floor | width: F64 | height: F64 | wall_height: F64 {
-  wide          | 1100.0     | 680.0       | 200.0
-  tall          | 680.0      | 904.0       | 190.0
+// A badge or a tag reaches this far above a guest's feet, and her name this far below them. The
+// rows leave room for both, so that no mark covers a name in the row behind.
+const mark_reach = 170.0
+const name_reach = 38.0
+const row_spacing = mark_reach + name_reach
+
+// `back_row` is where the feet of the furthest guests go.
+pub table Floor | width: F64 | height: F64 | wall_height: F64 | back_row: F64 {
+  wide          | 1100.0     | 760.0       | 200.0            | 300.0
+  tall          | 680.0      | 928.0       | 190.0            | 262.0
 }
+
+// The strip of wall that's above every badge.
+pub fn Floor.headroom(self) -> F64 { @back_row - mark_reach }
 
 // Where a guest's feet go. Every other row is shifted, so that the guests don't stand in files.
 pub fn Floor.point_of(self, spot: Spot) -> Point {
   match self {
     :wide => Point {
       x: 125.0 + 243.0 * F64(spot.along) + 121.0 * F64(spot.across % 2),
-      y: 305.0 + 162.0 * F64(spot.across),
+      y: @back_row + row_spacing * F64(spot.across),
     }
     :tall => Point {
       x: 108.0 + 222.0 * F64(spot.across) + 20.0 * F64(spot.along % 2),
-      y: 262.0 + 200.0 * F64(spot.along),
+      y: @back_row + row_spacing * F64(spot.along),
     }
   }
 }

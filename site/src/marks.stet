@@ -11,9 +11,12 @@ pub view Spotlight(speaker: Figure) {
   <ellipse class="spotlight" transform={translation(middle)} rx="76" ry="21"/>
 }
 
+// Badges and tags are 32 high, and have to stay within the floor's `mark_reach`.
+fn over_head(figure: Figure) -> Text { translation(figure.at.moved(0.0, -152.0)) }
+
 // A speaker's bubble is an arrow, which points at the ear over her listener.
 pub view Badge(figure: Figure) {
-  <g transform={translation(figure.at.moved(0.0, -152.0))}>
+  <g transform={over_head(figure)}>
     match figure.pose.badge {
       :no_badge => {}
       :speech_bubble => <g class="bubble">
@@ -54,7 +57,7 @@ pub view FalseLetter() {
 
 // A label over a guest's head.
 pub view Tag(figure: Figure, text: Str, is_secret: Bool) {
-  <g class="tag" class.gold={is_secret} transform={translation(figure.at.moved(0.0, -160.0))}>
+  <g class="tag" class.gold={is_secret} transform={over_head(figure)}>
     <path d="M-66-16H66A16 16 0 0 1 66 16H8L0 25L-8 16H-66A16 16 0 0 1-66-16Z"/>
     <text y="7">{text}</text>
   </g>

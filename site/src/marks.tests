@@ -44,29 +44,41 @@ test "a replay's caption covers no badge on a small phone that's on its side" {
   expect not covers(tab, ".caption p", badges)
 }
 
+// The two windows of a pair share a floor, so one party can be looked at in both.
+const window_pairs = [[(1280, 800), (568, 320)], [(390, 800), (320, 568)]]
+
+fn expect_clear_in(tab: BrowserTab, windows: [(Int, Int)], marks: Str, mark_count: Int) {
+  expect tab.count(css(marks)) == mark_count
+  has_caption = tab.count(css(".caption p")) > 0
+  for (width, height) in windows {
+    tab.resize(width, height)
+    expect not covers(tab, marks, ".name")
+    if has_caption { expect not covers(tab, ".caption p", badges) }
+  }
+}
+
 // Plays a whole party, answers wrongly, and replays each round, with a look at every standstill.
 test "in 20 Embassy Balls in four windows, no mark covers a name and no caption a badge" {
   set_time_limit(120s)
   seed = each(0..20)
-  (width, height) = each((1280, 800), (390, 800), (320, 568), (568, 320))
+  windows = each(window_pairs)
   tab = open_page("/?party=embassy&seed={seed}")
   tab.set_frame_rate(4)
-  tab.resize(width, height)
-  expect not covers(tab, ".tag", ".name")
+  expect_clear_in(tab, windows, ".tag", 1)
   tab.click("Start the music")
   for round in 0..10 {
     wait(middle_of_whisper(round) - if round == 0 { 0s } else { middle_of_whisper(round - 1) })
-    expect tab.count(css(badges)) == 8 and not covers(tab, badges, ".name")
+    expect_clear_in(tab, windows, badges, 8)
   }
 
   wait_for_silence(tab)
   name_guest(tab, wrong_answer(seed))
-  expect tab.count(css(".tag")) == 2 and not covers(tab, ".tag", ".name")
+  expect_clear_in(tab, windows, ".tag", 2)
   for _ in 0..10 {
     tab.press("right")
     wait(1750ms)
-    expect tab.count(css(badges)) == 8 and not covers(tab, badges, ".name")
-    expect not covers(tab, ".caption p", badges)
+    expect tab.count(css(".caption p")) > 0
+    expect_clear_in(tab, windows, badges, 8)
   }
 }
 
@@ -99,5 +111,23 @@ test "in any window, a two-part caption ends above every badge, and the room is 
       room = tab.bounding_box(css(".room"))
       expect room.y + room.height <= F64(height)
     }
+  }
+}
+
+test "a caption that appears at the top of the page doesn't push the room out of the window" {
+  set_time_limit(5m)
+  tab = start_embassy_ball(11, 1280, 800)
+  wait_for_silence(tab)
+  name_guest(tab, "Iris")
+  for (width, height) in [(320, 480), (568, 320), (620, 320), (640, 320), (660, 320), (700, 320)] {
+    tab.resize(width, height)
+    tab.focus("Challenge a friend")
+    tab.press("left")
+    wait(2s)
+    room = tab.bounding_box(css(".room"))
+    expect tab.count(css(".caption p")) == 2 and room.y + room.height <= F64(height)
+    tab.press("p")
+    wait(2s)
+    expect tab.count(css(".caption p")) == 0
   }
 }

@@ -30,6 +30,7 @@ var set_aside: Game? = none
 
 // Another tab can answer the same party at any time, so this is only settled by the answer.
 var was_answer_scored = false
+
 pub live is_repeat = if @game.phase is :over(_) {
   not @was_answer_scored
 } else {
