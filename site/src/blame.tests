@@ -1,6 +1,6 @@
 import ./host
 import ./misreader { every_way_to_misread, keeper_if_misread }
-import ./scripts { FewGuests, guest, improvised, letter, scripted }
+import ./scripts { FewGuests, guest, improvised, letter, scripted, whisper }
 
 // Rounds are counted from 1 here, as they are on the page.
 fn blamed(script: Str, answer: Str) -> Text {
@@ -74,4 +74,11 @@ test "the slips that are blamed are the fewest that give the answer, of all that
 
 test "the fewest slips are blamed at real parties too" {
   expect_fewest_slips(host.arrange(each(:tea, :morning), u32(each(0..8))))
+}
+
+// This was the Garden Party of seed 11649784.
+test "taking one whisper a round too soon is one slip" {
+  party = scripted(6, "AC BF, AB DE, CA BE, EC AB, CA EB, BC DE")
+  expect party.last_keeper() == guest("C")
+  expect explain(party, guest("F"))?.map(slip => (slip.round, slip.whisper)) == [(1, whisper("AB"))]
 }
