@@ -1,5 +1,6 @@
 import ./host
 import ./misreader { every_way_to_misread, keeper_if_misread }
+import ./occasions { Occasion }
 import ./scripts { FewGuests, guest, improvised, letter, scripted, whisper }
 
 // Rounds are counted from 1 here, as they are on the page.
@@ -81,4 +82,30 @@ test "taking one whisper a round too soon is one slip" {
   party = scripted(6, "AC BF, AB DE, CA BE, EC AB, CA EB, BC DE")
   expect party.last_keeper() == guest("C")
   expect explain(party, guest("F"))?.map(slip => (slip.round, slip.whisper)) == [(1, whisper("AB"))]
+}
+
+// This doesn't go by the page's list of misreadings, so it notices one that's left off it.
+test "moving any one whisper past the round on either side of it is never more than one slip" (
+  rounds: List<List<(FewGuests, FewGuests)>>,
+  occasion: Occasion,
+  seed: u32,
+) {
+  for party in [improvised(rounds), host.arrange(occasion, seed)] {
+    var answers = Set<Guest>()
+    for round, held in party.rounds {
+      for moved in held.whispers {
+        for place in [round - 1, round + 2] {
+          if not (0 <= place <= party.rounds.size) { continue }
+          var retold = party.rounds.map(other => other.whispers)
+          retold[round].retain(other => other != moved)
+          retold.insert(place, [moved])
+          var keeper = party.first_keeper
+          for heard in retold.flat_map(whispers => whispers) { keeper = heard.pass_on(keeper) }
+          answers.add(keeper)
+        }
+      }
+    }
+
+    for answer in answers { expect explain(party, answer)?.size is some(0..=1) }
+  }
 }
