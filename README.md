@@ -22,10 +22,6 @@ The brief doesn't settle these. The shares are from 20,000 seeds of each party, 
 2. **Should the early rounds matter more?** Working from the last two rounds alone wins 53% to 60%
    of Afternoon Teas, Garden Parties, Masquerades and Mornings After. Naming a listener in the last
    round wins 42% of Garden Parties and 44% of Masquerades. Changing that would change old links too.
-3. **Should there be more kinds of slip?** The page knows a whisper that's placed a round too late,
-   but not one that's placed a round too early. Where there are several whispers at once, that one
-   slip would explain up to 1 wrong answer in 100 for which the page gives several slips, or none.
-   Nor does it know of mixing up two masked guests, so its story of a masked party may be far off.
 
 ## Playing
 
@@ -47,12 +43,18 @@ The brief doesn't settle these. The shares are from 20,000 seeds of each party, 
 ## The slips
 
 Whispers happen in rounds, and those in a round happen together. The brief doesn't say what counts
-as misreading one, so the page knows three ways. A whisper can be **missed**, read **backwards**, or
-taken **out of order**, as if it came just after the next round, if there is one.
+as misreading one, so the page knows four ways. A whisper can be **missed**, read **backwards**, taken
+**late**, as if it came just after the next round, or taken **early**, as if it came just before the
+round before, if there is such a round. Where a late whisper and an early one fall between the same
+two rounds, the late one comes first. The timeline marks both as out of order.
 
 If no one slip leads to your answer, the page says so, and shows the fewest that do, with at most one
-in a round. If there are none, it blames nothing. Between equally short explanations, it prefers
-fewer slips of order, and then the one whose first slip comes later.
+in a round. A slip counts in the round in which its whisper really happened. If there are none, it
+blames nothing. Between equally short explanations, it prefers fewer early slips, then fewer late
+ones, and then the one whose first slip comes later.
+
+Mixing up two masked guests isn't misreading a whisper, so it's no slip, and the page's story of a
+masked party may be far from what happened. Replays are unmasked.
 
 ## The rules, and how they're checked
 
@@ -61,8 +63,8 @@ fewer slips of order, and then the one whose first slip comes later.
 | Exactly one guest holds the secret at every moment. | At the start and after each round, one guest at the party holds it and no other does. It moves just when its keeper speaks, and goes to her listener. The true chain and its trail list those keepers (`party.stet`, `trails.stet`). | That a replay draws one letter, in that guest's hands, and that the timeline draws that chain. |
 | Nobody is in two whispers at once. | No round has a guest in two whispers (`party.stet`). | That the parties which are made up fill every round, and that pairs stand clear of each other. |
 | The speaker and the listener are always visibly different. | As they come together, the speaker is given a moving pose and the listener isn't. While they whisper, their poses have different eyes, hands and badges (`poses.stet`). | That the bubble is the speaker's and the ear the listener's, and that those poses are drawn, on the right guests and facing the right way, with masks too. |
-| A mistake is blamed on one whisper only if misreading it leads to the player's answer. | Whatever is blamed really happened and leads to that answer, and no fewer slips would. Nothing is blamed only if the answer is right, or if no slips lead to it (`blame.stet`, `game.stet`). Only the three kinds above count, and only one in a round. "Leads to" means rewriting the party with those slips and following the secret through it, by a definition that calls none of the game's code (`retelling.stet`). | That the definition is what the words above say: a second model tries every mix of slips at small parties. The sentences, the drawing and the choice between ties are tested too. |
-| **Watch the slips** shows every slip. | The rounds that are chosen run from the first slip to the last, or to the round after it if that's out of order (`game.stet`). | That the button plays those rounds. |
+| A mistake is blamed on one whisper only if misreading it leads to the player's answer. | Whatever is blamed really happened and leads to that answer, and no fewer slips would. Nothing is blamed only if the answer is right, or if no slips lead to it (`blame.stet`, `game.stet`). Only the four kinds above count, and only one in a round. "Leads to" means rewriting the party with those slips and following the secret through it, by a definition that calls none of the game's code (`retelling.stet`). | That the definition is what the words above say: a second model tries every mix of slips at small parties. The sentences, the drawing and the choice between ties are tested too. |
+| **Watch the slips** shows every slip. | The rounds that are chosen run from the first slip, or the round before it if it's early, to the last, or the round after it if it's late (`game.stet`). | That the button plays those rounds. |
 | The secret is invisible, and there's one answer. | The game says to hide it from the first round until the answer, and beforehand too at the party from memory. Starting and stopping the music never take a game back. It takes an answer only while it's asking for one, and calls it a win just if it names the keeper (`game.stet`). | That the page does hide it at every occasion, that the masks stay on, that the question waits for the last round, and that nothing is replayed before the answer. |
 | Playing a party again never changes your score. | Recording a first answer adds one to that occasion's count, changes no other, and remembers the party. No party is forgotten, and recording one that's remembered changes nothing (`scores.stet`). | That the page records each answer under its own party, that this outlasts a reload and reaches a second tab, and that a repeat says so. |
 | Nobody's movements give the keeper away. | With the same whispers and seed, everyone is given the same place, path and pose at every moment, whoever has the secret (`game.stet`). | That the seed doesn't link the two: keepers wander as often as others, and favor no spot. That masked guests are drawn alike, and that a pass has no usual place in the list that a screen reader hears. |

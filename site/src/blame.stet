@@ -1,10 +1,10 @@
 // Finds the fewest slips that would explain an answer.
 //
 // It goes through the party a round at a time, and keeps the shortest account of how a player could
-// come to each belief. There are only a few dozen beliefs, however long the party is.
+// come to each belief. There are only a few hundred beliefs at most, however long the party is.
 import ./party { Guest, Party }
 import ./retelling { beliefs_follow_the_retelling, have_happened, leads_to }
-import ./slips { Belief, Misreading, Slip, belief_after, no_slip_no_mistake, slip_in }
+import ./slips { Belief, Misreading, Slip, belief_after, if_early, no_slip_no_mistake, slip_in }
 
 // Returns no slips for the right answer, and none if no slips at all would explain it.
 pub fn explain(party: Party, answer: Guest) -> List<Slip>? {
@@ -48,7 +48,7 @@ fn shortest_accounts(party: Party, rounds_over: Int) -> Shortest {
 
   claim every slips: List<Slip> {
     if slips.all(slip => slip.is_possible_at(party)) {
-      is_matched(result, belief_after(party, slips, rounds_over), made_before(slips, rounds_over))
+      is_matched(result, belief_after(party, slips, rounds_over), begun_before(slips, rounds_over))
     }
   }
 
@@ -58,54 +58,127 @@ fn shortest_accounts(party: Party, rounds_over: Int) -> Shortest {
 
   round = rounds_over - 1
   earlier = shortest_accounts(party, round)
+
+  // Accounts with no early slip go first, so that early ones never decide a tie between them.
+  choices = early_choices(party, rounds_over)
   var accounts = List<Account>()
-  for belief, slips in earlier {
+  for index, early in choices {
     invariant every account in accounts {
       is_account_of(account.belief, account.slips, party, rounds_over)
         and is_in_order(account.slips)
     }
 
-    invariant every done, best in earlier {
-      _rest.has(done) or is_carried_on(accounts, done, best.size, party, round)
+    invariant every done in choices[..index] {
+      every belief, best in earlier {
+        is_carried_on(accounts, belief, best.size, party, round, done)
+      }
     }
 
-    accounts.append(carry_on(Account { slips, belief }, party, round))
+    accounts.append(carry_all_on(earlier, party, round, early))
   }
 
   shortest = keep_shortest(accounts)
   prove every slips: List<Slip> {
     if slips.all(slip => slip.is_possible_at(party)) {
-      is_matched(shortest, belief_after(party, slips, rounds_over), made_before(slips, rounds_over))
+      is_matched(
+        shortest,
+        belief_after(party, slips, rounds_over),
+        begun_before(slips, rounds_over),
+      )
     }
   } by {
-    counts_each_round(slips, round)
+    if slips.all(slip => slip.is_possible_at(party))
+        and earlier.get(belief_after(party, slips, round)) is some(best) {
+      prove choices.has(if_early(slip_in(slips, rounds_over)))
+      keeps_up_with(party, slips, round, accounts, best.size)
+    }
   }
 
   shortest
 }
 
-// Takes an account through one more round, in every way that the round could be read.
-fn carry_on(account: Account, party: Party, round: Int) -> List<Account> {
+fn carry_all_on(earlier: Shortest, party: Party, round: Int, early: Slip?) -> List<Account> {
+  require 0 <= round < party.rounds.size
+  proved require is_early_choice(early, party, round + 1)
+  proved require every belief, slips in earlier {
+    is_account_of(belief, slips, party, round) and is_in_order(slips)
+  }
+
+  claim every next in result {
+    is_account_of(next.belief, next.slips, party, round + 1) and is_in_order(next.slips)
+  }
+
+  claim every belief, slips in earlier {
+    is_carried_on(result, belief, slips.size, party, round, early)
+  }
+
+  var accounts = List<Account>()
+  for belief, slips in earlier {
+    invariant every account in accounts {
+      is_account_of(account.belief, account.slips, party, round + 1) and is_in_order(account.slips)
+    }
+
+    invariant every done, best in earlier {
+      _rest.has(done) or is_carried_on(accounts, done, best.size, party, round, early)
+    }
+
+    accounts.append(carry_on(Account { slips, belief }, party, round, early))
+  }
+
+  accounts
+}
+
+// Takes an account through one more round, in every way that the round could be read. `early` is
+// the next round's slip, if its whisper is placed before this round.
+fn carry_on(account: Account, party: Party, round: Int, early: Slip?) -> List<Account> {
   require 0 <= round < party.rounds.size
   proved require is_account_of(account.belief, account.slips, party, round)
   proved require is_in_order(account.slips)
+  proved require is_early_choice(early, party, round + 1)
   claim every next in result { is_in_order(next.slips) }
   claim every next in result { is_account_of(next.belief, next.slips, party, round + 1) }
-  claim is_carried_on(result, account.belief, account.slips.size, party, round)
+  claim is_carried_on(result, account.belief, account.slips.size, party, round, early)
 
-  happening = party.rounds[round]
-  prove every slip in possible_slips(party, round) {
-    belief_after(party, account.slips + [slip], round + 1) == account.belief.after(happening, slip)
-  } by {
-    later_slips_wait(party, account.slips, slip, round)
+  unchanged = extended(account, party, round, none, early)
+
+  // This round has had its one slip.
+  if account.belief.foreseen is not none { return [unchanged] }
+  slips = possible_slips(party, round).filter(slip => slip.misreading != :early)
+  [unchanged] + slips.map(slip => extended(account, party, round, slip, early))
+}
+
+fn extended(account: Account, party: Party, round: Int, slip: Slip?, early: Slip?) -> Account {
+  require 0 <= round < party.rounds.size
+  proved require is_account_of(account.belief, account.slips, party, round)
+  proved require is_in_order(account.slips)
+  proved require is_early_choice(early, party, round + 1)
+  proved require if slip is some(made) { is_open_to(account.belief, made, party, round) }
+  claim is_in_order(result.slips) and is_account_of(result.belief, result.slips, party, round + 1)
+  claim result.belief == account.belief.after(party.rounds[round], slip, early)
+  claim result.slips.size == account.slips.size + count_of(slip) + count_of(early)
+
+  var slips = account.slips
+  if slip is some(made) {
+    proof later_slips_wait(party, slips, made, round)
+    slips.push(made)
   }
 
-  slipping = possible_slips(party, round).map(slip => Account {
-    slips: account.slips + [slip],
-    belief: account.belief.after(happening, slip),
-  })
+  if early is some(made) {
+    proof later_slips_wait(party, slips, made, round)
+    slips.push(made)
+  }
 
-  [Account { ..account, belief: account.belief.after(happening, none) }] + slipping
+  Account { slips, belief: account.belief.after(party.rounds[round], slip, early) }
+}
+
+// Each whisper of a round that could be taken early, and before those, none.
+fn early_choices(party: Party, round: Int) -> List<Slip?> {
+  require 0 <= round <= party.rounds.size
+  claim every early: Slip? { result.has(early) == is_early_choice(early, party, round) }
+
+  if round == party.rounds.size { return [none] }
+  early = possible_slips(party, round).filter(slip => slip.misreading == :early)
+  [none] + early.map(slip => some(slip))
 }
 
 fn possible_slips(party: Party, round: Int) -> List<Slip> {
@@ -114,11 +187,17 @@ fn possible_slips(party: Party, round: Int) -> List<Slip> {
     result.has(slip) == (slip.round == round and slip.is_possible_at(party))
   }
 
-  party.rounds[round].whispers.flat_map(whisper => Misreading.all.map(misreading => Slip {
+  slips = party.rounds[round].whispers.flat_map(whisper => Misreading.all.map(misreading => Slip {
     round,
     whisper,
     misreading,
   }))
+
+  prove every slip: Slip {
+    slips.has(slip) == (slip.round == round and party.rounds[round].whispers.has(slip.whisper))
+  }
+
+  slips.filter(slip => slip.is_possible_at(party))
 }
 
 fn keep_shortest(accounts: [Account]) -> Shortest {
@@ -141,11 +220,17 @@ fn keep_shortest(accounts: [Account]) -> Shortest {
 // are harder to picture, and then the one in which the player was right for longer.
 fn is_likelier(one: [Slip], other: [Slip]) -> Bool {
   if one.size != other.size { return one.size < other.size }
-  if late_count(one) != late_count(other) { return late_count(one) < late_count(other) }
+  for muddle in [Misreading.early, :late] {
+    (in_one, in_other) = (times_made(muddle, one), times_made(muddle, other))
+    if in_one != in_other { return in_one < in_other }
+  }
+
   (one.first()?.round else 0) > (other.first()?.round else 0)
 }
 
-fn late_count(slips: [Slip]) -> Int { slips.count(slip => slip.misreading == :late) }
+fn times_made(misreading: Misreading, slips: [Slip]) -> Int {
+  slips.count(slip => slip.misreading == misreading)
+}
 
 // The rest of this file is only for the proofs.
 
@@ -155,9 +240,31 @@ pub spec fn is_in_order(slips: [Slip]) -> Bool {
   }
 }
 
+// An early slip begins a round before its own.
+spec fn has_begun(slip: Slip, rounds_over: Int) -> Bool {
+  slip.round < rounds_over or (slip.round == rounds_over and slip.misreading == :early)
+}
+
+spec fn is_early_choice(early: Slip?, party: Party, round: Int) -> Bool {
+  slip = early else return true
+  slip.round == round and slip.misreading == :early and slip.is_possible_at(party)
+}
+
+// Whether a player who comes to a round with this belief can still make this slip in it.
+spec fn is_open_to(belief: Belief, slip: Slip, party: Party, round: Int) -> Bool {
+  belief.foreseen is none
+    and slip.round == round
+    and slip.misreading != :early
+    and slip.is_possible_at(party)
+}
+
+spec fn count_of(slip: Slip?) -> Int {
+  if slip is none { 0 } else { 1 }
+}
+
 spec fn is_account_of(belief: Belief, slips: [Slip], party: Party, rounds_over: Int) -> Bool {
   0 <= rounds_over <= party.rounds.size
-    and slips.all(slip => slip.is_possible_at(party) and slip.round < rounds_over)
+    and slips.all(slip => slip.is_possible_at(party) and has_begun(slip, rounds_over))
     and belief_after(party, slips, rounds_over) == belief
 }
 
@@ -178,28 +285,55 @@ spec fn is_carried_on(
   size: Int,
   party: Party,
   round: Int,
+  early: Slip?,
 ) -> Bool {
   0 <= round < party.rounds.size
-    and is_among(accounts, belief.after(party.rounds[round], none), size)
+    and is_among(accounts, belief.after(party.rounds[round], none, early), size + count_of(early))
     and (every slip: Slip {
-      if slip.round == round and slip.is_possible_at(party) {
-        is_among(accounts, belief.after(party.rounds[round], slip), size + 1)
+      if is_open_to(belief, slip, party, round) {
+        is_among(
+          accounts,
+          belief.after(party.rounds[round], slip, early),
+          size + count_of(early) + 1,
+        )
       }
     })
 }
 
 spec fn made_before(slips: [Slip], round: Int) -> Int { slips.count(slip => slip.round < round) }
 
+spec fn begun_before(slips: [Slip], round: Int) -> Int {
+  made_before(slips, round) + count_of(if_early(slip_in(slips, round)))
+}
+
+// Accounts that were as short as a player's slips before a round are still as short after it.
+proof fn keeps_up_with(party: Party, slips: [Slip], round: Int, accounts: [Account], size: Int) {
+  require 0 <= round < party.rounds.size and slips.all(slip => slip.is_possible_at(party))
+  require 0 <= size <= begun_before(slips, round)
+  require is_carried_on(
+    accounts,
+    belief_after(party, slips, round),
+    size,
+    party,
+    round,
+    if_early(slip_in(slips, round + 1)),
+  )
+
+  claim is_among(accounts, belief_after(party, slips, round + 1), begun_before(slips, round + 1))
+
+  counts_each_round(slips, round)
+  prove belief_after(party, slips, round).foreseen == if_early(slip_in(slips, round))
+}
+
 proof fn counts_each_round(slips: [Slip], round: Int) {
-  claim made_before(slips, round + 1)
-    >= made_before(slips, round) + (if slip_in(slips, round) is none { 0 } else { 1 })
+  claim made_before(slips, round + 1) >= made_before(slips, round) + count_of(slip_in(slips, round))
 
   if not slips.is_empty() { counts_each_round(slips[1..], round) }
 }
 
 // A slip changes nothing that the player believed before she made it.
 proof fn later_slips_wait(party: Party, slips: [Slip], later: Slip, rounds_over: Int) {
-  require rounds_over <= later.round
+  require not has_begun(later, rounds_over)
   claim belief_after(party, slips + [later], rounds_over) == belief_after(party, slips, rounds_over)
 
   if rounds_over > 0 { later_slips_wait(party, slips, later, rounds_over - 1) }

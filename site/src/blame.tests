@@ -22,6 +22,7 @@ expect blamed("BC, AB", "C") == "BC late in 1"
 expect blamed("BA, CB", "C") == "BA backwards in 1, CB backwards in 2"
 expect blamed("AB CD, BA DC", "C") == "nothing explains it"
 expect blamed("BC, BA", "C") == "BC late in 1, BA backwards in 2"
+expect blamed("AC BD, AB", "D") == "AB early in 2"
 
 test "of two slips that would do, the later one is blamed" {
   expect blamed("BA, CD, BA", "B") == "BA backwards in 3"
@@ -30,6 +31,13 @@ test "of two slips that would do, the later one is blamed" {
 test "a muddled order is only blamed if nothing simpler would do" {
   expect blamed("AB, BC", "B") == "BC missed in 2"
   expect blamed("BC, AB, CB", "C") == "CB backwards in 3"
+}
+
+test "a whisper is only taken early if no other explanation is as short" {
+  expect keeper_if_misread(scripted(5, "BC, AB"), [
+    Slip { round: 1, whisper: whisper("AB"), misreading: :early },
+  ]) == guest("C")
+  expect blamed("BC, AB", "C") == "BC late in 1"
 }
 
 fn every_slip(party: Party) -> List<Slip> {
@@ -64,7 +72,15 @@ fn expect_fewest_slips(party: Party) {
     found = explain(party, answer)
     expect found?.size == culprits.map(slips => slips.size).min()
     if found is some(slips) { expect culprits.has(slips) }
+    expect found.map(slips => rank(slips)) == culprits.map(slips => rank(slips)).min()
   }
+}
+
+// The order in which explanations are preferred, with the least first.
+fn rank(slips: [Slip]) -> (Int, Int, Int, Int) {
+  early = slips.count(slip => slip.misreading is :early)
+  late = slips.count(slip => slip.misreading is :late)
+  (slips.size, early, late, -(slips.map(slip => slip.round).min() else 0))
 }
 
 test "the slips that are blamed are the fewest that give the answer, of all that could be made" (
@@ -81,7 +97,8 @@ test "the fewest slips are blamed at real parties too" {
 test "taking one whisper a round too soon is one slip" {
   party = scripted(6, "AC BF, AB DE, CA BE, EC AB, CA EB, BC DE")
   expect party.last_keeper() == guest("C")
-  expect explain(party, guest("F"))?.map(slip => (slip.round, slip.whisper)) == [(1, whisper("AB"))]
+  expect explain(party, guest("F"))
+    == [Slip { round: 1, whisper: whisper("AB"), misreading: :early }]
 }
 
 // This doesn't go by the page's list of misreadings, so it notices one that's left off it.

@@ -72,12 +72,19 @@ test "watching several slips replays every round from the first of them to the l
 }
 
 test "if the last of several slips is over the order, the round after it is replayed too" {
-  tab = answer_garden_party(29, "Felix")
-  expect detail(tab).contains("in round 3 came after round 4, then")
-  expect detail(tab).ends_with("in round 4 came after round 5.")
+  tab = answer_garden_party(234, "Ada")
+  expect detail(tab).contains("in round 2 came after round 3, then")
+  expect detail(tab).ends_with("in round 3 came after round 4.")
   tab.click("Watch the slips")
-  expect rounds_replayed(tab) == "3 4 5"
-  expect holder_of(tab, ".supposed-secret") == "Felix"
+  expect rounds_replayed(tab) == "2 3 4"
+  expect holder_of(tab, ".supposed-secret") == "Ada"
+}
+
+test "a whisper that was taken early is replayed from the round before it" {
+  tab = answer_garden_party(11649784, "Felix")
+  tab.click("Watch the slip")
+  expect rounds_replayed(tab) == "1 2"
+  expect holder_of(tab, ".secret") == "Cleo" and holder_of(tab, ".supposed-secret") == "Felix"
 }
 
 test "a whole replay can be paused, always shows one secret, and leaves the verdict alone" {

@@ -57,11 +57,13 @@ fn overlap(one: Whisper, other: Whisper) -> Bool {
   left_end(one) < right_end(other) and left_end(other) < right_end(one)
 }
 
-// A path that runs down the keeper's column, and crosses over at her whisper.
+// A path that runs down the keeper's column, and crosses over at her whisper. For one that's
+// out of order, it crosses at the top of the band or at the foot.
 pub fn outline_of(leg: Leg, band: Band, party: Party) -> Text {
   var outline = "M{x_text(leg.enters_with, party)} 0"
-  if leg.passed_to != leg.enters_with {
-    arrow = band.arrows.first_where(arrow => arrow.whisper.involves(leg.enters_with))
+  if leg.starts_with != leg.enters_with { outline.add("V3H{x_text(leg.starts_with, party)}") }
+  if leg.passed_to != leg.starts_with {
+    arrow = band.arrows.first_where(arrow => arrow.whisper.involves(leg.starts_with))
       else panic("the secret moved without a whisper")
     outline.add("V{arrow.y}H{x_text(leg.passed_to, party)}")
   }

@@ -157,7 +157,8 @@ pub fn Game.slips(self) -> List<Slip> {
 }
 
 // The first and last rounds to replay so that every slip is seen. A whisper that was placed too
-// late only makes sense beside the round that came after it.
+// late only makes sense beside the round that came after it, and one too early beside the round
+// before.
 pub fn Game.rounds_with_slips(self) -> (Int, Int)? {
   claim (result is none) == @slips().is_empty()
   claim if result is some((first, last)) { 0 <= first <= last < @party.rounds.size }
@@ -165,13 +166,16 @@ pub fn Game.rounds_with_slips(self) -> (Int, Int)? {
   // Nothing that's blamed is left out.
   claim if result is some((first, last)) {
     every slip in @slips() {
-      first <= slip.round <= last and (slip.misreading != :late or slip.round < last)
+      first <= slip.round <= last
+        and (slip.misreading != :late or slip.round < last)
+        and (slip.misreading != :early or slip.round > first)
     }
   }
 
   // The replay starts with a slip, and goes on no longer than it has to.
   claim if result is some((first, last)) {
-    @slips().any(slip => slip.round == first)
+    @slips()
+        .any(slip => slip.round == first or (slip.misreading == :early and slip.round - 1 == first))
       and @slips()
         .any(slip => slip.round == last or (slip.misreading == :late and slip.round + 1 == last))
   }
@@ -179,7 +183,10 @@ pub fn Game.rounds_with_slips(self) -> (Int, Int)? {
   slips = @slips()
   first = try slips.first()
   last = try slips.last()
-  (first.round, if last.misreading == :late { last.round + 1 } else { last.round })
+  (
+    if first.misreading == :early { first.round - 1 } else { first.round },
+    if last.misreading == :late { last.round + 1 } else { last.round },
+  )
 }
 
 pub fn Game.shows_secret(self, time: F64) -> Bool {

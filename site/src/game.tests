@@ -1,4 +1,6 @@
 import ./scripts { guest, scripted }
+import ./trails { keepers_on, trail }
+import ./words
 
 test "an answer is refused until the music stops, and only the first one counts" {
   var game = Game(:tea, 1)
@@ -23,6 +25,43 @@ test "a verdict says how many slips it would take" {
   expect judge(party, guest("A")) is :one_slip(_)
   expect judge(party, guest("C")) is :several_slips([_, _])
   expect judge(party, guest("E")) is :unexplained
+}
+
+// The explanation, the supposed chain, and the rounds to watch, counted from 1.
+fn account_for(script: Str, answer: Str) -> (Text, Text, Text) {
+  var game = Game.at(scripted(6, script), :garden, 0)
+  game.start_music()
+  game.stop_music()
+  expect game.answer(guest(answer))
+  verdict = game.outcome()?.verdict else panic("there's no verdict")
+  (first, last) = game.rounds_with_slips() else panic("there's nothing to watch")
+  (
+    words.explanation(verdict, guest(answer)),
+    words.chain(keepers_on(trail(game.party, game.slips()))),
+    "{first + 1} to {last + 1}",
+  )
+}
+
+test "a whisper that's taken early is watched from the round before it" {
+  early = "thought that Ada’s whisper to Basil in round 2 came before round 1"
+  one_slip = "One slip would explain it. Perhaps you {early}."
+  expect account_for("AC BD, AB", "D") == (one_slip, "Ada → Basil → Dev", "1 to 2")
+  expect account_for("AC BD, AB, DE", "E") == (one_slip, "Ada → Basil → Dev → Esme", "1 to 2")
+  expect account_for("AC BD, AB, DE", "D")
+    == (
+      "No single slip leads to Dev, but 2 would. Perhaps you {early}, then missed Dev’s whisper to Esme in round 3.",
+      "Ada → Basil → Dev",
+      "1 to 3",
+    )
+}
+
+test "if a late slip would do as well as an early one, the late one is told" {
+  expect account_for("BC, AB", "C")
+    == (
+      "One slip would explain it. Perhaps you thought that Basil’s whisper to Cleo in round 1 came after round 2.",
+      "Ada → Basil → Cleo",
+      "1 to 2",
+    )
 }
 
 test "everyone moves in the same way if another guest is handed the secret" (

@@ -3,10 +3,12 @@
 import ./party { Guest, Party, Whisper }
 import ./slips { Misreading, Slip }
 
-// Each round is followed by a gap, which is where a whisper that's placed too late goes.
+// Each round is followed by a gap for a whisper that's placed too late, and has another in front of
+// it for one that's placed too early.
 fn rewritten(party: Party, slips: [Slip]) -> List<List<Whisper>> {
   var rounds = party.rounds.map(round => round.whispers)
-  var gaps = List.filled(rounds.size, List<Whisper>())
+  var before = List.filled(rounds.size, List<Whisper>())
+  var after = List.filled(rounds.size, List<Whisper>())
   for slip in slips {
     rounds[slip.round].retain(whisper => whisper != slip.whisper)
     match slip.misreading {
@@ -15,11 +17,12 @@ fn rewritten(party: Party, slips: [Slip]) -> List<List<Whisper>> {
         speaker: slip.whisper.listener,
         listener: slip.whisper.speaker,
       })
-      :late => gaps[min(slip.round + 1, gaps.size - 1)].push(slip.whisper)
+      :late => after[min(slip.round + 1, rounds.size - 1)].push(slip.whisper)
+      :early => before[max(slip.round - 1, 0)].push(slip.whisper)
     }
   }
 
-  List.filled_by(rounds.size, round => rounds[round] + gaps[round])
+  List.filled_by(rounds.size, round => before[round] + rounds[round] + after[round])
 }
 
 pub fn keeper_if_misread(party: Party, slips: [Slip]) -> Guest {
@@ -34,7 +37,7 @@ pub fn keeper_if_misread(party: Party, slips: [Slip]) -> Guest {
 }
 
 // Every list of slips with at most one in a round. The last round has no next one to be placed
-// after.
+// after, and the first has none to be placed before.
 pub fn every_way_to_misread(party: Party) -> List<List<Slip>> {
   var ways: List<List<Slip>> = [[]]
   for round, held in party.rounds {
@@ -42,6 +45,7 @@ pub fn every_way_to_misread(party: Party) -> List<List<Slip>> {
     for whisper in held.whispers {
       for misreading in Misreading.all {
         if misreading == :late and round == party.rounds.size - 1 { continue }
+        if misreading == :early and round == 0 { continue }
         ways.append(earlier.map(slips => slips + [Slip { round, whisper, misreading }]))
       }
     }

@@ -3,11 +3,11 @@
 //
 // The definitions call none of the code that they check, and mustn't be merged with it.
 import ./party { Guest, Party, Round, Whisper }
-import ./slips { Belief, Slip, belief_after, slip_in }
+import ./slips { Belief, Slip, belief_after, if_early }
 
 // Whether these slips leave a player sure of this answer when the music stops. They have to be
-// about whispers that happened, and the last round has no next one for a whisper to be placed
-// after.
+// about whispers that happened. The last round has no next one for a whisper to be placed after,
+// and the first has no earlier one for it to be placed before.
 pub spec fn leads_to(party: Party, slips: [Slip], answer: Guest) -> Bool {
   have_happened(party, slips)
     and placed_late(made_in(slips, party.rounds.size - 1)).is_empty()
@@ -16,7 +16,9 @@ pub spec fn leads_to(party: Party, slips: [Slip], answer: Guest) -> Bool {
 
 pub spec fn have_happened(party: Party, slips: [Slip]) -> Bool {
   every slip in slips {
-    0 <= slip.round < party.rounds.size and party.rounds[slip.round].whispers.has(slip.whisper)
+    0 <= slip.round < party.rounds.size
+      and party.rounds[slip.round].whispers.has(slip.whisper)
+      and (slip.misreading != :early or slip.round > 0)
   }
 }
 
@@ -30,10 +32,12 @@ spec fn follow(keeper: Guest, whispers: [Whisper]) -> Guest {
   follow(if whisper.speaker == keeper { whisper.listener } else { keeper }, whispers[1..])
 }
 
+// Between two rounds, a whisper that was placed late comes before one that was placed early.
 spec fn retold(party: Party, slips: [Slip], rounds_over: Int) -> [Whisper] {
   if rounds_over <= 0 or rounds_over > party.rounds.size { return [] }
   round = rounds_over - 1
   retold(party, slips, round)
+    + placed_early(made_in(slips, round + 1))
     + as_seen(party.rounds[round].whispers, made_in(slips, round))
     + placed_late(made_in(slips, round - 1))
 }
@@ -54,22 +58,33 @@ spec fn placed_late(slip: Slip?) -> [Whisper] {
   if slip is some(made) and made.misreading == :late { [made.whisper] } else { [] }
 }
 
+spec fn placed_early(slip: Slip?) -> [Whisper] {
+  if slip is some(made) and made.misreading == :early { [made.whisper] } else { [] }
+}
+
 // The beliefs that the code works out a round at a time are those of the retold party.
 pub proof fn beliefs_follow_the_retelling(party: Party, slips: [Slip], rounds_over: Int) {
   require 0 <= rounds_over <= party.rounds.size and have_happened(party, slips)
   claim belief_after(party, slips, rounds_over).keeper == supposed_keeper(party, slips, rounds_over)
   claim belief_after(party, slips, rounds_over).overdue
     == placed_late(made_in(slips, rounds_over - 1)).first()
+  claim belief_after(party, slips, rounds_over).foreseen == if_early(made_in(slips, rounds_over))
 
   if rounds_over > 0 {
     round = rounds_over - 1
     earlier = retold(party, slips, round)
+    early = placed_early(made_in(slips, round + 1))
     seen = as_seen(party.rounds[round].whispers, made_in(slips, round))
     beliefs_follow_the_retelling(party, slips, round)
-    follows_in_turn(party.first_keeper, earlier, seen)
-    follows_in_turn(party.first_keeper, earlier + seen, placed_late(made_in(slips, round - 1)))
+    follows_in_turn(party.first_keeper, earlier, early)
+    follows_in_turn(party.first_keeper, earlier + early, seen)
+    follows_in_turn(
+      party.first_keeper,
+      earlier + early + seen,
+      placed_late(made_in(slips, round - 1)),
+    )
     follows_one_round(
-      supposed_keeper(party, slips, round),
+      follow(party.first_keeper, earlier + early),
       party.rounds[round],
       made_in(slips, round),
     )
@@ -78,7 +93,8 @@ pub proof fn beliefs_follow_the_retelling(party: Party, slips: [Slip], rounds_ov
 
 proof fn follows_one_round(keeper: Guest, round: Round, slip: Slip?) {
   require if slip is some(made) { round.whispers.has(made.whisper) }
-  claim Belief { keeper }.after(round, slip).keeper == follow(keeper, as_seen(round.whispers, slip))
+  claim Belief { keeper }.after(round, slip, none).keeper
+    == follow(keeper, as_seen(round.whispers, slip))
 
   moves_once(keeper, as_seen(round.whispers, slip))
 }

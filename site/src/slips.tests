@@ -21,6 +21,27 @@ test "a whisper that's placed too late can carry a secret that its speaker hadn'
   expect believed("BC, AB, CD", 0, "BC", :late) == "AACD"
 }
 
+test "a whisper that's taken early comes before the round before it, and isn't heard again" {
+  expect believed("AC BD, AB", 1, "AB", :early) == "ADD"
+  expect believed("BA, AB", 1, "AB", :early) == "AAA"
+}
+
+test "between two rounds, a whisper that's placed late comes before one that's taken early" {
+  slips = [
+    Slip { round: 0, whisper: whisper("AB"), misreading: :late },
+    Slip { round: 3, whisper: whisper("BC"), misreading: :early },
+  ]
+
+  expect beliefs(scripted(5, "AB, DE, ED, BC"), slips).map(belief => letter(belief.keeper)).join("")
+    == "AABCC"
+}
+
+test "no whisper of the first round can be taken early" {
+  party = scripted(5, "AB, AB")
+  expect not Slip { round: 0, whisper: whisper("AB"), misreading: :early }.is_possible_at(party)
+  expect Slip { round: 1, whisper: whisper("AB"), misreading: :early }.is_possible_at(party)
+}
+
 test "misreading a whisper that's far from the secret changes nothing" (misreading: Misreading) {
   expect believed("AB CD, BE", 0, "CD", misreading) == "ABE"
 }

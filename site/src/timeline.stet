@@ -91,6 +91,7 @@ table label_of(misreading: Misreading) -> Str {
   :missed    => "missed?"
   :backwards => "backwards?"
   :late      => "out of order?"
+  :early     => "out of order?"
 }
 
 // An arrow starts with a dot at the speaker, and points at the listener.

@@ -109,6 +109,16 @@ test "a whisper that was placed too late is blamed" {
   expect tab.texts(css("{band(3)} .label")) == ["out of order?"]
 }
 
+test "a whisper that was taken early is blamed, and its trail crosses in the round before" {
+  tab = answer_garden_party(11649784, "Felix")
+  expect detail(tab)
+    == "One slip would explain it. Perhaps you thought that Ada’s whisper to Basil in round 2 came before round 1."
+  expect tab.texts(css(".timeline dd"))[1] == "Ada → Basil → Felix"
+  expect drawn_trail(tab, "supposed") == "ABF F F F F F"
+  expect tab.texts(css("{band(2)} .label")) == ["out of order?"]
+  expect ends_of(tab, "{band(2)} .arrow:has(.blamed)") == "AB"
+}
+
 test "if no one whisper would do, the page says so and blames the fewest that would" {
   tab = answer_known_party("Dev")
   expect detail(tab)
@@ -117,10 +127,9 @@ test "if no one whisper would do, the page says so and blames the fewest that wo
   expect tab.count(css(".blamed")) == 2
 }
 
-// Basil is never whispered to at this party, and only speaks to guests whom the secret can't have
-// reached.
+// Cleo's only whisper is from Basil in round 2, and no slip gets the secret to him by then.
 test "an answer that no slips explain is blamed on nothing" {
-  tab = answer_garden_party(3, "Basil")
-  expect detail(tab).starts_with("Even a slip in every round wouldn’t lead to Basil.")
+  tab = answer_garden_party(9, "Cleo")
+  expect detail(tab).starts_with("Even a slip in every round wouldn’t lead to Cleo.")
   expect tab.count(css(".blamed")) == 0 and tab.count(css(".timeline dd")) == 1
 }

@@ -3,10 +3,10 @@ import ./party { Guest, Party }
 import ./retelling { beliefs_follow_the_retelling, have_happened, supposed_keeper }
 import ./slips { Belief, Slip, belief_after, beliefs, no_slip_no_mistake }
 
-// The secret's keepers in one round. `passed_to` has it after the round's own whispers, and
-// `leaves_with` is someone else only if the player then places a whisper that she held over from
-// the round before.
-pub data Leg { enters_with: Guest, passed_to: Guest, leaves_with: Guest }
+// The secret's keepers in one round. The round's own whispers take it from `starts_with` to
+// `passed_to`. Those are the first and the last, unless the player takes a whisper from the next
+// round early, or places one that she held over from the round before.
+pub data Leg { enters_with: Guest, starts_with: Guest, passed_to: Guest, leaves_with: Guest }
 
 // With no slips, this is the true trail.
 pub fn trail(party: Party, slips: [Slip]) -> List<Leg> {
@@ -14,6 +14,7 @@ pub fn trail(party: Party, slips: [Slip]) -> List<Leg> {
   claim if slips.is_empty() {
     every round, leg in result {
       leg.enters_with == party.keeper_after(round)
+        and leg.starts_with == leg.enters_with
         and leg.passed_to == party.keeper_after(round + 1)
         and leg.leaves_with == leg.passed_to
     }
@@ -45,8 +46,9 @@ pub fn trail(party: Party, slips: [Slip]) -> List<Leg> {
   List.filled_by(party.rounds.size, round => {
     enters_with = believed[round].keeper
     slip = slips.first_where(slip => slip.round == round)
-    passed_to = Belief { keeper: enters_with }.after(party.rounds[round], slip).keeper
-    Leg { enters_with, passed_to, leaves_with: believed[round + 1].keeper }
+    starts_with = believed[round + 1].foreseen?.whisper.pass_on(enters_with) else enters_with
+    passed_to = Belief { keeper: starts_with }.after(party.rounds[round], slip, none).keeper
+    Leg { enters_with, starts_with, passed_to, leaves_with: believed[round + 1].keeper }
   })
 }
 
@@ -54,7 +56,7 @@ pub fn trail(party: Party, slips: [Slip]) -> List<Leg> {
 pub fn keepers_on(legs: [Leg]) -> List<Guest> {
   var keepers = List<Guest>()
   for leg in legs {
-    for keeper in [leg.enters_with, leg.passed_to, leg.leaves_with] {
+    for keeper in [leg.enters_with, leg.starts_with, leg.passed_to, leg.leaves_with] {
       if keepers.last() != keeper { keepers.push(keeper) }
     }
   }

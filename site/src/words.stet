@@ -71,6 +71,7 @@ fn describe_slip(slip: Slip) -> Text {
     :missed => "missed {whisper}"
     :backwards => "read {whisper} backwards"
     :late => "thought that {whisper} came after round {slip.round + 2}"
+    :early => "thought that {whisper} came before round {slip.round}"
   }
 }
 
