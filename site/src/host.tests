@@ -33,11 +33,81 @@ test "naming the first keeper, or whoever was last whispered to, usually loses" 
 }
 
 fn many_parties(occasion: Occasion) -> List<Party> {
-  List.filled_by(400, seed => arrange(occasion, u32(seed)))
+  List.filled_by(1000, seed => arrange(occasion, u32(seed)))
+}
+
+// How often a player wins, in percent, if she draws one of her guesses evenly at each party.
+fn win_rate(parties: [Party], guesses: fn(Party) -> List<Guest>) -> F64 {
+  wins = parties.sum(party => {
+    named = guesses(party)
+    F64(named.count(guest => guest == party.last_keeper())) / F64(named.size)
+  })
+
+  100.0 * wins / F64(parties.size)
 }
 
 fn usually_loses(parties: [Party], guess: fn(Party) -> Guest) -> Bool {
-  parties.count(party => guess(party) == party.last_keeper()) * 2 < parties.size
+  win_rate(parties, party => [guess(party)]) < 50.0
+}
+
+// The guests who tie for the most of something.
+fn leaders(party: Party, measure: fn(Guest) -> Int) -> List<Guest> {
+  most = party.guests().map(guest => measure(guest)).max()
+  party.guests().filter(guest => measure(guest) == most)
+}
+
+// Where the secret would go in these rounds if this guest had it, starting with her.
+fn trail_from(guest: Guest, rounds: [Round]) -> List<Guest> {
+  var trail: List<Guest> = [guest]
+  for whisper in rounds.flat_map(round => round.whispers) {
+    if whisper.speaker == trail.last() { trail.push(whisper.listener) }
+  }
+
+  trail
+}
+
+fn end_of_trail(guest: Guest, rounds: [Round]) -> Guest {
+  trail_from(guest, rounds).last() else panic("a trail has a start")
+}
+
+fn where_most_trails_end(party: Party, rounds: [Round]) -> List<Guest> {
+  ends = party.guests().map(guest => end_of_trail(guest, rounds))
+  leaders(party, guest => ends.count(end => end == guest))
+}
+
+test "following a wrong guest from the start, or naming a last listener, wins under 35%" {
+  parties = many_parties(each(Occasion.all))
+  expect win_rate(parties, party => {
+    wrong = party.guests().filter(guest => guest != party.first_keeper)
+    wrong.map(guest => end_of_trail(guest, party.rounds))
+  }) < 35.0
+
+  expect win_rate(parties, party => latest(party, 1)[0].whispers.map(whisper => whisper.listener))
+    < 35.0
+}
+
+fn latest(party: Party, count: Int) -> [Round] { party.rounds[party.rounds.size - count..] }
+
+test "naming the guest at whom most trails end usually loses, over all the rounds or the last two" {
+  parties = many_parties(each(Occasion.all))
+  expect win_rate(parties, party => where_most_trails_end(party, party.rounds)) < 50.0
+  expect win_rate(parties, party => where_most_trails_end(party, latest(party, 2))) < 50.0
+}
+
+test "on the morning after, following one trail in place of remembering them all usually loses" {
+  parties = many_parties(:morning)
+  for round in 0..Occasion.morning.round_count {
+    // She takes this round's speaker for the keeper. The first round's is the likeliest guess.
+    expect usually_loses(
+      parties,
+      party => end_of_trail(party.rounds[round].whispers[0].speaker, party.rounds[round..]),
+    )
+  }
+
+  expect win_rate(parties, party => {
+    longest = leaders(party, guest => trail_from(guest, party.rounds).size)
+    longest.map(guest => end_of_trail(guest, party.rounds))
+  }) < 50.0
 }
 
 test "at every occasion, a guess that's made from just one whisper usually loses" {
@@ -63,28 +133,26 @@ fn guess_without_direction(party: Party) -> Guest {
 }
 
 // She only counts, and names whoever has heard the most and passed on the least.
-fn guess_without_order(party: Party) -> Guest {
+fn guesses_without_order(party: Party) -> List<Guest> {
   whispers = party.rounds.flat_map(round => round.whispers)
-  party.guests().max_by(guest => {
+  leaders(party, guest => {
     heard = whispers.count(whisper => whisper.listener == guest)
     heard
       - whispers.count(whisper => whisper.speaker == guest)
       + (if guest == party.first_keeper { 1 } else { 0 })
-  }) else panic("a party has guests")
+  })
 }
 
-fn idle_for_longest(party: Party) -> Guest {
-  party.guests()
-      .min_by(guest => party.rounds.find_last_where(round => round.involves(guest)) else -1)
-    else panic("a party has guests")
+fn idle_for_longest(party: Party) -> List<Guest> {
+  leaders(party, guest => -(party.rounds.find_last_where(round => round.involves(guest)) else -1))
 }
 
 test "at every occasion, a player who ignores who approached whom, or the order, usually loses" {
   occasion = each(Occasion.all)
   parties = many_parties(occasion)
   expect usually_loses(parties, guess_without_direction)
-  expect usually_loses(parties, guess_without_order)
-  expect usually_loses(parties, idle_for_longest)
+  expect win_rate(parties, guesses_without_order) < 50.0
+  expect win_rate(parties, idle_for_longest) < 50.0
   expect usually_loses(parties, party => party.first_keeper)
   for guest in 0..occasion.guest_count { expect usually_loses(parties, _ => Guest(guest)) }
 }
