@@ -12,17 +12,6 @@ It's written in Stet, whose pages are experimental. It has only been tried in Ch
     stet prove          # proves the claims
     stet release        # writes the site to site/dist
 
-## Questions for the owner
-
-The brief doesn't settle these. The shares are from 20,000 seeds of each party, or 3,000 for slips.
-
-1. **Should The Morning After really need memory?** Supposing that the first speaker has the secret,
-   and following it from her, wins 91% of them. False trails nearly always join the true one, so it
-   hardly matters who began. Keeping them apart would change the whispers behind old links.
-2. **Should the early rounds matter more?** Working from the last two rounds alone wins 53% to 60%
-   of Afternoon Teas, Garden Parties, Masquerades and Mornings After. Naming a listener in the last
-   round wins 42% of Garden Parties and 44% of Masquerades. Changing that would change old links too.
-
 ## Playing
 
 - A newcomer first sees an example, in which the secret shows. Choose **Join the party**, see who has
@@ -56,6 +45,29 @@ ones, and then the one whose first slip comes later.
 Mixing up two masked guests isn't misreading a whisper, so it's no slip, and the page's story of a
 masked party may be far from what happened. Replays are unmasked.
 
+## Why every round counts
+
+A guest's trail is where the secret would go if she had it. The whispers are chosen to keep trails
+apart, so a player who loses the secret is seldom led back to it. The secret moves in three rounds
+out of five. At Afternoon Tea and The Morning After, which have eight rounds of one whisper, it moves
+two or three times.
+
+| Short cut, with ties drawn evenly | Limit | Highest over 30,000 seeds |
+|-|-|-|
+| Following a wrong guest's trail from the start | 35% | 26% |
+| Naming a listener in the last round | 35% | 29% |
+| Naming the guest at whom most trails end | 50% | 40% |
+| The same, over the last two rounds alone | 50% | 43% |
+| At The Morning After, following the first speaker's trail | 50% | 34% |
+| At The Morning After, following the trail with the most passes | 50% | 43% |
+| Naming the speaker or listener of any one whisper, the first keeper, a fixed guest or whoever has been idle longest, or following with no regard to direction or to order | 50% | 42% |
+
+Only two or three trails last to the end of a small party, so picking one up partway can still win
+about half the time. Following the speaker of round 5 or 6 wins 51% to 53% at Afternoon Tea and The
+Morning After.
+
+Any change to how parties are made up gives old links other whispers.
+
 ## The rules, and how they're checked
 
 | Rule | Proved | Only tested |
@@ -68,7 +80,8 @@ masked party may be far from what happened. Replays are unmasked.
 | The secret is invisible, and there's one answer. | The game says to hide it from the first round until the answer, and beforehand too at the party from memory. Starting and stopping the music never take a game back. It takes an answer only while it's asking for one, and calls it a win just if it names the keeper (`game.stet`). | That the page does hide it at every occasion, that the masks stay on, that the question waits for the last round, and that nothing is replayed before the answer. |
 | Playing a party again never changes your score. | Recording a first answer adds one to that occasion's count, changes no other, and remembers the party. No party is forgotten, and recording one that's remembered changes nothing (`scores.stet`). | That the page records each answer under its own party, that this outlasts a reload and reaches a second tab, and that a repeat says so. |
 | Nobody's movements give the keeper away. | With the same whispers and seed, everyone is given the same place, path and pose at every moment, whoever has the secret (`game.stet`). | That the seed doesn't link the two: keepers wander as often as others, and favor no spot. That masked guests are drawn alike, and that a pass has no usual place in the list that a screen reader hears. |
-| You have to follow who approached whom, and in what order. | Nothing. | At every occasion, over 400 seeds, each of these wins less than half the time: naming the speaker or listener of any one whisper, the first keeper, a fixed guest or whoever has been idle longest, and following with no regard to direction or to order. Some other short cuts do win (questions 1 and 2). |
+| You have to follow who approached whom, and in what order, from the first round. | Nothing. | Over 1,000 seeds of each occasion, each short cut below wins less often than its limit. |
+| A link opens the same party for everyone. | Nothing. | One party of each occasion is written out in a test, and a second browser sees the same whispers. |
 | No guest is hidden behind another. | Nothing. | At every hundredth of a bar, on both floors, everyone's feet are more than a head's width apart, and nobody jumps or leaves the floor. |
 | While guests whisper or stand waiting, no badge or tag covers a name, and no caption covers a badge. | Nothing. | In 20 Embassy Balls, played and replayed in four windows, and for one round in 69 windows from 320 by 480 and 568 by 320 up. The rows are far enough apart for a name and a badge, and a caption that outgrows the wall pushes the room down. |
 | No whisper happens out of sight. | Nothing. | In 64 windows, from 320 by 260 up, the whole room is in the window whenever the music or a replay starts or carries on. Turning a phone pauses the music, and moves no masked guest. |
@@ -81,7 +94,7 @@ badges over the back row.
 
 Paths are found by a search (`walks.stet`), which settles for its roomiest plan if it can't find a
 clear one. The test of that rule was also run once on seeds 0 to 19,999 of every occasion and floor,
-and on 50,000 random seeds of the four fullest, and passed.
+and passed.
 
 ## The code
 

@@ -2,7 +2,7 @@ import test_tabs { css, open_blank_tab, wait }
 import ./occasions { Occasion }
 import ./player {
   FakeSpeakers, answer_known_party, detail, has_stopped, heading, holder_of, name_guest, open_game,
-  open_page, play_attentively, wait_for_silence,
+  open_known_party, open_page, play_attentively, wait_for_silence,
 }
 
 with test_tabs, Speakers = FakeSpeakers {}
@@ -91,7 +91,7 @@ test "slow frames slow the party down, so that no whisper is skipped" {
 
   // Each frame counts for a quarter of a second, and the second round runs from 6.5 s to 10.4 s.
   wait(34s)
-  expect detail(tab) == "Round 2 of 6"
+  expect detail(tab) == "Round 2 of 8"
 }
 
 test "a pause holds the party where it is" {
@@ -100,10 +100,10 @@ test "a pause holds the party where it is" {
   wait(8s)
   tab.click("Pause")
   wait(60s)
-  expect detail(tab) == "Round 2 of 6"
+  expect detail(tab) == "Round 2 of 8"
   tab.click("Carry on")
   wait(4s)
-  expect detail(tab) == "Round 3 of 6"
+  expect detail(tab) == "Round 3 of 8"
 }
 
 test "leaving the tab pauses the party" {
@@ -141,7 +141,7 @@ test "a newcomer sees an example, which shows each rule and asks for no answer" 
   ]
   wait(10s)
   tab.click(css(".name", text: "Ada"))
-  expect holder_of(tab, ".secret") == "Esme" and tab.texts(css(".tag")) == ["has the secret"]
+  expect holder_of(tab, ".secret") == "Felix" and tab.texts(css(".tag")) == ["has the secret"]
   expect tab.texts(css(".score")) == [] and tab.is_visible("Replay")
   tab.click("Join the party")
   expect tab.count(css(".guest")) == 4
@@ -158,10 +158,10 @@ test "the example waits for someone who has asked for less motion" {
 }
 
 test "a screen reader is told every whisper of a round, but not which one matters" {
-  tab = open_page("/?party=garden&seed=2")
+  tab = open_known_party()
   tab.click("Start the music")
   wait(4s)
-  expect tab.texts(css(".prompt [role=status]")) == ["Ada whispers to Esme. Basil whispers to Dev."]
+  expect tab.texts(css(".prompt [role=status]")) == ["Ada whispers to Esme. Dev whispers to Basil."]
 }
 
 test "at a masked party, a screen reader is told who has the letter at the start" {

@@ -15,8 +15,8 @@ test "the band plays each bar once, and is silent in a pause and after the last 
   wait_for_silence(tab)
   wait(10s)
 
-  // There are two bars to open with, and three for each of the six rounds.
-  expect Speakers.heard.count(note => note.part == :bass) == 20
+  // There are two bars to open with, and three for each of the eight rounds.
+  expect Speakers.heard.count(note => note.part == :bass) == 26
 }
 
 test "the choice of silence is remembered, and can be undone in the middle of a party"
@@ -37,7 +37,7 @@ test "real speakers play a party without complaint" with test_tabs {
   set_time_limit(120s)
   tab = open_game()
   tab.click("Start the music")
-  wait(29s)
+  wait(37s)
   name_guest(tab, "Ada")
   expect tab.is_visible("Every whisper") and tab.browser_messages() == []
 }

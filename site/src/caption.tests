@@ -18,8 +18,8 @@ test "choosing a round replays it, and stops on its whispers with the secret sho
   expect holder_of(tab, ".secret") == "Cleo" and caption(tab) == []
   replay_round(tab, 4)
   expect caption(tab) == ["Round 4. Ada passes the secret to Dev."]
-  expect tab.texts(css(".speaking .name")).sorted() == ["Ada", "Basil"]
-  expect tab.texts(css(".listening .name")).sorted() == ["Dev", "Esme"]
+  expect tab.texts(css(".speaking .name")).sorted() == ["Ada", "Felix"]
+  expect tab.texts(css(".listening .name")).sorted() == ["Cleo", "Dev"]
   expect holder_of(tab, ".secret") == "Dev"
   expect tab.texts(css("[aria-current=step] .number")) == ["4"]
   replay_round(tab, 2)
@@ -43,12 +43,12 @@ test "watching the slip shows the secret going one way, and the player the other
 }
 
 test "a slip over the order is replayed with both of its rounds" {
-  tab = answer_known_party("Felix")
+  tab = answer_garden_party(2, "Dev")
   tab.click("Watch the slip")
-  expect caption(tab)[0].starts_with("Round 3.")
+  expect caption(tab)[0].starts_with("Round 2.")
   wait(10s)
-  expect caption(tab)[0].starts_with("Round 4.")
-  expect holder_of(tab, ".secret") == "Dev" and holder_of(tab, ".supposed-secret") == "Felix"
+  expect caption(tab)[0].starts_with("Round 3.")
+  expect holder_of(tab, ".secret") == "Felix" and holder_of(tab, ".supposed-secret") == "Dev"
 }
 
 // The rounds that are shown until the replay stops.
@@ -72,19 +72,19 @@ test "watching several slips replays every round from the first of them to the l
 }
 
 test "if the last of several slips is over the order, the round after it is replayed too" {
-  tab = answer_garden_party(234, "Ada")
-  expect detail(tab).contains("in round 2 came after round 3, then")
-  expect detail(tab).ends_with("in round 3 came after round 4.")
+  tab = answer_garden_party(2478, "Felix")
+  expect detail(tab).contains("in round 1 came after round 2, then")
+  expect detail(tab).ends_with("in round 2 came after round 3.")
   tab.click("Watch the slips")
-  expect rounds_replayed(tab) == "2 3 4"
-  expect holder_of(tab, ".supposed-secret") == "Ada"
+  expect rounds_replayed(tab) == "1 2 3"
+  expect holder_of(tab, ".supposed-secret") == "Felix"
 }
 
 test "a whisper that was taken early is replayed from the round before it" {
-  tab = answer_garden_party(11649784, "Felix")
+  tab = answer_known_party("Basil")
   tab.click("Watch the slip")
   expect rounds_replayed(tab) == "1 2"
-  expect holder_of(tab, ".secret") == "Cleo" and holder_of(tab, ".supposed-secret") == "Felix"
+  expect holder_of(tab, ".secret") == "Esme" and holder_of(tab, ".supposed-secret") == "Basil"
 }
 
 test "a whole replay can be paused, always shows one secret, and leaves the verdict alone" {

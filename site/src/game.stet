@@ -96,7 +96,7 @@ pub proof fn movements_keep_the_secret(
 }
 
 // This party's first four rounds show each thing that can happen to a keeper.
-pub fn Game.example() -> Game { Game { ..Game(:garden, 134), phase: :example } }
+pub fn Game.example() -> Game { Game { ..Game(:garden, 1732), phase: :example } }
 
 pub fn Game.start_music(edit self) {
   claim identical(self, Game {

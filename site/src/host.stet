@@ -1,4 +1,10 @@
 // Makes up a party from a seed. The idle whispers are chosen to mislead.
+//
+// A guest's trail is where the secret would go if she had it. Two trails join for good when a guest
+// on one whispers to a guest on the other. They're mostly kept apart, so that a player who loses
+// the secret isn't led back to it.
+//
+// Any change here gives old links other whispers.
 import random { Rng }
 import ./occasions { Occasion }
 import ./party { Guest, Party, Round, Whisper }
@@ -6,13 +12,18 @@ import ./party { Guest, Party, Round, Whisper }
 // What happens to the keeper in a round.
 type Fate = speaks | listens | is_left_alone
 
+// A guest's appeal is multiplied by these if her whisper would join two trails. False ones may join
+// more often, or the true one would stand out as the only one that never does.
+const joining_true_trail = 0.02
+const joining_false_trails = 0.15
+
 pub fn arrange(occasion: Occasion, seed: u32) -> Party {
   var rng = random.new(seed)
   var party = Party(occasion.guest_count, Guest(rng.below(occasion.guest_count)))
   fates = if occasion.at_once == 1 {
     deal_lone_fates(occasion.round_count, edit rng)
   } else {
-    deal_fates(occasion.round_count, edit rng)
+    deal_fates(occasion, edit rng)
   }
 
   for fate in fates {
@@ -24,48 +35,76 @@ pub fn arrange(occasion: Occasion, seed: u32) -> Party {
 }
 
 // The secret moves in three rounds out of five, and at least once someone whispers to its keeper.
-fn deal_fates(round_count: Int, edit rng: Rng) -> List<Fate> {
-  passes = (round_count * 3 + 2) / 5
+fn deal_fates(occasion: Occasion, edit rng: Rng) -> List<Fate> {
+  passes = (occasion.round_count * 3 + 2) / 5
   var fates = List.filled(passes, Fate.speaks)
-  for index in 0..round_count - passes {
+  for index in 0..occasion.round_count - passes {
     fates.push(if index % 2 == 0 { :listens } else { :is_left_alone })
   }
 
   rng.shuffle(edit fates)
+
+  // Naming one of two last listeners would win too often, unless the keeper is often neither.
+  if occasion.at_once == 2 and rng.chance(0.35) {
+    fates.swap(fates.find(:is_left_alone) else panic("the keeper never rests"), fates.size - 1)
+  }
+
   fates
 }
 
-// With one whisper in a round, whoever hears it has the secret unless the keeper is left alone. So
-// the last pass is as likely to come in any of the last three rounds, and after it the keeper is
-// left alone. Otherwise naming the last listener would nearly always win.
+// With one whisper in a round, the secret only moves two or three times, which leaves rounds for
+// the false trails to move in. Whoever hears a whisper has the secret unless the keeper is left
+// alone, so the last pass comes in any of the last four rounds, and after it she is left alone.
+// Otherwise naming the last listener would nearly always win.
 fn deal_lone_fates(round_count: Int, edit rng: Rng) -> List<Fate> {
-  alone_at_end = rng.below(3)
-  var early = List.filled(round_count - 4, Fate.speaks)
-    + [Fate.listens]
-    + List.filled(2 - alone_at_end, Fate.is_left_alone)
+  passes = if rng.chance(0.25) { 3 } else { 2 }
+  alone_at_end = rng.weighted([2.0, 2.0, 2.0, 1.0]) else panic("there are weights")
+  var early = List.filled(passes - 1, Fate.speaks)
+    + List.filled(round_count - passes - 1 - alone_at_end, Fate.is_left_alone)
   rng.shuffle(edit early)
+
+  // In the first round, anyone who whispered to the keeper would join her trail.
+  early.insert(1 + rng.below(early.size), :listens)
   early + [Fate.speaks] + List.filled(alone_at_end, Fate.is_left_alone)
 }
 
 fn next_round(party: Party, fate: Fate, at_once: Int, edit rng: Rng) -> Round {
   keeper = party.last_keeper()
   var free = party.guests().filter(guest => guest != keeper)
+  on_trails = trail_ends(party)
   var whispers = List<Whisper>()
   match fate {
     :speaks => {
-      listener = draw(edit free, edit rng, guest => appeal_as_listener(party, keeper, guest))
+      listener = draw(edit free, edit rng, guest => {
+        appeal_as_listener(party, keeper, guest)
+          * scaled_if(on_trails.has(guest), joining_true_trail)
+      })
+
       whispers.push(Whisper { speaker: keeper, listener })
     }
     :listens => {
-      speaker = draw(edit free, edit rng, guest => appeal_as_gossip(party, guest))
+      // Whoever has just passed it on is on no trail, but to repeat her whisper would give it away.
+      speaker = draw(edit free, edit rng, guest => {
+        appeal_as_gossip(party, guest) * scaled_if(on_trails.has(guest), joining_true_trail)
+          * scaled_if(have_just_met(party, guest, keeper), 0.001)
+      })
+
       whispers.push(Whisper { speaker, listener: keeper })
     }
     :is_left_alone => {}
   }
 
   while whispers.size < at_once and free.size >= 2 {
-    speaker = draw(edit free, edit rng, guest => appeal_as_gossip(party, guest))
-    listener = draw(edit free, edit rng, guest => appeal_as_listener(party, speaker, guest))
+    // False trails keep moving, so that the true one isn't simply the longest.
+    speaker = draw(edit free, edit rng, guest => {
+      appeal_as_gossip(party, guest) * scaled_if(on_trails.has(guest), 3.0)
+    })
+
+    listener = draw(edit free, edit rng, guest => {
+      would_join = on_trails.has(speaker) and on_trails.has(guest)
+      appeal_as_listener(party, speaker, guest) * scaled_if(would_join, joining_false_trails)
+    })
+
     whispers.push(Whisper { speaker, listener })
   }
 
@@ -77,6 +116,17 @@ fn next_round(party: Party, fate: Fate, at_once: Int, edit rng: Rng) -> Round {
   }
 
   round
+}
+
+// Where each guest's trail has got to.
+fn trail_ends(party: Party) -> List<Guest> {
+  var ends = party.guests()
+  for round in party.rounds { ends = ends.map(guest => round.pass_on(guest)) }
+  ends
+}
+
+fn scaled_if(condition: Bool, factor: F64) -> F64 {
+  if condition { factor } else { 1.0 }
 }
 
 // Takes a guest out of those who are free, favoring those with more appeal.
@@ -93,10 +143,13 @@ fn appeal_as_gossip(party: Party, guest: Guest) -> F64 {
 
 // Whispering to someone who has just spoken tests the player's grip on the order.
 fn appeal_as_listener(party: Party, speaker: Guest, guest: Guest) -> F64 {
-  latest = latest_whispers(party)
-  if latest.any(whisper => whisper.involves(speaker) and whisper.involves(guest)) { return 0.1 }
+  if have_just_met(party, speaker, guest) { return 0.1 }
   freshness(party, guest)
-    * (if latest.any(whisper => whisper.speaker == guest) { 3.0 } else { 1.0 })
+    * (if latest_whispers(party).any(whisper => whisper.speaker == guest) { 3.0 } else { 1.0 })
+}
+
+fn have_just_met(party: Party, one: Guest, other: Guest) -> Bool {
+  latest_whispers(party).any(whisper => whisper.involves(one) and whisper.involves(other))
 }
 
 // Guests who have had nothing to do are brought in, so that the player can't rule them out.

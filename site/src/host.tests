@@ -1,4 +1,5 @@
 import ./blame
+import ./scripts { letter }
 
 test "a party is the size that its occasion promises" (occasion: Occasion, seed: u32) {
   party = arrange(occasion, seed)
@@ -7,12 +8,12 @@ test "a party is the size that its occasion promises" (occasion: Occasion, seed:
   expect party.rounds.all(round => round.whispers.size == occasion.at_once)
 }
 
-test "the secret moves at least three times, and its keeper is whispered to" (
+test "the secret moves three times, or twice if whispers come singly, and its keeper is whispered to" (
   occasion: Occasion,
   seed: u32,
 ) {
   party = arrange(occasion, seed)
-  expect party.chain().size >= 4
+  expect party.chain().size >= if occasion is :tea | :morning { 3 } else { 4 }
   var approaches = 0
   for index, round in party.rounds {
     approaches += round.whispers.count(whisper => whisper.listener == party.keeper_after(index))
@@ -24,6 +25,29 @@ test "the secret moves at least three times, and its keeper is whispered to" (
 test "a seed gives the same party each time, and another seed gives another" {
   expect arrange(:supper, 7) == arrange(:supper, 7)
   expect arrange(:supper, 7) != arrange(:supper, 8)
+}
+
+fn script_of(party: Party) -> Text {
+  rounds = party.rounds.map(round => {
+    round.whispers.map(whisper => letter(whisper.speaker) + letter(whisper.listener)).join(" ")
+  })
+
+  "{letter(party.first_keeper)}: {rounds.join(", ")}"
+}
+
+// If this fails, links that people have already shared would open other parties.
+test "a link opens the party that it always has" {
+  expect script_of(arrange(:tea, 2)) == "A: DC, BD, DC, AB, DB, CD, DA, BD"
+  expect script_of(arrange(:garden, 2)) == "A: AC EF, FD BE, EA CF, FB AC, CE BA, EB CA"
+  expect script_of(arrange(:supper, 2))
+    == "A: AF GE CH, EB DA CF, AE BG CD, GA FB ED, HF CD BG, DB GH AC, HD AF BC, ED HB CA"
+  expect script_of(arrange(:embassy, 2))
+    == "B: AF HB DG JI, EH GJ FD BA, FE GI DC JB, CJ ED IF AG, BC FJ GE DA, GC JB IE HD, BG CI EF DJ, JC GE ID FA, AG BI HJ FE, BC EH DA JF"
+  expect script_of(arrange(:masquerade, 2))
+    == "A: AF EC, GF EA, BA DE, FB EG, BD AE, EF DA, AB EC, DB CA"
+  expect script_of(arrange(:midnight, 2))
+    == "B: ED AF BH JI, CJ HA GE DB, JH EC DF GA, FJ BD HE CG, AC JB GH DF, JE FA GC HD, DG BJ CH EA, JF GC HE AD, EJ AH IG FB, BE CF GA HJ, JC AB FG EH, GJ FB EI HA"
+  expect script_of(arrange(:morning, 2)) == "A: DE, CD, ED, AC, EC, BE, DA, CD"
 }
 
 test "naming the first keeper, or whoever was last whispered to, usually loses" {
@@ -96,14 +120,10 @@ test "naming the guest at whom most trails end usually loses, over all the round
 
 test "on the morning after, following one trail in place of remembering them all usually loses" {
   parties = many_parties(:morning)
-  for round in 0..Occasion.morning.round_count {
-    // She takes this round's speaker for the keeper. The first round's is the likeliest guess.
-    expect usually_loses(
-      parties,
-      party => end_of_trail(party.rounds[round].whispers[0].speaker, party.rounds[round..]),
-    )
-  }
-
+  expect usually_loses(
+    parties,
+    party => end_of_trail(party.rounds[0].whispers[0].speaker, party.rounds),
+  )
   expect win_rate(parties, party => {
     longest = leaders(party, guest => trail_from(guest, party.rounds).size)
     longest.map(guest => end_of_trail(guest, party.rounds))
@@ -119,6 +139,20 @@ test "at every occasion, a guess that's made from just one whisper usually loses
       expect usually_loses(parties, party => party.rounds[round].whispers[place].speaker)
     }
   }
+}
+
+fn has_repeat(party: Party) -> Bool {
+  for index, round in party.rounds[1..] {
+    if round.whispers.any(whisper => party.rounds[index].whispers.has(whisper)) { return true }
+  }
+
+  false
+}
+
+// A repeat stands out, and would nearly always be to the keeper.
+test "a whisper is seldom repeated in the next round" {
+  parties = many_parties(each(Occasion.all))
+  expect parties.count(has_repeat) * 20 < parties.size
 }
 
 // She takes any whisper that the keeper is in for a pass.

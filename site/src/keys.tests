@@ -1,15 +1,15 @@
 import test_tabs { css, wait }
 import ./cast { Character }
 import ./player {
-  FakeSpeakers, answer_known_party, detail, has_stopped, heading, open_game, open_page,
-  wait_for_silence,
+  FakeSpeakers, answer_known_party, detail, has_stopped, heading, open_game, open_known_party,
+  open_page, wait_for_silence,
 }
 import ./speakers { Speakers }
 
 with test_tabs, Speakers = FakeSpeakers {}
 
 test "a party can be played with the keys alone" {
-  tab = open_page("/?party=garden&seed=2")
+  tab = open_known_party()
   tab.press("enter")
   wait(5s)
   tab.press("a")
@@ -47,7 +47,7 @@ test "the party waits while the list of keys is open" {
   wait(60s)
   expect tab.is_visible("Replay the next round")
   tab.click("Close")
-  expect detail(tab) == "Round 1 of 6" and tab.is_visible("Carry on")
+  expect detail(tab) == "Round 1 of 8" and tab.is_visible("Carry on")
 }
 
 test "holding P down leaves the party paused" {
@@ -68,7 +68,7 @@ test "a key that's held acts once, as it goes down, even if the game moves on un
   tab.click("Start the music")
   wait(4s)
   tab.key_down(key)
-  for pause in [0s, 0s, 30s, 0s] {
+  for pause in [0s, 0s, 40s, 0s] {
     wait(pause)
     before = tab.screen()
     tab.key_repeat(key)
@@ -84,7 +84,7 @@ test "holding an arrow runs through the rounds" {
 }
 
 test "Shift with A names Ada, and ? still lists the keys" {
-  tab = open_page("/?party=garden&seed=2")
+  tab = open_known_party()
   tab.click("Start the music")
   wait_for_silence(tab)
   tab.press("?")

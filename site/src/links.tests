@@ -23,7 +23,7 @@ test "a friend who opens the link sees the same whispers"
   tab.click("Start the music")
   whispers = watch(tab)
   friend.click("Start the music")
-  expect watch(friend) == whispers and whispers.size == 6
+  expect watch(friend) == whispers and whispers.size == 8
 }
 
 test "a friend who looks at the example first still gets the party that she was sent"

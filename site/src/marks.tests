@@ -12,38 +12,6 @@ fn covers(tab: BrowserTab, above: Str, below: Str) -> Bool {
   tab.bounding_boxes(css(above)).any(box => under.any(other => box.overlaps(other)))
 }
 
-fn start_embassy_ball(seed: Int, width: Int, height: Int) -> BrowserTab {
-  tab = open_page("/?party=embassy&seed={seed}")
-  tab.resize(width, height)
-  tab.click("Start the music")
-  tab
-}
-
-test "no bubble hides a name on a laptop" {
-  tab = start_embassy_ball(11, 1280, 800)
-  wait(5800ms)
-  expect not covers(tab, badges, ".name")
-}
-
-test "no tag clips a name on a phone" {
-  set_time_limit(120s)
-  tab = start_embassy_ball(11, 390, 800)
-  wait_for_silence(tab)
-  name_guest(tab, "Ada")
-  expect not covers(tab, ".tag", ".name")
-}
-
-test "a replay's caption covers no badge on a small phone that's on its side" {
-  set_time_limit(120s)
-  tab = start_embassy_ball(11, 568, 320)
-  wait_for_silence(tab)
-  name_guest(tab, "Iris")
-  tab.click(css(".band:nth-of-type(5)"))
-  wait(4s)
-  expect tab.count(css(".caption p")) == 2
-  expect not covers(tab, ".caption p", badges)
-}
-
 // The two windows of a pair share a floor, so one party can be looked at in both.
 const window_pairs = [[(1280, 800), (568, 320)], [(390, 800), (320, 568)]]
 
@@ -89,20 +57,27 @@ fn wrong_answer(seed: Int) -> Text {
   if host.arrange(:embassy, u32(seed)).last_keeper() == 0 { "Basil" } else { "Ada" }
 }
 
+// The slip is in round 2, so every later caption has two parts.
+fn answer_with_an_early_mistake() -> BrowserTab {
+  tab = open_page("/?party=embassy&seed=11")
+  tab.click("Start the music")
+  wait_for_silence(tab)
+  name_guest(tab, "Ada")
+  tab
+}
+
 // These fall on both sides of each size at which the layout changes.
 const window_widths: List<Int> = [320, 360, 412, 559, 568, 640, 641, 844, 940, 960, 1400]
 const window_heights: List<Int> = [320, 390, 480, 481, 568, 700, 900]
 
 test "in any window, a two-part caption ends above every badge, and the room is still in sight" {
   set_time_limit(5m)
-  tab = start_embassy_ball(11, 1280, 800)
-  wait_for_silence(tab)
-  name_guest(tab, "Iris")
+  tab = answer_with_an_early_mistake()
   for height in window_heights {
     for width in window_widths {
       if width < 568 and height < 480 { continue }
       tab.resize(width, height)
-      tab.press_in(css(".band:nth-of-type(5)"), "enter")
+      tab.press_in(css(".band:nth-of-type(4)"), "enter")
       wait(2s)
       lines = tab.bounding_boxes(css(".caption p"))
       expect lines.size == 2 and lines[0].y >= 0.0
@@ -110,15 +85,16 @@ test "in any window, a two-part caption ends above every badge, and the room is 
       expect not covers(tab, badges, ".name")
       room = tab.bounding_box(css(".room"))
       expect room.y + room.height <= F64(height)
+
+      // Someone is whispering in the back row.
+      expect tab.bounding_boxes(css(badges)).any(badge => badge.y < room.y + room.height / 5.0)
     }
   }
 }
 
 test "a caption that appears at the top of the page doesn't push the room out of the window" {
   set_time_limit(5m)
-  tab = start_embassy_ball(11, 1280, 800)
-  wait_for_silence(tab)
-  name_guest(tab, "Iris")
+  tab = answer_with_an_early_mistake()
   for (width, height) in [(320, 480), (568, 320), (620, 320), (640, 320), (660, 320), (700, 320)] {
     tab.resize(width, height)
     tab.focus("Challenge a friend")

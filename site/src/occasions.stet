@@ -12,13 +12,13 @@ pub type Twist =
 // each one. The tempo is in beats a minute.
 pub table Occasion | title: Str | guest_count: GuestCount | round_count: Int | at_once: Int
     | minglers: Int | tempo: F64 | twist: Twist {
-  tea        | "Afternoon Tea"     | 4  | 6  | 1 | 0 | 138.0 | :plain
+  tea        | "Afternoon Tea"     | 4  | 8  | 1 | 0 | 138.0 | :plain
   garden     | "Garden Party"      | 6  | 6  | 2 | 1 | 150.0 | :plain
   supper     | "Supper Dance"      | 8  | 8  | 3 | 2 | 174.0 | :plain
   embassy    | "Embassy Ball"      | 10 | 10 | 4 | 4 | 204.0 | :plain
   masquerade | "Masquerade"        | 7  | 8  | 2 | 4 | 174.0 | :masked
   midnight   | "Midnight Masque"   | 10 | 12 | 4 | 8 | 228.0 | :masked
-  morning    | "The Morning After" | 5  | 6  | 1 | 0 | 138.0 | :hindsight
+  morning    | "The Morning After" | 5  | 8  | 1 | 0 | 138.0 | :hindsight
 }
 
 pub table blurb(occasion: Occasion) -> Str {

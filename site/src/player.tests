@@ -71,16 +71,20 @@ pub fn name_guest(tab: BrowserTab, name: Str) { tab.click(css(".suspects button"
 
 pub fn accept_invitation(tab: BrowserTab, title: Str) { tab.click(css("nav strong", text: title)) }
 
-// Plays the party that the tests have worked out by hand, and names this guest. Ada starts with the
-// secret, and the starred whispers carry it.
+// The Garden Party that the tests have worked out by hand. Ada starts with the secret, and the
+// starred whispers carry it.
 //
-//   1  Ada > Esme *     Basil > Dev
-//   2  Felix > Basil    Cleo > Dev
+//   1  Ada > Esme *     Dev > Basil
+//   2  Ada > Dev        Felix > Cleo
 //   3  Esme > Ada *     Dev > Felix
-//   4  Ada > Dev *      Basil > Esme
-//   5  Dev > Cleo *     Esme > Ada
+//   4  Ada > Dev *      Felix > Cleo
+//   5  Esme > Felix     Dev > Cleo *
 //   6  Dev > Esme       Ada > Cleo
-pub fn answer_known_party(name: Str) -> BrowserTab { answer_garden_party(2, name) }
+const known_seed = 17284040
+
+pub fn open_known_party() -> BrowserTab { open_page("/?party=garden&seed={known_seed}") }
+
+pub fn answer_known_party(name: Str) -> BrowserTab { answer_garden_party(known_seed, name) }
 
 pub fn answer_garden_party(seed: Int, name: Str) -> BrowserTab {
   tab = open_page("/?party=garden&seed={seed}")

@@ -22,9 +22,9 @@ test "the whole room is in sight while the music plays, and in a replay" {
   tab.click("Start the music")
   wait(1s)
   expect_room_in_window(tab, height)
-  wait(29s)
+  wait(37s)
   name_guest(tab, "Ada")
-  tab.click(css(".band:nth-of-type(6)"))
+  tab.click(css(".band:nth-of-type(8)"))
   wait(1s)
   expect_room_in_window(tab, height)
 }

@@ -128,15 +128,13 @@ test "nobody is hidden behind another guest, or leaves the floor, at any time" (
 
 test "everyone stays in sight in the tightest squeezes that have been found" {
   (occasion, floor, seed) = each(
-    // One masked guest used to hide another completely here.
-    (Occasion.midnight, Floor.wide, 5),
-    // A speaker has to get round her own listener, and then cross the whole room.
-    (Occasion.embassy, Floor.wide, 73),
-    // Two walkers both need the one way past a guest in the front row.
-    (Occasion.embassy, Floor.wide, 131),
-    (Occasion.embassy, Floor.wide, 1115),
-    // Two set off side by side and have to change sides, so one of them must hurry.
-    (Occasion.embassy, Floor.tall, 156),
+    // Of 20,000 seeds, these have the two guests who pass closest, on each floor.
+    (Occasion.embassy, Floor.wide, 8486),
+    (Occasion.embassy, Floor.tall, 921),
+    (Occasion.midnight, Floor.wide, 9130),
+    (Occasion.midnight, Floor.tall, 7270),
+    // And this has the fastest walk.
+    (Occasion.embassy, Floor.wide, 2084),
   )
 
   expect_everyone_in_sight(Game(occasion, u32(seed)), floor)

@@ -65,10 +65,10 @@ fn drawn_trail(tab: BrowserTab, kind: Str) -> Text {
 test "the timeline draws every whisper, and the true chain through them" {
   tab = answer_known_party("Cleo")
   expect heading(tab) == "Yes, Cleo has it!"
-  expect detail(tab) == "And since you ask: Nobody here was actually invited."
+  expect detail(tab) == "And since you ask: The punch is mostly soup."
   expect tab.texts(css(".timeline dd")) == ["Ada → Esme → Ada → Dev → Cleo"]
   expect List.filled_by(6, index => arrows_in(tab, index + 1))
-    == ["AE* BD", "CD FB", "DF EA*", "AD* BE", "DC* EA", "AC DE"]
+    == ["AE* DB", "AD FC", "DF EA*", "AD* FC", "DC* EF", "AC DE"]
   expect drawn_trail(tab, "true") == "AE E EA AD DC C"
   for round in [1, 3, 4, 5] {
     crossing = first_number(tab, "{band(round)} .trail", "d", "V")
@@ -100,23 +100,24 @@ test "a whisper that was read backwards is blamed" {
   expect tab.texts(css("{band(6)} .label")) == ["backwards?"]
 }
 
+// Ada passes it to Cleo, and Cleo to Felix in round 3, a round after his whisper to Dev.
 test "a whisper that was placed too late is blamed" {
-  tab = answer_known_party("Felix")
+  tab = answer_garden_party(2, "Dev")
   expect detail(tab)
-    == "One slip would explain it. Perhaps you thought that Dev’s whisper to Felix in round 3 came after round 4."
-  expect tab.texts(css(".timeline dd"))[1] == "Ada → Esme → Ada → Dev → Felix"
-  expect drawn_trail(tab, "supposed") == "- - - ADF F F"
-  expect tab.texts(css("{band(3)} .label")) == ["out of order?"]
+    == "One slip would explain it. Perhaps you thought that Felix’s whisper to Dev in round 2 came after round 3."
+  expect tab.texts(css(".timeline dd"))[1] == "Ada → Cleo → Felix → Dev"
+  expect drawn_trail(tab, "supposed") == "- - CFD D D D"
+  expect tab.texts(css("{band(2)} .label")) == ["out of order?"]
 }
 
 test "a whisper that was taken early is blamed, and its trail crosses in the round before" {
-  tab = answer_garden_party(11649784, "Felix")
+  tab = answer_known_party("Basil")
   expect detail(tab)
-    == "One slip would explain it. Perhaps you thought that Ada’s whisper to Basil in round 2 came before round 1."
-  expect tab.texts(css(".timeline dd"))[1] == "Ada → Basil → Felix"
-  expect drawn_trail(tab, "supposed") == "ABF F F F F F"
+    == "One slip would explain it. Perhaps you thought that Ada’s whisper to Dev in round 2 came before round 1."
+  expect tab.texts(css(".timeline dd"))[1] == "Ada → Dev → Basil"
+  expect drawn_trail(tab, "supposed") == "ADB B B B B B"
   expect tab.texts(css("{band(2)} .label")) == ["out of order?"]
-  expect ends_of(tab, "{band(2)} .arrow:has(.blamed)") == "AB"
+  expect ends_of(tab, "{band(2)} .arrow:has(.blamed)") == "AD"
 }
 
 test "if no one whisper would do, the page says so and blames the fewest that would" {
@@ -127,9 +128,9 @@ test "if no one whisper would do, the page says so and blames the fewest that wo
   expect tab.count(css(".blamed")) == 2
 }
 
-// Cleo's only whisper is from Basil in round 2, and no slip gets the secret to him by then.
+// Basil is in no whisper after round 2, and no slips get the secret to him in time.
 test "an answer that no slips explain is blamed on nothing" {
-  tab = answer_garden_party(9, "Cleo")
-  expect detail(tab).starts_with("Even a slip in every round wouldn’t lead to Cleo.")
+  tab = answer_garden_party(9, "Basil")
+  expect detail(tab).starts_with("Even a slip in every round wouldn’t lead to Basil.")
   expect tab.count(css(".blamed")) == 0 and tab.count(css(".timeline dd")) == 1
 }
