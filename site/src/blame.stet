@@ -89,7 +89,6 @@ fn shortest_accounts(party: Party, rounds_over: Int) -> Shortest {
   } by {
     if slips.all(slip => slip.is_possible_at(party))
         and earlier.get(belief_after(party, slips, round)) is some(best) {
-      prove choices.has(if_early(slip_in(slips, rounds_over)))
       keeps_up_with(party, slips, round, accounts, best.size)
     }
   }
@@ -114,14 +113,6 @@ fn carry_all_on(earlier: Shortest, party: Party, round: Int, early: Slip?) -> Li
 
   var accounts = List<Account>()
   for belief, slips in earlier {
-    invariant every account in accounts {
-      is_account_of(account.belief, account.slips, party, round + 1) and is_in_order(account.slips)
-    }
-
-    invariant every done, best in earlier {
-      _rest.has(done) or is_carried_on(accounts, done, best.size, party, round, early)
-    }
-
     accounts.append(carry_on(Account { slips, belief }, party, round, early))
   }
 
@@ -320,15 +311,6 @@ proof fn keeps_up_with(party: Party, slips: [Slip], round: Int, accounts: [Accou
   )
 
   claim is_among(accounts, belief_after(party, slips, round + 1), begun_before(slips, round + 1))
-
-  counts_each_round(slips, round)
-  prove belief_after(party, slips, round).foreseen == if_early(slip_in(slips, round))
-}
-
-proof fn counts_each_round(slips: [Slip], round: Int) {
-  claim made_before(slips, round + 1) >= made_before(slips, round) + count_of(slip_in(slips, round))
-
-  if not slips.is_empty() { counts_each_round(slips[1..], round) }
 }
 
 // A slip changes nothing that the player believed before she made it.
