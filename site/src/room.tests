@@ -1,4 +1,4 @@
-import test_tabs { BrowserTab, becomes_true, css, wait }
+import test_tabs { BrowserTab, becomes_true, css, open_blank_tab, wait }
 import ./occasions { Occasion }
 import ./player {
   heading, wait_for_silence, FakeSpeakers, answer_known_party, name_guest, open_page,
@@ -81,6 +81,16 @@ test "in any window, starting the music or carrying on brings the whole room int
       expect_room_in_window(tab, height)
     }
   }
+}
+
+test "a phone opens on the whole room, even if the button to press is below the window" {
+  set_time_limit(120s)
+  (width, height) = each((320, 480), (320, 568), (375, 553), (390, 664))
+  tab = open_blank_tab()
+  tab.resize(width, height)
+  tab.visit(each("/", "/?party=masquerade&seed=2"))
+  wait(500ms)
+  expect_room_in_window(tab, height)
 }
 
 // Each takes its turn, which gives it every width and every height.
