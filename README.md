@@ -80,11 +80,11 @@ Any change to how parties are made up gives old links other whispers.
 | The secret is invisible, and there's one answer. | The game says to hide it from the first round until the answer, and beforehand too at the party from memory. Starting and stopping the music never take a game back. It takes an answer only while it's asking for one, and calls it a win just if it names the keeper (`game.stet`). | That the page does hide it at every occasion, that the masks stay on, that the question waits for the last round, and that nothing is replayed before the answer. |
 | Playing a party again never changes your score. | Recording a first answer adds one to that occasion's count, changes no other, and remembers the party. No party is forgotten, and recording one that's remembered changes nothing (`scores.stet`). | That the page records each answer under its own party, that this outlasts a reload and reaches a second tab, and that a repeat says so. |
 | Nobody's movements give the keeper away. | With the same whispers and seed, everyone is given the same place, path and pose at every moment, whoever has the secret (`game.stet`). | That the seed doesn't link the two: keepers wander as often as others, and favor no spot. That masked guests are drawn alike, and that a pass has no usual place in the list that a screen reader hears. |
-| You have to follow who approached whom, and in what order, from the first round. | Nothing. | Over 1,000 seeds of each occasion, each short cut below wins less often than its limit. |
+| You have to follow who approached whom, and in what order, from the first round. | Nothing. | Over 1,000 seeds of each occasion, each short cut above wins less often than its limit. |
 | A link opens the same party for everyone. | Nothing. | One party of each occasion is written out in a test, and a second browser sees the same whispers. |
 | No guest is hidden behind another. | Nothing. | At every hundredth of a bar, on both floors, everyone's feet are more than a head's width apart, and nobody jumps or leaves the floor. |
 | While guests whisper or stand waiting, no badge or tag covers a name, and no caption covers a badge. | Nothing. | In 20 Embassy Balls, played and replayed in four windows, and for one round in 69 windows from 320 by 480 and 568 by 320 up. The rows are far enough apart for a name and a badge, and a caption that outgrows the wall pushes the room down. |
-| No whisper happens out of sight. | Nothing. | In 64 windows, from 320 by 260 up, the whole room is in the window whenever the music or a replay starts or carries on. Turning a phone pauses the music, and moves no masked guest. |
+| No whisper happens out of sight. | Nothing. | In 64 windows, from 320 by 260 up, the whole room is in the window whenever the music or a replay starts or carries on. On four short phones, the page opens on it too. Turning a phone pauses the music, and moves no masked guest. |
 
 The proofs are about calls that return, and don't show that the page never panics. None is about what
 a view draws, and no rule above is enforced by a check as the page runs, except that making up a

@@ -164,6 +164,14 @@ pub fn answer(guest: Guest) {
   band.play_verdict(is_won)
 }
 
+// A new game's button takes the focus, which on a short phone scrolls the room away.
+task show_new_room {
+  restart on @game.occasion, @game.seed
+
+  await next_draw()
+  Window.scroll_into_view("room")
+}
+
 task keep_time {
   run while @is_running
 
