@@ -17,6 +17,7 @@ It's written in Stet, whose pages are experimental. It has only been tried in Ch
 - A newcomer first sees an example, in which the secret shows. Choose **Join the party**, see who has
   the letter, and start the music. **See an example** keeps your party for when you come back.
 - The speaker walks over and cups a hand. The listener stays put, with eyes shut.
+- While the music plays or is paused, you can point at the guest who you think has it.
 - When the music stops, choose a guest or press her initial, with Shift or without. `?` lists the
   other keys.
 - Choose a round in the timeline, or **Watch the slip**, to see it again with the secret showing.
@@ -28,6 +29,8 @@ It's written in Stet, whose pages are experimental. It has only been tried in Ch
   every party that you answer. A repeat gets its verdict and timeline, and says that it isn't scored.
 - Switching to another tab pauses a party, and so does turning a phone. Masked guests keep their
   places until you answer, even if the room then has to be drawn smaller.
+- In an upright window from 360 by 640 up, the page opens with the whole room in sight, and
+  **Join the party** or **Start the music** too.
 
 ## The slips
 
@@ -44,6 +47,27 @@ ones, and then the one whose first slip comes later.
 
 Mixing up two masked guests isn't misreading a whisper, so it's no slip, and the page's story of a
 masked party may be far from what happened. Replays are unmasked.
+
+## Pointing
+
+Clicking or tapping a guest, or pressing her initial, says "she has it now". It's optional, and The
+Morning After has none. Each game starts with no points, and they never change a score.
+
+- A round's points run from halfway through its speakers' approach to halfway through the next
+  round's. Any before round 1's are ignored, with no ring. The last in a round stands, and your answer
+  replaces any in the final round.
+- A point leaves a ring where she stood, for under a second, and a screen reader hears "Noted." At a
+  masked party, an initial shows no ring. Until you answer, right and wrong points look and sound the
+  same.
+- Slips **fit** a point if the rounds up to its own, misread by those rounds' slips alone, leave the
+  secret with that guest. So that round's late whisper isn't placed yet, and the next round's early
+  one hasn't happened.
+- A wrong answer is blamed on the fewest slips that fit every point and lead to it, with ties as above.
+- If there are none, nothing is blamed. The page takes the points in order, with the answer as the
+  final round's, and names the first that can't be fitted along with those before it. **Watch it
+  again** replays from the previous point's round, or round 1, through that one.
+- A right answer wins and blames nothing, but the page names the first wrong point, if there was one.
+- The timeline marks each point as right or wrong, and its round's replay says whom you pointed at.
 
 ## Why every round counts
 
