@@ -1,23 +1,27 @@
-// Finds the fewest slips that would explain an answer.
+// Finds the fewest slips that would explain an answer, and the points that were made on the way.
 //
 // It goes through the party a round at a time, and keeps the shortest account of how a player could
 // come to each belief. There are only a few hundred beliefs at most, however long the party is.
 import ./party { Guest, Party }
-import ./retelling { beliefs_follow_the_retelling, have_happened, leads_to }
+import ./points { Points }
+import ./retelling { beliefs_follow_the_retelling, explains, fit, have_happened, can_fit, leads_to }
 import ./slips { Belief, Misreading, Slip, belief_after, if_early, no_slip_no_mistake, slip_in }
 
-// Returns no slips for the right answer, and none if no slips at all would explain it.
-pub fn explain(party: Party, answer: Guest) -> List<Slip>? {
-  // Whatever is blamed does lead to the answer.
-  claim if result is some(blamed) { leads_to(party, blamed, answer) }
+// Returns no slips if the answer and the points are right, and none if no slips would explain them.
+pub fn explain(party: Party, answer: Guest, points: Points = Points()) -> List<Slip>? {
+  // Whatever is blamed does fit the points, and lead to the answer.
+  claim if result is some(blamed) { explains(party, blamed, points, answer) }
 
-  // If anything explains the answer then something is blamed, and nothing shorter would do.
+  // If anything explains them then something is blamed, and nothing shorter would do.
   claim every slips: List<Slip> {
-    if leads_to(party, slips, answer) { result is some(blamed) and blamed.size <= slips.size }
+    if explains(party, slips, points, answer) {
+      result is some(blamed) and blamed.size <= slips.size
+    }
   }
 
-  // A right answer is never blamed on anything, and a wrong one is never let off.
-  claim (result is some(blamed) and blamed.is_empty()) == (answer == party.last_keeper())
+  // A player who was right throughout is never blamed, and a wrong answer is never let off.
+  claim (result is some(blamed) and blamed.is_empty())
+    == (answer == party.last_keeper() and fit(party, [], points, party.rounds.size))
 
   // The slips are in the order of their rounds, and no two share one.
   claim if result is some(blamed) { is_in_order(blamed) }
@@ -32,7 +36,25 @@ pub fn explain(party: Party, answer: Guest) -> List<Slip>? {
     }
   }
 
-  shortest_accounts(party, party.rounds.size).get(Belief { keeper: answer })
+  shortest_accounts(party, points, party.rounds.size).get(Belief { keeper: answer })
+}
+
+// The first round whose point can't be fitted along with those before it, or none if all can be.
+pub fn first_misfit(party: Party, points: Points) -> Int? {
+  claim if result is some(round) {
+    0 <= round < party.rounds.size
+      and points.has(round)
+      and can_fit(party, points, round)
+      and not can_fit(party, points, round + 1)
+  } else {
+    can_fit(party, points, party.rounds.size)
+  }
+
+  for round in 0..party.rounds.size {
+    if points.has(round) and shortest_accounts(party, points, round + 1).is_empty() { return round }
+  }
+
+  none
 }
 
 // Slips, and the belief that they lead to.
@@ -40,7 +62,7 @@ data Account { slips: List<Slip>, belief: Belief }
 
 type Shortest = Map<Belief, List<Slip>>
 
-fn shortest_accounts(party: Party, rounds_over: Int) -> Shortest {
+fn shortest_accounts(party: Party, points: Points, rounds_over: Int) -> Shortest {
   require 0 <= rounds_over <= party.rounds.size
   claim every belief, slips in result {
     is_account_of(belief, slips, party, rounds_over) and is_in_order(slips)
@@ -57,7 +79,7 @@ fn shortest_accounts(party: Party, rounds_over: Int) -> Shortest {
   }
 
   round = rounds_over - 1
-  earlier = shortest_accounts(party, round)
+  earlier = shortest_accounts(party, points, round)
 
   // Accounts with no early slip go first, so that early ones never decide a tie between them.
   choices = early_choices(party, rounds_over)
@@ -74,7 +96,7 @@ fn shortest_accounts(party: Party, rounds_over: Int) -> Shortest {
       }
     }
 
-    accounts.append(carry_all_on(earlier, party, round, early))
+    accounts.append(carry_all_on(earlier, party, points, round, early))
   }
 
   shortest = keep_shortest(accounts)
@@ -96,7 +118,13 @@ fn shortest_accounts(party: Party, rounds_over: Int) -> Shortest {
   shortest
 }
 
-fn carry_all_on(earlier: Shortest, party: Party, round: Int, early: Slip?) -> List<Account> {
+fn carry_all_on(
+  earlier: Shortest,
+  party: Party,
+  points: Points,
+  round: Int,
+  early: Slip?,
+) -> List<Account> {
   require 0 <= round < party.rounds.size
   proved require is_early_choice(early, party, round + 1)
   proved require every belief, slips in earlier {
@@ -113,15 +141,21 @@ fn carry_all_on(earlier: Shortest, party: Party, round: Int, early: Slip?) -> Li
 
   var accounts = List<Account>()
   for belief, slips in earlier {
-    accounts.append(carry_on(Account { slips, belief }, party, round, early))
+    accounts.append(carry_on(Account { slips, belief }, party, points, round, early))
   }
 
   accounts
 }
 
-// Takes an account through one more round, in every way that the round could be read. `early` is
+// Takes an account through one more round, in every reading of it that fits its point. `early` is
 // the next round's slip, if its whisper is placed before this round.
-fn carry_on(account: Account, party: Party, round: Int, early: Slip?) -> List<Account> {
+fn carry_on(
+  account: Account,
+  party: Party,
+  points: Points,
+  round: Int,
+  early: Slip?,
+) -> List<Account> {
   require 0 <= round < party.rounds.size
   proved require is_account_of(account.belief, account.slips, party, round)
   proved require is_in_order(account.slips)
@@ -130,12 +164,27 @@ fn carry_on(account: Account, party: Party, round: Int, early: Slip?) -> List<Ac
   claim every next in result { is_account_of(next.belief, next.slips, party, round + 1) }
   claim is_carried_on(result, account.belief, account.slips.size, party, round, early)
 
-  unchanged = extended(account, party, round, none, early)
+  readings(account.belief, party, round)
+    .filter(slip => meets_point(account.belief, slip, party, points, round))
+    .map(slip => extended(account, party, round, slip, early))
+}
+
+// Each slip that a player with this belief could still make in a round, and before those, none.
+fn readings(belief: Belief, party: Party, round: Int) -> List<Slip?> {
+  require 0 <= round < party.rounds.size
 
   // This round has had its one slip.
-  if account.belief.foreseen is not none { return [unchanged] }
+  if belief.foreseen is not none { return [none] }
   slips = possible_slips(party, round).filter(slip => slip.misreading != :early)
-  [unchanged] + slips.map(slip => extended(account, party, round, slip, early))
+  [none] + slips.map(slip => some(slip))
+}
+
+// A point is made before the next round is seen, so none of that round's whispers is taken early.
+fn meets_point(belief: Belief, slip: Slip?, party: Party, points: Points, round: Int) -> Bool {
+  require 0 <= round < party.rounds.size
+
+  guest = points.get(round) else return true
+  belief.after(party.rounds[round], slip, none).keeper == guest
 }
 
 fn extended(account: Account, party: Party, round: Int, slip: Slip?, early: Slip?) -> Account {

@@ -1,11 +1,12 @@
 import ./host
-import ./misreader { every_way_to_misread, keeper_if_misread }
+import ./misreader { every_way_to_misread, followed_if_misread, keeper_if_misread }
 import ./occasions { Occasion }
-import ./scripts { FewGuests, guest, improvised, letter, scripted, whisper }
+import ./scripts { FewGuests, guest, improvised, letter, pointed, scripted, whisper }
 
 // Rounds are counted from 1 here, as they are on the page.
-fn blamed(script: Str, answer: Str) -> Text {
-  slips = explain(scripted(5, script), guest(answer)) else return "nothing explains it"
+fn blamed(script: Str, answer: Str, points: Str = "") -> Text {
+  slips = explain(scripted(5, script), guest(answer), points: pointed(points))
+    else return "nothing explains it"
   slips
     .map(slip => {
       letters = letter(slip.whisper.speaker) + letter(slip.whisper.listener)
@@ -125,4 +126,63 @@ test "moving any one whisper past the round on either side of it is never more t
 
     for answer in answers { expect explain(party, answer)?.size is some(0..=1) }
   }
+}
+
+test "a point decides between two slips that lead to the same answer" {
+  expect blamed("CA, DA, DC", "C") == "DA backwards in 2"
+  expect blamed("CA, DA, DC", "C", points: "-C") == "CA backwards in 1"
+}
+
+test "at a point, that round's late whisper isn't placed yet, but the round before's is" {
+  expect blamed("BC, AB, DE", "C", points: "AC") == "BC late in 1"
+  expect blamed("AB, CD, ED", "B", points: "AB") == "AB late in 1"
+}
+
+test "at a point, the next round's early whisper hasn't happened" {
+  expect blamed("AC BD, AB, DE", "E", points: "C") == "AB early in 2"
+  expect blamed("AC BD, AB, DE", "E", points: "D") == "nothing explains it"
+  expect first_misfit(scripted(5, "AC BD, AB, DE"), pointed("D")) == 0
+}
+
+test "a point that could be fitted alone is a misfit if those before it rule that out" {
+  party = scripted(5, "AB, CD, BC, DE")
+  expect first_misfit(party, pointed("--C")) is none
+  expect first_misfit(party, pointed("AAC")) == 2
+}
+
+fn expect_points_fitted(party: Party, points: Points) {
+  var ways = every_way_to_misread(party).map(slips => (followed_if_misread(party, slips), slips))
+  var misfit: Int? = none
+  for round in 0..party.rounds.size {
+    guest = points.get(round) else continue
+    ways.retain(way => way.0[round] == guest)
+    if ways.is_empty() and misfit is none { misfit = round }
+  }
+
+  expect first_misfit(party, points) == misfit
+  for answer in party.guests() {
+    culprits = ways.map(way => way.1).filter(slips => keeper_if_misread(party, slips) == answer)
+    found = explain(party, answer, points: points)
+    if found is some(slips) { expect culprits.has(slips) }
+    expect found.map(slips => rank(slips)) == culprits.map(slips => rank(slips)).min()
+  }
+}
+
+test "of all the slips that could be made, the fewest that fit the points are blamed" (
+  rounds: List<List<(FewGuests, FewGuests)>>,
+  choices: List<FewGuests?>,
+) {
+  var points = Points()
+  for round, choice in choices {
+    if choice is some(guest) { points[round] = guest }
+  }
+
+  expect_points_fitted(improvised(rounds[..min(rounds.size, 4)]), points)
+}
+
+test "the same holds for every way of pointing at a tangled party" {
+  set_time_limit(120s)
+  marks = ["-", "A", "B", "C", "D"]
+  points = pointed(each(marks) + each(marks) + each(marks))
+  expect_points_fitted(scripted(4, "AB CD, BC DA, CA, AD"), points)
 }

@@ -36,6 +36,23 @@ pub fn keeper_if_misread(party: Party, slips: [Slip]) -> Guest {
   keeper
 }
 
+// Whom she'd point at in each round. She has seen no later round, so the party is cut short there,
+// and a whisper that she'll place after the next round is left out.
+pub fn followed_if_misread(party: Party, slips: [Slip]) -> List<Guest> {
+  var so_far = Party(party.guest_count, party.first_keeper), followed = List<Guest>()
+  for round, held in party.rounds {
+    so_far.add(held)
+    var made = slips.filter(slip => slip.round <= round)
+    for edit slip in made {
+      if slip.round == round and slip.misreading == :late { slip.misreading = :missed }
+    }
+
+    followed.push(keeper_if_misread(so_far, made))
+  }
+
+  followed
+}
+
 // Every list of slips with at most one in a round. The last round has no next one to be placed
 // after, and the first has none to be placed before.
 pub fn every_way_to_misread(party: Party) -> List<List<Slip>> {

@@ -3,6 +3,7 @@
 //
 // The definitions call none of the code that they check, and mustn't be merged with it.
 import ./party { Guest, Party, Round, Whisper }
+import ./points { Points }
 import ./slips { Belief, Slip, belief_after, if_early }
 
 // Whether these slips leave a player sure of this answer when the music stops. They have to be
@@ -12,6 +13,27 @@ pub spec fn leads_to(party: Party, slips: [Slip], answer: Guest) -> Bool {
   have_happened(party, slips)
     and placed_late(made_in(slips, party.rounds.size - 1)).is_empty()
     and supposed_keeper(party, slips, party.rounds.size) == answer
+}
+
+// Whether these slips fit every point that was made in the first rounds.
+pub spec fn fit(party: Party, slips: [Slip], points: Points, rounds_over: Int) -> Bool {
+  every round in 0..rounds_over {
+    if points.get(round) is some(guest) { keeper_so_far(party, slips, round) == guest }
+  }
+}
+
+pub spec fn can_fit(party: Party, points: Points, rounds_over: Int) -> Bool {
+  any slips: List<Slip> { have_happened(party, slips) and fit(party, slips, points, rounds_over) }
+}
+
+// Where the rounds up to this one leave the secret, if they're misread by their own slips alone.
+pub spec fn keeper_so_far(party: Party, slips: [Slip], round: Int) -> Guest {
+  supposed_keeper(party, slips.filter(slip => slip.round <= round), round + 1)
+}
+
+// Whether these slips account for all that the player said.
+pub spec fn explains(party: Party, slips: [Slip], points: Points, answer: Guest) -> Bool {
+  leads_to(party, slips, answer) and fit(party, slips, points, party.rounds.size)
 }
 
 pub spec fn have_happened(party: Party, slips: [Slip]) -> Bool {

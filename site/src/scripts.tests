@@ -1,6 +1,7 @@
 // Parties for tests, written as scripts. In "AB CD, BA", A whispers to B while C whispers to D, and
 // in the next round B whispers to A. The secret starts with A.
 import ./party { Guest, GuestCount, Party, Round, Whisper }
+import ./points { Points }
 
 pub fn guest(letter: Str) -> Guest { Guest(Int(letter[0]) - 'A') }
 
@@ -22,6 +23,16 @@ pub fn scripted(guest_count: GuestCount, script: Str) -> Party {
   }
 
   party
+}
+
+// In "-D-B", the player points at D in the second round and at B in the fourth.
+pub fn pointed(letters: Str) -> Points {
+  var points = Points()
+  for round in 0..letters.size {
+    if letters[round] != '-' { points[round] = guest(letters[round..]) }
+  }
+
+  points
 }
 
 // A generated party has few guests, so that its whispers often cross.
