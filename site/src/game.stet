@@ -5,13 +5,21 @@ import ./floor { Floor }
 import ./host
 import ./occasions { Occasion }
 import ./party { Guest, Party }
-import ./retelling { leads_to }
+import ./points { Points }
+import ./retelling { can_fit, explains, leads_to }
 import ./scene { Staging }
 import ./slips { Slip }
 
-pub type Verdict = right | one_slip(Slip) | several_slips(List<Slip>) | unexplained
+pub type Verdict =
+  | right
+  | one_slip(Slip)
+  | several_slips(List<Slip>)
+  // No slips lead to the answer of a player who made no points.
+  | unexplained
+  // No slips fit this point along with those before it. The answer counts as the final round's.
+  | misfit(round: Int, guest: Guest)
 
-pub data Outcome { answer: Guest, verdict: Verdict }
+pub data Outcome { answer: Guest, points: Points, verdict: Verdict }
 
 // An example plays by itself with the secret showing, and never asks for an answer.
 pub type Phase = example | waiting | dancing | guessing | over(Outcome)
@@ -22,37 +30,76 @@ pub type Game {
   pub readonly party: Party,
   pub readonly formations: List<Formation>,
   pub readonly phase: Phase,
+  // No other module sees these until they're in the outcome, so no view can give away a wrong one.
+  points: Points = Points(),
 }
-  claim if @phase is :over(outcome) { is_fair(outcome.verdict, @party, outcome.answer) }
+  claim if @phase is :over(outcome) {
+    outcome.points == @points and is_fair(outcome.verdict, @party, outcome.points, outcome.answer)
+  }
+  // The final round has the answer in place of a point.
+  claim every round, guest in @points {
+    0 <= round < @party.rounds.size - 1 and guest < @party.guest_count
+  }
+  // Each game starts with no points, and a party from memory never has any.
+  claim if @phase is :example | :waiting or @occasion.twist == :hindsight { @points.is_empty() }
 
 // Only the keeper is a right answer, and a mistake is blamed on one whisper only if misreading that
-// whisper leads to the player's answer.
-spec fn is_fair(verdict: Verdict, party: Party, answer: Guest) -> Bool {
+// whisper fits the player's points and leads to her answer.
+spec fn is_fair(verdict: Verdict, party: Party, points: Points, answer: Guest) -> Bool {
   (verdict == :right) == (answer == party.last_keeper()) and match verdict {
     :right => leads_to(party, [], answer)
-    :one_slip(slip) => leads_to(party, [slip], answer) and not leads_to(party, [], answer)
-    :several_slips(slips) => leads_to(party, slips, answer)
-      and takes_at_least(slips.size, party, answer)
+    :one_slip(slip) => explains(party, [slip], points, answer) and not leads_to(party, [], answer)
+    :several_slips(slips) => explains(party, slips, points, answer)
+      and takes_at_least(slips.size, party, points, answer)
       and is_in_order(slips)
-    :unexplained => every slips: List<Slip> { not leads_to(party, slips, answer) }
+    :unexplained => points.is_empty() and is_inexplicable(party, points, answer)
+    :misfit(round, guest) => not points.is_empty()
+      and is_inexplicable(party, points, answer)
+      and is_first_misfit(round, guest, party, points, answer)
   }
 }
 
-spec fn takes_at_least(count: Int, party: Party, answer: Guest) -> Bool {
+spec fn takes_at_least(count: Int, party: Party, points: Points, answer: Guest) -> Bool {
   count >= 2
     and (every slips: List<Slip> {
-      if leads_to(party, slips, answer) { slips.size >= count }
+      if explains(party, slips, points, answer) { slips.size >= count }
     })
 }
 
-pub fn judge(party: Party, answer: Guest) -> Verdict {
-  claim is_fair(result, party, answer)
+spec fn is_inexplicable(party: Party, points: Points, answer: Guest) -> Bool {
+  every slips: List<Slip> { not explains(party, slips, points, answer) }
+}
 
-  slips = blame.explain(party, answer) else return :unexplained
-  match slips {
-    [] => :right
-    [slip] => :one_slip(slip)
-    else => :several_slips(slips)
+// The answer is only named if all the points can be fitted.
+spec fn is_first_misfit(
+  round: Int,
+  guest: Guest,
+  party: Party,
+  points: Points,
+  answer: Guest,
+) -> Bool {
+  if can_fit(party, points, party.rounds.size) {
+    return round == party.rounds.size - 1 and guest == answer
+  }
+
+  0 <= round < party.rounds.size
+    and points.get(round) == guest
+    and can_fit(party, points, round)
+    and not can_fit(party, points, round + 1)
+}
+
+pub fn judge(party: Party, answer: Guest, points: Points = Points()) -> Verdict {
+  claim is_fair(result, party, points, answer)
+
+  if answer == party.last_keeper() { return :right }
+  match blame.explain(party, answer, points: points) {
+    some([slip]) => :one_slip(slip)
+    some(slips) => :several_slips(slips)
+    none if points.is_empty() => :unexplained
+    none => match blame.first_misfit(party, points) {
+      some(round) => :misfit(round, points[round])
+      none => :misfit(party.rounds.size - 1, answer)
+    }
   }
 }
 
@@ -60,7 +107,7 @@ pub fn Verdict.slips(self) -> List<Slip> {
   match self {
     :one_slip(slip) => [slip]
     :several_slips(slips) => slips
-    :right | :unexplained => []
+    :right | :unexplained | :misfit(_, _) => []
   }
 }
 
@@ -116,6 +163,37 @@ pub fn Game.stop_music(edit self) {
   if @phase is :dancing { @phase = :guessing }
 }
 
+pub fn Game.takes_points(self) -> Bool { @phase is :dancing and @occasion.twist != :hindsight }
+
+// Notes whom the player is following, and returns whether the point was taken.
+pub fn Game.point(edit self, round: Int, guest: Guest) -> Bool {
+  // Pointing tells her nothing, since neither of these depends on who has the secret.
+  claim result
+    == (@phase is :dancing
+      and @occasion.twist != :hindsight
+      and 0 <= round < @party.rounds.size
+      and guest < @party.guest_count)
+  claim identical(self, Game { ..old self, points: @points })
+
+  // The last point in a round stands, and no other round's is touched.
+  claim every other: Int {
+    @points.get(other)
+      == if result and other == round and round < @party.rounds.size - 1 {
+        some(guest)
+      } else {
+        (old @points).get(other)
+      }
+  }
+
+  if not (@takes_points() and 0 <= round < @party.rounds.size and guest < @party.guest_count) {
+    return false
+  }
+
+  // Her answer will replace one in the final round.
+  if round < @party.rounds.size - 1 { @points[round] = guest }
+  true
+}
+
 // The player gets one answer, and only once the music has stopped. Returns whether it was taken.
 pub fn Game.answer(edit self, answer: Guest) -> Bool {
   claim result == (old @phase is :guessing and answer < @party.guest_count)
@@ -128,7 +206,8 @@ pub fn Game.answer(edit self, answer: Guest) -> Bool {
   claim identical(self, Game { ..old self, phase: @phase })
 
   if @phase is not :guessing or answer >= @party.guest_count { return false }
-  @phase = :over(Outcome { answer, verdict: judge(@party, answer) })
+  @phase =
+    :over(Outcome { answer, points: @points, verdict: judge(@party, answer, points: @points) })
   true
 }
 
@@ -144,10 +223,14 @@ pub fn Game.is_won(self) -> Bool {
 
 // The slips that the player's answer is blamed on.
 pub fn Game.slips(self) -> List<Slip> {
-  claim result.is_empty() or (@phase is :over(outcome) and leads_to(@party, result, outcome.answer))
+  claim result.is_empty()
+    or (@phase is :over(outcome) and explains(@party, result, outcome.points, outcome.answer))
+
+  // A winner is blamed for nothing, however she pointed.
+  claim if @is_won() { result.is_empty() }
   claim if @phase is :over(outcome) {
     every slips: List<Slip> {
-      if leads_to(@party, slips, outcome.answer) {
+      if explains(@party, slips, outcome.points, outcome.answer) {
         leads_to(@party, result, outcome.answer) and result.size <= slips.size
       }
     }
@@ -187,6 +270,26 @@ pub fn Game.rounds_with_slips(self) -> (Int, Int)? {
     if first.misreading == :early { first.round - 1 } else { first.round },
     if last.misreading == :late { last.round + 1 } else { last.round },
   )
+}
+
+// The first and last rounds to replay for a point that no slips fit.
+pub fn Game.rounds_to_misfit(self) -> (Int, Int)? {
+  claim if @phase is :over(outcome) and outcome.verdict is :misfit(round, _) {
+    result is some((first, last))
+      and 0 <= first <= last < @party.rounds.size
+      and last == round
+      and (first == 0 or (first < last and outcome.points.has(first)))
+      and (every between in first + 1..last { not outcome.points.has(between) })
+  } else {
+    result is none
+  }
+
+  some(:misfit(last, _)) = @outcome()?.verdict else return none
+  for earlier in reverse 0..last {
+    if @points.has(earlier) { return (earlier, last) }
+  }
+
+  (0, last)
 }
 
 pub fn Game.shows_secret(self, time: F64) -> Bool {

@@ -1,4 +1,5 @@
-import ./scripts { guest, scripted }
+import ./misreader { every_way_to_misread, followed_if_misread }
+import ./scripts { FewGuests, guest, improvised, pointed, scripted }
 import ./trails { keepers_on, trail }
 import ./words
 
@@ -27,16 +28,23 @@ test "a verdict says how many slips it would take" {
   expect judge(party, guest("E")) is :unexplained
 }
 
-// The explanation, the supposed chain, and the rounds to watch, counted from 1.
-fn account_for(script: Str, answer: Str) -> (Text, Text, Text) {
-  var game = Game.at(scripted(6, script), :garden, 0)
+fn played(party: Party, points: Points, answer: Guest) -> Game {
+  var game = Game.at(party, :garden, 0)
   game.start_music()
+  for round, guest in points { expect game.point(round, guest) }
   game.stop_music()
-  expect game.answer(guest(answer))
-  verdict = game.outcome()?.verdict else panic("there's no verdict")
-  (first, last) = game.rounds_with_slips() else panic("there's nothing to watch")
+  expect game.answer(answer)
+  game
+}
+
+// The explanation, the supposed chain, and the rounds to watch, counted from 1.
+fn account_for(script: Str, answer: Str, points: Str = "") -> (Text, Text, Text) {
+  game = played(scripted(6, script), pointed(points), guest(answer))
+  outcome = game.outcome() else panic("there's no verdict")
+  (first, last) =
+    game.rounds_with_slips() else game.rounds_to_misfit() else panic("there's nothing to watch")
   (
-    words.explanation(verdict, guest(answer)),
+    words.explanation(outcome, :plain),
     words.chain(keepers_on(trail(game.party, game.slips()))),
     "{first + 1} to {last + 1}",
   )
@@ -62,6 +70,79 @@ test "if a late slip would do as well as an early one, the late one is told" {
       "Ada → Basil → Cleo",
       "1 to 2",
     )
+}
+
+test "a point is taken only while the music plays, and never at a party from memory" {
+  occasion = each(Occasion.all)
+  var game = Game(occasion, 1)
+  expect not game.point(0, guest("A"))
+  game.start_music()
+  expect game.point(1, guest("B")) == (occasion != :morning)
+  game.stop_music()
+  expect not game.point(2, guest("C"))
+  expect game.answer(guest("A"))
+  expect not game.point(2, guest("C"))
+  expect game.outcome()?.points == pointed(if occasion == :morning { "" } else { "-B" })
+}
+
+test "the last point in a round stands, and the answer replaces the final round's" {
+  var game = Game(:garden, 3)
+  game.start_music()
+  for (round, letter) in [(0, "A"), (0, "D"), (4, "B"), (5, "C")] {
+    expect game.point(round, guest(letter))
+  }
+
+  game.stop_music()
+  expect game.answer(guest("A"))
+  expect game.outcome()?.points == pointed("D---B")
+}
+
+test "an early whisper fits a point that was right before it happened, and no other" {
+  expect account_for("AC BD, AB, DE", "E", points: "C")
+    == (
+      "One slip fits your points. Perhaps you thought that Ada’s whisper to Basil in round 2 came before round 1.",
+      "Ada → Basil → Dev → Esme",
+      "1 to 2",
+    )
+  expect account_for("AC BD, AB, DE", "E", points: "D")
+    == (
+      "No slips explain your choosing Dev in round 1. Perhaps you had your eye on the wrong guest.",
+      "Ada → Cleo",
+      "1 to 1",
+    )
+}
+
+test "a misfit is watched from the point before it, or else from the start" {
+  script = "AB, BC, CD, DA, AB, BC"
+  expect account_for(script, "A", points: "BC-FA").2 == "2 to 4"
+  expect account_for(script, "A", points: "---FA").2 == "1 to 4"
+}
+
+test "the misfit is the first choice that no slips fit, with the answer as the final round's" (
+  rounds: List<List<(FewGuests, FewGuests)>>,
+  choices: (FewGuests?, FewGuests?, FewGuests?),
+  answer: FewGuests,
+) {
+  party = improvised((rounds + [[], [], [], []])[..4])
+  var points = Points()
+  for round, choice in [choices.0, choices.1, choices.2] {
+    if choice is some(guest) { points[round] = guest }
+  }
+
+  verdict = played(party, points, answer).outcome()?.verdict else panic("there's no verdict")
+  expect (verdict == :right) == (answer == party.last_keeper())
+  if verdict == :right { return }
+  var ways = every_way_to_misread(party).map(slips => followed_if_misread(party, slips))
+  for round, choice in [choices.0, choices.1, choices.2, some(answer)] {
+    guest = choice else continue
+    ways.retain(followed => followed[round] == guest)
+    if ways.is_empty() {
+      expect verdict == if points.is_empty() { :unexplained } else { :misfit(round, guest) }
+      return
+    }
+  }
+
+  expect not verdict.slips().is_empty()
 }
 
 test "everyone moves in the same way if another guest is handed the secret" (

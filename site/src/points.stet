@@ -1,5 +1,24 @@
 // Whom a player said she was following, round by round.
-import ./party { Guest }
+import ./party { Guest, Party }
 
 // The guest who was last pointed at in each round that has a point.
 pub type Points = Map<Int, Guest>
+
+// The first round after which the guest who was pointed at didn't have the secret.
+pub fn first_wrong(points: Points, party: Party) -> Int? {
+  claim if result is some(round) {
+    0 <= round < party.rounds.size
+      and points.get(round) is some(guest)
+      and guest != party.keeper_after(round + 1)
+  }
+
+  claim every round in 0..(result else party.rounds.size) {
+    if points.get(round) is some(guest) { guest == party.keeper_after(round + 1) }
+  }
+
+  for round in 0..party.rounds.size {
+    if points.get(round) is some(guest) and guest != party.keeper_after(round + 1) { return round }
+  }
+
+  none
+}

@@ -126,7 +126,7 @@ view Over(outcome: Outcome) {
       <p>"And since you ask: " <q>{words.secret(session.game.seed)}</q></p>
     } else {
       <h2>"Not {name_of(outcome.answer)}. {keeper} has it."</h2>
-      <p>{words.explanation(outcome.verdict, outcome.answer)}</p>
+      <p>{words.explanation(outcome, @occasion.twist)}</p>
     }
     <RepeatNotice/>
   </hgroup>

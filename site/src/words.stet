@@ -1,7 +1,9 @@
 // The sentences that tell a player what happened. Rounds are counted from 1 in them.
 import ./cast { name_of }
-import ./game { Verdict }
+import ./game { Outcome }
+import ./occasions { Twist }
 import ./party { Guest, Party, Round, Whisper }
+import ./points { Points, first_wrong }
 import ./poses { whisper_with }
 import ./slips { Slip }
 
@@ -53,16 +55,33 @@ pub fn narrate(party: Party, round: Int) -> Text {
   "{name} only listens to {name_of(whisper.speaker)}, and keeps the secret."
 }
 
-pub fn explanation(verdict: Verdict, answer: Guest) -> Text {
-  match verdict {
-    :right => ""
-    :one_slip(slip) => "One slip would explain it. Perhaps you {describe_slip(slip)}."
-    :several_slips(slips) => {
-      all_of_them = slips.map(describe_slip).join(", then ")
-      "No single slip leads to {name_of(answer)}, but {slips.size} would. Perhaps you {all_of_them}."
-    }
-    :unexplained => "Even a slip in every round wouldn’t lead to {name_of(answer)}. Perhaps you had your eye on the wrong guest."
+pub fn explanation(outcome: Outcome, twist: Twist) -> Text {
+  answer = name_of(outcome.answer)
+  has_points = not outcome.points.is_empty()
+  finding = match outcome.verdict {
+    :right => return ""
+    :one_slip(_) if has_points => "One slip fits your points."
+    :one_slip(_) => "One slip would explain it."
+    :several_slips(slips) if has_points => "It takes {slips.size} slips to fit your points."
+    :several_slips(slips) => "No single slip leads to {answer}, but {slips.size} would."
+    :unexplained => "Even a slip in every round wouldn’t lead to {answer}."
+    :misfit(round, guest) => "No slips explain your choosing {name_of(guest)} in round {round + 1}."
   }
+
+  guess = match outcome.verdict {
+    :misfit(_, _) if twist == :masked => "mixed up two masks"
+    :misfit(_, _) | :unexplained => "had your eye on the wrong guest"
+    else => outcome.verdict.slips().map(describe_slip).join(", then ")
+  }
+
+  "{finding} Perhaps you {guess}."
+}
+
+// This is for a winner, and is none if all her points were right.
+pub fn lapse(points: Points, party: Party) -> Text? {
+  round = try first_wrong(points, party)
+  (guest, keeper) = (name_of(points[round]), name_of(party.keeper_after(round + 1)))
+  "You lost it on the way: in round {round + 1} you pointed at {guest}, and {keeper} had it."
 }
 
 fn describe_slip(slip: Slip) -> Text {

@@ -1,8 +1,28 @@
 import ./game { judge }
-import ./scripts { guest, scripted }
+import ./scripts { guest, pointed, scripted }
 
 test "every slip that's blamed is described, in the order of the rounds" {
   verdict = judge(scripted(5, "BA, CB, DC"), guest("D"))
-  expect explanation(verdict, guest("D"))
+  expect explanation(Outcome { answer: guest("D"), points: Points(), verdict }, :plain)
     == "No single slip leads to Dev, but 3 would. Perhaps you read Basil’s whisper to Ada in round 1 backwards, then read Cleo’s whisper to Basil in round 2 backwards, then read Dev’s whisper to Cleo in round 3 backwards."
+}
+
+test "masks are only suspected of a point that can't be fitted, and not of an answer alone" {
+  party = scripted(5, "AB, BC")
+  said = ["", "B"].map(letters => {
+    (answer, points) = (guest("E"), pointed(letters))
+    explanation(Outcome { answer, points, verdict: judge(party, answer, points: points) }, :masked)
+  })
+
+  expect said == [
+    "Even a slip in every round wouldn’t lead to Esme. Perhaps you had your eye on the wrong guest.",
+    "No slips explain your choosing Esme in round 2. Perhaps you mixed up two masks.",
+  ]
+}
+
+test "a winner is told of her first wrong point, and of none if all were right" {
+  party = scripted(5, "AB, BC, CD, DE")
+  expect lapse(pointed("BAA"), party)
+    == "You lost it on the way: in round 2 you pointed at Ada, and Cleo had it."
+  expect lapse(pointed("B-D"), party) is none and lapse(pointed(""), party) is none
 }
