@@ -1,6 +1,7 @@
 import test_tabs { BrowserTab, css, wait }
 import ./player {
   FakeSpeakers, answer_garden_party, answer_known_party, detail, heading, holder_of,
+  rounds_replayed,
 }
 import ./speakers { Speakers }
 
@@ -49,18 +50,6 @@ test "a slip over the order is replayed with both of its rounds" {
   wait(10s)
   expect caption(tab)[0].starts_with("Round 3.")
   expect holder_of(tab, ".secret") == "Felix" and holder_of(tab, ".supposed-secret") == "Dev"
-}
-
-// The rounds that are shown until the replay stops.
-fn rounds_replayed(tab: BrowserTab) -> Text {
-  var shown = List<Text>()
-  while tab.is_visible("Pause") {
-    round = tab.texts(css("[aria-current=step] .number")).join("")
-    if shown.last() != round { shown.push(round) }
-    wait(1s)
-  }
-
-  shown.join(" ")
 }
 
 test "watching several slips replays every round from the first of them to the last" {

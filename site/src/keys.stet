@@ -41,7 +41,7 @@ pub fn press(event: KeyEvent) {
     :mute => band.mute_or_unmute()
     :earlier_round => session.step_replay(-1)
     :later_round => session.step_replay(1)
-    :name_guest(guest) => session.answer(guest)
+    :name_guest(guest) => session.name_guest(guest)
     :help => open_help()
   }
 }
@@ -55,6 +55,9 @@ pub view Help() {
   if @is_help_open {
     <dialog.Dialog aria-labelledby="keys" on.close={@is_help_open = false}>
       <h2 id="keys">"Keys"</h2>
+      <p>
+        "While the music plays or is paused, you can press a guest’s initial, or click them, to point at whoever you’re following. The Morning After has no pointing."
+      </p>
       <p>"When the music stops, press a guest’s initial to name them."</p>
       <shortcuts.Sheet commands={always_there}/>
       <footer><button on.click={@is_help_open = false}>"Close"</button></footer>

@@ -1,4 +1,5 @@
 .spotlight { fill: #fff; opacity: 0.2 }
+.ring { fill: rgb(255 255 255 / 0.2); stroke: #fffaf0; stroke-width: 5 }
 
 .bubble path { fill: #fffaf0; stroke: #2a1a26; stroke-width: 1.5; stroke-linejoin: round }
 .bubble text { fill: #2a1a26; font: italic 700 21px var(--font-heading); text-anchor: middle }
@@ -7,9 +8,11 @@
 
 @media (prefers-reduced-motion: no-preference) {
   .bubble, .ear { animation: pop 0.15s ease-out }
+  .ring { animation: fade 0.3s 0.4s forwards }
 }
 
 @keyframes pop { from { scale: 0.4; opacity: 0 } }
+@keyframes fade { to { opacity: 0 } }
 
 .letter circle { fill: var(--gold); opacity: 0.28 }
 .letter rect { fill: #ffe9a8; stroke: #8a6116; stroke-width: 1.5 }

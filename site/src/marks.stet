@@ -11,6 +11,11 @@ pub view Spotlight(speaker: Figure) {
   <ellipse class="spotlight" transform={translation(middle)} rx="76" ry="21"/>
 }
 
+// Marks the floor where a guest stood when she was pointed at.
+pub view Ring(feet: Point) {
+  <ellipse class="ring" transform={translation(feet)} rx="44" ry="14"/>
+}
+
 // Badges and tags are 32 high, and have to stay within the floor's `mark_reach`.
 fn over_head(figure: Figure) -> Text { translation(figure.at.moved(0.0, -152.0)) }
 

@@ -102,3 +102,47 @@ pub fn holder_of(tab: BrowserTab, mark: Str, height: F64 = 36.0) -> Text {
   feet = (y?.to_float() else 0.0) + height
   tab.texts(css(".guest[transform='translate({x} {feet.to_fixed(1)})'] .name")).join(" and ")
 }
+
+// The rounds that are shown until the replay stops.
+pub fn rounds_replayed(tab: BrowserTab) -> Text {
+  var shown = List<Text>()
+  while tab.is_visible("Pause") {
+    round = tab.texts(css("[aria-current=step] .number")).join("")
+    if shown.last() != round { shown.push(round) }
+    wait(1s)
+  }
+
+  shown.join(" ")
+}
+
+// The Garden Party at which the tests point. Esme starts with the secret.
+//
+//   1  Esme > Dev *     Felix > Ada
+//   2  Dev > Felix *    Cleo > Esme
+//   3  Cleo > Felix     Basil > Dev
+//   4  Felix > Basil *  Esme > Cleo
+//   5  Basil > Esme *   Felix > Dev
+//   6  Felix > Ada      Dev > Basil
+pub fn start_pointing_party() -> BrowserTab {
+  tab = open_page("/?party=garden&seed=3")
+  tab.click("Start the music")
+  tab
+}
+
+// A Garden Party's bar. The music starts with two, and each round has three.
+pub const garden_bar = 1200ms
+
+// Plays it to the verdict. With "AD,,F", it presses A and D as round 1 whispers, and F in round 3.
+pub fn point_and_answer(initials: Str, name: Str) -> BrowserTab {
+  tab = start_pointing_party()
+  wait(garden_bar / 2)
+  for pressed in initials.split(',') {
+    wait(garden_bar * 3)
+    expect tab.count(css(".speaking")) == 2
+    for initial in pressed.lower_ascii().chars { tab.press("{initial}") }
+  }
+
+  wait_for_silence(tab)
+  name_guest(tab, name)
+  tab
+}

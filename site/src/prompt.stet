@@ -124,6 +124,7 @@ view Over(outcome: Outcome) {
     if is_right {
       <h2>"Yes, {keeper} has it!"</h2>
       <p>"And since you ask: " <q>{words.secret(session.game.seed)}</q></p>
+      if words.lapse(outcome.points, @party) is some(lapse) { <p class="lapse">{lapse}</p> }
     } else {
       <h2>"Not {name_of(outcome.answer)}. {keeper} has it."</h2>
       <p>{words.explanation(outcome, @occasion.twist)}</p>
@@ -135,6 +136,9 @@ view Over(outcome: Outcome) {
       <button on.click={session.replay_slips()}>
         <Icon name={icons.eye}/>if @slips.size == 1 { "Watch the slip" } else { "Watch the slips" }
       </button>
+    }
+    if session.game.rounds_to_misfit() is some((first, last)) {
+      <button on.click={session.replay(first, last)}><Icon name={icons.eye}/>"Watch it again"</button>
     }
     if is_right and @occasion.next() is some(next) {
       <button class="primary" on.click={session.go_to(next)}>

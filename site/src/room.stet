@@ -3,7 +3,7 @@ import ./ballroom { Ballroom }
 import ./cast { name_of }
 import ./confetti { Confetti }
 import ./floor { Point }
-import ./marks { Badge, FalseLetter, Letter, Spotlight, Tag, translation }
+import ./marks { Badge, FalseLetter, Letter, Ring, Spotlight, Tag, translation }
 import ./person { Person }
 import ./scene { Figure }
 import ./session
@@ -26,6 +26,9 @@ pub view Room() {
     for figure in session.figures {
       if figure.pose == :speaking { <Spotlight speaker={figure}/> }
     }
+    if session.receipt is some(receipt) and receipt.ring is some(feet) {
+      <Ring key={receipt.number} feet={feet}/>
+    }
     // Those at the back are drawn first.
     for figure in session.figures.sorted_by(figure => figure.at.y) {
       <PlacedGuest figure={figure}/>
@@ -43,6 +46,9 @@ pub view Room() {
       if @game.is_won() { <Confetti floor={floor}/> }
     </g>
   </svg>
+  <p class="sr-only receipt" role="status">
+    if session.receipt is some(receipt) { <span key={receipt.number}>"Noted."</span> }
+  </p>
 }
 
 // The prompt has a button for each guest too, for those who don't use a pointer.

@@ -2,14 +2,14 @@
 import router
 import storage
 import ./band
-import ./floor { Floor }
+import ./floor { Floor, Point }
 import ./game { Game }
 import ./links
 import ./occasions { Occasion }
 import ./party { Guest }
 import ./scores { Scores }
 import ./slips { beliefs }
-import ./timing { Cue, bars_in, beat_at, cue_at, rounds_heard, start_of }
+import ./timing { Cue, bars_in, beat_at, cue_at, round_for_point, rounds_heard, start_of }
 
 // The music plays for two bars before the first round, while the secret fades from sight.
 const opening = -2.0
@@ -19,6 +19,8 @@ const example_opening = 1.2
 
 // A frame that takes longer than this slows the party down, so that a stall can't skip a whisper.
 const longest_frame_ms = 250.0
+
+const receipt_time = 700ms
 
 live saved_scores = storage.slot("scores", Scores {})
 pub live scores = @saved_scores.value
@@ -69,6 +71,12 @@ pub live false_keeper = if @believed[@heard].keeper == @keeper {
   some(@believed[@heard].keeper)
 }
 
+// What the player gets for a point, whoever has the secret. Each has a new number, so that it's
+// drawn and announced afresh.
+pub data Receipt { number: Int, ring: Point? }
+
+pub var receipt: Receipt? = none
+
 fn new_seed() -> u32 { u32(Random.below(1_000_000_000)) }
 
 fn first_game() -> Game {
@@ -95,6 +103,7 @@ fn begin(take next: Game) {
   @game = next
   @time = opening
   @is_running = false
+  @receipt = none
 }
 
 pub fn show_example() {
@@ -154,6 +163,26 @@ pub fn step_replay(step: Int) {
 pub fn replay_slips() {
   (first, last) = @game.rounds_with_slips() else return
   replay(first, last)
+}
+
+// A ring would show which mask the named guest is behind.
+pub fn name_guest(guest: Guest) {
+  if not @game.takes_points() { return answer(guest) }
+  point(guest, @time, if @game.is_masked() { none } else { @figures[guest].at })
+}
+
+pub fn point(guest: Guest, when: F64, ring: Point?) {
+  round = round_for_point(when, @round_count) else return
+  if @game.point(round, guest) { show_receipt(ring) }
+}
+
+// This goes by the wall's clock and not the party's, so that it ends in a pause too.
+action show_receipt(ring: Point?) {
+  restart if running
+
+  @receipt = Receipt { number: (@receipt?.number else 0) + 1, ring }
+  await sleep(receipt_time)
+  @receipt = none
 }
 
 pub fn answer(guest: Guest) {

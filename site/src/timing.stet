@@ -28,6 +28,11 @@ pub fn rounds_heard(time: F64, round_count: Size) -> Int {
   (time / bars_per_round).round().to_int_clamped(0, round_count)
 }
 
+// A round's points run from halfway through its speakers' approach to halfway through the next's.
+pub fn round_for_point(time: F64, round_count: Int) -> Int? {
+  cue_at(time - 0.5, round_count)?.round
+}
+
 pub fn bars_in(milliseconds: F64, beats_a_minute: F64) -> F64 {
   milliseconds / 60_000.0 * beats_a_minute / beats_per_bar
 }
@@ -38,3 +43,6 @@ pub fn beat_at(time: F64) -> Int {
 
 // Goes from 0 to 1 with a gentle start and stop.
 pub fn eased(share: F64) -> F64 { (1.0 - (pi * share.clamp(0.0, 1.0)).cos()) / 2.0 }
+
+expect [-2.0, 0.49, 0.5, 3.49, 3.5, 6.0].map(time => round_for_point(time, 2))
+  == [none, none, some(0), some(0), some(1), some(1)]

@@ -1,0 +1,180 @@
+import test_tabs { BrowserTab, css, open_tab, wait }
+import ./player {
+  FakeSpeakers, accept_invitation, detail, garden_bar, heading, holder_of, name_guest, open_page,
+  point_and_answer, rounds_replayed, start_pointing_party, wait_for_silence,
+}
+import ./speakers { Speakers }
+
+with test_tabs, Speakers = FakeSpeakers {}
+
+const without_points =
+  "One slip would explain it. Perhaps you missed Basil’s whisper to Esme in round 5."
+
+fn receipt(tab: BrowserTab) -> Text { tab.texts(css(".receipt[role=status]")).join("") }
+
+test "with no points, or one in the final round alone, the verdict doesn't mention them" {
+  expect detail(point_and_answer(each("", ",,,,,C"), "Basil")) == without_points
+}
+
+test "a point before halfway through the first approach is ignored" {
+  tab = start_pointing_party()
+  wait(garden_bar * 9 / 4)
+  tab.press("c")
+  expect tab.count(css(".walking")) == 2 and tab.count(css(".ring")) == 0 and receipt(tab) == ""
+  wait_for_silence(tab)
+  name_guest(tab, "Basil")
+  expect detail(tab) == without_points
+}
+
+test "a point moves the blame to the slip that fits it" {
+  tab = point_and_answer(",D", "Basil")
+  expect detail(tab)
+    == "One slip fits your points. Perhaps you missed Dev’s whisper to Felix in round 2."
+  expect tab.texts(css(".timeline dd"))[1] == "Esme → Dev → Basil"
+  expect not tab.is_visible("Watch it again")
+}
+
+test "it can take more slips to fit the points than to reach the answer" {
+  second = "thought that Esme’s whisper to Cleo in round 4 came after round 5."
+  tab = point_and_answer(",D", "Cleo")
+  expect detail(tab)
+    == "It takes 2 slips to fit your points. Perhaps you thought that Dev’s whisper to Felix in round 2 came after round 3, then {second}"
+  tab.click("Watch the slips")
+  expect rounds_replayed(tab) == "2 3 4 5"
+  expect detail(point_and_answer(",,F", "Cleo"))
+    .starts_with("One slip fits your points. Perhaps you {second}")
+}
+
+test "a choice that no slips fit is named, and watched from the point before it" {
+  (initials, answer, choice, rounds) =
+    each(("D,F,B", "Basil", "Basil in round 3", "2 3"), (",,,,E", "Ada", "Ada in round 6", "5 6"))
+  tab = point_and_answer(initials, answer)
+  expect detail(tab)
+    == "No slips explain your choosing {choice}. Perhaps you had your eye on the wrong guest."
+  expect tab.count(css(".blamed")) == 0 and tab.count(css(".timeline dd")) == 1
+  expect not tab.is_visible("Watch the slip")
+  tab.click("Watch it again")
+  expect rounds_replayed(tab) == rounds
+}
+
+test "a right answer wins whatever the points were, and names the first wrong one" {
+  tab = point_and_answer("AD,D", "Esme")
+  expect heading(tab) == "Yes, Esme has it!" and tab.texts(css(".score")) == ["1 of 1 right"]
+  expect tab.texts(css(".lapse"))
+    == ["You lost it on the way: in round 2 you pointed at Dev, and Felix had it."]
+  expect tab.count(css(".blamed")) == 0 and not tab.is_visible("Watch it again")
+  expect point_and_answer("D,F,,,,A", "Esme").count(css(".lapse")) == 0
+}
+
+test "early in an approach a point is the last round's, and late in it the new round's" {
+  (quarters, round) = each((1, 2), (3, 3))
+  tab = start_pointing_party()
+  wait(garden_bar * (32 + quarters) / 4)
+  tab.press("a")
+  expect detail(tab) == "Round 3 of 6"
+  wait_for_silence(tab)
+  name_guest(tab, "Esme")
+  expect detail(tab).ends_with("in round {round} you pointed at Ada, and Felix had it.")
+}
+
+test "a ring stays where she stood, and is gone within a second, in a pause too" {
+  tab = start_pointing_party()
+  wait(garden_bar * 11 / 4)
+  tab.press("shift+e")
+  expect holder_of(tab, ".ring", height: 0.0) == "Esme" and receipt(tab) == "Noted."
+  place = tab.attribute(css(".ring"), "transform")
+  wait(400ms)
+  expect tab.attribute(css(".ring"), "transform") == place
+  expect holder_of(tab, ".ring", height: 0.0) == ""
+  tab.press("p")
+  tab.press("b")
+  wait(400ms)
+  expect holder_of(tab, ".ring", height: 0.0) == "Basil"
+  wait(599ms)
+  expect tab.count(css(".ring")) == 0 and receipt(tab) == ""
+  expect heading(tab) == "The band is waiting."
+}
+
+test "the next game starts with no points, and no ring" {
+  tab = start_pointing_party()
+  wait(garden_bar * 7 / 2)
+  tab.press("c")
+  accept_invitation(tab, "Garden Party")
+  expect tab.count(css(".ring")) == 0
+  tab.click("Start the music")
+  wait_for_silence(tab)
+  name_guest(tab, "Ada")
+  expect ["your points", "your choosing", "you pointed"].all(
+    said => not tab.screen().contains(said)
+  )
+}
+
+// Everything that's written or drawn, and where the guests stand.
+fn appearance(tab: BrowserTab) -> Text {
+  counts = ["*", "[class]", "[style]", ".ring", ".name"].map(part => "{tab.count(css(part))}")
+  "{tab.screen()} {counts.join(" ")} {receipt(tab)}"
+}
+
+fn seen_after_pressing(address: Str, initials: [Text], browser: Str) -> List<Text> {
+  tab = open_tab(address, browser: browser)
+  tab.set_frame_rate(4)
+  tab.click("Start the music")
+  var seen = List<Text>()
+  for initial in initials {
+    wait(3600ms)
+    tab.press(initial)
+    expect receipt(tab) == "Noted."
+    seen.push(appearance(tab))
+  }
+
+  wait_for_silence(tab)
+  wait(1s)
+  seen.push(appearance(tab))
+  tab.close()
+  seen
+}
+
+test "until the answer, right points and wrong ones leave the page looking the same" {
+  set_time_limit(120s)
+  garden = "/?party=garden&seed=3"
+  expect seen_after_pressing(garden, ["d", "f", "f", "b", "e"], "right")
+    == seen_after_pressing(garden, ["c", "c", "a", "d", "b"], "wrong")
+  masquerade = "/?party=masquerade&seed=0"
+  expect seen_after_pressing(masquerade, ["e"], "keeper")
+    == seen_after_pressing(masquerade, ["f"], "other")
+}
+
+test "at a masked party an initial counts, but shows no ring and no name" {
+  tab = open_page("/?party=masquerade&seed=0")
+  tab.click("Start the music")
+  wait(3600ms)
+  tab.press("f")
+  expect tab.count(css(".speaking")) == 2 and receipt(tab) == "Noted."
+  expect tab.count(css(".ring, .name")) == 0
+  wait_for_silence(tab)
+  name_guest(tab, "Ada")
+  expect detail(tab)
+    == "No slips explain your choosing Felix in round 1. Perhaps you mixed up two masks."
+}
+
+test "at The Morning After, clicks and initials do nothing until the music stops" {
+  tab = open_page("/?party=morning&seed=2")
+  tab.click("Start the music")
+  wait(5s)
+  before = appearance(tab)
+  tab.press("a")
+  tab.click(css(".name", text: "Basil"))
+  expect appearance(tab) == before
+  wait_for_silence(tab)
+  tab.press("a")
+  expect tab.count(css(".timeline")) == 1
+  expect ["your points", "your choosing", "you pointed"].all(
+    said => not tab.screen().contains(said)
+  )
+}
+
+test "pointing is mentioned among the keys" {
+  tab = open_page("/?party=garden&seed=3")
+  tab.press("?")
+  expect tab.has_text(css("dialog"), "point at")
+}
