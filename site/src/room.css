@@ -3,6 +3,7 @@
   width: min(100%, var(--most-room-height) * var(--shape));
   margin-inline: auto;
   user-select: none;
+  touch-action: manipulation;
 }
 
 .name {
@@ -19,5 +20,8 @@
 
 .marks { pointer-events: none }
 .target { fill: transparent }
-.choosing .guest { cursor: pointer }
+.choosing .guest, .pointing .guest { cursor: pointer }
 .choosing .guest:hover .target { fill: rgb(255 255 255 / 0.16) }
+
+/* In a pair, each guest's target covers part of the other's body. */
+.pointing .target { pointer-events: none }

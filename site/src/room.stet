@@ -11,16 +11,48 @@ import ./session
 live game = session.game
 live is_masked = @game.is_masked()
 
+// A guest as she was when a pointer came down on her. She may have walked on before it's lifted,
+// and then there's no click, but it isn't a point until then, since a finger may be scrolling.
+data Touch { figure: Figure, time: F64 }
+
+var touch: Touch? = none
+
+// A press that began as a point mustn't end as the answer, if the music stops under it.
+var was_pointing = false
+
+fn begin_touch(event: PointerEvent, figure: Figure?) {
+  @was_pointing = @game.takes_points()
+  @touch = if @was_pointing and event.button == 0 {
+    figure.map(touched => Touch { figure: touched, time: session.time })
+  } else {
+    none
+  }
+}
+
+fn end_touch() {
+  Touch { figure, time } = @touch.take() else return
+  session.point(figure.guest, time, figure.at)
+}
+
+fn place_of(event: PointerEvent) -> Point {
+  scale = session.floor.width / event.width
+  Point { x: event.x * scale, y: event.y * scale }
+}
+
 pub view Room() {
   floor = session.floor
 
   <svg
     class="room {floor.name}"
     class.choosing={@game.phase is :guessing}
+    class.pointing={@game.takes_points()}
     style.--shape="{floor.width / floor.height}"
     viewBox="0 0 {floor.width} {floor.height}"
     role="img"
     aria-label="A ballroom with {@game.party.guest_count} guests"
+    on.pointerdown={begin_touch(event, scene.figure_near(session.figures, place_of(event)))}
+    on.pointerup={end_touch()}
+    on.pointerleave={@touch = none}
   >
     <Ballroom floor={floor} occasion={@game.occasion}/>
     for figure in session.figures {
@@ -57,7 +89,11 @@ view PlacedGuest(figure: Figure) {
     class="guest {figure.pose.name}"
     role="presentation"
     transform={translation(figure.at)}
-    on.click={session.answer(figure.guest)}
+    on.pointerdown={
+      event.stop_propagation()
+      begin_touch(event, figure)
+    }
+    on.click={if not @was_pointing { session.answer(figure.guest) }}
   >
     <rect class="target" x="-56" y="-140" width="112" height="176" rx="24"/>
     <Person figure={figure} is_masked={@is_masked} time={session.time}/>

@@ -88,6 +88,13 @@ fn sign(number: F64) -> F64 {
   if number < 0.0 { -1.0 } else { 1.0 }
 }
 
+// A touch that just misses a guest is meant for her, or for the nearer one if two are in reach.
+pub fn figure_near(figures: [Figure], touch: Point) -> Figure? {
+  figures
+    .filter(figure => (touch.x - figure.at.x).abs() <= 56.0 and -140.0 <= touch.y - figure.at.y <= 36.0)
+    .min_by(figure => figure.at.moved(0.0, -52.0).distance_to(touch))
+}
+
 // The point on the floor that the secret is over. It crosses to the listener during a whisper.
 pub fn secret_at(party: Party, figures: [Figure], time: F64) -> Point {
   if cue_at(time, party.rounds.size) is some(cue)
