@@ -17,7 +17,11 @@ pub view Caption() {
       <p>
         <b>"Round {round + 1}. "</b>{words.narrate(session.game.party, round)}
       </p>
-      if session.false_keeper is some(guest) {
+      if session.game.outcome()?.points.get(round) is some(guest) {
+        <p class.astray={guest != session.game.party.keeper_after(round + 1)}>
+          "You pointed at {name_of(guest)}."
+        </p>
+      } else if session.false_keeper is some(guest) {
         <p class="astray">"By now you may have been following {name_of(guest)}."</p>
       }
     }

@@ -1,7 +1,7 @@
 import test_tabs { BrowserTab, css, wait }
 import ./player {
   FakeSpeakers, answer_garden_party, answer_known_party, detail, heading, holder_of,
-  rounds_replayed,
+  point_and_answer, rounds_replayed,
 }
 import ./speakers { Speakers }
 
@@ -97,4 +97,14 @@ test "starting another party in the middle of a replay doesn't start its music" 
   wait(30s)
   expect tab.is_visible("Start the music") and caption(tab) == []
   expect holder_of(tab, ".supposed-secret") == "nobody"
+}
+
+test "a replayed round says whom the player pointed at, and only guesses where she didn't" {
+  tab = point_and_answer("D,D", "Basil")
+  replay_round(tab, 1)
+  expect caption(tab) == ["Round 1. Esme passes the secret to Dev.", "You pointed at Dev."]
+  replay_round(tab, 2)
+  expect caption(tab) == ["Round 2. Dev passes the secret to Felix.", "You pointed at Dev."]
+  replay_round(tab, 3)
+  expect caption(tab)[1..] == ["By now you may have been following Dev."]
 }

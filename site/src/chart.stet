@@ -9,17 +9,19 @@ pub const width = 340.0
 const gutter = 22.0
 const row_height = 14.0
 const label_height = 16.0
+const point_height = 22.0
 
 pub data Arrow { key whisper: Whisper, y: F64, is_pass: Bool, misreading: Misreading? }
 
-pub data Band { arrows: List<Arrow>, height: F64 }
+// If the round has a point, its mark goes below the foot, where every trail has finished crossing.
+pub data Band { arrows: List<Arrow>, foot: F64, height: F64 }
 
 pub fn column_x(guest: Guest, party: Party) -> F64 {
   gutter + (width - gutter) * (F64(guest) + 0.5) / F64(party.guest_count)
 }
 
 // Whispers share a row if they don't overlap. One that's blamed goes last, below its label.
-pub fn band_of(party: Party, round: Int, slips: [Slip]) -> Band {
+pub fn band_of(party: Party, round: Int, slips: [Slip], has_point: Bool) -> Band {
   slip = slips.first_where(slip => slip.round == round)
   pass = party.pass_in(round)
 
@@ -46,7 +48,8 @@ pub fn band_of(party: Party, round: Int, slips: [Slip]) -> Band {
     bottom = y + row_height / 2.0
   }
 
-  Band { arrows, height: bottom + padding }
+  foot = bottom + padding
+  Band { arrows, foot, height: if has_point { foot + point_height } else { foot } }
 }
 
 fn left_end(whisper: Whisper) -> Guest { min(whisper.speaker, whisper.listener) }
@@ -69,7 +72,7 @@ pub fn outline_of(leg: Leg, band: Band, party: Party) -> Text {
   }
 
   if leg.leaves_with != leg.passed_to {
-    outline.add("V{band.height - 3.0}H{x_text(leg.leaves_with, party)}")
+    outline.add("V{band.foot - 3.0}H{x_text(leg.leaves_with, party)}")
   }
 
   outline + "V{band.height}"

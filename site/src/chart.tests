@@ -7,6 +7,7 @@ test "every whisper has an arrow, no two arrows touch, and a trail ends at its a
   occasion: Occasion,
   seed: u32,
   guest: Guest,
+  has_point: Bool,
 ) {
   party = host.arrange(occasion, seed)
   answer = guest % party.guest_count
@@ -15,7 +16,7 @@ test "every whisper has an arrow, no two arrows touch, and a trail ends at its a
   legs = trail(party, slips)
   expect keepers_on(legs).last() == answer
   for round, leg in legs {
-    band = band_of(party, round, slips)
+    band = band_of(party, round, slips, has_point)
     expect Set.of(band.arrows.map(arrow => arrow.whisper)) == Set.of(party.rounds[round].whispers)
     expect outline_of(leg, band, party).ends_with("V{band.height}")
     var covered = Set<(Text, Int)>()

@@ -33,5 +33,9 @@ dd { margin: 0 0 0 1.75rem }
 .blamed { fill: rgb(255 143 143 / 0.18); stroke: var(--coral) }
 .label { fill: var(--coral); font-size: 12px; stroke: var(--card); stroke-width: 4; paint-order: stroke }
 
+.point { fill: var(--card); stroke-width: 1.8; stroke-linecap: round }
+.point.right { stroke: var(--gold) }
+.point.wrong { stroke: var(--coral) }
+
 .ends circle { fill: var(--trail) }
 .ends path { fill: none; stroke: var(--card); stroke-width: 2.5; stroke-linecap: round }

@@ -41,9 +41,13 @@ pub view Timeline(party: Party, outcome: Outcome) {
         slips={@slips}
         truth={@truth[round]}
         supposed={@supposed[round]}
+        pointed={outcome.points.get(round)}
       />
     }
     <Ends party={party} answer={outcome.answer}/>
+    if not outcome.points.is_empty() {
+      <p>"Your points have a check if they were right, and a cross if they were wrong."</p>
+    }
     <p>"Choose a round to see it again, with the secret showing."</p>
   </section>
 }
@@ -60,14 +64,22 @@ view Heads(party: Party) {
   </svg>
 }
 
-view RoundBand(party: Party, round: Int, slips: [Slip], truth: Leg, supposed: Leg) {
-  band = chart.band_of(party, round, slips)
+view RoundBand(
+  party: Party,
+  round: Int,
+  slips: [Slip],
+  truth: Leg,
+  supposed: Leg,
+  pointed: Guest?,
+) {
+  band = chart.band_of(party, round, slips, pointed is not none)
+  remark = pointed.map(guest => " {words.judge_point(guest, truth.leaves_with)}") else ""
 
   <button
     class="plain band"
     aria-current={if @shown_round == round { "step" } else { "false" }}
     on.click={session.replay(round, round)}
-    aria-label="Round {round + 1}. {words.describe_round(party.rounds[round])}"
+    aria-label="Round {round + 1}. {words.describe_round(party.rounds[round])}{remark}"
   >
     <svg viewBox="0 0 {chart.width} {band.height}" aria-hidden="true">
       <text class="number" x="12" y={band.height / 2.0 + 4.0}>"{round + 1}"</text>
@@ -83,8 +95,25 @@ view RoundBand(party: Party, round: Int, slips: [Slip], truth: Leg, supposed: Le
       }
       <path class="trail true" d={chart.outline_of(truth, band, party)}/>
       for arrow in band.arrows { <WhisperArrow arrow={arrow} party={party}/> }
+      if pointed is some(guest) {
+        <PointMark
+          x={column_x(guest, party)}
+          y={(band.foot + band.height) / 2.0}
+          is_right={guest == truth.leaves_with}
+        />
+      }
     </svg>
   </button>
+}
+
+view PointMark(x: F64, y: F64, is_right: Bool) {
+  <g class="point" class.right={is_right} class.wrong={not is_right} transform="translate({x} {y})">
+    if is_right {
+      <circle r="8"/><path d="M-4 0L-1 3L4-3"/>
+    } else {
+      <rect x="-7.5" y="-7.5" width="15" height="15" rx="2"/><path d="M-3-3L3 3M3-3L-3 3"/>
+    }
+  </g>
 }
 
 table label_of(misreading: Misreading) -> Str {

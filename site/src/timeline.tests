@@ -1,5 +1,7 @@
 import test_tabs { BrowserTab, css }
-import ./player { FakeSpeakers, answer_garden_party, answer_known_party, detail, heading }
+import ./player {
+  FakeSpeakers, answer_garden_party, answer_known_party, detail, heading, point_and_answer,
+}
 import ./speakers { Speakers }
 
 with test_tabs, Speakers = FakeSpeakers {}
@@ -133,4 +135,31 @@ test "an answer that no slips explain is blamed on nothing" {
   tab = answer_garden_party(9, "Basil")
   expect detail(tab).starts_with("Even a slip in every round wouldn’t lead to Basil.")
   expect tab.count(css(".blamed")) == 0 and tab.count(css(".timeline dd")) == 1
+}
+
+// The column of each round's point, with a check or a cross, or a dash where there's none.
+fn drawn_points(tab: BrowserTab) -> Text {
+  List
+    .filled_by(6, index => {
+      point = "{band(index + 1)} .point"
+      if tab.count(css(point)) == 0 { return "-" }
+      column_at(tab, translated_x(tab, point))
+        + "✓".repeat(tab.count(css("{point}.right circle")))
+        + "✗".repeat(tab.count(css("{point}.wrong rect")))
+    })
+    .join(" ")
+}
+
+test "a wrong point is marked in its round and column" {
+  expect drawn_points(point_and_answer(",D", "Basil")) == "- D✗ - - - -"
+}
+
+test "each round's last point is marked and read out as right or wrong, except in the final round" {
+  tab = point_and_answer("AD,D,,,,C", "Esme")
+  expect drawn_points(tab) == "D✓ D✗ - - - -"
+  expect [1, 2, 6].map(round => tab.name_of(css(band(round)))) == [
+    "Round 1. Esme whispers to Dev. Felix whispers to Ada. You pointed at Dev, which was right.",
+    "Round 2. Dev whispers to Felix. Cleo whispers to Esme. You pointed at Dev, which was wrong. Felix had it.",
+    "Round 6. Felix whispers to Ada. Dev whispers to Basil.",
+  ]
 }

@@ -137,5 +137,5 @@ test "a click on a masked guest shows a ring and no name, and counts for whoever
   expect place_of(tab, ".ring") == (x, letter_y + 36.0) and tab.count(css(".name")) == 0
   wait_for_silence(tab)
   name_guest(tab, "Ada")
-  expect detail(tab).contains("your points")
+  expect tab.name_of(css(".band:nth-of-type(1)")).ends_with("You pointed at Esme, which was right.")
 }

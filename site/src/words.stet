@@ -55,6 +55,12 @@ pub fn narrate(party: Party, round: Int) -> Text {
   "{name} only listens to {name_of(whisper.speaker)}, and keeps the secret."
 }
 
+// What a screen reader is told in place of a point's mark.
+pub fn judge_point(guest: Guest, keeper: Guest) -> Text {
+  if guest == keeper { return "You pointed at {name_of(guest)}, which was right." }
+  "You pointed at {name_of(guest)}, which was wrong. {name_of(keeper)} had it."
+}
+
 pub fn explanation(outcome: Outcome, twist: Twist) -> Text {
   answer = name_of(outcome.answer)
   has_points = not outcome.points.is_empty()
