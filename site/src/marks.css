@@ -8,11 +8,9 @@
 
 @media (prefers-reduced-motion: no-preference) {
   .bubble, .ear { animation: pop 0.15s ease-out }
-  .ring { animation: fade 0.3s 0.4s forwards }
 }
 
 @keyframes pop { from { scale: 0.4; opacity: 0 } }
-@keyframes fade { to { opacity: 0 } }
 
 .letter circle { fill: var(--gold); opacity: 0.28 }
 .letter rect { fill: #ffe9a8; stroke: #8a6116; stroke-width: 1.5 }
