@@ -1,4 +1,5 @@
 import test_tabs { BrowserTab, css, open_tab, wait }
+import ./occasions { Occasion }
 import ./player {
   FakeSpeakers, accept_invitation, detail, garden_bar, heading, holder_of, name_guest, open_page,
   point_and_answer, rounds_replayed, start_pointing_party, wait_for_silence,
@@ -173,8 +174,10 @@ test "at The Morning After, clicks and initials do nothing until the music stops
   )
 }
 
-test "pointing is mentioned among the keys" {
-  tab = open_page("/?party=garden&seed=3")
+test "pointing is mentioned among the keys, and before the music wherever it's allowed" {
+  occasion = each(Occasion.all)
+  tab = open_page("/?party={occasion.name}&seed=3")
+  expect detail(tab).contains("point as you go") == (occasion != :morning)
   tab.press("?")
   expect tab.has_text(css("dialog"), "point at")
 }

@@ -55,6 +55,9 @@ view Waiting() {
         <p>"You’ll only learn who had it first when the music stops. Remember every whisper."</p>
       }
     }
+    if @occasion.twist != :hindsight {
+      <p>"If you like, point as you go: tap whoever has it, or press their initial."</p>
+    }
     <RepeatNotice/>
   </hgroup>
   <div class="actions">
