@@ -49,3 +49,17 @@ aside { display: grid; grid-template-columns: minmax(0, 1fr); gap: 0.75rem }
     align-items: start;
   }
 }
+
+/* Before the music, the prompt has the most to say. In an upright window, the room gives up just
+   enough height for all of it to be in sight. */
+@media (orientation: portrait) and (min-height: 34rem) {
+  #stage.opening, .opening #room { display: flex; flex-direction: column }
+  #stage.opening { max-height: calc(100svh - 0.8rem); overflow-y: auto }
+  .opening #room { min-height: 16rem }
+  .opening #room > :global(.room) {
+    width: auto;
+    height: min(100cqw / var(--shape), var(--most-room-height));
+    min-height: 0;
+    aspect-ratio: var(--shape);
+  }
+}

@@ -25,7 +25,7 @@ view Page() {
       <Toolbar/>
     </header>
     <main>
-      <div id="stage" class="panel">
+      <div id="stage" class="panel" class.opening={session.game.phase is :example | :waiting}>
         <div id="room"><Caption/><Room/></div>
         <Prompt/>
       </div>

@@ -5,6 +5,7 @@
   --headroom: calc(var(--room-height) * var(--headroom-share));
   position: relative;
   display: grid;
+  flex: none;
   align-content: start;
   justify-items: center;
   gap: 0.1em;

@@ -1,5 +1,6 @@
 .prompt {
   display: flex;
+  flex: none;
   flex-wrap: wrap;
   align-items: center;
   align-content: center;
@@ -17,6 +18,7 @@ q { font: italic 1.15rem var(--font-heading) }
 
 .actions { display: flex; flex-wrap: wrap; gap: 0.5rem }
 .actions :global(button) { min-height: 2.75rem; padding-inline: 1.1rem; font-size: 1rem }
+#begin { scroll-margin-bottom: 0.4rem }
 
 .suspects { display: flex; flex: 1 1 100%; flex-wrap: wrap; gap: 0.4rem }
 .suspects button { flex: 1 1 3.6rem; flex-direction: column; gap: 0; max-width: 7rem; height: auto; padding: 0.25rem }
@@ -26,4 +28,9 @@ q { font: italic 1.15rem var(--font-heading) }
   .prompt { padding: 0.9rem }
   h2 { font-size: 1.3rem }
   .actions, .actions :global(button) { flex: 1 1 auto }
+
+  /* Before the music, each line here takes height from the room. */
+  :global(.opening) .prompt { gap: 0.5rem; padding-block: 0.6rem }
+  :global(.opening) h2 { font-size: 1.15rem }
+  :global(.opening) hgroup p { font-size: 0.9rem; line-height: 1.3 }
 }

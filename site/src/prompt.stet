@@ -32,7 +32,7 @@ view Example() {
   </hgroup>
   <div class="actions">
     <ReplayButton/>
-    <button class="primary" autofocus on.click={session.leave_example()}>
+    <button id="begin" class="primary" autofocus on.click={session.leave_example()}>
       "Join the party"<Icon name={icons.arrow_right}/>
     </button>
   </div>
@@ -61,7 +61,7 @@ view Waiting() {
     <RepeatNotice/>
   </hgroup>
   <div class="actions">
-    <button class="primary" autofocus on.click={session.start_music()}>
+    <button id="begin" class="primary" autofocus on.click={session.start_music()}>
       <Icon name={icons.music}/>"Start the music"
     </button>
   </div>

@@ -1,8 +1,10 @@
+import json
 import test_tabs { BrowserTab, becomes_true, css, open_blank_tab, wait }
 import ./occasions { Occasion }
 import ./player {
   heading, wait_for_silence, FakeSpeakers, answer_known_party, name_guest, open_page,
 }
+import ./scores { Scores }
 import ./speakers { Speakers }
 
 with test_tabs, Speakers = FakeSpeakers {}
@@ -91,6 +93,39 @@ test "a phone opens on the whole room, even if the button to press is below the 
   tab.visit(each("/", "/?party=masquerade&seed=2"))
   wait(500ms)
   expect_room_in_window(tab, height)
+}
+
+// After three phones, these fall on both sides of each size at which the layout changes.
+const upright_windows: List<(Int, Int)> = [
+  (360, 640), (390, 664), (412, 730), (480, 640), (640, 640), (641, 641), (768, 1024), (940, 940),
+  (941, 941),
+]
+
+fn expect_to_open_on(tab: BrowserTab, address: Str, button: Str, height: Int) {
+  tab.visit(address)
+  wait(500ms)
+  expect_room_in_window(tab, height)
+  (room, box) = (tab.bounding_box(css(".room")), tab.bounding_box(button))
+  expect max(room.width, room.height) >= 380.0
+  expect box.y >= room.y + room.height and box.y + box.height <= F64(height)
+}
+
+test "an upright window opens on the whole room and the button to press, at every occasion" {
+  set_time_limit(5m)
+  (width, height) = each(upright_windows)
+  tab = open_blank_tab()
+  tab.resize(width, height)
+  tab.set_frame_rate(4)
+  expect_to_open_on(tab, "/", "Join the party", height)
+  var scores = Scores {}
+  for occasion in Occasion.all { expect scores.record(occasion, 1, false) }
+  tab.store(:local, "scores", json.encode(scores))
+  for occasion in Occasion.all {
+    for seed in [1, 2] {
+      expect_to_open_on(tab, "/?party={occasion.name}&seed={seed}", "Start the music", height)
+      expect tab.count(css(".repeat")) == if seed == 1 { 1 } else { 0 }
+    }
+  }
 }
 
 // Each takes its turn, which gives it every width and every height.

@@ -193,11 +193,12 @@ pub fn answer(guest: Guest) {
   band.play_verdict(is_won)
 }
 
-// A new game's button takes the focus, which on a short phone scrolls the room away.
+// The room and a new game's button should both be in sight. If they can't be, the room comes first.
 task show_new_room {
   restart on @game.occasion, @game.seed
 
   await next_draw()
+  Window.scroll_into_view("begin")
   Window.scroll_into_view("room")
 }
 
