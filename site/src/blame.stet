@@ -4,7 +4,9 @@
 // come to each belief. There are only a few hundred beliefs at most, however long the party is.
 import ./party { Guest, Party }
 import ./points { Points }
-import ./retelling { beliefs_follow_the_retelling, explains, fit, have_happened, can_fit, leads_to }
+import ./retelling {
+  beliefs_follow_the_retelling, explains, fit, have_happened, can_fit, so_far_follows_beliefs,
+}
 import ./slips { Belief, Misreading, Slip, belief_after, if_early, no_slip_no_mistake, slip_in }
 
 // Returns no slips if the answer and the points are right, and none if no slips would explain them.
@@ -28,11 +30,12 @@ pub fn explain(party: Party, answer: Guest, points: Points = Points()) -> List<S
 
   proof no_slip_no_mistake(party, party.rounds.size)
   prove every slips: List<Slip> {
-    leads_to(party, slips, answer)
-      == is_account_of(Belief { keeper: answer }, slips, party, party.rounds.size)
+    explains(party, slips, points, answer)
+      == is_account_of(Belief { keeper: answer }, slips, party, points, party.rounds.size)
   } by {
     if have_happened(party, slips) {
       beliefs_follow_the_retelling(party, slips, party.rounds.size)
+      meeting_is_fitting(party, slips, points, party.rounds.size)
     }
   }
 
@@ -50,11 +53,29 @@ pub fn first_misfit(party: Party, points: Points) -> Int? {
     can_fit(party, points, party.rounds.size)
   }
 
+  prove have_happened(party, []) and fit(party, [], points, 0)
   for round in 0..party.rounds.size {
-    if points.has(round) and shortest_accounts(party, points, round + 1).is_empty() { return round }
+    invariant can_fit(party, points, round)
+
+    if points.has(round) and not has_account(party, points, round + 1) { return round }
   }
 
   none
+}
+
+fn has_account(party: Party, points: Points, rounds_over: Int) -> Bool {
+  require 0 <= rounds_over <= party.rounds.size
+  claim result == can_fit(party, points, rounds_over)
+
+  prove every slips: List<Slip> {
+    if have_happened(party, slips) {
+      meets_points(slips, party, points, rounds_over) == fit(party, slips, points, rounds_over)
+    }
+  } by {
+    if have_happened(party, slips) { meeting_is_fitting(party, slips, points, rounds_over) }
+  }
+
+  not shortest_accounts(party, points, rounds_over).is_empty()
 }
 
 // Slips, and the belief that they lead to.
@@ -65,11 +86,11 @@ type Shortest = Map<Belief, List<Slip>>
 fn shortest_accounts(party: Party, points: Points, rounds_over: Int) -> Shortest {
   require 0 <= rounds_over <= party.rounds.size
   claim every belief, slips in result {
-    is_account_of(belief, slips, party, rounds_over) and is_in_order(slips)
+    is_account_of(belief, slips, party, points, rounds_over) and is_in_order(slips)
   }
 
   claim every slips: List<Slip> {
-    if slips.all(slip => slip.is_possible_at(party)) {
+    if is_in_the_running(slips, party, points, rounds_over) {
       is_matched(result, belief_after(party, slips, rounds_over), begun_before(slips, rounds_over))
     }
   }
@@ -86,13 +107,13 @@ fn shortest_accounts(party: Party, points: Points, rounds_over: Int) -> Shortest
   var accounts = List<Account>()
   for index, early in choices {
     invariant every account in accounts {
-      is_account_of(account.belief, account.slips, party, rounds_over)
+      is_account_of(account.belief, account.slips, party, points, rounds_over)
         and is_in_order(account.slips)
     }
 
     invariant every done in choices[..index] {
       every belief, best in earlier {
-        is_carried_on(accounts, belief, best.size, party, round, done)
+        is_carried_on(accounts, belief, best.size, party, points, round, done)
       }
     }
 
@@ -101,7 +122,7 @@ fn shortest_accounts(party: Party, points: Points, rounds_over: Int) -> Shortest
 
   shortest = keep_shortest(accounts)
   prove every slips: List<Slip> {
-    if slips.all(slip => slip.is_possible_at(party)) {
+    if is_in_the_running(slips, party, points, rounds_over) {
       is_matched(
         shortest,
         belief_after(party, slips, rounds_over),
@@ -109,9 +130,9 @@ fn shortest_accounts(party: Party, points: Points, rounds_over: Int) -> Shortest
       )
     }
   } by {
-    if slips.all(slip => slip.is_possible_at(party))
+    if is_in_the_running(slips, party, points, rounds_over)
         and earlier.get(belief_after(party, slips, round)) is some(best) {
-      keeps_up_with(party, slips, round, accounts, best.size)
+      keeps_up_with(party, points, slips, round, accounts, best.size)
     }
   }
 
@@ -128,15 +149,15 @@ fn carry_all_on(
   require 0 <= round < party.rounds.size
   proved require is_early_choice(early, party, round + 1)
   proved require every belief, slips in earlier {
-    is_account_of(belief, slips, party, round) and is_in_order(slips)
+    is_account_of(belief, slips, party, points, round) and is_in_order(slips)
   }
 
   claim every next in result {
-    is_account_of(next.belief, next.slips, party, round + 1) and is_in_order(next.slips)
+    is_account_of(next.belief, next.slips, party, points, round + 1) and is_in_order(next.slips)
   }
 
   claim every belief, slips in earlier {
-    is_carried_on(result, belief, slips.size, party, round, early)
+    is_carried_on(result, belief, slips.size, party, points, round, early)
   }
 
   var accounts = List<Account>()
@@ -157,21 +178,25 @@ fn carry_on(
   early: Slip?,
 ) -> List<Account> {
   require 0 <= round < party.rounds.size
-  proved require is_account_of(account.belief, account.slips, party, round)
+  proved require is_account_of(account.belief, account.slips, party, points, round)
   proved require is_in_order(account.slips)
   proved require is_early_choice(early, party, round + 1)
   claim every next in result { is_in_order(next.slips) }
-  claim every next in result { is_account_of(next.belief, next.slips, party, round + 1) }
-  claim is_carried_on(result, account.belief, account.slips.size, party, round, early)
+  claim every next in result {
+    is_account_of(next.belief, next.slips, party, points, round + 1)
+  }
+
+  claim is_carried_on(result, account.belief, account.slips.size, party, points, round, early)
 
   readings(account.belief, party, round)
     .filter(slip => meets_point(account.belief, slip, party, points, round))
-    .map(slip => extended(account, party, round, slip, early))
+    .map(slip => extended(account, party, points, round, slip, early))
 }
 
 // Each slip that a player with this belief could still make in a round, and before those, none.
 fn readings(belief: Belief, party: Party, round: Int) -> List<Slip?> {
   require 0 <= round < party.rounds.size
+  claim every slip: Slip? { result.has(slip) == is_reading(slip, belief, party, round) }
 
   // This round has had its one slip.
   if belief.foreseen is not none { return [none] }
@@ -187,24 +212,33 @@ fn meets_point(belief: Belief, slip: Slip?, party: Party, points: Points, round:
   belief.after(party.rounds[round], slip, none).keeper == guest
 }
 
-fn extended(account: Account, party: Party, round: Int, slip: Slip?, early: Slip?) -> Account {
+fn extended(
+  account: Account,
+  party: Party,
+  points: Points,
+  round: Int,
+  slip: Slip?,
+  early: Slip?,
+) -> Account {
   require 0 <= round < party.rounds.size
-  proved require is_account_of(account.belief, account.slips, party, round)
+  proved require is_account_of(account.belief, account.slips, party, points, round)
   proved require is_in_order(account.slips)
   proved require is_early_choice(early, party, round + 1)
-  proved require if slip is some(made) { is_open_to(account.belief, made, party, round) }
-  claim is_in_order(result.slips) and is_account_of(result.belief, result.slips, party, round + 1)
+  proved require is_reading(slip, account.belief, party, round)
+  proved require meets_point(account.belief, slip, party, points, round)
+  claim is_in_order(result.slips)
+    and is_account_of(result.belief, result.slips, party, points, round + 1)
   claim result.belief == account.belief.after(party.rounds[round], slip, early)
   claim result.slips.size == account.slips.size + count_of(slip) + count_of(early)
 
   var slips = account.slips
   if slip is some(made) {
-    proof later_slips_wait(party, slips, made, round)
+    proof later_slips_wait(party, points, slips, made, round)
     slips.push(made)
   }
 
   if early is some(made) {
-    proof later_slips_wait(party, slips, made, round)
+    proof later_slips_wait(party, points, slips, made, round)
     slips.push(made)
   }
 
@@ -290,8 +324,9 @@ spec fn is_early_choice(early: Slip?, party: Party, round: Int) -> Bool {
   slip.round == round and slip.misreading == :early and slip.is_possible_at(party)
 }
 
-// Whether a player who comes to a round with this belief can still make this slip in it.
-spec fn is_open_to(belief: Belief, slip: Slip, party: Party, round: Int) -> Bool {
+// Whether a player who comes to a round with this belief can still read it with this slip, or none.
+spec fn is_reading(reading: Slip?, belief: Belief, party: Party, round: Int) -> Bool {
+  slip = reading else return true
   belief.foreseen is none
     and slip.round == round
     and slip.misreading != :early
@@ -302,10 +337,28 @@ spec fn count_of(slip: Slip?) -> Int {
   if slip is none { 0 } else { 1 }
 }
 
-spec fn is_account_of(belief: Belief, slips: [Slip], party: Party, rounds_over: Int) -> Bool {
+spec fn meets_points(slips: [Slip], party: Party, points: Points, rounds_over: Int) -> Bool {
+  rounds_over <= party.rounds.size
+    and (every round in 0..rounds_over {
+      meets_point(belief_after(party, slips, round), slip_in(slips, round), party, points, round)
+    })
+}
+
+spec fn is_in_the_running(slips: [Slip], party: Party, points: Points, rounds_over: Int) -> Bool {
+  slips.all(slip => slip.is_possible_at(party)) and meets_points(slips, party, points, rounds_over)
+}
+
+spec fn is_account_of(
+  belief: Belief,
+  slips: [Slip],
+  party: Party,
+  points: Points,
+  rounds_over: Int,
+) -> Bool {
   0 <= rounds_over <= party.rounds.size
     and slips.all(slip => slip.is_possible_at(party) and has_begun(slip, rounds_over))
     and belief_after(party, slips, rounds_over) == belief
+    and meets_points(slips, party, points, rounds_over)
 }
 
 // Whether there's an account of this belief with no more than `size` slips.
@@ -317,24 +370,25 @@ spec fn is_among(accounts: [Account], belief: Belief, size: Int) -> Bool {
   any account in accounts { account.belief == belief and account.slips.size <= size }
 }
 
-// Whether the accounts cover each way of reading a round, for a player who came to it with this
-// belief after `size` slips.
+// Whether the accounts cover each reading of a round that fits its point, for a player who came to
+// it with this belief after `size` slips.
 spec fn is_carried_on(
   accounts: [Account],
   belief: Belief,
   size: Int,
   party: Party,
+  points: Points,
   round: Int,
   early: Slip?,
 ) -> Bool {
   0 <= round < party.rounds.size
-    and is_among(accounts, belief.after(party.rounds[round], none, early), size + count_of(early))
-    and (every slip: Slip {
-      if is_open_to(belief, slip, party, round) {
+    and (every slip: Slip? {
+      if is_reading(slip, belief, party, round)
+          and meets_point(belief, slip, party, points, round) {
         is_among(
           accounts,
           belief.after(party.rounds[round], slip, early),
-          size + count_of(early) + 1,
+          size + count_of(early) + count_of(slip),
         )
       }
     })
@@ -347,14 +401,22 @@ spec fn begun_before(slips: [Slip], round: Int) -> Int {
 }
 
 // Accounts that were as short as a player's slips before a round are still as short after it.
-proof fn keeps_up_with(party: Party, slips: [Slip], round: Int, accounts: [Account], size: Int) {
-  require 0 <= round < party.rounds.size and slips.all(slip => slip.is_possible_at(party))
+proof fn keeps_up_with(
+  party: Party,
+  points: Points,
+  slips: [Slip],
+  round: Int,
+  accounts: [Account],
+  size: Int,
+) {
+  require 0 <= round < party.rounds.size and is_in_the_running(slips, party, points, round + 1)
   require 0 <= size <= begun_before(slips, round)
   require is_carried_on(
     accounts,
     belief_after(party, slips, round),
     size,
     party,
+    points,
     round,
     if_early(slip_in(slips, round + 1)),
   )
@@ -363,9 +425,30 @@ proof fn keeps_up_with(party: Party, slips: [Slip], round: Int, accounts: [Accou
 }
 
 // A slip changes nothing that the player believed before she made it.
-proof fn later_slips_wait(party: Party, slips: [Slip], later: Slip, rounds_over: Int) {
+proof fn later_slips_wait(
+  party: Party,
+  points: Points,
+  slips: [Slip],
+  later: Slip,
+  rounds_over: Int,
+) {
   require not has_begun(later, rounds_over)
+  claim meets_points(slips + [later], party, points, rounds_over)
+    == meets_points(slips, party, points, rounds_over)
   claim belief_after(party, slips + [later], rounds_over) == belief_after(party, slips, rounds_over)
 
-  if rounds_over > 0 { later_slips_wait(party, slips, later, rounds_over - 1) }
+  if rounds_over > 0 {
+    later_slips_wait(party, points, slips, later, rounds_over - 1)
+  }
+}
+
+// Checking each point against the belief that its round began with is checking that the slips fit.
+proof fn meeting_is_fitting(party: Party, slips: [Slip], points: Points, rounds_over: Int) {
+  require 0 <= rounds_over <= party.rounds.size and have_happened(party, slips)
+  claim meets_points(slips, party, points, rounds_over) == fit(party, slips, points, rounds_over)
+
+  if rounds_over > 0 {
+    meeting_is_fitting(party, slips, points, rounds_over - 1)
+    so_far_follows_beliefs(party, slips, rounds_over - 1)
+  }
 }

@@ -6,9 +6,9 @@ import ./host
 import ./occasions { Occasion }
 import ./party { Guest, Party }
 import ./points { Points }
-import ./retelling { can_fit, explains, leads_to }
+import ./retelling { beliefs_follow_the_retelling, can_fit, explains, leads_to }
 import ./scene { Staging }
-import ./slips { Slip }
+import ./slips { Slip, no_slip_no_mistake }
 
 pub type Verdict =
   | right
@@ -91,6 +91,8 @@ spec fn is_first_misfit(
 pub fn judge(party: Party, answer: Guest, points: Points = Points()) -> Verdict {
   claim is_fair(result, party, points, answer)
 
+  proof no_slip_no_mistake(party, party.rounds.size)
+  proof beliefs_follow_the_retelling(party, [], party.rounds.size)
   if answer == party.last_keeper() { return :right }
   match blame.explain(party, answer, points: points) {
     some([slip]) => :one_slip(slip)

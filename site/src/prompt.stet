@@ -141,7 +141,9 @@ view Over(outcome: Outcome) {
       </button>
     }
     if session.game.rounds_to_misfit() is some((first, last)) {
-      <button on.click={session.replay(first, last)}><Icon name={icons.eye}/>"Watch it again"</button>
+      <button on.click={session.replay(first, last)}>
+        <Icon name={icons.eye}/>"Watch it again"
+      </button>
     }
     if is_right and @occasion.next() is some(next) {
       <button class="primary" on.click={session.go_to(next)}>

@@ -23,7 +23,9 @@ pub spec fn fit(party: Party, slips: [Slip], points: Points, rounds_over: Int) -
 }
 
 pub spec fn can_fit(party: Party, points: Points, rounds_over: Int) -> Bool {
-  any slips: List<Slip> { have_happened(party, slips) and fit(party, slips, points, rounds_over) }
+  any slips: List<Slip> {
+    have_happened(party, slips) and fit(party, slips, points, rounds_over)
+  }
 }
 
 // Where the rounds up to this one leave the secret, if they're misread by their own slips alone.
@@ -111,6 +113,38 @@ pub proof fn beliefs_follow_the_retelling(party: Party, slips: [Slip], rounds_ov
       made_in(slips, round),
     )
   }
+}
+
+// A round's keeper so far is what the code believes after it, if it takes no later whisper early.
+pub proof fn so_far_follows_beliefs(party: Party, slips: [Slip], round: Int) {
+  require 0 <= round < party.rounds.size and have_happened(party, slips)
+  claim keeper_so_far(party, slips, round)
+    == belief_after(party, slips, round)
+      .after(party.rounds[round], made_in(slips, round), none).keeper
+
+  so_far = slips.filter(slip => slip.round <= round)
+  beliefs_follow_the_retelling(party, so_far, round + 1)
+  only_earlier_slips_count(party, slips, round, round)
+  filter_keeps_the_first(slips, round, round)
+}
+
+proof fn only_earlier_slips_count(party: Party, slips: [Slip], last: Int, rounds_over: Int) {
+  require rounds_over <= last
+  claim belief_after(party, slips.filter(slip => slip.round <= last), rounds_over)
+    == belief_after(party, slips, rounds_over)
+
+  if rounds_over > 0 {
+    only_earlier_slips_count(party, slips, last, rounds_over - 1)
+    filter_keeps_the_first(slips, last, rounds_over - 1)
+    filter_keeps_the_first(slips, last, rounds_over)
+  }
+}
+
+proof fn filter_keeps_the_first(slips: [Slip], last: Int, round: Int) {
+  require round <= last
+  claim made_in(slips.filter(slip => slip.round <= last), round) == made_in(slips, round)
+
+  if slips.size > 0 { filter_keeps_the_first(slips[1..], last, round) }
 }
 
 proof fn follows_one_round(keeper: Guest, round: Round, slip: Slip?) {

@@ -91,7 +91,9 @@ fn sign(number: F64) -> F64 {
 // A touch that just misses a guest is meant for her, or for the nearer one if two are in reach.
 pub fn figure_near(figures: [Figure], touch: Point) -> Figure? {
   figures
-    .filter(figure => (touch.x - figure.at.x).abs() <= 56.0 and -140.0 <= touch.y - figure.at.y <= 36.0)
+    .filter(
+      figure => (touch.x - figure.at.x).abs() <= 56.0 and -140.0 <= touch.y - figure.at.y <= 36.0
+    )
     .min_by(figure => figure.at.moved(0.0, -52.0).distance_to(touch))
 }
 
