@@ -186,3 +186,30 @@ test "the same holds for every way of pointing at a tangled party" {
   points = pointed(each(marks) + each(marks) + each(marks))
   expect_points_fitted(scripted(4, "AB CD, BC DA, CA, AD"), points)
 }
+
+// The real parties are too large to try every mix of slips, so this starts from one player's.
+test "a player who points at whom she's following is never blamed for more slips than she made" (
+  occasion: Occasion,
+  seed: u32,
+  habits: List<(Misreading?, u8, Bool)>,
+) {
+  party = host.arrange(occasion, seed)
+  last = party.rounds.size - 1
+  var made = List<Slip>(), points = Points()
+  for round, (habit, which, _) in habits[..min(habits.size, last + 1)] {
+    misreading = habit else continue
+    if (round == 0 and misreading == :early) or (round == last and misreading == :late) { continue }
+    whispers = party.rounds[round].whispers
+    made.push(Slip { round, whisper: whispers[Int(which) % whispers.size], misreading })
+  }
+
+  for round, guest in followed_if_misread(party, made) {
+    if habits.get(round)?.2 else true { points[round] = guest }
+  }
+
+  answer = keeper_if_misread(party, made)
+  found = explain(party, answer, points: points) else panic("her own slips would explain it")
+  expect found.size <= made.size and keeper_if_misread(party, found) == answer
+  followed = followed_if_misread(party, found)
+  expect points.all((round, guest) => followed[round] == guest)
+}
