@@ -53,10 +53,9 @@ pub fn first_misfit(party: Party, points: Points) -> Int? {
     can_fit(party, points, party.rounds.size)
   }
 
+  // Before the first round there are no points to fit, so no slips are needed.
   prove have_happened(party, []) and fit(party, [], points, 0)
   for round in 0..party.rounds.size {
-    invariant can_fit(party, points, round)
-
     if points.has(round) and not has_account(party, points, round + 1) { return round }
   }
 
