@@ -30,7 +30,8 @@ It's written in Stet, whose pages are experimental. It has only been tried in Ch
 - Switching to another tab pauses a party, and so does turning a phone. Masked guests keep their
   places until you answer, even if the room then has to be drawn smaller.
 - In an upright window from 360 by 640 up, the page opens with the whole room in sight, and
-  **Join the party** or **Start the music** too.
+  **Join the party** or **Start the music** too. Until the music starts, the room may be a little
+  smaller for that, and the title may be scrolled away.
 
 ## The slips
 
@@ -40,10 +41,10 @@ as misreading one, so the page knows four ways. A whisper can be **missed**, rea
 round before, if there is such a round. Where a late whisper and an early one fall between the same
 two rounds, the late one comes first. The timeline marks both as out of order.
 
-If no one slip leads to your answer, the page says so, and shows the fewest that do, with at most one
-in a round. A slip counts in the round in which its whisper really happened. If there are none, it
-blames nothing. Between equally short explanations, it prefers fewer early slips, then fewer late
-ones, and then the one whose first slip comes later.
+If you made no points and no one slip leads to your answer, the page says so, and shows the fewest
+that do, with at most one in a round. A slip counts in the round in which its whisper really happened.
+If there are none, it blames nothing. Between equally short explanations, it prefers fewer early
+slips, then fewer late ones, and then the one whose first slip comes later.
 
 Mixing up two masked guests isn't misreading a whisper, so it's no slip, and the page's story of a
 masked party may be far from what happened. Replays are unmasked.
@@ -56,6 +57,9 @@ Morning After has none. Each game starts with no points, and they never change a
 - A round's points run from halfway through its speakers' approach to halfway through the next
   round's. Any before round 1's are ignored, with no ring. The last in a round stands, and your answer
   replaces any in the final round.
+- A click or a tap counts for the guest and the moment at which it came down, once it's lifted. One
+  that just misses goes to the nearest guest. A scroll isn't a point, and a press that outlasts the
+  music isn't an answer.
 - A point leaves a ring where she stood, for under a second, and a screen reader hears "Noted." At a
   masked party, an initial shows no ring. Until you answer, right and wrong points look and sound the
   same.
@@ -99,7 +103,10 @@ Any change to how parties are made up gives old links other whispers.
 | Exactly one guest holds the secret at every moment. | At the start and after each round, one guest at the party holds it and no other does. It moves just when its keeper speaks, and goes to her listener. The true chain and its trail list those keepers (`party.stet`, `trails.stet`). | That a replay draws one letter, in that guest's hands, and that the timeline draws that chain. |
 | Nobody is in two whispers at once. | No round has a guest in two whispers (`party.stet`). | That the parties which are made up fill every round, and that pairs stand clear of each other. |
 | The speaker and the listener are always visibly different. | As they come together, the speaker is given a moving pose and the listener isn't. While they whisper, their poses have different eyes, hands and badges (`poses.stet`). | That the bubble is the speaker's and the ear the listener's, and that those poses are drawn, on the right guests and facing the right way, with masks too. |
-| A mistake is blamed on one whisper only if misreading it leads to the player's answer. | Whatever is blamed really happened and leads to that answer, and no fewer slips would. Nothing is blamed only if the answer is right, or if no slips lead to it (`blame.stet`, `game.stet`). Only the four kinds above count, and only one in a round. "Leads to" means rewriting the party with those slips and following the secret through it, by a definition that calls none of the game's code (`retelling.stet`). | That the definition is what the words above say: a second model tries every mix of slips at small parties. The sentences, the drawing and the choice between ties are tested too. |
+| A mistake is blamed on one whisper only if misreading it leads to the player's answer. | Whatever is blamed really happened, fits every point and leads to that answer, and no fewer slips would do both. Nothing is blamed just if the answer is right, or if no slips do both (`blame.stet`, `game.stet`). Only the four kinds above count, and only one in a round. "Leads to" means rewriting the party with those slips and following the secret through it, and "fits" means the same for the rounds up to a point, by definitions that call none of the game's code (`retelling.stet`). | That the definitions are what the words above say: a second model tries every mix of slips at small parties. The sentences, the drawing and the choice between ties are tested too. |
+| The choice that's named is the first that no slips explain. | Some slips fit all the points before it, and none fit those and it too. The answer is named only if every point can be fitted. The rounds to watch again run from the point before it, or the start, to its own (`blame.stet`, `game.stet`). A winner's first wrong point is the one that's found (`points.stet`). | The sentences, the marks in the timeline, the captions, and that the button plays those rounds. |
+| The last point in a round stands. | A game starts with no points, and takes one only while the music plays or is paused, and never at The Morning After. A point replaces that round's and no other, the final round keeps none, and the verdict is judged by those that stand (`game.stet`). | Which round a moment belongs to, and which guest a click, a tap or an initial picks. |
+| Pointing tells you nothing. | Whether a point is taken doesn't depend on who has the secret, and it changes nothing in the game but the points, which no view can read until the answer (`game.stet`). | That right and wrong points leave the same words and the same number of shapes on the page, at a plain party and a masked one, and that an initial shows no ring among masks. |
 | **Watch the slips** shows every slip. | The rounds that are chosen run from the first slip, or the round before it if it's early, to the last, or the round after it if it's late (`game.stet`). | That the button plays those rounds. |
 | The secret is invisible, and there's one answer. | The game says to hide it from the first round until the answer, and beforehand too at the party from memory. Starting and stopping the music never take a game back. It takes an answer only while it's asking for one, and calls it a win just if it names the keeper (`game.stet`). | That the page does hide it at every occasion, that the masks stay on, that the question waits for the last round, and that nothing is replayed before the answer. |
 | Playing a party again never changes your score. | Recording a first answer adds one to that occasion's count, changes no other, and remembers the party. No party is forgotten, and recording one that's remembered changes nothing (`scores.stet`). | That the page records each answer under its own party, that this outlasts a reload and reaches a second tab, and that a repeat says so. |
@@ -108,7 +115,7 @@ Any change to how parties are made up gives old links other whispers.
 | A link opens the same party for everyone. | Nothing. | One party of each occasion is written out in a test, and a second browser sees the same whispers. |
 | No guest is hidden behind another. | Nothing. | At every hundredth of a bar, on both floors, everyone's feet are more than a head's width apart, and nobody jumps or leaves the floor. |
 | While guests whisper or stand waiting, no badge or tag covers a name, and no caption covers a badge. | Nothing. | In 20 Embassy Balls, played and replayed in four windows, and for one round in 69 windows from 320 by 480 and 568 by 320 up. The rows are far enough apart for a name and a badge, and a caption that outgrows the wall pushes the room down. |
-| No whisper happens out of sight. | Nothing. | In 64 windows, from 320 by 260 up, the whole room is in the window whenever the music or a replay starts or carries on. On four short phones, the page opens on it too. Turning a phone pauses the music, and moves no masked guest. |
+| No whisper happens out of sight. | Nothing. | In 64 windows, from 320 by 260 up, the whole room is in the window whenever the music or a replay starts or carries on. On four short phones, the page opens on it too, and in nine upright windows on its button as well, at every occasion. Turning a phone pauses the music, and moves no masked guest. |
 
 The proofs are about calls that return, and don't show that the page never panics. None is about what
 a view draws, and no rule above is enforced by a check as the page runs, except that making up a
@@ -125,7 +132,7 @@ and passed.
 It's all in site/src. Tests are beside what they test, and `player.tests`, `scripts.tests` and
 `misreader.tests` have their helpers.
 
-- **The rules** have no vars or views: `party`, `slips`, `blame`, `game`, `poses` and `scores`.
+- **The rules** have no vars or views: `party`, `slips`, `points`, `blame`, `game`, `poses` and `scores`.
   `retelling` is only for the proofs.
 - **Making up a party:** `occasions`, `host`, `choreography` and `links`.
 - **Working out what to show:** `timing`, `floor`, `scene`, `walks`, `cast`, `trails`, `chart`,
