@@ -73,6 +73,30 @@ Morning After has none. Each game starts with no points, and they never change a
 - A right answer wins and blames nothing, but the page names the first wrong point, if there was one.
 - The timeline marks each point as right or wrong, and its round's replay says whom you pointed at.
 
+## The reminder
+
+While the party is paused, and while it asks who has the secret, a line under the heading gives your
+latest point in this game: "You last pointed at Dev, in round 2." A screen reader hears it too, and
+that guest's name is on a plate in the room.
+
+- It stays with that guest, whatever has been whispered since, and it never answers for you.
+- A new point replaces it at once, even in a pause or in the final round. One that got no "Noted."
+  doesn't: a point before round 1's, or a press that outlasts the music. Nor does a press that came
+  down in an earlier round than your latest point, and was only lifted after it.
+- It goes when the music carries on, and when you answer. The example and replays have none.
+- **It takes no mask off.** In a pause at a masked party nobody is picked out, and the line names a
+  guest only if you pressed her initial. After a click or a tap it's "You last pointed at a mask, in
+  round 2." At the question the masks are off, so she's named and picked out as at any party.
+- On a phone, a pause with a reminder keeps the room's size, and **Carry on** in sight.
+
+## Limits
+
+- A click or an initial that begins after the music stops is the answer, even if it was meant as a
+  last point.
+- If an early whisper is blamed, the supposed trail takes it in the round before, so it can differ
+  there from a point that fits.
+- A window of 320 by 480 may need a scroll to reach **Start the music**.
+
 ## Why every round counts
 
 A guest's trail is where the secret would go if she had it. The whispers are chosen to keep trails
