@@ -5,7 +5,7 @@ import ./floor { Floor }
 import ./host
 import ./occasions { Occasion }
 import ./party { Guest, Party }
-import ./points { Points }
+import ./points { Pointing, Points, Way }
 import ./retelling { beliefs_follow_the_retelling, can_fit, explains, leads_to }
 import ./scene { Staging }
 import ./slips { Slip, no_slip_no_mistake }
@@ -21,6 +21,9 @@ pub type Verdict =
 
 pub data Outcome { answer: Guest, points: Points, verdict: Verdict }
 
+// What the player is shown of her latest point: whom the line names, and who is marked in the room.
+pub data Reminder { round: Int, named: Guest?, picked_out: Guest? }
+
 // An example plays by itself with the secret showing, and never asks for an answer.
 pub type Phase = example | waiting | dancing | guessing | over(Outcome)
 
@@ -32,6 +35,8 @@ pub type Game {
   pub readonly phase: Phase,
   // No other module sees these until they're in the outcome, so no view can give away a wrong one.
   points: Points = Points(),
+  // This is for the reminder alone, and can be in the final round.
+  latest_point: Pointing? = none,
 }
   claim if @phase is :over(outcome) {
     outcome.points == @points and is_fair(outcome.verdict, @party, outcome.points, outcome.answer)
@@ -41,7 +46,15 @@ pub type Game {
     0 <= round < @party.rounds.size - 1 and guest < @party.guest_count
   }
   // Each game starts with no points, and a party from memory never has any.
-  claim if @phase is :example | :waiting or @occasion.twist == :hindsight { @points.is_empty() }
+  claim if @phase is :example | :waiting or @occasion.twist == :hindsight {
+    @points.is_empty() and @latest_point is none
+  }
+  // The latest point is one that stands, or is in the final round, and no later round has one.
+  claim if @latest_point is some(latest) {
+    latest.guest < @party.guest_count
+      and (latest.round == @party.rounds.size - 1 or @points.get(latest.round) == latest.guest)
+  }
+  claim every round, _ in @points { @latest_point is some(latest) and round <= latest.round }
 
 // Only the keeper is a right answer, and a mistake is blamed on one whisper only if misreading that
 // whisper fits the player's points and leads to her answer.
@@ -168,14 +181,14 @@ pub fn Game.stop_music(edit self) {
 pub fn Game.takes_points(self) -> Bool { @phase is :dancing and @occasion.twist != :hindsight }
 
 // Notes whom the player is following, and returns whether the point was taken.
-pub fn Game.point(edit self, round: Int, guest: Guest) -> Bool {
+pub fn Game.point(edit self, round: Int, guest: Guest, way: Way = :by_place) -> Bool {
   // Pointing tells her nothing, since neither of these depends on who has the secret.
   claim result
     == (@phase is :dancing
       and @occasion.twist != :hindsight
       and 0 <= round < @party.rounds.size
       and guest < @party.guest_count)
-  claim identical(self, Game { ..old self, points: @points })
+  claim identical(self, Game { ..old self, points: @points, latest_point: @latest_point })
 
   // The last point in a round stands, and no other round's is touched.
   claim every other: Int {
@@ -187,13 +200,55 @@ pub fn Game.point(edit self, round: Int, guest: Guest) -> Bool {
       }
   }
 
+  // A press counts for the moment at which it came down, so it can arrive after a later point.
+  spec is_overtaken = old @latest_point is some(latest) and latest.round > round
+  claim @latest_point
+    == if result and not is_overtaken {
+      some(Pointing { round, guest, way })
+    } else {
+      old @latest_point
+    }
+
   if not (@takes_points() and 0 <= round < @party.rounds.size and guest < @party.guest_count) {
     return false
   }
 
   // Her answer will replace one in the final round.
   if round < @party.rounds.size - 1 { @points[round] = guest }
+  if round >= (@latest_point?.round else 0) { @latest_point = Pointing { round, guest, way } }
   true
+}
+
+pub fn Game.reminder(self, is_paused: Bool) -> Reminder? {
+  claim (result is not none)
+    == (@latest_point is not none and (@phase is :guessing or (@phase is :dancing and is_paused)))
+
+  // It's the player's own point and no more, so it doesn't depend on who has the secret.
+  claim if result is some(reminder) and @latest_point is some(latest) {
+    reminder.round == latest.round
+      and if @occasion.twist == :masked and @phase is :dancing {
+        reminder.named == if latest.way == :by_name { some(latest.guest) } else { none }
+      } else {
+        reminder.named == latest.guest and reminder.picked_out == latest.guest
+      }
+  }
+
+  // It takes no mask off: no mask is singled out, and no name is told that she didn't give.
+  claim if result is some(reminder) and @is_masked() {
+    reminder.picked_out is none and (reminder.named is none or @latest_point?.way == :by_name)
+  }
+
+  // She isn't reminded of one guest, and then judged as if she'd last pointed at another.
+  claim if result is some(reminder) and reminder.named is some(named) {
+    every round, guest in @points {
+      round < reminder.round or (round == reminder.round and guest == named)
+    }
+  }
+
+  if not (@phase is :guessing or (@phase is :dancing and is_paused)) { return none }
+  Pointing { round, guest, way } = try @latest_point
+  if not @is_masked() { return Reminder { round, named: guest, picked_out: guest } }
+  Reminder { round, named: if way == :by_name { guest } else { none }, picked_out: none }
 }
 
 // The player gets one answer, and only once the music has stopped. Returns whether it was taken.

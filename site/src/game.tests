@@ -97,6 +97,44 @@ test "the last point in a round stands, and the answer replaces the final round'
   expect game.outcome()?.points == pointed("D---B")
 }
 
+fn reminder_of(letter: Str, round: Int) -> Reminder {
+  Reminder { round, named: guest(letter), picked_out: guest(letter) }
+}
+
+test "the latest point is recalled in a pause and at the question, and at no other time" {
+  var game = Game(:garden, 3)
+  game.start_music()
+  expect game.reminder(true) is none
+  for (round, letter) in [(0, "A"), (0, "D"), (2, "B"), (5, "C")] {
+    expect game.point(round, guest(letter))
+    expect game.reminder(true) == reminder_of(letter, round) and game.reminder(false) is none
+  }
+
+  expect not game.point(5, guest("J"))
+  game.stop_music()
+  expect not game.point(5, guest("A"))
+  expect game.reminder(each(true, false)) == reminder_of("C", 5)
+  expect game.answer(guest("A"))
+  expect game.reminder(true) is none
+}
+
+test "a point for an earlier round stands, but doesn't become the latest" {
+  var game = Game(:garden, 3)
+  game.start_music()
+  expect game.point(2, guest("B")) and game.point(1, guest("D"))
+  expect game.points == pointed("-DB") and game.reminder(true) == reminder_of("B", 2)
+}
+
+test "until the masks are off, a reminder picks nobody out, and gives only a name that was given" {
+  (way, named) = each<(Way, Guest?)>((:by_name, guest("F")), (:by_place, none))
+  var game = Game(each(Occasion.masquerade, :midnight), 0)
+  game.start_music()
+  expect game.point(1, guest("F"), way: way)
+  expect game.reminder(true) == Reminder { round: 1, named, picked_out: none }
+  game.stop_music()
+  expect game.reminder(true) == reminder_of("F", 1)
+}
+
 test "an early whisper fits a point that was right before it happened, and no other" {
   expect account_for("AC BD, AB, DE", "E", points: "C")
     == (

@@ -4,6 +4,11 @@ import ./party { Guest, Party }
 // The guest who was last pointed at in each round that has a point.
 pub type Points = Map<Int, Guest>
 
+// A point is made by a guest's initial, or by a click or a tap where she stands.
+pub type Way = by_name | by_place
+
+pub data Pointing { round: Int, guest: Guest, way: Way }
+
 // The first round after which the guest who was pointed at didn't have the secret.
 pub fn first_wrong(points: Points, party: Party) -> Int? {
   claim if result is some(round) {
