@@ -94,6 +94,13 @@ pub fn answer_garden_party(seed: Int, name: Str) -> BrowserTab {
   tab
 }
 
+pub fn place_of(tab: BrowserTab, selector: Str) -> (F64, F64) {
+  place = tab.attribute(css(selector), "transform") else panic("{selector} isn't drawn")
+  numbers = place.replace("translate(", "").replace(")", "").words().list()
+  [x, y] = numbers.filter_map(number => number.to_float()) else panic("{place} isn't a place")
+  (x, y)
+}
+
 // The guest who is drawn with a mark, such as ".secret", which is `height` above her feet.
 pub fn holder_of(tab: BrowserTab, mark: Str, height: F64 = 36.0) -> Text {
   if tab.count(css(mark)) == 0 { return "nobody" }

@@ -116,21 +116,25 @@ fn appearance(tab: BrowserTab) -> Text {
   "{tab.screen()} {counts.join(" ")} {receipt(tab)}"
 }
 
-fn seen_after_pressing(address: Str, initials: [Text], browser: Str) -> List<Text> {
+fn seen_after_pressing(address: Str, names: [Text], browser: Str) -> List<Text> {
   tab = open_tab(address, browser: browser)
   tab.set_frame_rate(4)
   tab.click("Start the music")
   var seen = List<Text>()
-  for initial in initials {
+  for name in names {
     wait(3600ms)
-    tab.press(initial)
+    tab.press(name[..1].lower_ascii())
     expect receipt(tab) == "Noted."
     seen.push(appearance(tab))
   }
 
   wait_for_silence(tab)
   wait(1s)
-  seen.push(appearance(tab))
+
+  // The reminder gives the player's own choice back to her, and may differ in nothing else.
+  recalled = "You last pointed at {names[names.size - 1]},"
+  expect detail(tab).starts_with(recalled)
+  seen.push(appearance(tab).replace(recalled, "You last pointed at her,"))
   tab.close()
   seen
 }
@@ -138,11 +142,11 @@ fn seen_after_pressing(address: Str, initials: [Text], browser: Str) -> List<Tex
 test "until the answer, right points and wrong ones leave the page looking the same" {
   set_time_limit(120s)
   garden = "/?party=garden&seed=3"
-  expect seen_after_pressing(garden, ["d", "f", "f", "b", "e"], "right")
-    == seen_after_pressing(garden, ["c", "c", "a", "d", "b"], "wrong")
+  expect seen_after_pressing(garden, ["Dev", "Felix", "Felix", "Basil", "Esme"], "right")
+    == seen_after_pressing(garden, ["Cleo", "Cleo", "Ada", "Dev", "Basil"], "wrong")
   masquerade = "/?party=masquerade&seed=0"
-  expect seen_after_pressing(masquerade, ["e"], "keeper")
-    == seen_after_pressing(masquerade, ["f"], "other")
+  expect seen_after_pressing(masquerade, ["Esme"], "keeper")
+    == seen_after_pressing(masquerade, ["Felix"], "other")
 }
 
 test "at a masked party an initial counts, but shows no ring and no name" {

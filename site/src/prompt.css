@@ -13,6 +13,8 @@ hgroup { flex: 1 1 20rem; margin: 0; outline: none }
 h2 { margin: 0; font-size: 1.5rem; line-height: 1.2 }
 hgroup p { margin: 0.25rem 0 0; color: var(--muted-foreground); font-size: 1rem }
 hgroup .repeat { color: var(--foreground); font-style: italic }
+#reminder { color: var(--foreground) }
+#reminder:empty { margin: 0 }
 strong, q, .right h2 { color: var(--gold) }
 q { font: italic 1.15rem var(--font-heading) }
 

@@ -73,6 +73,14 @@ view RepeatNotice() {
   }
 }
 
+// It's there even while it's empty, so that a screen reader notices it being filled. One that was
+// away at the time hears it from whatever has the focus, which is described by it.
+view ReminderLine() {
+  <p id="reminder" aria-live="polite" aria-atomic="true">
+    if session.reminder is some(reminder) { {words.remind(reminder)} }
+  </p>
+}
+
 view Dancing() {
   live round = session.cue?.round else 0
 
@@ -80,10 +88,11 @@ view Dancing() {
     <h2>
       if session.is_running { "Follow the secret…" } else { "The band is waiting." }
     </h2>
+    <ReminderLine/>
     <p>"Round {@round + 1} of {session.round_count}"</p>
   </hgroup>
   <div class="actions">
-    <button class.primary={not session.is_running} autofocus on.click={session.pause_or_resume()}>
+    <button class.primary={not session.is_running} aria-describedby="reminder" autofocus on.click={session.pause_or_resume()}>
       if session.is_running {
         <Icon name={icons.pause}/>"Pause"
       } else {
@@ -98,8 +107,9 @@ view Dancing() {
 
 // The heading takes the focus, so that a key that was meant for Pause doesn't name a guest.
 view Guessing() {
-  <hgroup id="situation" tabindex="-1" autofocus>
+  <hgroup id="situation" tabindex="-1" aria-describedby="reminder" autofocus>
     <h2>"The music has stopped. Who has the secret?"</h2>
+    <ReminderLine/>
     if @occasion.twist == :hindsight {
       <p>
         "It was handed to "

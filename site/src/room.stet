@@ -31,7 +31,7 @@ fn begin_touch(event: PointerEvent, figure: Figure?) {
 
 fn end_touch() {
   Touch { figure, time } = @touch.take() else return
-  session.point(figure.guest, time, figure.at)
+  session.point(figure.guest, :by_place, time, figure.at)
 }
 
 fn place_of(event: PointerEvent) -> Point {

@@ -7,6 +7,7 @@ import ./game { Game }
 import ./links
 import ./occasions { Occasion }
 import ./party { Guest }
+import ./points { Way }
 import ./scores { Scores }
 import ./slips { beliefs }
 import ./timing { Cue, bars_in, beat_at, cue_at, round_for_point, rounds_heard, start_of }
@@ -76,6 +77,8 @@ pub live false_keeper = if @believed[@heard].keeper == @keeper {
 pub data Receipt { number: Int, ring: Point? }
 
 pub var receipt: Receipt? = none
+
+pub live reminder = @game.reminder(not @is_running)
 
 fn new_seed() -> u32 { u32(Random.below(1_000_000_000)) }
 
@@ -168,12 +171,12 @@ pub fn replay_slips() {
 // A ring would show which mask the named guest is behind.
 pub fn name_guest(guest: Guest) {
   if not @game.takes_points() { return answer(guest) }
-  point(guest, @time, if @game.is_masked() { none } else { @figures[guest].at })
+  point(guest, :by_name, @time, if @game.is_masked() { none } else { @figures[guest].at })
 }
 
-pub fn point(guest: Guest, when: F64, ring: Point?) {
+pub fn point(guest: Guest, way: Way, when: F64, ring: Point?) {
   round = round_for_point(when, @round_count) else return
-  if @game.point(round, guest) { show_receipt(ring) }
+  if @game.point(round, guest, way: way) { show_receipt(ring) }
 }
 
 // This goes by the wall's clock and not the party's, so that it ends in a pause too.

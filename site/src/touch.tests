@@ -2,18 +2,11 @@
 import test_tabs { BrowserTab, css, open_blank_tab, wait }
 import ./player {
   FakeSpeakers, detail, garden_bar, has_stopped, heading, holder_of, name_guest, open_page,
-  start_pointing_party, wait_for_silence,
+  place_of, start_pointing_party, wait_for_silence,
 }
 import ./speakers { Speakers }
 
 with test_tabs, Speakers = FakeSpeakers {}
-
-fn place_of(tab: BrowserTab, selector: Str) -> (F64, F64) {
-  place = tab.attribute(css(selector), "transform") else panic("{selector} isn't drawn")
-  numbers = place.replace("translate(", "").replace(")", "").words().list()
-  [x, y] = numbers.filter_map(number => number.to_float()) else panic("{place} isn't a place")
-  (x, y)
-}
 
 // Guests are drawn from the back of the room to the front.
 fn feet_of(tab: BrowserTab, name: Str) -> (F64, F64) {

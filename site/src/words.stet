@@ -1,6 +1,6 @@
 // The sentences that tell a player what happened. Rounds are counted from 1 in them.
 import ./cast { name_of }
-import ./game { Outcome }
+import ./game { Outcome, Reminder }
 import ./occasions { Twist }
 import ./party { Guest, Party, Round, Whisper }
 import ./points { Points, first_wrong }
@@ -53,6 +53,11 @@ pub fn narrate(party: Party, round: Int) -> Text {
   }
 
   "{name} only listens to {name_of(whisper.speaker)}, and keeps the secret."
+}
+
+pub fn remind(reminder: Reminder) -> Text {
+  whom = reminder.named.map(name_of) else "a mask"
+  "You last pointed at {whom}, in round {reminder.round + 1}."
 }
 
 // What a screen reader is told in place of a point's mark.
