@@ -132,9 +132,11 @@ fn seen_after_pressing(address: Str, names: [Text], browser: Str) -> List<Text> 
   wait(1s)
 
   // The reminder gives the player's own choice back to her, and may differ in nothing else.
-  recalled = "You last pointed at {names[names.size - 1]},"
-  expect detail(tab).starts_with(recalled)
-  seen.push(appearance(tab).replace(recalled, "You last pointed at her,"))
+  last = names[names.size - 1]
+  (plate, line) = ("{last}\nThe music has stopped.", "You last pointed at {last},")
+  at_question = appearance(tab)
+  expect at_question.contains(plate) and at_question.contains(line)
+  seen.push(at_question.replace(plate, "(plate)").replace(line, "(line)"))
   tab.close()
   seen
 }

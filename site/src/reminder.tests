@@ -1,8 +1,8 @@
 // The reminder of the player's latest point, in a pause and at the question.
 import test_tabs { BrowserTab, css, wait }
 import ./player {
-  FakeSpeakers, detail, garden_bar, has_stopped, heading, name_guest, open_page, place_of,
-  start_pointing_party, wait_for_silence,
+  FakeSpeakers, detail, garden_bar, has_stopped, heading, holder_of, name_guest, open_page,
+  place_of, start_pointing_party, wait_for_silence,
 }
 import ./speakers { Speakers }
 
@@ -12,10 +12,13 @@ fn line(tab: BrowserTab) -> Text { tab.texts(css("#situation h2 + #reminder")).j
 
 fn expect_reminder(tab: BrowserTab, name: Str, round: Int) {
   expect line(tab) == "You last pointed at {name}, in round {round}."
+  expect tab.texts(css(".name-plate")) == [name]
+  expect holder_of(tab, ".name-plate", height: 0.0) == name
 }
 
 fn expect_no_reminder(tab: BrowserTab) {
   expect line(tab) == "" and not tab.screen().contains("last pointed")
+  expect tab.count(css(".name-plate")) == 0
 }
 
 const garden_round = garden_bar * 3
@@ -152,12 +155,15 @@ test "among masks, the reminder names only a guest whom the player named, until 
   esme = ".guest[transform='translate({x.to_fixed(1)} {(letter_y + 36.0).to_fixed(1)})'] .body"
   tab.click("Start the music")
   wait(3600ms)
-  tab.press("f")
   tab.press("p")
+  shapes = tab.count(css(".room *"))
+  tab.press("f")
   expect line(tab) == "You last pointed at Felix, in round 1."
+  expect tab.count(css(".room *")) == shapes
   tab.click(css(esme))
+  wait(1s)
   expect line(tab) == "You last pointed at a mask, in round 1."
-  expect tab.count(css(".name")) == 0
+  expect tab.count(css(".room *")) == shapes and tab.count(css(".name, .name-plate")) == 0
   tab.press("p")
   wait_for_silence(tab)
   expect_reminder(tab, "Esme", 1)

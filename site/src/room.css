@@ -16,7 +16,11 @@
   paint-order: stroke;
 }
 
-.tall .name { font-size: 21px }
+/* The plate has its own color, so that it stands out among the speech bubbles. */
+.name-plate rect { fill: #7df0ff; stroke: #2a1a26; stroke-width: 1.5 }
+.name-plate text { fill: #2a1a26; font: 700 18px var(--font-sans); text-anchor: middle }
+
+.tall .name, .tall .name-plate text { font-size: 21px }
 
 .marks { pointer-events: none }
 .target { fill: transparent }

@@ -67,6 +67,7 @@ pub view Room() {
     }
     // The marks go over everyone, so that no guest can hide one.
     <g class="marks">
+      if session.reminder?.picked_out is some(guest) { <NamePlate figure={session.figures[guest]}/> }
       if @game.shows_secret(session.time) { <Secret/> }
       if session.false_keeper is some(guest) {
         <g class="supposed-secret" transform={in_hands(session.figures[guest].at)}>
@@ -98,6 +99,14 @@ view PlacedGuest(figure: Figure) {
     <rect class="target" x="-56" y="-140" width="112" height="176" rx="24"/>
     <Person figure={figure} is_masked={@is_masked} time={session.time}/>
     if not @is_masked { <text class="name" y="27">{name_of(figure.guest)}</text> }
+  </g>
+}
+
+// This lies over a guest's own name, and is narrow enough to clear her partner's in a whisper.
+view NamePlate(figure: Figure) {
+  <g class="name-plate" transform={translation(figure.at)}>
+    <rect x="-34" y="5" width="68" height="30" rx="9"/>
+    <text y="27">{name_of(figure.guest)}</text>
   </g>
 }
 
