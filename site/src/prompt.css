@@ -35,4 +35,8 @@ q { font: italic 1.15rem var(--font-heading) }
   :global(.opening) .prompt { gap: 0.5rem; padding-block: 0.6rem }
   :global(.opening) h2 { font-size: 1.15rem }
   :global(.opening) hgroup p { font-size: 0.9rem; line-height: 1.3 }
+
+  /* The prompt closes up for the reminder, so that its buttons stay about where they were. */
+  .prompt.reminding { gap: 0.5rem; padding-top: 0.5rem }
+  .reminding hgroup p { margin-top: 0.1rem; font-size: 0.9rem; line-height: 1.2 }
 }

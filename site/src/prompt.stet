@@ -12,7 +12,7 @@ live slips = session.game.slips()
 live occasion = session.game.occasion
 
 pub view Prompt() {
-  <section class="prompt" aria-label="The game">
+  <section class="prompt" class.reminding={session.reminder is not none} aria-label="The game">
     match session.game.phase {
       :example => <Example/>
       :waiting => <Waiting/>

@@ -1,5 +1,5 @@
 // The reminder of the player's latest point, in a pause and at the question.
-import test_tabs { BrowserTab, css, wait }
+import test_tabs { BoundingBox, BrowserTab, css, open_blank_tab, wait }
 import ./player {
   FakeSpeakers, detail, garden_bar, has_stopped, heading, holder_of, name_guest, open_page,
   place_of, start_pointing_party, wait_for_silence,
@@ -167,4 +167,104 @@ test "among masks, the reminder names only a guest whom the player named, until 
   tab.press("p")
   wait_for_silence(tab)
   expect_reminder(tab, "Esme", 1)
+}
+
+fn is_in_sight(box: BoundingBox, width: Int, height: Int) -> Bool {
+  box.x >= 0.0
+    and box.x + box.width <= F64(width)
+    and box.y >= -1.0
+    and box.y + box.height <= F64(height)
+}
+
+// These are phones, upright and on their sides, and then windows on both sides of a change of
+// layout.
+const windows: List<(Int, Int)> = [
+  (360, 640), (320, 568), (375, 553), (390, 664), (412, 730), (568, 320), (844, 390), (640, 700),
+  (700, 500), (960, 560), (1280, 800),
+]
+
+fn start_on_touch_screen(address: Str, width: Int, height: Int) -> BrowserTab {
+  tab = open_blank_tab()
+  tab.add_touch_screen()
+  tab.resize(width, height)
+  tab.visit(address)
+  tab.set_frame_rate(5)
+  wait(500ms)
+  tab.tap("Start the music")
+  tab
+}
+
+fn pause_with_all_in_sight(tab: BrowserTab, width: Int, height: Int) {
+  room = tab.bounding_box(css(".room"))
+  tab.tap("Pause")
+  wait(1s)
+  expect tab.bounding_box(css(".room")) == room
+  for part in [css(".room"), css("#reminder"), "Carry on"] {
+    expect is_in_sight(tab.bounding_box(part), width, height)
+  }
+}
+
+test "a pause leaves the room as it was, with the reminder and Carry on in sight" {
+  set_time_limit(120s)
+  (width, height) = each(windows)
+  tab = start_on_touch_screen("/?party=garden&seed=3", width, height)
+  wait(garden_bar / 2 + garden_round)
+  tab.tap(css(".name", text: "Dev"))
+  pause_with_all_in_sight(tab, width, height)
+  expect_reminder(tab, "Dev", 1)
+}
+
+test "the longest reminder fits a phone too" {
+  set_time_limit(120s)
+  (width, height) = each((360, 640), (320, 568))
+  tab = start_on_touch_screen("/?party=midnight&seed=5", width, height)
+
+  // A Midnight Masque's bar lasts 789 ms, and this is the middle of round 12's whispers.
+  wait(789ms * 73 / 2)
+  tab.tap(css(".guest:nth-of-type(11) .body"))
+  pause_with_all_in_sight(tab, width, height)
+  expect line(tab) == "You last pointed at a mask, in round 12."
+}
+
+test "at a crowded ball, a plate holds its name, and is clear of the other names and the badges" {
+  set_time_limit(120s)
+  (width, height) = each((1280, 800), (360, 640))
+  tab = start_on_touch_screen("/?party=embassy&seed=2", width, height)
+  wait(3300ms)
+  tab.press("p")
+  wait(1s)
+  badges = tab.bounding_boxes(css(".room .bubble, .room .ear"))
+  names = tab.bounding_boxes(css(".name"))
+  expect badges.size == 8 and names.size == 10
+  for name in tab.texts(css(".name")) {
+    tab.press(name[..1].lower_ascii())
+    expect_reminder(tab, name, 1)
+    plate = tab.bounding_box(css(".name-plate rect"))
+    expect tab.bounding_box(css(".name-plate text")).width < plate.width
+    expect names.count(other => other.overlaps(plate)) == 1
+    expect not badges.any(badge => badge.overlaps(plate))
+  }
+}
+
+test "a press that's lifted after a later round's point, or after the music, changes no reminder" {
+  set_time_limit(120s)
+  tab = watch_until_round(1)
+  tab.hover(css(".name", text: "Cleo"))
+  tab.pointer_down()
+  wait(garden_round)
+  tab.press("f")
+  tab.press("p")
+  wait(1s)
+  tab.pointer_up()
+  expect tab.count(css(".ring")) == 1
+  expect_reminder(tab, "Felix", 2)
+  tab.press("p")
+  wait(garden_round * 4)
+  tab.hover(css(".name", text: "Ada"))
+  tab.pointer_down()
+  expect not has_stopped(tab)
+  wait_for_silence(tab)
+  tab.pointer_up()
+  expect has_stopped(tab) and tab.count(css(".ring")) == 0
+  expect_reminder(tab, "Felix", 2)
 }
