@@ -26,6 +26,12 @@ q { font: italic 1.15rem var(--font-heading) }
 .suspects button { flex: 1 1 3.6rem; flex-direction: column; gap: 0; max-width: 7rem; height: auto; padding: 0.25rem }
 .suspects :global(.portrait) { width: 2.75rem; height: 2.75rem }
 
+/* The reminder shares a line if it can, so that it doesn't push the buttons out of the window. */
+@media (min-width: 641px) {
+  .reminding hgroup { display: flex; flex-wrap: wrap; column-gap: 1rem }
+  .reminding h2 { width: 100% }
+}
+
 @media (max-width: 640px) {
   .prompt { padding: 0.9rem }
   h2 { font-size: 1.3rem }

@@ -268,3 +268,14 @@ test "a press that's lifted after a later round's point, or after the music, cha
   expect has_stopped(tab) and tab.count(css(".ring")) == 0
   expect_reminder(tab, "Felix", 2)
 }
+
+test "on a laptop, the question's buttons are still in sight under the reminder" {
+  set_time_limit(120s)
+  (width, height) = each((1280, 800), (1366, 660))
+  tab = watch_until_round(1)
+  tab.resize(width, height)
+  tab.press("d")
+  wait_for_silence(tab)
+  expect_reminder(tab, "Dev", 1)
+  expect is_in_sight(tab.bounding_box(css(".suspects")), width, height)
+}
