@@ -130,7 +130,9 @@ Any change to how parties are made up gives old links other whispers.
 | A mistake is blamed on one whisper only if misreading it leads to the player's answer. | Whatever is blamed really happened, fits every point and leads to that answer, and no fewer slips would do both. Nothing is blamed just if the answer is right, or if no slips do both (`blame.stet`, `game.stet`). Only the four kinds above count, and only one in a round. "Leads to" means rewriting the party with those slips and following the secret through it, and "fits" means the same for the rounds up to a point, by definitions that call none of the game's code (`retelling.stet`). | That the definitions are what the words above say: a second model tries every mix of slips at small parties. The sentences, the drawing and the choice between ties are tested too. |
 | The choice that's named is the first that no slips explain. | Some slips fit all the points before it, and none fit those and it too. The answer is named only if every point can be fitted. The rounds to watch again run from the point before it, or the start, to its own (`blame.stet`, `game.stet`). A winner's first wrong point is the one that's found (`points.stet`). | The sentences, the marks in the timeline, the captions, and that the button plays those rounds. |
 | The last point in a round stands. | A game starts with no points, and takes one only while the music plays or is paused, and never at The Morning After. A point replaces that round's and no other, the final round keeps none, and the verdict is judged by those that stand (`game.stet`). | Which round a moment belongs to, and which guest a click, a tap or an initial picks. |
-| Pointing tells you nothing. | Whether a point is taken doesn't depend on who has the secret, and it changes nothing in the game but the points, which no view can read until the answer (`game.stet`). | That right and wrong points leave the same words and the same number of shapes on the page, at a plain party and a masked one, and that an initial shows no ring among masks. |
+| Pointing tells you nothing. | Whether a point is taken doesn't depend on who has the secret, and it changes nothing in the game but the points and which is the latest. Until the answer, a view can read only the reminder, which doesn't depend on who has the secret either (`game.stet`). | That right and wrong points leave the same words and the same number of shapes on the page, apart from the name in the reminder, at a plain party and a masked one, and that an initial shows no ring among masks. |
+| The reminder is of your latest point in this game, and never answers for you. | A game starts with no latest point. Each point that's taken becomes it, unless a later round has one already, and one that's refused doesn't. There's a reminder just if there's such a point, and the game is asking or is told that the music is paused. It gives that point's round and, with no masks on, its guest. A point never answers (`game.stet`). | That the page knows when it's paused, the sentence, the plate, what's marked up for a screen reader, and that Enter answers nothing. That a pause leaves the room as it was, with the line and **Carry on** in sight, in 11 windows. |
+| The reminder takes no mask off. | In a pause at a masked party it picks nobody out, and names a guest just if the point was made by name (`game.stet`). | That an initial counts as by name and a click doesn't, and that the room gains no shape. |
 | **Watch the slips** shows every slip. | The rounds that are chosen run from the first slip, or the round before it if it's early, to the last, or the round after it if it's late (`game.stet`). | That the button plays those rounds. |
 | The secret is invisible, and there's one answer. | The game says to hide it from the first round until the answer, and beforehand too at the party from memory. Starting and stopping the music never take a game back. It takes an answer only while it's asking for one, and calls it a win just if it names the keeper (`game.stet`). | That the page does hide it at every occasion, that the masks stay on, that the question waits for the last round, and that nothing is replayed before the answer. |
 | Playing a party again never changes your score. | Recording a first answer adds one to that occasion's count, changes no other, and remembers the party. No party is forgotten, and recording one that's remembered changes nothing (`scores.stet`). | That the page records each answer under its own party, that this outlasts a reload and reaches a second tab, and that a repeat says so. |

@@ -234,7 +234,7 @@ pub fn Game.reminder(self, is_paused: Bool) -> Reminder? {
   }
 
   // It takes no mask off: no mask is singled out, and no name is told that she didn't give.
-  claim if result is some(reminder) and @is_masked() {
+  claim if result is some(reminder) and @occasion.twist == :masked and @phase is not :guessing {
     reminder.picked_out is none and (reminder.named is none or @latest_point?.way == :by_name)
   }
 

@@ -92,7 +92,12 @@ view Dancing() {
     <p>"Round {@round + 1} of {session.round_count}"</p>
   </hgroup>
   <div class="actions">
-    <button class.primary={not session.is_running} aria-describedby="reminder" autofocus on.click={session.pause_or_resume()}>
+    <button
+      class.primary={not session.is_running}
+      aria-describedby="reminder"
+      autofocus
+      on.click={session.pause_or_resume()}
+    >
       if session.is_running {
         <Icon name={icons.pause}/>"Pause"
       } else {

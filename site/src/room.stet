@@ -67,7 +67,9 @@ pub view Room() {
     }
     // The marks go over everyone, so that no guest can hide one.
     <g class="marks">
-      if session.reminder?.picked_out is some(guest) { <NamePlate figure={session.figures[guest]}/> }
+      if session.reminder?.picked_out is some(guest) {
+        <NamePlate figure={session.figures[guest]}/>
+      }
       if @game.shows_secret(session.time) { <Secret/> }
       if session.false_keeper is some(guest) {
         <g class="supposed-secret" transform={in_hands(session.figures[guest].at)}>
