@@ -122,36 +122,39 @@ Any change to how parties are made up gives old links other whispers.
 
 ## The rules, and how they're checked
 
+The proofs cover the game's rules, and stop where the page begins. What's drawn, the wording, the
+clock, saving, and what a click or a key is taken to mean are only tested. No proof shows that the
+page never panics.
+
 | Rule | Proved | Only tested |
 |-|-|-|
-| Exactly one guest holds the secret at every moment. | At the start and after each round, one guest at the party holds it and no other does. It moves just when its keeper speaks, and goes to her listener. The true chain and its trail list those keepers (`party.stet`, `trails.stet`). | That a replay draws one letter, in that guest's hands, and that the timeline draws that chain. |
-| Nobody is in two whispers at once. | No round has a guest in two whispers (`party.stet`). | That the parties which are made up fill every round, and that pairs stand clear of each other. |
-| The speaker and the listener are always visibly different. | As they come together, the speaker is given a moving pose and the listener isn't. While they whisper, their poses have different eyes, hands and badges (`poses.stet`). | That the bubble is the speaker's and the ear the listener's, and that those poses are drawn, on the right guests and facing the right way, with masks too. |
-| A mistake is blamed on one whisper only if misreading it leads to the player's answer. | Whatever is blamed really happened, fits every point and leads to that answer, and no fewer slips would do both. Nothing is blamed just if the answer is right, or if no slips do both (`blame.stet`, `game.stet`). Only the four kinds above count, and only one in a round. "Leads to" means rewriting the party with those slips and following the secret through it, and "fits" means the same for the rounds up to a point, by definitions that call none of the game's code (`retelling.stet`). | That the definitions are what the words above say: a second model tries every mix of slips at small parties. The sentences, the drawing and the choice between ties are tested too. |
-| The choice that's named is the first that no slips explain. | Some slips fit all the points before it, and none fit those and it too. The answer is named only if every point can be fitted. The rounds to watch again run from the point before it, or the start, to its own (`blame.stet`, `game.stet`). A winner's first wrong point is the one that's found (`points.stet`). | The sentences, the marks in the timeline, the captions, and that the button plays those rounds. |
-| The last point in a round stands. | A game starts with no points, and takes one only while the music plays or is paused, and never at The Morning After. A point replaces that round's and no other, the final round keeps none, and the verdict is judged by those that stand (`game.stet`). | Which round a moment belongs to, and which guest a click, a tap or an initial picks. |
-| Pointing tells you nothing. | Whether a point is taken doesn't depend on who has the secret, and it changes nothing in the game but the points and which is the latest. Until the answer, a view can read only the reminder, which doesn't depend on who has the secret either (`game.stet`). | That right and wrong points leave the same words and the same number of shapes on the page, apart from the name in the reminder, at a plain party and a masked one, and that an initial shows no ring among masks. |
-| The reminder is of your latest point in this game, and never answers for you. | A game starts with no latest point. Each point that's taken becomes it, unless a later round has one already, and one that's refused doesn't. There's a reminder just if there's such a point, and the game is asking or is told that the music is paused. It gives that point's round and, with no masks on, its guest. A point never answers (`game.stet`). | That the page knows when it's paused, the sentence, the plate, what's marked up for a screen reader, and that Enter answers nothing. That a pause leaves the room as it was, with the line and **Carry on** in sight, in 11 windows. |
-| The reminder takes no mask off. | In a pause at a masked party it picks nobody out, and names a guest just if the point was made by name (`game.stet`). | That an initial counts as by name and a click doesn't, and that the room gains no shape. |
-| **Watch the slips** shows every slip. | The rounds that are chosen run from the first slip, or the round before it if it's early, to the last, or the round after it if it's late (`game.stet`). | That the button plays those rounds. |
-| The secret is invisible, and there's one answer. | The game says to hide it from the first round until the answer, and beforehand too at the party from memory. Starting and stopping the music never take a game back. It takes an answer only while it's asking for one, and calls it a win just if it names the keeper (`game.stet`). | That the page does hide it at every occasion, that the masks stay on, that the question waits for the last round, and that nothing is replayed before the answer. |
-| Playing a party again never changes your score. | Recording a first answer adds one to that occasion's count, changes no other, and remembers the party. No party is forgotten, and recording one that's remembered changes nothing (`scores.stet`). | That the page records each answer under its own party, that this outlasts a reload and reaches a second tab, and that a repeat says so. |
-| Nobody's movements give the keeper away. | With the same whispers and seed, everyone is given the same place, path and pose at every moment, whoever has the secret (`game.stet`). | That the seed doesn't link the two: keepers wander as often as others, and favor no spot. That masked guests are drawn alike, and that a pass has no usual place in the list that a screen reader hears. |
-| You have to follow who approached whom, and in what order, from the first round. | Nothing. | Over 1,000 seeds of each occasion, each short cut above wins less often than its limit. |
-| A link opens the same party for everyone. | Nothing. | One party of each occasion is written out in a test, and a second browser sees the same whispers. |
-| No guest is hidden behind another. | Nothing. | At every hundredth of a bar, on both floors, everyone's feet are more than a head's width apart, and nobody jumps or leaves the floor. |
-| While guests whisper or stand waiting, no badge or tag covers a name, and no caption covers a badge. | Nothing. | In 20 Embassy Balls, played and replayed in four windows, and for one round in 69 windows from 320 by 480 and 568 by 320 up. The rows are far enough apart for a name and a badge, and a caption that outgrows the wall pushes the room down. |
-| No whisper happens out of sight. | Nothing. | In 64 windows, from 320 by 260 up, the whole room is in the window whenever the music or a replay starts or carries on. On four short phones, the page opens on it too, and in nine upright windows on its button as well, at every occasion. Turning a phone pauses the music, and moves no masked guest. |
+| Exactly one guest holds the secret at every moment. | One guest holds it at the start and after each round. It moves when its keeper speaks and at no other time, and goes to her listener. The true chain lists those keepers (`party.stet`, `trails.stet`). | That a replay draws one letter, in that guest's hands, and that the timeline draws that chain. |
+| Nobody is in two whispers at once. | No round has a guest in two whispers (`party.stet`). | That every round has its full number of whispers, and that pairs stand clear of each other. |
+| The speaker and the listener are always visibly different. | As they come together, the speaker has a walking pose and the listener doesn't. While they whisper, their poses have different eyes, hands and badges (`poses.stet`). | That the bubble is the speaker's and the ear the listener's, and that each pose is drawn on the right guest, with masks too. |
+| A mistake is blamed on one whisper only if misreading it leads to your answer. | The blamed whispers really happened. Misreading them fits all your points and leads to your answer, and no fewer slips would. A wrong answer is always blamed if any slips explain it, and a right one never is. Only the four kinds of slip count, and one in a round (`blame.stet`, `game.stet`). | The choice between ties. That the proof's own definition of a slip (`retelling.stet`) matches the words above: a second model tries every mix of slips at small parties. |
+| If no slips fit your points, the first that can't be fitted is named. | Some slips fit all the points before the named one, and none fit it as well. Your answer is named only if all your points can be fitted. The rounds to watch again run from the point before, or the start, to the named one. For a winner, the first wrong point is found (`blame.stet`, `game.stet`, `points.stet`). | The marks in the timeline, the captions, and that the button plays those rounds. |
+| The last point in a round stands. | A game starts with no points. It takes one only while the music plays or is paused, and never at The Morning After. A point replaces that round's and no other. The verdict uses those that stand, with your answer in place of the final round's (`game.stet`). | Which round a moment belongs to, and which guest a click, a tap or an initial picks. |
+| Pointing doesn't tell you whether you're right. | Who has the secret makes no difference to whether a point is taken, or to the reminder. A point changes nothing in the game but your points (`game.stet`). | That right and wrong points leave the same words and the same number of shapes on the page, apart from the name in the reminder. That an initial shows no ring among masks. |
+| The reminder is of your latest point in this game, and never answers for you. | Once you've pointed, there's a reminder in a pause and at the question, and at no other time. It gives the round of your latest point and, with no masks on, the guest. Taking a point never answers the question (`game.stet`). | Whether a click or an initial is taken as a point or as the answer. That the page knows when it's paused, and that Enter answers nothing. The line, the plate and what a screen reader is given. That a pause leaves the room as it was, with the line and **Carry on** in sight, in 11 windows. |
+| The reminder takes no mask off while the party is paused. | In a pause at a masked party it picks nobody out, and names a guest only if you pointed by name. At the question it names and picks out even a mask that you clicked (`game.stet`). | That an initial counts as by name and a click doesn't, and that nothing is added to the room. |
+| **Watch the slips** shows every slip. | The rounds to replay run from the first slip to the last. They start a round sooner if the first is early, and end a round later if the last is late (`game.stet`). | That the button plays those rounds. |
+| The secret is invisible, and you get one answer. | The game marks the secret as hidden from the first round until you answer, and from the very start at The Morning After. It takes one answer, only at the question, and you win if and only if you name the keeper (`game.stet`). | That the page does hide it at every occasion, that the masks stay on, that the question waits for the last round, and that nothing is replayed before the answer. That a press which outlasts the music isn't an answer, though at The Morning After it is one for now (see REVIEWS.md). |
+| Playing a party again never changes your score. | Recording a first answer counts it once, as a win or a loss, for that occasion alone. The party is added to those you've answered, none is dropped, and recording it again changes nothing (`scores.stet`). | That the page records each answer under its own party, that this outlasts a reload and reaches a second tab, and that a repeat says so. A browser that can't save forgets the answer at a reload. |
+| Nobody's movements give the keeper away. | With the same whispers and seed, everyone has the same place, path and pose at every moment, whoever has the secret (`game.stet`). | One seed picks both the keeper and the places, so tests check that keepers wander as often as others and favor no spot. Also that masked guests are drawn alike, and that a pass has no usual place in the list that a screen reader hears. |
 
-The proofs are about calls that return, and don't show that the page never panics. None is about what
-a view draws, and no rule above is enforced by a check as the page runs, except that making up a
-party panics if it draws a guest twice in a round, or one who isn't there. Tests check when the band
-plays, but not how it sounds. In a window that's under 320 high, a replay's caption can cover the
-badges over the back row.
+Nothing is proved of these rules.
 
-Paths are found by a search (`walks.stet`), which settles for its roomiest plan if it can't find a
-clear one. The test of that rule was also run once on seeds 0 to 19,999 of every occasion and floor,
-and passed.
+| Rule | How it's tested |
+|-|-|
+| You have to follow who approached whom, and in what order, from the first round. | Over 1,000 seeds of each occasion, each short cut in the table above wins less often than its limit. Others can win a little over half the time at the smallest parties. |
+| A link opens the same party for everyone. | One party of each occasion is written out in a test, and a second browser sees the same whispers. |
+| No guest is hidden behind another. | At every hundredth of a bar, on both floors, everyone's feet are more than a head's width apart, and nobody jumps or leaves the floor. The search for paths (`walks.stet`) settles for its roomiest plan if it can't find a clear one, so this was also run once on seeds 0 to 19,999 of every occasion and floor, and passed. |
+| While guests whisper or stand waiting, no badge or tag covers a name, and no caption covers a badge. | In 20 Embassy Balls, played and replayed in four windows, and for one round in 69 windows from 320 by 480 and 568 by 320 up. In a window that's under 320 high, a replay's caption can cover the badges over the back row. |
+| No whisper happens out of sight, unless you scroll away. | In 64 windows, from 320 by 260 up, the whole room is in the window whenever the music or a replay starts or carries on. The page opens on the room on four short phones, and on the room and its button in nine upright windows, at every occasion. Turning a phone pauses the music, and moves no masked guest. |
+
+No rule is enforced by a check as the page runs, except that making up a party panics if it draws a
+guest twice in a round, or one who isn't there. Tests check when the band plays, but not how it
+sounds.
 
 ## The code
 
