@@ -60,3 +60,54 @@ END
 - **Scores and links.** Two tabs at one party, full storage (the page says that it couldn't save),
   blocked storage, and the largest seed.
 - **Not tried:** a real phone, a screen reader, another browser, or the sound.
+
+## 2027-01-09, a second look, at e6af981
+
+No new bug, and five more questions for the owner. The code hasn't changed since the review above, so
+its bug and its questions are still open.
+
+### For the owner to decide
+
+1. **Should a point at the guest who does have the secret be called wrong?** The page says "tap
+   whoever has it". At `?party=garden&seed=3`, click Dev as he walks up to Felix in round 2, 6.9
+   seconds in, and answer Esme. The verdict is "You lost it on the way: in round 2 you pointed at
+   Dev, and Felix had it.", though the replay shows the letter in Dev's hands at that moment. This
+   follows the README's rule for a round's points. But it holds for a third of every round with a
+   pass, from halfway through the approach until the letter crosses, and the page never says so.
+2. **Should a challenge be so easy to lose?** A friend who opens `?party=garden&seed=3` sees Garden
+   Party highlighted under "Your invitations". If she clicks it to accept, she silently gets another
+   Garden Party, and the link is gone from the address and the history. The sender can lose it too:
+   a party that she chose isn't in her address, so a reload after **Challenge a friend** drops it.
+3. **Should turning a phone bring a replay back into sight?** It only does so while the music plays.
+   At `?party=garden&seed=3` in 390 by 844, answer Basil, choose **Replay**, and turn to 844 by 390.
+   The replay goes on with the room's last 44 pixels below the window. Dev's pass to Felix shows as
+   two heads and their badges, with no names and no letter. The example's room is cut off as well.
+4. **Should a notice be allowed to cover a whisper?** If the browser won't copy the link, the notice
+   that gives it stays up when the music starts. At `?party=embassy&seed=20` in 640 by 360, it hides
+   both guests of round 1's pass, Hugo to Esme. The notice of a failed save stays into the next
+   party too, and covers part of the front row at 844 by 390. Both can be dismissed.
+5. **Does the opening screen have to fit large text?** With the browser's font at 24 pixels,
+   `?party=embassy&seed=3` in 360 by 640 opens with **Start the music** below the window, and the
+   page is 409 wide. README.md promises the button at that size, and doesn't mention fonts.
+
+### What else was tried, with nothing found
+
+All of it was on the release build in Chromium. `stet release` passed its 196 tests.
+
+- **Hosting and history.** Challenge links from a site in a subfolder, and from `index.html`, with a
+  tracking parameter and a fragment. Leaving in mid-party and coming Back finds it paused, with its
+  reminder.
+- **The sound,** measured at the page's output. It doesn't clip, starts no note in a pause, and plays
+  the same notes after a right point and a wrong one. Muting outlasts a reload, and can be undone
+  in mid-party.
+- **Keys.** Caps Lock, a letter from another layout, and Ctrl or Command with an initial.
+- **Touch.** Double taps on an answer and on a round of the timeline, and a finger held on Pause
+  while an answer's button appears under it.
+- **Windows.** In 11 small ones, the question doesn't move the room at the Midnight Masque or The
+  Morning After, and the question and the verdict are in sight. Also turning a tablet, and forced
+  colors.
+- **Damaged scores.** The game goes on, and the unreadable text is kept under another key.
+- **About 2,000 random steps** of keys, clicks, replays and resizes, with 17 answers. There was no
+  panic, the secret never showed during a live whisper or at the question, no mask had a name, and
+  each answer was scored once.
+- **Not tried:** a real phone, a screen reader, another browser, or listening to the sound.
