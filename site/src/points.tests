@@ -78,6 +78,85 @@ test "early in an approach a point is the last round's, and late in it the new r
   expect detail(tab).ends_with("in round {round} you pointed at Ada, and Felix had it.")
 }
 
+// Starts the pointing party, and presses each key so many quarters of a bar into round 2. Its
+// approach takes the first four, and its whisper the next four.
+fn press_in_round_2(presses: [(Int, Text)]) -> BrowserTab {
+  tab = start_pointing_party()
+  wait(garden_bar * 5)
+  tab.set_frame_rate(20)
+  var waited = 0
+  for (quarters, key) in presses {
+    wait(garden_bar * (quarters - waited) / 4)
+    waited = quarters
+    tab.press(key)
+    expect receipt(tab) == "Noted."
+  }
+
+  tab.set_frame_rate(5)
+  tab
+}
+
+fn finish(tab: BrowserTab, answer: Str) {
+  wait_for_silence(tab)
+  name_guest(tab, answer)
+}
+
+fn reminder(tab: BrowserTab) -> Text { tab.texts(css("#reminder")).join("") }
+
+// What the timeline says of each point, after its round's number.
+fn judged_points(tab: BrowserTab) -> List<Text> {
+  List.filled_by(6, index => index + 1).filter_map(round => {
+    said = try tab.name_of(css(".band:nth-of-type({round})")).cut_text("You pointed at ").1
+    "{round}: {said}"
+  })
+}
+
+test "a point at the keeper as she goes to pass it on is left out of the verdict and the replay" {
+  set_time_limit(120s)
+  tab = press_in_round_2([(each(3, 5), "d")])
+  answer = each("Esme", "Basil")
+  finish(tab, answer)
+  if answer == "Esme" {
+    expect heading(tab) == "Yes, Esme has it!" and tab.texts(css(".lapse")) == []
+  } else {
+    expect detail(tab) == without_points
+  }
+
+  expect judged_points(tab) == [] and tab.count(css(".timeline .point")) == 0
+  tab.click(css(".band:nth-of-type(2)"))
+  expect tab.texts(css(".caption p")) == ["Round 2. Dev passes the secret to Felix."]
+}
+
+test "a point at a speaker counts before she's halfway there, and once she's halfway through" {
+  early = press_in_round_2([(1, "d")])
+  finish(early, "Esme")
+  expect judged_points(early) == ["1: Dev, which was right."] and early.texts(css(".lapse")) == []
+  late = press_in_round_2([(7, "d")])
+  finish(late, "Esme")
+  expect late.texts(css(".lapse"))
+    == ["You lost it on the way: in round 2 you pointed at Dev, and Felix had it."]
+}
+
+test "a point that's left out is recalled, but doesn't replace the one before it" {
+  (key, judged, lapse) = each<(Text, Text, Text)>(
+    ("f", "2: Felix, which was right.", ""),
+    (
+      "a",
+      "2: Ada, which was wrong. Felix had it.",
+      "You lost it on the way: in round 2 you pointed at Ada, and Felix had it.",
+    ),
+  )
+  tab = press_in_round_2([(3, key), (5, "c")])
+  tab.press("p")
+  expect reminder(tab) == "You last pointed at Cleo, in round 2."
+  tab.press("p")
+  wait_for_silence(tab)
+  expect reminder(tab) == "You last pointed at Cleo, in round 2."
+  name_guest(tab, "Esme")
+  expect heading(tab) == "Yes, Esme has it!" and tab.texts(css(".lapse")).join("") == lapse
+  expect judged_points(tab) == [judged] and tab.count(css(".timeline .point")) == 1
+}
+
 test "a ring stays where she stood, and is gone within a second, in a pause too" {
   tab = start_pointing_party()
   wait(garden_bar * 11 / 4)
@@ -149,6 +228,24 @@ test "until the answer, right points and wrong ones leave the page looking the s
   masquerade = "/?party=masquerade&seed=0"
   expect seen_after_pressing(masquerade, ["Esme"], "keeper")
     == seen_after_pressing(masquerade, ["Felix"], "other")
+}
+
+test "among masks, an initial doesn't tell whether its guest is on her way to whisper" {
+  seen = ["Basil", "Felix"].map(name => {
+    tab = open_page("/?party=masquerade&seed=0")
+    tab.set_frame_rate(20)
+    tab.click("Start the music")
+
+    // A Masquerade's bar lasts 1,034 ms. Basil speaks in round 2, and Felix is in no whisper.
+    wait(1034ms * 23 / 4)
+    tab.press("p")
+    tab.press(name[..1].lower_ascii())
+    expect tab.count(css(".walking")) == 2 and tab.count(css(".ring")) == 0
+    expect receipt(tab) == "Noted." and reminder(tab) == "You last pointed at {name}, in round 2."
+    appearance(tab).replace("pointed at {name}", "pointed at her")
+  })
+
+  expect seen[0] == seen[1]
 }
 
 test "at a masked party an initial counts, but shows no ring and no name" {

@@ -88,6 +88,21 @@ test "a guest who walks out from under a finger or a mouse is the one who's poin
     == "One slip fits your points. Perhaps you missed Basil’s whisper to Esme in round 5."
 }
 
+test "a click on a speaker is left out if it came down as she walked over, whenever it's lifted" {
+  set_time_limit(120s)
+  tab = start_pointing_party()
+  wait(garden_bar * 6)
+  (x, y) = feet_of(tab, "Dev")
+  tab.point_at(css(".room"), x, y - 55.0)
+  tab.pointer_down()
+  wait(garden_bar)
+  tab.pointer_up()
+  expect place_of(tab, ".ring") == (x, y)
+  wait_for_silence(tab)
+  name_guest(tab, "Esme")
+  expect tab.texts(css(".lapse")) == [] and tab.count(css(".timeline .point")) == 0
+}
+
 test "a touch that turns into a scroll isn't a point, and nor is a right click" {
   tab = open_blank_tab()
   tab.add_touch_screen()
