@@ -9,6 +9,7 @@ import ./points { Pointing, Points, Way }
 import ./retelling { beliefs_follow_the_retelling, can_fit, explains, leads_to }
 import ./scene { Staging }
 import ./slips { Slip, no_slip_no_mistake }
+import ./timing { round_for_point, rounds_heard }
 
 pub type Verdict =
   | right
@@ -180,38 +181,44 @@ pub fn Game.stop_music(edit self) {
 
 pub fn Game.takes_points(self) -> Bool { @phase is :dancing and @occasion.twist != :hindsight }
 
-// Notes whom the player is following, and returns whether the point was taken.
-pub fn Game.point(edit self, round: Int, guest: Guest, way: Way = :by_place) -> Bool {
+// Notes whom the player was following at this time, and returns whether the point was taken.
+pub fn Game.point(edit self, time: F64, guest: Guest, way: Way = :by_place) -> Bool {
+  spec its_round = round_for_point(time, (old @party).rounds.size)
+
   // Pointing tells her nothing, since neither of these depends on who has the secret.
   claim result
     == (@phase is :dancing
       and @occasion.twist != :hindsight
-      and 0 <= round < @party.rounds.size
+      and its_round is not none
       and guest < @party.guest_count)
   claim identical(self, Game { ..old self, points: @points, latest_point: @latest_point })
 
   // The last point in a round stands, and no other round's is touched.
-  claim every other: Int {
-    @points.get(other)
-      == if result and other == round and round < @party.rounds.size - 1 {
+  claim every round: Int {
+    @points.get(round)
+      == if result and its_round == round and round < @party.rounds.size - 1 {
         some(guest)
       } else {
-        (old @points).get(other)
+        (old @points).get(round)
       }
   }
 
-  // A press counts for the moment at which it came down, so it can arrive after a later point.
-  spec is_overtaken = old @latest_point is some(latest) and latest.round > round
-  claim @latest_point
-    == if result and not is_overtaken {
-      some(Pointing { round, guest, way })
-    } else {
-      old @latest_point
+  // Pointing at whoever has the secret at that moment never adds a wrong point.
+  claim if guest == @party.keeper_after(rounds_heard(time, @party.rounds.size)) {
+    every round, pointed in @points {
+      (old @points).get(round) == pointed or pointed == @party.keeper_after(round + 1)
     }
-
-  if not (@takes_points() and 0 <= round < @party.rounds.size and guest < @party.guest_count) {
-    return false
   }
+
+  // A press counts for the moment at which it came down, so it can arrive after a later point.
+  claim if result and its_round is some(round) and round >= (old @latest_point?.round else 0) {
+    @latest_point == Pointing { round, guest, way }
+  } else {
+    @latest_point == old @latest_point
+  }
+
+  round = round_for_point(time, @party.rounds.size) else return false
+  if not @takes_points() or guest >= @party.guest_count { return false }
 
   // Her answer will replace one in the final round.
   if round < @party.rounds.size - 1 { @points[round] = guest }

@@ -28,10 +28,13 @@ test "a verdict says how many slips it would take" {
   expect judge(party, guest("E")) is :unexplained
 }
 
+// A time, in bars, at which a round's guests are parting.
+fn after_whispers(round: Int) -> F64 { F64(round) * 3.0 + 2.5 }
+
 fn played(party: Party, points: Points, answer: Guest) -> Game {
   var game = Game.at(party, :garden, 0)
   game.start_music()
-  for round, guest in points { expect game.point(round, guest) }
+  for round, guest in points { expect game.point(after_whispers(round), guest) }
   game.stop_music()
   expect game.answer(answer)
   game
@@ -75,13 +78,13 @@ test "if a late slip would do as well as an early one, the late one is told" {
 test "a point is taken only while the music plays, and never at a party from memory" {
   occasion = each(Occasion.all)
   var game = Game(occasion, 1)
-  expect not game.point(0, guest("A"))
+  expect not game.point(after_whispers(0), guest("A"))
   game.start_music()
-  expect game.point(1, guest("B")) == (occasion != :morning)
+  expect game.point(after_whispers(1), guest("B")) == (occasion != :morning)
   game.stop_music()
-  expect not game.point(2, guest("C"))
+  expect not game.point(after_whispers(2), guest("C"))
   expect game.answer(guest("A"))
-  expect not game.point(2, guest("C"))
+  expect not game.point(after_whispers(2), guest("C"))
   expect game.outcome()?.points == pointed(if occasion == :morning { "" } else { "-B" })
 }
 
@@ -89,7 +92,7 @@ test "the last point in a round stands, and the answer replaces the final round'
   var game = Game(:garden, 3)
   game.start_music()
   for (round, letter) in [(0, "A"), (0, "D"), (4, "B"), (5, "C")] {
-    expect game.point(round, guest(letter))
+    expect game.point(after_whispers(round), guest(letter))
   }
 
   game.stop_music()
@@ -106,13 +109,13 @@ test "the latest point is recalled in a pause and at the question, and at no oth
   game.start_music()
   expect game.reminder(true) is none
   for (round, letter) in [(0, "A"), (0, "D"), (2, "B"), (5, "C")] {
-    expect game.point(round, guest(letter))
+    expect game.point(after_whispers(round), guest(letter))
     expect game.reminder(true) == reminder_of(letter, round) and game.reminder(false) is none
   }
 
-  expect not game.point(5, guest("J"))
+  expect not game.point(after_whispers(5), guest("J"))
   game.stop_music()
-  expect not game.point(5, guest("A"))
+  expect not game.point(after_whispers(5), guest("A"))
   expect game.reminder(each(true, false)) == reminder_of("C", 5)
   expect game.answer(guest("A"))
   expect game.reminder(true) is none
@@ -121,7 +124,7 @@ test "the latest point is recalled in a pause and at the question, and at no oth
 test "a point for an earlier round stands, but doesn't become the latest" {
   var game = Game(:garden, 3)
   game.start_music()
-  expect game.point(2, guest("B")) and game.point(1, guest("D"))
+  expect game.point(after_whispers(2), guest("B")) and game.point(after_whispers(1), guest("D"))
   expect game.points == pointed("-DB") and game.reminder(true) == reminder_of("B", 2)
 }
 
@@ -129,7 +132,7 @@ test "until the masks are off, a reminder picks nobody out, and gives only a nam
   (way, named) = each<(Way, Guest?)>((:by_name, guest("F")), (:by_place, none))
   var game = Game(each(Occasion.masquerade, :midnight), 0)
   game.start_music()
-  expect game.point(1, guest("F"), way: way)
+  expect game.point(after_whispers(1), guest("F"), way: way)
   expect game.reminder(true) == Reminder { round: 1, named, picked_out: none }
   game.stop_music()
   expect game.reminder(true) == reminder_of("F", 1)

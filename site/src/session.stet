@@ -10,7 +10,7 @@ import ./party { Guest }
 import ./points { Way }
 import ./scores { Scores }
 import ./slips { beliefs }
-import ./timing { Cue, bars_in, beat_at, cue_at, round_for_point, rounds_heard, start_of }
+import ./timing { Cue, bars_in, beat_at, cue_at, rounds_heard, start_of }
 
 // The music plays for two bars before the first round, while the secret fades from sight.
 const opening = -2.0
@@ -175,8 +175,7 @@ pub fn name_guest(guest: Guest) {
 }
 
 pub fn point(guest: Guest, way: Way, when: F64, ring: Point?) {
-  round = round_for_point(when, @round_count) else return
-  if @game.point(round, guest, way: way) { show_receipt(ring) }
+  if @game.point(when, guest, way: way) { show_receipt(ring) }
 }
 
 // This goes by the wall's clock and not the party's, so that it ends in a pause too.

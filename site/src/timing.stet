@@ -5,6 +5,7 @@ import math { pi }
 pub type Act = approaching | whispering | parting
 
 const bars_per_round = 3.0
+const half_bars_per_round = 6
 const beats_per_bar = 3.0
 
 // `progress` goes from 0 to 1 during the act.
@@ -21,16 +22,26 @@ pub fn cue_at(time: F64, round_count: Int) -> Cue? {
   Cue { round: bar / 3, act: Act.all[bar % 3], progress: time - time.floor() }
 }
 
+// The secret and the points both move on halfway through an act, so they go by this one count.
+fn half_bars_over(time: F64, round_count: Size) -> Int {
+  (time * 2.0).floor().to_int_clamped(0, round_count * half_bars_per_round)
+}
+
 // How many rounds' whispers have been heard. The secret changes hands halfway through one.
 pub fn rounds_heard(time: F64, round_count: Size) -> Int {
   claim 0 <= result <= round_count
 
-  (time / bars_per_round).round().to_int_clamped(0, round_count)
+  (half_bars_over(time, round_count) + 3) / half_bars_per_round
 }
 
 // A round's points run from halfway through its speakers' approach to halfway through the next's.
-pub fn round_for_point(time: F64, round_count: Int) -> Int? {
-  cue_at(time - 0.5, round_count)?.round
+pub fn round_for_point(time: F64, round_count: Size) -> Int? {
+  claim if result is some(round) {
+    0 <= round < round_count and round <= rounds_heard(time, round_count) <= round + 1
+  }
+
+  half_bars = half_bars_over(time, round_count)
+  if half_bars == 0 { none } else { (half_bars - 1) / half_bars_per_round }
 }
 
 pub fn bars_in(milliseconds: F64, beats_a_minute: F64) -> F64 {
@@ -46,3 +57,5 @@ pub fn eased(share: F64) -> F64 { (1.0 - (pi * share.clamp(0.0, 1.0)).cos()) / 2
 
 expect [-2.0, 0.49, 0.5, 3.49, 3.5, 6.0].map(time => round_for_point(time, 2))
   == [none, none, some(0), some(0), some(1), some(1)]
+
+expect [-2.0, 1.49, 1.5, 4.49, 4.5, 6.0].map(time => rounds_heard(time, 2)) == [0, 0, 1, 1, 2, 2]
