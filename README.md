@@ -57,6 +57,9 @@ Morning After has none. Each game starts with no points, and they never change a
 - A round's points run from halfway through its speakers' approach to halfway through the next
   round's. Any before round 1's are ignored, with no ring. The last in a round stands, and your answer
   replaces any in the final round.
+- A point at any of a round's speakers, from halfway through the approach until halfway through the
+  whisper, is **left out** of the verdict, the timeline and the replays, and replaces no point there.
+  Until you answer, it's noted and recalled like any other.
 - A click or a tap counts for the guest and the moment at which it came down, once it's lifted. One
   that just misses goes to the nearest guest. A scroll isn't a point, and a press that outlasts the
   music isn't an answer.
@@ -91,6 +94,9 @@ that guest's name is on a plate in the room.
 
 ## Limits
 
+- The page can't tell whether a point at a speaker, before her whisper is half over, means before the
+  whisper or after it. So it's left out, whether it was right or wrong, and the reminder can give a
+  point that the timeline doesn't have.
 - A click or an initial that begins after the music stops is the answer, even if it was meant as a
   last point.
 - If an early whisper is blamed, the supposed trail takes it in the round before, so it can differ
@@ -133,7 +139,8 @@ page never panics.
 | The speaker and the listener are always visibly different. | As they come together, the speaker has a walking pose and the listener doesn't. While they whisper, their poses have different eyes, hands and badges (`poses.stet`). | That the bubble is the speaker's and the ear the listener's, and that each pose is drawn on the right guest, with masks too. |
 | A mistake is blamed on one whisper only if misreading it leads to your answer. | The blamed whispers really happened. Misreading them fits all your points and leads to your answer, and no fewer slips would. A wrong answer is always blamed if any slips explain it, and a right one never is. Only the four kinds of slip count, and one in a round (`blame.stet`, `game.stet`). | The choice between ties. That the proof's own definition of a slip (`retelling.stet`) matches the words above: a second model tries every mix of slips at small parties. |
 | If no slips fit your points, the first that can't be fitted is named. | Some slips fit all the points before the named one, and none fit it as well. Your answer is named only if all your points can be fitted. The rounds to watch again run from the point before, or the start, to the named one. For a winner, the first wrong point is found (`blame.stet`, `game.stet`, `points.stet`). | The marks in the timeline, the captions, and that the button plays those rounds. |
-| The last point in a round stands. | A game starts with no points. It takes one only while the music plays or is paused, and never at The Morning After. A point replaces that round's and no other. The verdict uses those that stand, with your answer in place of the final round's (`game.stet`). | Which round a moment belongs to, and which guest a click, a tap or an initial picks. |
+| The last point in a round stands. | A game starts with no points. It takes one only while the music plays or is paused, and never at The Morning After. Unless it's left out, a point replaces that round's and no other. The verdict uses those that stand, with your answer in place of the final round's (`game.stet`). | Which round a moment belongs to, just which points are left out, and which guest a click, a tap or an initial picks. |
+| A point at the guest who has the secret at that moment is never called wrong. | Such a point is either left out, or is at the guest who has the secret after its round. A winner is only told that she lost it for a point at someone else (`game.stet`, `timing.stet`, `points.stet`). | That a press counts for the moment at which it came down, that the secret changes hands halfway through a whisper, and what the verdict, the timeline and the replays say of a point. |
 | Pointing doesn't tell you whether you're right. | Who has the secret makes no difference to whether a point is taken, or to the reminder. A point changes nothing in the game but your points (`game.stet`). | That right and wrong points leave the same words and the same number of shapes on the page, apart from the name in the reminder. That an initial shows no ring among masks. |
 | The reminder is of your latest point in this game, and never answers for you. | Once you've pointed, there's a reminder in a pause and at the question, and at no other time. It gives the round of your latest point and, with no masks on, the guest. Taking a point never answers the question (`game.stet`). | Whether a click or an initial is taken as a point or as the answer. That the page knows when it's paused, and that Enter answers nothing. The line, the plate and what a screen reader is given. That a pause leaves the room as it was, with the line and **Carry on** in sight, in 11 windows. |
 | The reminder takes no mask off while the party is paused. | In a pause at a masked party it picks nobody out, and names a guest only if you pointed by name. At the question it names and picks out even a mask that you clicked (`game.stet`). | That an initial counts as by name and a click doesn't, and that nothing is added to the room. |

@@ -50,10 +50,12 @@ pub type Game {
   claim if @phase is :example | :waiting or @occasion.twist == :hindsight {
     @points.is_empty() and @latest_point is none
   }
-  // The latest point is one that stands, or is in the final round, and no later round has one.
+  // The latest point stands, is left out or is in the final round, and no later round has one.
   claim if @latest_point is some(latest) {
     latest.guest < @party.guest_count
-      and (latest.round == @party.rounds.size - 1 or @points.get(latest.round) == latest.guest)
+      and (@points.get(latest.round) == latest.guest
+        or latest.is_left_out
+        or latest.round == @party.rounds.size - 1)
   }
   claim every round, _ in @points { @latest_point is some(latest) and round <= latest.round }
 
@@ -181,9 +183,17 @@ pub fn Game.stop_music(edit self) {
 
 pub fn Game.takes_points(self) -> Bool { @phase is :dancing and @occasion.twist != :hindsight }
 
+// Until a whisper is half over, a point at its speaker could mean before it or after it.
+fn is_ambiguous(party: Party, time: F64, guest: Guest) -> Bool {
+  round = round_for_point(time, party.rounds.size) else return false
+  rounds_heard(time, party.rounds.size) == round
+    and party.rounds[round].whispers.any(whisper => whisper.speaker == guest)
+}
+
 // Notes whom the player was following at this time, and returns whether the point was taken.
 pub fn Game.point(edit self, time: F64, guest: Guest, way: Way = :by_place) -> Bool {
   spec its_round = round_for_point(time, (old @party).rounds.size)
+  spec is_judged = not is_ambiguous(old @party, time, guest)
 
   // Pointing tells her nothing, since neither of these depends on who has the secret.
   claim result
@@ -193,10 +203,10 @@ pub fn Game.point(edit self, time: F64, guest: Guest, way: Way = :by_place) -> B
       and guest < @party.guest_count)
   claim identical(self, Game { ..old self, points: @points, latest_point: @latest_point })
 
-  // The last point in a round stands, and no other round's is touched.
+  // The last point in a round stands unless it's left out, and no other round's is touched.
   claim every round: Int {
     @points.get(round)
-      == if result and its_round == round and round < @party.rounds.size - 1 {
+      == if result and is_judged and its_round == round and round < @party.rounds.size - 1 {
         some(guest)
       } else {
         (old @points).get(round)
@@ -212,17 +222,21 @@ pub fn Game.point(edit self, time: F64, guest: Guest, way: Way = :by_place) -> B
 
   // A press counts for the moment at which it came down, so it can arrive after a later point.
   claim if result and its_round is some(round) and round >= (old @latest_point?.round else 0) {
-    @latest_point == Pointing { round, guest, way }
+    @latest_point == Pointing { round, guest, way, is_left_out: not is_judged }
   } else {
     @latest_point == old @latest_point
   }
 
   round = round_for_point(time, @party.rounds.size) else return false
   if not @takes_points() or guest >= @party.guest_count { return false }
+  is_left_out = is_ambiguous(@party, time, guest)
 
   // Her answer will replace one in the final round.
-  if round < @party.rounds.size - 1 { @points[round] = guest }
-  if round >= (@latest_point?.round else 0) { @latest_point = Pointing { round, guest, way } }
+  if not is_left_out and round < @party.rounds.size - 1 { @points[round] = guest }
+  if round >= (@latest_point?.round else 0) {
+    @latest_point = Pointing { round, guest, way, is_left_out }
+  }
+
   true
 }
 
@@ -245,15 +259,17 @@ pub fn Game.reminder(self, is_paused: Bool) -> Reminder? {
     reminder.picked_out is none and (reminder.named is none or @latest_point?.way == :by_name)
   }
 
-  // She isn't reminded of one guest, and then judged as if she'd last pointed at another.
+  // She isn't reminded of one guest, and then judged as if she'd last pointed at another, unless
+  // the point that's recalled was left out.
   claim if result is some(reminder) and reminder.named is some(named) {
     every round, guest in @points {
-      round < reminder.round or (round == reminder.round and guest == named)
+      round < reminder.round
+        or (round == reminder.round and (guest == named or @latest_point?.is_left_out == true))
     }
   }
 
   if not (@phase is :guessing or (@phase is :dancing and is_paused)) { return none }
-  Pointing { round, guest, way } = try @latest_point
+  Pointing { round, guest, way, .. } = try @latest_point
   if not @is_masked() { return Reminder { round, named: guest, picked_out: guest } }
   Reminder { round, named: if way == :by_name { guest } else { none }, picked_out: none }
 }

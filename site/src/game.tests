@@ -100,6 +100,27 @@ test "the last point in a round stands, and the answer replaces the final round'
   expect game.outcome()?.points == pointed("D---B")
 }
 
+test "a point is left out just when it's at a speaker, from mid-approach until mid-whisper" {
+  var game = Game.at(scripted(5, "AB CD, BC, CA"), :garden, 0)
+  game.start_music()
+  (time, round, left_out) = each<(F64, Int, Text)>(
+    (0.5, 0, "AC"),
+    (1.0, 0, "AC"),
+    (1.499, 0, "AC"),
+    (1.5, 0, ""),
+    (3.499, 0, ""),
+    (3.5, 1, "B"),
+    (4.499, 1, "B"),
+    (4.5, 1, ""),
+    (6.499, 1, ""),
+  )
+  letter = each("A", "B", "C", "D")
+  expect game.point(time, guest("E")) and game.point(time, guest(letter))
+  expect game.points.size == 1
+  expect game.points.get(round) == guest(if left_out.contains(letter) { "E" } else { letter })
+  expect game.reminder(true) == reminder_of(letter, round)
+}
+
 fn reminder_of(letter: Str, round: Int) -> Reminder {
   Reminder { round, named: guest(letter), picked_out: guest(letter) }
 }

@@ -139,10 +139,11 @@ pub fn start_pointing_party() -> BrowserTab {
 // A Garden Party's bar. The music starts with two, and each round has three.
 pub const garden_bar = 1200ms
 
-// Plays it to the verdict. With "AD,,F", it presses A and D as round 1 whispers, and F in round 3.
+// Plays it to the verdict. With "AD,,F", it presses A and D in round 1, and F in round 3, each in the
+// second half of the whispers.
 pub fn point_and_answer(initials: Str, name: Str) -> BrowserTab {
   tab = start_pointing_party()
-  wait(garden_bar / 2)
+  wait(garden_bar * 5 / 6)
   for pressed in initials.split(',') {
     wait(garden_bar * 3)
     expect tab.count(css(".speaking")) == 2

@@ -7,7 +7,8 @@ pub type Points = Map<Int, Guest>
 // A point is made by a guest's initial, or by a click or a tap where she stands.
 pub type Way = by_name | by_place
 
-pub data Pointing { round: Int, guest: Guest, way: Way }
+// A point that's left out is recalled until the player answers, and is never judged.
+pub data Pointing { round: Int, guest: Guest, way: Way, is_left_out: Bool }
 
 // The first round after which the guest who was pointed at didn't have the secret.
 pub fn first_wrong(points: Points, party: Party) -> Int? {

@@ -23,10 +23,10 @@ fn expect_no_reminder(tab: BrowserTab) {
 
 const garden_round = garden_bar * 3
 
-// Starts the pointing party, and waits for the middle of a round's whispers, counting from 1.
+// Starts the pointing party, and waits for the second half of a round's whispers, counting from 1.
 fn watch_until_round(round: Int) -> BrowserTab {
   tab = start_pointing_party()
-  wait(garden_bar / 2 + garden_round * round)
+  wait(garden_bar * 5 / 6 + garden_round * round)
   expect tab.count(css(".speaking")) == 2
   tab
 }

@@ -28,7 +28,7 @@ test "in a pair, a click on either guest, or just beside her, points at her" {
   tab = open_page("/?party=garden&seed=3")
   tab.resize(width, height)
   tab.click("Start the music")
-  wait(garden_bar * 13 / 2)
+  wait(garden_bar * 41 / 6)
   tab.press("p")
   (dev, felix) = (feet_of(tab, "Dev"), feet_of(tab, "Felix"))
   expect (dev.0 - felix.0).abs() == 66.0
