@@ -58,6 +58,14 @@ test "a choice that no slips fit is named, and watched from the point before it"
   expect rounds_replayed(tab) == rounds
 }
 
+test "a right point that can't be fitted after a wrong one isn't called wrong" {
+  tab = point_and_answer("E,F", "Basil")
+  expect detail(tab)
+    == "No slips explain your choosing Felix in round 2. That point was right, but an earlier one wasn’t. Perhaps you had your eye on the wrong guest before then."
+  tab.click("Watch it again")
+  expect rounds_replayed(tab) == "1 2"
+}
+
 test "a right answer wins whatever the points were, and names the first wrong one" {
   tab = point_and_answer("AD,D", "Esme")
   expect heading(tab) == "Yes, Esme has it!" and tab.texts(css(".score")) == ["1 of 1 right"]
