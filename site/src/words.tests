@@ -1,5 +1,5 @@
 import ./game { judge }
-import ./scripts { guest, pointed, scripted }
+import ./scripts { FewGuests, guest, improvised, pointed, scripted }
 
 test "every slip that's blamed is described, in the order of the rounds" {
   verdict = judge(scripted(5, "BA, CB, DC"), guest("D"))
@@ -25,4 +25,25 @@ test "a winner is told of her first wrong point, and of none if all were right" 
   expect lapse(pointed("BAA"), party)
     == "You lost it on the way: in round 2 you pointed at Ada, and Cleo had it."
   expect lapse(pointed("B-D"), party) is none and lapse(pointed(""), party) is none
+}
+
+test "a verdict that names a point says that it was right, just when its guest had the secret" (
+  rounds: List<List<(FewGuests, FewGuests)>>,
+  first_guest: FewGuests,
+  later_guest: FewGuests?,
+  answer: FewGuests,
+  twist: Twist,
+) {
+  party = improvised((rounds + [[], [], [], []])[..4])
+  for round in 1..=2 {
+    var points = Points()
+    points[0] = first_guest
+    points[round] = later_guest else party.keeper_after(round + 1)
+    verdict = judge(party, answer, points: points)
+    said = explanation(Outcome { answer, points, verdict }, twist)
+    is_named = said.contains("your choosing {name_of(points[round])} in round {round + 1}.")
+    is_right = points[round] == party.keeper_after(round + 1)
+    expect said.contains("That point was right") == (is_named and is_right)
+    if said.contains("an earlier one wasn’t") { expect first_guest != party.keeper_after(1) }
+  }
 }
