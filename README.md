@@ -72,7 +72,8 @@ Morning After has none. Each game starts with no points, and they never change a
 - A wrong answer is blamed on the fewest slips that fit every point and lead to it, with ties as above.
 - If there are none, nothing is blamed. The page takes the points in order, with the answer as the
   final round's, and names the first that can't be fitted along with those before it. **Watch it
-  again** replays from the previous point's round, or round 1, through that one.
+  again** replays from the previous point's round, or round 1, through that one. If the named point
+  was right, the page says so, and that an earlier one wasn't.
 - A right answer wins and blames nothing, but the page names the first wrong point, if there was one.
 - The timeline marks each point as right or wrong, and its round's replay says whom you pointed at.
 

@@ -47,7 +47,7 @@ fn account_for(script: Str, answer: Str, points: Str = "") -> (Text, Text, Text)
   (first, last) =
     game.rounds_with_slips() else game.rounds_to_misfit() else panic("there's nothing to watch")
   (
-    words.explanation(outcome, :plain),
+    words.explanation(outcome, game.party, :plain),
     words.chain(keepers_on(trail(game.party, game.slips()))),
     "{first + 1} to {last + 1}",
   )

@@ -145,7 +145,7 @@ view Over(outcome: Outcome) {
       if words.lapse(outcome.points, @party) is some(lapse) { <p class="lapse">{lapse}</p> }
     } else {
       <h2>"Not {name_of(outcome.answer)}. {keeper} has it."</h2>
-      <p>{words.explanation(outcome, @occasion.twist)}</p>
+      <p>{words.explanation(outcome, @party, @occasion.twist)}</p>
     }
     <RepeatNotice/>
   </hgroup>

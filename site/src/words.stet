@@ -66,7 +66,7 @@ pub fn judge_point(guest: Guest, keeper: Guest) -> Text {
   "You pointed at {name_of(guest)}, which was wrong. {name_of(keeper)} had it."
 }
 
-pub fn explanation(outcome: Outcome, twist: Twist) -> Text {
+pub fn explanation(outcome: Outcome, party: Party, twist: Twist) -> Text {
   answer = name_of(outcome.answer)
   has_points = not outcome.points.is_empty()
   finding = match outcome.verdict {
@@ -83,6 +83,11 @@ pub fn explanation(outcome: Outcome, twist: Twist) -> Text {
     :misfit(_, _) if twist == :masked => "mixed up two masks"
     :misfit(_, _) | :unexplained => "had your eye on the wrong guest"
     else => outcome.verdict.slips().map(describe_slip).join(", then ")
+  }
+
+  // A right point is a misfit if no slips lead back to it from a wrong one.
+  if outcome.verdict is :misfit(round, guest) and guest == party.keeper_after(round + 1) {
+    return "{finding} That point was right, but an earlier one wasn’t. Perhaps you {guess} before then."
   }
 
   "{finding} Perhaps you {guess}."

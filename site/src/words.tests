@@ -1,9 +1,12 @@
 import ./game { judge }
-import ./scripts { FewGuests, guest, improvised, pointed, scripted }
+import ./host
+import ./occasions { Occasion }
+import ./scripts { guest, letter, pointed, scripted }
 
 test "every slip that's blamed is described, in the order of the rounds" {
-  verdict = judge(scripted(5, "BA, CB, DC"), guest("D"))
-  expect explanation(Outcome { answer: guest("D"), points: Points(), verdict }, :plain)
+  party = scripted(5, "BA, CB, DC")
+  verdict = judge(party, guest("D"))
+  expect explanation(Outcome { answer: guest("D"), points: Points(), verdict }, party, :plain)
     == "No single slip leads to Dev, but 3 would. Perhaps you read Basil’s whisper to Ada in round 1 backwards, then read Cleo’s whisper to Basil in round 2 backwards, then read Dev’s whisper to Cleo in round 3 backwards."
 }
 
@@ -11,7 +14,11 @@ test "masks are only suspected of a point that can't be fitted, and not of an an
   party = scripted(5, "AB, BC")
   said = ["", "B"].map(letters => {
     (answer, points) = (guest("E"), pointed(letters))
-    explanation(Outcome { answer, points, verdict: judge(party, answer, points: points) }, :masked)
+    explanation(
+      Outcome { answer, points, verdict: judge(party, answer, points: points) },
+      party,
+      :masked,
+    )
   })
 
   expect said == [
@@ -27,23 +34,27 @@ test "a winner is told of her first wrong point, and of none if all were right" 
   expect lapse(pointed("B-D"), party) is none and lapse(pointed(""), party) is none
 }
 
-test "a verdict that names a point says that it was right, just when its guest had the secret" (
-  rounds: List<List<(FewGuests, FewGuests)>>,
-  first_guest: FewGuests,
-  later_guest: FewGuests?,
-  answer: FewGuests,
-  twist: Twist,
-) {
-  party = improvised((rounds + [[], [], [], []])[..4])
-  for round in 1..=2 {
-    var points = Points()
-    points[0] = first_guest
-    points[round] = later_guest else party.keeper_after(round + 1)
-    verdict = judge(party, answer, points: points)
-    said = explanation(Outcome { answer, points, verdict }, twist)
-    is_named = said.contains("your choosing {name_of(points[round])} in round {round + 1}.")
-    is_right = points[round] == party.keeper_after(round + 1)
-    expect said.contains("That point was right") == (is_named and is_right)
-    if said.contains("an earlier one wasn’t") { expect first_guest != party.keeper_after(1) }
+test "a verdict that names a point says that it was right, just when its guest had the secret" {
+  occasion = each(Occasion.tea, :garden, :masquerade)
+  party = host.arrange(occasion, each<u32>(0, 1, 2))
+  answer = (party.last_keeper() + 1) % party.guest_count
+  var right_ones_named = 0
+  for round in 1..party.rounds.size - 1 {
+    for earlier in party.guests() {
+      for later in party.guests() {
+        points = pointed("{"-".repeat(round - 1)}{letter(earlier)}{letter(later)}")
+        verdict = judge(party, answer, points: points)
+        said = explanation(Outcome { answer, points, verdict }, party, occasion.twist)
+        is_named = said.contains("your choosing {name_of(later)} in round {round + 1}.")
+        is_right = later == party.keeper_after(round + 1)
+        expect said.contains("That point was right") == (is_named and is_right)
+        if is_named and is_right {
+          expect earlier != party.keeper_after(round)
+          right_ones_named += 1
+        }
+      }
+    }
   }
+
+  expect right_ones_named > 0
 }
