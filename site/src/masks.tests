@@ -1,0 +1,85 @@
+// Pointing at a mask mustn't tell the player who was behind it, even once the masks are off.
+import test_tabs { BrowserTab, css, open_blank_tab, wait }
+import ./player { FakeSpeakers, has_stopped, heading, name_guest, place_of, wait_for_silence }
+import ./speakers { Speakers }
+
+with test_tabs, Speakers = FakeSpeakers {}
+
+// Esme starts with the secret, and Cleo ends with it.
+fn open_masquerade(browser: Str = "tab") -> BrowserTab {
+  tab = open_blank_tab(browser: browser)
+  tab.add_touch_screen()
+  tab.visit("/?party=masquerade&seed=0")
+  tab.set_frame_rate(5)
+  tab
+}
+
+// The music starts with two bars, and each of the eight rounds has three.
+const masquerade_bar = 1034ms
+
+// Guests are drawn from the back of the room to the front.
+fn mask(index: Int) -> Text { ".room > g:nth-of-type({index + 2})" }
+
+// Where these two come in round 1.
+const esme = 3
+const felix = 6
+
+// All that's shown, or given to a screen reader.
+fn question(tab: BrowserTab) -> List<Text> {
+  counts = ["*", "[class]", "[style]", ".name-plate"].map(part => "{tab.count(css(part))}")
+  [tab.screen()] + tab.texts(css("[role=status], [aria-live]")) + counts
+}
+
+test "a mask that was clicked is still a mask at the question, and counts for whoever she is" {
+  set_time_limit(120s)
+  seen = [("Esme", esme, "right."), ("Felix", felix, "wrong. Esme had it.")].map(
+    ((name, index, judged)) => {
+      tab = open_masquerade(browser: name)
+      tab.click("Start the music")
+      wait(masquerade_bar * 7 / 2)
+      tab.click(css("{mask(index)} .body"))
+      wait_for_silence(tab)
+      expect tab.texts(css("#reminder")) == ["You last pointed at a mask, in round 1."]
+      expect tab.count(css(".name-plate")) == 0
+      at_question = question(tab)
+      name_guest(tab, "Cleo")
+      expect heading(tab) == "Yes, Cleo has it!"
+      expect tab.name_of(css(".band:nth-of-type(1)")).ends_with("at {name}, which was {judged}")
+      tab.close()
+      at_question
+    }
+  )
+
+  expect seen[0] == seen[1]
+}
+
+test "a guest who was pointed at by her initial is named and picked out at the question" {
+  tab = open_masquerade()
+  tab.click("Start the music")
+  wait(masquerade_bar * 7 / 2)
+  tab.press("e")
+  wait_for_silence(tab)
+  expect tab.texts(css("#reminder")) == ["You last pointed at Esme, in round 1."]
+  expect tab.texts(css(".name-plate")) == ["Esme"]
+}
+
+test "the light that a tap leaves on a mask doesn't follow her to the question" {
+  tab = open_masquerade()
+  tab.tap("Start the music")
+  wait(masquerade_bar * 7 / 2)
+  tab.tap(css("{mask(esme)} .body"))
+  expect tab.count(css(".guest:hover")) == 1
+  wait_for_silence(tab)
+  expect tab.texts(css(".guest:hover .name")) == []
+}
+
+test "the ring of a last-moment tap goes as the masks come off" {
+  tab = open_masquerade()
+  tab.tap("Start the music")
+  wait(masquerade_bar * 26 - 100ms)
+  tab.tap(css("{mask(0)} .body"))
+  expect tab.count(css(".ring")) == 1 and not has_stopped(tab)
+  wait(600ms)
+  expect has_stopped(tab) and tab.texts(css(".receipt")) == ["Noted."]
+  expect tab.count(css(".ring")) == 0
+}
