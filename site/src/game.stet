@@ -259,6 +259,11 @@ pub fn Game.reminder(self, is_paused: Bool) -> Reminder? {
     reminder.picked_out is none and (reminder.named is none or @latest_point?.way == :by_name)
   }
 
+  // Nor does it follow a mask for her: one that she clicked stays a mask, even at the question.
+  claim if result is some(reminder) and @occasion.twist == :masked {
+    @latest_point?.way == :by_name or (reminder.named is none and reminder.picked_out is none)
+  }
+
   // She isn't reminded of one guest, and then judged as if she'd last pointed at another, unless
   // the point that's recalled was left out.
   claim if result is some(reminder) and reminder.named is some(named) {

@@ -1,18 +1,23 @@
 // Pointing at a mask mustn't tell the player who was behind it, even once the masks are off.
 import test_tabs { BrowserTab, css, open_blank_tab, wait }
-import ./player { FakeSpeakers, has_stopped, heading, name_guest, place_of, wait_for_silence }
+import ./occasions { Occasion }
+import ./player {
+  FakeSpeakers, has_stopped, heading, music_length, name_guest, place_of, wait_for_silence,
+}
 import ./speakers { Speakers }
 
 with test_tabs, Speakers = FakeSpeakers {}
 
-// Esme starts with the secret, and Cleo ends with it.
-fn open_masquerade(browser: Str = "tab") -> BrowserTab {
+fn open_on_touch_screen(address: Str, browser: Str = "tab") -> BrowserTab {
   tab = open_blank_tab(browser: browser)
   tab.add_touch_screen()
-  tab.visit("/?party=masquerade&seed=0")
+  tab.visit(address)
   tab.set_frame_rate(5)
   tab
 }
+
+// Esme starts with the secret, and Cleo ends with it.
+const masquerade = "/?party=masquerade&seed=0"
 
 // The music starts with two bars, and each of the eight rounds has three.
 const masquerade_bar = 1034ms
@@ -34,7 +39,7 @@ test "a mask that was clicked is still a mask at the question, and counts for wh
   set_time_limit(120s)
   seen = [("Esme", esme, "right."), ("Felix", felix, "wrong. Esme had it.")].map(
     ((name, index, judged)) => {
-      tab = open_masquerade(browser: name)
+      tab = open_on_touch_screen(masquerade, browser: name)
       tab.click("Start the music")
       wait(masquerade_bar * 7 / 2)
       tab.click(css("{mask(index)} .body"))
@@ -54,7 +59,7 @@ test "a mask that was clicked is still a mask at the question, and counts for wh
 }
 
 test "a guest who was pointed at by her initial is named and picked out at the question" {
-  tab = open_masquerade()
+  tab = open_on_touch_screen(masquerade)
   tab.click("Start the music")
   wait(masquerade_bar * 7 / 2)
   tab.press("e")
@@ -64,7 +69,7 @@ test "a guest who was pointed at by her initial is named and picked out at the q
 }
 
 test "the light that a tap leaves on a mask doesn't follow her to the question" {
-  tab = open_masquerade()
+  tab = open_on_touch_screen(masquerade)
   tab.tap("Start the music")
   wait(masquerade_bar * 7 / 2)
   tab.tap(css("{mask(esme)} .body"))
@@ -74,7 +79,7 @@ test "the light that a tap leaves on a mask doesn't follow her to the question" 
 }
 
 test "the ring of a last-moment tap goes as the masks come off" {
-  tab = open_masquerade()
+  tab = open_on_touch_screen(masquerade)
   tab.tap("Start the music")
   wait(masquerade_bar * 26 - 100ms)
   tab.tap(css("{mask(0)} .body"))
@@ -82,4 +87,24 @@ test "the ring of a last-moment tap goes as the masks come off" {
   wait(600ms)
   expect has_stopped(tab) and tab.texts(css(".receipt")) == ["Noted."]
   expect tab.count(css(".ring")) == 0
+}
+
+test "whichever mask is tapped, and whenever, the question is the same and picks nobody out" {
+  set_time_limit(120s)
+  occasion = each(Occasion.all.filter(occasion => occasion.twist == :masked))
+  moment = each(music_length(occasion) / 2, music_length(occasion) - 100ms)
+  seen = [0, occasion.guest_count - 1].map(index => {
+    tab = open_on_touch_screen("/?party={occasion.name}&seed=1", browser: "phone {index}")
+    tab.tap("Start the music")
+    wait(moment)
+    tab.tap(css("{mask(index)} .body"))
+    expect tab.count(css(".ring")) == 1 and not has_stopped(tab)
+    wait(music_length(occasion) - moment + 500ms)
+    expect has_stopped(tab) and tab.count(css(".name-plate, .ring, .guest:hover")) == 0
+    at_question = question(tab)
+    tab.close()
+    at_question
+  })
+
+  expect seen[0] == seen[1]
 }

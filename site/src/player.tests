@@ -1,5 +1,6 @@
 // What a player does and sees, for the page tests. These know nothing but what the page shows.
 import test_tabs { BrowserTab, becomes_true, css, open_tab, wait }
+import ./occasions { Occasion }
 import ./speakers { Speakers }
 import ./waltz { Note }
 
@@ -31,6 +32,11 @@ pub fn heading(tab: BrowserTab) -> Text { tab.texts(css("#situation h2")).join("
 pub fn detail(tab: BrowserTab) -> Text { tab.texts(css("#situation p")).join("") }
 
 pub fn has_stopped(tab: BrowserTab) -> Bool { heading(tab).starts_with("The music has stopped") }
+
+// The music starts with two bars, each round has three, and a bar has three beats.
+pub fn music_length(occasion: Occasion) -> Duration {
+  1m * 3 * (2 + 3 * occasion.round_count) / (occasion.tempo.to_int() else panic("it has no tempo"))
+}
 
 pub fn wait_for_silence(tab: BrowserTab) { expect becomes_true(60s, () => has_stopped(tab)) }
 
@@ -139,8 +145,8 @@ pub fn start_pointing_party() -> BrowserTab {
 // A Garden Party's bar. The music starts with two, and each round has three.
 pub const garden_bar = 1200ms
 
-// Plays it to the verdict. With "AD,,F", it presses A and D in round 1, and F in round 3, each in the
-// second half of the whispers.
+// Plays it to the verdict. With "AD,,F", it presses A and D in round 1, and F in round 3, each in
+// the second half of the whispers.
 pub fn point_and_answer(initials: Str, name: Str) -> BrowserTab {
   tab = start_pointing_party()
   wait(garden_bar * 5 / 6)
