@@ -90,7 +90,8 @@ that guest's name is on a plate in the room.
 - It goes when the music carries on, and when you answer. The example and replays have none.
 - **It takes no mask off.** In a pause at a masked party nobody is picked out, and the line names a
   guest only if you pressed her initial. After a click or a tap it's "You last pointed at a mask, in
-  round 2." At the question the masks are off, so she's named and picked out as at any party.
+  round 2." That stays so at the question, where nobody is picked out and no ring is left. A guest
+  whose initial you pressed is named and picked out there.
 - On a phone, a pause with a reminder keeps the room's size, and **Carry on** in sight.
 
 ## Limits
@@ -143,8 +144,8 @@ page never panics.
 | The last point in a round stands. | A game starts with no points. It takes one only while the music plays or is paused, and never at The Morning After. Unless it's left out, a point replaces that round's and no other. The verdict uses those that stand, with your answer in place of the final round's (`game.stet`). | Which round a moment belongs to, just which points are left out, and which guest a click, a tap or an initial picks. |
 | A point at the guest who has the secret at that moment is never called wrong. | Such a point is either left out, or is at the guest who has the secret after its round. A winner is only told that she lost it for a point at someone else (`game.stet`, `timing.stet`, `points.stet`). | That a press counts for the moment at which it came down, that the secret changes hands halfway through a whisper, and what the verdict, the timeline and the replays say of a point. |
 | Pointing doesn't tell you whether you're right. | Who has the secret makes no difference to whether a point is taken, or to the reminder. A point changes nothing in the game but your points (`game.stet`). | That right and wrong points leave the same words and the same number of shapes on the page, apart from the name in the reminder. That an initial shows no ring among masks. |
-| The reminder is of your latest point in this game, and never answers for you. | Once you've pointed, there's a reminder in a pause and at the question, and at no other time. It gives the round of your latest point and, with no masks on, the guest. Taking a point never answers the question (`game.stet`). | Whether a click or an initial is taken as a point or as the answer. That the page knows when it's paused, and that Enter answers nothing. The line, the plate and what a screen reader is given. That a pause leaves the room as it was, with the line and **Carry on** in sight, in 11 windows. |
-| The reminder takes no mask off while the party is paused. | In a pause at a masked party it picks nobody out, and names a guest only if you pointed by name. At the question it names and picks out even a mask that you clicked (`game.stet`). | That an initial counts as by name and a click doesn't, and that nothing is added to the room. |
+| The reminder is of your latest point in this game, and never answers for you. | Once you've pointed, there's a reminder in a pause and at the question, and at no other time. It gives the round of your latest point and, unless you clicked a mask, the guest. Taking a point never answers the question (`game.stet`). | Whether a click or an initial is taken as a point or as the answer. That the page knows when it's paused, and that Enter answers nothing. The line, the plate and what a screen reader is given. That a pause leaves the room as it was, with the line and **Carry on** in sight, in 11 windows. |
+| The reminder takes no mask off, and follows none for you. | At a masked party, if you pointed by place, it names nobody and picks nobody out, in a pause or at the question. If you pointed by name, it names her, and picks her out only at the question (`game.stet`). | That an initial counts as by name and a click doesn't, and that a pause adds nothing to the room. That the question is the same whichever mask you tapped, with no ring or highlight left on her. |
 | **Watch the slips** shows every slip. | The rounds to replay run from the first slip to the last. They start a round sooner if the first is early, and end a round later if the last is late (`game.stet`). | That the button plays those rounds. |
 | The secret is invisible, and you get one answer. | The game marks the secret as hidden from the first round until you answer, and from the very start at The Morning After. It takes one answer, only at the question, and you win if and only if you name the keeper (`game.stet`). | That the page does hide it at every occasion, that the masks stay on, that the question waits for the last round, and that nothing is replayed before the answer. That a press which outlasts the music isn't an answer, though at The Morning After it is one for now (see REVIEWS.md). |
 | Playing a party again never changes your score. | Recording a first answer counts it once, as a win or a loss, for that occasion alone. The party is added to those you've answered, none is dropped, and recording it again changes nothing (`scores.stet`). | That the page records each answer under its own party, that this outlasts a reload and reaches a second tab, and that a repeat says so. A browser that can't save forgets the answer at a reload. |

@@ -247,16 +247,16 @@ pub fn Game.reminder(self, is_paused: Bool) -> Reminder? {
   // It's the player's own point and no more, so it doesn't depend on who has the secret.
   claim if result is some(reminder) and @latest_point is some(latest) {
     reminder.round == latest.round
-      and if @occasion.twist == :masked and @phase is :dancing {
-        reminder.named == if latest.way == :by_name { some(latest.guest) } else { none }
-      } else {
-        reminder.named == latest.guest and reminder.picked_out == latest.guest
+      and if @occasion.twist != :masked or latest.way == :by_name {
+        reminder.named == latest.guest
+          and (reminder.picked_out == latest.guest
+            or (@occasion.twist == :masked and @phase is :dancing))
       }
   }
 
-  // It takes no mask off: no mask is singled out, and no name is told that she didn't give.
+  // It takes no mask off: no mask is singled out, even one that she pointed at by name.
   claim if result is some(reminder) and @occasion.twist == :masked and @phase is not :guessing {
-    reminder.picked_out is none and (reminder.named is none or @latest_point?.way == :by_name)
+    reminder.picked_out is none
   }
 
   // Nor does it follow a mask for her: one that she clicked stays a mask, even at the question.
@@ -275,8 +275,8 @@ pub fn Game.reminder(self, is_paused: Bool) -> Reminder? {
 
   if not (@phase is :guessing or (@phase is :dancing and is_paused)) { return none }
   Pointing { round, guest, way, .. } = try @latest_point
-  if not @is_masked() { return Reminder { round, named: guest, picked_out: guest } }
-  Reminder { round, named: if way == :by_name { guest } else { none }, picked_out: none }
+  named = if @occasion.twist == :masked and way == :by_place { none } else { some(guest) }
+  Reminder { round, named, picked_out: if @is_masked() { none } else { named } }
 }
 
 // The player gets one answer, and only once the music has stopped. Returns whether it was taken.

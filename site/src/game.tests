@@ -149,14 +149,14 @@ test "a point for an earlier round stands, but doesn't become the latest" {
   expect game.points == pointed("-DB") and game.reminder(true) == reminder_of("B", 2)
 }
 
-test "until the masks are off, a reminder picks nobody out, and gives only a name that was given" {
+test "among masks, a reminder gives only a name that was given, and picks her out once they're off" {
   (way, named) = each<(Way, Guest?)>((:by_name, guest("F")), (:by_place, none))
   var game = Game(each(Occasion.masquerade, :midnight), 0)
   game.start_music()
   expect game.point(after_whispers(1), guest("F"), way: way)
   expect game.reminder(true) == Reminder { round: 1, named, picked_out: none }
   game.stop_music()
-  expect game.reminder(true) == reminder_of("F", 1)
+  expect game.reminder(true) == Reminder { round: 1, named, picked_out: named }
 }
 
 test "an early whisper fits a point that was right before it happened, and no other" {

@@ -1,9 +1,7 @@
 // Pointing at a mask mustn't tell the player who was behind it, even once the masks are off.
 import test_tabs { BrowserTab, css, open_blank_tab, wait }
 import ./occasions { Occasion }
-import ./player {
-  FakeSpeakers, has_stopped, heading, music_length, name_guest, place_of, wait_for_silence,
-}
+import ./player { FakeSpeakers, has_stopped, heading, music_length, name_guest, wait_for_silence }
 import ./speakers { Speakers }
 
 with test_tabs, Speakers = FakeSpeakers {}
@@ -59,6 +57,7 @@ test "a mask that was clicked is still a mask at the question, and counts for wh
 }
 
 test "a guest who was pointed at by her initial is named and picked out at the question" {
+  set_time_limit(120s)
   tab = open_on_touch_screen(masquerade)
   tab.click("Start the music")
   wait(masquerade_bar * 7 / 2)
@@ -69,6 +68,7 @@ test "a guest who was pointed at by her initial is named and picked out at the q
 }
 
 test "the light that a tap leaves on a mask doesn't follow her to the question" {
+  set_time_limit(120s)
   tab = open_on_touch_screen(masquerade)
   tab.tap("Start the music")
   wait(masquerade_bar * 7 / 2)
@@ -79,6 +79,7 @@ test "the light that a tap leaves on a mask doesn't follow her to the question" 
 }
 
 test "the ring of a last-moment tap goes as the masks come off" {
+  set_time_limit(120s)
   tab = open_on_touch_screen(masquerade)
   tab.tap("Start the music")
   wait(masquerade_bar * 26 - 100ms)

@@ -146,7 +146,7 @@ test "a screen reader hears the reminder as it appears, and from whatever has th
   expect tab.is_focused(css("#situation[aria-describedby=reminder]"))
 }
 
-test "among masks, the reminder names only a guest whom the player named, until they come off" {
+test "among masks, the reminder names only a guest whom the player named" {
   set_time_limit(120s)
   tab = open_page("/?party=masquerade&seed=0")
 
@@ -166,7 +166,8 @@ test "among masks, the reminder names only a guest whom the player named, until 
   expect tab.count(css(".room *")) == shapes and tab.count(css(".name, .name-plate")) == 0
   tab.press("p")
   wait_for_silence(tab)
-  expect_reminder(tab, "Esme", 1)
+  expect line(tab) == "You last pointed at a mask, in round 1."
+  expect tab.count(css(".name-plate")) == 0
 }
 
 fn is_in_sight(box: BoundingBox, width: Int, height: Int) -> Bool {

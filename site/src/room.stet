@@ -61,8 +61,9 @@ pub view Room() {
     if session.receipt is some(receipt) and receipt.ring is some(feet) {
       <Ring key={receipt.number} feet={feet}/>
     }
-    // Those at the back are drawn first.
-    for figure in session.figures.sorted_by(figure => figure.at.y) {
+    // Those at the back are drawn first. A touch screen leaves :hover on whatever was tapped, so a
+    // guest gets a new element as her mask comes off.
+    for figure in session.figures.sorted_by(figure => figure.at.y) key (figure.guest, @is_masked) {
       <PlacedGuest figure={figure}/>
     }
     // The marks go over everyone, so that no guest can hide one.

@@ -214,6 +214,8 @@ task keep_time {
     last_frame = now
   }
 
+  // A ring that outlasted the masks would show who was behind one.
+  if @game.is_masked() and edit @receipt is some(receipt) { receipt.ring = none }
   @game.stop_music()
   @is_running = false
 }
