@@ -1,0 +1,68 @@
+// Nothing that the player begins during the music may end as her answer.
+import test_tabs { BoundingBox, BrowserTab, css, open_blank_tab, wait }
+import ./occasions { Occasion }
+import ./player { FakeSpeakers, has_stopped, heading, music_length }
+import ./speakers { Speakers }
+
+with test_tabs, Speakers = FakeSpeakers {}
+
+table Device | width: Int | height: Int {
+  mouse      | 1280       | 800
+  finger     | 390        | 844
+}
+
+fn play_until_last_moment(occasion: Occasion, device: Device) -> BrowserTab {
+  tab = open_blank_tab()
+  if device == :finger { tab.add_touch_screen() }
+  tab.resize(device.width, device.height)
+  tab.visit("/?party={occasion.name}&seed=3")
+  tab.set_frame_rate(5)
+  tab.click("Start the music")
+  wait(music_length(occasion) - 100ms)
+  tab
+}
+
+fn middle_of(box: BoundingBox) -> (F64, F64) { (box.x + box.width / 2.0, box.y + box.height / 2.0) }
+
+// The place is in the window, whatever is there.
+fn press_at(tab: BrowserTab, device: Device, place: (F64, F64)) {
+  page = tab.bounding_box(css("html"))
+  (x, y) = (place.0 - page.x, place.1 - page.y)
+  if device == :finger { return tab.finger_down(css("html"), x, y) }
+  tab.point_at(css("html"), x, y)
+  tab.pointer_down()
+}
+
+fn lift(tab: BrowserTab, device: Device) {
+  if device == :finger { tab.finger_up() } else { tab.pointer_up() }
+}
+
+fn expect_to_outlast_music_unscored(tab: BrowserTab, device: Device, place: (F64, F64)) {
+  press_at(tab, device, place)
+  expect not has_stopped(tab)
+  wait(600ms)
+  expect has_stopped(tab)
+  lift(tab, device)
+  wait(1s)
+  expect has_stopped(tab) and tab.texts(css(".score")) == []
+}
+
+test "at The Morning After, a press that outlasts the music leaves the question open" {
+  set_time_limit(120s)
+  device = each(Device.all)
+  tab = play_until_last_moment(:morning, device)
+  cleo = middle_of(tab.bounding_box(css(".name", text: "Cleo")))
+  expect_to_outlast_music_unscored(tab, device, cleo)
+  press_at(tab, device, middle_of(tab.bounding_box(css(".name", text: "Esme"))))
+  lift(tab, device)
+  expect heading(tab) == "Yes, Esme has it!" and tab.texts(css(".score")) == ["1 of 1 right"]
+}
+
+test "a finger that's resting below the prompt doesn't choose the button that appears under it" {
+  set_time_limit(120s)
+  tab = play_until_last_moment(:garden, :finger)
+  guide = tab.bounding_box(css(".guide"))
+  expect_to_outlast_music_unscored(tab, :finger, (guide.x + 60.0, guide.y + 60.0))
+  tab.tap(css(".suspects button", text: "Felix"))
+  expect heading(tab) == "Not Felix. Esme has it."
+}
