@@ -66,3 +66,31 @@ test "a finger that's resting below the prompt doesn't choose the button that ap
   tab.tap(css(".suspects button", text: "Felix"))
   expect heading(tab) == "Not Felix. Esme has it."
 }
+
+// A first go at the party finds where the answers will be, and the second presses there too soon.
+test "wherever an answer will be, a press there only gives it if it began at the question" {
+  set_time_limit(120s)
+  occasion = each(Occasion.garden, :masquerade, :morning)
+  device = each(Device.all)
+  scout = play_until_last_moment(occasion, device)
+  wait(600ms)
+  expect has_stopped(scout)
+  target = each(".guest .body", ".suspects button")
+  boxes = scout.bounding_boxes(css(target))
+  place = middle_of(boxes[boxes.size - 1])
+  scout.close()
+
+  tab = play_until_last_moment(occasion, device)
+  expect_to_outlast_music_unscored(tab, device, place)
+  press_at(tab, device, place)
+  lift(tab, device)
+  expect tab.texts(css(".score")).size == 1
+}
+
+test "the keys can still choose an answer's button after a press that outlasted the music" {
+  set_time_limit(120s)
+  tab = play_until_last_moment(:garden, :mouse)
+  expect_to_outlast_music_unscored(tab, :mouse, middle_of(tab.bounding_box(css(".room"))))
+  tab.press_in(css(".suspects button", text: "Esme"), each("enter", "space"))
+  expect heading(tab) == "Yes, Esme has it!"
+}
