@@ -61,8 +61,8 @@ Morning After has none. Each game starts with no points, and they never change a
   whisper, is **left out** of the verdict, the timeline and the replays, and replaces no point there.
   Until you answer, it's noted and recalled like any other.
 - A click or a tap counts for the guest and the moment at which it came down, once it's lifted. One
-  that just misses goes to the nearest guest. A scroll isn't a point, and a press that outlasts the
-  music isn't an answer.
+  that just misses goes to the nearest guest. A scroll isn't a point. At every party, a press that
+  outlasts the music isn't an answer, wherever it came down.
 - A point leaves a ring where she stood, for under a second, and a screen reader hears "Noted." At a
   masked party, an initial shows no ring. Until you answer, right and wrong points look and sound the
   same.
@@ -147,7 +147,7 @@ page never panics.
 | The reminder is of your latest point in this game, and never answers for you. | Once you've pointed, there's a reminder in a pause and at the question, and at no other time. It gives the round of your latest point and, unless you clicked a mask, the guest. Taking a point never answers the question (`game.stet`). | Whether a click or an initial is taken as a point or as the answer. That the page knows when it's paused, and that Enter answers nothing. The line, the plate and what a screen reader is given. That a pause leaves the room as it was, with the line and **Carry on** in sight, in 11 windows. |
 | The reminder takes no mask off, and follows none for you. | At a masked party, if you pointed by place, it names nobody and picks nobody out, in a pause or at the question. If you pointed by name, it names her, and picks her out only at the question (`game.stet`). | That an initial counts as by name and a click doesn't, and that a pause adds nothing to the room. That the question is the same whichever mask you tapped, with no ring or highlight left on her. |
 | **Watch the slips** shows every slip. | The rounds to replay run from the first slip to the last. They start a round sooner if the first is early, and end a round later if the last is late (`game.stet`). | That the button plays those rounds. |
-| The secret is invisible, and you get one answer. | The game marks the secret as hidden from the first round until you answer, and from the very start at The Morning After. It takes one answer, only at the question, and you win if and only if you name the keeper (`game.stet`). | That the page does hide it at every occasion, that the masks stay on, that the question waits for the last round, and that nothing is replayed before the answer. That a press which outlasts the music isn't an answer, though at The Morning After it is one for now (see REVIEWS.md). |
+| The secret is invisible, and you get one answer. | The game marks the secret as hidden from the first round until you answer, and from the very start at The Morning After. It takes one answer, only at the question, and you win if and only if you name the keeper (`game.stet`). | That the page does hide it at every occasion, that the masks stay on, that the question waits for the last round, and that nothing is replayed before the answer. That a press which outlasts the music isn't an answer, on a guest or a button, with a mouse or a finger, at each kind of party. |
 | Playing a party again never changes your score. | Recording a first answer counts it once, as a win or a loss, for that occasion alone. The party is added to those you've answered, none is dropped, and recording it again changes nothing (`scores.stet`). | That the page records each answer under its own party, that this outlasts a reload and reaches a second tab, and that a repeat says so. A browser that can't save forgets the answer at a reload. |
 | Nobody's movements give the keeper away. | With the same whispers and seed, everyone has the same place, path and pose at every moment, whoever has the secret (`game.stet`). | One seed picks both the keeper and the places, so tests check that keepers wander as often as others and favor no spot. Also that masked guests are drawn alike, and that a pass has no usual place in the list that a screen reader hears. |
 

@@ -127,7 +127,7 @@ view Guessing() {
   </hgroup>
   <div class="suspects">
     for guest in @party.guests() {
-      <button on.click={session.answer(guest)}>
+      <button on.click={session.answer_by_click(guest, event)}>
         <Portrait character={character_of(guest)}/>{name_of(guest)}
       </button>
     }

@@ -17,12 +17,8 @@ data Touch { figure: Figure, time: F64 }
 
 var touch: Touch? = none
 
-// A press that began as a point mustn't end as the answer, if the music stops under it.
-var was_pointing = false
-
 fn begin_touch(event: PointerEvent, figure: Figure?) {
-  @was_pointing = @game.takes_points()
-  @touch = if @was_pointing and event.button == 0 {
+  @touch = if @game.takes_points() and event.button == 0 {
     figure.map(touched => Touch { figure: touched, time: session.time })
   } else {
     none
@@ -95,9 +91,10 @@ view PlacedGuest(figure: Figure) {
     transform={translation(figure.at)}
     on.pointerdown={
       event.stop_propagation()
+      session.note_press()
       begin_touch(event, figure)
     }
-    on.click={if not @was_pointing { session.answer(figure.guest) }}
+    on.click={session.answer_by_click(figure.guest, event)}
   >
     <rect class="target" x="-56" y="-140" width="112" height="176" rx="24"/>
     <Person figure={figure} is_masked={@is_masked} time={session.time}/>
