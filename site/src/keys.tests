@@ -1,8 +1,8 @@
-import test_tabs { css, wait }
+import test_tabs { BrowserTab, css, wait }
 import ./cast { Character }
 import ./player {
-  FakeSpeakers, answer_known_party, detail, has_stopped, heading, open_game, open_known_party,
-  open_page, wait_for_silence,
+  FakeSpeakers, answer_known_party, detail, garden_bar, has_stopped, heading, open_game,
+  open_known_party, open_page, wait_for_silence,
 }
 import ./speakers { Speakers }
 
@@ -108,4 +108,28 @@ test "every guest is named by her initial, with Shift or without, unless Alt is 
   expect has_stopped(tab)
   tab.press(key)
   expect heading(tab).starts_with("Not {name}.") or heading(tab) == "Yes, {name} has it!"
+}
+
+fn is_room_in_sight(tab: BrowserTab, height: F64) -> Bool {
+  room = tab.bounding_box(css(".room"))
+  room.y >= -1.0 and room.y + room.height <= height
+}
+
+test "Space pauses and carries on after a click on a guest, and answers nothing" {
+  set_time_limit(120s)
+  tab = open_page("/?party=garden&seed=3")
+  tab.resize(900, 700)
+  tab.click("Start the music")
+  wait(garden_bar * 23 / 6)
+  tab.click(css(".name", text: "Dev"))
+  tab.press("space")
+  wait(1s)
+  expect heading(tab) == "The band is waiting." and is_room_in_sight(tab, 700.0)
+  expect tab.texts(css("#reminder")) == ["You last pointed at Dev, in round 1."]
+  tab.click(css(".name", text: "Felix"))
+  tab.press("space")
+  expect heading(tab) == "Follow the secret…"
+  wait_for_silence(tab)
+  tab.press("space")
+  expect has_stopped(tab)
 }
