@@ -1,5 +1,6 @@
 import test_tabs { BrowserTab, css, wait }
 import ./cast { Character }
+import ./occasions { Occasion }
 import ./player {
   FakeSpeakers, answer_known_party, detail, garden_bar, has_stopped, heading, open_game,
   open_known_party, open_page, wait_for_silence,
@@ -132,4 +133,59 @@ test "Space pauses and carries on after a click on a guest, and answers nothing"
   wait_for_silence(tab)
   tab.press("space")
   expect has_stopped(tab)
+}
+
+fn click_floor(tab: BrowserTab) {
+  tab.point_at(css(".room"), 40.0, 400.0)
+  tab.pointer_down()
+  tab.pointer_up()
+}
+
+fn click_guest(tab: BrowserTab) { tab.click(css(".guest:nth-of-type(2) .body")) }
+
+// Holds Space for long enough to repeat, and returns whether the guests are then moving.
+fn hold_space(tab: BrowserTab) -> Bool {
+  tab.key_down("space")
+  tab.key_repeat("space")
+  tab.key_up("space")
+  wait(400ms)
+  expect is_room_in_sight(tab, 700.0)
+  tab.count(css("button", text: "Pause")) > 0
+}
+
+test "wherever the room is clicked, Space pauses and carries on, until another button is chosen" {
+  set_time_limit(120s)
+  occasion = each(Occasion.all)
+  tab = open_page("/?party={occasion.name}&seed=3")
+  tab.resize(900, 700)
+  tab.click("Start the music")
+  for is_guest in [true, false] {
+    for is_running in [false, true] {
+      if is_guest { click_guest(tab) } else { click_floor(tab) }
+      expect hold_space(tab) == is_running
+    }
+
+    tab.press_in(if is_guest { "Turn the sound off" } else { "Turn the sound on" }, "space")
+    expect tab.is_visible(if is_guest { "Turn the sound on" } else { "Turn the sound off" })
+    expect heading(tab) == "Follow the secret…"
+  }
+
+  click_guest(tab)
+  tab.set_frame_rate(4)
+  wait_for_silence(tab)
+  tab.press("space")
+  click_floor(tab)
+  tab.press("space")
+  expect has_stopped(tab)
+}
+
+test "after a click in the room, Space pauses the example and a replay too" {
+  set_time_limit(120s)
+  is_example = each(true, false)
+  tab = if is_example { open_page("/") } else { answer_known_party("Cleo") }
+  tab.resize(900, 700)
+  if not is_example { tab.click("Replay") }
+  click_floor(tab)
+  expect not hold_space(tab)
+  expect hold_space(tab)
 }
