@@ -18,6 +18,8 @@ It's written in Stet, whose pages are experimental. It has only been tried in Ch
   the letter, and start the music. **See an example** keeps your party for when you come back.
 - The speaker walks over and cups a hand. The listener stays put, with eyes shut.
 - While the music plays or is paused, you can point at the guest who you think has it.
+- Space pauses the music and carries it on, even after a click in the room, unless you've moved to
+  another button. After such a click it does the same for the example or a replay that's under way.
 - When the music stops, choose a guest or press her initial, with Shift or without. `?` lists the
   other keys.
 - Choose a round in the timeline, or **Watch the slip**, to see it again with the secret showing.
@@ -157,6 +159,7 @@ Nothing is proved of these rules.
 |-|-|
 | You have to follow who approached whom, and in what order, from the first round. | Over 1,000 seeds of each occasion, each short cut in the table above wins less often than its limit. Others can win a little over half the time at the smallest parties. |
 | A link opens the same party for everyone. | One party of each occasion is written out in a test, and a second browser sees the same whispers. |
+| Space pauses after a click in the room. | At every occasion, after a click on a guest or the floor, it pauses and carries on with the room in sight. It still works another button, and answers nothing at the question. |
 | No guest is hidden behind another. | At every hundredth of a bar, on both floors, everyone's feet are more than a head's width apart, and nobody jumps or leaves the floor. The search for paths (`walks.stet`) settles for its roomiest plan if it can't find a clear one, so this was also run once on seeds 0 to 19,999 of every occasion and floor, and passed. |
 | While guests whisper or stand waiting, no badge or tag covers a name, and no caption covers a badge. | In 20 Embassy Balls, played and replayed in four windows, and for one round in 69 windows from 320 by 480 and 568 by 320 up. In a window that's under 320 high, a replay's caption can cover the badges over the back row. |
 | No whisper happens out of sight, unless you scroll away. | In 64 windows, from 320 by 260 up, the whole room is in the window whenever the music or a replay starts or carries on. The page opens on the room on four short phones, and on the room and its button in nine upright windows, at every occasion. Turning a phone pauses the music, and moves no masked guest. |

@@ -13,7 +13,7 @@ header p { margin: 0; white-space: nowrap; color: var(--muted-foreground) }
 main { display: grid; grid-template-columns: minmax(0, 1fr) 23rem; align-items: start; gap: 1.25rem }
 
 aside { display: grid; grid-template-columns: minmax(0, 1fr); gap: 0.75rem }
-#room { container-type: inline-size; scroll-margin: 0.4rem }
+#room { container-type: inline-size; scroll-margin: 0.4rem; outline: none }
 
 /* The room leaves space in the window for the prompt, unless that would make it too small to watch. */
 #stage {

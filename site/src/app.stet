@@ -26,7 +26,9 @@ view Page() {
     </header>
     <main>
       <div id="stage" class="panel" class.opening={session.game.phase is :example | :waiting}>
-        <div id="room"><Caption/><Room/></div>
+        <div id="room" tabindex="-1" on.keydown.space={keys.press_space_in_room(event)}>
+          <Caption/><Room/>
+        </div>
         <Prompt/>
       </div>
       <aside>

@@ -46,6 +46,13 @@ pub fn press(event: KeyEvent) {
   }
 }
 
+// A click in the room takes the focus from the Pause button, so the room has to stand in for it.
+pub fn press_space_in_room(event: KeyEvent) {
+  if session.game.phase is not :dancing and session.cue is none { return }
+  event.prevent_default()
+  if not event.repeat { session.pause_or_resume() }
+}
+
 pub fn open_help() {
   session.pause()
   @is_help_open = true
