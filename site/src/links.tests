@@ -43,6 +43,57 @@ fn party_in_hand(tab: BrowserTab) -> List<Text> {
   [tab.screen(), link, tab.address()]
 }
 
+test "a friend who accepts the invitation to the party that she was sent keeps it, in sight"
+    with test_tabs, Speakers = FakeSpeakers {} {
+  set_time_limit(120s)
+  link = "/?party=garden&seed=3"
+  tab = open_page(link)
+  tab.resize(390, 664)
+  if each(false, true) { tab.click("See an example") }
+  accept_invitation(tab, "Garden Party")
+  wait(500ms)
+  expect tab.address() == link
+  for part in [css(".room"), "Start the music"] {
+    box = tab.bounding_box(part)
+    expect box.y >= -1.0 and box.y + box.height <= 664.0
+  }
+
+  tab.click("Challenge a friend")
+  expect (tab.copied() else "").ends_with(link)
+}
+
+test "an invitation gives a new party if it's to another, or this one has begun or been answered"
+    with test_tabs, Speakers = FakeSpeakers {} {
+  set_time_limit(120s)
+  link = "/?party=garden&seed=3"
+  tab = open_page(link)
+  (title, detour) = each<(Text, List<Text>)>(
+    ("Supper Dance", []),
+    ("Supper Dance", ["See an example"]),
+    ("Garden Party", ["Start the music"]),
+    ("Garden Party", ["answer"]),
+    ("Garden Party", ["answer", "See an example"]),
+  )
+  for step in detour {
+    if step != "answer" {
+      tab.click(step)
+      continue
+    }
+
+    tab.click("Start the music")
+    wait_for_silence(tab)
+    name_guest(tab, "Esme")
+    tab.visit(link)
+    expect tab.count(css(".repeat")) == 1
+  }
+
+  accept_invitation(tab, title)
+  expect tab.texts(css("nav [aria-current=true] strong")) == [title]
+  expect tab.is_visible("Start the music") and not tab.address().contains("seed")
+  tab.click("Challenge a friend")
+  expect not (tab.copied() else panic("no link was copied")).ends_with("seed=3")
+}
+
 test "no detour before the music changes the party, whether it was linked or chosen"
     with test_tabs, Speakers = FakeSpeakers {} {
   set_time_limit(120s)
