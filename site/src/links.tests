@@ -102,7 +102,10 @@ test "no detour before the music changes the party, whether it was linked or cho
   tab = open_page(if is_linked { "/?party={occasion.name}&seed=5" } else { "/" })
   if not is_linked { accept_invitation(tab, occasion.title) }
   before = party_in_hand(tab)
+  its_invitation = css("nav strong", text: occasion.title)
   detours: List<List<Text>> = [
+    [its_invitation],
+    ["See an example", its_invitation],
     ["Show the keys", "Close"],
     ["Turn the sound off", "Turn the sound on"],
     ["See an example", "Join the party"],

@@ -128,6 +128,27 @@ test "an upright window opens on the whole room and the button to press, at ever
   }
 }
 
+// The example is this same party, so the game's occasion and seed never change.
+test "in any window, choosing a waiting party's own invitation brings it into sight" {
+  set_time_limit(5m)
+  tab = open_page("/?party=garden&seed=1732")
+  tab.set_frame_rate(4)
+  for column, width in window_widths {
+    for row, height in window_heights {
+      tab.resize(width, height)
+      if (column + row) % 2 == 0 { tab.press_in("See an example", "enter") }
+      scroll_to_foot(tab)
+      tab.press_in(css("nav li:nth-child(2) button"), "enter")
+      expect tab.address().ends_with("seed=1732")
+      expect_room_in_window(tab, height)
+      if height >= 700 {
+        button = tab.bounding_box("Start the music")
+        expect button.y + button.height <= F64(height)
+      }
+    }
+  }
+}
+
 // Each takes its turn, which gives it every width and every height.
 const replay_controls: List<(Text, Text)> = [
   (".band:nth-of-type(6)", "enter"),
