@@ -27,6 +27,9 @@ It's written in Stet, whose pages are experimental. It has only been tried in Ch
   at the last you're only told who began with the secret once the music has stopped.
 - **Challenge a friend** copies a link to the same party. Scores stay in your browser, and a party
   that you leave without answering isn't scored.
+- Choosing the invitation of a party that's waiting to start keeps it and its address, and brings it
+  into sight, even from **See an example**. If you've answered it before, or its music has started,
+  you get a new one.
 - Only your first answer to a party, meaning an occasion and a seed, is scored. The browser remembers
   every party that you answer. A repeat gets its verdict and timeline, and says that it isn't scored.
 - Switching to another tab pauses a party, and so does turning a phone. Masked guests keep their
@@ -159,6 +162,7 @@ Nothing is proved of these rules.
 |-|-|
 | You have to follow who approached whom, and in what order, from the first round. | Over 1,000 seeds of each occasion, each short cut in the table above wins less often than its limit. Others can win a little over half the time at the smallest parties. |
 | A link opens the same party for everyone. | One party of each occasion is written out in a test, and a second browser sees the same whispers. |
+| A waiting party's own invitation keeps it. | At every occasion, linked or chosen, the page, the link and the address stay the same, even by way of the example. In 64 windows, the whole room is then in sight. |
 | Space pauses after a click in the room. | At every occasion, after a click on a guest or the floor, it pauses and carries on with the room in sight. It still works another button, and answers nothing at the question. |
 | No guest is hidden behind another. | At every hundredth of a bar, on both floors, everyone's feet are more than a head's width apart, and nobody jumps or leaves the floor. The search for paths (`walks.stet`) settles for its roomiest plan if it can't find a clear one, so this was also run once on seeds 0 to 19,999 of every occasion and floor, and passed. |
 | While guests whisper or stand waiting, no badge or tag covers a name, and no caption covers a badge. | In 20 Embassy Balls, played and replayed in four windows, and for one round in 69 windows from 320 by 480 and 568 by 320 up. In a window that's under 320 high, a replay's caption can cover the badges over the back row. |

@@ -18,10 +18,7 @@ view Invitation(occasion: Occasion) {
   <button
     class="plain"
     aria-current={if occasion == session.invitation { "true" } else { "false" }}
-    on.click={
-      session.go_to(occasion)
-      Window.scroll_into_view("stage")
-    }
+    on.click={session.accept_invitation(occasion)}
   >
     <span class="seal" class.won={score.won > 0} aria-hidden="true">
       if score.won > 0 { <Icon name={icons.check}/> } else { "{Int(occasion) + 1}" }

@@ -105,6 +105,18 @@ pub fn go_to(occasion: Occasion) {
   begin(Game(occasion, new_seed()))
 }
 
+// A party that's waiting to start, and would be scored, is what its own invitation is for.
+pub fn accept_invitation(occasion: Occasion) {
+  in_hand = if @game.phase is :example { @set_aside } else { some(@game) }
+  is_kept = in_hand is some(game)
+    and game.phase is :waiting
+    and game.occasion == occasion
+    and not @scores.has_answered(occasion, game.seed)
+  if not is_kept { go_to(occasion) } else if @game.phase is :example { leave_example() }
+  Window.scroll_into_view("stage")
+  scroll_to_opening()
+}
+
 fn begin(take next: Game) {
   @game = next
   @time = opening
@@ -207,12 +219,16 @@ fn answer(guest: Guest) {
 }
 
 // The room and a new game's button should both be in sight. If they can't be, the room comes first.
+fn scroll_to_opening() {
+  Window.scroll_into_view("begin")
+  Window.scroll_into_view("room")
+}
+
 task show_new_room {
   restart on @game.occasion, @game.seed
 
   await next_draw()
-  Window.scroll_into_view("begin")
-  Window.scroll_into_view("room")
+  scroll_to_opening()
 }
 
 task keep_time {
