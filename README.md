@@ -109,6 +109,12 @@ that guest's name is on a plate in the room.
 - If an early whisper is blamed, the supposed trail takes it in the round before, so it can differ
   there from a point that fits.
 - A window of 320 by 480 may need a scroll to reach **Start the music**.
+- A damaged link opens the page as if there were no link, and a reload drops a party that didn't come
+  from a link.
+- Turning a phone during a replay or the example can leave part of the room out of sight.
+- A notice can cover guests until it's dismissed.
+- Large text, and windows under 320 high, may not fit.
+- Only points can suggest mixed-up masks, and a guess can win just over half of Afternoon Teas.
 
 ## Why every round counts
 
@@ -147,7 +153,7 @@ page never panics.
 | A mistake is blamed on one whisper only if misreading it leads to your answer. | The blamed whispers really happened. Misreading them fits all your points and leads to your answer, and no fewer slips would. A wrong answer is always blamed if any slips explain it, and a right one never is. Only the four kinds of slip count, and one in a round (`blame.stet`, `game.stet`). | The choice between ties. That the proof's own definition of a slip (`retelling.stet`) matches the words above: a second model tries every mix of slips at small parties. |
 | If no slips fit your points, the first that can't be fitted is named. | Some slips fit all the points before the named one, and none fit it as well. Your answer is named only if all your points can be fitted. The rounds to watch again run from the point before, or the start, to the named one. For a winner, the first wrong point is found (`blame.stet`, `game.stet`, `points.stet`). | The marks in the timeline, the captions, and that the button plays those rounds. |
 | The last point in a round stands. | A game starts with no points. It takes one only while the music plays or is paused, and never at The Morning After. Unless it's left out, a point replaces that round's and no other. The verdict uses those that stand, with your answer in place of the final round's (`game.stet`). | Which round a moment belongs to, just which points are left out, and which guest a click, a tap or an initial picks. |
-| A point at the guest who has the secret at that moment is never called wrong. | Such a point is either left out, or is at the guest who has the secret after its round. A winner is only told that she lost it for a point at someone else (`game.stet`, `timing.stet`, `points.stet`). | That a press counts for the moment at which it came down, that the secret changes hands halfway through a whisper, and what the verdict, the timeline and the replays say of a point. |
+| A point at the guest who has the secret at that moment is never called wrong. | Such a point is either left out, or is at the guest who has the secret after its round. A winner is only told that she lost it for a point at someone else (`game.stet`, `timing.stet`, `points.stet`). | That a press counts for the moment at which it came down, and that the secret changes hands halfway through a whisper. What the verdict, the timeline and the replays say of a point, and that a right one which can't be fitted is said to be right. |
 | Pointing doesn't tell you whether you're right. | Who has the secret makes no difference to whether a point is taken, or to the reminder. A point changes nothing in the game but your points (`game.stet`). | That right and wrong points leave the same words and the same number of shapes on the page, apart from the name in the reminder. That an initial shows no ring among masks. |
 | The reminder is of your latest point in this game, and never answers for you. | Once you've pointed, there's a reminder in a pause and at the question, and at no other time. It gives the round of your latest point and, unless you clicked a mask, the guest. Taking a point never answers the question (`game.stet`). | Whether a click or an initial is taken as a point or as the answer. That the page knows when it's paused, and that Enter answers nothing. The line, the plate and what a screen reader is given. That a pause leaves the room as it was, with the line and **Carry on** in sight, in 11 windows. |
 | The reminder takes no mask off, and follows none for you. | At a masked party, if you pointed by place, it names nobody and picks nobody out, in a pause or at the question. If you pointed by name, it names her, and picks her out only at the question (`game.stet`). | That an initial counts as by name and a click doesn't, and that a pause adds nothing to the room. That the question is the same whichever mask you tapped, with no ring or highlight left on her. |

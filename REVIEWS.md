@@ -1,5 +1,8 @@
 # Reviews
 
+The bug and the questions in these two reviews have since been settled, by a fix or by a limit in
+README.md.
+
 ## 2027-01-09, at 3f757a3
 
 One small bug, and six questions for the owner.
