@@ -1,6 +1,6 @@
 import test_tabs { BrowserTab, css, wait }
 import ./player {
-  FakeSpeakers, answer_garden_party, answer_known_party, detail, heading, holder_of,
+  FakeSpeakers, answer_garden_party, answer_known_party, detail, heading, holder_of, garden_bar,
   point_and_answer, rounds_replayed,
 }
 import ./speakers { Speakers }
@@ -87,6 +87,26 @@ test "a whole replay can be paused, always shows one secret, and leaves the verd
   always(() => tab.count(css(".secret")) == 1, () => wait(17s))
   expect tab.is_visible("Replay") and heading(tab) == "Not Esme. Cleo has it."
   expect tab.texts(css(".score")) == ["0 of 1 right"]
+}
+
+test "Play on goes from a chosen round to the end, and a replay waits for the list of keys" {
+  tab = answer_garden_party(3, "Basil")
+  button = css(".timeline header button")
+  replay_round(tab, 4)
+  expect caption(tab) == ["Round 4. Felix passes the secret to Basil."]
+  expect tab.texts(button) == ["Play on"]
+  tab.click(button)
+  expect rounds_replayed(tab) == "4 5 6"
+  expect tab.texts(button) == ["Replay"]
+
+  // A replay has no opening bars, so this is round 2.
+  tab.click(button)
+  wait(garden_bar * 4)
+  tab.press("?")
+  wait(30s)
+  tab.click("Close")
+  wait(30s)
+  expect caption(tab)[0].starts_with("Round 2.") and tab.texts(button) == ["Play on"]
 }
 
 test "starting another party in the middle of a replay doesn't start its music" {

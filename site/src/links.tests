@@ -1,7 +1,7 @@
 import test_tabs { BrowserTab, css, open_tab, wait }
 import ./player {
-  FakeSpeakers, accept_invitation, heading, name_guest, open_game, open_page, wait_for_silence,
-  watch,
+  FakeSpeakers, accept_invitation, answer_party, detail, heading, name_guest, open_game, open_page,
+  wait_for_silence, watch,
 }
 import ./speakers { Speakers }
 
@@ -138,4 +138,11 @@ test "a damaged link opens the page as usual" with test_tabs, Speakers = FakeSpe
   ] {
     expect open_page("/?{query}").is_visible("Join the party")
   }
+}
+
+test "the largest seed opens a party" with test_tabs, Speakers = FakeSpeakers {} {
+  tab = answer_party("/?party=tea&seed=4294967295", "Dev")
+  expect tab.texts(css(".timeline dd"))[0] == "Basil → Cleo → Ada"
+  expect detail(tab)
+    == "One slip would explain it. Perhaps you read Dev’s whisper to Basil in round 2 backwards."
 }

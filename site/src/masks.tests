@@ -1,7 +1,10 @@
 // Pointing at a mask mustn't tell the player who was behind it, even once the masks are off.
 import test_tabs { BrowserTab, css, open_blank_tab, wait }
 import ./occasions { Occasion }
-import ./player { FakeSpeakers, has_stopped, heading, music_length, name_guest, wait_for_silence }
+import ./player {
+  FakeSpeakers, detail, has_stopped, heading, open_page, rounds_replayed, music_length, name_guest,
+  wait_for_silence,
+}
 import ./speakers { Speakers }
 
 with test_tabs, Speakers = FakeSpeakers {}
@@ -108,4 +111,25 @@ test "whichever mask is tapped, and whenever, the question is the same and picks
   })
 
   expect seen[0] == seen[1]
+}
+
+test "a right point that can't be fitted after a wrong one is put down to masks before then" {
+  tab = open_page(masquerade)
+  tab.click("Start the music")
+
+  // These are in the second half of the whispers of rounds 2 and 3.
+  wait(masquerade_bar * 41 / 6)
+  tab.press("d")
+  wait(masquerade_bar * 3)
+  tab.press("b")
+  wait_for_silence(tab)
+  name_guest(tab, "Ada")
+  expect heading(tab) == "Not Ada. Cleo has it."
+  expect detail(tab)
+    == "No slips explain your choosing Basil in round 3. That point was right, but an earlier one wasn’t. Perhaps you mixed up two masks before then."
+  expect tab.count(css(".timeline .point")) == 2
+  expect tab.texts(css(".band:has(.point.wrong) .number")) == ["2"]
+  expect tab.texts(css(".band:has(.point.right) .number")) == ["3"]
+  tab.click("Watch it again")
+  expect rounds_replayed(tab) == "2 3"
 }

@@ -93,7 +93,11 @@ pub fn open_known_party() -> BrowserTab { open_page("/?party=garden&seed={known_
 pub fn answer_known_party(name: Str) -> BrowserTab { answer_garden_party(known_seed, name) }
 
 pub fn answer_garden_party(seed: Int, name: Str) -> BrowserTab {
-  tab = open_page("/?party=garden&seed={seed}")
+  answer_party("/?party=garden&seed={seed}", name)
+}
+
+pub fn answer_party(address: Str, name: Str) -> BrowserTab {
+  tab = open_page(address)
   tab.click("Start the music")
   wait_for_silence(tab)
   name_guest(tab, name)

@@ -126,6 +126,17 @@ test "scores that were saved before parties were remembered are kept"
   expect shown_scores(tab) == ["3 of 4 right", "0 of 4 right"]
 }
 
+test "a player who has won every party comes back to The Morning After"
+    with test_tabs, Speakers = FakeSpeakers {} {
+  var scores = Scores {}
+  for occasion in Occasion.all { expect scores.record(occasion, 1, true) }
+  tab = open_page("/")
+  tab.store(:local, "scores", json.encode(scores))
+  tab.reload()
+  expect tab.texts(css("nav [aria-current=true] strong")) == ["The Morning After"]
+  expect heading(tab) == "Somebody has the secret." and tab.is_visible("Start the music")
+}
+
 test "the first of thousands of parties is still remembered, and so is the last"
     with test_tabs, Speakers = FakeSpeakers {} {
   var scores = Scores {}

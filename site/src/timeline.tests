@@ -1,6 +1,7 @@
 import test_tabs { BrowserTab, css }
 import ./player {
-  FakeSpeakers, answer_garden_party, answer_known_party, detail, heading, point_and_answer,
+  FakeSpeakers, answer_garden_party, answer_known_party, answer_party, detail, heading, open_page,
+  point_and_answer,
 }
 import ./speakers { Speakers }
 
@@ -92,6 +93,24 @@ test "a missed pass is blamed, and its trail ends at the answer" {
   expect ends_of(tab, "{band(5)} .arrow:has(.blamed)") == "DC"
   expect column_at(tab, translated_x(tab, ".ends .true")) == "C"
   expect column_at(tab, translated_x(tab, ".ends .supposed")) == "E"
+}
+
+test "the README's party goes as it says" {
+  address = "/?party=garden&seed=3"
+  expect heading(open_page(address)) == "Esme has the secret."
+  tab = answer_party(address, "Basil")
+  expect heading(tab) == "Not Basil. Esme has it."
+  expect detail(tab)
+    == "One slip would explain it. Perhaps you missed Basil’s whisper to Esme in round 5."
+  expect tab.texts(css(".timeline dd"))
+    == ["Esme → Dev → Felix → Basil → Esme", "Esme → Dev → Felix → Basil"]
+}
+
+test "a slip can leave the secret with its first keeper" {
+  tab = answer_party("/?party=morning&seed=3", "Dev")
+  expect detail(tab)
+    == "One slip would explain it. Perhaps you missed Dev’s whisper to Cleo in round 3."
+  expect tab.texts(css(".timeline dd")) == ["Dev → Cleo → Esme", "It never leaves Dev"]
 }
 
 test "a whisper that was read backwards is blamed" {

@@ -120,6 +120,24 @@ test "a touch that turns into a scroll isn't a point, and nor is a right click" 
   expect ringed(tab) == "Cleo"
 }
 
+test "a finger on a guest still points at her, if another comes down outside the room meanwhile" {
+  set_time_limit(120s)
+  tab = open_blank_tab()
+  tab.add_touch_screen()
+  tab.visit("/?party=garden&seed=3")
+  tab.set_frame_rate(5)
+  tab.click("Start the music")
+  wait(garden_bar * 7 / 2)
+  tab.press("p")
+  (x, y) = feet_of(tab, "Cleo")
+  tab.finger_down(css(".room"), x, y - 55.0)
+  tab.finger_down(css("h1"), 10.0, 10.0, finger: 2)
+  tab.finger_up(finger: 2)
+  expect ringed(tab) == "nobody"
+  tab.finger_up()
+  expect ringed(tab) == "Cleo"
+}
+
 test "a press that outlasts the music isn't taken for the answer" {
   set_time_limit(120s)
   tab = start_pointing_party()
