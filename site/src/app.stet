@@ -3,6 +3,7 @@ import site
 import widgets/toasts
 import widgets/tooltips
 import ./caption { Caption }
+import ./copier { BrowserCopier, Copier }
 import ./guide { Guide }
 import ./invitations { Invitations }
 import ./keys
@@ -15,7 +16,7 @@ import ./toolbar { Toolbar }
 
 const config = site.Config { base: "./" }
 
-with Speakers = WebAudio {}
+with Speakers = WebAudio {}, Copier = BrowserCopier {}
 
 view Page() {
   <div class="page" on.keydown={keys.press(event)}>

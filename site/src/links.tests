@@ -1,4 +1,5 @@
 import test_tabs { BrowserTab, css, open_tab, wait }
+import ./copier { Copier }
 import ./player {
   FakeSpeakers, accept_invitation, answer_party, detail, heading, name_guest, open_game, open_page,
   wait_for_silence, watch,
@@ -145,4 +146,22 @@ test "the largest seed opens a party" with test_tabs, Speakers = FakeSpeakers {}
   expect tab.texts(css(".timeline dd"))[0] == "Basil → Cleo → Ada"
   expect detail(tab)
     == "One slip would explain it. Perhaps you read Dev’s whisper to Basil in round 2 backwards."
+}
+
+data RefusingCopier {}
+
+RefusingCopier is Copier {
+  fn copy_text(self, _text: Str) -> Copier.copy_text { :refused }
+}
+
+test "a link that the browser won't copy is shown, and stays"
+    with test_tabs, Speakers = FakeSpeakers {}, Copier = RefusingCopier {} {
+  tab = open_page("/?party=garden&seed=3")
+  tab.click("Challenge a friend")
+  for pause in [0s, 10s] {
+    wait(pause)
+    notice = tab.screen().cut_text("This browser wouldn’t copy the link, so here it is: ").1
+    link = notice?.words().list().first() else panic("there's no notice")
+    expect link.starts_with("http") and link.ends_with("?party=garden&seed=3")
+  }
 }

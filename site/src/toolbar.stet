@@ -3,6 +3,7 @@ import browser
 import icons { Icon }
 import widgets/toasts
 import ./band
+import ./copier { Copier }
 import ./keys
 import ./links
 import ./session
@@ -39,7 +40,7 @@ action copy_link() {
   skip if running
 
   link = links.link_to(session.game, window.location.href)
-  if await Clipboard.write(link) {
+  if await Copier.copy_text(link) is :copied {
     toasts.show("Link copied. It opens this very party.", kind: :success)
   } else {
     toasts.show("This browser wouldn’t copy the link, so here it is: {link}", duration: 0s)

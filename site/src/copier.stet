@@ -1,0 +1,13 @@
+// Copies text to the clipboard. It's behind a port so that a test can have the browser refuse.
+
+pub port Copier {
+  copy_text(text: Str) within forever -> copied | refused
+}
+
+pub data BrowserCopier {}
+
+pub BrowserCopier is Copier {
+  fn copy_text(self, text: Str) -> Copier.copy_text {
+    if await Clipboard.write(text) { :copied } else { :refused }
+  }
+}
