@@ -1,14 +1,14 @@
 // The dance floor, which has twelve spots to stand on. On a phone it's turned on its side.
 
-pub data Point { x: F64, y: F64 }
+pub data Place { x: F64, y: F64 }
 
-pub fn Point.toward(self, other: Point, share: F64) -> Point {
-  Point { x: @x + (other.x - @x) * share, y: @y + (other.y - @y) * share }
+pub fn Place.toward(self, other: Place, share: F64) -> Place {
+  Place { x: @x + (other.x - @x) * share, y: @y + (other.y - @y) * share }
 }
 
-pub fn Point.moved(self, right: F64, down: F64) -> Point { Point { x: @x + right, y: @y + down } }
+pub fn Place.moved(self, right: F64, down: F64) -> Place { Place { x: @x + right, y: @y + down } }
 
-pub fn Point.distance_to(self, other: Point) -> F64 { (other.x - @x).hypot(other.y - @y) }
+pub fn Place.distance_to(self, other: Place) -> F64 { (other.x - @x).hypot(other.y - @y) }
 
 // `along` counts down the long side of the floor, and `across` down the short one.
 pub data Spot { along: Int, across: Int }
@@ -41,13 +41,13 @@ pub table Floor | width: F64 | height: F64 | wall_height: F64 | back_row: F64 {
 pub fn Floor.headroom(self) -> F64 { @back_row - mark_reach }
 
 // Where a guest's feet go. Every other row is shifted, so that the guests don't stand in files.
-pub fn Floor.point_of(self, spot: Spot) -> Point {
+pub fn Floor.place_of(self, spot: Spot) -> Place {
   match self {
-    :wide => Point {
+    :wide => Place {
       x: 125.0 + 243.0 * F64(spot.along) + 121.0 * F64(spot.across % 2),
       y: @back_row + row_spacing * F64(spot.across),
     }
-    :tall => Point {
+    :tall => Place {
       x: 108.0 + 222.0 * F64(spot.across) + 20.0 * F64(spot.along % 2),
       y: @back_row + row_spacing * F64(spot.along),
     }
@@ -55,6 +55,6 @@ pub fn Floor.point_of(self, spot: Spot) -> Point {
 }
 
 // Whether a guest with her feet here is clear of the back wall, and all in the picture.
-pub fn Floor.has_room_at(self, feet: Point) -> Bool {
+pub fn Floor.has_room_at(self, feet: Place) -> Bool {
   35.0 <= feet.x <= @width - 35.0 and @wall_height + 15.0 <= feet.y <= @height - 10.0
 }

@@ -1,15 +1,15 @@
 // How to play, with a picture of a whisper that's drawn just as it is in the room.
-import ./floor { Point }
+import ./floor { Place }
 import ./marks { Badge, Spotlight, translation }
 import ./person { Person }
 import ./scene { Figure, whisper_gap }
 import ./session
 
-const speaker = Figure { guest: 1, at: Point { x: 0.0, y: 0.0 }, pose: :speaking, progress: 0.5 }
+const speaker = Figure { guest: 1, at: Place { x: 0.0, y: 0.0 }, pose: :speaking, progress: 0.5 }
 
 const listener = Figure {
   guest: 0,
-  at: Point { x: whisper_gap, y: 0.0 },
+  at: Place { x: whisper_gap, y: 0.0 },
   pose: :listening,
   facing: -1.0,
   progress: 0.5,

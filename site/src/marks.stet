@@ -1,8 +1,8 @@
 // The marks that are drawn over and under the guests.
-import ./floor { Point }
+import ./floor { Place }
 import ./scene { Figure, whisper_gap }
 
-pub fn translation(to: Point) -> Text { "translate({to.x.to_fixed(1)} {to.y.to_fixed(1)})" }
+pub fn translation(to: Place) -> Text { "translate({to.x.to_fixed(1)} {to.y.to_fixed(1)})" }
 
 // A pool of light that gathers a speaker and her listener into a pair.
 pub view Spotlight(speaker: Figure) {
@@ -12,7 +12,7 @@ pub view Spotlight(speaker: Figure) {
 }
 
 // Marks the floor where a guest stood when she was pointed at.
-pub view Ring(feet: Point) {
+pub view Ring(feet: Place) {
   <ellipse class="ring" transform={translation(feet)} rx="44" ry="14"/>
 }
 

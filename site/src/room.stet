@@ -2,7 +2,7 @@
 import ./ballroom { Ballroom }
 import ./cast { name_of }
 import ./confetti { Confetti }
-import ./floor { Point }
+import ./floor { Place }
 import ./marks { Badge, FalseLetter, Letter, Ring, Spotlight, Tag, translation }
 import ./person { Person }
 import ./scene { Figure }
@@ -30,9 +30,9 @@ fn end_touch() {
   session.point(figure.guest, :by_place, time, figure.at)
 }
 
-fn place_of(event: PointerEvent) -> Point {
+fn place_of(event: PointerEvent) -> Place {
   scale = session.floor.width / event.width
-  Point { x: event.x * scale, y: event.y * scale }
+  Place { x: event.x * scale, y: event.y * scale }
 }
 
 pub view Room() {
@@ -110,13 +110,13 @@ view NamePlate(figure: Figure) {
   </g>
 }
 
-fn in_hands(feet: Point) -> Text { translation(feet.moved(0.0, -36.0)) }
+fn in_hands(feet: Place) -> Text { translation(feet.moved(0.0, -36.0)) }
 
 view Secret() {
-  point = scene.secret_at(@game.party, session.figures, session.time)
+  place = scene.secret_at(@game.party, session.figures, session.time)
   opacity = if @game.phase is :dancing { min(-session.time, 1.0) } else { 1.0 }
 
-  <g class="secret" transform={in_hands(point)} opacity={opacity}><Letter/></g>
+  <g class="secret" transform={in_hands(place)} opacity={opacity}><Letter/></g>
 }
 
 // These are only drawn before the first round and after the last.

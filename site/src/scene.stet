@@ -1,6 +1,6 @@
 // Works out where each guest is, and how she's posed, at any time in a party.
 import ./choreography { Formation }
-import ./floor { Floor, Point }
+import ./floor { Floor, Place }
 import ./party { Guest, Party, Round, Whisper }
 import ./poses { Pose, pose_of, whisper_with }
 import ./timing { Cue, cue_at, eased, rounds_heard }
@@ -11,7 +11,7 @@ pub const whisper_gap = 66.0
 
 pub data Figure {
   key guest: Guest,
-  at: Point,
+  at: Place,
   pose: Pose = :standing,
   // This is 1 if she's turned to the right, and -1 if to the left.
   facing: F64 = 1.0,
@@ -22,7 +22,7 @@ pub data Figure {
 // All that it takes to place the guests on one floor. It doesn't say who has the secret.
 pub type Staging {
   // Where each guest stands at the start, and after each round.
-  places: List<List<Point>>,
+  places: List<List<Place>>,
   rounds: List<StagedRound>,
 }
 
@@ -30,7 +30,7 @@ pub type Staging {
 data StagedRound { round: Round, approaches: List<Walk>, partings: List<Walk> }
 
 pub fn Staging.new(rounds: [Round], formations: [Formation], floor: Floor) -> Staging {
-  places = formations.map(formation => formation.map(spot => floor.point_of(spot)))
+  places = formations.map(formation => formation.map(spot => floor.place_of(spot)))
   staged = List.filled_by(
     rounds.size,
     index => stage(rounds[index], places[index], places[index + 1], floor),
@@ -38,8 +38,8 @@ pub fn Staging.new(rounds: [Round], formations: [Formation], floor: Floor) -> St
   Staging { places, rounds: staged }
 }
 
-fn stage(round: Round, before: [Point], after: [Point], floor: Floor) -> StagedRound {
-  var during: List<Point> = before
+fn stage(round: Round, before: [Place], after: [Place], floor: Floor) -> StagedRound {
+  var during: List<Place> = before
   for whisper in round.whispers {
     during[whisper.speaker] =
       before[whisper.listener].moved(side_of_speaker(whisper, before) * whisper_gap, 0.0)
@@ -63,7 +63,7 @@ pub fn Staging.figures_at(self, time: F64) -> List<Figure> {
   List.filled_by(before.size, guest => figure_in(@rounds[cue.round], cue, Guest(guest), before))
 }
 
-fn figure_in(staged: StagedRound, cue: Cue, guest: Guest, before: [Point]) -> Figure {
+fn figure_in(staged: StagedRound, cue: Cue, guest: Guest, before: [Place]) -> Figure {
   (approach, parting) = (staged.approaches[guest], staged.partings[guest])
   pose = pose_of(guest, staged.round, cue.act, parting.to != approach.from)
   var figure = Figure { guest, at: approach.to, pose, progress: cue.progress }
@@ -80,7 +80,7 @@ fn figure_in(staged: StagedRound, cue: Cue, guest: Guest, before: [Point]) -> Fi
 }
 
 // A speaker stops on the side of her listener that she came from.
-fn side_of_speaker(whisper: Whisper, before: [Point]) -> F64 {
+fn side_of_speaker(whisper: Whisper, before: [Place]) -> F64 {
   sign(before[whisper.speaker].x - before[whisper.listener].x)
 }
 
@@ -89,7 +89,7 @@ fn sign(number: F64) -> F64 {
 }
 
 // A touch that just misses a guest is meant for her, or for the nearer one if two are in reach.
-pub fn figure_near(figures: [Figure], touch: Point) -> Figure? {
+pub fn figure_near(figures: [Figure], touch: Place) -> Figure? {
   figures
     .filter(
       figure => (touch.x - figure.at.x).abs() <= 56.0 and -140.0 <= touch.y - figure.at.y <= 36.0
@@ -97,8 +97,8 @@ pub fn figure_near(figures: [Figure], touch: Point) -> Figure? {
     .min_by(figure => figure.at.moved(0.0, -52.0).distance_to(touch))
 }
 
-// The point on the floor that the secret is over. It crosses to the listener during a whisper.
-pub fn secret_at(party: Party, figures: [Figure], time: F64) -> Point {
+// The place on the floor that the secret is over. It crosses to the listener during a whisper.
+pub fn secret_at(party: Party, figures: [Figure], time: F64) -> Place {
   if cue_at(time, party.rounds.size) is some(cue)
       and cue.act == :whispering
       and party.pass_in(cue.round) is some(pass) {

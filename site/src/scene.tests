@@ -54,12 +54,12 @@ test "only the speakers move as a round begins, and each guest ends it on her ne
   for index, round in game.party.rounds {
     (before, after) = (game.formations[index], game.formations[index + 1])
     for figure in staging.figures_at(start_of(index) + 0.5) {
-      has_moved = figure.at != floor.point_of(before[figure.guest])
+      has_moved = figure.at != floor.place_of(before[figure.guest])
       expect has_moved == round.whispers.any(whisper => whisper.speaker == figure.guest)
     }
 
     for figure in staging.figures_at(start_of(index) + 2.999) {
-      expect figure.at.distance_to(floor.point_of(after[figure.guest])) < 2.0
+      expect figure.at.distance_to(floor.place_of(after[figure.guest])) < 2.0
     }
   }
 }

@@ -2,7 +2,7 @@
 import router
 import storage
 import ./band
-import ./floor { Floor, Point }
+import ./floor { Floor, Place }
 import ./game { Game }
 import ./links
 import ./occasions { Occasion }
@@ -77,7 +77,7 @@ pub live false_keeper = if @believed[@heard].keeper == @keeper {
 
 // What the player gets for a point, whoever has the secret. Each has a new number, so that it's
 // drawn and announced afresh.
-pub data Receipt { number: Int, ring: Point? }
+pub data Receipt { number: Int, ring: Place? }
 
 pub var receipt: Receipt? = none
 
@@ -189,12 +189,12 @@ pub fn name_guest(guest: Guest) {
   point(guest, :by_name, @time, if @game.is_masked() { none } else { @figures[guest].at })
 }
 
-pub fn point(guest: Guest, way: Way, when: F64, ring: Point?) {
+pub fn point(guest: Guest, way: Way, when: F64, ring: Place?) {
   if @game.point(when, guest, way: way) { show_receipt(ring) }
 }
 
 // This goes by the wall's clock and not the party's, so that it ends in a pause too.
-action show_receipt(ring: Point?) {
+action show_receipt(ring: Place?) {
   restart if running
 
   @receipt = Receipt { number: (@receipt?.number else 0) + 1, ring }

@@ -1,6 +1,6 @@
 // Finds paths on which guests who walk at the same time keep clear of each other, and of those who
 // stand still. A player can't follow a masked guest who passes out of sight behind another.
-import ./floor { Floor, Point }
+import ./floor { Floor, Place }
 import ./timing { eased }
 
 // How far a walker tries to keep from everyone. A head is 46 across.
@@ -23,8 +23,8 @@ const most_lanes_a_step = 2
 
 // A guest who stands still has a walk that ends where it starts.
 pub type Walk {
-  pub readonly from: Point,
-  pub readonly to: Point,
+  pub readonly from: Place,
+  pub readonly to: Place,
   // From -1 to 1. It puts her behind time or ahead of it, though she arrives with everyone else.
   hurry: F64 = 0.0,
   // How far she is to one side of the straight line at each step.
@@ -32,7 +32,7 @@ pub type Walk {
 }
 
 // `progress` goes from 0 to 1.
-pub fn Walk.at(self, progress: F64) -> Point {
+pub fn Walk.at(self, progress: F64) -> Place {
   steps = progress * F64(step_count)
   step = steps.floor().to_int_clamped(0, step_count - 1)
   aside = @asides[step] + (@asides[step + 1] - @asides[step]) * (steps - F64(step))
@@ -40,14 +40,14 @@ pub fn Walk.at(self, progress: F64) -> Point {
   @beside(@from.toward(@to, share + @hurry * share * (1.0 - share)), aside)
 }
 
-fn Walk.beside(self, point: Point, aside: F64) -> Point {
-  if aside == 0.0 { return point }
+fn Walk.beside(self, place: Place, aside: F64) -> Place {
+  if aside == 0.0 { return place }
   share = aside / @from.distance_to(@to)
-  point.moved((@from.y - @to.y) * share, (@to.x - @from.x) * share)
+  place.moved((@from.y - @to.y) * share, (@to.x - @from.x) * share)
 }
 
 // Where a guest is at each step.
-type Track = List<Point>
+type Track = List<Place>
 
 fn Walk.track(self) -> Track {
   List.filled_by(step_count + 1, step => @at(F64(step) / F64(step_count)))
@@ -55,7 +55,7 @@ fn Walk.track(self) -> Track {
 
 // The walkers choose their paths in turn. If that leaves one of them hemmed in, they start again
 // and she goes first.
-pub fn plan(starts: [Point], ends: [Point], floor: Floor) -> List<Walk> {
+pub fn plan(starts: [Place], ends: [Place], floor: Floor) -> List<Walk> {
   straight = List.filled_by(starts.size, guest => Walk { from: starts[guest], to: ends[guest] })
   var order = List.filled_by(starts.size, guest => guest)
   var attempts = List<Attempt>()
@@ -107,15 +107,15 @@ fn way_through(straight: Walk, others: [Track], floor: Floor) -> Walk {
 fn room_on(track: Track, others: [Track]) -> F64 {
   var room = elbow_room
   for other in others {
-    for step, point in other {
-      if (point.x - track[step].x).abs() < room { room = min(room, point.distance_to(track[step])) }
+    for step, place in other {
+      if (place.x - track[step].x).abs() < room { room = min(room, place.distance_to(track[step])) }
     }
   }
 
   room
 }
 
-fn crowding(one: Point, other: Point) -> F64 {
+fn crowding(one: Place, other: Place) -> F64 {
   (right, down) = (other.x - one.x, other.y - one.y)
   overlap = max(0.0, elbow_room - (right * right + down * down).sqrt())
   overlap * overlap
@@ -123,16 +123,16 @@ fn crowding(one: Point, other: Point) -> F64 {
 
 // What one walker has to find her way through. `hazards` has the guests that she could meet at each
 // step.
-data Course { floor: Floor, line: Track, sideways: Point, hazards: List<List<Point>> }
+data Course { floor: Floor, line: Track, sideways: Place, hazards: List<List<Place>> }
 
 fn course_of(straight: Walk, others: [Track], floor: Floor) -> Course {
   line = straight.track()
-  sideways = straight.beside(Point { x: 0.0, y: 0.0 }, 1.0)
-  var hazards = List.filled(line.size, List<Point>())
+  sideways = straight.beside(Place { x: 0.0, y: 0.0 }, 1.0)
+  var hazards = List.filled(line.size, List<Place>())
   for track in others {
-    for step, point in track {
-      ahead = (point.x - line[step].x) * sideways.y - (point.y - line[step].y) * sideways.x
-      if ahead.abs() < elbow_room { hazards[step].push(point) }
+    for step, place in track {
+      ahead = (place.x - line[step].x) * sideways.y - (place.y - line[step].y) * sideways.x
+      if ahead.abs() < elbow_room { hazards[step].push(place) }
     }
   }
 
@@ -142,9 +142,9 @@ fn course_of(straight: Walk, others: [Track], floor: Floor) -> Course {
 const impossible = 1e18
 
 fn Course.cost(self, step: Int, aside: F64) -> F64 {
-  point = @line[step].moved(@sideways.x * aside, @sideways.y * aside)
-  if not @floor.has_room_at(point) { return impossible }
-  @hazards[step].sum(other => crowding(point, other))
+  place = @line[step].moved(@sideways.x * aside, @sideways.y * aside)
+  if not @floor.has_room_at(place) { return impossible }
+  @hazards[step].sum(other => crowding(place, other))
 }
 
 fn aside_of(lane: Int) -> F64 { F64(lane - middle_lane) * lane_width }
