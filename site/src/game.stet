@@ -1,26 +1,15 @@
 // One go at one party, from the handing over of the secret to the verdict.
-import ./blame { is_in_order }
 import ./choreography { Formation }
 import ./floor { Floor }
 import ./host
 import ./occasions { Occasion }
 import ./party { Guest, Party }
 import ./points { Pointing, Points, Way }
-import ./retelling { beliefs_follow_the_retelling, can_fit, explains, leads_to }
+import ./retelling { explains, leads_to }
 import ./scene { Staging }
-import ./slips { Slip, no_slip_no_mistake }
+import ./slips { Slip }
 import ./timing { round_for_point, rounds_heard }
-
-pub type Verdict =
-  | right
-  | one_slip(Slip)
-  | several_slips(List<Slip>)
-  // No slips lead to the answer of a player who made no points.
-  | unexplained
-  // No slips fit this point along with those before it. The answer counts as the final round's.
-  | misfit(round: Int, guest: Guest)
-
-pub data Outcome { answer: Guest, points: Points, verdict: Verdict }
+import ./verdict { Outcome, is_fair, judge }
 
 // What the player is shown of her latest point: whom the line names, and who is marked in the room.
 pub data Reminder { round: Int, named: Guest?, picked_out: Guest? }
@@ -58,76 +47,6 @@ pub type Game {
         or latest.round == @party.rounds.size - 1)
   }
   claim every round, _ in @points { @latest_point is some(latest) and round <= latest.round }
-
-// Only the keeper is a right answer, and a mistake is blamed on one whisper only if misreading that
-// whisper fits the player's points and leads to her answer.
-spec fn is_fair(verdict: Verdict, party: Party, points: Points, answer: Guest) -> Bool {
-  (verdict == :right) == (answer == party.last_keeper()) and match verdict {
-    :right => leads_to(party, [], answer)
-    :one_slip(slip) => explains(party, [slip], points, answer) and not leads_to(party, [], answer)
-    :several_slips(slips) => explains(party, slips, points, answer)
-      and takes_at_least(slips.size, party, points, answer)
-      and is_in_order(slips)
-    :unexplained => points.is_empty() and is_inexplicable(party, points, answer)
-    :misfit(round, guest) => not points.is_empty()
-      and is_inexplicable(party, points, answer)
-      and is_first_misfit(round, guest, party, points, answer)
-  }
-}
-
-spec fn takes_at_least(count: Int, party: Party, points: Points, answer: Guest) -> Bool {
-  count >= 2
-    and (every slips: List<Slip> {
-      if explains(party, slips, points, answer) { slips.size >= count }
-    })
-}
-
-spec fn is_inexplicable(party: Party, points: Points, answer: Guest) -> Bool {
-  every slips: List<Slip> { not explains(party, slips, points, answer) }
-}
-
-// The answer is only named if all the points can be fitted.
-spec fn is_first_misfit(
-  round: Int,
-  guest: Guest,
-  party: Party,
-  points: Points,
-  answer: Guest,
-) -> Bool {
-  if can_fit(party, points, party.rounds.size) {
-    return round == party.rounds.size - 1 and guest == answer
-  }
-
-  0 <= round < party.rounds.size
-    and points.get(round) == guest
-    and can_fit(party, points, round)
-    and not can_fit(party, points, round + 1)
-}
-
-pub fn judge(party: Party, answer: Guest, points: Points = Points()) -> Verdict {
-  claim is_fair(result, party, points, answer)
-
-  proof no_slip_no_mistake(party, party.rounds.size)
-  proof beliefs_follow_the_retelling(party, [], party.rounds.size)
-  if answer == party.last_keeper() { return :right }
-  match blame.explain(party, answer, points: points) {
-    some([slip]) => :one_slip(slip)
-    some(slips) => :several_slips(slips)
-    none if points.is_empty() => :unexplained
-    none => match blame.first_misfit(party, points) {
-      some(round) => :misfit(round, points[round])
-      none => :misfit(party.rounds.size - 1, answer)
-    }
-  }
-}
-
-pub fn Verdict.slips(self) -> List<Slip> {
-  match self {
-    :one_slip(slip) => [slip]
-    :several_slips(slips) => slips
-    :right | :unexplained | :misfit(_, _) => []
-  }
-}
 
 pub fn Game.new(occasion: Occasion, seed: u32) -> Game {
   claim result.phase is :waiting and result.occasion == occasion and result.seed == seed
@@ -322,59 +241,6 @@ pub fn Game.slips(self) -> List<Slip> {
   }
 
   @outcome()?.verdict.slips() else []
-}
-
-// The first and last rounds to replay so that every slip is seen. A whisper that was placed too
-// late only makes sense beside the round that came after it, and one too early beside the round
-// before.
-pub fn Game.rounds_with_slips(self) -> (Int, Int)? {
-  claim (result is none) == @slips().is_empty()
-  claim if result is some((first, last)) { 0 <= first <= last < @party.rounds.size }
-
-  // Nothing that's blamed is left out.
-  claim if result is some((first, last)) {
-    every slip in @slips() {
-      first <= slip.round <= last
-        and (slip.misreading != :late or slip.round < last)
-        and (slip.misreading != :early or slip.round > first)
-    }
-  }
-
-  // The replay starts with a slip, and goes on no longer than it has to.
-  claim if result is some((first, last)) {
-    @slips()
-        .any(slip => slip.round == first or (slip.misreading == :early and slip.round - 1 == first))
-      and @slips()
-        .any(slip => slip.round == last or (slip.misreading == :late and slip.round + 1 == last))
-  }
-
-  slips = @slips()
-  first = try slips.first()
-  last = try slips.last()
-  (
-    if first.misreading == :early { first.round - 1 } else { first.round },
-    if last.misreading == :late { last.round + 1 } else { last.round },
-  )
-}
-
-// The first and last rounds to replay for a point that no slips fit.
-pub fn Game.rounds_to_misfit(self) -> (Int, Int)? {
-  claim if @phase is :over(outcome) and outcome.verdict is :misfit(round, _) {
-    result is some((first, last))
-      and 0 <= first <= last < @party.rounds.size
-      and last == round
-      and (first == 0 or (first < last and outcome.points.has(first)))
-      and (every between in first + 1..last { not outcome.points.has(between) })
-  } else {
-    result is none
-  }
-
-  some(:misfit(last, _)) = @outcome()?.verdict else return none
-  for earlier in reverse 0..last {
-    if @points.has(earlier) { return (earlier, last) }
-  }
-
-  (0, last)
 }
 
 pub fn Game.shows_secret(self, time: F64) -> Bool {

@@ -1,3 +1,4 @@
+import ./highlights { rounds_to_misfit, rounds_with_slips }
 import ./misreader { every_way_to_misread, followed_if_misread }
 import ./scripts { FewGuests, guest, improvised, pointed, scripted }
 import ./trails { keepers_on, trail }
@@ -45,7 +46,7 @@ fn account_for(script: Str, answer: Str, points: Str = "") -> (Text, Text, Text)
   game = played(scripted(6, script), pointed(points), guest(answer))
   outcome = game.outcome() else panic("there's no verdict")
   (first, last) =
-    game.rounds_with_slips() else game.rounds_to_misfit() else panic("there's nothing to watch")
+    rounds_with_slips(game) else rounds_to_misfit(game) else panic("there's nothing to watch")
   (
     words.explanation(outcome, game.party, :plain),
     words.chain(keepers_on(trail(game.party, game.slips()))),

@@ -1,10 +1,11 @@
 // The strip under the room, which says what's happening and what to do next.
 import icons { Icon }
 import ./cast { character_of, name_of }
-import ./game { Outcome }
+import ./highlights { rounds_to_misfit }
 import ./portrait { Portrait }
 import ./replay_button { ReplayButton }
 import ./session
+import ./verdict { Outcome }
 import ./words
 
 live party = session.game.party
@@ -155,7 +156,7 @@ view Over(outcome: Outcome) {
         <Icon name={icons.eye}/>if @slips.size == 1 { "Watch the slip" } else { "Watch the slips" }
       </button>
     }
-    if session.game.rounds_to_misfit() is some((first, last)) {
+    if rounds_to_misfit(session.game) is some((first, last)) {
       <button on.click={session.replay(first, last)}>
         <Icon name={icons.eye}/>"Watch it again"
       </button>

@@ -4,6 +4,7 @@ import storage
 import ./band
 import ./floor { Floor, Place }
 import ./game { Game }
+import ./highlights { rounds_with_slips }
 import ./links
 import ./occasions { Occasion }
 import ./party { Guest }
@@ -179,7 +180,7 @@ pub fn step_replay(step: Int) {
 }
 
 pub fn replay_slips() {
-  (first, last) = @game.rounds_with_slips() else return
+  (first, last) = rounds_with_slips(@game) else return
   replay(first, last)
 }
 

@@ -2,13 +2,13 @@
 // give.
 import ./cast { character_of }
 import ./chart { Arrow, column_x }
-import ./game { Outcome }
 import ./party { Guest, Party }
 import ./portrait { Head }
 import ./replay_button { ReplayButton }
 import ./session
 import ./slips { Misreading, Slip }
 import ./trails { Leg, keepers_on, trail }
+import ./verdict { Outcome }
 import ./words
 
 live shown_round = session.cue?.round

@@ -1,7 +1,7 @@
-import ./game { judge }
 import ./host
 import ./occasions { Occasion }
 import ./scripts { guest, letter, pointed, scripted }
+import ./verdict { judge }
 
 test "every slip that's blamed is described, in the order of the rounds" {
   party = scripted(5, "BA, CB, DC")
