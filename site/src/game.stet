@@ -4,11 +4,11 @@ import ./floor { Floor }
 import ./host
 import ./occasions { Occasion }
 import ./party { Guest, Party }
-import ./points { Pointing, Points, Way }
+import ./points { Point, Pointing, Way, point_at }
 import ./retelling { explains, leads_to }
 import ./scene { Staging }
 import ./slips { Slip }
-import ./timing { round_for_point, rounds_heard }
+import ./timing { round_for_point }
 import ./verdict { Outcome, is_fair, judge }
 
 // What the player is shown of her latest point: whom the line names, and who is marked in the room.
@@ -23,30 +23,21 @@ pub type Game {
   pub readonly party: Party,
   pub readonly formations: List<Formation>,
   pub readonly phase: Phase,
-  // No other module sees these until they're in the outcome, so no view can give away a wrong one.
-  points: Points = Points(),
-  // This is for the reminder alone, and can be in the final round.
-  latest_point: Pointing? = none,
+  // No view sees the points until they're in the outcome, so none can give away a wrong one.
+  pointing: Pointing,
 }
   claim if @phase is :over(outcome) {
-    outcome.points == @points and is_fair(outcome.verdict, @party, outcome.points, outcome.answer)
+    outcome.points == @pointing.standing
+      and is_fair(outcome.verdict, @party, outcome.points, outcome.answer)
   }
-  // The final round has the answer in place of a point.
-  claim every round, guest in @points {
-    0 <= round < @party.rounds.size - 1 and guest < @party.guest_count
-  }
+  // The points are for this party's rounds and guests.
+  claim @pointing.final_round == @party.rounds.size - 1
+  claim every _, guest in @pointing.standing { guest < @party.guest_count }
+  claim if @pointing.latest is some(latest) { latest.guest < @party.guest_count }
   // Each game starts with no points, and a party from memory never has any.
   claim if @phase is :example | :waiting or @occasion.twist == :hindsight {
-    @points.is_empty() and @latest_point is none
+    @pointing.standing.is_empty() and @pointing.latest is none
   }
-  // The latest point stands, is left out or is in the final round, and no later round has one.
-  claim if @latest_point is some(latest) {
-    latest.guest < @party.guest_count
-      and (@points.get(latest.round) == latest.guest
-        or latest.is_left_out
-        or latest.round == @party.rounds.size - 1)
-  }
-  claim every round, _ in @points { @latest_point is some(latest) and round <= latest.round }
 
 pub fn Game.new(occasion: Occasion, seed: u32) -> Game {
   claim result.phase is :waiting and result.occasion == occasion and result.seed == seed
@@ -56,7 +47,7 @@ pub fn Game.new(occasion: Occasion, seed: u32) -> Game {
 
 fn Game.at(party: Party, occasion: Occasion, seed: u32) -> Game {
   formations = choreography.plan(party.guests(), party.rounds, occasion.minglers, seed)
-  Game { occasion, seed, party, formations, phase: :waiting }
+  Game { occasion, seed, party, formations, phase: :waiting, pointing: Pointing(party) }
 }
 
 pub fn Game.staging(self, floor: Floor) -> Staging { Staging(@party.rounds, @formations, floor) }
@@ -102,69 +93,33 @@ pub fn Game.stop_music(edit self) {
 
 pub fn Game.takes_points(self) -> Bool { @phase is :dancing and @occasion.twist != :hindsight }
 
-// Until a whisper is half over, a point at its speaker could mean before it or after it.
-fn is_ambiguous(party: Party, time: F64, guest: Guest) -> Bool {
-  round = round_for_point(time, party.rounds.size) else return false
-  rounds_heard(time, party.rounds.size) == round
-    and party.rounds[round].whispers.any(whisper => whisper.speaker == guest)
-}
-
 // Notes whom the player was following at this time, and returns whether the point was taken.
 pub fn Game.point(edit self, time: F64, guest: Guest, way: Way = :by_place) -> Bool {
-  spec its_round = round_for_point(time, (old @party).rounds.size)
-  spec is_judged = not is_ambiguous(old @party, time, guest)
-
   // Pointing tells her nothing, since neither of these depends on who has the secret.
   claim result
     == (@phase is :dancing
       and @occasion.twist != :hindsight
-      and its_round is not none
+      and round_for_point(time, @party.rounds.size) is not none
       and guest < @party.guest_count)
-  claim identical(self, Game { ..old self, points: @points, latest_point: @latest_point })
-
-  // The last point in a round stands unless it's left out, and no other round's is touched.
-  claim every round: Int {
-    @points.get(round)
-      == if result and is_judged and its_round == round and round < @party.rounds.size - 1 {
-        some(guest)
-      } else {
-        (old @points).get(round)
-      }
-  }
-
-  // Pointing at whoever has the secret at that moment never adds a wrong point.
-  claim if guest == @party.keeper_after(rounds_heard(time, @party.rounds.size)) {
-    every round, pointed in @points {
-      (old @points).get(round) == pointed or pointed == @party.keeper_after(round + 1)
-    }
-  }
-
-  // A press counts for the moment at which it came down, so it can arrive after a later point.
-  claim if result and its_round is some(round) and round >= (old @latest_point?.round else 0) {
-    @latest_point == Pointing { round, guest, way, is_left_out: not is_judged }
+  claim if result and point_at(@party, time, guest, way) is some(point) {
+    identical(self, Game { ..old self, pointing: (old @pointing).after(point) })
   } else {
-    @latest_point == old @latest_point
+    identical(self, old self)
   }
 
-  round = round_for_point(time, @party.rounds.size) else return false
   if not @takes_points() or guest >= @party.guest_count { return false }
-  is_left_out = is_ambiguous(@party, time, guest)
-
-  // Her answer will replace one in the final round.
-  if not is_left_out and round < @party.rounds.size - 1 { @points[round] = guest }
-  if round >= (@latest_point?.round else 0) {
-    @latest_point = Pointing { round, guest, way, is_left_out }
-  }
-
+  point = point_at(@party, time, guest, way) else return false
+  @pointing = @pointing.after(point)
   true
 }
 
 pub fn Game.reminder(self, is_paused: Bool) -> Reminder? {
   claim (result is not none)
-    == (@latest_point is not none and (@phase is :guessing or (@phase is :dancing and is_paused)))
+    == (@pointing.latest is not none
+      and (@phase is :guessing or (@phase is :dancing and is_paused)))
 
   // It's the player's own point and no more, so it doesn't depend on who has the secret.
-  claim if result is some(reminder) and @latest_point is some(latest) {
+  claim if result is some(reminder) and @pointing.latest is some(latest) {
     reminder.round == latest.round
       and if @occasion.twist != :masked or latest.way == :by_name {
         reminder.named == latest.guest
@@ -180,20 +135,20 @@ pub fn Game.reminder(self, is_paused: Bool) -> Reminder? {
 
   // Nor does it follow a mask for her: one that she clicked stays a mask, even at the question.
   claim if result is some(reminder) and @occasion.twist == :masked {
-    @latest_point?.way == :by_name or (reminder.named is none and reminder.picked_out is none)
+    @pointing.latest?.way == :by_name or (reminder.named is none and reminder.picked_out is none)
   }
 
   // She isn't reminded of one guest, and then judged as if she'd last pointed at another, unless
   // the point that's recalled was left out.
   claim if result is some(reminder) and reminder.named is some(named) {
-    every round, guest in @points {
+    every round, guest in @pointing.standing {
       round < reminder.round
-        or (round == reminder.round and (guest == named or @latest_point?.is_left_out == true))
+        or (round == reminder.round and (guest == named or @pointing.latest?.is_left_out == true))
     }
   }
 
   if not (@phase is :guessing or (@phase is :dancing and is_paused)) { return none }
-  Pointing { round, guest, way, .. } = try @latest_point
+  Point { round, guest, way, .. } = try @pointing.latest
   named = if @occasion.twist == :masked and way == :by_place { none } else { some(guest) }
   Reminder { round, named, picked_out: if @is_masked() { none } else { named } }
 }
@@ -210,8 +165,8 @@ pub fn Game.answer(edit self, answer: Guest) -> Bool {
   claim identical(self, Game { ..old self, phase: @phase })
 
   if @phase is not :guessing or answer >= @party.guest_count { return false }
-  @phase =
-    :over(Outcome { answer, points: @points, verdict: judge(@party, answer, points: @points) })
+  points = @pointing.standing
+  @phase = :over(Outcome { answer, points, verdict: judge(@party, answer, points: points) })
   true
 }
 

@@ -1,5 +1,6 @@
 import ./highlights { rounds_to_misfit, rounds_with_slips }
 import ./misreader { every_way_to_misread, followed_if_misread }
+import ./points { Points }
 import ./scripts { FewGuests, guest, improvised, pointed, scripted }
 import ./trails { keepers_on, trail }
 import ./words
@@ -117,8 +118,9 @@ test "a point is left out just when it's at a speaker, from mid-approach until m
   )
   letter = each("A", "B", "C", "D")
   expect game.point(time, guest("E")) and game.point(time, guest(letter))
-  expect game.points.size == 1
-  expect game.points.get(round) == guest(if left_out.contains(letter) { "E" } else { letter })
+  expect game.pointing.standing.size == 1
+  expect game.pointing.standing.get(round)
+    == guest(if left_out.contains(letter) { "E" } else { letter })
   expect game.reminder(true) == reminder_of(letter, round)
 }
 
@@ -147,7 +149,7 @@ test "a point for an earlier round stands, but doesn't become the latest" {
   var game = Game(:garden, 3)
   game.start_music()
   expect game.point(after_whispers(2), guest("B")) and game.point(after_whispers(1), guest("D"))
-  expect game.points == pointed("-DB") and game.reminder(true) == reminder_of("B", 2)
+  expect game.pointing.standing == pointed("-DB") and game.reminder(true) == reminder_of("B", 2)
 }
 
 test "among masks, a reminder gives only a name that was given, and picks her out once they're off" {
