@@ -2,17 +2,16 @@
 import ./choreography { Formation }
 import ./floor { Floor }
 import ./host
+import ./masks { Masks }
 import ./occasions { Occasion }
 import ./party { Guest, Party }
-import ./points { Point, Pointing, Way, point_at }
+import ./points { Pointing, Way, point_at }
+import ./reminder { Reminder, recall }
 import ./retelling { explains, leads_to }
 import ./scene { Staging }
 import ./slips { Slip }
 import ./timing { round_for_point }
 import ./verdict { Outcome, is_fair, judge }
-
-// What the player is shown of her latest point: whom the line names, and who is marked in the room.
-pub data Reminder { round: Int, named: Guest?, picked_out: Guest? }
 
 // An example plays by itself with the secret showing, and never asks for an answer.
 pub type Phase = example | waiting | dancing | guessing | over(Outcome)
@@ -114,43 +113,17 @@ pub fn Game.point(edit self, time: F64, guest: Guest, way: Way = :by_place) -> B
 }
 
 pub fn Game.reminder(self, is_paused: Bool) -> Reminder? {
-  claim (result is not none)
-    == (@pointing.latest is not none
-      and (@phase is :guessing or (@phase is :dancing and is_paused)))
-
-  // It's the player's own point and no more, so it doesn't depend on who has the secret.
-  claim if result is some(reminder) and @pointing.latest is some(latest) {
-    reminder.round == latest.round
-      and if @occasion.twist != :masked or latest.way == :by_name {
-        reminder.named == latest.guest
-          and (reminder.picked_out == latest.guest
-            or (@occasion.twist == :masked and @phase is :dancing))
-      }
+  claim if @phase is :guessing or (@phase is :dancing and is_paused) {
+    result == recall(@pointing, @masks())
+  } else {
+    result is none
   }
 
-  // It takes no mask off: no mask is singled out, even one that she pointed at by name.
-  claim if result is some(reminder) and @occasion.twist == :masked and @phase is not :guessing {
-    reminder.picked_out is none
+  match @phase {
+    :dancing if not is_paused => none
+    :dancing | :guessing => recall(@pointing, @masks())
+    :example | :waiting | :over(_) => none
   }
-
-  // Nor does it follow a mask for her: one that she clicked stays a mask, even at the question.
-  claim if result is some(reminder) and @occasion.twist == :masked {
-    @pointing.latest?.way == :by_name or (reminder.named is none and reminder.picked_out is none)
-  }
-
-  // She isn't reminded of one guest, and then judged as if she'd last pointed at another, unless
-  // the point that's recalled was left out.
-  claim if result is some(reminder) and reminder.named is some(named) {
-    every round, guest in @pointing.standing {
-      round < reminder.round
-        or (round == reminder.round and (guest == named or @pointing.latest?.is_left_out == true))
-    }
-  }
-
-  if not (@phase is :guessing or (@phase is :dancing and is_paused)) { return none }
-  Point { round, guest, way, .. } = try @pointing.latest
-  named = if @occasion.twist == :masked and way == :by_place { none } else { some(guest) }
-  Reminder { round, named, picked_out: if @is_masked() { none } else { named } }
 }
 
 // The player gets one answer, and only once the music has stopped. Returns whether it was taken.
@@ -214,7 +187,13 @@ pub fn Game.shows_secret(self, time: F64) -> Bool {
   }
 }
 
-pub fn Game.is_masked(self) -> Bool { @occasion.twist == :masked and @phase is :waiting | :dancing }
+pub fn Game.masks(self) -> Masks {
+  claim (result == :not_worn) == (@occasion.twist != :masked)
+  claim (result == :on) == (@occasion.twist == :masked and @phase is :waiting | :dancing)
+
+  if @occasion.twist != :masked { return :not_worn }
+  if @phase is :waiting | :dancing { :on } else { :off }
+}
 
 // Whether the player may know a guest only by where she stands, as she still may just after the
 // masks have come off.

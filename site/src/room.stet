@@ -5,11 +5,12 @@ import ./confetti { Confetti }
 import ./floor { Place }
 import ./marks { Badge, FalseLetter, Letter, Ring, Spotlight, Tag, translation }
 import ./person { Person }
+import ./receipts
 import ./scene { Figure }
 import ./session
 
 live game = session.game
-live is_masked = @game.is_masked()
+live is_masked = @game.masks() == :on
 
 // A guest as she was when a pointer came down on her. She may have walked on before it's lifted,
 // and then there's no click, but it isn't a point until then, since a finger may be scrolling.
@@ -54,8 +55,8 @@ pub view Room() {
     for figure in session.figures {
       if figure.pose == :speaking { <Spotlight speaker={figure}/> }
     }
-    if session.receipt is some(receipt) and receipt.ring is some(feet) {
-      <Ring key={receipt.number} feet={feet}/>
+    if receipts.latest is some(receipt) and receipt.has_ring(@game.masks()) {
+      <Ring key={receipt.number} feet={receipt.feet}/>
     }
     // Those at the back are drawn first. A touch screen leaves :hover on whatever was tapped, so a
     // guest gets a new element as her mask comes off.
@@ -79,7 +80,7 @@ pub view Room() {
     </g>
   </svg>
   <p class="sr-only receipt" role="status">
-    if session.receipt is some(receipt) { <span key={receipt.number}>"Noted."</span> }
+    if receipts.latest is some(receipt) { <span key={receipt.number}>"Noted."</span> }
   </p>
 }
 

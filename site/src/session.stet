@@ -9,6 +9,7 @@ import ./links
 import ./occasions { Occasion }
 import ./party { Guest }
 import ./points { Way }
+import ./receipts
 import ./scores { Scores }
 import ./slips { beliefs }
 import ./timing { Cue, bars_in, beat_at, cue_at, rounds_heard, start_of }
@@ -21,8 +22,6 @@ const example_opening = 1.2
 
 // A frame that takes longer than this slows the party down, so that a stall can't skip a whisper.
 const longest_frame_ms = 250.0
-
-const receipt_time = 700ms
 
 live saved_scores = storage.slot("scores", Scores {})
 pub live scores = @saved_scores.value
@@ -76,12 +75,6 @@ pub live false_keeper = if @believed[@heard].keeper == @keeper {
   some(@believed[@heard].keeper)
 }
 
-// What the player gets for a point, whoever has the secret. Each has a new number, so that it's
-// drawn and announced afresh.
-pub data Receipt { number: Int, ring: Place? }
-
-pub var receipt: Receipt? = none
-
 pub live reminder = @game.reminder(not @is_running)
 
 fn new_seed() -> u32 { u32(Random.below(1_000_000_000)) }
@@ -122,7 +115,7 @@ fn begin(take next: Game) {
   @game = next
   @time = opening
   @is_running = false
-  @receipt = none
+  receipts.clear()
 }
 
 pub fn show_example() {
@@ -184,23 +177,13 @@ pub fn replay_slips() {
   replay(first, last)
 }
 
-// A ring would show which mask the named guest is behind.
 pub fn name_guest(guest: Guest) {
   if not @game.takes_points() { return answer(guest) }
-  point(guest, :by_name, @time, if @game.is_masked() { none } else { @figures[guest].at })
+  point(guest, :by_name, @time, @figures[guest].at)
 }
 
-pub fn point(guest: Guest, way: Way, when: F64, ring: Place?) {
-  if @game.point(when, guest, way: way) { show_receipt(ring) }
-}
-
-// This goes by the wall's clock and not the party's, so that it ends in a pause too.
-action show_receipt(ring: Place?) {
-  restart if running
-
-  @receipt = Receipt { number: (@receipt?.number else 0) + 1, ring }
-  await sleep(receipt_time)
-  @receipt = none
+pub fn point(guest: Guest, way: Way, when: F64, feet: Place) {
+  if @game.point(when, guest, way: way) { receipts.give(way, feet) }
 }
 
 // A click only comes as a press is lifted, and by then the music may have stopped, or a button have
@@ -242,8 +225,6 @@ task keep_time {
     last_frame = now
   }
 
-  // A ring that outlasted the masks would show who was behind one.
-  if @game.is_masked() and edit @receipt is some(receipt) { receipt.ring = none }
   @game.stop_music()
   @is_running = false
 }

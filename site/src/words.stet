@@ -1,10 +1,10 @@
 // The sentences that tell a player what happened. Rounds are counted from 1 in them.
 import ./cast { name_of }
-import ./game { Reminder }
 import ./occasions { Twist }
 import ./party { Guest, Party, Round, Whisper }
 import ./points { Points, first_wrong }
 import ./poses { whisper_with }
+import ./reminder { Reminder }
 import ./slips { Slip }
 import ./verdict { Outcome }
 
