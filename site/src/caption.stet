@@ -1,5 +1,6 @@
 // Words over the room, which say what each round does to the secret while it can be seen.
 import ./cast { name_of }
+import ./points { point_in }
 import ./session
 import ./words
 
@@ -17,10 +18,9 @@ pub view Caption() {
       <p>
         <b>"Round {round + 1}. "</b>{words.narrate(session.game.party, round)}
       </p>
-      if session.game.outcome()?.points.get(round) is some(guest) {
-        <p class.astray={guest != session.game.party.keeper_after(round + 1)}>
-          "You pointed at {name_of(guest)}."
-        </p>
+      if session.game.outcome() is some(outcome)
+          and point_in(round, outcome.points, session.game.party) is some(point) {
+        <p class.astray={not point.is_right()}>"You pointed at {name_of(point.guest)}."</p>
       } else if session.false_keeper is some(guest) {
         <p class="astray">"By now you may have been following {name_of(guest)}."</p>
       }

@@ -123,8 +123,10 @@ test "a replayed round says whom the player pointed at, and only guesses where s
   tab = point_and_answer("D,D", "Basil")
   replay_round(tab, 1)
   expect caption(tab) == ["Round 1. Esme passes the secret to Dev.", "You pointed at Dev."]
+  expect tab.texts(css(".caption .astray")) == []
   replay_round(tab, 2)
   expect caption(tab) == ["Round 2. Dev passes the secret to Felix.", "You pointed at Dev."]
+  expect tab.texts(css(".caption .astray")) == ["You pointed at Dev."]
   replay_round(tab, 3)
   expect caption(tab)[1..] == ["By now you may have been following Dev."]
 }

@@ -49,7 +49,7 @@ fn account_for(script: Str, answer: Str, points: Str = "") -> (Text, Text, Text)
   (first, last) =
     rounds_with_slips(game) else rounds_to_misfit(game) else panic("there's nothing to watch")
   (
-    words.explanation(outcome, game.party, :plain),
+    words.explanation(outcome, game.party, :plain) else panic("nothing went wrong"),
     words.chain(keepers_on(trail(game.party, game.slips()))),
     "{first + 1} to {last + 1}",
   )

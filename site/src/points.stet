@@ -79,20 +79,45 @@ pub fn Pointing.after(take self, point: Point) -> Pointing {
   self
 }
 
-// The first round after which the guest who was pointed at didn't have the secret.
-pub fn first_wrong(points: Points, party: Party) -> Int? {
-  claim if result is some(round) {
-    0 <= round < party.rounds.size
-      and points.get(round) is some(guest)
-      and guest != party.keeper_after(round + 1)
+// A point that stands, beside the guest who had the secret after its round.
+pub type JudgedPoint {
+  pub readonly round: Int,
+  pub readonly guest: Guest,
+  pub readonly keeper: Guest,
+}
+
+pub fn JudgedPoint.new(party: Party, round: Int, guest: Guest) -> JudgedPoint {
+  require 0 <= round < party.rounds.size
+  claim result.round == round and result.guest == guest
+  claim result.keeper == party.keeper_after(round + 1)
+  claim result.is_right() == (guest == party.keeper_after(round + 1))
+
+  JudgedPoint { round, guest, keeper: party.keeper_after(round + 1) }
+}
+
+pub fn JudgedPoint.is_right(self) -> Bool { @guest == @keeper }
+
+pub fn point_in(round: Int, points: Points, party: Party) -> JudgedPoint? {
+  require 0 <= round < party.rounds.size
+
+  JudgedPoint(party, round, try points.get(round))
+}
+
+// The first point at a guest who didn't have the secret after its round.
+pub fn first_wrong(points: Points, party: Party) -> JudgedPoint? {
+  claim if result is some(point) {
+    0 <= point.round < party.rounds.size
+      and points.get(point.round) == point.guest
+      and point.keeper == party.keeper_after(point.round + 1)
+      and point.guest != point.keeper
   }
 
-  claim every round in 0..(result else party.rounds.size) {
+  claim every round in 0..(result?.round else party.rounds.size) {
     if points.get(round) is some(guest) { guest == party.keeper_after(round + 1) }
   }
 
   for round in 0..party.rounds.size {
-    if points.get(round) is some(guest) and guest != party.keeper_after(round + 1) { return round }
+    if point_in(round, points, party) is some(point) and not point.is_right() { return point }
   }
 
   none

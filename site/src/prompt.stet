@@ -143,10 +143,11 @@ view Over(outcome: Outcome) {
     if is_right {
       <h2>"Yes, {keeper} has it!"</h2>
       <p>"And since you ask: " <q>{words.secret(session.game.seed)}</q></p>
-      if words.lapse(outcome.points, @party) is some(lapse) { <p class="lapse">{lapse}</p> }
     } else {
       <h2>"Not {name_of(outcome.answer)}. {keeper} has it."</h2>
-      <p>{words.explanation(outcome, @party, @occasion.twist)}</p>
+    }
+    if words.explanation(outcome, @party, @occasion.twist) is some(explanation) {
+      <p class.lapse={is_right}>{explanation}</p>
     }
     <RepeatNotice/>
   </hgroup>

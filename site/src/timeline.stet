@@ -3,6 +3,7 @@
 import ./cast { character_of }
 import ./chart { Arrow, column_x }
 import ./party { Guest, Party }
+import ./points { JudgedPoint, point_in }
 import ./portrait { Head }
 import ./replay_button { ReplayButton }
 import ./session
@@ -41,7 +42,7 @@ pub view Timeline(party: Party, outcome: Outcome) {
         slips={@slips}
         truth={@truth[round]}
         supposed={@supposed[round]}
-        pointed={outcome.points.get(round)}
+        point={point_in(round, outcome.points, party)}
       />
     }
     <Ends party={party} answer={outcome.answer}/>
@@ -70,10 +71,10 @@ view RoundBand(
   slips: [Slip],
   truth: Leg,
   supposed: Leg,
-  pointed: Guest?,
+  point: JudgedPoint?,
 ) {
-  band = chart.band_of(party, round, slips, pointed is not none)
-  remark = pointed.map(guest => " {words.judge_point(guest, truth.leaves_with)}") else ""
+  band = chart.band_of(party, round, slips, point is not none)
+  remark = point.map(judged => " {words.describe_point(judged)}") else ""
 
   <button
     class="plain band"
@@ -95,11 +96,11 @@ view RoundBand(
       }
       <path class="trail true" d={chart.outline_of(truth, band, party)}/>
       for arrow in band.arrows { <WhisperArrow arrow={arrow} party={party}/> }
-      if pointed is some(guest) {
+      if point is some(judged) {
         <PointMark
-          x={column_x(guest, party)}
+          x={column_x(judged.guest, party)}
           y={(band.foot + band.height) / 2.0}
-          is_right={guest == truth.leaves_with}
+          is_right={judged.is_right()}
         />
       }
     </svg>

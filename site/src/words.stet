@@ -2,7 +2,7 @@
 import ./cast { name_of }
 import ./occasions { Twist }
 import ./party { Guest, Party, Round, Whisper }
-import ./points { Points, first_wrong }
+import ./points { JudgedPoint, first_wrong }
 import ./poses { whisper_with }
 import ./reminder { Reminder }
 import ./slips { Slip }
@@ -62,44 +62,49 @@ pub fn remind(reminder: Reminder) -> Text {
 }
 
 // What a screen reader is told in place of a point's mark.
-pub fn judge_point(guest: Guest, keeper: Guest) -> Text {
-  if guest == keeper { return "You pointed at {name_of(guest)}, which was right." }
-  "You pointed at {name_of(guest)}, which was wrong. {name_of(keeper)} had it."
+pub fn describe_point(point: JudgedPoint) -> Text {
+  if point.is_right() {
+    return "You pointed at {name_of(point.guest)}, which was right."
+  }
+
+  "You pointed at {name_of(point.guest)}, which was wrong. {name_of(point.keeper)} had it."
 }
 
-pub fn explanation(outcome: Outcome, party: Party, twist: Twist) -> Text {
+// Where the player went wrong. It's none for a winner whose points were all right.
+pub fn explanation(outcome: Outcome, party: Party, twist: Twist) -> Text? {
   answer = name_of(outcome.answer)
   has_points = not outcome.points.is_empty()
-  finding = match outcome.verdict {
-    :right => return ""
-    :one_slip(_) if has_points => "One slip fits your points."
-    :one_slip(_) => "One slip would explain it."
-    :several_slips(slips) if has_points => "It takes {slips.size} slips to fit your points."
-    :several_slips(slips) => "No single slip leads to {answer}, but {slips.size} would."
-    :unexplained => "Even a slip in every round wouldn’t lead to {answer}."
-    :misfit(round, guest) => "No slips explain your choosing {name_of(guest)} in round {round + 1}."
-  }
+  match outcome.verdict {
+    :right => {
+      point = try first_wrong(outcome.points, party)
+      (guest, keeper) = (name_of(point.guest), name_of(point.keeper))
+      "You lost it on the way: in round {point.round + 1} you pointed at {guest}, and {keeper} had it."
+    }
+    :one_slip(slip) if has_points => "One slip fits your points. Perhaps you {describe_slip(slip)}."
+    :one_slip(slip) => "One slip would explain it. Perhaps you {describe_slip(slip)}."
+    :several_slips(slips) if has_points =>
+      "It takes {slips.size} slips to fit your points. Perhaps you {describe_slips(slips)}."
+    :several_slips(slips) => "No single slip leads to {answer}, but {slips.size} would. Perhaps you {describe_slips(slips)}."
+    :unexplained => "Even a slip in every round wouldn’t lead to {answer}. Perhaps you had your eye on the wrong guest."
+    :misfit(round, guest) => {
+      finding = "No slips explain your choosing {name_of(guest)} in round {round + 1}."
+      guess = if twist == :masked {
+        "mixed up two masks"
+      } else {
+        "had your eye on the wrong guest"
+      }
 
-  guess = match outcome.verdict {
-    :misfit(_, _) if twist == :masked => "mixed up two masks"
-    :misfit(_, _) | :unexplained => "had your eye on the wrong guest"
-    else => outcome.verdict.slips().map(describe_slip).join(", then ")
+      // A right point is a misfit if no slips lead back to it from a wrong one.
+      if JudgedPoint(party, round, guest).is_right() {
+        "{finding} That point was right, but an earlier one wasn’t. Perhaps you {guess} before then."
+      } else {
+        "{finding} Perhaps you {guess}."
+      }
+    }
   }
-
-  // A right point is a misfit if no slips lead back to it from a wrong one.
-  if outcome.verdict is :misfit(round, guest) and guest == party.keeper_after(round + 1) {
-    return "{finding} That point was right, but an earlier one wasn’t. Perhaps you {guess} before then."
-  }
-
-  "{finding} Perhaps you {guess}."
 }
 
-// This is for a winner, and is none if all her points were right.
-pub fn lapse(points: Points, party: Party) -> Text? {
-  round = try first_wrong(points, party)
-  (guest, keeper) = (name_of(points[round]), name_of(party.keeper_after(round + 1)))
-  "You lost it on the way: in round {round + 1} you pointed at {guest}, and {keeper} had it."
-}
+fn describe_slips(slips: [Slip]) -> Text { slips.map(describe_slip).join(", then ") }
 
 fn describe_slip(slip: Slip) -> Text {
   whisper = "{name_of(slip.whisper.speaker)}’s whisper to {name_of(slip.whisper.listener)} in round {slip.round + 1}"
