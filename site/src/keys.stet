@@ -4,6 +4,7 @@ import widgets/shortcuts { Command, Keys }
 import ./band
 import ./cast { name_of }
 import ./party { Guest }
+import ./presses
 import ./session
 
 type Shortcut = pause | mute | earlier_round | later_round | name_guest(Guest) | help
@@ -41,7 +42,7 @@ pub fn press(event: KeyEvent) {
     :mute => band.mute_or_unmute()
     :earlier_round => session.step_replay(-1)
     :later_round => session.step_replay(1)
-    :name_guest(guest) => session.name_guest(guest)
+    :name_guest(guest) => presses.press_initial(guest)
     :help => open_help()
   }
 }

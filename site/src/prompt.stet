@@ -3,6 +3,7 @@ import icons { Icon }
 import ./cast { character_of, name_of }
 import ./highlights { rounds_to_misfit }
 import ./portrait { Portrait }
+import ./presses
 import ./replay_button { ReplayButton }
 import ./session
 import ./verdict { Outcome }
@@ -128,7 +129,7 @@ view Guessing() {
   </hgroup>
   <div class="suspects">
     for guest in @party.guests() {
-      <button on.click={session.answer_by_click(guest, event)}>
+      <button on.click={presses.click_guest(guest, event)}>
         <Portrait character={character_of(guest)}/>{name_of(guest)}
       </button>
     }

@@ -5,36 +5,13 @@ import ./confetti { Confetti }
 import ./floor { Place }
 import ./marks { Badge, FalseLetter, Letter, Ring, Spotlight, Tag, translation }
 import ./person { Person }
+import ./presses
 import ./receipts
 import ./scene { Figure }
 import ./session
 
 live game = session.game
 live is_masked = @game.masks() == :on
-
-// A guest as she was when a pointer came down on her. She may have walked on before it's lifted,
-// and then there's no click, but it isn't a point until then, since a finger may be scrolling.
-data Touch { figure: Figure, time: F64 }
-
-var touch: Touch? = none
-
-fn begin_touch(event: PointerEvent, figure: Figure?) {
-  @touch = if @game.takes_points() and event.button == 0 {
-    figure.map(touched => Touch { figure: touched, time: session.time })
-  } else {
-    none
-  }
-}
-
-fn end_touch() {
-  Touch { figure, time } = @touch.take() else return
-  session.point(figure.guest, :by_place, time, figure.at)
-}
-
-fn place_of(event: PointerEvent) -> Place {
-  scale = session.floor.width / event.width
-  Place { x: event.x * scale, y: event.y * scale }
-}
 
 pub view Room() {
   floor = session.floor
@@ -47,9 +24,9 @@ pub view Room() {
     viewBox="0 0 {floor.width} {floor.height}"
     role="img"
     aria-label="A ballroom with {@game.party.guest_count} guests"
-    on.pointerdown={begin_touch(event, scene.figure_near(session.figures, place_of(event)))}
-    on.pointerup={end_touch()}
-    on.pointerleave={@touch = none}
+    on.pointerdown={presses.come_down_in_room(event)}
+    on.pointerup={presses.lift_in_room()}
+    on.pointerleave={presses.leave_room()}
   >
     <Ballroom floor={floor} occasion={@game.occasion}/>
     for figure in session.figures {
@@ -90,12 +67,8 @@ view PlacedGuest(figure: Figure) {
     class="guest {figure.pose.name}"
     role="presentation"
     transform={translation(figure.at)}
-    on.pointerdown={
-      event.stop_propagation()
-      session.note_press()
-      begin_touch(event, figure)
-    }
-    on.click={session.answer_by_click(figure.guest, event)}
+    on.pointerdown={presses.come_down_on_guest(figure)}
+    on.click={presses.click_guest(figure.guest, event)}
   >
     <rect class="target" x="-56" y="-140" width="112" height="176" rx="24"/>
     <Person figure={figure} is_masked={@is_masked} time={session.time}/>

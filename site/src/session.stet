@@ -2,7 +2,7 @@
 import router
 import storage
 import ./band
-import ./floor { Floor, Place }
+import ./floor { Floor }
 import ./game { Game }
 import ./highlights { rounds_with_slips }
 import ./links
@@ -33,9 +33,6 @@ var set_aside: Game? = none
 
 // Another tab can answer the same party at any time, so this is only settled by the answer.
 var was_answer_scored = false
-
-// Whether the latest press of a mouse or a finger came down before the question was up.
-var was_pressed_too_soon = false
 
 pub live is_repeat = if @game.phase is :over(_) {
   not @was_answer_scored
@@ -177,24 +174,10 @@ pub fn replay_slips() {
   replay(first, last)
 }
 
-pub fn name_guest(guest: Guest) {
-  if not @game.takes_points() { return answer(guest) }
-  point(guest, :by_name, @time, @figures[guest].at)
-}
+// Returns whether the point was taken.
+pub fn point(when: F64, guest: Guest, way: Way) -> Bool { @game.point(when, guest, way: way) }
 
-pub fn point(guest: Guest, way: Way, when: F64, feet: Place) {
-  if @game.point(when, guest, way: way) { receipts.give(way, feet) }
-}
-
-// A click only comes as a press is lifted, and by then the music may have stopped, or a button have
-// appeared under it. A button that's worked by a key gets a click with no count.
-pub fn answer_by_click(guest: Guest, click: PointerEvent) {
-  if click.click_count == 0 or not @was_pressed_too_soon { answer(guest) }
-}
-
-pub fn note_press() { @was_pressed_too_soon = @game.phase is not :guessing }
-
-fn answer(guest: Guest) {
+pub fn answer(guest: Guest) {
   if not @game.answer(guest) { return }
   forget_link()
   (occasion, seed, is_won) = (@game.occasion, @game.seed, @game.is_won())
@@ -235,15 +218,6 @@ fn advance(bars: F64) {
   @time = min(@time + bars, @stop_time)
   is_new_beat = beat_at(@time) != last_beat and @time < @stop_time
   if is_new_beat and @game.phase is :dancing { band.play_beat(beat_at(@time)) }
-}
-
-// A press anywhere in the window can end on an answer. A handler that stops one from getting here
-// has to note it itself.
-task notice_presses {
-  loop {
-    await Window.wait_for(["pointerdown"])
-    note_press()
-  }
 }
 
 // Someone who comes back from another tab should have a moment to find her place.
