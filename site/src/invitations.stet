@@ -1,6 +1,7 @@
 // The list of occasions to choose from, with the player's score at each.
 import icons { Icon }
 import ./occasions { Occasion, blurb }
+import ./scorebook
 import ./session
 
 pub view Invitations() {
@@ -13,7 +14,7 @@ pub view Invitations() {
 }
 
 view Invitation(occasion: Occasion) {
-  score = session.scores.at(occasion)
+  score = scorebook.scores.at(occasion)
 
   <button
     class="plain"

@@ -5,6 +5,7 @@ import ./highlights { rounds_to_misfit }
 import ./portrait { Portrait }
 import ./presses
 import ./replay_button { ReplayButton }
+import ./scorebook
 import ./session
 import ./verdict { Outcome }
 import ./words
@@ -70,7 +71,7 @@ view Waiting() {
 }
 
 view RepeatNotice() {
-  if session.is_repeat {
+  if scorebook.is_repeat(session.game) {
     <p class="repeat">"You’ve answered this party before, so it isn’t scored."</p>
   }
 }

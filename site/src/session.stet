@@ -1,6 +1,5 @@
 // The game that's being played, and the clock that moves it along.
 import router
-import storage
 import ./band
 import ./floor { Floor }
 import ./game { Game }
@@ -10,7 +9,8 @@ import ./occasions { Occasion }
 import ./party { Guest }
 import ./points { Way }
 import ./receipts
-import ./scores { Scores }
+import ./scorebook
+import ./scrolling
 import ./slips { beliefs }
 import ./timing { Cue, bars_in, beat_at, cue_at, rounds_heard, start_of }
 
@@ -23,22 +23,10 @@ const example_opening = 1.2
 // A frame that takes longer than this slows the party down, so that a stall can't skip a whisper.
 const longest_frame_ms = 250.0
 
-live saved_scores = storage.slot("scores", Scores {})
-pub live scores = @saved_scores.value
-
 pub var game = first_game()
 
 // The game that's waiting while the player looks at the example.
 var set_aside: Game? = none
-
-// Another tab can answer the same party at any time, so this is only settled by the answer.
-var was_answer_scored = false
-
-pub live is_repeat = if @game.phase is :over(_) {
-  not @was_answer_scored
-} else {
-  @scores.has_answered(@game.occasion, @game.seed)
-}
 
 // The floor that suits the window now, and the one that did when the music started.
 var fitting_floor = floor_that_fits()
@@ -79,10 +67,10 @@ fn new_seed() -> u32 { u32(Random.below(1_000_000_000)) }
 fn first_game() -> Game {
   linked = links.linked_game(router.query("party") else "", router.query("seed") else "")
   if linked is some(game) { return game }
-  if @scores.by_occasion.is_empty() {
+  if scorebook.scores.by_occasion.is_empty() {
     Game.example()
   } else {
-    Game(@scores.next_to_win(), new_seed())
+    Game(scorebook.scores.next_to_win(), new_seed())
   }
 }
 
@@ -102,10 +90,9 @@ pub fn accept_invitation(occasion: Occasion) {
   is_kept = in_hand is some(game)
     and game.phase is :waiting
     and game.occasion == occasion
-    and not @scores.has_answered(occasion, game.seed)
+    and not scorebook.scores.has_answered(occasion, game.seed)
   if not is_kept { go_to(occasion) } else if @game.phase is :example { leave_example() }
-  Window.scroll_into_view("stage")
-  scroll_to_opening()
+  scrolling.show_stage()
 }
 
 fn begin(take next: Game) {
@@ -122,7 +109,18 @@ pub fn show_example() {
 }
 
 pub fn leave_example() {
-  if @set_aside.take() is some(waiting) { begin(waiting) } else { go_to(@scores.next_to_win()) }
+  if @set_aside.take() is some(waiting) {
+    begin(waiting)
+  } else {
+    go_to(scorebook.scores.next_to_win())
+  }
+}
+
+task show_new_room {
+  restart on @game.occasion, @game.seed
+
+  await next_draw()
+  scrolling.show_opening()
 }
 
 pub fn start_music() {
@@ -143,7 +141,7 @@ fn play(from: F64, to: F64) {
 // Whatever sets the guests moving goes through here, so that no whisper happens out of sight.
 fn carry_on() {
   @is_running = true
-  Window.scroll_into_view("room")
+  scrolling.show_room()
 }
 
 pub fn pause() { @is_running = false }
@@ -180,22 +178,8 @@ pub fn point(when: F64, guest: Guest, way: Way) -> Bool { @game.point(when, gues
 pub fn answer(guest: Guest) {
   if not @game.answer(guest) { return }
   forget_link()
-  (occasion, seed, is_won) = (@game.occasion, @game.seed, @game.is_won())
-  @was_answer_scored = @saved_scores.change(it => it.record(occasion, seed, is_won))
-  band.play_verdict(is_won)
-}
-
-// The room and a new game's button should both be in sight. If they can't be, the room comes first.
-fn scroll_to_opening() {
-  Window.scroll_into_view("begin")
-  Window.scroll_into_view("room")
-}
-
-task show_new_room {
-  restart on @game.occasion, @game.seed
-
-  await next_draw()
-  scroll_to_opening()
+  scorebook.record(@game)
+  band.play_verdict(@game.is_won())
 }
 
 task keep_time {
@@ -240,7 +224,7 @@ task follow_window_size {
     @fitting_floor = floor_that_fits()
     if @game.phase is :dancing {
       pause()
-      Window.scroll_into_view("room")
+      scrolling.show_room()
     }
   }
 }
