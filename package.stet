@@ -5,5 +5,7 @@ limits site
   may connect to self
   // No view may answer for itself, since only presses.stet knows whether a click began too soon.
   only site/src/presses may use site/src/session.answer
+  // A change of game has to reset the clock too.
+  only site/src/lobby may use site/src/session.change_game
 
 ui site/

@@ -7,6 +7,7 @@ import ./copier { BrowserCopier, Copier }
 import ./guide { Guide }
 import ./invitations { Invitations }
 import ./keys
+import ./lobby
 import ./prompt { Prompt }
 import ./room { Room }
 import ./session
@@ -22,7 +23,7 @@ view Page() {
   <div class="page" on.keydown={keys.press(event)}>
     <header>
       <h1>"Who Has the " <em>"Secret"</em></h1>
-      <p>{session.invitation?.title else ""}</p>
+      <p>{lobby.invitation?.title else ""}</p>
       <Toolbar/>
     </header>
     <main>

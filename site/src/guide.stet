@@ -1,5 +1,6 @@
 // How to play, with a picture of a whisper that's drawn just as it is in the room.
 import ./floor { Place }
+import ./lobby
 import ./marks { Badge, Spotlight, translation }
 import ./person { Person }
 import ./scene { Figure, whisper_gap }
@@ -20,7 +21,7 @@ pub view Guide() {
     <header>
       <h2>"How to read a whisper"</h2>
       if session.game.phase is :waiting {
-        <button class="link" on.click={session.show_example()}>"See an example"</button>
+        <button class="link" on.click={lobby.show_example()}>"See an example"</button>
       }
     </header>
     <div class="example">

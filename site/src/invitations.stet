@@ -1,8 +1,8 @@
 // The list of occasions to choose from, with the player's score at each.
 import icons { Icon }
+import ./lobby
 import ./occasions { Occasion, blurb }
 import ./scorebook
-import ./session
 
 pub view Invitations() {
   <nav class="panel" aria-labelledby="invitations">
@@ -18,8 +18,8 @@ view Invitation(occasion: Occasion) {
 
   <button
     class="plain"
-    aria-current={if occasion == session.invitation { "true" } else { "false" }}
-    on.click={session.accept_invitation(occasion)}
+    aria-current={if occasion == lobby.invitation { "true" } else { "false" }}
+    on.click={lobby.accept_invitation(occasion)}
   >
     <span class="seal" class.won={score.won > 0} aria-hidden="true">
       if score.won > 0 { <Icon name={icons.check}/> } else { "{Int(occasion) + 1}" }

@@ -3,7 +3,9 @@ import widgets/dialog
 import widgets/shortcuts { Command, Keys }
 import ./band
 import ./cast { name_of }
+import ./clock
 import ./party { Guest }
+import ./playback
 import ./presses
 import ./session
 
@@ -38,10 +40,10 @@ pub fn press(event: KeyEvent) {
   // Holding an arrow runs through the rounds, but holding any other key mustn't press it again.
   if event.repeat and shortcut is not :earlier_round | :later_round { return }
   match shortcut {
-    :pause => session.pause_or_resume()
+    :pause => playback.pause_or_resume()
     :mute => band.mute_or_unmute()
-    :earlier_round => session.step_replay(-1)
-    :later_round => session.step_replay(1)
+    :earlier_round => playback.step_replay(-1)
+    :later_round => playback.step_replay(1)
     :name_guest(guest) => presses.press_initial(guest)
     :help => open_help()
   }
@@ -49,13 +51,13 @@ pub fn press(event: KeyEvent) {
 
 // A click in the room takes the focus from the Pause button, so the room has to stand in for it.
 pub fn press_space_in_room(event: KeyEvent) {
-  if session.game.phase is not :dancing and session.cue is none { return }
+  if session.game.phase is not :dancing and clock.cue is none { return }
   event.prevent_default()
-  if not event.repeat { session.pause_or_resume() }
+  if not event.repeat { playback.pause_or_resume() }
 }
 
 pub fn open_help() {
-  session.pause()
+  clock.pause()
   @is_help_open = true
 }
 

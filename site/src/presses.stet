@@ -1,6 +1,9 @@
 // What a press means, whether it's of a guest's initial, a mouse or a finger. While the music plays
 // or is paused it's a point, and at the question it's the answer.
+import ./clock
 import ./floor { Place }
+import ./layout
+import ./now
 import ./party { Guest }
 import ./points { Way }
 import ./receipts
@@ -10,7 +13,7 @@ import ./session
 // A guest as she was when she was pressed. She may have walked on before the press is lifted.
 data Aim { figure: Figure, time: F64 }
 
-fn aim_at(figure: Figure) -> Aim { Aim { figure, time: session.time } }
+fn aim_at(figure: Figure) -> Aim { Aim { figure, time: clock.time } }
 
 fn point(aim: Aim, way: Way) {
   if session.point(aim.time, aim.figure.guest, way) { receipts.give(way, aim.figure.at) }
@@ -18,7 +21,7 @@ fn point(aim: Aim, way: Way) {
 
 pub fn press_initial(guest: Guest) {
   match session.game.phase {
-    :dancing => point(aim_at(session.figures[guest]), :by_name)
+    :dancing => point(aim_at(now.figures[guest]), :by_name)
     :guessing => session.answer(guest)
     :example | :waiting | :over(_) => {}
   }
@@ -39,7 +42,7 @@ var press = Press {}
 pub fn come_down_on_guest(figure: Figure) { @press.guest_under = figure }
 
 pub fn come_down_in_room(event: PointerEvent) {
-  figure = @press.guest_under.take() else figure_near(session.figures, place_of(event))
+  figure = @press.guest_under.take() else figure_near(now.figures, place_of(event))
   @press.aim = if session.game.takes_points() and event.button == 0 {
     figure.map(aim_at)
   } else {
@@ -48,7 +51,7 @@ pub fn come_down_in_room(event: PointerEvent) {
 }
 
 fn place_of(event: PointerEvent) -> Place {
-  scale = session.floor.width / event.width
+  scale = layout.floor.width / event.width
   Place { x: event.x * scale, y: event.y * scale }
 }
 

@@ -1,7 +1,11 @@
 // The strip under the room, which says what's happening and what to do next.
 import icons { Icon }
 import ./cast { character_of, name_of }
+import ./clock
 import ./highlights { rounds_to_misfit }
+import ./lobby
+import ./now
+import ./playback
 import ./portrait { Portrait }
 import ./presses
 import ./replay_button { ReplayButton }
@@ -15,7 +19,7 @@ live slips = session.game.slips()
 live occasion = session.game.occasion
 
 pub view Prompt() {
-  <section class="prompt" class.reminding={session.reminder is not none} aria-label="The game">
+  <section class="prompt" class.reminding={now.reminder is not none} aria-label="The game">
     match session.game.phase {
       :example => <Example/>
       :waiting => <Waiting/>
@@ -35,7 +39,7 @@ view Example() {
   </hgroup>
   <div class="actions">
     <ReplayButton/>
-    <button id="begin" class="primary" autofocus on.click={session.leave_example()}>
+    <button id="begin" class="primary" autofocus on.click={lobby.leave_example()}>
       "Join the party"<Icon name={icons.arrow_right}/>
     </button>
   </div>
@@ -64,7 +68,7 @@ view Waiting() {
     <RepeatNotice/>
   </hgroup>
   <div class="actions">
-    <button id="begin" class="primary" autofocus on.click={session.start_music()}>
+    <button id="begin" class="primary" autofocus on.click={playback.start_music()}>
       <Icon name={icons.music}/>"Start the music"
     </button>
   </div>
@@ -80,28 +84,28 @@ view RepeatNotice() {
 // away at the time hears it from whatever has the focus, which is described by it.
 view ReminderLine() {
   <p id="reminder" aria-live="polite" aria-atomic="true">
-    if session.reminder is some(reminder) { {words.remind(reminder)} }
+    if now.reminder is some(reminder) { {words.remind(reminder)} }
   </p>
 }
 
 view Dancing() {
-  live round = session.cue?.round else 0
+  live round = clock.cue?.round else 0
 
   <hgroup id="situation">
     <h2>
-      if session.is_running { "Follow the secret…" } else { "The band is waiting." }
+      if clock.is_running { "Follow the secret…" } else { "The band is waiting." }
     </h2>
     <ReminderLine/>
     <p>"Round {@round + 1} of {session.round_count}"</p>
   </hgroup>
   <div class="actions">
     <button
-      class.primary={not session.is_running}
+      class.primary={not clock.is_running}
       aria-describedby="reminder"
       autofocus
-      on.click={session.pause_or_resume()}
+      on.click={playback.pause_or_resume()}
     >
-      if session.is_running {
+      if clock.is_running {
         <Icon name={icons.pause}/>"Pause"
       } else {
         <Icon name={icons.play}/>"Carry on"
@@ -109,7 +113,7 @@ view Dancing() {
     </button>
   </div>
   <p class="sr-only" role="status">
-    if session.cue is some(cue) { {words.describe_round(@party.rounds[cue.round])} }
+    if clock.cue is some(cue) { {words.describe_round(@party.rounds[cue.round])} }
   </p>
 }
 
@@ -155,21 +159,21 @@ view Over(outcome: Outcome) {
   </hgroup>
   <div class="actions">
     if not @slips.is_empty() {
-      <button on.click={session.replay_slips()}>
+      <button on.click={playback.replay_slips()}>
         <Icon name={icons.eye}/>if @slips.size == 1 { "Watch the slip" } else { "Watch the slips" }
       </button>
     }
     if rounds_to_misfit(session.game) is some((first, last)) {
-      <button on.click={session.replay(first, last)}>
+      <button on.click={playback.replay(first, last)}>
         <Icon name={icons.eye}/>"Watch it again"
       </button>
     }
     if is_right and @occasion.next() is some(next) {
-      <button class="primary" on.click={session.go_to(next)}>
+      <button class="primary" on.click={lobby.go_to(next)}>
         "Next party"<Icon name={icons.arrow_right}/>
       </button>
     } else {
-      <button class="primary" on.click={session.go_to(@occasion)}>"Play again"</button>
+      <button class="primary" on.click={lobby.go_to(@occasion)}>"Play again"</button>
     }
   </div>
 }

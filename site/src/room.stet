@@ -1,9 +1,12 @@
 // Draws the party as it is at this moment.
 import ./ballroom { Ballroom }
 import ./cast { name_of }
+import ./clock
 import ./confetti { Confetti }
 import ./floor { Place }
+import ./layout
 import ./marks { Badge, FalseLetter, Letter, Ring, Spotlight, Tag, translation }
+import ./now
 import ./person { Person }
 import ./presses
 import ./receipts
@@ -14,7 +17,7 @@ live game = session.game
 live is_masked = @game.masks() == :on
 
 pub view Room() {
-  floor = session.floor
+  floor = layout.floor
 
   <svg
     class="room {floor.name}"
@@ -29,7 +32,7 @@ pub view Room() {
     on.pointerleave={presses.leave_room()}
   >
     <Ballroom floor={floor} occasion={@game.occasion}/>
-    for figure in session.figures {
+    for figure in now.figures {
       if figure.pose == :speaking { <Spotlight speaker={figure}/> }
     }
     if receipts.latest is some(receipt) and receipt.has_ring(@game.masks()) {
@@ -37,22 +40,22 @@ pub view Room() {
     }
     // Those at the back are drawn first. A touch screen leaves :hover on whatever was tapped, so a
     // guest gets a new element as her mask comes off.
-    for figure in session.figures.sorted_by(figure => figure.at.y) key (figure.guest, @is_masked) {
+    for figure in now.figures.sorted_by(figure => figure.at.y) key (figure.guest, @is_masked) {
       <PlacedGuest figure={figure}/>
     }
     // The marks go over everyone, so that no guest can hide one.
     <g class="marks">
-      if session.reminder?.picked_out is some(guest) {
-        <NamePlate figure={session.figures[guest]}/>
+      if now.reminder?.picked_out is some(guest) {
+        <NamePlate figure={now.figures[guest]}/>
       }
-      if @game.shows_secret(session.time) { <Secret/> }
-      if session.false_keeper is some(guest) {
-        <g class="supposed-secret" transform={in_hands(session.figures[guest].at)}>
+      if @game.shows_secret(clock.time) { <Secret/> }
+      if now.false_keeper is some(guest) {
+        <g class="supposed-secret" transform={in_hands(now.figures[guest].at)}>
           <FalseLetter/>
         </g>
       }
-      for figure in session.figures { <Badge figure={figure}/> }
-      if session.cue is none { <Tags/> }
+      for figure in now.figures { <Badge figure={figure}/> }
+      if clock.cue is none { <Tags/> }
       if @game.is_won() { <Confetti floor={floor}/> }
     </g>
   </svg>
@@ -71,7 +74,7 @@ view PlacedGuest(figure: Figure) {
     on.click={presses.click_guest(figure.guest, event)}
   >
     <rect class="target" x="-56" y="-140" width="112" height="176" rx="24"/>
-    <Person figure={figure} is_masked={@is_masked} time={session.time}/>
+    <Person figure={figure} is_masked={@is_masked} time={clock.time}/>
     if not @is_masked { <text class="name" y="27">{name_of(figure.guest)}</text> }
   </g>
 }
@@ -87,18 +90,18 @@ view NamePlate(figure: Figure) {
 fn in_hands(feet: Place) -> Text { translation(feet.moved(0.0, -36.0)) }
 
 view Secret() {
-  place = scene.secret_at(@game.party, session.figures, session.time)
-  opacity = if @game.phase is :dancing { min(-session.time, 1.0) } else { 1.0 }
+  place = scene.secret_at(@game.party, now.figures, clock.time)
+  opacity = if @game.phase is :dancing { min(-clock.time, 1.0) } else { 1.0 }
 
   <g class="secret" transform={in_hands(place)} opacity={opacity}><Letter/></g>
 }
 
 // These are only drawn before the first round and after the last.
 view Tags() {
-  if @game.shows_secret(session.time) and @game.phase is not :dancing {
-    <Tag figure={session.figures[session.keeper]} text="has the secret" is_secret={true}/>
+  if @game.shows_secret(clock.time) and @game.phase is not :dancing {
+    <Tag figure={now.figures[now.keeper]} text="has the secret" is_secret={true}/>
   }
   if @game.outcome() is some(outcome) and outcome.verdict is not :right {
-    <Tag figure={session.figures[outcome.answer]} text="your answer" is_secret={false}/>
+    <Tag figure={now.figures[outcome.answer]} text="your answer" is_secret={false}/>
   }
 }

@@ -2,17 +2,18 @@
 // give.
 import ./cast { character_of }
 import ./chart { Arrow, column_x }
+import ./clock
 import ./party { Guest, Party }
+import ./playback
 import ./points { JudgedPoint, point_in }
 import ./portrait { Head }
 import ./replay_button { ReplayButton }
-import ./session
 import ./slips { Misreading, Slip }
 import ./trails { Leg, keepers_on, trail }
 import ./verdict { Outcome }
 import ./words
 
-live shown_round = session.cue?.round
+live shown_round = clock.cue?.round
 
 pub view Timeline(party: Party, outcome: Outcome) {
   live slips = outcome.verdict.slips()
@@ -79,7 +80,7 @@ view RoundBand(
   <button
     class="plain band"
     aria-current={if @shown_round == round { "step" } else { "false" }}
-    on.click={session.replay(round, round)}
+    on.click={playback.replay(round, round)}
     aria-label="Round {round + 1}. {words.describe_round(party.rounds[round])}{remark}"
   >
     <svg viewBox="0 0 {chart.width} {band.height}" aria-hidden="true">
