@@ -1,6 +1,7 @@
-/* The room is as large as it can be while the prompt under it is still in the window. */
+/* The room is as large as it can be while the prompt under it is still in the window.
+   --wide-shape is the wide floor's width over its height, which app.stet takes from floor.stet. */
 .page {
-  max-width: calc(max(36rem, (100dvh - 15rem) * 1100 / 760) + 26.75rem);
+  max-width: calc(max(36rem, (100dvh - 15rem) * var(--wide-shape)) + 26.75rem);
   margin-inline: auto;
   padding: 0 1.25rem 1.25rem;
 }
@@ -25,7 +26,7 @@ aside { display: grid; grid-template-columns: minmax(0, 1fr); gap: 0.75rem }
 }
 
 @media (max-width: 940px), (max-height: 480px) {
-  .page { max-width: max(32rem, (100dvh - 7rem) * 1100 / 760) }
+  .page { max-width: max(32rem, (100dvh - 7rem) * var(--wide-shape)) }
   header p { display: none }
   main { grid-template-columns: minmax(0, 1fr) }
   aside { width: min(100%, 30rem); margin-inline: auto }
@@ -45,7 +46,7 @@ aside { display: grid; grid-template-columns: minmax(0, 1fr); gap: 0.75rem }
   #stage {
     --prompt-height: 1rem;
     display: grid;
-    grid-template-columns: minmax(0, calc(var(--most-room-height) * 1100 / 760)) minmax(15rem, 1fr);
+    grid-template-columns: minmax(0, calc(var(--most-room-height) * var(--wide-shape))) minmax(15rem, 1fr);
     align-items: start;
   }
 }

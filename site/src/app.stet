@@ -4,6 +4,7 @@ import widgets/toasts
 import widgets/tooltips
 import ./caption { Caption }
 import ./copier { BrowserCopier, Copier }
+import ./floor { Floor }
 import ./guide { Guide }
 import ./invitations { Invitations }
 import ./keys
@@ -20,7 +21,7 @@ const config = site.Config { base: "./" }
 with Speakers = WebAudio {}, Copier = BrowserCopier {}
 
 view Page() {
-  <div class="page" on.keydown={keys.press(event)}>
+  <div class="page" style.--wide-shape="{Floor.wide.shape()}" on.keydown={keys.press(event)}>
     <header>
       <h1>"Who Has the " <em>"Secret"</em></h1>
       <p>{lobby.invitation?.title else ""}</p>

@@ -14,7 +14,7 @@ pub view Caption() {
   <div
     class="caption"
     role="status"
-    style.--shape="{floor.width / floor.height}"
+    style.--shape="{floor.shape()}"
     style.--headroom-share="{floor.headroom() / floor.height}"
   >
     if @round is some(round) {

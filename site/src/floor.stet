@@ -37,6 +37,9 @@ pub table Floor | width: F64 | height: F64 | wall_height: F64 | back_row: F64 {
   tall          | 680.0      | 928.0       | 190.0            | 262.0
 }
 
+// How many times as wide as it's high the floor is drawn.
+pub fn Floor.shape(self) -> F64 { @width / @height }
+
 // The strip of wall that's above every badge.
 pub fn Floor.headroom(self) -> F64 { @back_row - mark_reach }
 

@@ -10,7 +10,7 @@ import ./now
 import ./person { Person }
 import ./presses
 import ./receipts
-import ./scene { Figure }
+import ./scene { Figure, reach_above, reach_aside, reach_below }
 import ./session
 
 live game = session.game
@@ -23,7 +23,7 @@ pub view Room() {
     class="room {floor.name}"
     class.choosing={@game.phase is :guessing}
     class.pointing={@game.takes_points()}
-    style.--shape="{floor.width / floor.height}"
+    style.--shape="{floor.shape()}"
     viewBox="0 0 {floor.width} {floor.height}"
     role="img"
     aria-label="A ballroom with {@game.party.guest_count} guests"
@@ -73,7 +73,14 @@ view PlacedGuest(figure: Figure) {
     on.pointerdown={presses.come_down_on_guest(figure)}
     on.click={presses.click_guest(figure.guest, event)}
   >
-    <rect class="target" x="-56" y="-140" width="112" height="176" rx="24"/>
+    <rect
+      class="target"
+      x={-reach_aside}
+      y={-reach_above}
+      width={2.0 * reach_aside}
+      height={reach_above + reach_below}
+      rx="24"
+    />
     <Person figure={figure} is_masked={@is_masked} time={clock.time}/>
     if not @is_masked { <text class="name" y="27">{name_of(figure.guest)}</text> }
   </g>

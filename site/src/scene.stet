@@ -88,13 +88,21 @@ fn sign(number: F64) -> F64 {
   if number < 0.0 { -1.0 } else { 1.0 }
 }
 
-// A touch that just misses a guest is meant for her, or for the nearer one if two are in reach.
+// A guest's reach is the box around her feet in which a press is taken as meant for her.
+pub const reach_aside = 56.0
+pub const reach_above = 140.0
+pub const reach_below = 36.0
+
+// A touch that just misses a guest is meant for her. If two are in reach, it's for the one whose
+// reach has its middle nearer.
 pub fn figure_near(figures: [Figure], touch: Place) -> Figure? {
   figures
-    .filter(
-      figure => (touch.x - figure.at.x).abs() <= 56.0 and -140.0 <= touch.y - figure.at.y <= 36.0
-    )
-    .min_by(figure => figure.at.moved(0.0, -52.0).distance_to(touch))
+    .filter(figure => is_in_reach(touch, figure.at))
+    .min_by(figure => figure.at.moved(0.0, (reach_below - reach_above) / 2.0).distance_to(touch))
+}
+
+fn is_in_reach(touch: Place, feet: Place) -> Bool {
+  (touch.x - feet.x).abs() <= reach_aside and -reach_above <= touch.y - feet.y <= reach_below
 }
 
 // The place on the floor that the secret is over. It crosses to the listener during a whisper.

@@ -86,6 +86,22 @@ test "no two guests ever share a spot" (occasion: Occasion, seed: u32) {
   }
 }
 
+test "a touch is in a guest's reach up to 56 to either side of her feet, 140 above and 36 below" {
+  figure = Figure { guest: 0, at: Place { x: 300.0, y: 400.0 } }
+  (right, down) = each((56.0, 0.0), (-56.0, 0.0), (0.0, -140.0), (0.0, 36.0))
+  expect figure_near([figure], figure.at.moved(right, down)) == figure
+  expect figure_near([figure], figure.at.moved(right * 1.01, down * 1.01)) is none
+}
+
+test "of two guests in reach, a touch goes to the one whose middle is nearer" {
+  behind = Figure { guest: 0, at: Place { x: 300.0, y: 400.0 } }
+  in_front = Figure { guest: 1, at: Place { x: 300.0, y: 500.0 } }
+
+  // A guest's middle is 52 above her feet, so these two are at 348 and 448.
+  expect figure_near([behind, in_front], Place { x: 300.0, y: 397.0 }) == behind
+  expect figure_near([behind, in_front], Place { x: 300.0, y: 399.0 }) == in_front
+}
+
 test "nobody jumps, so the eye can follow a masked guest" (floor: Floor) {
   staging = Game(:midnight, 3).staging(floor)
   var before = staging.figures_at(-0.1)

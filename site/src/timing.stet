@@ -4,14 +4,14 @@ import math { pi }
 
 pub type Act = approaching | whispering | parting
 
-const bars_per_round = 3.0
-const half_bars_per_round = 6
+const bars_per_round = 3
+const half_bars_per_round = 2 * bars_per_round
 const beats_per_bar = 3.0
 
 // `progress` goes from 0 to 1 during the act.
 pub data Cue { round: Int, act: Act, progress: F64 }
 
-pub fn start_of(round: Int) -> F64 { F64(round) * bars_per_round }
+pub fn start_of(round: Int) -> F64 { F64(round) * F64(bars_per_round) }
 
 pub fn Cue.time(self) -> F64 { start_of(@round) + F64(Int(@act)) + @progress }
 
@@ -19,19 +19,26 @@ pub fn Cue.time(self) -> F64 { start_of(@round) + F64(Int(@act)) + @progress }
 pub fn cue_at(time: F64, round_count: Int) -> Cue? {
   if not (0.0 <= time < start_of(round_count)) { return none }
   bar = try time.floor().to_int()
-  Cue { round: bar / 3, act: Act.all[bar % 3], progress: time - time.floor() }
+  Cue {
+    round: bar / bars_per_round,
+    act: Act.all[bar % bars_per_round],
+    progress: time - time.floor(),
+  }
 }
 
-// The secret and the points both move on halfway through an act, so they go by this one count.
-fn half_bars_over(time: F64, round_count: Size) -> Int {
-  (time * 2.0).floor().to_int_clamped(0, round_count * half_bars_per_round)
+// The secret and the points both move on halfway through an act. This counts the rounds that have
+// got that far.
+fn rounds_past_middle_of(act: Act, time: F64, round_count: Size) -> Int {
+  half_bars = (time * 2.0).floor().to_int_clamped(0, round_count * half_bars_per_round)
+  middle_of_act = 2 * Int(act) + 1
+  if half_bars < middle_of_act { 0 } else { (half_bars - middle_of_act) / half_bars_per_round + 1 }
 }
 
 // How many rounds' whispers have been heard. The secret changes hands halfway through one.
 pub fn rounds_heard(time: F64, round_count: Size) -> Int {
   claim 0 <= result <= round_count
 
-  (half_bars_over(time, round_count) + 3) / half_bars_per_round
+  rounds_past_middle_of(:whispering, time, round_count)
 }
 
 // A round's points run from halfway through its speakers' approach to halfway through the next's.
@@ -40,8 +47,8 @@ pub fn round_for_point(time: F64, round_count: Size) -> Int? {
     0 <= round < round_count and round <= rounds_heard(time, round_count) <= round + 1
   }
 
-  half_bars = half_bars_over(time, round_count)
-  if half_bars == 0 { none } else { (half_bars - 1) / half_bars_per_round }
+  begun = rounds_past_middle_of(:approaching, time, round_count)
+  if begun == 0 { none } else { begun - 1 }
 }
 
 pub fn bars_in(milliseconds: F64, beats_a_minute: F64) -> F64 {
