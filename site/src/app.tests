@@ -1,9 +1,10 @@
 import test_tabs { css, open_blank_tab, wait }
 import ./occasions { Occasion }
 import ./player {
-  FakeSpeakers, answer_known_party, detail, has_stopped, heading, holder_of, name_guest, open_game,
-  open_known_party, open_page, play_attentively, wait_for_silence,
+  FakeSpeakers, answer_known_party, name_guest, open_game, open_known_party, open_page,
+  play_attentively, wait_for_silence,
 }
+import ./screen { detail, has_stopped, heading, holder_of }
 
 with test_tabs, Speakers = FakeSpeakers {}
 

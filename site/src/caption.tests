@@ -1,13 +1,12 @@
 import test_tabs { BrowserTab, css, wait }
 import ./player {
-  FakeSpeakers, answer_garden_party, answer_known_party, detail, heading, holder_of, garden_bar,
-  point_and_answer, rounds_replayed,
+  FakeSpeakers, answer_garden_party, answer_known_party, garden_bar, point_and_answer,
+  rounds_replayed,
 }
+import ./screen { caption, detail, heading, holder_of }
 import ./speakers { Speakers }
 
 with test_tabs, Speakers = FakeSpeakers {}
-
-fn caption(tab: BrowserTab) -> List<Text> { tab.texts(css(".caption p")) }
 
 fn replay_round(tab: BrowserTab, round: Int) {
   tab.click(css(".band:nth-of-type({round})"))

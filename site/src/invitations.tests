@@ -1,8 +1,9 @@
 import test_tabs { css, wait }
 import ./player {
-  FakeSpeakers, accept_invitation, detail, follow, heading, name_guest, open_game, play_attentively,
+  FakeSpeakers, accept_invitation, follow, name_guest, open_game, play_attentively,
   wait_for_silence, watch,
 }
+import ./screen { detail, heading }
 import ./speakers { Speakers }
 
 with test_tabs, Speakers = FakeSpeakers {}

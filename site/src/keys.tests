@@ -2,9 +2,10 @@ import test_tabs { BrowserTab, css, wait }
 import ./cast { Character }
 import ./occasions { Occasion }
 import ./player {
-  FakeSpeakers, answer_known_party, detail, garden_bar, has_stopped, heading, open_game,
-  open_known_party, open_page, wait_for_silence,
+  FakeSpeakers, answer_known_party, garden_bar, open_game, open_known_party, open_page,
+  wait_for_silence,
 }
+import ./screen { detail, expect_room_in_sight, has_stopped, heading, nth_guest, reminder_line }
 import ./speakers { Speakers }
 
 with test_tabs, Speakers = FakeSpeakers {}
@@ -111,22 +112,20 @@ test "every guest is named by her initial, with Shift or without, unless Alt is 
   expect heading(tab).starts_with("Not {name}.") or heading(tab) == "Yes, {name} has it!"
 }
 
-fn is_room_in_sight(tab: BrowserTab, height: F64) -> Bool {
-  room = tab.bounding_box(css(".room"))
-  room.y >= -1.0 and room.y + room.height <= height
-}
+const small_window = (900, 700)
 
 test "Space pauses and carries on after a click on a guest, and answers nothing" {
   set_time_limit(120s)
   tab = open_page("/?party=garden&seed=3")
-  tab.resize(900, 700)
+  tab.resize(small_window.0, small_window.1)
   tab.click("Start the music")
   wait(garden_bar * 23 / 6)
   tab.click(css(".name", text: "Dev"))
   tab.press("space")
   wait(1s)
-  expect heading(tab) == "The band is waiting." and is_room_in_sight(tab, 700.0)
-  expect tab.texts(css("#reminder")) == ["You last pointed at Dev, in round 1."]
+  expect heading(tab) == "The band is waiting."
+  expect_room_in_sight(tab, small_window)
+  expect reminder_line(tab) == "You last pointed at Dev, in round 1."
   tab.click(css(".name", text: "Felix"))
   tab.press("space")
   expect heading(tab) == "Follow the secret…"
@@ -141,7 +140,7 @@ fn click_floor(tab: BrowserTab) {
   tab.pointer_up()
 }
 
-fn click_guest(tab: BrowserTab) { tab.click(css(".guest:nth-of-type(2) .body")) }
+fn click_guest(tab: BrowserTab) { tab.click(css("{nth_guest(0)} .body")) }
 
 // Holds Space for long enough to repeat, and returns whether the guests are then moving.
 fn hold_space(tab: BrowserTab) -> Bool {
@@ -149,7 +148,7 @@ fn hold_space(tab: BrowserTab) -> Bool {
   tab.key_repeat("space")
   tab.key_up("space")
   wait(400ms)
-  expect is_room_in_sight(tab, 700.0)
+  expect_room_in_sight(tab, small_window)
   tab.count(css("button", text: "Pause")) > 0
 }
 
@@ -157,7 +156,7 @@ test "wherever the room is clicked, Space pauses and carries on, until another b
   set_time_limit(120s)
   occasion = each(Occasion.all)
   tab = open_page("/?party={occasion.name}&seed=3")
-  tab.resize(900, 700)
+  tab.resize(small_window.0, small_window.1)
   tab.click("Start the music")
   for is_guest in [true, false] {
     for is_running in [false, true] {
@@ -183,7 +182,7 @@ test "after a click in the room, Space pauses the example and a replay too" {
   set_time_limit(120s)
   is_example = each(true, false)
   tab = if is_example { open_page("/") } else { answer_known_party("Cleo") }
-  tab.resize(900, 700)
+  tab.resize(small_window.0, small_window.1)
   if not is_example { tab.click("Replay") }
   click_floor(tab)
   expect not hold_space(tab)

@@ -1,9 +1,10 @@
 import test_tabs { BrowserTab, css, open_tab, wait }
 import ./copier { Copier }
 import ./player {
-  FakeSpeakers, accept_invitation, answer_party, detail, heading, name_guest, open_game, open_page,
-  wait_for_silence, watch,
+  FakeSpeakers, accept_invitation, answer_party, name_guest, open_game, open_page, wait_for_silence,
+  watch,
 }
+import ./screen { detail, expect_in_sight, expect_room_in_sight, heading }
 import ./speakers { Speakers }
 
 test "a link replaces whatever query the address had" {
@@ -54,11 +55,8 @@ test "a friend who accepts the invitation to the party that she was sent keeps i
   accept_invitation(tab, "Garden Party")
   wait(500ms)
   expect tab.address() == link
-  for part in [css(".room"), "Start the music"] {
-    box = tab.bounding_box(part)
-    expect box.y >= -1.0 and box.y + box.height <= 664.0
-  }
-
+  expect_room_in_sight(tab, (390, 664))
+  expect_in_sight(tab, "Start the music", (390, 664))
   tab.click("Challenge a friend")
   expect (tab.copied() else "").ends_with(link)
 }

@@ -1,6 +1,7 @@
-import test_tabs { BoundingBox, BrowserTab, css, wait }
+import test_tabs { BrowserTab, css, wait }
 import ./host
 import ./player { FakeSpeakers, name_guest, open_page, wait_for_silence }
+import ./screen { expect_room_in_sight }
 import ./speakers { Speakers }
 
 with test_tabs, Speakers = FakeSpeakers {}
@@ -83,10 +84,10 @@ test "in any window, a two-part caption ends above every badge, and the room is 
       expect lines.size == 2 and lines[0].y >= 0.0
       expect tab.bounding_boxes(css(badges)).all(badge => badge.y >= lines[1].y + lines[1].height)
       expect not covers(tab, badges, ".name")
-      room = tab.bounding_box(css(".room"))
-      expect room.y + room.height <= F64(height)
+      expect_room_in_sight(tab, (width, height))
 
       // Someone is whispering in the back row.
+      room = tab.bounding_box(css(".room"))
       expect tab.bounding_boxes(css(badges)).any(badge => badge.y < room.y + room.height / 5.0)
     }
   }
@@ -100,8 +101,8 @@ test "a caption that appears at the top of the page doesn't push the room out of
     tab.focus("Challenge a friend")
     tab.press("left")
     wait(2s)
-    room = tab.bounding_box(css(".room"))
-    expect tab.count(css(".caption p")) == 2 and room.y + room.height <= F64(height)
+    expect tab.count(css(".caption p")) == 2
+    expect_room_in_sight(tab, (width, height))
     tab.press("p")
     wait(2s)
     expect tab.count(css(".caption p")) == 0

@@ -2,9 +2,9 @@
 import test_tabs { BrowserTab, css, open_blank_tab, wait }
 import ./occasions { Occasion }
 import ./player {
-  FakeSpeakers, detail, has_stopped, heading, open_page, rounds_replayed, music_length, name_guest,
-  wait_for_silence,
+  FakeSpeakers, music_length, name_guest, open_page, rounds_replayed, wait_for_silence,
 }
+import ./screen { appearance, detail, has_stopped, heading, nth_guest, receipt, reminder_line }
 import ./speakers { Speakers }
 
 with test_tabs, Speakers = FakeSpeakers {}
@@ -23,18 +23,9 @@ const masquerade = "/?party=masquerade&seed=0"
 // The music starts with two bars, and each of the eight rounds has three.
 const masquerade_bar = 1034ms
 
-// Guests are drawn from the back of the room to the front.
-fn mask(index: Int) -> Text { ".room > g:nth-of-type({index + 2})" }
-
-// Where these two come in round 1.
+// Where these two come in round 1, counting from the back of the room.
 const esme = 3
 const felix = 6
-
-// All that's shown, or given to a screen reader.
-fn question(tab: BrowserTab) -> List<Text> {
-  counts = ["*", "[class]", "[style]", ".name-plate"].map(part => "{tab.count(css(part))}")
-  [tab.screen()] + tab.texts(css("[role=status], [aria-live]")) + counts
-}
 
 test "a mask that was clicked is still a mask at the question, and counts for whoever she is" {
   set_time_limit(120s)
@@ -43,11 +34,11 @@ test "a mask that was clicked is still a mask at the question, and counts for wh
       tab = open_on_touch_screen(masquerade, browser: name)
       tab.click("Start the music")
       wait(masquerade_bar * 7 / 2)
-      tab.click(css("{mask(index)} .body"))
+      tab.click(css("{nth_guest(index)} .body"))
       wait_for_silence(tab)
-      expect tab.texts(css("#reminder")) == ["You last pointed at a mask, in round 1."]
+      expect reminder_line(tab) == "You last pointed at a mask, in round 1."
       expect tab.count(css(".name-plate")) == 0
-      at_question = question(tab)
+      at_question = appearance(tab)
       name_guest(tab, "Cleo")
       expect heading(tab) == "Yes, Cleo has it!"
       expect tab.name_of(css(".band:nth-of-type(1)")).ends_with("at {name}, which was {judged}")
@@ -66,7 +57,7 @@ test "a guest who was pointed at by her initial is named and picked out at the q
   wait(masquerade_bar * 7 / 2)
   tab.press("e")
   wait_for_silence(tab)
-  expect tab.texts(css("#reminder")) == ["You last pointed at Esme, in round 1."]
+  expect reminder_line(tab) == "You last pointed at Esme, in round 1."
   expect tab.texts(css(".name-plate")) == ["Esme"]
 }
 
@@ -75,7 +66,7 @@ test "the light that a tap leaves on a mask doesn't follow her to the question" 
   tab = open_on_touch_screen(masquerade)
   tab.tap("Start the music")
   wait(masquerade_bar * 7 / 2)
-  tab.tap(css("{mask(esme)} .body"))
+  tab.tap(css("{nth_guest(esme)} .body"))
   expect tab.count(css(".guest:hover")) == 1
   wait_for_silence(tab)
   expect tab.texts(css(".guest:hover .name")) == []
@@ -86,10 +77,10 @@ test "the ring of a last-moment tap goes as the masks come off" {
   tab = open_on_touch_screen(masquerade)
   tab.tap("Start the music")
   wait(masquerade_bar * 26 - 100ms)
-  tab.tap(css("{mask(0)} .body"))
+  tab.tap(css("{nth_guest(0)} .body"))
   expect tab.count(css(".ring")) == 1 and not has_stopped(tab)
   wait(600ms)
-  expect has_stopped(tab) and tab.texts(css(".receipt")) == ["Noted."]
+  expect has_stopped(tab) and receipt(tab) == "Noted."
   expect tab.count(css(".ring")) == 0
 }
 
@@ -101,11 +92,11 @@ test "whichever mask is tapped, and whenever, the question is the same and picks
     tab = open_on_touch_screen("/?party={occasion.name}&seed=1", browser: "phone {index}")
     tab.tap("Start the music")
     wait(moment)
-    tab.tap(css("{mask(index)} .body"))
+    tab.tap(css("{nth_guest(index)} .body"))
     expect tab.count(css(".ring")) == 1 and not has_stopped(tab)
     wait(music_length(occasion) - moment + 500ms)
     expect has_stopped(tab) and tab.count(css(".name-plate, .ring, .guest:hover")) == 0
-    at_question = question(tab)
+    at_question = appearance(tab)
     tab.close()
     at_question
   })

@@ -1,6 +1,7 @@
-// What a player does and sees, for the page tests. These know nothing but what the page shows.
+// What a player does, for the page tests. These know nothing but what the page shows.
 import test_tabs { BrowserTab, becomes_true, css, open_tab, wait }
 import ./occasions { Occasion }
+import ./screen { has_stopped, heading }
 import ./speakers { Speakers }
 import ./waltz { Note }
 
@@ -26,12 +27,6 @@ pub fn open_game() -> BrowserTab {
   wait(1s)
   tab
 }
-
-pub fn heading(tab: BrowserTab) -> Text { tab.texts(css("#situation h2")).join("") }
-
-pub fn detail(tab: BrowserTab) -> Text { tab.texts(css("#situation p")).join("") }
-
-pub fn has_stopped(tab: BrowserTab) -> Bool { heading(tab).starts_with("The music has stopped") }
 
 // The music starts with two bars, each round has three, and a bar has three beats.
 pub fn music_length(occasion: Occasion) -> Duration {
@@ -102,22 +97,6 @@ pub fn answer_party(address: Str, name: Str) -> BrowserTab {
   wait_for_silence(tab)
   name_guest(tab, name)
   tab
-}
-
-pub fn place_of(tab: BrowserTab, selector: Str) -> (F64, F64) {
-  place = tab.attribute(css(selector), "transform") else panic("{selector} isn't drawn")
-  numbers = place.replace("translate(", "").replace(")", "").words().list()
-  [x, y] = numbers.filter_map(number => number.to_float()) else panic("{place} isn't a place")
-  (x, y)
-}
-
-// The guest who is drawn with a mark, such as ".secret", which is `height` above her feet.
-pub fn holder_of(tab: BrowserTab, mark: Str, height: F64 = 36.0) -> Text {
-  if tab.count(css(mark)) == 0 { return "nobody" }
-  place = (tab.attribute(css(mark), "transform") else "").replace("translate(", "").replace(")", "")
-  (x, y) = place.cut(' ')
-  feet = (y?.to_float() else 0.0) + height
-  tab.texts(css(".guest[transform='translate({x} {feet.to_fixed(1)})'] .name")).join(" and ")
 }
 
 // The rounds that are shown until the replay stops.

@@ -1,17 +1,16 @@
 import test_tabs { BrowserTab, css, open_tab, wait }
 import ./occasions { Occasion }
 import ./player {
-  FakeSpeakers, accept_invitation, detail, garden_bar, heading, holder_of, name_guest, open_page,
-  point_and_answer, rounds_replayed, start_pointing_party, wait_for_silence,
+  FakeSpeakers, accept_invitation, garden_bar, name_guest, open_page, point_and_answer,
+  rounds_replayed, start_pointing_party, wait_for_silence,
 }
+import ./screen { appearance, caption, detail, heading, holder_of, receipt, reminder_line }
 import ./speakers { Speakers }
 
 with test_tabs, Speakers = FakeSpeakers {}
 
 const without_points =
   "One slip would explain it. Perhaps you missed Basil’s whisper to Esme in round 5."
-
-fn receipt(tab: BrowserTab) -> Text { tab.texts(css(".receipt[role=status]")).join("") }
 
 test "with no points, or one in the final round alone, the verdict doesn't mention them" {
   expect detail(point_and_answer(each("", ",,,,,C"), "Basil")) == without_points
@@ -109,8 +108,6 @@ fn finish(tab: BrowserTab, answer: Str) {
   name_guest(tab, answer)
 }
 
-fn reminder(tab: BrowserTab) -> Text { tab.texts(css("#reminder")).join("") }
-
 // What the timeline says of each point, after its round's number.
 fn judged_points(tab: BrowserTab) -> List<Text> {
   List.filled_by(6, index => index + 1).filter_map(round => {
@@ -132,7 +129,7 @@ test "a point at the keeper as she goes to pass it on is left out of the verdict
 
   expect judged_points(tab) == [] and tab.count(css(".timeline .point")) == 0
   tab.click(css(".band:nth-of-type(2)"))
-  expect tab.texts(css(".caption p")) == ["Round 2. Dev passes the secret to Felix."]
+  expect caption(tab) == ["Round 2. Dev passes the secret to Felix."]
 }
 
 test "a point at a speaker counts before she's halfway there, and once she's halfway through" {
@@ -156,10 +153,10 @@ test "a point that's left out is recalled, but doesn't replace the one before it
   )
   tab = press_in_round_2([(3, key), (5, "c")])
   tab.press("p")
-  expect reminder(tab) == "You last pointed at Cleo, in round 2."
+  expect reminder_line(tab) == "You last pointed at Cleo, in round 2."
   tab.press("p")
   wait_for_silence(tab)
-  expect reminder(tab) == "You last pointed at Cleo, in round 2."
+  expect reminder_line(tab) == "You last pointed at Cleo, in round 2."
   name_guest(tab, "Esme")
   expect heading(tab) == "Yes, Esme has it!" and tab.texts(css(".lapse")).join("") == lapse
   expect judged_points(tab) == [judged] and tab.count(css(".timeline .point")) == 1
@@ -195,12 +192,6 @@ test "the next game starts with no points, and no ring" {
   expect ["your points", "your choosing", "you pointed"].all(
     said => not tab.screen().contains(said)
   )
-}
-
-// Everything that's written or drawn, and where the guests stand.
-fn appearance(tab: BrowserTab) -> Text {
-  counts = ["*", "[class]", "[style]", ".ring", ".name"].map(part => "{tab.count(css(part))}")
-  "{tab.screen()} {counts.join(" ")} {receipt(tab)}"
 }
 
 fn seen_after_pressing(address: Str, names: [Text], browser: Str) -> List<Text> {
@@ -249,7 +240,8 @@ test "among masks, an initial doesn't tell whether its guest is on her way to wh
     tab.press("p")
     tab.press(name[..1].lower_ascii())
     expect tab.count(css(".walking")) == 2 and tab.count(css(".ring")) == 0
-    expect receipt(tab) == "Noted." and reminder(tab) == "You last pointed at {name}, in round 2."
+    expect receipt(tab) == "Noted."
+      and reminder_line(tab) == "You last pointed at {name}, in round 2."
     appearance(tab).replace("pointed at {name}", "pointed at her")
   })
 

@@ -1,7 +1,8 @@
 // Nothing that the player begins during the music may end as her answer.
-import test_tabs { BoundingBox, BrowserTab, css, open_blank_tab, wait }
+import test_tabs { BrowserTab, css, open_blank_tab, wait }
 import ./occasions { Occasion }
-import ./player { FakeSpeakers, has_stopped, heading, music_length }
+import ./player { FakeSpeakers, music_length }
+import ./screen { has_stopped, heading, middle_of }
 import ./speakers { Speakers }
 
 with test_tabs, Speakers = FakeSpeakers {}
@@ -21,8 +22,6 @@ fn play_until_last_moment(occasion: Occasion, device: Device) -> BrowserTab {
   wait(music_length(occasion) - 100ms)
   tab
 }
-
-fn middle_of(box: BoundingBox) -> (F64, F64) { (box.x + box.width / 2.0, box.y + box.height / 2.0) }
 
 // The place is in the window, whatever is there.
 fn press_at(tab: BrowserTab, device: Device, place: (F64, F64)) {

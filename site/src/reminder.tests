@@ -1,23 +1,24 @@
 // The reminder of the player's latest point, in a pause and at the question.
-import test_tabs { BoundingBox, BrowserTab, css, open_blank_tab, wait }
+import test_tabs { BrowserTab, css, open_blank_tab, wait }
 import ./player {
-  FakeSpeakers, detail, garden_bar, has_stopped, heading, holder_of, name_guest, open_page,
-  place_of, start_pointing_party, wait_for_silence,
+  FakeSpeakers, garden_bar, name_guest, open_page, start_pointing_party, wait_for_silence,
+}
+import ./screen {
+  detail, expect_in_sight, expect_room_in_sight, guest_with, has_stopped, heading, holder_of,
+  nth_guest, reminder_line,
 }
 import ./speakers { Speakers }
 
 with test_tabs, Speakers = FakeSpeakers {}
 
-fn line(tab: BrowserTab) -> Text { tab.texts(css("#situation h2 + #reminder")).join("") }
-
 fn expect_reminder(tab: BrowserTab, name: Str, round: Int) {
-  expect line(tab) == "You last pointed at {name}, in round {round}."
+  expect reminder_line(tab) == "You last pointed at {name}, in round {round}."
   expect tab.texts(css(".name-plate")) == [name]
   expect holder_of(tab, ".name-plate", height: 0.0) == name
 }
 
 fn expect_no_reminder(tab: BrowserTab) {
-  expect line(tab) == "" and not tab.screen().contains("last pointed")
+  expect reminder_line(tab) == "" and not tab.screen().contains("last pointed")
   expect tab.count(css(".name-plate")) == 0
 }
 
@@ -151,30 +152,22 @@ test "among masks, the reminder names only a guest whom the player named" {
   tab = open_page("/?party=masquerade&seed=0")
 
   // Esme starts with the letter, and stays where she is in round 1.
-  (x, letter_y) = place_of(tab, ".secret")
-  esme = ".guest[transform='translate({x.to_fixed(1)} {(letter_y + 36.0).to_fixed(1)})'] .body"
+  esme = "{guest_with(tab, ".secret")} .body"
   tab.click("Start the music")
   wait(3600ms)
   tab.press("p")
   shapes = tab.count(css(".room *"))
   tab.press("f")
-  expect line(tab) == "You last pointed at Felix, in round 1."
+  expect reminder_line(tab) == "You last pointed at Felix, in round 1."
   expect tab.count(css(".room *")) == shapes
   tab.click(css(esme))
   wait(1s)
-  expect line(tab) == "You last pointed at a mask, in round 1."
+  expect reminder_line(tab) == "You last pointed at a mask, in round 1."
   expect tab.count(css(".room *")) == shapes and tab.count(css(".name, .name-plate")) == 0
   tab.press("p")
   wait_for_silence(tab)
-  expect line(tab) == "You last pointed at a mask, in round 1."
+  expect reminder_line(tab) == "You last pointed at a mask, in round 1."
   expect tab.count(css(".name-plate")) == 0
-}
-
-fn is_in_sight(box: BoundingBox, width: Int, height: Int) -> Bool {
-  box.x >= 0.0
-    and box.x + box.width <= F64(width)
-    and box.y >= -1.0
-    and box.y + box.height <= F64(height)
 }
 
 // These are phones, upright and on their sides, and then windows on both sides of a change of
@@ -200,9 +193,8 @@ fn pause_with_all_in_sight(tab: BrowserTab, width: Int, height: Int) {
   tab.tap("Pause")
   wait(1s)
   expect tab.bounding_box(css(".room")) == room
-  for part in [css(".room"), css("#reminder"), "Carry on"] {
-    expect is_in_sight(tab.bounding_box(part), width, height)
-  }
+  expect_room_in_sight(tab, (width, height))
+  for part in [css("#reminder"), "Carry on"] { expect_in_sight(tab, part, (width, height)) }
 }
 
 test "a pause leaves the room as it was, with the reminder and Carry on in sight" {
@@ -222,9 +214,9 @@ test "the longest reminder fits a phone too" {
 
   // A Midnight Masque's bar lasts 789 ms, and this is the middle of round 12's whispers.
   wait(789ms * 73 / 2)
-  tab.tap(css(".guest:nth-of-type(11) .body"))
+  tab.tap(css("{nth_guest(9)} .body"))
   pause_with_all_in_sight(tab, width, height)
-  expect line(tab) == "You last pointed at a mask, in round 12."
+  expect reminder_line(tab) == "You last pointed at a mask, in round 12."
 }
 
 test "at a crowded ball, a plate holds its name, and is clear of the other names and the badges" {
@@ -278,5 +270,5 @@ test "on a laptop, the question's buttons are still in sight under the reminder"
   tab.press("d")
   wait_for_silence(tab)
   expect_reminder(tab, "Dev", 1)
-  expect is_in_sight(tab.bounding_box(css(".suspects")), width, height)
+  expect_in_sight(tab, css(".suspects"), (width, height))
 }

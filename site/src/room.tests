@@ -1,20 +1,14 @@
 import json
 import test_tabs { BrowserTab, becomes_true, css, open_blank_tab, wait }
 import ./occasions { Occasion }
-import ./player {
-  heading, wait_for_silence, FakeSpeakers, answer_known_party, name_guest, open_page,
-}
+import ./player { FakeSpeakers, answer_known_party, name_guest, open_page, wait_for_silence }
 import ./scores { Scores }
+import ./screen {
+  expect_in_sight, expect_room_in_sight, feet_of_all, heading, middle_of, nth_guest,
+}
 import ./speakers { Speakers }
 
 with test_tabs, Speakers = FakeSpeakers {}
-
-fn expect_room_in_window(tab: BrowserTab, height: Int) {
-  room = tab.bounding_box(css(".room"))
-  expect room.y >= -1.0 and room.y + room.height <= F64(height)
-  expect max(room.width, room.height) >= 250.0
-  expect not tab.overflows_horizontally(css("html"))
-}
 
 test "the whole room is in sight while the music plays, and in a replay" {
   set_time_limit(120s)
@@ -23,12 +17,12 @@ test "the whole room is in sight while the music plays, and in a replay" {
   tab.resize(width, height)
   tab.click("Start the music")
   wait(1s)
-  expect_room_in_window(tab, height)
+  expect_room_in_sight(tab, (width, height))
   wait(37s)
   name_guest(tab, "Ada")
   tab.click(css(".band:nth-of-type(8)"))
   wait(1s)
-  expect_room_in_window(tab, height)
+  expect_room_in_sight(tab, (width, height))
 }
 
 test "no whisper is out of the window in half a laptop's screen, or in a replay on a small phone" {
@@ -38,12 +32,12 @@ test "no whisper is out of the window in half a laptop's screen, or in a replay 
   tab.resize(width, height)
   tab.click("Start the music")
   wait(3s)
-  expect_room_in_window(tab, height)
+  expect_room_in_sight(tab, (width, height))
   wait(29s)
   name_guest(tab, "Ada")
   tab.click(css(".band:nth-of-type(10)"))
   wait(4s)
-  expect_room_in_window(tab, height)
+  expect_room_in_sight(tab, (width, height))
   caption = tab.bounding_box(css(".caption"))
   expect tab.count(css(".caption p")) == 2 and tab.count(css(".room .bubble")) == 4
   expect tab.bounding_boxes(css(".room .bubble"))
@@ -71,16 +65,12 @@ test "in any window, starting the music or carrying on brings the whole room int
       tab.resize(width, height)
       tab.press_in(css("nav li:first-child button"), "enter")
       tab.press_in("Start the music", "enter")
-      expect_room_in_window(tab, height)
-      if height >= 400 {
-        pause = tab.bounding_box("Pause")
-        expect pause.y + pause.height <= F64(height)
-      }
-
+      expect_room_in_sight(tab, (width, height))
+      if height >= 400 { expect_in_sight(tab, "Pause", (width, height)) }
       tab.press("p")
       scroll_to_foot(tab)
       tab.press("p")
-      expect_room_in_window(tab, height)
+      expect_room_in_sight(tab, (width, height))
     }
   }
 }
@@ -92,7 +82,7 @@ test "a phone opens on the whole room, even if the button to press is below the 
   tab.resize(width, height)
   tab.visit(each("/", "/?party=masquerade&seed=2"))
   wait(500ms)
-  expect_room_in_window(tab, height)
+  expect_room_in_sight(tab, (width, height))
 }
 
 // After three phones, these fall on both sides of each size at which the layout changes.
@@ -101,13 +91,14 @@ const upright_windows: List<(Int, Int)> = [
   (941, 941),
 ]
 
-fn expect_to_open_on(tab: BrowserTab, address: Str, button: Str, height: Int) {
+fn expect_to_open_on(tab: BrowserTab, address: Str, button: Str, window: (Int, Int)) {
   tab.visit(address)
   wait(500ms)
-  expect_room_in_window(tab, height)
+  expect_room_in_sight(tab, window)
+  expect_in_sight(tab, button, window)
   (room, box) = (tab.bounding_box(css(".room")), tab.bounding_box(button))
   expect max(room.width, room.height) >= 380.0
-  expect box.y >= room.y + room.height and box.y + box.height <= F64(height)
+  expect box.y >= room.y + room.height
 }
 
 test "an upright window opens on the whole room and the button to press, at every occasion" {
@@ -116,13 +107,18 @@ test "an upright window opens on the whole room and the button to press, at ever
   tab = open_blank_tab()
   tab.resize(width, height)
   tab.set_frame_rate(4)
-  expect_to_open_on(tab, "/", "Join the party", height)
+  expect_to_open_on(tab, "/", "Join the party", (width, height))
   var scores = Scores {}
   for occasion in Occasion.all { expect scores.record(occasion, 1, false) }
   tab.store(:local, "scores", json.encode(scores))
   for occasion in Occasion.all {
     for seed in [1, 2] {
-      expect_to_open_on(tab, "/?party={occasion.name}&seed={seed}", "Start the music", height)
+      expect_to_open_on(
+        tab,
+        "/?party={occasion.name}&seed={seed}",
+        "Start the music",
+        (width, height),
+      )
       expect tab.count(css(".repeat")) == if seed == 1 { 1 } else { 0 }
     }
   }
@@ -140,11 +136,8 @@ test "in any window, choosing a waiting party's own invitation brings it into si
       scroll_to_foot(tab)
       tab.press_in(css("nav li:nth-child(2) button"), "enter")
       expect tab.address().ends_with("seed=1732")
-      expect_room_in_window(tab, height)
-      if height >= 700 {
-        button = tab.bounding_box("Start the music")
-        expect button.y + button.height <= F64(height)
-      }
+      expect_room_in_sight(tab, (width, height))
+      if height >= 700 { expect_in_sight(tab, "Start the music", (width, height)) }
     }
   }
 }
@@ -167,14 +160,14 @@ test "in any window, starting a replay brings the whole room into sight" {
       tab.resize(width, height)
       scroll_to_foot(tab)
       tab.press_in(css(control), key)
-      expect_room_in_window(tab, height)
+      expect_room_in_sight(tab, (width, height))
       tab.press("p")
     }
   }
 }
 
 fn middles(tab: BrowserTab, selector: Str) -> List<(F64, F64)> {
-  tab.bounding_boxes(css(selector)).map(box => (box.x + box.width / 2.0, box.y + box.height / 2.0))
+  tab.bounding_boxes(css(selector)).map(middle_of)
 }
 
 fn are_over(tab: BrowserTab, marks: Str, guests: Str) -> Bool {
@@ -211,20 +204,6 @@ test "each speaker has a bubble over her and each listener an ear, with or witho
   expect gap(tab, ".room .bubble path", ".room .ear") < gap(tab, ".room .bubble text", ".room .ear")
 }
 
-// Guests are drawn from the back of the room to the front.
-fn nth_guest(index: Int) -> Text {
-  "{"g.guest + ".repeat(index)}g.guest:not({"g.guest + ".repeat(index + 1)}g.guest)"
-}
-
-fn feet(tab: BrowserTab) -> List<(F64, F64)> {
-  List.filled_by(tab.count(css(".guest")), index => {
-    guest = css(nth_guest(index))
-    place = (tab.attribute(guest, "transform") else "").replace("translate(", "").replace(")", "")
-    (x, y) = place.cut(' ')
-    (x.to_float() else panic("there's no x"), y?.to_float() else panic("there's no y"))
-  })
-}
-
 test "all ten masked guests are drawn apart as they cross the floor" {
   set_time_limit(120s)
   tab = open_page("/?party=midnight&seed=5")
@@ -233,7 +212,7 @@ test "all ten masked guests are drawn apart as they cross the floor" {
   wait(7900ms)
   for _ in 0..12 {
     wait(50ms)
-    drawn = feet(tab)
+    drawn = feet_of_all(tab)
     expect drawn.size == 10 and tab.count(css(".guest.walking")) > 4
     for index, (x, y) in drawn {
       expect drawn[..index].all(other => (other.0 - x).hypot(other.1 - y) >= 50.0)
@@ -247,13 +226,13 @@ test "turning a phone in the middle of a masquerade leaves everyone where she wa
   tab.resize(390, 740)
   tab.click("Start the music")
   wait(3300ms)
-  before = feet(tab)
+  before = feet_of_all(tab)
   expect tab.count(css(".guest.speaking")) == 2
   tab.resize(844, 340)
   wait(200ms)
-  expect feet(tab) == before
+  expect feet_of_all(tab) == before
   tab.click("Carry on")
-  expect_room_in_window(tab, 340)
+  expect_room_in_sight(tab, (844, 340))
 }
 
 // The phone starts upright.
@@ -273,9 +252,9 @@ test "turning a phone either way costs no whisper, and moves no masked guest bef
   tab.click("Start the music")
   for turn in 1..=5 {
     if turn < 5 { wait(4s) } else { wait_for_silence(tab) }
-    before = feet(tab)
+    before = feet_of_all(tab)
     turn_phone(tab, first_turn + turn)
-    if occasion.twist == :masked { expect feet(tab) == before }
+    if occasion.twist == :masked { expect feet_of_all(tab) == before }
     if turn < 5 { expect heading(tab) == "The band is waiting." }
     tab.press("p")
   }

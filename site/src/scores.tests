@@ -2,7 +2,8 @@ import random
 import test_tabs { BrowserTab, css }
 import ./cast { name_of }
 import ./host
-import ./player { FakeSpeakers, heading, name_guest, open_page, play_attentively, wait_for_silence }
+import ./player { FakeSpeakers, name_guest, open_page, play_attentively, wait_for_silence }
+import ./screen { heading }
 import ./speakers { Speakers }
 
 // Plays the party that a link opens, and names its keeper or someone else.

@@ -1,8 +1,8 @@
 import test_tabs { BrowserTab, css }
 import ./player {
-  FakeSpeakers, answer_garden_party, answer_known_party, answer_party, detail, heading, open_page,
-  point_and_answer,
+  FakeSpeakers, answer_garden_party, answer_known_party, answer_party, open_page, point_and_answer,
 }
+import ./screen { detail, heading, place_of }
 import ./speakers { Speakers }
 
 with test_tabs, Speakers = FakeSpeakers {}
@@ -14,9 +14,7 @@ fn number(tab: BrowserTab, selector: Str, attribute: Str) -> F64 {
 // The initial of the guest whose head is over this point.
 fn column_at(tab: BrowserTab, x: F64) -> Text {
   for index, name in tab.texts(css(".heads text")) {
-    if (translated_x(tab, ".heads > g:nth-of-type({index + 1})") - x).abs() < 7.0 {
-      return name[..1]
-    }
+    if (place_of(tab, ".heads > g:nth-of-type({index + 1})").0 - x).abs() < 7.0 { return name[..1] }
   }
 
   "?"
@@ -26,10 +24,6 @@ fn column_at(tab: BrowserTab, x: F64) -> Text {
 fn first_number(tab: BrowserTab, selector: Str, attribute: Str, prefix: Str) -> F64 {
   rest = (tab.attribute(css(selector), attribute) else "").cut_text(prefix).1 else ""
   rest[..rest.skip(0, ascii_set("0123456789."))].to_float() else panic("{selector} has no {prefix}")
-}
-
-fn translated_x(tab: BrowserTab, selector: Str) -> F64 {
-  first_number(tab, selector, "transform", "translate(")
 }
 
 fn band(round: Int) -> Text { ".band:nth-of-type({round})" }
@@ -91,8 +85,8 @@ test "a missed pass is blamed, and its trail ends at the answer" {
   expect drawn_trail(tab, "supposed") == "- - - - D DE"
   expect tab.texts(css(".label")) == ["missed?"]
   expect ends_of(tab, "{band(5)} .arrow:has(.blamed)") == "DC"
-  expect column_at(tab, translated_x(tab, ".ends .true")) == "C"
-  expect column_at(tab, translated_x(tab, ".ends .supposed")) == "E"
+  expect column_at(tab, place_of(tab, ".ends .true").0) == "C"
+  expect column_at(tab, place_of(tab, ".ends .supposed").0) == "E"
 }
 
 test "the README's party goes as it says" {
@@ -162,7 +156,7 @@ fn drawn_points(tab: BrowserTab) -> Text {
     .filled_by(6, index => {
       point = "{band(index + 1)} .point"
       if tab.count(css(point)) == 0 { return "-" }
-      column_at(tab, translated_x(tab, point))
+      column_at(tab, place_of(tab, point).0)
         + "✓".repeat(tab.count(css("{point}.right circle")))
         + "✗".repeat(tab.count(css("{point}.wrong rect")))
     })

@@ -1,18 +1,12 @@
 // Pointing with a mouse or a finger. Most of these need Chromium, to say what's under the pointer.
 import test_tabs { BrowserTab, css, open_blank_tab, wait }
 import ./player {
-  FakeSpeakers, detail, garden_bar, has_stopped, heading, holder_of, name_guest, open_page,
-  place_of, start_pointing_party, wait_for_silence,
+  FakeSpeakers, garden_bar, name_guest, open_page, start_pointing_party, wait_for_silence,
 }
+import ./screen { detail, feet_of, has_stopped, heading, holder_of, place_of }
 import ./speakers { Speakers }
 
 with test_tabs, Speakers = FakeSpeakers {}
-
-// Guests are drawn from the back of the room to the front.
-fn feet_of(tab: BrowserTab, name: Str) -> (F64, F64) {
-  index = tab.texts(css(".guest .name")).find(name) else panic("{name} isn't here")
-  place_of(tab, ".room > g:nth-of-type({index + 2})")
-}
 
 fn click_at(tab: BrowserTab, x: F64, y: F64) {
   tab.point_at(css(".room"), x, y)
