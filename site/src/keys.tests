@@ -1,9 +1,10 @@
 import test_tabs { BrowserTab, css, wait }
 import ./cast { Character }
+import ./devices { click_at, in_room }
 import ./occasions { Occasion }
 import ./player {
   FakeSpeakers, answer_known_party, garden_bar, open_game, open_known_party, open_page,
-  wait_for_silence,
+  pointing_party, wait_for_silence,
 }
 import ./screen { detail, expect_room_in_sight, has_stopped, heading, nth_guest, reminder_line }
 import ./speakers { Speakers }
@@ -116,7 +117,7 @@ const small_window = (900, 700)
 
 test "Space pauses and carries on after a click on a guest, and answers nothing" {
   set_time_limit(120s)
-  tab = open_page("/?party=garden&seed=3")
+  tab = open_page(pointing_party)
   tab.resize(small_window.0, small_window.1)
   tab.click("Start the music")
   wait(garden_bar * 23 / 6)
@@ -134,11 +135,7 @@ test "Space pauses and carries on after a click on a guest, and answers nothing"
   expect has_stopped(tab)
 }
 
-fn click_floor(tab: BrowserTab) {
-  tab.point_at(css(".room"), 40.0, 400.0)
-  tab.pointer_down()
-  tab.pointer_up()
-}
+const bare_floor = in_room(40.0, 400.0)
 
 fn click_guest(tab: BrowserTab) { tab.click(css("{nth_guest(0)} .body")) }
 
@@ -160,7 +157,7 @@ test "wherever the room is clicked, Space pauses and carries on, until another b
   tab.click("Start the music")
   for is_guest in [true, false] {
     for is_running in [false, true] {
-      if is_guest { click_guest(tab) } else { click_floor(tab) }
+      if is_guest { click_guest(tab) } else { click_at(tab, bare_floor) }
       expect hold_space(tab) == is_running
     }
 
@@ -173,7 +170,7 @@ test "wherever the room is clicked, Space pauses and carries on, until another b
   tab.set_frame_rate(4)
   wait_for_silence(tab)
   tab.press("space")
-  click_floor(tab)
+  click_at(tab, bare_floor)
   tab.press("space")
   expect has_stopped(tab)
 }
@@ -184,7 +181,7 @@ test "after a click in the room, Space pauses the example and a replay too" {
   tab = if is_example { open_page("/") } else { answer_known_party("Cleo") }
   tab.resize(small_window.0, small_window.1)
   if not is_example { tab.click("Replay") }
-  click_floor(tab)
+  click_at(tab, bare_floor)
   expect not hold_space(tab)
   expect hold_space(tab)
 }

@@ -1,4 +1,4 @@
-import test_tabs { BrowserTab, css, open_tab, wait }
+import test_tabs { BrowserTab, css, wait }
 import ./copier { Copier }
 import ./player {
   FakeSpeakers, accept_invitation, answer_party, name_guest, open_game, open_page, wait_for_silence,
@@ -19,8 +19,7 @@ test "a friend who opens the link sees the same whispers"
   expect tab.is_visible("Link copied. It opens this very party.")
   link = tab.copied() else ""
   expect link.starts_with("http")
-  friend = open_tab("/?{link.cut('?').1 else ""}", browser: "friend")
-  friend.set_frame_rate(5)
+  friend = open_page("/?{link.cut('?').1 else ""}", browser: "friend")
   expect heading(friend) == heading(tab)
   tab.click("Start the music")
   whispers = watch(tab)

@@ -1,5 +1,5 @@
 // Pointing at a mask mustn't tell the player who was behind it, even once the masks are off.
-import test_tabs { BrowserTab, css, open_blank_tab, wait }
+import test_tabs { css, wait }
 import ./occasions { Occasion }
 import ./player {
   FakeSpeakers, music_length, name_guest, open_page, rounds_replayed, wait_for_silence,
@@ -8,14 +8,6 @@ import ./screen { appearance, detail, has_stopped, heading, nth_guest, receipt, 
 import ./speakers { Speakers }
 
 with test_tabs, Speakers = FakeSpeakers {}
-
-fn open_on_touch_screen(address: Str, browser: Str = "tab") -> BrowserTab {
-  tab = open_blank_tab(browser: browser)
-  tab.add_touch_screen()
-  tab.visit(address)
-  tab.set_frame_rate(5)
-  tab
-}
 
 // Esme starts with the secret, and Cleo ends with it.
 const masquerade = "/?party=masquerade&seed=0"
@@ -31,7 +23,7 @@ test "a mask that was clicked is still a mask at the question, and counts for wh
   set_time_limit(120s)
   seen = [("Esme", esme, "right."), ("Felix", felix, "wrong. Esme had it.")].map(
     ((name, index, judged)) => {
-      tab = open_on_touch_screen(masquerade, browser: name)
+      tab = open_page(masquerade, device: :finger, browser: name)
       tab.click("Start the music")
       wait(masquerade_bar * 7 / 2)
       tab.click(css("{nth_guest(index)} .body"))
@@ -52,7 +44,7 @@ test "a mask that was clicked is still a mask at the question, and counts for wh
 
 test "a guest who was pointed at by her initial is named and picked out at the question" {
   set_time_limit(120s)
-  tab = open_on_touch_screen(masquerade)
+  tab = open_page(masquerade, device: :finger)
   tab.click("Start the music")
   wait(masquerade_bar * 7 / 2)
   tab.press("e")
@@ -63,7 +55,7 @@ test "a guest who was pointed at by her initial is named and picked out at the q
 
 test "the light that a tap leaves on a mask doesn't follow her to the question" {
   set_time_limit(120s)
-  tab = open_on_touch_screen(masquerade)
+  tab = open_page(masquerade, device: :finger)
   tab.tap("Start the music")
   wait(masquerade_bar * 7 / 2)
   tab.tap(css("{nth_guest(esme)} .body"))
@@ -74,7 +66,7 @@ test "the light that a tap leaves on a mask doesn't follow her to the question" 
 
 test "the ring of a last-moment tap goes as the masks come off" {
   set_time_limit(120s)
-  tab = open_on_touch_screen(masquerade)
+  tab = open_page(masquerade, device: :finger)
   tab.tap("Start the music")
   wait(masquerade_bar * 26 - 100ms)
   tab.tap(css("{nth_guest(0)} .body"))
@@ -89,7 +81,7 @@ test "whichever mask is tapped, and whenever, the question is the same and picks
   occasion = each(Occasion.all.filter(occasion => occasion.twist == :masked))
   moment = each(music_length(occasion) / 2, music_length(occasion) - 100ms)
   seen = [0, occasion.guest_count - 1].map(index => {
-    tab = open_on_touch_screen("/?party={occasion.name}&seed=1", browser: "phone {index}")
+    tab = open_page("/?party={occasion.name}&seed=1", device: :finger, browser: "phone {index}")
     tab.tap("Start the music")
     wait(moment)
     tab.tap(css("{nth_guest(index)} .body"))

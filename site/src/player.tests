@@ -1,5 +1,6 @@
 // What a player does, for the page tests. These know nothing but what the page shows.
-import test_tabs { BrowserTab, becomes_true, css, open_tab, wait }
+import test_tabs { BrowserTab, becomes_true, css, open_blank_tab, wait }
+import ./devices { Device }
 import ./occasions { Occasion }
 import ./screen { has_stopped, heading }
 import ./speakers { Speakers }
@@ -15,8 +16,17 @@ pub FakeSpeakers is Speakers {
   }
 }
 
-pub fn open_page(address: Str) -> BrowserTab {
-  tab = open_tab(address)
+// A window is otherwise 1280 by 800. Tabs share their scores unless they name different browsers.
+pub fn open_page(
+  address: Str,
+  device: Device = :mouse,
+  window: (Int, Int)? = none,
+  browser: Str = "tab",
+) -> BrowserTab {
+  tab = open_blank_tab(browser: browser)
+  if device == :finger { tab.add_touch_screen() }
+  if window is some((width, height)) { tab.resize(width, height) }
+  tab.visit(address)
   tab.set_frame_rate(5)
   tab
 }
@@ -119,8 +129,10 @@ pub fn rounds_replayed(tab: BrowserTab) -> Text {
 //   4  Felix > Basil *  Esme > Cleo
 //   5  Basil > Esme *   Felix > Dev
 //   6  Felix > Ada      Dev > Basil
-pub fn start_pointing_party() -> BrowserTab {
-  tab = open_page("/?party=garden&seed=3")
+pub const pointing_party = "/?party=garden&seed=3"
+
+pub fn start_pointing_party(device: Device = :mouse) -> BrowserTab {
+  tab = open_page(pointing_party, device: device)
   tab.click("Start the music")
   tab
 }

@@ -1,4 +1,4 @@
-import test_tabs { BrowserTab, css, open_tab, wait }
+import test_tabs { BrowserTab, css, wait }
 import ./occasions { Occasion }
 import ./player {
   FakeSpeakers, accept_invitation, garden_bar, name_guest, open_page, point_and_answer,
@@ -195,7 +195,7 @@ test "the next game starts with no points, and no ring" {
 }
 
 fn seen_after_pressing(address: Str, names: [Text], browser: Str) -> List<Text> {
-  tab = open_tab(address, browser: browser)
+  tab = open_page(address, browser: browser)
   tab.set_frame_rate(4)
   tab.click("Start the music")
   var seen = List<Text>()

@@ -42,7 +42,7 @@ var press = Press {}
 pub fn come_down_on_guest(figure: Figure) { @press.guest_under = figure }
 
 pub fn come_down_in_room(event: PointerEvent) {
-  figure = @press.guest_under.take() else figure_near(now.figures, place_of(event))
+  figure = @press.guest_under.take() else figure_near(now.figures, place_pressed(event))
   @press.aim = if session.game.takes_points() and event.button == 0 {
     figure.map(aim_at)
   } else {
@@ -50,7 +50,7 @@ pub fn come_down_in_room(event: PointerEvent) {
   }
 }
 
-fn place_of(event: PointerEvent) -> Place {
+fn place_pressed(event: PointerEvent) -> Place {
   scale = layout.floor.width / event.width
   Place { x: event.x * scale, y: event.y * scale }
 }

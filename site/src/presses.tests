@@ -1,47 +1,28 @@
 // Nothing that the player begins during the music may end as her answer.
-import test_tabs { BrowserTab, css, open_blank_tab, wait }
+import test_tabs { BrowserTab, css, wait }
+import ./devices { Device, click_at, in_window, lift, press_at }
 import ./occasions { Occasion }
-import ./player { FakeSpeakers, music_length }
+import ./player { FakeSpeakers, music_length, open_page }
 import ./screen { has_stopped, heading, middle_of }
 import ./speakers { Speakers }
 
 with test_tabs, Speakers = FakeSpeakers {}
 
-table Device | width: Int | height: Int {
-  mouse      | 1280       | 800
-  finger     | 390        | 844
-}
-
+// A finger is on a phone, and a mouse on a laptop.
 fn play_until_last_moment(occasion: Occasion, device: Device) -> BrowserTab {
-  tab = open_blank_tab()
-  if device == :finger { tab.add_touch_screen() }
-  tab.resize(device.width, device.height)
-  tab.visit("/?party={occasion.name}&seed=3")
-  tab.set_frame_rate(5)
+  window = if device == :finger { (390, 844) } else { (1280, 800) }
+  tab = open_page("/?party={occasion.name}&seed=3", device: device, window: window)
   tab.click("Start the music")
   wait(music_length(occasion) - 100ms)
   tab
 }
 
-// The place is in the window, whatever is there.
-fn press_at(tab: BrowserTab, device: Device, place: (F64, F64)) {
-  page = tab.bounding_box(css("html"))
-  (x, y) = (place.0 - page.x, place.1 - page.y)
-  if device == :finger { return tab.finger_down(css("html"), x, y) }
-  tab.point_at(css("html"), x, y)
-  tab.pointer_down()
-}
-
-fn lift(tab: BrowserTab, device: Device) {
-  if device == :finger { tab.finger_up() } else { tab.pointer_up() }
-}
-
 fn expect_to_outlast_music_unscored(tab: BrowserTab, device: Device, place: (F64, F64)) {
-  press_at(tab, device, place)
+  press_at(tab, in_window(tab, place), device: device)
   expect not has_stopped(tab)
   wait(600ms)
   expect has_stopped(tab)
-  lift(tab, device)
+  lift(tab, device: device)
   wait(1s)
   expect has_stopped(tab) and tab.texts(css(".score")) == []
 }
@@ -52,8 +33,8 @@ test "at The Morning After, a press that outlasts the music leaves the question 
   tab = play_until_last_moment(:morning, device)
   cleo = middle_of(tab.bounding_box(css(".name", text: "Cleo")))
   expect_to_outlast_music_unscored(tab, device, cleo)
-  press_at(tab, device, middle_of(tab.bounding_box(css(".name", text: "Esme"))))
-  lift(tab, device)
+  esme = middle_of(tab.bounding_box(css(".name", text: "Esme")))
+  click_at(tab, in_window(tab, esme), device: device)
   expect heading(tab) == "Yes, Esme has it!" and tab.texts(css(".score")) == ["1 of 1 right"]
 }
 
@@ -81,8 +62,7 @@ test "wherever an answer will be, a press there only gives it if it began at the
 
   tab = play_until_last_moment(occasion, device)
   expect_to_outlast_music_unscored(tab, device, place)
-  press_at(tab, device, place)
-  lift(tab, device)
+  click_at(tab, in_window(tab, place), device: device)
   expect tab.texts(css(".score")).size == 1
 }
 

@@ -1,7 +1,8 @@
 // The reminder of the player's latest point, in a pause and at the question.
-import test_tabs { BrowserTab, css, open_blank_tab, wait }
+import test_tabs { BrowserTab, css, wait }
 import ./player {
-  FakeSpeakers, garden_bar, name_guest, open_page, start_pointing_party, wait_for_silence,
+  FakeSpeakers, garden_bar, name_guest, open_page, pointing_party, start_pointing_party,
+  wait_for_silence,
 }
 import ./screen {
   detail, expect_in_sight, expect_room_in_sight, guest_with, has_stopped, heading, holder_of,
@@ -177,52 +178,47 @@ const windows: List<(Int, Int)> = [
   (700, 500), (960, 560), (1280, 800),
 ]
 
-fn start_on_touch_screen(address: Str, width: Int, height: Int) -> BrowserTab {
-  tab = open_blank_tab()
-  tab.add_touch_screen()
-  tab.resize(width, height)
-  tab.visit(address)
-  tab.set_frame_rate(5)
-  wait(500ms)
-  tab.tap("Start the music")
-  tab
-}
-
-fn pause_with_all_in_sight(tab: BrowserTab, width: Int, height: Int) {
+fn pause_with_all_in_sight(tab: BrowserTab, window: (Int, Int)) {
   room = tab.bounding_box(css(".room"))
   tab.tap("Pause")
   wait(1s)
   expect tab.bounding_box(css(".room")) == room
-  expect_room_in_sight(tab, (width, height))
-  for part in [css("#reminder"), "Carry on"] { expect_in_sight(tab, part, (width, height)) }
+  expect_room_in_sight(tab, window)
+  for part in [css("#reminder"), "Carry on"] { expect_in_sight(tab, part, window) }
 }
 
 test "a pause leaves the room as it was, with the reminder and Carry on in sight" {
   set_time_limit(120s)
-  (width, height) = each(windows)
-  tab = start_on_touch_screen("/?party=garden&seed=3", width, height)
+  window = each(windows)
+  tab = open_page(pointing_party, device: :finger, window: window)
+  wait(500ms)
+  tab.tap("Start the music")
   wait(garden_bar / 2 + garden_round)
   tab.tap(css(".name", text: "Dev"))
-  pause_with_all_in_sight(tab, width, height)
+  pause_with_all_in_sight(tab, window)
   expect_reminder(tab, "Dev", 1)
 }
 
 test "the longest reminder fits a phone too" {
   set_time_limit(120s)
-  (width, height) = each((360, 640), (320, 568))
-  tab = start_on_touch_screen("/?party=midnight&seed=5", width, height)
+  window = each((360, 640), (320, 568))
+  tab = open_page("/?party=midnight&seed=5", device: :finger, window: window)
+  wait(500ms)
+  tab.tap("Start the music")
 
   // A Midnight Masque's bar lasts 789 ms, and this is the middle of round 12's whispers.
   wait(789ms * 73 / 2)
   tab.tap(css("{nth_guest(9)} .body"))
-  pause_with_all_in_sight(tab, width, height)
+  pause_with_all_in_sight(tab, window)
   expect reminder_line(tab) == "You last pointed at a mask, in round 12."
 }
 
 test "at a crowded ball, a plate holds its name, and is clear of the other names and the badges" {
   set_time_limit(120s)
-  (width, height) = each((1280, 800), (360, 640))
-  tab = start_on_touch_screen("/?party=embassy&seed=2", width, height)
+  window = each((1280, 800), (360, 640))
+  tab = open_page("/?party=embassy&seed=2", device: :finger, window: window)
+  wait(500ms)
+  tab.tap("Start the music")
   wait(3300ms)
   tab.press("p")
   wait(1s)

@@ -77,12 +77,10 @@ test "in any window, starting the music or carrying on brings the whole room int
 
 test "a phone opens on the whole room, even if the button to press is below the window" {
   set_time_limit(120s)
-  (width, height) = each((320, 480), (320, 568), (375, 553), (390, 664))
-  tab = open_blank_tab()
-  tab.resize(width, height)
-  tab.visit(each("/", "/?party=masquerade&seed=2"))
+  window = each((320, 480), (320, 568), (375, 553), (390, 664))
+  tab = open_page(each("/", "/?party=masquerade&seed=2"), window: window)
   wait(500ms)
-  expect_room_in_sight(tab, (width, height))
+  expect_room_in_sight(tab, window)
 }
 
 // After three phones, these fall on both sides of each size at which the layout changes.

@@ -1,25 +1,21 @@
 // Pointing with a mouse or a finger. Most of these need Chromium, to say what's under the pointer.
-import test_tabs { BrowserTab, css, open_blank_tab, wait }
+import test_tabs { BrowserTab, css, wait }
+import ./devices { Device, click_at, in_room, lift, on_chest, press_at }
 import ./player {
-  FakeSpeakers, garden_bar, name_guest, open_page, start_pointing_party, wait_for_silence,
+  FakeSpeakers, garden_bar, name_guest, open_page, pointing_party, start_pointing_party,
+  wait_for_silence,
 }
 import ./screen { detail, feet_of, has_stopped, heading, holder_of, place_of }
 import ./speakers { Speakers }
 
 with test_tabs, Speakers = FakeSpeakers {}
 
-fn click_at(tab: BrowserTab, x: F64, y: F64) {
-  tab.point_at(css(".room"), x, y)
-  tab.pointer_down()
-  tab.pointer_up()
-}
-
 fn ringed(tab: BrowserTab) -> Text { holder_of(tab, ".ring", height: 0.0) }
 
 test "in a pair, a click on either guest, or just beside her, points at her" {
   set_time_limit(120s)
   (width, height) = each((1280, 800), (360, 640))
-  tab = open_page("/?party=garden&seed=3")
+  tab = open_page(pointing_party)
   tab.resize(width, height)
   tab.click("Start the music")
   wait(garden_bar * 41 / 6)
@@ -34,17 +30,17 @@ test "in a pair, a click on either guest, or just beside her, points at her" {
     (-48.0, -60.0), (28.0, -20.0),
   ]
   for (across, down) in spots {
-    click_at(tab, dev.0 + inward * across, dev.1 + down)
+    click_at(tab, in_room(dev.0 + inward * across, dev.1 + down))
     expect ringed(tab) == "Dev"
-    click_at(tab, felix.0 - inward * across, felix.1 + down)
+    click_at(tab, in_room(felix.0 - inward * across, felix.1 + down))
     expect ringed(tab) == "Felix"
   }
 
   // Dev leans so far that part of his face is nearer to Felix's feet than to his own.
-  click_at(tab, dev.0 + inward * 36.0, dev.1 - 92.0)
+  click_at(tab, in_room(dev.0 + inward * 36.0, dev.1 - 92.0))
   expect ringed(tab) == "Dev"
   wait(999ms)
-  click_at(tab, 40.0, 40.0)
+  click_at(tab, in_room(40.0, 40.0))
   expect ringed(tab) == "nobody" and heading(tab) == "The band is waiting."
   tab.press("p")
   wait_for_silence(tab)
@@ -54,27 +50,17 @@ test "in a pair, a click on either guest, or just beside her, points at her" {
 
 test "a guest who walks out from under a finger or a mouse is the one who's pointed at" {
   set_time_limit(120s)
-  is_finger = each(true, false)
-  tab = open_blank_tab()
-  if is_finger { tab.add_touch_screen() }
-  tab.visit("/?party=garden&seed=3")
-  tab.set_frame_rate(5)
-  tab.click("Start the music")
+  device = each(Device.all)
+  tab = start_pointing_party(device: device)
 
   // Dev sets off for Felix in round 2, which is still in time for round 1.
   wait(garden_bar * 21 / 4)
   (x, y) = feet_of(tab, "Dev")
-  if is_finger {
-    tab.finger_down(css(".room"), x, y - 55.0)
-  } else {
-    tab.point_at(css(".room"), x, y - 55.0)
-    tab.pointer_down()
-  }
-
+  press_at(tab, on_chest((x, y)), device: device)
   wait(garden_bar * 3 / 4)
   later = feet_of(tab, "Dev")
   expect (later.0 - x).hypot(later.1 - y) > 112.0
-  if is_finger { tab.finger_up() } else { tab.pointer_up() }
+  lift(tab, device: device)
   expect place_of(tab, ".ring") == (x, y)
   wait_for_silence(tab)
   name_guest(tab, "Basil")
@@ -86,27 +72,21 @@ test "a click on a speaker is left out if it came down as she walked over, whene
   set_time_limit(120s)
   tab = start_pointing_party()
   wait(garden_bar * 6)
-  (x, y) = feet_of(tab, "Dev")
-  tab.point_at(css(".room"), x, y - 55.0)
-  tab.pointer_down()
+  dev = feet_of(tab, "Dev")
+  press_at(tab, on_chest(dev))
   wait(garden_bar)
-  tab.pointer_up()
-  expect place_of(tab, ".ring") == (x, y)
+  lift(tab)
+  expect place_of(tab, ".ring") == dev
   wait_for_silence(tab)
   name_guest(tab, "Esme")
   expect tab.texts(css(".lapse")) == [] and tab.count(css(".timeline .point")) == 0
 }
 
 test "a touch that turns into a scroll isn't a point, and nor is a right click" {
-  tab = open_blank_tab()
-  tab.add_touch_screen()
-  tab.visit("/?party=garden&seed=3")
-  tab.set_frame_rate(5)
-  tab.click("Start the music")
+  tab = start_pointing_party(device: :finger)
   wait(garden_bar * 7 / 2)
   tab.press("p")
-  (x, y) = feet_of(tab, "Cleo")
-  tab.finger_down(css(".room"), x, y - 55.0)
+  press_at(tab, on_chest(feet_of(tab, "Cleo")), device: :finger)
   tab.cancel_touch()
   tab.right_click(css(".name", text: "Cleo"))
   expect ringed(tab) == "nobody"
@@ -116,15 +96,10 @@ test "a touch that turns into a scroll isn't a point, and nor is a right click" 
 
 test "a finger on a guest still points at her, if another comes down outside the room meanwhile" {
   set_time_limit(120s)
-  tab = open_blank_tab()
-  tab.add_touch_screen()
-  tab.visit("/?party=garden&seed=3")
-  tab.set_frame_rate(5)
-  tab.click("Start the music")
+  tab = start_pointing_party(device: :finger)
   wait(garden_bar * 7 / 2)
   tab.press("p")
-  (x, y) = feet_of(tab, "Cleo")
-  tab.finger_down(css(".room"), x, y - 55.0)
+  press_at(tab, on_chest(feet_of(tab, "Cleo")), device: :finger)
   tab.finger_down(css("h1"), 10.0, 10.0, finger: 2)
   tab.finger_up(finger: 2)
   expect ringed(tab) == "nobody"
@@ -136,14 +111,13 @@ test "a press that outlasts the music isn't taken for the answer" {
   set_time_limit(120s)
   tab = start_pointing_party()
   wait(garden_bar * 20 - 300ms)
-  (x, y) = feet_of(tab, "Cleo")
-  tab.point_at(css(".room"), x, y - 55.0)
-  tab.pointer_down()
+  cleo = feet_of(tab, "Cleo")
+  press_at(tab, on_chest(cleo))
   expect not has_stopped(tab)
   wait_for_silence(tab)
-  tab.pointer_up()
-  expect has_stopped(tab) and feet_of(tab, "Cleo") == (x, y)
-  click_at(tab, x, y - 55.0)
+  lift(tab)
+  expect has_stopped(tab) and feet_of(tab, "Cleo") == cleo
+  click_at(tab, on_chest(cleo))
   expect heading(tab) == "Not Cleo. Esme has it."
 }
 
@@ -153,7 +127,7 @@ test "a click on a masked guest shows a ring and no name, and counts for whoever
   (x, letter_y) = place_of(tab, ".secret")
   tab.click("Start the music")
   wait(3600ms)
-  click_at(tab, x, letter_y)
+  click_at(tab, in_room(x, letter_y))
   expect place_of(tab, ".ring") == (x, letter_y + 36.0) and tab.count(css(".name")) == 0
   wait_for_silence(tab)
   name_guest(tab, "Ada")
