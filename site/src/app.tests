@@ -1,7 +1,8 @@
 import test_tabs { css, open_blank_tab, wait }
+import ./moments { round_length, time_until }
 import ./occasions { Occasion }
 import ./player {
-  FakeSpeakers, answer_known_party, name_guest, open_game, open_known_party, open_page,
+  FakeSpeakers, answer_known_party, masquerade, name_guest, open_game, open_known_party, open_page,
   play_attentively, wait_for_silence,
 }
 import ./screen { detail, has_stopped, heading, holder_of }
@@ -33,11 +34,14 @@ test "a guest can be named in the room, but only once, and not before the music 
   expect not tab.is_visible("Next party") and tab.is_visible("Play again")
 }
 
+// By now round 1 has begun, at even the slowest party.
+const past_the_opening = time_until(:tea, round: 1, act: :approaching, percent: 30)
+
 test "the secret shows before the first round and after the answer, and never between" {
   tab = open_game()
   expect heading(tab) == "{holder_of(tab, ".secret")} has the secret."
   tab.click("Start the music")
-  wait(3s)
+  wait(past_the_opening)
   always(
     () => tab.count(css(".room .letter, .room .tag, .false-letter, .caption p")) == 0,
     () => wait_for_silence(tab),
@@ -52,7 +56,7 @@ test "at every occasion the secret stays hidden until the answer, in a pause and
   tab = open_page("/?party={occasion.name}&seed=2")
   tab.set_frame_rate(4)
   tab.click("Start the music")
-  wait(3s)
+  wait(past_the_opening)
   always(
     () => tab.count(css(".room .letter, .room .tag, .false-letter, .caption p, .timeline")) == 0,
     () => {
@@ -98,19 +102,20 @@ test "slow frames slow the party down, so that no whisper is skipped" {
 test "a pause holds the party where it is" {
   tab = open_game()
   tab.click("Start the music")
-  wait(8s)
+  paused_at = time_until(:tea, round: 2, act: :whispering, percent: 15)
+  wait(paused_at)
   tab.click("Pause")
   wait(60s)
   expect detail(tab) == "Round 2 of 8"
   tab.click("Carry on")
-  wait(4s)
+  wait(time_until(:tea, round: 3, act: :whispering, percent: 20) - paused_at)
   expect detail(tab) == "Round 3 of 8"
 }
 
 test "leaving the tab pauses the party" {
   tab = open_game()
   tab.click("Start the music")
-  wait(4s)
+  wait(time_until(:tea, round: 1, act: :whispering, percent: 10))
   tab.hide()
   tab.show()
   wait(60s)
@@ -131,7 +136,7 @@ test "a newcomer sees an example, which shows each rule and asks for no answer" 
   var captions = List<Text>()
   for _ in 0..4 {
     captions.append(tab.texts(css(".caption p")))
-    wait(3600ms)
+    wait(round_length(:garden))
   }
 
   expect captions == [
@@ -161,7 +166,7 @@ test "the example waits for someone who has asked for less motion" {
 test "a screen reader is told every whisper of a round, but not which one matters" {
   tab = open_known_party()
   tab.click("Start the music")
-  wait(4s)
+  wait(time_until(:garden, round: 1, act: :whispering, percent: 35))
   expect tab.texts(css(".prompt [role=status]")) == ["Ada whispers to Esme. Dev whispers to Basil."]
 }
 

@@ -1,4 +1,5 @@
 import test_tabs { wait }
+import ./moments { music_length }
 import ./player { FakeSpeakers, name_guest, open_game, open_page, wait_for_silence }
 
 test "the band plays each bar once, and is silent in a pause and after the last round"
@@ -54,7 +55,7 @@ test "real speakers play a party without complaint" with test_tabs {
   set_time_limit(120s)
   tab = open_game()
   tab.click("Start the music")
-  wait(37s)
+  wait(music_length(:tea) + 3s)
   name_guest(tab, "Ada")
   expect tab.is_visible("Every whisper") and tab.browser_messages() == []
 }

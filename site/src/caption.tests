@@ -1,7 +1,7 @@
 import test_tabs { BrowserTab, css, wait }
+import ./moments { replay_time_until }
 import ./player {
-  FakeSpeakers, answer_garden_party, answer_known_party, garden_bar, point_and_answer,
-  rounds_replayed,
+  FakeSpeakers, answer_garden_party, answer_known_party, point_and_answer, rounds_replayed,
 }
 import ./screen { caption, detail, heading, holder_of }
 import ./speakers { Speakers }
@@ -78,7 +78,7 @@ test "a whisper that was taken early is replayed from the round before it" {
 test "a whole replay can be paused, always shows one secret, and leaves the verdict alone" {
   tab = answer_known_party("Esme")
   tab.click("Replay")
-  wait(5s)
+  wait(replay_time_until(:garden, round: 2, act: :whispering, percent: 20))
   tab.click("Pause")
   wait(30s)
   expect caption(tab)[0].starts_with("Round 2.")
@@ -97,10 +97,8 @@ test "Play on goes from a chosen round to the end, and a replay waits for the li
   tab.click(button)
   expect rounds_replayed(tab) == "4 5 6"
   expect tab.texts(button) == ["Replay"]
-
-  // A replay has no opening bars, so this is round 2.
   tab.click(button)
-  wait(garden_bar * 4)
+  wait(replay_time_until(:garden, round: 2, act: :whispering, percent: 0))
   tab.press("?")
   wait(30s)
   tab.click("Close")

@@ -1,10 +1,11 @@
 import test_tabs { BrowserTab, css, wait }
 import ./cast { Character }
 import ./devices { click_at, in_room }
+import ./moments { time_until, time_until_heard }
 import ./occasions { Occasion }
 import ./player {
-  FakeSpeakers, answer_known_party, garden_bar, open_game, open_known_party, open_page,
-  pointing_party, wait_for_silence,
+  FakeSpeakers, answer_known_party, open_game, open_known_party, open_page, pointing_party,
+  wait_for_silence,
 }
 import ./screen { detail, expect_room_in_sight, has_stopped, heading, nth_guest, reminder_line }
 import ./speakers { Speakers }
@@ -14,7 +15,7 @@ with test_tabs, Speakers = FakeSpeakers {}
 test "a party can be played with the keys alone" {
   tab = open_known_party()
   tab.press("enter")
-  wait(5s)
+  wait(time_until(:garden, round: 1, act: :parting, percent: 20))
   tab.press("a")
   tab.press("right")
   tab.press("p")
@@ -45,7 +46,7 @@ test "the arrow keys step through the rounds, and stop at each end" {
 test "the party waits while the list of keys is open" {
   tab = open_game()
   tab.click("Start the music")
-  wait(4s)
+  wait(time_until(:tea, round: 1, act: :whispering, percent: 10))
   tab.press("?")
   wait(60s)
   expect tab.is_visible("Replay the next round")
@@ -56,7 +57,7 @@ test "the party waits while the list of keys is open" {
 test "holding P down leaves the party paused" {
   tab = open_game()
   tab.click("Start the music")
-  wait(4s)
+  wait(time_until(:tea, round: 1, act: :whispering, percent: 10))
   tab.key_down("p")
   tab.key_repeat("p")
   tab.key_up("p")
@@ -69,7 +70,7 @@ test "a key that's held acts once, as it goes down, even if the game moves on un
   key = each("p", "m", "a", "?", "enter", "space")
   tab = open_game()
   tab.click("Start the music")
-  wait(4s)
+  wait(time_until(:tea, round: 1, act: :whispering, percent: 10))
   tab.key_down(key)
   for pause in [0s, 0s, 40s, 0s] {
     wait(pause)
@@ -120,7 +121,7 @@ test "Space pauses and carries on after a click on a guest, and answers nothing"
   tab = open_page(pointing_party)
   tab.resize(small_window.0, small_window.1)
   tab.click("Start the music")
-  wait(garden_bar * 23 / 6)
+  wait(time_until_heard(:garden, round: 1))
   tab.click(css(".name", text: "Dev"))
   tab.press("space")
   wait(1s)

@@ -1,5 +1,6 @@
 import test_tabs { BrowserTab, css, wait }
 import ./host
+import ./moments { replay_time_until, round_length, time_until }
 import ./player { FakeSpeakers, name_guest, open_page, wait_for_silence }
 import ./screen { expect_room_in_sight }
 import ./speakers { Speakers }
@@ -35,8 +36,9 @@ test "in 20 Embassy Balls in four windows, no mark covers a name and no caption 
   tab.set_frame_rate(4)
   expect_clear_in(tab, windows, ".tag", 1)
   tab.click("Start the music")
-  for round in 0..10 {
-    wait(middle_of_whisper(round) - if round == 0 { 0s } else { middle_of_whisper(round - 1) })
+  first_look = time_until(:embassy, round: 1, act: :whispering, percent: 80)
+  for round in 1..=10 {
+    wait(if round == 1 { first_look } else { round_length(:embassy) })
     expect_clear_in(tab, windows, badges, 8)
   }
 
@@ -45,14 +47,11 @@ test "in 20 Embassy Balls in four windows, no mark covers a name and no caption 
   expect_clear_in(tab, windows, ".tag", 2)
   for _ in 0..10 {
     tab.press("right")
-    wait(1750ms)
+    wait(replay_time_until(:embassy, round: 1, act: :parting, percent: 0))
     expect tab.count(css(".caption p")) > 0
     expect_clear_in(tab, windows, badges, 8)
   }
 }
-
-// An Embassy Ball's bar lasts 882 ms. The music starts with two, and each round has three.
-fn middle_of_whisper(round: Int) -> Duration { 882ms * (3 * round + 3) + 700ms }
 
 fn wrong_answer(seed: Int) -> Text {
   if host.arrange(:embassy, u32(seed)).last_keeper() == 0 { "Basil" } else { "Ada" }

@@ -1,19 +1,14 @@
 // Pointing at a mask mustn't tell the player who was behind it, even once the masks are off.
 import test_tabs { css, wait }
+import ./moments { music_length, time_until, time_until_heard }
 import ./occasions { Occasion }
 import ./player {
-  FakeSpeakers, music_length, name_guest, open_page, rounds_replayed, wait_for_silence,
+  FakeSpeakers, masquerade, name_guest, open_page, rounds_replayed, wait_for_silence,
 }
 import ./screen { appearance, detail, has_stopped, heading, nth_guest, receipt, reminder_line }
 import ./speakers { Speakers }
 
 with test_tabs, Speakers = FakeSpeakers {}
-
-// Esme starts with the secret, and Cleo ends with it.
-const masquerade = "/?party=masquerade&seed=0"
-
-// The music starts with two bars, and each of the eight rounds has three.
-const masquerade_bar = 1034ms
 
 // Where these two come in round 1, counting from the back of the room.
 const esme = 3
@@ -25,7 +20,7 @@ test "a mask that was clicked is still a mask at the question, and counts for wh
     ((name, index, judged)) => {
       tab = open_page(masquerade, device: :finger, browser: name)
       tab.click("Start the music")
-      wait(masquerade_bar * 7 / 2)
+      wait(time_until(:masquerade, round: 1, act: :whispering, percent: 50))
       tab.click(css("{nth_guest(index)} .body"))
       wait_for_silence(tab)
       expect reminder_line(tab) == "You last pointed at a mask, in round 1."
@@ -46,7 +41,7 @@ test "a guest who was pointed at by her initial is named and picked out at the q
   set_time_limit(120s)
   tab = open_page(masquerade, device: :finger)
   tab.click("Start the music")
-  wait(masquerade_bar * 7 / 2)
+  wait(time_until(:masquerade, round: 1, act: :whispering, percent: 50))
   tab.press("e")
   wait_for_silence(tab)
   expect reminder_line(tab) == "You last pointed at Esme, in round 1."
@@ -57,7 +52,7 @@ test "the light that a tap leaves on a mask doesn't follow her to the question" 
   set_time_limit(120s)
   tab = open_page(masquerade, device: :finger)
   tab.tap("Start the music")
-  wait(masquerade_bar * 7 / 2)
+  wait(time_until(:masquerade, round: 1, act: :whispering, percent: 50))
   tab.tap(css("{nth_guest(esme)} .body"))
   expect tab.count(css(".guest:hover")) == 1
   wait_for_silence(tab)
@@ -68,7 +63,7 @@ test "the ring of a last-moment tap goes as the masks come off" {
   set_time_limit(120s)
   tab = open_page(masquerade, device: :finger)
   tab.tap("Start the music")
-  wait(masquerade_bar * 26 - 100ms)
+  wait(music_length(:masquerade) - 100ms)
   tab.tap(css("{nth_guest(0)} .body"))
   expect tab.count(css(".ring")) == 1 and not has_stopped(tab)
   wait(600ms)
@@ -99,11 +94,9 @@ test "whichever mask is tapped, and whenever, the question is the same and picks
 test "a right point that can't be fitted after a wrong one is put down to masks before then" {
   tab = open_page(masquerade)
   tab.click("Start the music")
-
-  // These are in the second half of the whispers of rounds 2 and 3.
-  wait(masquerade_bar * 41 / 6)
+  wait(time_until_heard(:masquerade, round: 2))
   tab.press("d")
-  wait(masquerade_bar * 3)
+  wait(time_until_heard(:masquerade, round: 3) - time_until_heard(:masquerade, round: 2))
   tab.press("b")
   wait_for_silence(tab)
   name_guest(tab, "Ada")

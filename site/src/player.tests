@@ -1,7 +1,7 @@
 // What a player does, for the page tests. These know nothing but what the page shows.
 import test_tabs { BrowserTab, becomes_true, css, open_blank_tab, wait }
 import ./devices { Device }
-import ./occasions { Occasion }
+import ./moments { round_length, time_until_heard }
 import ./screen { has_stopped, heading }
 import ./speakers { Speakers }
 import ./waltz { Note }
@@ -36,11 +36,6 @@ pub fn open_game() -> BrowserTab {
   tab.click("Join the party")
   wait(1s)
   tab
-}
-
-// The music starts with two bars, each round has three, and a bar has three beats.
-pub fn music_length(occasion: Occasion) -> Duration {
-  1m * 3 * (2 + 3 * occasion.round_count) / (occasion.tempo.to_int() else panic("it has no tempo"))
 }
 
 pub fn wait_for_silence(tab: BrowserTab) { expect becomes_true(60s, () => has_stopped(tab)) }
@@ -79,6 +74,12 @@ pub fn play_attentively(tab: BrowserTab) -> Text {
 }
 
 pub fn name_guest(tab: BrowserTab, name: Str) { tab.click(css(".suspects button", text: name)) }
+
+// Waits for the question, and answers it.
+pub fn finish(tab: BrowserTab, answer: Str) {
+  wait_for_silence(tab)
+  name_guest(tab, answer)
+}
 
 pub fn accept_invitation(tab: BrowserTab, title: Str) { tab.click(css("nav strong", text: title)) }
 
@@ -137,21 +138,19 @@ pub fn start_pointing_party(device: Device = :mouse) -> BrowserTab {
   tab
 }
 
-// A Garden Party's bar. The music starts with two, and each round has three.
-pub const garden_bar = 1200ms
-
 // Plays it to the verdict. With "AD,,F", it presses A and D in round 1, and F in round 3, each in
 // the second half of the whispers.
 pub fn point_and_answer(initials: Str, name: Str) -> BrowserTab {
   tab = start_pointing_party()
-  wait(garden_bar * 5 / 6)
-  for pressed in initials.split(',') {
-    wait(garden_bar * 3)
+  for index, pressed in initials.split(',').list() {
+    wait(if index == 0 { time_until_heard(:garden, round: 1) } else { round_length(:garden) })
     expect tab.count(css(".speaking")) == 2
     for initial in pressed.lower_ascii().chars { tab.press("{initial}") }
   }
 
-  wait_for_silence(tab)
-  name_guest(tab, name)
+  finish(tab, name)
   tab
 }
+
+// The Masquerade at which the tests point. Esme starts with the secret, and Cleo ends with it.
+pub const masquerade = "/?party=masquerade&seed=0"

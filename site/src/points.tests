@@ -1,11 +1,13 @@
 import test_tabs { BrowserTab, css, wait }
+import ./moments { round_length, time_until }
 import ./occasions { Occasion }
 import ./player {
-  FakeSpeakers, accept_invitation, garden_bar, name_guest, open_page, point_and_answer,
-  rounds_replayed, start_pointing_party, wait_for_silence,
+  FakeSpeakers, accept_invitation, finish, masquerade, name_guest, open_page, point_and_answer,
+  pointing_party, rounds_replayed, start_pointing_party, wait_for_silence,
 }
 import ./screen { appearance, caption, detail, heading, holder_of, receipt, reminder_line }
 import ./speakers { Speakers }
+import ./timing { Act }
 
 with test_tabs, Speakers = FakeSpeakers {}
 
@@ -18,7 +20,7 @@ test "with no points, or one in the final round alone, the verdict doesn't menti
 
 test "a point before halfway through the first approach is ignored" {
   tab = start_pointing_party()
-  wait(garden_bar * 9 / 4)
+  wait(time_until(:garden, round: 1, act: :approaching, percent: 25))
   tab.press("c")
   expect tab.count(css(".walking")) == 2 and tab.count(css(".ring")) == 0 and receipt(tab) == ""
   wait_for_silence(tab)
@@ -75,9 +77,9 @@ test "a right answer wins whatever the points were, and names the first wrong on
 }
 
 test "early in an approach a point is the last round's, and late in it the new round's" {
-  (quarters, round) = each((1, 2), (3, 3))
+  (percent, round) = each((25, 2), (75, 3))
   tab = start_pointing_party()
-  wait(garden_bar * (32 + quarters) / 4)
+  wait(time_until(:garden, round: 3, act: :approaching, percent: percent))
   tab.press("a")
   expect detail(tab) == "Round 3 of 6"
   wait_for_silence(tab)
@@ -85,27 +87,23 @@ test "early in an approach a point is the last round's, and late in it the new r
   expect detail(tab).ends_with("in round {round} you pointed at Ada, and Felix had it.")
 }
 
-// Starts the pointing party, and presses each key so many quarters of a bar into round 2. Its
-// approach takes the first four, and its whisper the next four.
-fn press_in_round_2(presses: [(Int, Text)]) -> BrowserTab {
+// Starts the pointing party, and presses each key so many percent of the way through an act of
+// round 2. The frames are quicker there, so that the page's clock keeps up.
+fn press_in_round_2(presses: [(Act, Int, Text)]) -> BrowserTab {
   tab = start_pointing_party()
-  wait(garden_bar * 5)
+  var waited = time_until(:garden, round: 2, act: :approaching, percent: 0)
+  wait(waited)
   tab.set_frame_rate(20)
-  var waited = 0
-  for (quarters, key) in presses {
-    wait(garden_bar * (quarters - waited) / 4)
-    waited = quarters
+  for (act, percent, key) in presses {
+    moment = time_until(:garden, round: 2, act: act, percent: percent)
+    wait(moment - waited)
+    waited = moment
     tab.press(key)
     expect receipt(tab) == "Noted."
   }
 
   tab.set_frame_rate(5)
   tab
-}
-
-fn finish(tab: BrowserTab, answer: Str) {
-  wait_for_silence(tab)
-  name_guest(tab, answer)
 }
 
 // What the timeline says of each point, after its round's number.
@@ -118,7 +116,8 @@ fn judged_points(tab: BrowserTab) -> List<Text> {
 
 test "a point at the keeper as she goes to pass it on is left out of the verdict and the replay" {
   set_time_limit(120s)
-  tab = press_in_round_2([(each(3, 5), "d")])
+  (act, percent) = each((Act.approaching, 75), (Act.whispering, 25))
+  tab = press_in_round_2([(act, percent, "d")])
   answer = each("Esme", "Basil")
   finish(tab, answer)
   if answer == "Esme" {
@@ -133,10 +132,10 @@ test "a point at the keeper as she goes to pass it on is left out of the verdict
 }
 
 test "a point at a speaker counts before she's halfway there, and once she's halfway through" {
-  early = press_in_round_2([(1, "d")])
+  early = press_in_round_2([(:approaching, 25, "d")])
   finish(early, "Esme")
   expect judged_points(early) == ["1: Dev, which was right."] and early.texts(css(".lapse")) == []
-  late = press_in_round_2([(7, "d")])
+  late = press_in_round_2([(:whispering, 75, "d")])
   finish(late, "Esme")
   expect late.texts(css(".lapse"))
     == ["You lost it on the way: in round 2 you pointed at Dev, and Felix had it."]
@@ -151,7 +150,7 @@ test "a point that's left out is recalled, but doesn't replace the one before it
       "You lost it on the way: in round 2 you pointed at Ada, and Felix had it.",
     ),
   )
-  tab = press_in_round_2([(3, key), (5, "c")])
+  tab = press_in_round_2([(:approaching, 75, key), (:whispering, 25, "c")])
   tab.press("p")
   expect reminder_line(tab) == "You last pointed at Cleo, in round 2."
   tab.press("p")
@@ -164,7 +163,7 @@ test "a point that's left out is recalled, but doesn't replace the one before it
 
 test "a ring stays where she stood, and is gone within a second, in a pause too" {
   tab = start_pointing_party()
-  wait(garden_bar * 11 / 4)
+  wait(time_until(:garden, round: 1, act: :approaching, percent: 75))
   tab.press("shift+e")
   expect holder_of(tab, ".ring", height: 0.0) == "Esme" and receipt(tab) == "Noted."
   place = tab.attribute(css(".ring"), "transform")
@@ -182,7 +181,7 @@ test "a ring stays where she stood, and is gone within a second, in a pause too"
 
 test "the next game starts with no points, and no ring" {
   tab = start_pointing_party()
-  wait(garden_bar * 7 / 2)
+  wait(time_until(:garden, round: 1, act: :whispering, percent: 50))
   tab.press("c")
   accept_invitation(tab, "Garden Party")
   expect tab.count(css(".ring")) == 0
@@ -194,13 +193,14 @@ test "the next game starts with no points, and no ring" {
   )
 }
 
-fn seen_after_pressing(address: Str, names: [Text], browser: Str) -> List<Text> {
+// Presses the first initial at a moment in round 1, and any others a Garden Party's round apart.
+fn seen_after_pressing(address: Str, moment: Duration, names: [Text], browser: Str) -> List<Text> {
   tab = open_page(address, browser: browser)
   tab.set_frame_rate(4)
   tab.click("Start the music")
   var seen = List<Text>()
-  for name in names {
-    wait(3600ms)
+  for index, name in names {
+    wait(if index == 0 { moment } else { round_length(:garden) })
     tab.press(name[..1].lower_ascii())
     expect receipt(tab) == "Noted."
     seen.push(appearance(tab))
@@ -221,22 +221,26 @@ fn seen_after_pressing(address: Str, names: [Text], browser: Str) -> List<Text> 
 
 test "until the answer, right points and wrong ones leave the page looking the same" {
   set_time_limit(120s)
-  garden = "/?party=garden&seed=3"
-  expect seen_after_pressing(garden, ["Dev", "Felix", "Felix", "Basil", "Esme"], "right")
-    == seen_after_pressing(garden, ["Cleo", "Cleo", "Ada", "Dev", "Basil"], "wrong")
-  masquerade = "/?party=masquerade&seed=0"
-  expect seen_after_pressing(masquerade, ["Esme"], "keeper")
-    == seen_after_pressing(masquerade, ["Felix"], "other")
+  moment = time_until(:garden, round: 1, act: :whispering, percent: 0)
+  expect seen_after_pressing(
+    pointing_party,
+    moment,
+    ["Dev", "Felix", "Felix", "Basil", "Esme"],
+    "right",
+  ) == seen_after_pressing(pointing_party, moment, ["Cleo", "Cleo", "Ada", "Dev", "Basil"], "wrong")
+  masked_moment = time_until(:masquerade, round: 1, act: :whispering, percent: 50)
+  expect seen_after_pressing(masquerade, masked_moment, ["Esme"], "keeper")
+    == seen_after_pressing(masquerade, masked_moment, ["Felix"], "other")
 }
 
 test "among masks, an initial doesn't tell whether its guest is on her way to whisper" {
   seen = ["Basil", "Felix"].map(name => {
-    tab = open_page("/?party=masquerade&seed=0")
+    tab = open_page(masquerade)
     tab.set_frame_rate(20)
     tab.click("Start the music")
 
-    // A Masquerade's bar lasts 1,034 ms. Basil speaks in round 2, and Felix is in no whisper.
-    wait(1034ms * 23 / 4)
+    // Basil speaks in round 2, and Felix is in no whisper.
+    wait(time_until(:masquerade, round: 2, act: :approaching, percent: 75))
     tab.press("p")
     tab.press(name[..1].lower_ascii())
     expect tab.count(css(".walking")) == 2 and tab.count(css(".ring")) == 0
@@ -249,9 +253,9 @@ test "among masks, an initial doesn't tell whether its guest is on her way to wh
 }
 
 test "at a masked party an initial counts, but shows no ring and no name" {
-  tab = open_page("/?party=masquerade&seed=0")
+  tab = open_page(masquerade)
   tab.click("Start the music")
-  wait(3600ms)
+  wait(time_until(:masquerade, round: 1, act: :whispering, percent: 50))
   tab.press("f")
   expect tab.count(css(".speaking")) == 2 and receipt(tab) == "Noted."
   expect tab.count(css(".ring, .name")) == 0
@@ -264,7 +268,7 @@ test "at a masked party an initial counts, but shows no ring and no name" {
 test "at The Morning After, clicks and initials do nothing until the music stops" {
   tab = open_page("/?party=morning&seed=2")
   tab.click("Start the music")
-  wait(5s)
+  wait(time_until(:morning, round: 1, act: :whispering, percent: 85))
   before = appearance(tab)
   tab.press("a")
   tab.click(css(".name", text: "Basil"))

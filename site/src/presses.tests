@@ -1,8 +1,9 @@
 // Nothing that the player begins during the music may end as her answer.
 import test_tabs { BrowserTab, css, wait }
 import ./devices { Device, click_at, in_window, lift, press_at }
+import ./moments { music_length }
 import ./occasions { Occasion }
-import ./player { FakeSpeakers, music_length, open_page }
+import ./player { FakeSpeakers, open_page }
 import ./screen { has_stopped, heading, middle_of }
 import ./speakers { Speakers }
 

@@ -1,7 +1,8 @@
 // The reminder of the player's latest point, in a pause and at the question.
 import test_tabs { BrowserTab, css, wait }
+import ./moments { round_length, time_until, time_until_heard }
 import ./player {
-  FakeSpeakers, garden_bar, name_guest, open_page, pointing_party, start_pointing_party,
+  FakeSpeakers, masquerade, name_guest, open_page, pointing_party, start_pointing_party,
   wait_for_silence,
 }
 import ./screen {
@@ -23,21 +24,24 @@ fn expect_no_reminder(tab: BrowserTab) {
   expect tab.count(css(".name-plate")) == 0
 }
 
-const garden_round = garden_bar * 3
-
 // Starts the pointing party, and waits for the second half of a round's whispers, counting from 1.
 fn watch_until_round(round: Int) -> BrowserTab {
   tab = start_pointing_party()
-  wait(garden_bar * 5 / 6 + garden_round * round)
+  wait(time_until_heard(:garden, round: round))
   expect tab.count(css(".speaking")) == 2
   tab
+}
+
+// Waits from that moment in one round until the same moment in a later one.
+fn watch_on(from_round: Int, to_round: Int) {
+  wait(round_length(:garden) * (to_round - from_round))
 }
 
 test "a pause recalls the latest point, whatever has been whispered since, until it's over" {
   tab = watch_until_round(1)
   tab.press("d")
   expect_no_reminder(tab)
-  wait(garden_round * 2)
+  watch_on(from_round: 1, to_round: 3)
   tab.click("Pause")
   expect_reminder(tab, "Dev", 1)
   expect heading(tab) == "The band is waiting." and detail(tab).ends_with("Round 3 of 6")
@@ -65,9 +69,10 @@ test "a point in a pause replaces the reminder at once, and it outlasts the ring
 
 test "a point that was ignored isn't recalled" {
   tab = start_pointing_party()
-  wait(garden_bar * 9 / 4)
+  too_soon = time_until(:garden, round: 1, act: :approaching, percent: 25)
+  wait(too_soon)
   tab.press("c")
-  wait(garden_round * 2 + garden_bar)
+  wait(time_until(:garden, round: 3, act: :whispering, percent: 25) - too_soon)
   tab.press("p")
   expect heading(tab) == "The band is waiting." and detail(tab) == "Round 3 of 6"
   expect_no_reminder(tab)
@@ -78,7 +83,7 @@ test "a point that was ignored isn't recalled" {
 
 test "a point early in an approach is recalled as the last round's" {
   tab = start_pointing_party()
-  wait(garden_bar * 33 / 4)
+  wait(time_until(:garden, round: 3, act: :approaching, percent: 25))
   tab.press("f")
   tab.press("p")
   expect_reminder(tab, "Felix", 2)
@@ -105,7 +110,7 @@ test "the question's reminder answers nothing, and is gone from the verdict and 
   tab.click("Play again")
   expect_no_reminder(tab)
   tab.click("Start the music")
-  wait(garden_round * 2)
+  wait(time_until(:garden, round: 2, act: :whispering, percent: 0))
   tab.click("Pause")
   expect_no_reminder(tab)
 }
@@ -113,7 +118,7 @@ test "the question's reminder answers nothing, and is gone from the verdict and 
 test "a point in the final round is recalled, though the answer replaces it in the verdict" {
   tab = watch_until_round(2)
   tab.press("d")
-  wait(garden_round * 4)
+  watch_on(from_round: 2, to_round: 6)
   tab.press("a")
   wait_for_silence(tab)
   expect_reminder(tab, "Ada", 6)
@@ -150,12 +155,12 @@ test "a screen reader hears the reminder as it appears, and from whatever has th
 
 test "among masks, the reminder names only a guest whom the player named" {
   set_time_limit(120s)
-  tab = open_page("/?party=masquerade&seed=0")
+  tab = open_page(masquerade)
 
   // Esme starts with the letter, and stays where she is in round 1.
   esme = "{guest_with(tab, ".secret")} .body"
   tab.click("Start the music")
-  wait(3600ms)
+  wait(time_until(:masquerade, round: 1, act: :whispering, percent: 50))
   tab.press("p")
   shapes = tab.count(css(".room *"))
   tab.press("f")
@@ -193,7 +198,7 @@ test "a pause leaves the room as it was, with the reminder and Carry on in sight
   tab = open_page(pointing_party, device: :finger, window: window)
   wait(500ms)
   tab.tap("Start the music")
-  wait(garden_bar / 2 + garden_round)
+  wait(time_until(:garden, round: 1, act: :whispering, percent: 50))
   tab.tap(css(".name", text: "Dev"))
   pause_with_all_in_sight(tab, window)
   expect_reminder(tab, "Dev", 1)
@@ -205,9 +210,7 @@ test "the longest reminder fits a phone too" {
   tab = open_page("/?party=midnight&seed=5", device: :finger, window: window)
   wait(500ms)
   tab.tap("Start the music")
-
-  // A Midnight Masque's bar lasts 789 ms, and this is the middle of round 12's whispers.
-  wait(789ms * 73 / 2)
+  wait(time_until(:midnight, round: 12, act: :whispering, percent: 50))
   tab.tap(css("{nth_guest(9)} .body"))
   pause_with_all_in_sight(tab, window)
   expect reminder_line(tab) == "You last pointed at a mask, in round 12."
@@ -219,7 +222,7 @@ test "at a crowded ball, a plate holds its name, and is clear of the other names
   tab = open_page("/?party=embassy&seed=2", device: :finger, window: window)
   wait(500ms)
   tab.tap("Start the music")
-  wait(3300ms)
+  wait(time_until(:embassy, round: 1, act: :whispering, percent: 75))
   tab.press("p")
   wait(1s)
   badges = tab.bounding_boxes(css(".room .bubble, .room .ear"))
@@ -240,7 +243,7 @@ test "a press that's lifted after a later round's point, or after the music, cha
   tab = watch_until_round(1)
   tab.hover(css(".name", text: "Cleo"))
   tab.pointer_down()
-  wait(garden_round)
+  watch_on(from_round: 1, to_round: 2)
   tab.press("f")
   tab.press("p")
   wait(1s)
@@ -248,7 +251,7 @@ test "a press that's lifted after a later round's point, or after the music, cha
   expect tab.count(css(".ring")) == 1
   expect_reminder(tab, "Felix", 2)
   tab.press("p")
-  wait(garden_round * 4)
+  watch_on(from_round: 2, to_round: 6)
   tab.hover(css(".name", text: "Ada"))
   tab.pointer_down()
   expect not has_stopped(tab)

@@ -1,7 +1,10 @@
 import json
 import test_tabs { BrowserTab, becomes_true, css, open_blank_tab, wait }
+import ./moments { music_length, time_until }
 import ./occasions { Occasion }
-import ./player { FakeSpeakers, answer_known_party, name_guest, open_page, wait_for_silence }
+import ./player {
+  FakeSpeakers, answer_known_party, masquerade, name_guest, open_page, wait_for_silence,
+}
 import ./scores { Scores }
 import ./screen {
   expect_in_sight, expect_room_in_sight, feet_of_all, heading, middle_of, nth_guest,
@@ -18,7 +21,7 @@ test "the whole room is in sight while the music plays, and in a replay" {
   tab.click("Start the music")
   wait(1s)
   expect_room_in_sight(tab, (width, height))
-  wait(37s)
+  wait(music_length(:tea) + 3s)
   name_guest(tab, "Ada")
   tab.click(css(".band:nth-of-type(8)"))
   wait(1s)
@@ -31,9 +34,9 @@ test "no whisper is out of the window in half a laptop's screen, or in a replay 
   tab = open_page("/?party=embassy&seed=2")
   tab.resize(width, height)
   tab.click("Start the music")
-  wait(3s)
+  wait(time_until(:embassy, round: 1, act: :whispering, percent: 40))
   expect_room_in_sight(tab, (width, height))
-  wait(29s)
+  wait(music_length(:embassy))
   name_guest(tab, "Ada")
   tab.click(css(".band:nth-of-type(10)"))
   wait(4s)
@@ -207,7 +210,7 @@ test "all ten masked guests are drawn apart as they cross the floor" {
   tab = open_page("/?party=midnight&seed=5")
   tab.set_frame_rate(20)
   tab.click("Start the music")
-  wait(7900ms)
+  wait(time_until(:midnight, round: 3, act: :parting, percent: 5))
   for _ in 0..12 {
     wait(50ms)
     drawn = feet_of_all(tab)
@@ -223,7 +226,7 @@ test "turning a phone in the middle of a masquerade leaves everyone where she wa
   tab = open_page("/?party=masquerade&seed=2")
   tab.resize(390, 740)
   tab.click("Start the music")
-  wait(3300ms)
+  wait(time_until(:masquerade, round: 1, act: :whispering, percent: 20))
   before = feet_of_all(tab)
   expect tab.count(css(".guest.speaking")) == 2
   tab.resize(844, 340)
@@ -280,7 +283,7 @@ test "masked guests who are doing the same thing look the same, whoever has the 
   set_time_limit(120s)
   tab = open_page("/?party=masquerade&seed=2")
   tab.click("Start the music")
-  wait(2100ms)
+  wait(time_until(:masquerade, round: 1, act: :approaching, percent: 5))
   var seen = Set<Text>()
   for _ in 0..24 {
     wait(1s)

@@ -9,10 +9,10 @@ import ./speakers { Speakers }
 // Plays the party that a link opens, and names its keeper or someone else.
 fn play(tab: BrowserTab, occasion: Occasion, seed: u32, is_right: Bool) {
   tab.click("Start the music")
-  finish(tab, occasion, seed, is_right)
+  win_or_lose(tab, occasion, seed, is_right)
 }
 
-fn finish(tab: BrowserTab, occasion: Occasion, seed: u32, is_right: Bool) {
+fn win_or_lose(tab: BrowserTab, occasion: Occasion, seed: u32, is_right: Bool) {
   keeper = host.arrange(occasion, seed).last_keeper()
   wait_for_silence(tab)
   name_guest(tab, name_of(if is_right { keeper } else if keeper == 0 { 1 } else { 0 }))
@@ -54,8 +54,8 @@ test "of two tabs at one party, only the first to answer is scored"
   (first, second) = (open_page("/?party=tea&seed=5"), open_page("/?party=tea&seed=5"))
   first.click("Start the music")
   second.click("Start the music")
-  finish(first, :tea, 5, false)
-  finish(second, :tea, 5, true)
+  win_or_lose(first, :tea, 5, false)
+  win_or_lose(second, :tea, 5, true)
   expect shown_scores(first) == ["0 of 1 right"] and shown_scores(second) == ["0 of 1 right"]
   expect says_unscored(second) and not says_unscored(first)
 }

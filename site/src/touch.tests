@@ -1,8 +1,9 @@
 // Pointing with a mouse or a finger. Most of these need Chromium, to say what's under the pointer.
 import test_tabs { BrowserTab, css, wait }
 import ./devices { Device, click_at, in_room, lift, on_chest, press_at }
+import ./moments { time_until, time_until_heard }
 import ./player {
-  FakeSpeakers, garden_bar, name_guest, open_page, pointing_party, start_pointing_party,
+  FakeSpeakers, masquerade, name_guest, open_page, pointing_party, start_pointing_party,
   wait_for_silence,
 }
 import ./screen { detail, feet_of, has_stopped, heading, holder_of, place_of }
@@ -18,7 +19,7 @@ test "in a pair, a click on either guest, or just beside her, points at her" {
   tab = open_page(pointing_party)
   tab.resize(width, height)
   tab.click("Start the music")
-  wait(garden_bar * 41 / 6)
+  wait(time_until_heard(:garden, round: 2))
   tab.press("p")
   (dev, felix) = (feet_of(tab, "Dev"), feet_of(tab, "Felix"))
   expect (dev.0 - felix.0).abs() == 66.0
@@ -54,10 +55,11 @@ test "a guest who walks out from under a finger or a mouse is the one who's poin
   tab = start_pointing_party(device: device)
 
   // Dev sets off for Felix in round 2, which is still in time for round 1.
-  wait(garden_bar * 21 / 4)
+  pressed_at = time_until(:garden, round: 2, act: :approaching, percent: 25)
+  wait(pressed_at)
   (x, y) = feet_of(tab, "Dev")
   press_at(tab, on_chest((x, y)), device: device)
-  wait(garden_bar * 3 / 4)
+  wait(time_until(:garden, round: 2, act: :whispering, percent: 0) - pressed_at)
   later = feet_of(tab, "Dev")
   expect (later.0 - x).hypot(later.1 - y) > 112.0
   lift(tab, device: device)
@@ -71,10 +73,11 @@ test "a guest who walks out from under a finger or a mouse is the one who's poin
 test "a click on a speaker is left out if it came down as she walked over, whenever it's lifted" {
   set_time_limit(120s)
   tab = start_pointing_party()
-  wait(garden_bar * 6)
+  pressed_at = time_until(:garden, round: 2, act: :whispering, percent: 0)
+  wait(pressed_at)
   dev = feet_of(tab, "Dev")
   press_at(tab, on_chest(dev))
-  wait(garden_bar)
+  wait(time_until(:garden, round: 2, act: :parting, percent: 0) - pressed_at)
   lift(tab)
   expect place_of(tab, ".ring") == dev
   wait_for_silence(tab)
@@ -84,7 +87,7 @@ test "a click on a speaker is left out if it came down as she walked over, whene
 
 test "a touch that turns into a scroll isn't a point, and nor is a right click" {
   tab = start_pointing_party(device: :finger)
-  wait(garden_bar * 7 / 2)
+  wait(time_until(:garden, round: 1, act: :whispering, percent: 50))
   tab.press("p")
   press_at(tab, on_chest(feet_of(tab, "Cleo")), device: :finger)
   tab.cancel_touch()
@@ -97,7 +100,7 @@ test "a touch that turns into a scroll isn't a point, and nor is a right click" 
 test "a finger on a guest still points at her, if another comes down outside the room meanwhile" {
   set_time_limit(120s)
   tab = start_pointing_party(device: :finger)
-  wait(garden_bar * 7 / 2)
+  wait(time_until(:garden, round: 1, act: :whispering, percent: 50))
   tab.press("p")
   press_at(tab, on_chest(feet_of(tab, "Cleo")), device: :finger)
   tab.finger_down(css("h1"), 10.0, 10.0, finger: 2)
@@ -110,7 +113,7 @@ test "a finger on a guest still points at her, if another comes down outside the
 test "a press that outlasts the music isn't taken for the answer" {
   set_time_limit(120s)
   tab = start_pointing_party()
-  wait(garden_bar * 20 - 300ms)
+  wait(time_until(:garden, round: 6, act: :parting, percent: 75))
   cleo = feet_of(tab, "Cleo")
   press_at(tab, on_chest(cleo))
   expect not has_stopped(tab)
@@ -123,10 +126,10 @@ test "a press that outlasts the music isn't taken for the answer" {
 
 test "a click on a masked guest shows a ring and no name, and counts for whoever she is" {
   set_time_limit(120s)
-  tab = open_page("/?party=masquerade&seed=0")
+  tab = open_page(masquerade)
   (x, letter_y) = place_of(tab, ".secret")
   tab.click("Start the music")
-  wait(3600ms)
+  wait(time_until(:masquerade, round: 1, act: :whispering, percent: 50))
   click_at(tab, in_room(x, letter_y))
   expect place_of(tab, ".ring") == (x, letter_y + 36.0) and tab.count(css(".name")) == 0
   wait_for_silence(tab)
