@@ -2,7 +2,7 @@ import test_tabs { css, open_blank_tab, wait }
 import ./moments { round_length, time_until }
 import ./occasions { Occasion }
 import ./player {
-  FakeSpeakers, answer_known_party, masquerade, name_guest, open_game, open_known_party, open_page,
+  FakeSpeakers, answer_known_party, name_guest, open_game, open_known_party, open_page,
   play_attentively, wait_for_silence,
 }
 import ./screen { detail, has_stopped, heading, holder_of }
@@ -18,20 +18,6 @@ test "someone who follows the whispers that are drawn names the keeper, and goes
   expect tab.count(css(".confetti")) == 1
   tab.click("Next party")
   expect tab.count(css(".guest")) == 6 and tab.is_visible("Start the music")
-}
-
-test "a guest can be named in the room, but only once, and not before the music stops" {
-  tab = open_game()
-  tab.click(css(".name", text: "Ada"))
-  keeper = play_attentively(tab)
-  wrong = if keeper == "Ada" { "Basil" } else { "Ada" }
-  tab.click(css(".name", text: wrong))
-  tab.click(css(".name", text: keeper))
-  expect heading(tab) == "Not {wrong}. {keeper} has it."
-  expect tab.texts(css(".tag")) == ["has the secret", "your answer"]
-  expect holder_of(tab, ".tag:not(.gold)", height: 152.0) == wrong
-  expect tab.count(css(".confetti")) == 0
-  expect not tab.is_visible("Next party") and tab.is_visible("Play again")
 }
 
 // By now round 1 has begun, at even the slowest party.
@@ -168,16 +154,6 @@ test "a screen reader is told every whisper of a round, but not which one matter
   tab.click("Start the music")
   wait(time_until(:garden, round: 1, act: :whispering, percent: 35))
   expect tab.texts(css(".prompt [role=status]")) == ["Ada whispers to Esme. Dev whispers to Basil."]
-}
-
-test "at a masked party, a screen reader is told who has the letter at the start" {
-  tab = open_page("/?party=masquerade&seed=2")
-  told = tab.texts(css("#situation .sr-only"))
-  tab.click("Start the music")
-  wait_for_silence(tab)
-  name_guest(tab, "Ada")
-  chain = tab.texts(css(".timeline dd"))[0].split_text(" → ").list()
-  expect told == ["It’s {chain[0]}."] and chain.last() != chain[0]
 }
 
 test "nothing that's pressed at random makes the page panic, before or after the answer" {

@@ -1,7 +1,6 @@
 import test_tabs { css, wait }
 import ./player {
-  FakeSpeakers, accept_invitation, follow, name_guest, open_game, play_attentively,
-  wait_for_silence, watch,
+  FakeSpeakers, accept_invitation, follow, name_guest, open_game, play_attentively, watch,
 }
 import ./screen { detail, heading }
 import ./speakers { Speakers }
@@ -41,17 +40,6 @@ test "leaving in the middle of a party stops its music, and isn't scored" {
   wait(60s)
   expect tab.count(css(".guest.standing")) == 4 and tab.is_visible("Start the music")
   expect tab.texts(css(".score")) == []
-}
-
-test "masked guests can't be told apart until the music stops" {
-  tab = open_game()
-  accept_invitation(tab, "Masquerade")
-  expect tab.count(css(".guest")) == 7 and tab.count(css(".guest .masked")) == 7
-  tab.click("Start the music")
-  wait(10s)
-  expect tab.count(css(".name")) == 0 and tab.count(css(".guest .masked")) == 7
-  wait_for_silence(tab)
-  expect tab.count(css(".name")) == 7 and tab.count(css(".guest .masked")) == 0
 }
 
 test "on the morning after, the first keeper is only named once the music has stopped" {

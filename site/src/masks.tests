@@ -1,14 +1,175 @@
-// Pointing at a mask mustn't tell the player who was behind it, even once the masks are off.
-import test_tabs { css, wait }
+// Masked parties. Nothing may tell the player who is behind a mask, or follow one for her, even
+// once the masks are off.
+import test_tabs { BrowserTab, css, wait }
+import ./devices { click_at, in_room }
 import ./moments { music_length, time_until, time_until_heard }
 import ./occasions { Occasion }
 import ./player {
-  FakeSpeakers, masquerade, name_guest, open_page, rounds_replayed, wait_for_silence,
+  FakeSpeakers, accept_invitation, masquerade, name_guest, open_game, open_page, rounds_replayed,
+  wait_for_silence,
 }
-import ./screen { appearance, detail, has_stopped, heading, nth_guest, receipt, reminder_line }
+import ./screen {
+  appearance, detail, expect_room_in_sight, feet_of_all, guest_with, has_stopped, heading,
+  nth_guest, place_of, receipt, reminder_line,
+}
 import ./speakers { Speakers }
 
 with test_tabs, Speakers = FakeSpeakers {}
+
+test "masked guests can't be told apart until the music stops" {
+  tab = open_game()
+  accept_invitation(tab, "Masquerade")
+  expect tab.count(css(".guest")) == 7 and tab.count(css(".guest .masked")) == 7
+  tab.click("Start the music")
+  wait(10s)
+  expect tab.count(css(".name")) == 0 and tab.count(css(".guest .masked")) == 7
+  wait_for_silence(tab)
+  expect tab.count(css(".name")) == 7 and tab.count(css(".guest .masked")) == 0
+}
+
+test "at a masked party, a screen reader is told who has the letter at the start" {
+  tab = open_page("/?party=masquerade&seed=2")
+  told = tab.texts(css("#situation .sr-only"))
+  tab.click("Start the music")
+  wait_for_silence(tab)
+  name_guest(tab, "Ada")
+  chain = tab.texts(css(".timeline dd"))[0].split_text(" → ").list()
+  expect told == ["It’s {chain[0]}."] and chain.last() != chain[0]
+}
+
+// What a guest is doing and which way she's turned, and then the rest of how she's drawn.
+fn look_of(tab: BrowserTab, guest: Str) -> (Text, Text) {
+  pose = ["standing", "walking", "speaking", "listening"].first_where(
+    pose => tab.count(css("{guest}.{pose}")) == 1
+  ) else panic("she has no pose")
+  class = tab.attribute(css(guest), "class") else panic("she has no class")
+  posture = tab.attribute(css("{guest} .body"), "transform") else panic("she has no body")
+  counts = ["*", "[class]", "[style]", "[opacity]", "[fill='#3b2a5e']"].map(part => {
+    "{tab.count(css("{guest} {part}"))}"
+  })
+
+  side = if posture.contains("scale(-1") { "left" } else { "right" }
+  ("{pose} to the {side}", "{class}, {posture}, {counts.join(" ")}")
+}
+
+test "masked guests who are doing the same thing look the same, whoever has the secret" {
+  set_time_limit(120s)
+  tab = open_page("/?party=masquerade&seed=2")
+  tab.click("Start the music")
+  wait(time_until(:masquerade, round: 1, act: :approaching, percent: 5))
+  var seen = Set<Text>()
+  for _ in 0..24 {
+    wait(1s)
+    var looks = Map<Text, Text>()
+    for index in 0..7 {
+      (doing, look) = look_of(tab, nth_guest(index))
+      expect looks.get_or_insert(doing, look) == look
+      seen.add(doing)
+    }
+  }
+
+  // That's four poses, each turned both ways.
+  expect seen.size == 8
+}
+
+test "all ten masked guests are drawn apart as they cross the floor" {
+  set_time_limit(120s)
+  tab = open_page("/?party=midnight&seed=5")
+  tab.set_frame_rate(20)
+  tab.click("Start the music")
+  wait(time_until(:midnight, round: 3, act: :parting, percent: 5))
+  for _ in 0..12 {
+    wait(50ms)
+    drawn = feet_of_all(tab)
+    expect drawn.size == 10 and tab.count(css(".guest.walking")) > 4
+    for index, (x, y) in drawn {
+      expect drawn[..index].all(other => (other.0 - x).hypot(other.1 - y) >= 50.0)
+    }
+  }
+}
+
+test "turning a phone in the middle of a masquerade leaves everyone where she was" {
+  set_time_limit(120s)
+  tab = open_page("/?party=masquerade&seed=2")
+  tab.resize(390, 740)
+  tab.click("Start the music")
+  wait(time_until(:masquerade, round: 1, act: :whispering, percent: 20))
+  before = feet_of_all(tab)
+  expect tab.count(css(".guest.speaking")) == 2
+  tab.resize(844, 340)
+  wait(200ms)
+  expect feet_of_all(tab) == before
+  tab.click("Carry on")
+  expect_room_in_sight(tab, (844, 340))
+}
+
+test "at a masked party an initial counts, but shows no ring and no name" {
+  tab = open_page(masquerade)
+  tab.click("Start the music")
+  wait(time_until(:masquerade, round: 1, act: :whispering, percent: 50))
+  tab.press("f")
+  expect tab.count(css(".speaking")) == 2 and receipt(tab) == "Noted."
+  expect tab.count(css(".ring, .name")) == 0
+  wait_for_silence(tab)
+  name_guest(tab, "Ada")
+  expect detail(tab)
+    == "No slips explain your choosing Felix in round 1. Perhaps you mixed up two masks."
+}
+
+test "among masks, an initial doesn't tell whether its guest is on her way to whisper" {
+  seen = ["Basil", "Felix"].map(name => {
+    tab = open_page(masquerade)
+    tab.set_frame_rate(20)
+    tab.click("Start the music")
+
+    // Basil speaks in round 2, and Felix is in no whisper.
+    wait(time_until(:masquerade, round: 2, act: :approaching, percent: 75))
+    tab.press("p")
+    tab.press(name[..1].lower_ascii())
+    expect tab.count(css(".walking")) == 2 and tab.count(css(".ring")) == 0
+    expect receipt(tab) == "Noted."
+      and reminder_line(tab) == "You last pointed at {name}, in round 2."
+    appearance(tab).replace("pointed at {name}", "pointed at her")
+  })
+
+  expect seen[0] == seen[1]
+}
+
+test "a click on a masked guest shows a ring and no name, and counts for whoever she is" {
+  set_time_limit(120s)
+  tab = open_page(masquerade)
+  (x, letter_y) = place_of(tab, ".secret")
+  tab.click("Start the music")
+  wait(time_until(:masquerade, round: 1, act: :whispering, percent: 50))
+  click_at(tab, in_room(x, letter_y))
+  expect place_of(tab, ".ring") == (x, letter_y + 36.0) and tab.count(css(".name")) == 0
+  wait_for_silence(tab)
+  name_guest(tab, "Ada")
+  expect tab.name_of(css(".band:nth-of-type(1)")).ends_with("You pointed at Esme, which was right.")
+}
+
+test "among masks, the reminder names only a guest whom the player named" {
+  set_time_limit(120s)
+  tab = open_page(masquerade)
+
+  // Esme starts with the letter, and stays where she is in round 1.
+  her_mask = "{guest_with(tab, ".secret")} .body"
+  tab.click("Start the music")
+  wait(time_until(:masquerade, round: 1, act: :whispering, percent: 50))
+  tab.press("p")
+  shapes = tab.count(css(".room *"))
+  tab.press("f")
+  expect reminder_line(tab) == "You last pointed at Felix, in round 1."
+  expect tab.count(css(".room *")) == shapes
+  tab.click(css(her_mask))
+  wait(1s)
+  expect reminder_line(tab) == "You last pointed at a mask, in round 1."
+  expect tab.count(css(".room *")) == shapes and tab.count(css(".name, .name-plate")) == 0
+  tab.press("p")
+  wait_for_silence(tab)
+  expect reminder_line(tab) == "You last pointed at a mask, in round 1."
+  expect tab.count(css(".name-plate")) == 0
+}
 
 // Where these two come in round 1, counting from the back of the room.
 const esme = 3

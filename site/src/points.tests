@@ -233,38 +233,6 @@ test "until the answer, right points and wrong ones leave the page looking the s
     == seen_after_pressing(masquerade, masked_moment, ["Felix"], "other")
 }
 
-test "among masks, an initial doesn't tell whether its guest is on her way to whisper" {
-  seen = ["Basil", "Felix"].map(name => {
-    tab = open_page(masquerade)
-    tab.set_frame_rate(20)
-    tab.click("Start the music")
-
-    // Basil speaks in round 2, and Felix is in no whisper.
-    wait(time_until(:masquerade, round: 2, act: :approaching, percent: 75))
-    tab.press("p")
-    tab.press(name[..1].lower_ascii())
-    expect tab.count(css(".walking")) == 2 and tab.count(css(".ring")) == 0
-    expect receipt(tab) == "Noted."
-      and reminder_line(tab) == "You last pointed at {name}, in round 2."
-    appearance(tab).replace("pointed at {name}", "pointed at her")
-  })
-
-  expect seen[0] == seen[1]
-}
-
-test "at a masked party an initial counts, but shows no ring and no name" {
-  tab = open_page(masquerade)
-  tab.click("Start the music")
-  wait(time_until(:masquerade, round: 1, act: :whispering, percent: 50))
-  tab.press("f")
-  expect tab.count(css(".speaking")) == 2 and receipt(tab) == "Noted."
-  expect tab.count(css(".ring, .name")) == 0
-  wait_for_silence(tab)
-  name_guest(tab, "Ada")
-  expect detail(tab)
-    == "No slips explain your choosing Felix in round 1. Perhaps you mixed up two masks."
-}
-
 test "at The Morning After, clicks and initials do nothing until the music stops" {
   tab = open_page("/?party=morning&seed=2")
   tab.click("Start the music")

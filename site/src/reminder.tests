@@ -2,12 +2,11 @@
 import test_tabs { BrowserTab, css, wait }
 import ./moments { round_length, time_until, time_until_heard }
 import ./player {
-  FakeSpeakers, masquerade, name_guest, open_page, pointing_party, start_pointing_party,
-  wait_for_silence,
+  FakeSpeakers, name_guest, open_page, pointing_party, start_pointing_party, wait_for_silence,
 }
 import ./screen {
-  detail, expect_in_sight, expect_room_in_sight, guest_with, has_stopped, heading, holder_of,
-  nth_guest, reminder_line,
+  detail, expect_in_sight, expect_room_in_sight, has_stopped, heading, holder_of, nth_guest,
+  reminder_line,
 }
 import ./speakers { Speakers }
 
@@ -151,29 +150,6 @@ test "a screen reader hears the reminder as it appears, and from whatever has th
   tab.press("p")
   wait_for_silence(tab)
   expect tab.is_focused(css("#situation[aria-describedby=reminder]"))
-}
-
-test "among masks, the reminder names only a guest whom the player named" {
-  set_time_limit(120s)
-  tab = open_page(masquerade)
-
-  // Esme starts with the letter, and stays where she is in round 1.
-  esme = "{guest_with(tab, ".secret")} .body"
-  tab.click("Start the music")
-  wait(time_until(:masquerade, round: 1, act: :whispering, percent: 50))
-  tab.press("p")
-  shapes = tab.count(css(".room *"))
-  tab.press("f")
-  expect reminder_line(tab) == "You last pointed at Felix, in round 1."
-  expect tab.count(css(".room *")) == shapes
-  tab.click(css(esme))
-  wait(1s)
-  expect reminder_line(tab) == "You last pointed at a mask, in round 1."
-  expect tab.count(css(".room *")) == shapes and tab.count(css(".name, .name-plate")) == 0
-  tab.press("p")
-  wait_for_silence(tab)
-  expect reminder_line(tab) == "You last pointed at a mask, in round 1."
-  expect tab.count(css(".name-plate")) == 0
 }
 
 // These are phones, upright and on their sides, and then windows on both sides of a change of

@@ -6,9 +6,7 @@ import ./player {
   FakeSpeakers, answer_known_party, masquerade, name_guest, open_page, wait_for_silence,
 }
 import ./scores { Scores }
-import ./screen {
-  expect_in_sight, expect_room_in_sight, feet_of_all, heading, middle_of, nth_guest,
-}
+import ./screen { expect_in_sight, expect_room_in_sight, feet_of_all, heading, middle_of }
 import ./speakers { Speakers }
 
 with test_tabs, Speakers = FakeSpeakers {}
@@ -205,37 +203,6 @@ test "each speaker has a bubble over her and each listener an ear, with or witho
   expect gap(tab, ".room .bubble path", ".room .ear") < gap(tab, ".room .bubble text", ".room .ear")
 }
 
-test "all ten masked guests are drawn apart as they cross the floor" {
-  set_time_limit(120s)
-  tab = open_page("/?party=midnight&seed=5")
-  tab.set_frame_rate(20)
-  tab.click("Start the music")
-  wait(time_until(:midnight, round: 3, act: :parting, percent: 5))
-  for _ in 0..12 {
-    wait(50ms)
-    drawn = feet_of_all(tab)
-    expect drawn.size == 10 and tab.count(css(".guest.walking")) > 4
-    for index, (x, y) in drawn {
-      expect drawn[..index].all(other => (other.0 - x).hypot(other.1 - y) >= 50.0)
-    }
-  }
-}
-
-test "turning a phone in the middle of a masquerade leaves everyone where she was" {
-  set_time_limit(120s)
-  tab = open_page("/?party=masquerade&seed=2")
-  tab.resize(390, 740)
-  tab.click("Start the music")
-  wait(time_until(:masquerade, round: 1, act: :whispering, percent: 20))
-  before = feet_of_all(tab)
-  expect tab.count(css(".guest.speaking")) == 2
-  tab.resize(844, 340)
-  wait(200ms)
-  expect feet_of_all(tab) == before
-  tab.click("Carry on")
-  expect_room_in_sight(tab, (844, 340))
-}
-
 // The phone starts upright.
 fn turn_phone(tab: BrowserTab, turns: Int) {
   (width, height) = if turns % 2 == 0 { (390, 740) } else { (844, 340) }
@@ -262,39 +229,4 @@ test "turning a phone either way costs no whisper, and moves no masked guest bef
 
   name_guest(tab, "Ada")
   expect tab.count(css(".room.{if first_turn == 0 { "wide" } else { "tall" }}")) == 1
-}
-
-// What a guest is doing and which way she's turned, and then the rest of how she's drawn.
-fn look_of(tab: BrowserTab, guest: Str) -> (Text, Text) {
-  pose = ["standing", "walking", "speaking", "listening"].first_where(
-    pose => tab.count(css("{guest}.{pose}")) == 1
-  ) else panic("she has no pose")
-  class = tab.attribute(css(guest), "class") else panic("she has no class")
-  posture = tab.attribute(css("{guest} .body"), "transform") else panic("she has no body")
-  counts = ["*", "[class]", "[style]", "[opacity]", "[fill='#3b2a5e']"].map(part => {
-    "{tab.count(css("{guest} {part}"))}"
-  })
-
-  side = if posture.contains("scale(-1") { "left" } else { "right" }
-  ("{pose} to the {side}", "{class}, {posture}, {counts.join(" ")}")
-}
-
-test "masked guests who are doing the same thing look the same, whoever has the secret" {
-  set_time_limit(120s)
-  tab = open_page("/?party=masquerade&seed=2")
-  tab.click("Start the music")
-  wait(time_until(:masquerade, round: 1, act: :approaching, percent: 5))
-  var seen = Set<Text>()
-  for _ in 0..24 {
-    wait(1s)
-    var looks = Map<Text, Text>()
-    for index in 0..7 {
-      (doing, look) = look_of(tab, nth_guest(index))
-      expect looks.get_or_insert(doing, look) == look
-      seen.add(doing)
-    }
-  }
-
-  // That's four poses, each turned both ways.
-  expect seen.size == 8
 }
