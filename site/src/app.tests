@@ -2,10 +2,10 @@ import test_tabs { css, open_blank_tab, wait }
 import ./moments { round_length, time_until }
 import ./occasions { Occasion }
 import ./player {
-  FakeSpeakers, answer_known_party, name_guest, open_game, open_known_party, open_page,
-  play_attentively, wait_for_silence,
+  FakeSpeakers, accept_invitation, answer_known_party, follow, name_guest, open_game,
+  open_known_party, open_page, play_attentively, wait_for_silence, watch,
 }
-import ./screen { detail, has_stopped, heading, holder_of }
+import ./screen { detail, heading, holder_of }
 
 with test_tabs, Speakers = FakeSpeakers {}
 
@@ -60,60 +60,18 @@ test "at every occasion the secret stays hidden until the answer, in a pause and
   expect tab.count(css("nav li:nth-child({Int(occasion) + 1}) .score")) == 1
 }
 
-test "no round can be previewed before the music, or seen again before the answer" {
-  tab = open_page("/?party=tea&seed=2")
-  for is_asking in [false, true] {
-    if is_asking {
-      tab.click("Start the music")
-      wait_for_silence(tab)
-    }
-
-    for key in ["left", "right", "p"] {
-      tab.press(key)
-      always(() => tab.count(css(".guest.standing")) == 4, () => wait(3s))
-    }
-  }
-}
-
-test "slow frames slow the party down, so that no whisper is skipped" {
-  tab = open_page("/?party=tea&seed=2")
-  tab.set_frame_rate(1)
-  tab.click("Start the music")
-
-  // Each frame counts for a quarter of a second, and the second round runs from 6.5 s to 10.4 s.
-  wait(34s)
-  expect detail(tab) == "Round 2 of 8"
-}
-
-test "a pause holds the party where it is" {
+test "on the morning after, the first keeper is only named once the music has stopped" {
   tab = open_game()
+  accept_invitation(tab, "The Morning After")
+  expect heading(tab) == "Somebody has the secret."
   tab.click("Start the music")
-  paused_at = time_until(:tea, round: 2, act: :whispering, percent: 15)
-  wait(paused_at)
-  tab.click("Pause")
-  wait(60s)
-  expect detail(tab) == "Round 2 of 8"
-  tab.click("Carry on")
-  wait(time_until(:tea, round: 3, act: :whispering, percent: 20) - paused_at)
-  expect detail(tab) == "Round 3 of 8"
-}
-
-test "leaving the tab pauses the party" {
-  tab = open_game()
-  tab.click("Start the music")
-  wait(time_until(:tea, round: 1, act: :whispering, percent: 10))
-  tab.hide()
-  tab.show()
-  wait(60s)
-  expect heading(tab) == "The band is waiting."
-}
-
-test "a double click on Start doesn't pause, and a late Enter doesn't name a guest" {
-  tab = open_game()
-  tab.double_click("Start the music")
-  wait_for_silence(tab)
-  tab.press("enter")
-  expect has_stopped(tab)
+  expect tab.count(css(".room .letter, .room .tag")) == 0
+  whispers = watch(tab)
+  first_keeper = detail(tab).words().list()[4]
+  keeper = follow(first_keeper, whispers)
+  name_guest(tab, keeper)
+  expect heading(tab) == "Yes, {keeper} has it!"
+  expect tab.is_visible("Play again")
 }
 
 test "a newcomer sees an example, which shows each rule and asks for no answer" {

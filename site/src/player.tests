@@ -122,6 +122,12 @@ pub fn rounds_replayed(tab: BrowserTab) -> Text {
   shown.join(" ")
 }
 
+// Chooses a round in the timeline, and waits for its replay to stop.
+pub fn replay_round(tab: BrowserTab, round: Int) {
+  tab.click(css(".band:nth-of-type({round})"))
+  wait(5s)
+}
+
 // The Garden Party at which the tests point. Esme starts with the secret.
 //
 //   1  Esme > Dev *     Felix > Ada

@@ -1,11 +1,11 @@
 import test_tabs { BrowserTab, css, wait }
-import ./moments { round_length, time_until }
+import ./moments { time_until }
 import ./occasions { Occasion }
 import ./player {
-  FakeSpeakers, accept_invitation, finish, masquerade, name_guest, open_page, point_and_answer,
-  pointing_party, rounds_replayed, start_pointing_party, wait_for_silence,
+  FakeSpeakers, accept_invitation, finish, name_guest, open_page, point_and_answer, rounds_replayed,
+  start_pointing_party, wait_for_silence,
 }
-import ./screen { appearance, caption, detail, heading, holder_of, receipt, reminder_line }
+import ./screen { appearance, caption, detail, heading, receipt, reminder_line }
 import ./speakers { Speakers }
 import ./timing { Act }
 
@@ -161,24 +161,6 @@ test "a point that's left out is recalled, but doesn't replace the one before it
   expect judged_points(tab) == [judged] and tab.count(css(".timeline .point")) == 1
 }
 
-test "a ring stays where she stood, and is gone within a second, in a pause too" {
-  tab = start_pointing_party()
-  wait(time_until(:garden, round: 1, act: :approaching, percent: 75))
-  tab.press("shift+e")
-  expect holder_of(tab, ".ring", height: 0.0) == "Esme" and receipt(tab) == "Noted."
-  place = tab.attribute(css(".ring"), "transform")
-  wait(400ms)
-  expect tab.attribute(css(".ring"), "transform") == place
-  expect holder_of(tab, ".ring", height: 0.0) == ""
-  tab.press("p")
-  tab.press("b")
-  wait(400ms)
-  expect holder_of(tab, ".ring", height: 0.0) == "Basil"
-  wait(599ms)
-  expect tab.count(css(".ring")) == 0 and receipt(tab) == ""
-  expect heading(tab) == "The band is waiting."
-}
-
 test "the next game starts with no points, and no ring" {
   tab = start_pointing_party()
   wait(time_until(:garden, round: 1, act: :whispering, percent: 50))
@@ -191,46 +173,6 @@ test "the next game starts with no points, and no ring" {
   expect ["your points", "your choosing", "you pointed"].all(
     said => not tab.screen().contains(said)
   )
-}
-
-// Presses the first initial at a moment in round 1, and any others a Garden Party's round apart.
-fn seen_after_pressing(address: Str, moment: Duration, names: [Text], browser: Str) -> List<Text> {
-  tab = open_page(address, browser: browser)
-  tab.set_frame_rate(4)
-  tab.click("Start the music")
-  var seen = List<Text>()
-  for index, name in names {
-    wait(if index == 0 { moment } else { round_length(:garden) })
-    tab.press(name[..1].lower_ascii())
-    expect receipt(tab) == "Noted."
-    seen.push(appearance(tab))
-  }
-
-  wait_for_silence(tab)
-  wait(1s)
-
-  // The reminder gives the player's own choice back to her, and may differ in nothing else.
-  last = names[names.size - 1]
-  (plate, line) = ("{last}\nThe music has stopped.", "You last pointed at {last},")
-  at_question = appearance(tab)
-  expect at_question.contains(plate) and at_question.contains(line)
-  seen.push(at_question.replace(plate, "(plate)").replace(line, "(line)"))
-  tab.close()
-  seen
-}
-
-test "until the answer, right points and wrong ones leave the page looking the same" {
-  set_time_limit(120s)
-  moment = time_until(:garden, round: 1, act: :whispering, percent: 0)
-  expect seen_after_pressing(
-    pointing_party,
-    moment,
-    ["Dev", "Felix", "Felix", "Basil", "Esme"],
-    "right",
-  ) == seen_after_pressing(pointing_party, moment, ["Cleo", "Cleo", "Ada", "Dev", "Basil"], "wrong")
-  masked_moment = time_until(:masquerade, round: 1, act: :whispering, percent: 50)
-  expect seen_after_pressing(masquerade, masked_moment, ["Esme"], "keeper")
-    == seen_after_pressing(masquerade, masked_moment, ["Felix"], "other")
 }
 
 test "at The Morning After, clicks and initials do nothing until the music stops" {

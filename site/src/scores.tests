@@ -2,7 +2,9 @@ import random
 import test_tabs { BrowserTab, css }
 import ./cast { name_of }
 import ./host
-import ./player { FakeSpeakers, name_guest, open_page, play_attentively, wait_for_silence }
+import ./player {
+  FakeSpeakers, name_guest, open_game, open_page, play_attentively, wait_for_silence,
+}
 import ./screen { heading }
 import ./speakers { Speakers }
 
@@ -160,4 +162,28 @@ test "the party after a repeat is scored" with test_tabs, Speakers = FakeSpeaker
   expect not says_unscored(tab)
   name_guest(tab, play_attentively(tab))
   expect shown_scores(tab) == ["1 of 2 right"] and not says_unscored(tab)
+}
+
+test "each answer is scored once, and a return visit starts at the first party that isn't won"
+    with test_tabs, Speakers = FakeSpeakers {} {
+  tab = open_game()
+  expect tab.texts(css(".score")) == []
+  wrong = if play_attentively(tab) == "Ada" { "Basil" } else { "Ada" }
+  name_guest(tab, wrong)
+  tab.click(css(".name", text: "Cleo"))
+  expect tab.texts(css(".score")) == ["0 of 1 right"] and tab.count(css(".won")) == 0
+  tab.click("Play again")
+  name_guest(tab, play_attentively(tab))
+  tab.reload()
+  expect tab.texts(css(".score")) == ["1 of 2 right"] and tab.count(css(".won")) == 1
+  expect tab.texts(css("nav [aria-current=true] strong")) == ["Garden Party"]
+}
+
+test "scores that can't be read don't stop the game" with test_tabs, Speakers = FakeSpeakers {} {
+  tab = open_game()
+  tab.store(:local, "scores", `{"by_occasion": {"tea": {"played": 1, "won": 5}}}`)
+  tab.reload()
+  tab.click("Join the party")
+  name_guest(tab, play_attentively(tab))
+  expect tab.texts(css(".score")) == ["1 of 1 right"]
 }
