@@ -2,16 +2,20 @@
 // once the masks are off.
 import test_tabs { BrowserTab, css, wait }
 import ./devices { click_at, in_room }
-import ./moments { music_length, time_until, time_until_heard }
+import ./game { Game }
+import ./moments { after_whispers, music_length, time_until, time_until_heard }
 import ./occasions { Occasion }
+import ./party { Guest }
 import ./player {
   FakeSpeakers, accept_invitation, masquerade, name_guest, open_game, open_page, rounds_replayed,
   wait_for_silence,
 }
+import ./reminder { Reminder }
 import ./screen {
   appearance, detail, expect_room_in_sight, feet_of_all, guest_with, has_stopped, heading,
   nth_guest, place_of, receipt, reminder_line,
 }
+import ./scripts { guest }
 import ./speakers { Speakers }
 
 with test_tabs, Speakers = FakeSpeakers {}
@@ -169,6 +173,16 @@ test "among masks, the reminder names only a guest whom the player named" {
   wait_for_silence(tab)
   expect reminder_line(tab) == "You last pointed at a mask, in round 1."
   expect tab.count(css(".name-plate")) == 0
+}
+
+test "among masks, a reminder gives only a name that was given, and picks her out once they're off" {
+  (way, named) = each<(Way, Guest?)>((:by_name, guest("F")), (:by_place, none))
+  var game = Game(each(Occasion.masquerade, :midnight), 0)
+  game.start_music()
+  expect game.point(after_whispers(1), guest("F"), way: way)
+  expect game.reminder(true) == Reminder { round: 1, named, picked_out: none }
+  game.stop_music()
+  expect game.reminder(true) == Reminder { round: 1, named, picked_out: named }
 }
 
 // Where these two come in round 1, counting from the back of the room.

@@ -1,5 +1,5 @@
-// When things happen at a party, for the page tests. This is worked out from the tempo, and not by
-// the page's own clock, which runs a frame behind.
+// When things happen at a party. This is worked out from the tempo, and not by the page's own
+// clock, which runs a frame behind.
 //
 // The music starts with two bars. Each round then has a bar for each act, and a bar has three
 // beats.
@@ -31,6 +31,9 @@ pub fn replay_time_until(occasion: Occasion, round: Int, act: Act, percent: Int)
 pub fn time_until_heard(occasion: Occasion, round: Int) -> Duration {
   time_until(occasion, round: round, act: :whispering, percent: 85)
 }
+
+// The rules go by bars, and count rounds from 0. At this time a round's guests are parting.
+pub fn after_whispers(round: Int) -> F64 { F64(round) * 3.0 + 2.5 }
 
 expect time_until(:garden, round: 2, act: :whispering, percent: 50) == 7800ms
 expect music_length(:garden) == 24s

@@ -144,6 +144,10 @@ pub fn start_pointing_party(device: Device = :mouse) -> BrowserTab {
   tab
 }
 
+// What the page says there of the answer Basil, if no points stand.
+pub const without_points =
+  "One slip would explain it. Perhaps you missed Basil’s whisper to Esme in round 5."
+
 // Plays it to the verdict. With "AD,,F", it presses A and D in round 1, and F in round 3, each in
 // the second half of the whispers.
 pub fn point_and_answer(initials: Str, name: Str) -> BrowserTab {

@@ -1,21 +1,78 @@
+// When a point is taken, which round it's for, and whether it stands.
 import test_tabs { BrowserTab, css, wait }
-import ./moments { time_until }
+import ./game { Game, dancing_at }
+import ./moments { after_whispers, time_until }
 import ./occasions { Occasion }
 import ./player {
-  FakeSpeakers, accept_invitation, finish, name_guest, open_page, point_and_answer, rounds_replayed,
-  start_pointing_party, wait_for_silence,
+  FakeSpeakers, accept_invitation, finish, name_guest, open_page, start_pointing_party,
+  wait_for_silence, without_points,
 }
+import ./reminder { reminder_of }
 import ./screen { appearance, caption, detail, heading, receipt, reminder_line }
+import ./scripts { guest, pointed, scripted }
 import ./speakers { Speakers }
 import ./timing { Act }
 
 with test_tabs, Speakers = FakeSpeakers {}
 
-const without_points =
-  "One slip would explain it. Perhaps you missed Basil’s whisper to Esme in round 5."
+test "a point is taken only while the music plays, and never at a party from memory" {
+  occasion = each(Occasion.all)
+  var game = Game(occasion, 1)
+  expect not game.point(after_whispers(0), guest("A"))
+  game.start_music()
+  expect game.point(after_whispers(1), guest("B")) == (occasion != :morning)
+  game.stop_music()
+  expect not game.point(after_whispers(2), guest("C"))
+  expect game.answer(guest("A"))
+  expect not game.point(after_whispers(2), guest("C"))
+  expect game.outcome()?.points == pointed(if occasion == :morning { "" } else { "-B" })
+}
 
-test "with no points, or one in the final round alone, the verdict doesn't mention them" {
-  expect detail(point_and_answer(each("", ",,,,,C"), "Basil")) == without_points
+test "the last point in a round stands, and the answer replaces the final round's" {
+  var game = Game(:garden, 3)
+  game.start_music()
+  for (round, letter) in [(0, "A"), (0, "D"), (4, "B"), (5, "C")] {
+    expect game.point(after_whispers(round), guest(letter))
+  }
+
+  game.stop_music()
+  expect game.answer(guest("A"))
+  expect game.outcome()?.points == pointed("D---B")
+}
+
+// A game only shows its points once it's been answered.
+fn points_at_verdict(take game: Game) -> Points {
+  game.stop_music()
+  expect game.answer(guest("A"))
+  game.outcome()?.points else panic("there's no verdict")
+}
+
+test "a point is left out just when it's at a speaker, from mid-approach until mid-whisper" {
+  var game = dancing_at(scripted(5, "AB CD, BC, CA"))
+  (time, round, left_out) = each<(F64, Int, Text)>(
+    (0.5, 0, "AC"),
+    (1.0, 0, "AC"),
+    (1.499, 0, "AC"),
+    (1.5, 0, ""),
+    (3.499, 0, ""),
+    (3.5, 1, "B"),
+    (4.499, 1, "B"),
+    (4.5, 1, ""),
+    (6.499, 1, ""),
+  )
+  letter = each("A", "B", "C", "D")
+  expect game.point(time, guest("E")) and game.point(time, guest(letter))
+  expect game.reminder(true) == reminder_of(letter, round)
+  standing = points_at_verdict(game)
+  expect standing.size == 1
+  expect standing.get(round) == guest(if left_out.contains(letter) { "E" } else { letter })
+}
+
+test "a point for an earlier round stands, but doesn't become the latest" {
+  var game = Game(:garden, 3)
+  game.start_music()
+  expect game.point(after_whispers(2), guest("B")) and game.point(after_whispers(1), guest("D"))
+  expect points_at_verdict(game) == pointed("-DB") and game.reminder(true) == reminder_of("B", 2)
 }
 
 test "a point before halfway through the first approach is ignored" {
@@ -26,54 +83,6 @@ test "a point before halfway through the first approach is ignored" {
   wait_for_silence(tab)
   name_guest(tab, "Basil")
   expect detail(tab) == without_points
-}
-
-test "a point moves the blame to the slip that fits it" {
-  tab = point_and_answer(",D", "Basil")
-  expect detail(tab)
-    == "One slip fits your points. Perhaps you missed Dev’s whisper to Felix in round 2."
-  expect tab.texts(css(".timeline dd"))[1] == "Esme → Dev → Basil"
-  expect not tab.is_visible("Watch it again")
-}
-
-test "it can take more slips to fit the points than to reach the answer" {
-  second = "thought that Esme’s whisper to Cleo in round 4 came after round 5."
-  tab = point_and_answer(",D", "Cleo")
-  expect detail(tab)
-    == "It takes 2 slips to fit your points. Perhaps you thought that Dev’s whisper to Felix in round 2 came after round 3, then {second}"
-  tab.click("Watch the slips")
-  expect rounds_replayed(tab) == "2 3 4 5"
-  expect detail(point_and_answer(",,F", "Cleo"))
-    .starts_with("One slip fits your points. Perhaps you {second}")
-}
-
-test "a choice that no slips fit is named, and watched from the point before it" {
-  (initials, answer, choice, rounds) =
-    each(("D,F,B", "Basil", "Basil in round 3", "2 3"), (",,,,E", "Ada", "Ada in round 6", "5 6"))
-  tab = point_and_answer(initials, answer)
-  expect detail(tab)
-    == "No slips explain your choosing {choice}. Perhaps you had your eye on the wrong guest."
-  expect tab.count(css(".blamed")) == 0 and tab.count(css(".timeline dd")) == 1
-  expect not tab.is_visible("Watch the slip")
-  tab.click("Watch it again")
-  expect rounds_replayed(tab) == rounds
-}
-
-test "a right point that can't be fitted after a wrong one isn't called wrong" {
-  tab = point_and_answer("E,F", "Basil")
-  expect detail(tab)
-    == "No slips explain your choosing Felix in round 2. That point was right, but an earlier one wasn’t. Perhaps you had your eye on the wrong guest before then."
-  tab.click("Watch it again")
-  expect rounds_replayed(tab) == "1 2"
-}
-
-test "a right answer wins whatever the points were, and names the first wrong one" {
-  tab = point_and_answer("AD,D", "Esme")
-  expect heading(tab) == "Yes, Esme has it!" and tab.texts(css(".score")) == ["1 of 1 right"]
-  expect tab.texts(css(".lapse"))
-    == ["You lost it on the way: in round 2 you pointed at Dev, and Felix had it."]
-  expect tab.count(css(".blamed")) == 0 and not tab.is_visible("Watch it again")
-  expect point_and_answer("D,F,,,,A", "Esme").count(css(".lapse")) == 0
 }
 
 test "early in an approach a point is the last round's, and late in it the new round's" {

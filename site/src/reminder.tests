@@ -1,6 +1,7 @@
 // The reminder of the player's latest point, in a pause and at the question.
 import test_tabs { BrowserTab, css, wait }
-import ./moments { round_length, time_until, time_until_heard }
+import ./game { Game }
+import ./moments { after_whispers, round_length, time_until, time_until_heard }
 import ./player {
   FakeSpeakers, name_guest, open_page, pointing_party, start_pointing_party, wait_for_silence,
 }
@@ -8,6 +9,7 @@ import ./screen {
   detail, expect_in_sight, expect_room_in_sight, has_stopped, heading, holder_of, nth_guest,
   reminder_line,
 }
+import ./scripts { guest }
 import ./speakers { Speakers }
 
 with test_tabs, Speakers = FakeSpeakers {}
@@ -34,6 +36,27 @@ fn watch_until_round(round: Int) -> BrowserTab {
 // Waits from that moment in one round until the same moment in a later one.
 fn watch_on(from_round: Int, to_round: Int) {
   wait(round_length(:garden) * (to_round - from_round))
+}
+
+pub fn reminder_of(letter: Str, round: Int) -> Reminder {
+  Reminder { round, named: guest(letter), picked_out: guest(letter) }
+}
+
+test "the latest point is recalled in a pause and at the question, and at no other time" {
+  var game = Game(:garden, 3)
+  game.start_music()
+  expect game.reminder(true) is none
+  for (round, letter) in [(0, "A"), (0, "D"), (2, "B"), (5, "C")] {
+    expect game.point(after_whispers(round), guest(letter))
+    expect game.reminder(true) == reminder_of(letter, round) and game.reminder(false) is none
+  }
+
+  expect not game.point(after_whispers(5), guest("J"))
+  game.stop_music()
+  expect not game.point(after_whispers(5), guest("A"))
+  expect game.reminder(each(true, false)) == reminder_of("C", 5)
+  expect game.answer(guest("A"))
+  expect game.reminder(true) is none
 }
 
 test "a pause recalls the latest point, whatever has been whispered since, until it's over" {
