@@ -66,11 +66,21 @@ test "one whisper is blamed just when rewriting one whisper gives the answer" (
   }
 }
 
-fn expect_fewest_slips(party: Party) {
-  ways = every_way_to_misread(party).map(slips => (keeper_if_misread(party, slips), slips))
+// Tries every mix of slips, and compares those that fit the points with what's blamed.
+fn expect_fewest_slips(party: Party, points: Points = Points()) {
+  var ways = every_way_to_misread(party)
+  var misfit: Int? = none
+  for round in 0..party.rounds.size {
+    guest = points.get(round) else continue
+    ways.retain(slips => followed_if_misread(party, slips)[round] == guest)
+    if ways.is_empty() and misfit is none { misfit = round }
+  }
+
+  expect first_misfit(party, points) == misfit
+  endings = ways.map(slips => (keeper_if_misread(party, slips), slips))
   for answer in party.guests() {
-    culprits = ways.filter(way => way.0 == answer).map(way => way.1)
-    found = explain(party, answer)
+    culprits = endings.filter(ending => ending.0 == answer).map(ending => ending.1)
+    found = explain(party, answer, points: points)
     expect found?.size == culprits.map(slips => slips.size).min()
     if found is some(slips) { expect culprits.has(slips) }
     expect found.map(slips => rank(slips)) == culprits.map(slips => rank(slips)).min()
@@ -150,24 +160,6 @@ test "a point that could be fitted alone is a misfit if those before it rule tha
   expect first_misfit(party, pointed("AAC")) == 2
 }
 
-fn expect_points_fitted(party: Party, points: Points) {
-  var ways = every_way_to_misread(party).map(slips => (followed_if_misread(party, slips), slips))
-  var misfit: Int? = none
-  for round in 0..party.rounds.size {
-    guest = points.get(round) else continue
-    ways.retain(way => way.0[round] == guest)
-    if ways.is_empty() and misfit is none { misfit = round }
-  }
-
-  expect first_misfit(party, points) == misfit
-  for answer in party.guests() {
-    culprits = ways.map(way => way.1).filter(slips => keeper_if_misread(party, slips) == answer)
-    found = explain(party, answer, points: points)
-    if found is some(slips) { expect culprits.has(slips) }
-    expect found.map(slips => rank(slips)) == culprits.map(slips => rank(slips)).min()
-  }
-}
-
 test "of all the slips that could be made, the fewest that fit the points are blamed" (
   rounds: List<List<(FewGuests, FewGuests)>>,
   choices: List<FewGuests?>,
@@ -177,14 +169,14 @@ test "of all the slips that could be made, the fewest that fit the points are bl
     if choice is some(guest) { points[round] = guest }
   }
 
-  expect_points_fitted(improvised(rounds[..min(rounds.size, 4)]), points)
+  expect_fewest_slips(improvised(rounds[..min(rounds.size, 4)]), points: points)
 }
 
 test "the same holds for every way of pointing at a tangled party" {
   set_time_limit(120s)
   marks = ["-", "A", "B", "C", "D"]
   points = pointed(each(marks) + each(marks) + each(marks))
-  expect_points_fitted(scripted(4, "AB CD, BC DA, CA, AD"), points)
+  expect_fewest_slips(scripted(4, "AB CD, BC DA, CA, AD"), points: points)
 }
 
 // The real parties are too large to try every mix of slips, so this starts from one player's.

@@ -54,16 +54,6 @@ test "the party waits while the list of keys is open" {
   expect detail(tab) == "Round 1 of 8" and tab.is_visible("Carry on")
 }
 
-test "holding P down leaves the party paused" {
-  tab = open_game()
-  tab.click("Start the music")
-  wait(time_until(:tea, round: 1, act: :whispering, percent: 10))
-  tab.key_down("p")
-  tab.key_repeat("p")
-  tab.key_up("p")
-  expect heading(tab) == "The band is waiting."
-}
-
 // The arrows are left out, since holding one runs through the rounds.
 test "a key that's held acts once, as it goes down, even if the game moves on under it" {
   set_time_limit(120s)
@@ -78,6 +68,9 @@ test "a key that's held acts once, as it goes down, even if the game moves on un
     tab.key_repeat(key)
     expect tab.screen() == before
   }
+
+  tab.key_up(key)
+  if key == "p" { expect heading(tab) == "The band is waiting." }
 }
 
 test "holding an arrow runs through the rounds" {

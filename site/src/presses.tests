@@ -1,6 +1,8 @@
 // What a press of a mouse or a finger is taken to mean: a point, the answer or nothing.
 import test_tabs { BrowserTab, css, wait }
+import ./cast { name_of }
 import ./devices { Device, click_at, in_room, in_window, lift, on_chest, press_at }
+import ./host
 import ./moments { music_length, time_until, time_until_heard }
 import ./occasions { Occasion }
 import ./player {
@@ -146,20 +148,6 @@ fn expect_to_outlast_music_unscored(tab: BrowserTab, device: Device, place: (F64
   expect has_stopped(tab) and tab.texts(css(".score")) == []
 }
 
-test "a press that outlasts the music isn't taken for the answer" {
-  set_time_limit(120s)
-  tab = start_pointing_party()
-  wait(time_until(:garden, round: 6, act: :parting, percent: 75))
-  cleo = feet_of(tab, "Cleo")
-  press_at(tab, on_chest(cleo))
-  expect not has_stopped(tab)
-  wait_for_silence(tab)
-  lift(tab)
-  expect has_stopped(tab) and feet_of(tab, "Cleo") == cleo
-  click_at(tab, on_chest(cleo))
-  expect heading(tab) == "Not Cleo. Esme has it."
-}
-
 test "at The Morning After, a press that outlasts the music leaves the question open" {
   set_time_limit(120s)
   device = each(Device.all)
@@ -188,7 +176,8 @@ test "wherever an answer will be, a press there only gives it if it began at the
   scout = play_until_last_moment(occasion, device)
   wait(600ms)
   expect has_stopped(scout)
-  target = each(".guest .body", ".suspects button")
+  (target, label) = each((".guest .body", ".guest .name"), (".suspects button", ".suspects button"))
+  name = scout.texts(css(label)).last() else panic("there's nobody to choose")
   boxes = scout.bounding_boxes(css(target))
   place = middle_of(boxes[boxes.size - 1])
   scout.close()
@@ -197,6 +186,9 @@ test "wherever an answer will be, a press there only gives it if it began at the
   expect_to_outlast_music_unscored(tab, device, place)
   click_at(tab, in_window(tab, place), device: device)
   expect tab.texts(css(".score")).size == 1
+  keeper = name_of(host.arrange(occasion, 3).last_keeper())
+  expect heading(tab)
+    == if name == keeper { "Yes, {name} has it!" } else { "Not {name}. {keeper} has it." }
 }
 
 test "the keys can still choose an answer's button after a press that outlasted the music" {

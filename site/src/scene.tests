@@ -102,23 +102,15 @@ test "of two guests in reach, a touch goes to the one whose middle is nearer" {
   expect figure_near([behind, in_front], Place { x: 300.0, y: 399.0 }) == in_front
 }
 
-test "nobody jumps, so the eye can follow a masked guest" (floor: Floor) {
-  staging = Game(:midnight, 3).staging(floor)
-  var before = staging.figures_at(-0.1)
-  for step in 0..3700 {
-    now = staging.figures_at(F64(step) / 100.0)
-    expect now.all(figure => figure.at.distance_to(before[figure.guest].at) < 20.0)
-    before = now
-  }
-}
-
 // A head is 46 across, and every head is the same height above its feet. So two guests whose feet
 // are 50 apart don't have their heads overlap, and the one behind can be seen over the one in
 // front.
 fn expect_everyone_in_sight(game: Game, floor: Floor) {
   staging = game.staging(floor)
   var before = staging.figures_at(-0.1)
-  for step in 0..=game.party.rounds.size * 300 {
+
+  // This goes on for a bar after the last round.
+  for step in 0..=game.party.rounds.size * 300 + 100 {
     figures = staging.figures_at(F64(step) / 100.0)
     for index, figure in figures {
       expect figures[..index].all(other => figure.at.distance_to(other.at) >= 50.0)
@@ -151,6 +143,9 @@ test "everyone stays in sight in the tightest squeezes that have been found" {
     (Occasion.midnight, Floor.tall, 7270),
     // And this has the fastest walk.
     (Occasion.embassy, Floor.wide, 2084),
+    // The eye has to follow every guest of a Midnight Masque, so one more is always tried.
+    (Occasion.midnight, Floor.wide, 3),
+    (Occasion.midnight, Floor.tall, 3),
   )
 
   expect_everyone_in_sight(Game(occasion, u32(seed)), floor)
