@@ -1,8 +1,7 @@
 // Going from one party to another, and keeping one that's waiting to start.
 import test_tabs { BrowserTab, css, wait }
 import ./player {
-  FakeSpeakers, accept_invitation, answer_known_party, name_guest, open_game, open_page,
-  wait_for_silence,
+  FakeSpeakers, accept_invitation, answer_known_party, finish, open_game, open_page,
 }
 import ./screen { caption, expect_in_sight, expect_room_in_sight, heading, holder_of }
 import ./speakers { Speakers }
@@ -72,8 +71,7 @@ test "an invitation gives a new party if it's to another, or this one has begun 
     }
 
     tab.click("Start the music")
-    wait_for_silence(tab)
-    name_guest(tab, "Esme")
+    finish(tab, "Esme")
     tab.visit(link)
     expect tab.count(css(".repeat")) == 1
   }

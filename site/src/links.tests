@@ -1,8 +1,6 @@
 import test_tabs { css, wait }
 import ./copier { Copier }
-import ./player {
-  FakeSpeakers, answer_party, name_guest, open_game, open_page, wait_for_silence, watch,
-}
+import ./player { FakeSpeakers, answer_party, finish, open_game, open_page, watch }
 import ./screen { detail, heading }
 import ./speakers { Speakers }
 
@@ -31,8 +29,7 @@ test "a linked party can't be won by reloading once its answer is known"
   tab = open_page("/?party=embassy&seed=5")
   expect tab.count(css(".guest")) == 10
   tab.click("Start the music")
-  wait_for_silence(tab)
-  name_guest(tab, "Ada")
+  finish(tab, "Ada")
   expect not tab.address().contains("seed")
 }
 

@@ -1,7 +1,7 @@
 import test_tabs { BrowserTab, css, wait }
 import ./host
 import ./moments { replay_time_until, round_length, time_until }
-import ./player { FakeSpeakers, name_guest, open_page, wait_for_silence }
+import ./player { FakeSpeakers, finish, open_page }
 import ./screen { expect_room_in_sight }
 import ./speakers { Speakers }
 
@@ -42,8 +42,7 @@ test "in 20 Embassy Balls in four windows, no mark covers a name and no caption 
     expect_clear_in(tab, windows, badges, 8)
   }
 
-  wait_for_silence(tab)
-  name_guest(tab, wrong_answer(seed))
+  finish(tab, wrong_answer(seed))
   expect_clear_in(tab, windows, ".tag", 2)
   for _ in 0..10 {
     tab.press("right")
@@ -61,8 +60,7 @@ fn wrong_answer(seed: Int) -> Text {
 fn answer_with_an_early_mistake() -> BrowserTab {
   tab = open_page("/?party=embassy&seed=11")
   tab.click("Start the music")
-  wait_for_silence(tab)
-  name_guest(tab, "Ada")
+  finish(tab, "Ada")
   tab
 }
 

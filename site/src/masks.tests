@@ -7,8 +7,8 @@ import ./moments { after_whispers, music_length, time_until, time_until_heard }
 import ./occasions { Occasion }
 import ./party { Guest }
 import ./player {
-  FakeSpeakers, accept_invitation, masquerade, name_guest, open_game, open_page, rounds_replayed,
-  wait_for_silence,
+  FakeSpeakers, accept_invitation, finish, masquerade, name_guest, open_game, open_page,
+  rounds_replayed, wait_for_silence,
 }
 import ./reminder { Reminder }
 import ./screen {
@@ -35,8 +35,7 @@ test "at a masked party, a screen reader is told who has the letter at the start
   tab = open_page("/?party=masquerade&seed=2")
   told = tab.texts(css("#situation .sr-only"))
   tab.click("Start the music")
-  wait_for_silence(tab)
-  name_guest(tab, "Ada")
+  finish(tab, "Ada")
   chain = tab.texts(css(".timeline dd"))[0].split_text(" → ").list()
   expect told == ["It’s {chain[0]}."] and chain.last() != chain[0]
 }
@@ -114,8 +113,7 @@ test "at a masked party an initial counts, but shows no ring and no name" {
   tab.press("f")
   expect tab.count(css(".speaking")) == 2 and receipt(tab) == "Noted."
   expect tab.count(css(".ring, .name")) == 0
-  wait_for_silence(tab)
-  name_guest(tab, "Ada")
+  finish(tab, "Ada")
   expect detail(tab)
     == "No slips explain your choosing Felix in round 1. Perhaps you mixed up two masks."
 }
@@ -147,8 +145,7 @@ test "a click on a masked guest shows a ring and no name, and counts for whoever
   wait(time_until(:masquerade, round: 1, act: :whispering, percent: 50))
   click_at(tab, in_room(x, letter_y))
   expect place_of(tab, ".ring") == (x, letter_y + 36.0) and tab.count(css(".name")) == 0
-  wait_for_silence(tab)
-  name_guest(tab, "Ada")
+  finish(tab, "Ada")
   expect tab.name_of(css(".band:nth-of-type(1)")).ends_with("You pointed at Esme, which was right.")
 }
 
@@ -273,8 +270,7 @@ test "a right point that can't be fitted after a wrong one is put down to masks 
   tab.press("d")
   wait(time_until_heard(:masquerade, round: 3) - time_until_heard(:masquerade, round: 2))
   tab.press("b")
-  wait_for_silence(tab)
-  name_guest(tab, "Ada")
+  finish(tab, "Ada")
   expect heading(tab) == "Not Ada. Cleo has it."
   expect detail(tab)
     == "No slips explain your choosing Basil in round 3. That point was right, but an earlier one wasn’t. Perhaps you mixed up two masks before then."

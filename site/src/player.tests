@@ -105,8 +105,7 @@ pub fn answer_garden_party(seed: Int, name: Str) -> BrowserTab {
 pub fn answer_party(address: Str, name: Str) -> BrowserTab {
   tab = open_page(address)
   tab.click("Start the music")
-  wait_for_silence(tab)
-  name_guest(tab, name)
+  finish(tab, name)
   tab
 }
 

@@ -80,8 +80,7 @@ test "a point before halfway through the first approach is ignored" {
   wait(time_until(:garden, round: 1, act: :approaching, percent: 25))
   tab.press("c")
   expect tab.count(css(".walking")) == 2 and tab.count(css(".ring")) == 0 and receipt(tab) == ""
-  wait_for_silence(tab)
-  name_guest(tab, "Basil")
+  finish(tab, "Basil")
   expect detail(tab) == without_points
 }
 
@@ -91,8 +90,7 @@ test "early in an approach a point is the last round's, and late in it the new r
   wait(time_until(:garden, round: 3, act: :approaching, percent: percent))
   tab.press("a")
   expect detail(tab) == "Round 3 of 6"
-  wait_for_silence(tab)
-  name_guest(tab, "Esme")
+  finish(tab, "Esme")
   expect detail(tab).ends_with("in round {round} you pointed at Ada, and Felix had it.")
 }
 
@@ -177,8 +175,7 @@ test "the next game starts with no points, and no ring" {
   accept_invitation(tab, "Garden Party")
   expect tab.count(css(".ring")) == 0
   tab.click("Start the music")
-  wait_for_silence(tab)
-  name_guest(tab, "Ada")
+  finish(tab, "Ada")
   expect ["your points", "your choosing", "you pointed"].all(
     said => not tab.screen().contains(said)
   )

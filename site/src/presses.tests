@@ -6,8 +6,8 @@ import ./host
 import ./moments { music_length, time_until, time_until_heard }
 import ./occasions { Occasion }
 import ./player {
-  FakeSpeakers, name_guest, open_game, open_page, play_attentively, pointing_party,
-  start_pointing_party, wait_for_silence,
+  FakeSpeakers, finish, open_game, open_page, play_attentively, pointing_party,
+  start_pointing_party,
 }
 import ./screen { detail, feet_of, has_stopped, heading, holder_of, middle_of, place_of }
 import ./speakers { Speakers }
@@ -47,8 +47,7 @@ test "in a pair, a click on either guest, or just beside her, points at her" {
   click_at(tab, in_room(40.0, 40.0))
   expect ringed(tab) == "nobody" and heading(tab) == "The band is waiting."
   tab.press("p")
-  wait_for_silence(tab)
-  name_guest(tab, "Esme")
+  finish(tab, "Esme")
   expect detail(tab).ends_with("in round 2 you pointed at Dev, and Felix had it.")
 }
 
@@ -67,8 +66,7 @@ test "a guest who walks out from under a finger or a mouse is the one who's poin
   expect (later.0 - x).hypot(later.1 - y) > 112.0
   lift(tab, device: device)
   expect place_of(tab, ".ring") == (x, y)
-  wait_for_silence(tab)
-  name_guest(tab, "Basil")
+  finish(tab, "Basil")
   expect detail(tab)
     == "One slip fits your points. Perhaps you missed Basil’s whisper to Esme in round 5."
 }
@@ -83,8 +81,7 @@ test "a click on a speaker is left out if it came down as she walked over, whene
   wait(time_until(:garden, round: 2, act: :parting, percent: 0) - pressed_at)
   lift(tab)
   expect place_of(tab, ".ring") == dev
-  wait_for_silence(tab)
-  name_guest(tab, "Esme")
+  finish(tab, "Esme")
   expect tab.texts(css(".lapse")) == [] and tab.count(css(".timeline .point")) == 0
 }
 

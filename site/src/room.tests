@@ -1,5 +1,5 @@
 import test_tabs { BrowserTab, becomes_true, css, wait }
-import ./player { FakeSpeakers, masquerade, open_page }
+import ./player { FakeSpeakers, open_page }
 import ./screen { middle_of }
 import ./speakers { Speakers }
 

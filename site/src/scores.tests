@@ -3,7 +3,7 @@ import test_tabs { BrowserTab, css }
 import ./cast { name_of }
 import ./host
 import ./player {
-  FakeSpeakers, name_guest, open_game, open_page, play_attentively, wait_for_silence,
+  FakeSpeakers, finish, name_guest, open_game, open_page, play_attentively, wait_for_silence,
 }
 import ./screen { heading }
 import ./speakers { Speakers }
@@ -16,8 +16,7 @@ fn play(tab: BrowserTab, occasion: Occasion, seed: u32, is_right: Bool) {
 
 fn win_or_lose(tab: BrowserTab, occasion: Occasion, seed: u32, is_right: Bool) {
   keeper = host.arrange(occasion, seed).last_keeper()
-  wait_for_silence(tab)
-  name_guest(tab, name_of(if is_right { keeper } else if keeper == 0 { 1 } else { 0 }))
+  finish(tab, name_of(if is_right { keeper } else if keeper == 0 { 1 } else { 0 }))
   expect heading(tab).starts_with(if is_right { "Yes, " } else { "Not " })
   expect tab.is_visible("Every whisper")
 }

@@ -3,7 +3,7 @@ import json
 import test_tabs { BrowserTab, css, open_blank_tab, wait }
 import ./moments { music_length, time_until }
 import ./occasions { Occasion }
-import ./player { FakeSpeakers, answer_known_party, masquerade, name_guest, open_page }
+import ./player { FakeSpeakers, answer_known_party, name_guest, open_page }
 import ./scores { Scores }
 import ./screen { expect_in_sight, expect_room_in_sight }
 import ./speakers { Speakers }

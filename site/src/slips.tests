@@ -1,5 +1,5 @@
 import ./misreader { every_way_to_misread, keeper_if_misread }
-import ./scripts { guest, letter, scripted, whisper }
+import ./scripts { letter, scripted, whisper }
 
 // Who the player thinks has the secret, at the start and after each round.
 fn believed(script: Str, round: Int, letters: Str, misreading: Misreading) -> Text {
